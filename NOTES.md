@@ -1,0 +1,42 @@
+# Notes
+
+## Open questions
+- **Is an egg that's found infertile *after* a failure waived?** The brief only rules out one that's found before. Here it isn't waived either, since it was never alive. An embryo that died early can look infertile, so after a failure the page tells the keeper to mark a doubtful egg as lost.
+- **What about a failure that's recorded after a bill was accepted?** The bill stays as it is, even though it would have been lower. The keeper is shown which bills those are, and can settle up in person.
+- **What if an owner never accepts?** Their bill stays open, and can't be marked as paid. Nobody can accept it for them.
+
+## Rules that always hold
+Who may see and do what:
+- A visitor can only join, sign in or reset a password.
+- A neighbor sees the prices, and their own requests, clutches and bills. They never see anyone else's.
+- A neighbor can ask for a place, withdraw their request, and accept their own bill.
+- A keeper sees everything. Only a keeper changes incubators, prices, clutches, failures, payments and other people's accounts.
+
+Eggs:
+- Every egg is counted once, as developing, infertile, lost or hatched.
+- A clutch keeps its owner, its number of eggs and its prices.
+- A check never changes what another check found.
+
+Money:
+- A bill is a fee for each egg that was set, plus a fee for each chick, less the waived eggs' fees.
+- An egg's fee is waived if it was still developing in an incubator when that failed, and was then lost. No other fee is waived, and none is waived twice.
+- An infertile egg never earns a waiver.
+- Only its owner accepts a bill, only once no egg is developing, and only as they saw it.
+- An accepted bill never changes, and nor does its clutch.
+- Only an accepted bill is marked as paid.
+
+## Other rules
+- An egg counts as developing until a check finds otherwise.
+- Waivers go by when things happened, and not by when they were typed in. A setting, a check, a move or a failure can be given an earlier time, but not one in the future.
+- A tie goes to the owner: an egg that's set, moved or found lost at the very time of a failure was in it.
+- A clutch's checks are recorded in order, and so are its moves.
+- A request keeps the prices that its owner saw when they asked. Eggs that come with no request get the prices of the day they're entered.
+- Prices are in US dollars, from $0 to $100, and start at $0.50 an egg and $2.00 a chick. No money moves through the app.
+- A clutch has 1 to 100 eggs, of one kind of bird. Its due date is the day it was set, on the reader's calendar, plus that bird's usual days.
+- Only a hatch can find chicks. It may take several days, with a record for each.
+- Until the bill is accepted, the keeper can correct any check, which keeps its time, or undo the latest.
+- A clutch with no checks can be put back among the requests, to mend a wrong count or time.
+- Eggs are only set in, or moved to, an incubator that's in use and has room. Only developing eggs take room.
+- An owner is told of a failure, with the keeper's note, only if they had eggs developing in it.
+- A failure that was recorded by mistake can be removed. That takes its waivers off the bills that haven't been accepted.
+- A neighbor can have five requests at once. A declined one stays, with the reason, until they dismiss it.
