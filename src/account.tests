@@ -28,7 +28,7 @@ pub fn mailed_code(name: Str, since: Checkpoint) -> Text {
   Text(line.cut('#').1 else line)
 }
 
-// The settings in `play` add an admin, who is `signed_in("admin")`.
+// The settings in `play` add a keeper, who is `signed_in("keeper")`.
 pub fn signed_in(name: Str) -> TestClient {
   signing_in = Server.account.sign_in("{name}@example.com", "a-password")
   as_user(name).with_login(anonymous().post_call(signing_in))
@@ -90,5 +90,15 @@ test "someone joins by the form, and a sign-out clears every tab" with scenarios
     other_tab.click("Account menu")
     other_tab.click("Sign out")
     expect tab.is_visible("Sign in") and not tab.is_visible("Hello, ann")
+  })
+}
+
+test "a keeper gives herself a name" with scenarios, test_tabs {
+  play(() => {
+    tab = signed_in("keeper").open_tab("/account")
+    tab.type("Your name", "Henrietta")
+    tab.click("Save name")
+    tab.visit("/")
+    expect tab.is_visible("Hello, Henrietta")
   })
 }

@@ -31,32 +31,26 @@ pub const store_options: saved_state.Options = saved_state.Options {
   members: members.Options {
     token_transport: :cookie,
     names: :confirmed_emails,
-    // So that an admin who leaves can be removed by another. Any admin can then demote or disable
-    // the rest, so say that in your README.
-    top_role: Role.admin.rank(),
+    // Any keeper can demote or disable another, so that one who leaves can be removed.
+    top_role: Role.keeper.rank(),
   },
 }
 
 pub State is saved_state.Stored {
   keeps_members = true
   keeps_jobs = true
-  staff_role = Role.staff.rank()  // The lowest rank for an export that takes `Staff`.
+  staff_role = Role.keeper.rank()  // The lowest rank for an export that takes `Staff`.
 
   // This runs after every change, whichever mutation, job or sign-up made it. If a rule is broken,
   // nothing is saved.
   fn rules(before: State, after: State, edit tx: saved_state.Tx) {
     State { names, incubators } = after
+    is_keeper = roles.is_keeper(tx.role)
 
     only_own_name = names.all_changes(before.names, (member_id, _, _) => member_id == tx.user_id)
-    tx.guard_rule(
-      "only staff can set someone else's name",
-      only_own_name or tx.role >= Role.staff.rank(),
-    )
+    tx.guard_rule("only a keeper can set someone else's name", only_own_name or is_keeper)
 
     incubators_unchanged = incubators.all_changes(before.incubators, (_, _, _) => false)
-    tx.guard_rule(
-      "only staff can change the incubators",
-      incubators_unchanged or tx.role >= Role.staff.rank(),
-    )
+    tx.guard_rule("only a keeper can change the incubators", incubators_unchanged or is_keeper)
   }
 }

@@ -10,14 +10,14 @@ fn is_allowed(user_id: Str, role: Int = 0, make_edit: fn(edit State)) -> Bool {
   tx.broken_rule is none  // It's an Error, whose text() is the rule's message, or else its name.
 }
 
-test "only staff can set someone else's name" {
+test "only a keeper can set someone else's name" {
   expect is_allowed("ann", current => current.names.put("ann", "Ann"))
   expect not is_allowed("bo", current => current.names.put("ann", "Ann"))
-  expect is_allowed("bo", Role.staff.rank(), current => current.names.put("ann", "Ann"))
+  expect is_allowed("bo", Role.keeper.rank(), current => current.names.put("ann", "Ann"))
 }
 
-test "only staff can change the incubators" {
+test "only a keeper can change the incubators" {
   shed = Incubator { name: "Shed", capacity: 24 }
-  expect is_allowed("hen", Role.staff.rank(), current => current.incubators.put("shed", shed))
+  expect is_allowed("hen", Role.keeper.rank(), current => current.incubators.put("shed", shed))
   expect not is_allowed("ann", current => current.incubators.put("shed", shed))
 }

@@ -28,7 +28,7 @@ pub view VisitorLayout(children: view()) in Layout {
 // Goes around the screens of someone who is signed in.
 pub view Shell(children: view()) in Layout {
   live name = await Server.account.my_name()
-  live is_staff = await Server.account.is_staff()
+  live is_keeper = await Server.account.is_keeper()
 
   task live { await Server.follow_changes() }
 
@@ -37,7 +37,7 @@ pub view Shell(children: view()) in Layout {
       <a class="brand" href="/"><Icon name={icons.egg}/>"Hatching"</a>
       <nav>
         <NavLink section=""><Icon name={icons.house}/>"Home"</NavLink>
-        if @is_staff {
+        if @is_keeper {
           <NavLink section="incubators"><Icon name={icons.thermometer}/>"Incubators"</NavLink>
           <NavLink section="people"><Icon name={icons.users}/>"People"</NavLink>
         }
