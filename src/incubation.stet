@@ -1,0 +1,156 @@
+// A clutch's eggs from the moment that they're set: where they've been, and what each check found.
+import calls
+import ../share/fates { CheckKind, EggCount, Fate, max_eggs, Tally }
+
+pub type Note = Text where it.char_count() <= 500, "Keep the note to 500 characters."
+
+// An egg that has stopped developing has the time of the check that found it so.
+pub type Egg = developing | infertile(Moment) | lost(Moment) | hatched(Moment)
+
+fn Egg.found(fate: Fate, at: Moment) -> Egg {
+  match fate {
+    :developing => :developing
+    :infertile => :infertile(at)
+    :lost => :lost(at)
+    :hatched => :hatched(at)
+  }
+}
+
+pub fn Egg.fate(self) -> Fate {
+  match self {
+    :developing => :developing
+    :infertile(_) => :infertile
+    :lost(_) => :lost
+    :hatched(_) => :hatched
+  }
+}
+
+pub fn Egg.found_at(self) -> Moment? {
+  match self {
+    :developing => none
+    :infertile(at) | :lost(at) | :hatched(at) => at
+  }
+}
+
+// How the egg was counted once any check at that moment was over.
+pub fn Egg.fate_at(self, moment: Moment) -> Fate {
+  if @found_at() is some(found) and found <= moment { @fate() } else { :developing }
+}
+
+// Whether the check at this time may say what became of the egg.
+pub fn Egg.is_open_to(self, check_at: Moment) -> Bool {
+  self is :developing or @found_at() == check_at
+}
+
+pub type Eggs = List<Egg> where 1 <= it.size <= max_eggs
+
+// No two of a clutch's checks have the same time, so that's what a check is known by.
+pub data Check { kind: CheckKind, at: Moment, note: Note }
+
+pub data Stay { incubator_id: Text, since: Moment, until: Moment }
+
+pub data Incubation {
+  set_at: Moment,
+  eggs: Eggs,
+  checks: List<Check> = [],
+  incubator_id: Text,
+  there_since: Moment,
+  earlier_stays: List<Stay> = [],
+}
+
+pub fn Incubation.new(egg_count: EggCount, incubator_id: Str, set_at: Moment) -> Incubation {
+  Incubation {
+    set_at,
+    eggs: List.filled(egg_count, Egg.developing),
+    incubator_id,
+    there_since: set_at,
+  }
+}
+
+pub fn Incubation.tally(self) -> Tally { Tally(@eggs.map(egg => egg.fate())) }
+
+pub fn Incubation.is_finished(self) -> Bool { @eggs.all(egg => egg is not :developing) }
+
+// ## Checks
+// A check comes with the fate of every egg, in order, as the keeper's tray shows them.
+
+pub fn Incubation.add_check(edit self, check: Check, fates: [Fate]) {
+  if check.at < @set_at {
+    fail calls.invalid("That's before the eggs were set.", field: "at")
+  }
+
+  if @checks.any(earlier => earlier.at >= check.at) {
+    fail calls.invalid("Choose a time after the last check.", field: "at")
+  }
+
+  if @is_finished() {
+    fail calls.invalid("None of these eggs is still developing.")
+  }
+
+  @eggs = marked(@eggs, check, fates)
+  @checks.push(check)
+}
+
+pub fn Incubation.correct_check(edit self, index: Int, fates: [Fate], note: Note) {
+  check = copy (@checks.get(index) else fail calls.not_found("There's no such check."))
+  @eggs = marked(@eggs, check, fates)
+  @checks[index].note = note
+}
+
+pub fn Incubation.undo_last_check(edit self) {
+  undone = @checks.pop() else fail calls.invalid("There's no check to undo.")
+  @eggs = @eggs.map(egg => if egg.is_open_to(undone.at) { Egg.developing } else { egg })
+}
+
+fn marked(eggs: Eggs, check: Check, fates: [Fate]) -> Eggs {
+  // Each egg ends up as the keeper said, and what another check found stays just as it was.
+  claim if succeeds {
+    result.size == eggs.size and fates.size == eggs.size and every i in 0..eggs.size {
+      result[i].fate() == fates[i]
+        and if eggs[i].found_at() is some(found) and found != check.at { result[i] == eggs[i] }
+    }
+  }
+
+  if fates.size != eggs.size {
+    fail calls.invalid("Say what became of each of the {eggs.size} eggs.")
+  }
+
+  if not fates.all(fate => check.kind.can_find(fate)) {
+    fail calls.invalid("To count chicks, record a hatch.")
+  }
+
+  for i, egg in eggs {
+    if not egg.is_open_to(check.at) and egg.fate() != fates[i] {
+      fail calls.invalid("Another check has already counted egg {i + 1} as {egg.fate().name}.")
+    }
+  }
+
+  List.filled_by(eggs.size, i => {
+    if eggs[i].is_open_to(check.at) { Egg.found(fates[i], check.at) } else { eggs[i] }
+  })
+}
+
+// ## Where the eggs have been
+
+pub fn Incubation.move_to(edit self, incubator_id: Str, at: Moment) {
+  if @is_finished() {
+    fail calls.invalid("None of these eggs is still developing.")
+  }
+
+  if incubator_id == @incubator_id { fail calls.invalid("The eggs are already there.") }
+  if at < @there_since {
+    fail calls.invalid("That's before the eggs went into their present incubator.", field: "at")
+  }
+
+  @earlier_stays.push(Stay { incubator_id: @incubator_id, since: @there_since, until: at })
+  @incubator_id = incubator_id
+  @there_since = at
+}
+
+// At the very moment of a move, the clutch counts as being in both incubators.
+pub fn Incubation.was_in(self, incubator_id: Str, at: Moment) -> Bool {
+  (incubator_id == @incubator_id and @there_since <= at)
+    or @earlier_stays.any(
+      stay => stay.incubator_id == incubator_id and stay.since <= at <= stay.until
+    )
+}
