@@ -1,0 +1,55 @@
+import ./incubation { hatch, on_day }
+
+const prices = Prices { per_egg: 0.75, per_chick: 2.00 }
+
+fn failure(incubator_id: Str, day: Int) -> Failure {
+  Failure { incubator_id, at: on_day(day), note: "" }
+}
+
+// Six eggs are set in the shed on day 1, and moved to the porch on day 18.
+fn finished_clutch() -> Incubation {
+  var clutch = Incubation(6, "shed", on_day(1))
+  clutch.add_check(hatch(7), [
+    :infertile, :lost, :developing, :developing, :developing, :developing,
+  ])
+  clutch.add_check(hatch(14), [:infertile, :lost, :infertile, :lost, :developing, :developing])
+  clutch.move_to("porch", on_day(18))
+  clutch.add_check(hatch(22), [:infertile, :lost, :infertile, :lost, :lost, :hatched])
+  clutch
+}
+
+// Returns the waived eggs' numbers, which start at 1.
+fn waived_by(failures: [Failure]) -> List<Int> {
+  clutch = finished_clutch()
+  [1, 2, 3, 4, 5, 6].filter(number => is_waived(clutch, clutch.eggs[number - 1], failures))
+}
+
+test "with no failure, every egg and every chick is charged for" {
+  expect bill_for(finished_clutch(), prices, []).total() == 6.50
+}
+
+test "a failure waives the eggs that were lost after it, and no infertile one" {
+  expect waived_by([failure("shed", 3)]) == [2, 4, 5]
+  expect waived_by([failure("shed", 10)]) == [4, 5]
+  expect waived_by([failure("porch", 20)]) == [5]
+  expect bill_for(finished_clutch(), prices, [failure("shed", 10)]).total() == 5.00
+}
+
+test "a failure waives nothing if the eggs weren't in that incubator then" {
+  expect waived_by([failure("shed", 0), failure("shed", 19)]) == []
+  expect waived_by([failure("porch", 17), failure("porch", 23), failure("porch", 900_000)]) == []
+}
+
+test "a tie goes to the owner" {
+  expect waived_by([failure("shed", each(1, 7))]) == [2, 4, 5]
+  expect waived_by([failure(each("shed", "porch"), 18)]) == [5]
+}
+
+test "an egg that went through several failures, in any order, is waived once" {
+  failures = [failure("porch", 20), failure("shed", 10), failure("shed", 10)]
+  expect bill_for(finished_clutch(), prices, failures).waived == 2
+}
+
+test "an egg that's still developing after a failure isn't waived yet" {
+  expect bill_for(Incubation(4, "shed", on_day(1)), prices, [failure("shed", 2)]).total() == 3.00
+}
