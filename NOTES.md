@@ -40,3 +40,4 @@ Money:
 - An owner is told of a failure, with the keeper's note, only if they had eggs developing in it.
 - A failure that was recorded by mistake can be removed. That takes its waivers off the bills that haven't been accepted.
 - A neighbor can have five requests at once. A declined one stays, with the reason, until they dismiss it.
+- No two incubators have the same name.

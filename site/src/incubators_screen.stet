@@ -1,12 +1,46 @@
 // The keeper's incubators.
-import ../../src/incubators
+import icons { Icon }
+import ../../src/incubators { Incubator }
+import ./incubator_forms { IncubatorEditor, NewIncubatorDialog }
 import ./layout { Shell }
 
 view IncubatorsScreen() at "/incubators" in Shell {
   live listed = await Server.incubators.list()
+  var is_adding = false
 
   <title>"Incubators"</title>
-  <h1>"Incubators"</h1>
-  if @listed.is_empty() { <p class="empty">"There are no incubators yet."</p> }
-  for incubator in @listed { <h2>{incubator.details.name}</h2> }
+  <header>
+    <h1>"Incubators"</h1>
+    <button class="primary" on.click={@is_adding = true}>
+      <Icon name={icons.plus}/>"Add an incubator"
+    </button>
+  </header>
+  if @listed.is_empty() {
+    <p class="empty">"Add an incubator, and you can set eggs in it."</p>
+  }
+  <ul class="cards">
+    for incubator in @listed { <IncubatorCard incubator={incubator}/> }
+  </ul>
+  if @is_adding { <NewIncubatorDialog on.close={@is_adding = false}/> }
+}
+
+view IncubatorCard(incubator: Incubator) {
+  live details = incubator.details
+  var is_editing = false
+
+  <li class="card stack">
+    <div class="row">
+      <h2>{@details.name}</h2>
+      if not @details.is_in_use { <span class="badge end">"Not in use"</span> }
+    </div>
+    <p class="muted room">"Holds {@details.capacity} eggs"</p>
+    <div class="row">
+      <button class="ghost" aria-label="Edit {@details.name}" on.click={@is_editing = true}>
+        "Edit"
+      </button>
+    </div>
+    if @is_editing {
+      <IncubatorEditor incubator={incubator} on.close={@is_editing = false}/>
+    }
+  </li>
 }
