@@ -1,10 +1,13 @@
 // Prices, and the sums on a bill.
+import json { Json }
 import ./fates { max_eggs }
 
 pub type Usd = Decimal(2)
 pub type Price = Usd where 0 <= it <= 100, "Enter a price from 0 to 100."
 
 pub data Prices { per_egg: Price, per_chick: Price }
+
+pub Prices is Json
 
 pub type Quantity = Int where 0 <= it <= max_eggs
 

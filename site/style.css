@@ -43,3 +43,9 @@ fieldset[name=code] { display: contents }
 .cards > li { margin: 0 }
 .pair { display: grid; grid-template-columns: repeat(auto-fit, minmax(min(11rem, 100%), 1fr)); gap: 1rem }
 .reading { max-width: 38rem }
+.columns { align-items: start }
+blockquote { margin: 0; white-space: pre-line }
+.lines { display: grid; grid-template-columns: 1fr; gap: 0.6rem; margin: 0 }
+.lines > div { display: flex; justify-content: space-between; gap: 1rem }
+.lines dt { color: inherit; font: inherit }
+.lines dd { margin: 0; font-variant-numeric: tabular-nums; white-space: nowrap }

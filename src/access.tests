@@ -9,7 +9,9 @@ import ./people { invited }
 // finds each export by itself.
 test "each route keeps neighbors apart" with scenarios {
   set_time_limit(5m)
-  access_test.run(play, set_up_users, [:shared("/_calls/account/join"), :shared("/_calls/reset/*")])
+  access_test.run(play, set_up_users, [
+    :shared("/_calls/account/join"), :shared("/_calls/reset/*"), :shared("/_calls/terms/current"),
+  ])
 }
 
 // This plays a scene twice, changing only a secret, and fails if any route then sends an outsider
@@ -35,7 +37,7 @@ fn set_up_users(name: Str) -> Customer {
   Customer {
     people: [user],
     staff: [copy keeper],
-    staff_only: ["/_calls/people/*", "/_calls/incubators/*"],
+    staff_only: ["/_calls/people/*", "/_calls/incubators/*", "/_calls/terms/update"],
     refused: [(signed_out, "/_calls/account/my_name")],
     leavers: [(leaver, keeper.new_call(Server.people.set_disabled(leaver_id, true)))],
   }

@@ -3,6 +3,8 @@
 import server/members
 import server/saved_state
 import server/store
+import ../share/money { Prices }
+import ./incubation { Note }
 import ./roles { Role }
 
 // A form shows the message that follows each `where`.
@@ -20,6 +22,8 @@ pub type State {
   // By user id. Show these to others, and not email addresses.
   pub names: store.Table<Text, UserName> = store.Table(),
   pub incubators: store.Table<Text, Incubator> = store.Table(),  // by id
+  pub prices: Prices = Prices { per_egg: 0.50, per_chick: 2.00 },
+  pub notice: Note = "",
 }
 
 pub State is store.Tables
@@ -44,13 +48,17 @@ pub State is saved_state.Stored {
   // This runs after every change, whichever mutation, job or sign-up made it. If a rule is broken,
   // nothing is saved.
   fn rules(before: State, after: State, edit tx: saved_state.Tx) {
-    State { names, incubators } = after
+    State { names, incubators, prices, notice } = after
     is_keeper = roles.is_keeper(tx.role)
 
     only_own_name = names.all_changes(before.names, (member_id, _, _) => member_id == tx.user_id)
     tx.guard_rule("only a keeper can set someone else's name", only_own_name or is_keeper)
 
-    incubators_unchanged = incubators.all_changes(before.incubators, (_, _, _) => false)
-    tx.guard_rule("only a keeper can change the incubators", incubators_unchanged or is_keeper)
+    records_unchanged = incubators.all_changes(before.incubators, (_, _, _) => false)
+      and prices == before.prices
+      and notice == before.notice
+    kept_records =
+      tx.keeps_rule("only a keeper changes the records", is_keeper or records_unchanged)
+    proved require kept_records
   }
 }

@@ -21,3 +21,9 @@ test "only a keeper can change the incubators" {
   expect is_allowed("hen", Role.keeper.rank(), current => current.incubators.put("shed", shed))
   expect not is_allowed("ann", current => current.incubators.put("shed", shed))
 }
+
+test "only a keeper can change the prices and the notice" {
+  expect is_allowed("hen", Role.keeper.rank(), current => { current.prices.per_egg = 0 })
+  expect not is_allowed("ann", current => { current.prices.per_egg = 0 })
+  expect not is_allowed("ann", current => { current.notice = "Pay Ann." })
+}

@@ -2,11 +2,12 @@
 // import that file here.
 import calls { CallError }
 import site
-import ./layout { Layout }
 import ./account_screen
 import ./home_screen
 import ./incubators_screen
+import ./layout { Layout }
 import ./people_screen
+import ./prices_screen
 import ./reset_screens
 import ./sign_in { Welcome }
 

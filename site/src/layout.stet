@@ -41,6 +41,7 @@ pub view Shell(children: view()) in Layout {
           <NavLink section="incubators"><Icon name={icons.thermometer}/>"Incubators"</NavLink>
           <NavLink section="people"><Icon name={icons.users}/>"People"</NavLink>
         }
+        <NavLink section="prices"><Icon name={icons.tag}/>"Prices"</NavLink>
       </nav>
       <AccountMenu name={@name}/>
     </header>

@@ -1,0 +1,31 @@
+import test_tabs { css }
+import server/scenarios { TestClient }
+import ../share/money { Price }
+import ./account { joined, signed_in }
+import ./main { play }
+
+with scenarios
+
+pub fn set_prices(keeper: TestClient, per_egg: Price, per_chick: Price) {
+  seen = keeper.send(Server.terms.current())
+  changed = Terms { ..seen, prices: Prices { per_egg, per_chick } }
+  _ = keeper.send(Server.terms.update(Edit.of(seen, changed)))
+}
+
+test "the keeper sets the prices, and a neighbor can only read them" with test_tabs {
+  play(() => {
+    tab = signed_in("keeper").open_tab("/prices")
+    tab.type("Dollars per egg", "-1")
+    tab.click("Save prices")
+    expect tab.is_visible("Enter a price from 0 to 100.")
+    tab.type("Dollars per egg", "0.75")
+    tab.type("How to bring eggs and pay", "Use the side gate.")
+    tab.click("Save prices")
+
+    ann = joined("ann")
+    anns_tab = ann.open_tab("/prices")
+    expect anns_tab.texts(css(".terms dd")) == ["$0.75", "$2.00"]
+    expect anns_tab.is_visible("Use the side gate.") and not anns_tab.is_visible("Save prices")
+    expect set_prices(ann, 0, 0) fails e and e.kind is :forbidden
+  })
+}
