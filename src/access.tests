@@ -1,9 +1,11 @@
 import server/access_test { Customer }
-import server/scenarios { anonymous }
+import server/scenarios { TestClient, anonymous }
 import server/two_worlds
 import ./account { joined, signed_in }
+import ./incubators { add_incubator }
 import ./main { play }
-import ./people { invited }
+import ./people { id_of, invited }
+import ./yard { Yard }
 
 // This fails if a neighbor can see or change what's another's, or use what's only for keepers. It
 // finds each export by itself.
@@ -34,11 +36,21 @@ fn set_up_users(name: Str) -> Customer {
   (user, signed_out, keeper) = (joined(name), joined("old-{name}"), signed_in("keeper"))
   expect signed_out.post("/_calls/sign_out", "").status() == 204
   (leaver, leaver_id) = invited("left-{name}", :keeper)
+  add_records(keeper, user, name)
   Customer {
     people: [user],
     staff: [copy keeper],
-    staff_only: ["/_calls/people/*", "/_calls/incubators/*", "/_calls/terms/update"],
+    staff_only: [
+      "/_calls/people/*", "/_calls/incubators/*", "/_calls/setting/*", "/_calls/terms/update",
+    ],
     refused: [(signed_out, "/_calls/account/my_name")],
     leavers: [(leaver, keeper.new_call(Server.people.set_disabled(leaver_id, true)))],
   }
+}
+
+// The test knows a leak by the neighbor's name, so each record has that in it.
+fn add_records(keeper: TestClient, neighbor: TestClient, name: Str) {
+  (shed, porch) = (add_incubator(keeper, "{name} shed"), add_incubator(keeper, "{name} porch"))
+  yard = Yard { keeper, ann: neighbor, ann_id: id_of(keeper, name), shed, porch }
+  _ = yard.set(2, name)
 }

@@ -1,7 +1,8 @@
 // The keeper's incubators.
 import calls { Edit }
 import unicode
-import server/backend { Staff, Tx }
+import server/backend { Staff, Tx, User }
+import ./access
 import ./state { Capacity, IncubatorName, State }
 
 pub data Details { name: IncubatorName, capacity: Capacity, is_in_use: Bool = true }
@@ -10,10 +11,35 @@ fn Details.new(saved: state.Incubator) -> Details {
   Details { name: saved.name, capacity: saved.capacity, is_in_use: saved.is_in_use }
 }
 
-pub data Incubator { key id: Text, details: Details }
+// `developing` is how many eggs are taking up room in it.
+pub data Incubator { key id: Text, details: Details, developing: Int }
 
-export query list(_: Staff, db: State) -> List<Incubator> {
-  db.incubators.all().map(row => Incubator { id: row.key(), details: Details(row.value()) })
+export query list(staff: Staff, db: State) -> List<Incubator> {
+  counts = developing_counts(staff, db)
+  db.incubators.all().map(row => Incubator {
+    id: row.key(),
+    details: Details(row.value()),
+    developing: counts.get(row.key()) else 0,
+  })
+}
+
+fn developing_counts(staff: Staff, db: State) -> Map<Text, Int> {
+  var counts = Map<Text, Int>()
+  for clutch in access.visible(db.clutches, User.of_staff(staff)) {
+    incubation = clutch.row.incubation
+    counts.get_or_insert(incubation.incubator_id, 0) += incubation.tally().developing
+  }
+
+  counts
+}
+
+pub fn check_room(staff: Staff, db: State, id: Str, egg_count: Int) {
+  state.Incubator { name, capacity, is_in_use } = find(db, id)
+  if not is_in_use { fail calls.invalid("{name} isn't in use.") }
+
+  room = capacity - (developing_counts(staff, db).get(id) else 0)
+  if room <= 0 { fail calls.invalid("{name} is full.") }
+  if egg_count > room { fail calls.invalid("{name} only has room for {room} more.") }
 }
 
 export mutation add(_: Staff, edit db: State, edit tx: Tx, details: Details) -> Text {
@@ -30,6 +56,10 @@ export mutation update(_: Staff, edit db: State, id: Text, change: Edit<Details>
 
 pub fn find(db: State, id: Str) -> state.Incubator {
   db.incubators.get(id) else fail calls.not_found("There's no such incubator.")
+}
+
+pub fn name_of(db: State, id: Str) -> Text {
+  db.incubators.get(id)?.name else panic("incubators are never removed")
 }
 
 // The keeper picks an incubator by its name, so two with the same name could get each other's

@@ -3,9 +3,11 @@ import server/backend
 import server/http
 import ./account
 import ./account_mail
+import ./clutches
 import ./incubators
 import ./people
 import ./reset
+import ./setting
 import ./state { database }
 import ./terms
 
@@ -19,9 +21,11 @@ pub fn config() -> http.Config {
 // A file's add_routes serves its queries and mutations.
 pub fn add(edit router: backend.Router) {
   account.add_routes(edit router)
+  clutches.add_routes(edit router)
   incubators.add_routes(edit router)
   people.add_routes(edit router)
   reset.add_routes(edit router)
+  setting.add_routes(edit router)
   terms.add_routes(edit router)
   backend.add_sign_out(edit router, database)
   router.background(() => account_mail.send_codes(database))

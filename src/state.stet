@@ -1,10 +1,12 @@
 // What the server saves, and the rules that it follows. Rows are held in memory, and each change is
 // synced to a log on disk before the reply is sent.
 import server/members
+import server/private_rows { Private }
 import server/saved_state
 import server/store
+import ../share/birds { Bird }
 import ../share/money { Prices }
-import ./incubation { Note }
+import ./incubation { Incubation, Note }
 import ./roles { Role }
 
 // A form shows the message that follows each `where`.
@@ -18,10 +20,26 @@ pub type Capacity = Int where 1 <= it <= 1_000, "Enter a number from 1 to 1,000.
 
 pub data Incubator { name: IncubatorName, capacity: Capacity, is_in_use: Bool = true }
 
+pub type Label = Text
+  where not it.is_blank() and it.char_count() <= 60, "Name the eggs in up to 60 characters."
+
+pub data Clutch { label: Label, bird: Bird, prices: Prices, incubation: Incubation }
+
+pub data OwnerIndex<T> { owner: store.Index<Text> }
+
+pub OwnerIndex<T: store.Row + Copy + Owned> is store.Indexes<Text, Private<T>> {
+  fn add_keys(edit self, _id: Text, stored: Private<T>) { @owner.add(stored.owner) }
+}
+
+// Each of its rows belongs to one neighbor, and only access.stet can open it.
+pub type OwnedTable<T: store.Row + Copy + Owned> =
+  store.Table<Text, Private<T>, store.InMemory, OwnerIndex<T>>
+
 pub type State {
   // By user id. Show these to others, and not email addresses.
   pub names: store.Table<Text, UserName> = store.Table(),
   pub incubators: store.Table<Text, Incubator> = store.Table(),  // by id
+  pub clutches: OwnedTable<Clutch> = store.Table(),
   pub prices: Prices = Prices { per_egg: 0.50, per_chick: 2.00 },
   pub notice: Note = "",
 }
@@ -48,17 +66,32 @@ pub State is saved_state.Stored {
   // This runs after every change, whichever mutation, job or sign-up made it. If a rule is broken,
   // nothing is saved.
   fn rules(before: State, after: State, edit tx: saved_state.Tx) {
-    State { names, incubators, prices, notice } = after
+    State { names, incubators, clutches, prices, notice } = after
     is_keeper = roles.is_keeper(tx.role)
 
     only_own_name = names.all_changes(before.names, (member_id, _, _) => member_id == tx.user_id)
     tx.guard_rule("only a keeper can set someone else's name", only_own_name or is_keeper)
 
     records_unchanged = incubators.all_changes(before.incubators, (_, _, _) => false)
+      and clutches.all_changes(before.clutches, (_, _, _) => false)
       and prices == before.prices
       and notice == before.notice
     kept_records =
       tx.keeps_rule("only a keeper changes the records", is_keeper or records_unchanged)
     proved require kept_records
+
+    same_clutches = clutches.all_changes(before.clutches, (_, old_row, new_row) => {
+      stored = old_row else return true
+      reader = private_rows.read_as(stored.owner)
+      was = stored.read(reader) else return false
+      changed = new_row else return was.incubation.checks.is_empty()
+      changed.read(reader) is some(now)
+        and now.incubation.eggs.size == was.incubation.eggs.size
+        and now.prices == was.prices
+    })
+
+    kept_clutches =
+      tx.keeps_rule("a clutch keeps its owner, its eggs and its prices", same_clutches)
+    proved require kept_clutches
   }
 }

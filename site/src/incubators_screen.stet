@@ -33,7 +33,12 @@ view IncubatorCard(incubator: Incubator) {
       <h2>{@details.name}</h2>
       if not @details.is_in_use { <span class="badge end">"Not in use"</span> }
     </div>
-    <p class="muted room">"Holds {@details.capacity} eggs"</p>
+    <progress
+      aria-label="Places taken"
+      max={@details.capacity}
+      value={incubator.developing}
+    ></progress>
+    <p class="muted room">"{incubator.developing} of {@details.capacity} places taken"</p>
     <div class="row">
       <button class="ghost" aria-label="Edit {@details.name}" on.click={@is_editing = true}>
         "Edit"

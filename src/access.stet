@@ -1,0 +1,39 @@
+// Who may see and do what. Queries and mutations get private rows from these functions, and don't
+// test the user themselves. What's only for keepers takes `Staff`.
+import calls
+import server/backend { User }
+import server/private_rows { Private }
+import server/store
+import ./roles
+import ./state { Clutch, OwnedTable, State }
+
+// This is the only way for an export to look inside a private row, as main.stet claims.
+pub fn open<T>(user: User, stored: Private<T>) -> read T? {
+  from stored
+  claim (result is not none) == (stored.owner == user.id or user.role >= roles.Role.keeper.rank())
+
+  stored.read(private_rows.read_as(if roles.is_keeper(user.role) { stored.owner } else { user.id }))
+}
+
+pub data Opened<T: Owned> { id: Text, owner_id: Text, row: T }
+
+// Someone else's row gets the same answer as one that doesn't exist.
+fn find<T: store.Row + Copy + Owned>(rows: OwnedTable<T>, user: User, id: Str) -> Opened<T>? {
+  stored = try rows.get(id)
+  Opened { id, owner_id: stored.owner, row: try open(user, stored) }
+}
+
+// Returns the rows that this user may see, oldest first.
+pub fn visible<T: store.Row + Copy + Owned>(rows: OwnedTable<T>, user: User) -> List<Opened<T>> {
+  ids = if roles.is_keeper(user.role) {
+    rows.all().keys()
+  } else {
+    rows.all_with_key(it => it.owner, user.id).keys()
+  }
+
+  ids.filter_map(id => find(rows, user, id))
+}
+
+pub fn clutch(db: State, user: User, id: Str) -> Opened<Clutch> {
+  find(db.clutches, user, id) else fail calls.not_found("That clutch wasn't found.")
+}

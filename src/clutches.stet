@@ -1,0 +1,38 @@
+// The clutches as their owners and the keeper see them.
+import server/backend { User }
+import ../share/birds { Bird }
+import ../share/fates { Fate }
+import ./access
+import ./access { Opened }
+import ./account
+import ./incubators
+import ./state { Clutch, State }
+
+pub data Summary {
+  key id: Text,
+  label: Text,
+  owner: Text,
+  bird: Bird,
+  set_at: Moment,
+  incubator: Text,
+  fates: List<Fate>,
+}
+
+// Gives a neighbor's own clutches, or everyone's to a keeper, with the last one that was set first.
+export query list(user: User, db: State) -> List<Summary> {
+  summaries = access.visible(db.clutches, user).map(clutch => summarize(db, clutch))
+  summaries.sorted_by(summary => summary.set_at).reversed()
+}
+
+fn summarize(db: State, clutch: Opened<Clutch>) -> Summary {
+  Clutch { label, bird, incubation, .. } = clutch.row
+  Summary {
+    id: clutch.id,
+    label,
+    owner: account.name_of(db, clutch.owner_id),
+    bird,
+    set_at: incubation.set_at,
+    incubator: incubators.name_of(db, incubation.incubator_id),
+    fates: incubation.eggs.map(egg => egg.fate()),
+  }
+}

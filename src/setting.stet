@@ -1,0 +1,38 @@
+// Putting eggs in an incubator.
+import calls
+import server/backend { Staff, Tx }
+import server/private_rows { Private }
+import ../share/birds { Bird }
+import ../share/fates { EggCount }
+import ./incubation { Incubation }
+import ./incubators
+import ./state { Clutch, Label, State }
+import ./timing { happened_at }
+
+pub data Setting {
+  label: Label,
+  bird: Bird,
+  egg_count: EggCount,
+  incubator_id: Text,
+  at: Moment? = none,
+}
+
+// Returns the new clutch's id.
+export mutation set_eggs(
+  staff: Staff,
+  edit db: State,
+  edit tx: Tx,
+  owner_id: Text,
+  setting: Setting,
+) -> Text {
+  if not db.names.has(owner_id) {
+    fail calls.invalid("Choose whose eggs these are.", field: "owner_id")
+  }
+
+  Setting { label, bird, egg_count, incubator_id, at } = setting
+  incubators.check_room(staff, db, incubator_id, egg_count)
+  incubation = Incubation(egg_count, incubator_id, happened_at(at, tx.now))
+  id = tx.new_id()
+  db.clutches.insert(id, Private(owner_id, Clutch { label, bird, prices: db.prices, incubation }))
+  id
+}

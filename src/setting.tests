@@ -1,0 +1,47 @@
+import calls { Edit }
+import server/scenarios { day }
+import ./account { joined }
+import ./clutches
+import ./incubators { Details }
+import ./main { play }
+import ./yard { Yard }
+
+with scenarios
+
+test "a clutch is listed for its owner and the keeper, and nobody else" {
+  play(() => {
+    yard = Yard()
+    _ = (yard.set(2, "Marans"), yard.set(3, "Silkies", Clock.now() - day))
+    listed = yard.ann.send(Server.clutches.list())
+    expect listed.map(clutch => (clutch.label, clutch.fates.size))
+      == [("Marans", 2), ("Silkies", 3)]
+    expect yard.keeper.send(Server.clutches.list()) == listed
+    expect joined("bo").send(Server.clutches.list()).is_empty()
+  })
+}
+
+test "eggs are only set in an incubator that's in use and has room" {
+  play(() => {
+    yard = Yard()
+    _ = yard.set(20)
+    expect yard.set(5) fails e and e.message == "Shed only has room for 4 more."
+    _ = yard.set(4)
+    expect yard.set(1) fails e and e.message == "Shed is full."
+
+    shed = Details { name: "Shed", capacity: 24 }
+    put_away = Edit.of(shed, Details { name: "Shed", capacity: 48, is_in_use: false })
+    _ = yard.keeper.send(Server.incubators.update(yard.shed, put_away))
+    expect yard.set(1) fails e and e.message == "Shed isn't in use."
+  })
+}
+
+test "eggs can't be set in the future, in the wrong year, for nobody, or by a neighbor" {
+  play(() => {
+    yard = Yard()
+    expect yard.set(6, at: Clock.now() + 1h) fails e and e.message == "That time hasn't come yet."
+    expect yard.set(6, at: Clock.now() - day * 366) fails e
+      and e.message.contains("over a year ago")
+    expect Yard { ..yard, ann_id: "nobody" }.set(6) fails e and e.message.contains("whose eggs")
+    expect Yard { ..yard, keeper: yard.ann }.set(6) fails e and e.kind is :forbidden
+  })
+}

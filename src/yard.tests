@@ -1,0 +1,21 @@
+// What most scenes start from: a keeper with two incubators, and a neighbor called Ann.
+import server/scenarios { TestClient }
+import ../share/fates { EggCount }
+import ./account { signed_in }
+import ./incubators { add_incubator }
+import ./people { invited }
+import ./setting { Setting }
+
+pub data Yard { keeper: TestClient, ann: TestClient, ann_id: Text, shed: Text, porch: Text }
+
+pub fn Yard.new() -> Yard {
+  (keeper, (ann, ann_id)) = (signed_in("keeper"), invited("ann"))
+  (shed, porch) = (add_incubator(keeper, "Shed", 24), add_incubator(keeper, "Porch", 6))
+  Yard { keeper, ann, ann_id, shed, porch }
+}
+
+// Sets some of Ann's chicken eggs in the shed, and returns the clutch's id.
+pub fn Yard.set(self, egg_count: EggCount, label: Str = "Marans", at: Moment? = none) -> Text {
+  eggs = Setting { label, bird: :chicken, egg_count, incubator_id: @shed, at }
+  @keeper.send(Server.setting.set_eggs(@ann_id, eggs))
+}
