@@ -18,6 +18,7 @@ h1, h2, h3, blockquote { overflow-wrap: anywhere }
 
 /* Signing in */
 .welcome {
+  --egg-width: 4rem;
   display: grid;
   grid-template-columns: repeat(auto-fit, minmax(min(20rem, 100%), 1fr));
   gap: 2rem 4rem;

@@ -2,11 +2,13 @@
 import calls
 import ../../share/joining { anyone_may_join }
 import ../../src/account
+import ./egg_art { EggRow }
 import ./form_parts { Field }
 
 pub view Welcome() {
   <main class="welcome">
     <div class="stack">
+      <EggRow fates={[:developing, :developing, :hatched, :hatched]}/>
       <h1>"Hatching for the Neighbors"</h1>
       <p class="lead">
         "Bring your eggs over, follow them from the first candling to the hatch, and take home chicks."

@@ -1,0 +1,38 @@
+import test_tabs { css, open_blank_tab }
+import server/scenarios { day, wait }
+import ./account { sign_in_by_form }
+import ./main { play }
+import ./yard { Yard }
+
+with scenarios, test_tabs
+
+// A scene starts on Monday, March 1, at 09:00 UTC.
+test "an owner's cards say when each clutch is due" {
+  play(() => {
+    yard = Yard()
+    tab = yard.ann.open_tab("/")
+    expect tab.is_visible("You have no eggs in an incubator right now.")
+    for age in [21, 0, 23, 20] { _ = yard.set(2, "Day {age}", Clock.now() - day * age) }
+    tab.reload()
+    expect tab.texts(css(".clutch h3")) == ["Day 0", "Day 20", "Day 21", "Day 23"]
+    expect tab.texts(css(".outlook strong"))
+      == ["Due in 21 days", "Due tomorrow", "Due today", "2 days past due"]
+    expect tab.texts(css(".outlook .end"))
+      == ["Mon, Mar 22", "Tue, Mar 2", "Mon, Mar 1", "Sat, Feb 27"]
+    expect tab.count(css(".egg.developing")) == 8
+  })
+}
+
+test "the due date is on the reader's calendar, and the countdown moves at their midnight" {
+  play(() => {
+    yard = Yard()
+    _ = yard.set(2)
+    tab = open_blank_tab()
+    tab.set_time_zone("Pacific/Honolulu")  // It's still Sunday there, at 23:00.
+    tab.visit("/")
+    sign_in_by_form(tab, "ann", "a-password")
+    expect tab.is_visible("Sun, Mar 21") and tab.is_visible("Due in 21 days")
+    wait(62m)
+    expect tab.is_visible("Due in 20 days")
+  })
+}
