@@ -50,3 +50,5 @@ blockquote { margin: 0; white-space: pre-line }
 .lines > div { display: flex; justify-content: space-between; gap: 1rem }
 .lines dt { color: inherit; font: inherit }
 .lines dd { margin: 0; font-variant-numeric: tabular-nums; white-space: nowrap }
+.roomy { gap: 2rem }
+progress { width: 100% }

@@ -5,6 +5,7 @@ import ../share/fates { Fate }
 import ./access
 import ./access { Opened }
 import ./account
+import ./history { Event }
 import ./incubators
 import ./state { Clutch, State }
 
@@ -18,10 +19,28 @@ pub data Summary {
   fates: List<Fate>,
 }
 
+// `found_by` is the index of the check that found that it had stopped developing.
+pub data ShownEgg { fate: Fate, found_by: Int? }
+
+pub data Detail { summary: Summary, eggs: List<ShownEgg>, events: List<Event> }
+
 // Gives a neighbor's own clutches, or everyone's to a keeper, with the last one that was set first.
 export query list(user: User, db: State) -> List<Summary> {
   summaries = access.visible(db.clutches, user).map(clutch => summarize(db, clutch))
   summaries.sorted_by(summary => summary.set_at).reversed()
+}
+
+export query get(user: User, db: State, id: Text) -> Detail {
+  clutch = access.clutch(db, user, id)
+  incubation = clutch.row.incubation
+  Detail {
+    summary: summarize(db, clutch),
+    eggs: incubation.eggs.map(egg => ShownEgg {
+      fate: egg.fate(),
+      found_by: incubation.checks.find_where(check => egg.found_at() == check.at),
+    }),
+    events: history.events(db, incubation),
+  }
 }
 
 fn summarize(db: State, clutch: Opened<Clutch>) -> Summary {

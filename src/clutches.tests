@@ -1,6 +1,6 @@
 import test_tabs { css, open_blank_tab }
 import server/scenarios { day, wait }
-import ./account { sign_in_by_form }
+import ./account { joined, sign_in_by_form }
 import ./main { play }
 import ./yard { Yard }
 
@@ -34,5 +34,20 @@ test "the due date is on the reader's calendar, and the countdown moves at their
     expect tab.is_visible("Sun, Mar 21") and tab.is_visible("Due in 21 days")
     wait(62m)
     expect tab.is_visible("Due in 20 days")
+  })
+}
+
+test "a clutch's screen has its eggs and its dates, and a stranger can't open it" {
+  play(() => {
+    yard = Yard()
+    id = yard.set(3, at: Clock.now() - day * 5)
+    tab = yard.ann.open_tab("/")
+    tab.click("Marans")
+    expect tab.texts(css("#headline")) == ["Due in 16 days"] and tab.is_visible("Day 5 of 21")
+    expect tab.texts(css(".tally dd")) == ["3", "0", "0", "0"]
+    expect tab.texts(css(".calendar dd"))
+      == ["Wed, Feb 24", "about Wed, Mar 3", "about Sun, Mar 14", "Wed, Mar 17"]
+    expect tab.texts(css(".story strong")) == ["Set in Shed"]
+    expect joined("bo").open_tab("/clutches/{id}").is_visible("That clutch wasn't found.")
   })
 }

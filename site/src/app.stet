@@ -3,6 +3,7 @@
 import calls { CallError }
 import site
 import ./account_screen
+import ./clutch_screen
 import ./home_screen
 import ./incubators_screen
 import ./layout { Layout }

@@ -1,0 +1,61 @@
+// One clutch, for its owner or the keeper.
+import ../../share/fates { Fate, Tally }
+import ../../share/schedule { Step }
+import ../../src/clutches { Summary }
+import ./clock
+import ./layout { Shell }
+import ./progress { headline, is_incubating, schedule_of }
+import ./story { Story }
+import ./tray { Counts, Tray }
+import ./wording { short_date }
+
+view ClutchScreen(id: Text) at "/clutches/{id}" in Shell {
+  live clutch = await Server.clutches.get(id)
+  live summary = @clutch.summary
+
+  <title>{@summary.label}</title>
+  <header>
+    <hgroup>
+      <h1>{@summary.label}</h1>
+      <p>"{@summary.owner} · {@summary.bird.label} · {@summary.incubator}"</p>
+    </hgroup>
+  </header>
+  <div class="columns">
+    <div class="wide stack roomy">
+      <div class="card stack">
+        <h2 id="headline">{headline(@summary, clock.today)}</h2>
+        <Tray eggs={@clutch.eggs}/>
+        <Counts tally={Tally(@summary.fates)}/>
+      </div>
+      <Story clutch={@clutch}/>
+    </div>
+    <div class="stack">
+      <Calendar clutch={@summary}/>
+    </div>
+  </div>
+}
+
+view Calendar(clutch: Summary) {
+  live schedule = schedule_of(clutch)
+  live day = @schedule.day_on(clock.today)
+
+  <div class="card stack calendar">
+    if is_incubating(clutch) {
+      <h2>"Day {@day} of {clutch.bird.days}"</h2>
+      <progress aria-label="Days so far" max={clutch.bird.days} value={@day}></progress>
+    } else {
+      <h2>"Dates"</h2>
+    }
+    <dl class="lines">
+      <div><dt>"Set"</dt><dd>{short_date(@schedule.set_on)}</dd></div>
+      for step in Step.all if step.kind is :candling and is_incubating(clutch) {
+        <div class="muted">
+          <dt>{step.label}</dt><dd>"about {short_date(@schedule.date_of(step))}"</dd>
+        </div>
+      }
+      <div>
+        <dt>"Due date"</dt><dd><strong>{short_date(@schedule.date_of(:hatch))}</strong></dd>
+      </div>
+    </dl>
+  </div>
+}
