@@ -7,6 +7,8 @@
   --font-size: 15px;
   --font-heading: "Iowan Old Style", "Palatino Linotype", Palatino, Georgia, serif;
   --background: light-dark(#fffbf3, #191613);
+  --carton: light-dark(#f0e4cd, #2b251e);
+  --carton-cup: light-dark(#fbf4e6, #37302a);
 }
 
 h1 { font-size: 2.1rem }

@@ -1,4 +1,5 @@
 import calls { Edit }
+import test_tabs { css }
 import server/scenarios { day }
 import ./account { joined }
 import ./clutches
@@ -43,5 +44,34 @@ test "eggs can't be set in the future, in the wrong year, for nobody, or by a ne
       and e.message.contains("over a year ago")
     expect Yard { ..yard, ann_id: "nobody" }.set(6) fails e and e.message.contains("whose eggs")
     expect Yard { ..yard, keeper: yard.ann }.set(6) fails e and e.kind is :forbidden
+  })
+}
+
+test "the keeper sets eggs by the form, and finds them in her table and the incubator"
+    with test_tabs {
+  play(() => {
+    yard = Yard()
+    tab = yard.keeper.open_tab("/clutches")
+    expect tab.is_visible("No eggs have been set yet.")
+    tab.click("Set eggs")
+    tab.type("Whose eggs", "an")
+    tab.click("ann (ann@example.com)")
+    tab.type("Breed or name", "Runners")
+    tab.type("Bird", "Duck (28 days)")
+    tab.type("How many eggs", "7")
+    tab.type("Incubator", "Porch (room for 6)")
+    tab.click("This happened earlier")
+    tab.type("When", "2027-02-27T18:30")
+    tab.click("Set the eggs")
+    expect tab.is_visible("Porch only has room for 6 more.")
+
+    tab.type("How many eggs", "5")
+    tab.click("Set the eggs")
+    expect tab.is_visible("Day 2 of 28") and tab.is_visible("ann · Duck · Porch")
+    tab.click("Clutches")
+    expect tab.texts(css("tbody td"))
+      == ["Runners", "ann", "Duck", "Incubating", "Mar 27, 2027", "5", "5", "0", "0", "0"]
+    tab.click("Incubators")
+    expect tab.texts(css(".room")) == ["0 of 24 places taken", "5 of 6 places taken"]
   })
 }

@@ -4,12 +4,14 @@ import calls { CallError }
 import site
 import ./account_screen
 import ./clutch_screen
+import ./clutches_screen
 import ./home_screen
 import ./incubators_screen
 import ./layout { Layout }
 import ./people_screen
 import ./prices_screen
 import ./reset_screens
+import ./setting_screens
 import ./sign_in { Welcome }
 
 // The page's settings, which an ordinary app leaves as they are.

@@ -1,5 +1,6 @@
 // What the forms share.
 import widgets/dialog
+import ../../share/birds { Bird }
 
 // An input and its label. If what's typed is refused, Stet puts the reason after the label, inside
 // the div.
@@ -19,4 +20,27 @@ pub view FormButtons(accept: Str, on.cancel) {
     <button type="button" on.click={on.cancel()}>"Cancel"</button>
     <button class="primary">{accept}</button>
   </footer>
+}
+
+pub view BirdField() {
+  <label>
+    "Bird"
+    <select name="bird">
+      for bird in Bird.all {
+        <option value={bird.name}>"{bird.label} ({bird.days} days)"</option>
+      }
+    </select>
+  </label>
+}
+
+// The field `at`. While it's left out, the server uses its own time.
+pub view WhenField() {
+  var is_earlier = false
+
+  <label>
+    <input type="checkbox" role="switch" checked={edit @is_earlier}/>"This happened earlier"
+  </label>
+  if @is_earlier {
+    <Field label="When" name="at" type="datetime-local" required/>
+  }
 }

@@ -38,6 +38,7 @@ pub view Shell(children: view()) in Layout {
       <nav>
         <NavLink section=""><Icon name={icons.house}/>"Home"</NavLink>
         if @is_keeper {
+          <NavLink section="clutches"><Icon name={icons.egg}/>"Clutches"</NavLink>
           <NavLink section="incubators"><Icon name={icons.thermometer}/>"Incubators"</NavLink>
           <NavLink section="people"><Icon name={icons.users}/>"People"</NavLink>
         }

@@ -6,7 +6,7 @@
   margin: 0;
   padding: 0.5rem;
   border-radius: var(--radius);
-  background: light-dark(#f0e4cd, #2b251e);
+  background: var(--carton);
   list-style: none;
 }
 
@@ -20,7 +20,7 @@
   gap: 0.15rem;
   padding: 0.6rem 0 0.4rem;
   border-radius: calc(var(--radius) * 0.8);
-  background: light-dark(#fbf4e6, #37302a);
+  background: var(--carton-cup);
 }
 
 .egg-number { position: absolute; inset: 0.25rem auto auto 0.4rem; font-size: 0.78rem; font-weight: 600 }

@@ -1,0 +1,81 @@
+// The keeper's form for putting eggs in an incubator.
+import router
+import text_search
+import widgets/combobox
+import ../../src/incubators { Incubator }
+import ../../src/people { Person }
+import ../../src/setting
+import ./form_parts { BirdField, Field, FormButtons, WhenField }
+import ./layout { Shell }
+
+view SetEggsScreen() at "/set-eggs" in Shell {
+  live everyone = await Server.people.list()
+  live places = await Server.incubators.list()
+
+  <title>"Set eggs"</title>
+  <hgroup>
+    <h1>"Set eggs"</h1>
+    <p>"Pencil a number on each egg, starting from 1."</p>
+  </hgroup>
+  <form
+    class="card reading"
+    on.submit={
+      id = await Server.setting.set_eggs(form)
+      router.push("/clutches/{id}")
+    }
+  >
+    <OwnerField everyone={@everyone}/>
+    <Field label="Breed or name" name="label" required autocomplete="off"/>
+    <div class="pair">
+      <BirdField/>
+      <Field label="How many eggs" name="egg_count" inputmode="numeric" required/>
+    </div>
+    <IncubatorField places={@places}/>
+    <WhenField/>
+    <FormButtons accept="Set the eggs" on.cancel={router.push("/")}/>
+  </form>
+}
+
+// Two neighbors may have the same name, so each is shown with their address.
+view OwnerField(everyone: List<Person>) {
+  var search = ""
+  live options = everyone
+    .filter(person => not person.is_disabled)
+    .map(person => combobox.Option { value: person.id, label: "{person.name} ({person.email})" })
+    .filter(option => text_search.contains(option.label, @search))
+
+  <div>
+    <label>
+      "Whose eggs"
+      <combobox.SearchableSelect
+        name="owner_id"
+        options={@options}
+        on.search={@search = value}
+        required
+      />
+    </label>
+    <small class="muted">
+      "If they aren't listed, " <a href="/people">"invite them"</a> " first."
+    </small>
+  </div>
+}
+
+pub view IncubatorField(places: List<Incubator>) {
+  live usable = places.filter(place => place.details.is_in_use)
+
+  <div>
+    <label>
+      "Incubator"
+      <select name="incubator_id" required>
+        for place in @usable {
+          <option value={place.id}>
+            "{place.details.name} (room for {max(0, place.details.capacity - place.developing)})"
+          </option>
+        }
+      </select>
+    </label>
+    if @usable.is_empty() {
+      <small><a href="/incubators">"Add an incubator"</a> " first."</small>
+    }
+  </div>
+}
