@@ -1,11 +1,14 @@
 // The clutches as their owners and the keeper see them.
-import server/backend { User }
+import calls { Seen }
+import server/backend { Staff, User }
+import server/private_rows { Private }
 import ../share/birds { Bird }
 import ../share/fates { Fate }
 import ./access
 import ./access { Opened }
 import ./account
 import ./history { Event }
+import ./incubation { Incubation }
 import ./incubators
 import ./state { Clutch, State }
 
@@ -22,7 +25,10 @@ pub data Summary {
 // `found_by` is the index of the check that found that it had stopped developing.
 pub data ShownEgg { fate: Fate, found_by: Int? }
 
-pub data Detail { summary: Summary, eggs: List<ShownEgg>, events: List<Event> }
+// The page passes this back with a change, which is refused if the clutch has changed since.
+pub data Version { id: Text, revision: Int }
+
+pub data Detail { version: Version, summary: Summary, eggs: List<ShownEgg>, events: List<Event> }
 
 // Gives a neighbor's own clutches, or everyone's to a keeper, with the last one that was set first.
 export query list(user: User, db: State) -> List<Summary> {
@@ -34,6 +40,7 @@ export query get(user: User, db: State, id: Text) -> Detail {
   clutch = access.clutch(db, user, id)
   incubation = clutch.row.incubation
   Detail {
+    version: Version { id, revision: clutch.row.revision },
     summary: summarize(db, clutch),
     eggs: incubation.eggs.map(egg => ShownEgg {
       fate: egg.fate(),
@@ -54,4 +61,18 @@ fn summarize(db: State, clutch: Opened<Clutch>) -> Summary {
     incubator: incubators.name_of(db, incubation.incubator_id),
     fates: incubation.eggs.map(egg => egg.fate()),
   }
+}
+
+pub fn change_clutch(
+  staff: Staff,
+  edit db: State,
+  seen: Seen<Version>,
+  change: fn(edit Incubation) fails calls.CallError,
+) {
+  Opened { id, owner_id, row } = access.clutch(db, User.of_staff(staff), seen.value.id)
+  seen.check_unchanged(Version { id, revision: row.revision })
+
+  var incubation = row.incubation
+  change(edit incubation)
+  db.clutches.put(id, Private(owner_id, Clutch { ..row, incubation, revision: row.revision + 1 }))
 }

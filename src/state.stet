@@ -23,7 +23,14 @@ pub data Incubator { name: IncubatorName, capacity: Capacity, is_in_use: Bool = 
 pub type Label = Text
   where not it.is_blank() and it.char_count() <= 60, "Name the eggs in up to 60 characters."
 
-pub data Clutch { label: Label, bird: Bird, prices: Prices, incubation: Incubation }
+// `revision` goes up with each change.
+pub data Clutch {
+  label: Label,
+  bird: Bird,
+  prices: Prices,
+  incubation: Incubation,
+  revision: Int = 1,
+}
 
 pub data OwnerIndex<T> { owner: store.Index<Text> }
 

@@ -1,7 +1,10 @@
 // What most scenes start from: a keeper with two incubators, and a neighbor called Ann.
+import calls { Seen }
 import server/scenarios { TestClient }
-import ../share/fates { EggCount }
+import ../share/fates { CheckKind, EggCount, Fate }
 import ./account { signed_in }
+import ./checks
+import ./clutches { Detail, Version }
 import ./incubators { add_incubator }
 import ./people { invited }
 import ./setting { Setting }
@@ -18,4 +21,12 @@ pub fn Yard.new() -> Yard {
 pub fn Yard.set(self, egg_count: EggCount, label: Str = "Marans", at: Moment? = none) -> Text {
   eggs = Setting { label, bird: :chicken, egg_count, incubator_id: @shed, at }
   @keeper.send(Server.setting.set_eggs(@ann_id, eggs))
+}
+
+pub fn Yard.clutch(self, id: Str) -> Detail { @keeper.send(Server.clutches.get(id)) }
+
+pub fn Yard.seen(self, id: Str) -> Seen<Version> { Seen.of(@clutch(id).version) }
+
+pub fn Yard.record(self, id: Str, kind: CheckKind, fates: [Fate], at: Moment? = none) {
+  @keeper.send(Server.checks.record(@seen(id), kind, fates, "", at))
 }
