@@ -37,3 +37,5 @@ pub fn visible<T: store.Row + Copy + Owned>(rows: OwnedTable<T>, user: User) -> 
 pub fn clutch(db: State, user: User, id: Str) -> Opened<Clutch> {
   find(db.clutches, user, id) else fail calls.not_found("That clutch wasn't found.")
 }
+
+pub fn may_change(user: User) -> Bool { roles.is_keeper(user.role) }

@@ -1,5 +1,6 @@
 import tasks
-import server/scenarios { day, kill, start }
+import test_tabs { css }
+import server/scenarios { becomes_true, day, kill, start }
 import ./main { play }
 import ./people { invited }
 import ./yard { Yard }
@@ -74,5 +75,68 @@ test "a check can't be in the future, and the eggs that it takes out free their 
       and e.message == "That time hasn't come yet."
     yard.record(id, :candling, [:infertile, :developing])
     expect yard.set(24) fails e and e.message == "Shed only has room for 23 more."
+  })
+}
+
+// ## Through the page
+
+test "an owner watches their clutch shrink as the keeper candles it and it hatches" with test_tabs {
+  play(() => {
+    yard = Yard()
+    id = yard.set(6, at: Clock.now() - day * 21)
+    (tab, anns_tab) = (yard.keeper.open_tab("/clutches/{id}"), yard.ann.open_tab("/clutches/{id}"))
+    tab.click("Candle")
+    for target in [
+      "Egg 1, developing", "Egg 2, developing", "Egg 1, infertile", "Lost", "Egg 5, developing",
+    ] {
+      tab.click(target)
+    }
+
+    expect tab.texts(css(".tally dd")) == ["4", "1", "1", "0"]
+    tab.type("Note for the owner", "Good veins.")
+    tab.click("This happened earlier")
+    tab.type("When", "2027-02-15T20:00")
+    tab.click("Save the candling")
+
+    tab.click("Record hatch")
+    expect tab.is_disabled("Egg 2, infertile")
+    for target in ["Lost", "Egg 6, developing", "Hatched", "Mark all the rest", "Save the hatch"] {
+      tab.click(target)
+    }
+
+    expect becomes_true(2s, () => anns_tab.is_visible("3 chicks from 6 eggs"))
+    expect anns_tab.texts(css(".fate"))
+      == ["Hatched", "Infertile", "Hatched", "Hatched", "Lost", "Lost"]
+    expect anns_tab.texts(css(".tally dd")) == ["0", "1", "2", "3"]
+    expect anns_tab.texts(css(".story .day")) == ["Day 0", "Day 7", "Day 21"]
+    expect anns_tab.texts(css(".story .counts"))
+      == ["6 developing", "4 developing, 1 infertile, 1 lost", "1 infertile, 2 lost, 3 hatched"]
+    expect anns_tab.count(css(".story .egg")) == 6 + 4 + 3
+      and anns_tab.count(css(".tray .hatched")) == 3
+    expect anns_tab.is_visible("Good veins.")
+    expect not anns_tab.is_visible("More") and not anns_tab.is_visible("Correct check 1")
+    anns_tab.visit("/clutches/{id}/correct/0")
+    expect anns_tab.is_visible("Only the keeper can do that.")
+  })
+}
+
+test "the keeper corrects an earlier check, and undoes the last" with test_tabs {
+  play(() => {
+    yard = Yard()
+    id = yard.set(3, at: Clock.now() - day * 14)
+    yard.record(id, :candling, [:infertile, :developing, :developing], Clock.now() - day * 7)
+    yard.record(id, :candling, [:infertile, :developing, :lost])
+    tab = yard.keeper.open_tab("/clutches/{id}")
+    tab.click("Correct check 1")
+    expect tab.is_disabled("Egg 3, lost")
+    for target in ["Egg 1, infertile", "Egg 2, developing", "Save the correction"] {
+      tab.click(target)
+    }
+
+    expect tab.texts(css(".fate")) == ["Developing", "Infertile", "Lost"]
+
+    for target in ["More", "Undo the last check", "Undo it"] { tab.click(target) }
+    expect tab.texts(css(".fate")) == ["Developing", "Infertile", "Developing"]
+    expect tab.texts(css(".story .day")) == ["Day 0", "Day 7"]
   })
 }

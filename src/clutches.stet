@@ -18,6 +18,7 @@ pub data Summary {
   owner: Text,
   bird: Bird,
   set_at: Moment,
+  last_checked: Moment?,
   incubator: Text,
   fates: List<Fate>,
 }
@@ -28,7 +29,13 @@ pub data ShownEgg { fate: Fate, found_by: Int? }
 // The page passes this back with a change, which is refused if the clutch has changed since.
 pub data Version { id: Text, revision: Int }
 
-pub data Detail { version: Version, summary: Summary, eggs: List<ShownEgg>, events: List<Event> }
+pub data Detail {
+  version: Version,
+  summary: Summary,
+  eggs: List<ShownEgg>,
+  events: List<Event>,
+  may_change: Bool,
+}
 
 // Gives a neighbor's own clutches, or everyone's to a keeper, with the last one that was set first.
 export query list(user: User, db: State) -> List<Summary> {
@@ -47,6 +54,7 @@ export query get(user: User, db: State, id: Text) -> Detail {
       found_by: incubation.checks.find_where(check => egg.found_at() == check.at),
     }),
     events: history.events(db, incubation),
+    may_change: access.may_change(user),
   }
 }
 
@@ -58,6 +66,7 @@ fn summarize(db: State, clutch: Opened<Clutch>) -> Summary {
     owner: account.name_of(db, clutch.owner_id),
     bird,
     set_at: incubation.set_at,
+    last_checked: incubation.checks.last()?.at,
     incubator: incubators.name_of(db, incubation.incubator_id),
     fates: incubation.eggs.map(egg => egg.fate()),
   }

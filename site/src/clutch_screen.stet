@@ -3,6 +3,7 @@ import ../../share/fates { Fate, Tally }
 import ../../share/schedule { Step }
 import ../../src/clutches { Summary }
 import ./clock
+import ./clutch_actions { ClutchActions }
 import ./layout { Shell }
 import ./progress { headline, is_incubating, schedule_of }
 import ./story { Story }
@@ -19,6 +20,7 @@ view ClutchScreen(id: Text) at "/clutches/{id}" in Shell {
       <h1>{@summary.label}</h1>
       <p>"{@summary.owner} · {@summary.bird.label} · {@summary.incubator}"</p>
     </hgroup>
+    if @clutch.may_change { <ClutchActions clutch={@clutch}/> }
   </header>
   <div class="columns">
     <div class="wide stack roomy">

@@ -44,3 +44,7 @@ pub view WhenField() {
     <Field label="When" name="at" type="datetime-local" required/>
   }
 }
+
+pub view NoteField(label: Str, ...textarea) {
+  <div><label>{label} <textarea name="note" rows="2" ...></textarea></label></div>
+}

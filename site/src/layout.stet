@@ -52,6 +52,13 @@ pub view Shell(children: view()) in Layout {
   <toasts.ToastList/>
 }
 
+// For a keeper's form whose queries a neighbor may run too. The server refuses what it would send.
+pub view KeeperOnly(children: view()) in Shell {
+  live is_keeper = await Server.account.is_keeper()
+
+  if @is_keeper { children() } else { <p class="empty">"Only the keeper can do that."</p> }
+}
+
 view NavLink(section: Str, children: view()) {
   live is_current = (router.segments().first() else "") == section
 

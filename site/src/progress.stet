@@ -1,7 +1,7 @@
 // How far along a clutch is.
 import time { Date }
 import ../../share/fates { Tally }
-import ../../share/schedule { Schedule }
+import ../../share/schedule { Schedule, Step }
 import ../../src/clutches { Summary }
 import ./clock { day_of }
 
@@ -10,6 +10,10 @@ pub fn schedule_of(clutch: Summary) -> Schedule {
 }
 
 pub fn is_incubating(clutch: Summary) -> Bool { clutch.fates.has(:developing) }
+
+pub fn next_step(clutch: Summary, today: Date) -> Step {
+  schedule_of(clutch).next_step(clutch.last_checked.map(at => day_of(at)), today)
+}
 
 pub fn headline(clutch: Summary, today: Date) -> Text {
   if not is_incubating(clutch) {

@@ -20,6 +20,7 @@ view SetEggsScreen() at "/set-eggs" in Shell {
   <form
     class="card reading"
     on.submit={
+      // allow(unchecked-edit): This adds a clutch, and replaces nothing.
       id = await Server.setting.set_eggs(form)
       router.push("/clutches/{id}")
     }

@@ -18,7 +18,17 @@ pub view Story(clutch: Detail) {
         <li>
           <span class="day">"Day {@schedule.day_on(day_of(entry.at))}"</span>
           <div class="entry">
-            <EventText entry={entry}/>
+            <EventText entry={entry}>
+              if clutch.may_change and entry.what is :checked(index, _) {
+                <a
+                  class="end"
+                  href="/clutches/{clutch.version.id}/correct/{index}"
+                  aria-label="Correct check {index + 1}"
+                >
+                  "Correct"
+                </a>
+              }
+            </EventText>
           </div>
         </li>
       }
@@ -26,13 +36,14 @@ pub view Story(clutch: Detail) {
   </div>
 }
 
-view EventText(entry: Event) {
+view EventText(entry: Event, children: view()) {
   // Only the living are drawn, so the row gets shorter as the clutch does.
   live living = entry.fates.filter(fate => fate is :developing | :hatched)
 
   <div class="row">
     <strong>{title_of(entry.what)}</strong>
     <small class="muted">{locale.date_time(entry.at)}</small>
+    children()
   </div>
   if not @living.is_empty() { <EggRow fates={@living}/> }
   if not entry.fates.is_empty() {

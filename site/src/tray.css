@@ -23,6 +23,8 @@
   background: var(--carton-cup);
 }
 
+button.cup:enabled:hover { box-shadow: 0 0 0 2px var(--ring) }
+button.cup:disabled { background: none; opacity: 0.6 }
 .egg-number { position: absolute; inset: 0.25rem auto auto 0.4rem; font-size: 0.78rem; font-weight: 600 }
 .fate { font-size: 0.76rem; color: var(--muted-foreground) }
 

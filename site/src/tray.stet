@@ -1,5 +1,5 @@
 // A clutch's eggs, with the numbers that the keeper pencils on their shells.
-import ../../share/fates { Fate, Tally }
+import ../../share/fates { CheckKind, Fate, Tally }
 import ../../src/clutches { ShownEgg }
 import ./egg_art { EggArt }
 
@@ -23,4 +23,68 @@ pub view Counts(tally: Tally) {
       </div>
     }
   </dl>
+}
+
+// What the keeper has marked and not yet saved, by each egg's position.
+pub type Marks = Map<Int, Fate>
+
+// `correcting` is the index of the check that's being corrected, or none for a new one.
+fn is_open(egg: ShownEgg, correcting: Int?) -> Bool {
+  egg.found_by is none or egg.found_by == correcting
+}
+
+pub fn marked_fates(eggs: [ShownEgg], marks: Marks, correcting: Int?) -> List<Fate> {
+  List.filled_by(eggs.size, i => {
+    if is_open(eggs[i], correcting) and marks.get(i) is some(mark) { mark } else { eggs[i].fate }
+  })
+}
+
+// The keeper picks a fate, and then taps each egg that it applies to.
+pub view MarkingTray(
+  eggs: List<ShownEgg>,
+  kind: CheckKind,
+  edit marks: Marks,
+  correcting: Int? = none,
+) {
+  var brush = if kind is :hatch { Fate.hatched } else { Fate.infertile }
+  live marked = marked_fates(eggs, @marks, correcting)
+
+  fn mark_the_rest() {
+    for i, fate in copy @marked {
+      if fate is :developing { @marks[i] = @brush }
+    }
+  }
+
+  <div class="row">
+    <span>"Tap each egg that's"</span>
+    <div class="segmented" role="group" aria-label="What to mark eggs as">
+      for fate in Fate.all if fate is not :developing and kind.can_find(fate) {
+        <button type="button" aria-pressed={fate == @brush} on.click={@brush = fate}>
+          {fate.label()}
+        </button>
+      }
+    </div>
+    <button type="button" class="ghost end" on.click={mark_the_rest()}>"Mark all the rest"</button>
+  </div>
+  <div class="tray">
+    for i, fate in @marked key i {
+      <button
+        type="button"
+        class="plain cup"
+        aria-label="Egg {i + 1}, {fate.name}"
+        disabled={not is_open(eggs[i], correcting)}
+        on.click={@marks[i] = if fate == @brush { :developing } else { @brush }}
+      >
+        <span class="egg-number">{i + 1}</span>
+        <EggArt fate={fate}/>
+        <span class="fate">{fate.label()}</span>
+      </button>
+    }
+  </div>
+  <Counts tally={Tally(@marked)}/>
+  if not @marked.has(:developing) {
+    <p class="muted">"This finishes the clutch, and its owner can then accept the bill."</p>
+  } else if kind is :hatch {
+    <p class="muted">"Leave any late eggs as developing, and record them when you know."</p>
+  }
 }
