@@ -12,8 +12,9 @@
 }
 
 h1 { font-size: 2.1rem }
-h2 { font-size: 1.35rem }
-h3 { font-size: 1.2rem }
+h2 { font-size: 1.45rem }
+h3 { font-size: 1.3rem }
+h2, h3 { font-family: var(--font-heading) }
 h1, h2, h3, blockquote { overflow-wrap: anywhere }
 .brand { font-family: var(--font-heading); font-size: 1.3rem }
 .account-name { max-width: 12rem; overflow: hidden; text-overflow: ellipsis }
@@ -45,12 +46,12 @@ fieldset[name=code] { display: contents }
 .cards { display: grid; grid-template-columns: repeat(auto-fill, minmax(min(19rem, 100%), 1fr)); gap: 1rem; padding: 0; list-style: none }
 .cards > li { margin: 0 }
 .pair { display: grid; grid-template-columns: repeat(auto-fit, minmax(min(11rem, 100%), 1fr)); gap: 1rem }
-.reading { max-width: 38rem }
+main:has(> .reading) { max-width: 46rem }
 .columns { align-items: start }
 blockquote { margin: 0; white-space: pre-line }
 .lines { display: grid; grid-template-columns: 1fr; gap: 0.6rem; margin: 0 }
 .lines > div { display: flex; justify-content: space-between; gap: 1rem }
 .lines dt { color: inherit; font: inherit }
 .lines dd { margin: 0; font-variant-numeric: tabular-nums; white-space: nowrap }
-.roomy { gap: 2rem }
+main > section { border-top: 0; padding-top: 0 }
 progress { width: 100% }

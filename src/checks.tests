@@ -114,7 +114,7 @@ test "an owner watches their clutch shrink as the keeper candles it and it hatch
     expect anns_tab.count(css(".story .egg")) == 6 + 4 + 3
       and anns_tab.count(css(".tray .hatched")) == 3
     expect anns_tab.is_visible("Good veins.")
-    expect not anns_tab.is_visible("More") and not anns_tab.is_visible("Correct check 1")
+    expect not anns_tab.is_visible("More") and not anns_tab.is_visible("Edit check 1")
     anns_tab.visit("/clutches/{id}/correct/0")
     expect anns_tab.is_visible("Only the keeper can do that.")
   })
@@ -127,7 +127,7 @@ test "the keeper corrects an earlier check, and undoes the last" with test_tabs 
     yard.record(id, :candling, [:infertile, :developing, :developing], Clock.now() - day * 7)
     yard.record(id, :candling, [:infertile, :developing, :lost])
     tab = yard.keeper.open_tab("/clutches/{id}")
-    tab.click("Correct check 1")
+    tab.click("Edit check 1")
     expect tab.is_disabled("Egg 3, lost")
     for target in ["Egg 1, infertile", "Egg 2, developing", "Save the correction"] {
       tab.click(target)

@@ -22,18 +22,16 @@ view ClutchScreen(id: Text) at "/clutches/{id}" in Shell {
     </hgroup>
     if @clutch.may_change { <ClutchActions clutch={@clutch}/> }
   </header>
-  <div class="columns">
-    <div class="wide stack roomy">
-      <div class="card stack">
-        <h2 id="headline">{headline(@summary, clock.today)}</h2>
-        <Tray eggs={@clutch.eggs}/>
-        <Counts tally={Tally(@summary.fates)}/>
-      </div>
-      <Story clutch={@clutch}/>
+  <div class="panels">
+    <div class="card stack">
+      <h2 id="headline">{headline(@summary, clock.today)}</h2>
+      <Tray eggs={@clutch.eggs}/>
+      <Counts tally={Tally(@summary.fates)}/>
     </div>
-    <div class="stack">
+    <aside class="stack">
       <Calendar clutch={@summary}/>
-    </div>
+    </aside>
+    <Story clutch={@clutch}/>
   </div>
 }
 

@@ -3,8 +3,8 @@
 .eggshell { stroke-width: 1.4 }
 
 .developing .eggshell { fill: #fbb85a; stroke: #d9812a }
-.veins { fill: none; stroke: #c2410c; stroke-width: 1.1; stroke-linecap: round }
-.embryo { fill: #8f2a0e }
+.glow { fill: #fed98e }
+.embryo { fill: #c2501a }
 
 .infertile .eggshell { fill: light-dark(#fffdf6, #e8e1d0); stroke: #b9ac92 }
 .yolk { fill: #f7e9b9 }

@@ -10,11 +10,8 @@ pub view EggArt(fate: Fate) {
     }
     match fate {
       :developing => {
-        <path
-          class="veins"
-          d="M20 28q-1-6-6-10M20 28q4-4 5-11M20 28q6-2 11 1M20 28q4 4 5 11M20 28q-2 6-8 9M20 28q-6-2-11 0"
-        />
-        <circle class="embryo" cx="20" cy="28" r="3.8"/>
+        <circle class="glow" cx="20" cy="28" r="11.5"/>
+        <path class="embryo" d="M22 21a7 7 0 1 0 3 11c-3 1-5-1-3-3a4 4 0 0 0 0-8Z"/>
       }
       :infertile => <circle class="yolk" cx="20" cy="29" r="7.5"/>
       :lost => <ellipse class="blood-ring" cx="20" cy="28" rx="9" ry="7.5"/>

@@ -23,9 +23,9 @@ pub view Story(clutch: Detail) {
                 <a
                   class="end"
                   href="/clutches/{clutch.version.id}/correct/{index}"
-                  aria-label="Correct check {index + 1}"
+                  aria-label="Edit check {index + 1}"
                 >
-                  "Correct"
+                  "Edit"
                 </a>
               }
             </EventText>
