@@ -41,8 +41,8 @@ fn set_up_users(name: Str) -> Customer {
     people: [user],
     staff: [copy keeper],
     staff_only: [
-      "/_calls/people/*", "/_calls/checks/*", "/_calls/incubators/*", "/_calls/setting/*",
-      "/_calls/terms/update",
+      "/_calls/people/*", "/_calls/checks/*", "/_calls/failures/*", "/_calls/incubators/*",
+      "/_calls/setting/*", "/_calls/terms/update",
     ],
     refused: [(signed_out, "/_calls/account/my_name")],
     leavers: [(leaver, keeper.new_call(Server.people.set_disabled(leaver_id, true)))],

@@ -7,6 +7,7 @@ import ../share/fates { Fate }
 import ./access
 import ./access { Opened }
 import ./account
+import ./billing
 import ./history { Event }
 import ./incubation { Incubation }
 import ./incubators
@@ -24,7 +25,7 @@ pub data Summary {
 }
 
 // `found_by` is the index of the check that found that it had stopped developing.
-pub data ShownEgg { fate: Fate, found_by: Int? }
+pub data ShownEgg { fate: Fate, found_by: Int?, is_waived: Bool }
 
 // The page passes this back with a change, which is refused if the clutch has changed since.
 pub data Version { id: Text, revision: Int }
@@ -46,14 +47,16 @@ export query list(user: User, db: State) -> List<Summary> {
 export query get(user: User, db: State, id: Text) -> Detail {
   clutch = access.clutch(db, user, id)
   incubation = clutch.row.incubation
+  failures = db.failures.all().values()
   Detail {
     version: Version { id, revision: clutch.row.revision },
     summary: summarize(db, clutch),
     eggs: incubation.eggs.map(egg => ShownEgg {
       fate: egg.fate(),
       found_by: incubation.checks.find_where(check => egg.found_at() == check.at),
+      is_waived: billing.is_waived(incubation, egg, failures),
     }),
-    events: history.events(db, incubation),
+    events: history.events(db, incubation, failures),
     may_change: access.may_change(user),
   }
 }

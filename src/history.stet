@@ -1,16 +1,22 @@
 // The story of a clutch, in the order that it happened.
 import ../share/fates { CheckKind, Fate }
+import ./billing { Failure }
 import ./incubation { Incubation }
 import ./incubators
 import ./state { State }
 
-pub type Happening = set(incubator: Text) | checked(index: Int, kind: CheckKind)
+pub type Happening =
+  | set(incubator: Text)
+  | checked(index: Int, kind: CheckKind)
+  | failed(incubator: Text, caught: Int)
 
-// `fates` is how the eggs were counted at the time.
+// `fates` is how the eggs were counted then. Only the setting and the checks have that.
 pub data Event { at: Moment, what: Happening, fates: List<Fate> = [], note: Text = "" }
 
-pub fn events(db: State, clutch: Incubation) -> List<Event> {
-  [setting(db, clutch)] + checks(clutch)
+// The sort is stable, so a failure comes before a check at the same time, as it does for the bill.
+pub fn events(db: State, clutch: Incubation, failures: [Failure]) -> List<Event> {
+  setbacks = failures.filter_map(failure => setback(db, clutch, failure))
+  ([setting(db, clutch)] + setbacks + checks(clutch)).sorted_by(event => event.at)
 }
 
 fn setting(db: State, clutch: Incubation) -> Event {
@@ -29,4 +35,12 @@ fn checks(clutch: Incubation) -> List<Event> {
     fates = clutch.eggs.map(egg => egg.fate_at(check.at))
     Event { at: check.at, what: :checked(index, check.kind), fates, note: check.note }
   })
+}
+
+fn setback(db: State, clutch: Incubation, failure: Failure) -> Event? {
+  caught = clutch.eggs.count(egg => failure.caught(clutch, egg))
+  if caught == 0 { return none }
+
+  incubator = incubators.name_of(db, failure.incubator_id)
+  Event { at: failure.at, what: :failed(incubator, caught), note: failure.note }
 }

@@ -5,6 +5,7 @@ import ./account
 import ./account_mail
 import ./checks
 import ./clutches
+import ./failures
 import ./incubators
 import ./people
 import ./reset
@@ -24,6 +25,7 @@ pub fn add(edit router: backend.Router) {
   account.add_routes(edit router)
   checks.add_routes(edit router)
   clutches.add_routes(edit router)
+  failures.add_routes(edit router)
   incubators.add_routes(edit router)
   people.add_routes(edit router)
   reset.add_routes(edit router)

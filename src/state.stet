@@ -6,6 +6,7 @@ import server/saved_state
 import server/store
 import ../share/birds { Bird }
 import ../share/money { Prices }
+import ./billing { Failure }
 import ./incubation { Incubation, Note }
 import ./roles { Role }
 
@@ -46,6 +47,7 @@ pub type State {
   // By user id. Show these to others, and not email addresses.
   pub names: store.Table<Text, UserName> = store.Table(),
   pub incubators: store.Table<Text, Incubator> = store.Table(),  // by id
+  pub failures: store.Table<Text, Failure> = store.Table(),
   pub clutches: OwnedTable<Clutch> = store.Table(),
   pub prices: Prices = Prices { per_egg: 0.50, per_chick: 2.00 },
   pub notice: Note = "",
@@ -73,13 +75,14 @@ pub State is saved_state.Stored {
   // This runs after every change, whichever mutation, job or sign-up made it. If a rule is broken,
   // nothing is saved.
   fn rules(before: State, after: State, edit tx: saved_state.Tx) {
-    State { names, incubators, clutches, prices, notice } = after
+    State { names, incubators, failures, clutches, prices, notice } = after
     is_keeper = roles.is_keeper(tx.role)
 
     only_own_name = names.all_changes(before.names, (member_id, _, _) => member_id == tx.user_id)
     tx.guard_rule("only a keeper can set someone else's name", only_own_name or is_keeper)
 
     records_unchanged = incubators.all_changes(before.incubators, (_, _, _) => false)
+      and failures.all_changes(before.failures, (_, _, _) => false)
       and clutches.all_changes(before.clutches, (_, _, _) => false)
       and prices == before.prices
       and notice == before.notice

@@ -1,6 +1,8 @@
 // These tests break each rule in `State.rules` on purpose. The mutations never do, so nothing else
 // would notice if a rule were weakened or removed.
 
+const outage = Failure { incubator_id: "shed", at: Moment.epoch(), note: "" }
+
 fn clutch_of(egg_count: Int) -> Clutch {
   incubation = Incubation(egg_count, "shed", Moment.epoch())
   Clutch {
@@ -70,4 +72,9 @@ test "a clutch keeps its owner, its eggs and its prices" {
   )
   expect keeper_may(current => current.clutches.remove("new"))
   expect not keeper_may(current => current.clutches.remove("hatched"))
+}
+
+test "only a keeper can record a failure" {
+  expect keeper_may(current => current.failures.put("1", outage))
+  expect not is_allowed("ann", current => current.failures.put("1", outage))
 }

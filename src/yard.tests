@@ -1,10 +1,11 @@
 // What most scenes start from: a keeper with two incubators, and a neighbor called Ann.
 import calls { Seen }
-import server/scenarios { TestClient }
+import server/scenarios { day, TestClient }
 import ../share/fates { CheckKind, EggCount, Fate }
 import ./account { signed_in }
 import ./checks
 import ./clutches { Detail, Version }
+import ./failures
 import ./incubators { add_incubator }
 import ./people { invited }
 import ./setting { Setting }
@@ -29,4 +30,24 @@ pub fn Yard.seen(self, id: Str) -> Seen<Version> { Seen.of(@clutch(id).version) 
 
 pub fn Yard.record(self, id: Str, kind: CheckKind, fates: [Fate], at: Moment? = none) {
   @keeper.send(Server.checks.record(@seen(id), kind, fates, "", at))
+}
+
+// Records a failure, and returns its id.
+pub fn Yard.break_down(self, incubator_id: Str, at: Moment? = none) -> Text {
+  @keeper.send(Server.failures.record(incubator_id, "", at))
+}
+
+// Eight eggs were set 21 days ago. Day 7 found one infertile and one lost, and an hour ago the
+// hatch found another infertile, two more lost and three chicks.
+pub fn Yard.finished_clutch(self, label: Str = "Marans") -> Text {
+  id = @set(8, label, Clock.now() - day * 21)
+  early: List<Fate> = [:infertile, :lost]
+  @record(id, :candling, early + List.filled(6, Fate.developing), Clock.now() - day * 14)
+  @record(
+    id,
+    :hatch,
+    early + [:infertile, :lost, :lost, :hatched, :hatched, :hatched],
+    Clock.now() - 1h,
+  )
+  id
 }

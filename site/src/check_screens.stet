@@ -37,6 +37,11 @@ view RecordScreen(id: Text, kind: CheckKind) at "/clutches/{id}/record/{kind}" i
       router.push("/clutches/{id}")
     }
   >
+    if @clutch.events.any(entry => entry.what is :failed(_, _)) {
+      <p class="alert warning">
+        "These eggs have been through a failure. Lost eggs are waived and infertile ones aren't, so if you can't tell which an egg is, mark it as lost."
+      </p>
+    }
     <MarkingTray eggs={@clutch.eggs} kind={kind} marks={edit @marks}/>
     <NoteField label="Note for the owner"/>
     <WhenField/>

@@ -1,11 +1,14 @@
 // The keeper's incubators.
 import icons { Icon }
+import ../../src/failures
 import ../../src/incubators { Incubator }
+import ./failure_log { FailureDialog, FailureLog }
 import ./incubator_forms { IncubatorEditor, NewIncubatorDialog }
 import ./layout { Shell }
 
 view IncubatorsScreen() at "/incubators" in Shell {
   live listed = await Server.incubators.list()
+  live logged = await Server.failures.list()
   var is_adding = false
 
   <title>"Incubators"</title>
@@ -21,12 +24,14 @@ view IncubatorsScreen() at "/incubators" in Shell {
   <ul class="cards">
     for incubator in @listed { <IncubatorCard incubator={incubator}/> }
   </ul>
+  <FailureLog logged={@logged}/>
   if @is_adding { <NewIncubatorDialog on.close={@is_adding = false}/> }
 }
 
 view IncubatorCard(incubator: Incubator) {
   live details = incubator.details
   var is_editing = false
+  var has_failed = false
 
   <li class="card stack">
     <div class="row">
@@ -40,10 +45,16 @@ view IncubatorCard(incubator: Incubator) {
     ></progress>
     <p class="muted room">"{incubator.developing} of {@details.capacity} places taken"</p>
     <div class="row">
+      <button aria-label="Record a failure of {@details.name}" on.click={@has_failed = true}>
+        <Icon name={icons.zap_off}/>"Record a failure"
+      </button>
       <button class="ghost" aria-label="Edit {@details.name}" on.click={@is_editing = true}>
         "Edit"
       </button>
     </div>
+    if @has_failed {
+      <FailureDialog incubator={incubator} on.close={@has_failed = false}/>
+    }
     if @is_editing {
       <IncubatorEditor incubator={incubator} on.close={@is_editing = false}/>
     }

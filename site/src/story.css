@@ -23,3 +23,6 @@ li:last-child .entry { border-color: transparent }
   background: var(--dot, #e39a3b);
   box-shadow: 0 0 0 0.35rem var(--background);
 }
+
+.failed { --dot: var(--destructive) }
+.failed strong { color: var(--destructive) }

@@ -15,7 +15,7 @@ pub view Story(clutch: Detail) {
     <h2>"From eggs to chicks"</h2>
     <ol class="story">
       for i, entry in clutch.events key i {
-        <li>
+        <li class.failed={entry.what is :failed(_, _)}>
           <span class="day">"Day {@schedule.day_on(day_of(entry.at))}"</span>
           <div class="entry">
             <EventText entry={entry}>
@@ -56,5 +56,7 @@ fn title_of(what: Happening) -> Text {
   match what {
     :set(incubator) => "Set in {incubator}"
     :checked(_, kind) => kind.label()
+    :failed(incubator, caught) =>
+      "{incubator} failed, with {caught.with_noun("egg", "eggs")} developing"
   }
 }

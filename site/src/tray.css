@@ -27,6 +27,8 @@ button.cup:enabled:hover { box-shadow: 0 0 0 2px var(--ring) }
 button.cup:disabled { background: none; opacity: 0.6 }
 .egg-number { position: absolute; inset: 0.25rem auto auto 0.4rem; font-size: 0.78rem; font-weight: 600 }
 .fate { font-size: 0.76rem; color: var(--muted-foreground) }
+.waived { background: var(--success-soft) }
+.waived .fate { color: var(--success); font-weight: 600 }
 
 .tally { display: grid; grid-template-columns: repeat(4, 1fr); gap: 0; margin: 0; text-align: center }
 .tally > div { display: flex; flex-direction: column-reverse; gap: 0 }

@@ -6,10 +6,13 @@ import ./egg_art { EggArt }
 pub view Tray(eggs: List<ShownEgg>) {
   <ol class="tray">
     for i, egg in eggs key i {
-      <li class="cup">
+      <li class="cup" class.waived={egg.is_waived}>
         <span class="egg-number">{i + 1}</span>
         <EggArt fate={egg.fate}/>
-        <span class="fate">{egg.fate.label()}</span>
+        <span class="fate">
+          {egg.fate.label()}
+          if egg.is_waived { ", no fee" }
+        </span>
       </li>
     }
   </ol>

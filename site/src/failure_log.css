@@ -1,0 +1,1 @@
+.failure { display: grid; gap: 0.3rem }

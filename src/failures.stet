@@ -1,0 +1,70 @@
+// The keeper's log of incubator failures.
+import server/backend { Staff, Tx, User }
+import ./access
+import ./access { Opened }
+import ./account
+import ./billing { Failure }
+import ./incubation { Note }
+import ./incubators
+import ./state { Clutch, State }
+import ./timing { happened_at }
+
+// A clutch that had `caught` eggs developing in the incubator, of which `lost` have since been
+// lost.
+pub data Affected { key id: Text, label: Text, owner: Text, caught: Int, lost: Int }
+
+pub data LoggedFailure {
+  key id: Text,
+  incubator: Text,
+  at: Moment,
+  note: Text,
+  affected: List<Affected>,
+}
+
+// Gives the latest first.
+export query list(staff: Staff, db: State) -> List<LoggedFailure> {
+  clutches = access.visible(db.clutches, User.of_staff(staff))
+  logged = db.failures.all().map(row => {
+    failure = row.value()
+    LoggedFailure {
+      id: row.key(),
+      incubator: incubators.name_of(db, failure.incubator_id),
+      at: failure.at,
+      note: failure.note,
+      affected: clutches.filter_map(clutch => effect_on(db, clutch, failure)),
+    }
+  })
+
+  logged.sorted_by(failure => failure.at).reversed()
+}
+
+fn effect_on(db: State, clutch: Opened<Clutch>, failure: Failure) -> Affected? {
+  Clutch { label, incubation, .. } = clutch.row
+  caught = incubation.eggs.filter(egg => failure.caught(incubation, egg))
+  if caught.is_empty() { return none }
+
+  Affected {
+    id: clutch.id,
+    label,
+    owner: account.name_of(db, clutch.owner_id),
+    caught: caught.size,
+    lost: caught.count(egg => egg is :lost(_)),
+  }
+}
+
+export mutation record(
+  _: Staff,
+  edit db: State,
+  edit tx: Tx,
+  incubator_id: Text,
+  note: Note,
+  at: Moment?,
+) -> Text {
+  _ = incubators.find(db, incubator_id)
+  id = tx.new_id()
+  db.failures.insert(id, Failure { incubator_id, at: happened_at(at, tx.now), note })
+  id
+}
+
+// A failure is never edited, so its id is enough to say what the keeper saw.
+export mutation remove(_: Staff, edit db: State, id: Text) { db.failures.remove(id) }

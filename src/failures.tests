@@ -1,0 +1,60 @@
+import test_tabs { css }
+import server/scenarios { becomes_true, day }
+import ./main { play }
+import ./yard { Yard }
+import ./clutches
+
+with scenarios
+
+test "the keeper records a failure late, and it takes its place in the owner's story"
+    with test_tabs {
+  play(() => {
+    yard = Yard()
+    id = yard.finished_clutch()
+    tab = yard.keeper.open_tab("/incubators")
+    tab.click("Record a failure of Shed")
+    tab.type("What happened, for the owners to read", "The power went out.")
+    tab.click("This happened earlier")
+    tab.type("When", "2027-02-18T03:00")
+    tab.click("Record the failure")
+    expect tab.texts(css(".affected")) == ["Marans (ann): 6 developing then, 2 lost since"]
+
+    anns_tab = yard.ann.open_tab("/clutches/{id}")
+    expect anns_tab.texts(css(".story strong"))
+      == ["Set in Shed", "Candling", "Shed failed, with 6 eggs developing", "Hatch"]
+    expect anns_tab.is_visible("The power went out.")
+    expect anns_tab.texts(css(".waived .egg-number")) == ["4", "5"]
+
+    tab.click(css(".list button"))
+    tab.click("Remove it")
+    expect tab.is_visible("Nothing has failed so far.")
+    expect becomes_true(2s, () => anns_tab.count(css(".waived")) == 0)
+  })
+}
+
+test "an owner isn't told of a failure that caught none of their eggs" {
+  play(() => {
+    yard = Yard()
+    id = yard.finished_clutch()
+    untouched = yard.ann.send(Server.clutches.get(id))
+    _ = yard.break_down(yard.porch, Clock.now() - day * 10)
+    _ = yard.break_down(yard.shed, Clock.now() - day * 22)
+    _ = yard.break_down(yard.shed)
+    expect yard.ann.send(Server.clutches.get(id)) == untouched
+    expect yard.keeper.send(Server.failures.list()).map(failure => failure.affected.size)
+      == [0, 0, 0]
+  })
+}
+
+test "only a keeper records or removes a failure, of a real incubator, in the past" {
+  play(() => {
+    yard = Yard()
+    id = yard.break_down(yard.shed)
+    expect yard.ann.send(Server.failures.record(yard.shed, "", none)) fails e
+      and e.kind is :forbidden
+    expect yard.ann.send(Server.failures.remove(id)) fails e and e.kind is :forbidden
+    expect yard.break_down("attic") fails e and e.message == "There's no such incubator."
+    expect yard.break_down(yard.shed, Clock.now() + 1h) fails e
+      and e.message == "That time hasn't come yet."
+  })
+}
