@@ -34,7 +34,7 @@ Money:
 - Prices are in US dollars, from $0 to $100, and start at $0.50 an egg and $2.00 a chick. No money moves through the app.
 - A clutch has 1 to 100 eggs, of one kind of bird. Its due date is the day it was set, on the reader's calendar, plus that bird's usual days.
 - Only a hatch can find chicks. It may take several days, with a record for each.
-- Until the bill is accepted, the keeper can correct any check, which keeps its time, or undo the latest.
+- Until the bill is accepted, the keeper can correct any check, which keeps its time, or undo the latest check or move. Those are never refused for lack of room.
 - A clutch with no checks can be put back among the requests, to mend a wrong count or time.
 - Eggs are only set in, or moved to, an incubator that's in use and has room. Only developing eggs take room.
 - An owner is told of a failure, with the keeper's note, only if they had eggs developing in it.

@@ -8,6 +8,7 @@ import ./state { State }
 pub type Happening =
   | set(incubator: Text)
   | checked(index: Int, kind: CheckKind)
+  | moved(incubator: Text)
   | failed(incubator: Text, caught: Int)
 
 // `fates` is how the eggs were counted then. Only the setting and the checks have that.
@@ -16,7 +17,9 @@ pub data Event { at: Moment, what: Happening, fates: List<Fate> = [], note: Text
 // The sort is stable, so a failure comes before a check at the same time, as it does for the bill.
 pub fn events(db: State, clutch: Incubation, failures: [Failure]) -> List<Event> {
   setbacks = failures.filter_map(failure => setback(db, clutch, failure))
-  ([setting(db, clutch)] + setbacks + checks(clutch)).sorted_by(event => event.at)
+  ([setting(db, clutch)] + setbacks + moves(db, clutch) + checks(clutch)).sorted_by(
+    event => event.at
+  )
 }
 
 fn setting(db: State, clutch: Incubation) -> Event {
@@ -27,6 +30,14 @@ fn setting(db: State, clutch: Incubation) -> Event {
     ),
     fates: List.filled(clutch.eggs.size, Fate.developing),
   }
+}
+
+fn moves(db: State, clutch: Incubation) -> List<Event> {
+  stays = clutch.earlier_stays
+  List.filled_by(stays.size, index => {
+    next_id = stays.get(index + 1)?.incubator_id else clutch.incubator_id
+    Event { at: stays[index].until, what: :moved(incubators.name_of(db, next_id)) }
+  })
 }
 
 fn checks(clutch: Incubation) -> List<Event> {

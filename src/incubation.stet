@@ -147,6 +147,12 @@ pub fn Incubation.move_to(edit self, incubator_id: Str, at: Moment) {
   @there_since = at
 }
 
+pub fn Incubation.undo_last_move(edit self) {
+  stay = @earlier_stays.pop() else fail calls.invalid("There's no move to undo.")
+  @incubator_id = stay.incubator_id
+  @there_since = stay.since
+}
+
 // At the very moment of a move, the clutch counts as being in both incubators.
 pub fn Incubation.was_in(self, incubator_id: Str, at: Moment) -> Bool {
   (incubator_id == @incubator_id and @there_since <= at)

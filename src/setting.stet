@@ -1,9 +1,11 @@
-// Putting eggs in an incubator.
-import calls
-import server/backend { Staff, Tx }
+// Putting eggs in an incubator, and moving them to another.
+import calls { Seen }
+import server/backend { Now, Staff, Tx, User }
 import server/private_rows { Private }
 import ../share/birds { Bird }
 import ../share/fates { EggCount }
+import ./access
+import ./clutches { change_clutch, Version }
 import ./incubation { Incubation }
 import ./incubators
 import ./state { Clutch, Label, State }
@@ -35,4 +37,21 @@ export mutation set_eggs(
   id = tx.new_id()
   db.clutches.insert(id, Private(owner_id, Clutch { label, bird, prices: db.prices, incubation }))
   id
+}
+
+export mutation move_eggs(
+  staff: Staff,
+  now: Now,
+  edit db: State,
+  seen: Seen<Version>,
+  incubator_id: Text,
+  at: Moment?,
+) {
+  moving = access.clutch(db, User.of_staff(staff), seen.value.id).row.incubation
+  incubators.check_room(staff, db, incubator_id, moving.tally().developing)
+  change_clutch(staff, edit db, seen, clutch => clutch.move_to(incubator_id, happened_at(at, now)))
+}
+
+export mutation undo_move(staff: Staff, edit db: State, seen: Seen<Version>) {
+  change_clutch(staff, edit db, seen, clutch => clutch.undo_last_move())
 }

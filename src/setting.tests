@@ -1,6 +1,7 @@
 import calls { Edit }
 import test_tabs { css }
 import server/scenarios { day }
+import ../share/fates { Fate }
 import ./account { joined }
 import ./clutches
 import ./incubators { Details }
@@ -73,5 +74,50 @@ test "the keeper sets eggs by the form, and finds them in her table and the incu
       == ["Runners", "ann", "Duck", "Incubating", "Mar 27, 2027", "5", "5", "0", "0", "0"]
     tab.click("Incubators")
     expect tab.texts(css(".room")) == ["0 of 24 places taken", "5 of 6 places taken"]
+  })
+}
+
+test "once eggs are moved, only their new incubator's failures waive them" with test_tabs {
+  play(() => {
+    yard = Yard()
+    id = yard.set(2, at: Clock.now() - day * 3)
+    tab = yard.keeper.open_tab("/clutches/{id}")
+    for target in ["More", "Move to another incubator", "This happened earlier"] {
+      tab.click(target)
+    }
+
+    tab.type("When", "2027-02-27T12:00")
+    tab.click("Move them")
+    expect tab.is_visible("ann · Chicken · Porch")
+
+    _ = yard.break_down(yard.shed, Clock.now() - 4h)
+    yard.record(id, :candling, [:lost, :developing], Clock.now() - 3h)
+    _ = yard.break_down(yard.porch, Clock.now() - 2h)
+    yard.record(id, :candling, [:lost, :lost])
+    tab.reload()
+    expect tab.texts(css(".fate")) == ["Lost", "Lost, no fee"]
+    expect tab.texts(css(".story strong")) == [
+      "Set in Shed",
+      "Moved to Porch",
+      "Candling",
+      "Porch failed, with 1 egg developing",
+      "Candling",
+    ]
+
+    for target in ["More", "Undo the last move", "Undo it"] { tab.click(target) }
+    expect tab.texts(css(".fate")) == ["Lost, no fee", "Lost, no fee"]
+  })
+}
+
+test "a move needs a keeper, and room for the eggs that are still developing" {
+  play(() => {
+    yard = Yard()
+    id = yard.set(7)
+    moving = Server.setting.move_eggs(yard.seen(id), yard.porch, none)
+    expect yard.ann.send(moving) fails e and e.kind is :forbidden
+    expect yard.keeper.send(moving) fails e and e.message == "Porch only has room for 6 more."
+    yard.record(id, :candling, [:infertile] + List.filled(6, Fate.developing))
+    yard.keeper.send(Server.setting.move_eggs(yard.seen(id), yard.porch, none))
+    expect yard.keeper.send(Server.incubators.list()).map(place => place.developing) == [0, 6]
   })
 }

@@ -5,13 +5,17 @@ import widgets/dialog
 import widgets/menus
 import ../../src/checks
 import ../../src/clutches { Detail }
+import ../../src/incubators
+import ../../src/setting
 import ./clock
+import ./form_parts { FormButtons, FormDialog, IncubatorField, WhenField }
 import ./progress { is_incubating, next_step }
 
 pub view ClutchActions(clutch: Detail) {
   live id = clutch.version.id
   live decision = calls.deciding_on(clutch.version)
   live next = next_step(clutch.summary, clock.today).kind
+  var is_moving = false
 
   action undo_last_check() {
     skip if running
@@ -27,6 +31,15 @@ pub view ClutchActions(clutch: Detail) {
     }
   }
 
+  action undo_last_move() {
+    skip if running
+
+    detail = "The eggs will count as having stayed where they were."
+    if await dialog.confirm("Undo the last move?", detail, accept: "Undo it") {
+      await Server.setting.undo_move(@decision.seen)
+    }
+  }
+
   <div class="row">
     if is_incubating(clutch.summary) {
       <a class="button" class.primary={@next is :candling} href="/clutches/{@id}/record/candling">
@@ -38,9 +51,43 @@ pub view ClutchActions(clutch: Detail) {
     }
     <menus.Menu class="icon" aria-label="More">
       view label() { <Icon name={icons.ellipsis}/> }
+      if is_incubating(clutch.summary) {
+        <menus.MenuItem on.click={@is_moving = true}>"Move to another incubator"</menus.MenuItem>
+      }
+      if clutch.events.any(entry => entry.what is :moved(_)) {
+        <menus.MenuItem on.click={undo_last_move()}>"Undo the last move"</menus.MenuItem>
+      }
       if clutch.summary.last_checked is not none {
         <menus.MenuItem on.click={undo_last_check()}>"Undo the last check"</menus.MenuItem>
       }
     </menus.Menu>
   </div>
+  if @is_moving {
+    <MoveDialog
+      leaving={clutch.summary.incubator}
+      on.close={@is_moving = false}
+      on.move={await Server.setting.move_eggs(@decision.seen, value.incubator_id, value.at)}
+    />
+  }
+}
+
+data Move { incubator_id: Text, at: Moment? }
+
+view MoveDialog(leaving: Str, on.move: Move, on.close) {
+  live places = Server.incubators.list()
+
+  <FormDialog heading="Move the eggs from {leaving}" on.close={on.close()}>
+    if @places is some(places) {
+      <form
+        on.submit={
+          await on.move(form)
+          on.close()
+        }
+      >
+        <IncubatorField places={places.filter(place => place.details.name != leaving)}/>
+        <WhenField/>
+        <FormButtons accept="Move them" on.cancel={on.close()}/>
+      </form>
+    }
+  </FormDialog>
 }

@@ -1,6 +1,7 @@
 // What the forms share.
 import widgets/dialog
 import ../../share/birds { Bird }
+import ../../src/incubators { Incubator }
 
 // An input and its label. If what's typed is refused, Stet puts the reason after the label, inside
 // the div.
@@ -47,4 +48,24 @@ pub view WhenField() {
 
 pub view NoteField(label: Str, ...textarea) {
   <div><label>{label} <textarea name="note" rows="2" ...></textarea></label></div>
+}
+
+pub view IncubatorField(places: List<Incubator>) {
+  live usable = places.filter(place => place.details.is_in_use)
+
+  <div>
+    <label>
+      "Incubator"
+      <select name="incubator_id" required>
+        for place in @usable {
+          <option value={place.id}>
+            "{place.details.name} (room for {max(0, place.details.capacity - place.developing)})"
+          </option>
+        }
+      </select>
+    </label>
+    if @usable.is_empty() {
+      <small><a href="/incubators">"Add an incubator"</a> " first."</small>
+    }
+  </div>
 }

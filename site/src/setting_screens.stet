@@ -2,10 +2,10 @@
 import router
 import text_search
 import widgets/combobox
-import ../../src/incubators { Incubator }
+import ../../src/incubators
 import ../../src/people { Person }
 import ../../src/setting
-import ./form_parts { BirdField, Field, FormButtons, WhenField }
+import ./form_parts { BirdField, Field, FormButtons, IncubatorField, WhenField }
 import ./layout { Shell }
 
 view SetEggsScreen() at "/set-eggs" in Shell {
@@ -58,25 +58,5 @@ view OwnerField(everyone: List<Person>) {
     <small class="muted">
       "If they aren't listed, " <a href="/people">"invite them"</a> " first."
     </small>
-  </div>
-}
-
-pub view IncubatorField(places: List<Incubator>) {
-  live usable = places.filter(place => place.details.is_in_use)
-
-  <div>
-    <label>
-      "Incubator"
-      <select name="incubator_id" required>
-        for place in @usable {
-          <option value={place.id}>
-            "{place.details.name} (room for {max(0, place.details.capacity - place.developing)})"
-          </option>
-        }
-      </select>
-    </label>
-    if @usable.is_empty() {
-      <small><a href="/incubators">"Add an incubator"</a> " first."</small>
-    }
   </div>
 }

@@ -56,6 +56,7 @@ fn title_of(what: Happening) -> Text {
   match what {
     :set(incubator) => "Set in {incubator}"
     :checked(_, kind) => kind.label()
+    :moved(incubator) => "Moved to {incubator}"
     :failed(incubator, caught) =>
       "{incubator} failed, with {caught.with_noun("egg", "eggs")} developing"
   }
