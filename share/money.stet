@@ -23,3 +23,11 @@ pub fn Bill.total(self) -> Usd {
 
   @egg_fees() + @chick_fees() - @waived_fees()
 }
+
+// A clutch is billed as soon as none of its eggs is developing.
+pub table Stage | label: Str {
+  incubating    | "Incubating"
+  billed        | "Bill ready"
+  accepted      | "To pay"
+  paid          | "Paid"
+}

@@ -5,7 +5,7 @@ import server/backend { User }
 import server/private_rows { Private }
 import server/store
 import ./roles
-import ./state { Clutch, OwnedTable, State }
+import ./state { AcceptedBill, Clutch, OwnedTable, State }
 
 // This is the only way for an export to look inside a private row, as main.stet claims.
 pub fn open<T>(user: User, stored: Private<T>) -> read T? {
@@ -38,4 +38,10 @@ pub fn clutch(db: State, user: User, id: Str) -> Opened<Clutch> {
   find(db.clutches, user, id) else fail calls.not_found("That clutch wasn't found.")
 }
 
+pub fn accepted_bill(db: State, user: User, clutch_id: Str) -> AcceptedBill? {
+  find(db.bills, user, clutch_id)?.row
+}
+
 pub fn may_change(user: User) -> Bool { roles.is_keeper(user.role) }
+
+pub fn may_accept(user: User, clutch: Opened<Clutch>) -> Bool { clutch.owner_id == user.id }

@@ -41,8 +41,8 @@ fn set_up_users(name: Str) -> Customer {
     people: [user],
     staff: [copy keeper],
     staff_only: [
-      "/_calls/people/*", "/_calls/checks/*", "/_calls/failures/*", "/_calls/incubators/*",
-      "/_calls/setting/*", "/_calls/terms/update",
+      "/_calls/people/*", "/_calls/bills/set_paid", "/_calls/checks/*", "/_calls/failures/*",
+      "/_calls/incubators/*", "/_calls/setting/*", "/_calls/terms/update",
     ],
     refused: [(signed_out, "/_calls/account/my_name")],
     leavers: [(leaver, keeper.new_call(Server.people.set_disabled(leaver_id, true)))],
@@ -54,4 +54,6 @@ fn add_records(keeper: TestClient, neighbor: TestClient, name: Str) {
   (shed, porch) = (add_incubator(keeper, "{name} shed"), add_incubator(keeper, "{name} porch"))
   yard = Yard { keeper, ann: neighbor, ann_id: id_of(keeper, name), shed, porch }
   yard.record(yard.set(2, name), :candling, [:infertile, :developing])
+  yard.accept(yard.finished_clutch(name))
+  _ = yard.finished_clutch(name)
 }

@@ -4,6 +4,7 @@ import server/backend { Staff, User }
 import server/private_rows { Private }
 import ../share/birds { Bird }
 import ../share/fates { Fate }
+import ../share/money { Bill, Stage }
 import ./access
 import ./access { Opened }
 import ./account
@@ -22,6 +23,8 @@ pub data Summary {
   last_checked: Moment?,
   incubator: Text,
   fates: List<Fate>,
+  bill: Bill,
+  stage: Stage,
 }
 
 // `found_by` is the index of the check that found that it had stopped developing.
@@ -35,34 +38,43 @@ pub data Detail {
   summary: Summary,
   eggs: List<ShownEgg>,
   events: List<Event>,
+  accepted_at: Moment?,
+  paid_at: Moment?,
   may_change: Bool,
+  may_accept: Bool,
+  may_mark_paid: Bool,
 }
 
 // Gives a neighbor's own clutches, or everyone's to a keeper, with the last one that was set first.
 export query list(user: User, db: State) -> List<Summary> {
-  summaries = access.visible(db.clutches, user).map(clutch => summarize(db, clutch))
+  summaries = access.visible(db.clutches, user).map(clutch => summarize(db, user, clutch))
   summaries.sorted_by(summary => summary.set_at).reversed()
 }
 
 export query get(user: User, db: State, id: Text) -> Detail {
   clutch = access.clutch(db, user, id)
   incubation = clutch.row.incubation
-  failures = db.failures.all().values()
+  accepted = access.accepted_bill(db, user, id)
+  failures = accepted?.failures else db.all_failures()
   Detail {
     version: Version { id, revision: clutch.row.revision },
-    summary: summarize(db, clutch),
+    summary: summarize(db, user, clutch),
     eggs: incubation.eggs.map(egg => ShownEgg {
       fate: egg.fate(),
       found_by: incubation.checks.find_where(check => egg.found_at() == check.at),
       is_waived: billing.is_waived(incubation, egg, failures),
     }),
     events: history.events(db, incubation, failures),
-    may_change: access.may_change(user),
+    accepted_at: accepted?.at,
+    paid_at: db.payments.get(id),
+    may_change: access.may_change(user) and accepted is none,
+    may_accept: access.may_accept(user, clutch) and stage_of(db, clutch) is :billed,
+    may_mark_paid: access.may_change(user) and accepted is not none,
   }
 }
 
-fn summarize(db: State, clutch: Opened<Clutch>) -> Summary {
-  Clutch { label, bird, incubation, .. } = clutch.row
+fn summarize(db: State, user: User, clutch: Opened<Clutch>) -> Summary {
+  Clutch { label, bird, prices, incubation, .. } = clutch.row
   Summary {
     id: clutch.id,
     label,
@@ -72,7 +84,16 @@ fn summarize(db: State, clutch: Opened<Clutch>) -> Summary {
     last_checked: incubation.checks.last()?.at,
     incubator: incubators.name_of(db, incubation.incubator_id),
     fates: incubation.eggs.map(egg => egg.fate()),
+    bill: access.accepted_bill(db, user, clutch.id)?.bill
+      else billing.bill_for(incubation, prices, db.all_failures()),
+    stage: stage_of(db, clutch),
   }
+}
+
+fn stage_of(db: State, clutch: Opened<Clutch>) -> Stage {
+  if db.payments.has(clutch.id) { return :paid }
+  if db.bills.has(clutch.id) { return :accepted }
+  if clutch.row.incubation.is_finished() { :billed } else { :incubating }
 }
 
 pub fn change_clutch(
@@ -82,6 +103,10 @@ pub fn change_clutch(
   change: fn(edit Incubation) fails calls.CallError,
 ) {
   Opened { id, owner_id, row } = access.clutch(db, User.of_staff(staff), seen.value.id)
+  if db.bills.has(id) {
+    fail calls.invalid("Its owner has accepted the bill, so this clutch can't change.")
+  }
+
   seen.check_unchanged(Version { id, revision: row.revision })
 
   var incubation = row.incubation

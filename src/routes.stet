@@ -3,6 +3,7 @@ import server/backend
 import server/http
 import ./account
 import ./account_mail
+import ./bills
 import ./checks
 import ./clutches
 import ./failures
@@ -23,6 +24,7 @@ pub fn config() -> http.Config {
 // A file's add_routes serves its queries and mutations.
 pub fn add(edit router: backend.Router) {
   account.add_routes(edit router)
+  bills.add_routes(edit router)
   checks.add_routes(edit router)
   clutches.add_routes(edit router)
   failures.add_routes(edit router)

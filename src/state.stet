@@ -5,7 +5,7 @@ import server/private_rows { Private }
 import server/saved_state
 import server/store
 import ../share/birds { Bird }
-import ../share/money { Prices }
+import ../share/money { Bill, Prices }
 import ./billing { Failure }
 import ./incubation { Incubation, Note }
 import ./roles { Role }
@@ -33,6 +33,9 @@ pub data Clutch {
   revision: Int = 1,
 }
 
+// It keeps a copy of the failures that its clutch went through, to explain its waivers for good.
+pub data AcceptedBill { bill: Bill, failures: List<Failure>, at: Moment }
+
 pub data OwnerIndex<T> { owner: store.Index<Text> }
 
 pub OwnerIndex<T: store.Row + Copy + Owned> is store.Indexes<Text, Private<T>> {
@@ -49,11 +52,15 @@ pub type State {
   pub incubators: store.Table<Text, Incubator> = store.Table(),  // by id
   pub failures: store.Table<Text, Failure> = store.Table(),
   pub clutches: OwnedTable<Clutch> = store.Table(),
+  pub bills: OwnedTable<AcceptedBill> = store.Table(),      // by clutch id
+  pub payments: store.Table<Text, Moment> = store.Table(),  // by clutch id
   pub prices: Prices = Prices { per_egg: 0.50, per_chick: 2.00 },
   pub notice: Note = "",
 }
 
 pub State is store.Tables
+
+pub fn State.all_failures(self) -> List<Failure> { @failures.all().values() }
 
 pub const database = saved_state.Database<State>.new()
 
@@ -75,7 +82,7 @@ pub State is saved_state.Stored {
   // This runs after every change, whichever mutation, job or sign-up made it. If a rule is broken,
   // nothing is saved.
   fn rules(before: State, after: State, edit tx: saved_state.Tx) {
-    State { names, incubators, failures, clutches, prices, notice } = after
+    State { names, incubators, failures, clutches, bills, payments, prices, notice } = after
     is_keeper = roles.is_keeper(tx.role)
 
     only_own_name = names.all_changes(before.names, (member_id, _, _) => member_id == tx.user_id)
@@ -84,6 +91,7 @@ pub State is saved_state.Stored {
     records_unchanged = incubators.all_changes(before.incubators, (_, _, _) => false)
       and failures.all_changes(before.failures, (_, _, _) => false)
       and clutches.all_changes(before.clutches, (_, _, _) => false)
+      and payments.all_changes(before.payments, (_, _, _) => false)
       and prices == before.prices
       and notice == before.notice
     kept_records =
@@ -103,5 +111,30 @@ pub State is saved_state.Stored {
     kept_clutches =
       tx.keeps_rule("a clutch keeps its owner, its eggs and its prices", same_clutches)
     proved require kept_clutches
+
+    stays_fixed = bills.all_old_rows(before.bills, _ => false)
+      and clutches.all_changes(before.clutches, (id, _, _) => not before.bills.has(id))
+    kept_bills =
+      tx.keeps_rule("an accepted bill never changes, and nor does its clutch", stays_fixed)
+    proved require kept_bills
+
+    rightly_accepted = bills.all_changes(before.bills, (id, _, new_row) => {
+      stored = new_row else return true
+      reader = private_rows.read_as(tx.user_id)
+      stored.read(reader) is some(accepted)
+        and clutches.get(id) is some(stored_clutch)
+        and stored_clutch.read(reader) is some(clutch)
+        and clutch.incubation.is_finished()
+        and accepted.bill
+          == billing.bill_for(clutch.incubation, clutch.prices, before.all_failures())
+    })
+
+    kept_acceptance =
+      tx.keeps_rule("only an owner accepts, and only their clutch's final bill", rightly_accepted)
+    proved require kept_acceptance
+
+    paid_in_order = payments.all_changes(before.payments, (id, _, _) => bills.has(id))
+    kept_payments = tx.keeps_rule("only an accepted bill is marked as paid", paid_in_order)
+    proved require kept_payments
   }
 }

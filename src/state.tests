@@ -19,11 +19,18 @@ fn hatched_clutch() -> Clutch {
   clutch
 }
 
-// Ann has one clutch that has just been set, and one that has hatched.
+fn bill_of(owner: Str, chicks: Int, waived: Int = 0) -> Private<AcceptedBill> {
+  bill = Bill { prices: clutch_of(2).prices, eggs: 2, chicks, waived }
+  Private(owner, AcceptedBill { bill, failures: [], at: Moment.epoch() })
+}
+
+// Ann has a clutch that has just been set, one that has hatched, and one whose bill she accepted.
 fn sample_state() -> State {
   var sample = State {}
   sample.clutches.put("new", Private("ann", clutch_of(2)))
   sample.clutches.put("hatched", Private("ann", hatched_clutch()))
+  sample.clutches.put("accepted", Private("ann", hatched_clutch()))
+  sample.bills.put("accepted", bill_of("ann", chicks: 1))
   sample
 }
 
@@ -77,4 +84,29 @@ test "a clutch keeps its owner, its eggs and its prices" {
 test "only a keeper can record a failure" {
   expect keeper_may(current => current.failures.put("1", outage))
   expect not is_allowed("ann", current => current.failures.put("1", outage))
+}
+
+test "an accepted bill never changes, and nor does its clutch" {
+  expect not keeper_may(current => current.bills.remove("accepted"))
+  expect not is_allowed("ann", current => current.bills.remove("accepted"))
+  expect not is_allowed("ann", current => current.bills.put("accepted", bill_of("ann", chicks: 0)))
+  expect not keeper_may(current => current.clutches.put("accepted", Private("ann", clutch_of(2))))
+}
+
+test "only an owner accepts, and only their clutch's final bill" {
+  expect is_allowed("ann", current => current.bills.put("hatched", bill_of("ann", chicks: 1)))
+  expect not is_allowed(
+    "ann",
+    current => current.bills.put("hatched", bill_of("ann", chicks: 1, waived: 1)),
+  )
+  expect not is_allowed("ann", current => current.bills.put("new", bill_of("ann", chicks: 0)))
+  expect not keeper_may(
+    current => current.bills.put("hatched", bill_of(each("ann", "hen"), chicks: 1))
+  )
+}
+
+test "only an accepted bill is marked as paid, and only by a keeper" {
+  expect keeper_may(current => current.payments.put("accepted", Moment.epoch()))
+  expect not keeper_may(current => current.payments.put("hatched", Moment.epoch()))
+  expect not is_allowed("ann", current => current.payments.put("accepted", Moment.epoch()))
 }

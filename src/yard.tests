@@ -3,6 +3,7 @@ import calls { Seen }
 import server/scenarios { day, TestClient }
 import ../share/fates { CheckKind, EggCount, Fate }
 import ./account { signed_in }
+import ./bills
 import ./checks
 import ./clutches { Detail, Version }
 import ./failures
@@ -50,4 +51,8 @@ pub fn Yard.finished_clutch(self, label: Str = "Marans") -> Text {
     Clock.now() - 1h,
   )
   id
+}
+
+pub fn Yard.accept(self, id: Str) {
+  @ann.send(Server.bills.accept(id, Seen.of(@clutch(id).summary.bill)))
 }
