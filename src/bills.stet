@@ -7,6 +7,7 @@ import ./access
 import ./billing
 import ./state { AcceptedBill, State }
 
+// allow(mass-assignment): The bill that was seen is only compared.
 export mutation accept(user: User, now: Now, edit db: State, id: Text, seen: Seen<Bill>) {
   clutch = access.clutch(db, user, id)
   if not access.may_accept(user, clutch) {

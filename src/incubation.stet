@@ -1,6 +1,6 @@
 // A clutch's eggs from the moment that they're set: where they've been, and what each check found.
 import calls
-import ../share/fates { CheckKind, EggCount, Fate, max_eggs, Tally }
+import ../share/fates { CheckKind, EggCount, Fate, max_eggs }
 
 pub type Note = Text where it.char_count() <= 500, "Keep the note to 500 characters."
 
@@ -67,7 +67,7 @@ pub fn Incubation.new(egg_count: EggCount, incubator_id: Str, set_at: Moment) ->
   }
 }
 
-pub fn Incubation.tally(self) -> Tally { Tally(@eggs.map(egg => egg.fate())) }
+pub fn Incubation.developing(self) -> Int { @eggs.count(egg => egg is :developing) }
 
 pub fn Incubation.is_finished(self) -> Bool { @eggs.all(egg => egg is not :developing) }
 
@@ -75,6 +75,8 @@ pub fn Incubation.is_finished(self) -> Bool { @eggs.all(egg => egg is not :devel
 // A check comes with the fate of every egg, in order, as the keeper's tray shows them.
 
 pub fn Incubation.add_check(edit self, check: Check, fates: [Fate]) {
+  claim keeps_other_findings(old @eggs, @eggs, check.at)
+
   if check.at < @set_at {
     fail calls.invalid("That's before the eggs were set.", field: "at")
   }
@@ -92,23 +94,37 @@ pub fn Incubation.add_check(edit self, check: Check, fates: [Fate]) {
 }
 
 pub fn Incubation.correct_check(edit self, index: Int, fates: [Fate], note: Note) {
+  claim if succeeds {
+    keeps_other_findings(old @eggs, @eggs, (old @checks)[index].at)
+  }
+
   check = copy (@checks.get(index) else fail calls.not_found("There's no such check."))
   @eggs = marked(@eggs, check, fates)
   @checks[index].note = note
 }
 
 pub fn Incubation.undo_last_check(edit self) {
+  claim if (old @checks).last() is some(last) { keeps_other_findings(old @eggs, @eggs, last.at) }
+
   undone = @checks.pop() else fail calls.invalid("There's no check to undo.")
   @eggs = @eggs.map(egg => if egg.is_open_to(undone.at) { Egg.developing } else { egg })
 }
 
-fn marked(eggs: Eggs, check: Check, fates: [Fate]) -> Eggs {
-  // Each egg ends up as the keeper said, and what another check found stays just as it was.
-  claim if succeeds {
-    result.size == eggs.size and fates.size == eggs.size and every i in 0..eggs.size {
-      result[i].fate() == fates[i]
-        and if eggs[i].found_at() is some(found) and found != check.at { result[i] == eggs[i] }
+// No egg is added or dropped, and what any other check found stays just as it was.
+spec fn keeps_other_findings(before: [Egg], after: [Egg], check_at: Moment) -> Bool {
+  after.size == before.size and every i in 0..before.size {
+    if before[i] is :infertile(found) | :lost(found) | :hatched(found) and found != check_at {
+      after[i] == before[i]
     }
+  }
+}
+
+fn marked(eggs: Eggs, check: Check, fates: [Fate]) -> Eggs {
+  claim if succeeds { keeps_other_findings(eggs, result, check.at) }
+
+  // Each egg ends up as the keeper said.
+  claim if succeeds {
+    result.size == fates.size and every i in 0..fates.size { result[i].fate() == fates[i] }
   }
 
   if fates.size != eggs.size {
@@ -133,6 +149,9 @@ fn marked(eggs: Eggs, check: Check, fates: [Fate]) -> Eggs {
 // ## Where the eggs have been
 
 pub fn Incubation.move_to(edit self, incubator_id: Str, at: Moment) {
+  claim identical(@eggs, old @eggs)
+  claim if succeeds { @was_in(incubator_id, at) }
+
   if @is_finished() {
     fail calls.invalid("None of these eggs is still developing.")
   }

@@ -27,7 +27,7 @@ fn developing_counts(staff: Staff, db: State) -> Map<Text, Int> {
   var counts = Map<Text, Int>()
   for clutch in access.visible(db.clutches, User.of_staff(staff)) {
     incubation = clutch.row.incubation
-    counts.get_or_insert(incubation.incubator_id, 0) += incubation.tally().developing
+    counts.get_or_insert(incubation.incubator_id, 0) += incubation.developing()
   }
 
   counts

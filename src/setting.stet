@@ -47,9 +47,13 @@ export mutation move_eggs(
   incubator_id: Text,
   at: Moment?,
 ) {
-  moving = access.clutch(db, User.of_staff(staff), seen.value.id).row.incubation
-  incubators.check_room(staff, db, incubator_id, moving.tally().developing)
-  change_clutch(staff, edit db, seen, clutch => clutch.move_to(incubator_id, happened_at(at, now)))
+  incubators.check_room(staff, db, incubator_id, still_developing(staff, db, seen.value.id))
+  moved_at = happened_at(at, now)
+  change_clutch(staff, edit db, seen, clutch => clutch.move_to(incubator_id, moved_at))
+}
+
+fn still_developing(staff: Staff, db: State, id: Str) -> Int {
+  access.clutch(db, User.of_staff(staff), id).row.incubation.developing()
 }
 
 export mutation undo_move(staff: Staff, edit db: State, seen: Seen<Version>) {

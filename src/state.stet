@@ -113,7 +113,10 @@ pub State is saved_state.Stored {
     proved require kept_clutches
 
     stays_fixed = bills.all_old_rows(before.bills, _ => false)
-      and clutches.all_changes(before.clutches, (id, _, _) => not before.bills.has(id))
+      and clutches.all_changes(
+        before.clutches,
+        (id, was, _) => was is none or not before.bills.has(id),
+      )
     kept_bills =
       tx.keeps_rule("an accepted bill never changes, and nor does its clutch", stays_fixed)
     proved require kept_bills

@@ -80,6 +80,7 @@ view MoveDialog(leaving: Str, on.move: Move, on.close) {
     if @places is some(places) {
       <form
         on.submit={
+          // allow(unchecked-edit): This adds a move, and replaces nothing.
           await on.move(form)
           on.close()
         }
