@@ -1,5 +1,6 @@
 import tasks
-import server/scenarios { day, kill, start }
+import test_tabs { css }
+import server/scenarios { becomes_true, day, kill, start, wait }
 import ../share/fates { Fate }
 import ./account { joined }
 import ./checks
@@ -102,5 +103,85 @@ test "only a keeper marks a bill as paid, and only once it's accepted" {
     expect yard.ann.send(paying) fails e and e.kind is :forbidden
     yard.keeper.send(paying)
     expect yard.clutch(id).summary.stage is :paid
+  })
+}
+
+// ## Through the page
+
+test "an owner reads their bill and accepts it, and the keeper marks it as paid" with test_tabs {
+  play(() => {
+    yard = Yard()
+    (id, _) = (yard.finished_clutch(), yard.break_down(yard.shed, Clock.now() - day * 10))
+    (tab, keepers_tab) = (yard.ann.open_tab("/"), yard.keeper.open_tab("/clutches/{id}"))
+    expect keepers_tab.is_visible("Waiting for ann to accept it.")
+      and keepers_tab.count(css(".bill button")) == 0
+    expect tab.texts(css(".outlook > *")) == ["3 chicks from 8 eggs", "$9.00", "Bill ready"]
+    tab.click("Marans")
+    expect tab.texts(css(".bill dt"))
+      == ["8 eggs × $0.50", "3 chicks × $2.00", "2 eggs lost after a failure", "Total"]
+    expect tab.texts(css(".bill dd")) == ["$4.00", "$6.00", "−$1.00", "$9.00"]
+
+    tab.click("Accept the bill")
+    tab.set_network(:lost_reply(1))
+    tab.click("Accept")
+    wait(45s)
+    expect tab.is_visible("Accepted on Mar 1, 2027, so it can't change.")
+      and tab.count(css(".bill button")) == 0
+    expect not keepers_tab.is_visible("More") and not keepers_tab.is_visible("Edit check 1")
+    keepers_tab.click("Mark as paid")
+    expect becomes_true(2s, () => tab.texts(css(".bill .badge")) == ["Paid"])
+    wait(1s)
+    keepers_tab.click("Mark as unpaid")
+    expect keepers_tab.texts(css(".bill .badge")) == ["To pay"]
+  })
+}
+
+test "a bill that changes while its owner is being asked isn't accepted" with test_tabs {
+  play(() => {
+    yard = Yard()
+    (id, failure) = (yard.finished_clutch(), yard.break_down(yard.shed, Clock.now() - day * 10))
+    tab = yard.ann.open_tab("/clutches/{id}")
+    tab.click("Accept the bill")
+    yard.keeper.send(Server.failures.remove(failure))
+    wait(2s)
+    expect tab.is_visible("Accept this bill for $9.00?")
+    tab.click("Accept")
+    expect tab.has_text(css("body"), "has changed since")
+      and tab.texts(css(".total dd")) == ["$10.00"]
+    expect yard.clutch(id).summary.stage is :billed
+  })
+}
+
+test "the keeper is told when a failure comes too late for an accepted bill" with test_tabs {
+  play(() => {
+    yard = Yard()
+    (id, _) = (yard.finished_clutch(), yard.break_down(yard.shed, Clock.now() - day * 10))
+    yard.accept(id)
+    _ = yard.break_down(yard.shed, Clock.now() - day * 20)
+    expect yard.keeper.open_tab("/incubators").texts(css(".failure p")) == [
+      "Marans (ann): 6 developing then, 2 lost since",
+      "Marans (ann): 8 developing then, 3 lost since",
+      "ann had already accepted the bill, so it still charges for 1 of those.",
+    ]
+  })
+}
+
+test "the bills add up by stage, and leave out what's incubating or someone else's" with test_tabs {
+  play(() => {
+    yard = Yard()
+    _ = (yard.set(4), yard.break_down(yard.shed, Clock.now() - day * 10))
+    paid = yard.finished_clutch("First")
+    yard.accept(paid)
+    yard.keeper.send(Server.bills.set_paid(paid, true))
+    set_prices(yard.keeper, 1, 2)
+    yard.accept(yard.finished_clutch("Second"))
+    _ = (yard.finished_clutch("Third"), yard.finished_clutch("Fourth"))
+
+    tab = each(yard.keeper, yard.ann).open_tab("/bills")
+    expect tab.texts(css(".stats dd")) == ["$24.00", "$12.00", "$9.00", "$7.00"]
+    expect tab.texts(css("tbody a")) == ["Fourth", "Third", "Second", "First"]
+    expect tab.texts(css("tbody strong")) == ["$12.00", "$12.00", "$12.00", "$9.00"]
+    expect tab.texts(css("tbody td:nth-last-child(2)")) == ["$2.00", "$2.00", "$2.00", "$1.00"]
+    expect joined("bo").open_tab("/bills").texts(css(".stats dd")).all(sum => sum == "$0.00")
   })
 }

@@ -3,15 +3,21 @@ import server/backend { Staff, Tx, User }
 import ./access
 import ./access { Opened }
 import ./account
-import ./billing { Failure }
+import ./billing { Failure, is_waived }
 import ./incubation { Note }
 import ./incubators
 import ./state { Clutch, State }
 import ./timing { happened_at }
 
-// A clutch that had `caught` eggs developing in the incubator, of which `lost` have since been
-// lost.
-pub data Affected { key id: Text, label: Text, owner: Text, caught: Int, lost: Int }
+// A clutch that had eggs developing in the incubator.
+pub data Affected {
+  key id: Text,
+  label: Text,
+  owner: Text,
+  caught: Int,      // how many eggs that was
+  lost: Int,        // how many of those have since been lost
+  not_waived: Int,  // how many of those are charged for, on a bill that was already accepted
+}
 
 pub data LoggedFailure {
   key id: Text,
@@ -23,7 +29,8 @@ pub data LoggedFailure {
 
 // Gives the latest first.
 export query list(staff: Staff, db: State) -> List<LoggedFailure> {
-  clutches = access.visible(db.clutches, User.of_staff(staff))
+  user = User.of_staff(staff)
+  clutches = access.visible(db.clutches, user)
   logged = db.failures.all().map(row => {
     failure = row.value()
     LoggedFailure {
@@ -31,24 +38,27 @@ export query list(staff: Staff, db: State) -> List<LoggedFailure> {
       incubator: incubators.name_of(db, failure.incubator_id),
       at: failure.at,
       note: failure.note,
-      affected: clutches.filter_map(clutch => effect_on(db, clutch, failure)),
+      affected: clutches.filter_map(clutch => effect_on(db, user, clutch, failure)),
     }
   })
 
   logged.sorted_by(failure => failure.at).reversed()
 }
 
-fn effect_on(db: State, clutch: Opened<Clutch>, failure: Failure) -> Affected? {
+fn effect_on(db: State, user: User, clutch: Opened<Clutch>, failure: Failure) -> Affected? {
   Clutch { label, incubation, .. } = clutch.row
   caught = incubation.eggs.filter(egg => failure.caught(incubation, egg))
   if caught.is_empty() { return none }
 
+  lost = caught.filter(egg => egg is :lost(_))
+  counted = access.accepted_bill(db, user, clutch.id)?.failures else db.all_failures()
   Affected {
     id: clutch.id,
     label,
     owner: account.name_of(db, clutch.owner_id),
     caught: caught.size,
-    lost: caught.count(egg => egg is :lost(_)),
+    lost: lost.size,
+    not_waived: lost.count(egg => not is_waived(incubation, egg, counted)),
   }
 }
 

@@ -1,10 +1,11 @@
 // A clutch in a list, which links to its own screen.
 import ../../share/fates { Tally }
 import ../../src/clutches { Summary }
+import ./bill_card { StageBadge }
 import ./clock
 import ./egg_art { EggRow }
 import ./progress { headline, is_incubating, schedule_of }
-import ./wording { describe_tally, short_date }
+import ./wording { describe_tally, dollars, short_date }
 
 pub view ClutchCards(clutches: List<Summary>, shows_owners: Bool = false) {
   <ul class="cards">
@@ -30,6 +31,9 @@ view ClutchCard(clutch: Summary, shows_owner: Bool) {
       <strong>{headline(clutch, clock.today)}</strong>
       if is_incubating(clutch) {
         <span class="muted end">{short_date(@schedule.date_of(:hatch))}</span>
+      } else {
+        <span class="end">{dollars(clutch.bill.total())}</span>
+        <StageBadge stage={clutch.stage}/>
       }
     </div>
     if is_incubating(clutch) {

@@ -2,6 +2,8 @@
 import ../../share/fates { Fate, Tally }
 import ../../share/schedule { Step }
 import ../../src/clutches { Summary }
+import ../../src/terms
+import ./bill_card { BillCard }
 import ./clock
 import ./clutch_actions { ClutchActions }
 import ./layout { Shell }
@@ -12,6 +14,7 @@ import ./wording { short_date }
 
 view ClutchScreen(id: Text) at "/clutches/{id}" in Shell {
   live clutch = await Server.clutches.get(id)
+  live current_terms = await Server.terms.current()
   live summary = @clutch.summary
 
   <title>{@summary.label}</title>
@@ -30,6 +33,7 @@ view ClutchScreen(id: Text) at "/clutches/{id}" in Shell {
     </div>
     <aside class="stack">
       <Calendar clutch={@summary}/>
+      <BillCard clutch={@clutch} how_to_pay={@current_terms.notice}/>
     </aside>
     <Story clutch={@clutch}/>
   </div>

@@ -5,17 +5,20 @@ import locale
 import time
 import extra/data_table { DataTable }
 import ../../share/fates { Tally }
+import ../../share/money { Stage }
 import ../../src/account
 import ../../src/clutches { Summary }
+import ./bill_card { StageBadge }
+import ./bills_screen { stage_column }
 import ./layout { Shell }
-import ./progress { is_incubating, schedule_of }
+import ./progress { schedule_of }
 
 data Row {
   id: Text,
   label: Text,
   owner: Text,
   bird: Text,
-  stage: Text,
+  stage: Stage,
   due: time.Date,
   eggs: Int,
   tally: Tally,
@@ -29,7 +32,7 @@ fn Row.new(clutch: Summary) -> Row {
     label: clutch.label,
     owner: clutch.owner,
     bird: clutch.bird.label,
-    stage: if is_incubating(clutch) { "Incubating" } else { "Finished" },
+    stage: clutch.stage,
     due: schedule_of(clutch).date_of(:hatch),
     eggs: clutch.fates.size,
     tally: Tally(clutch.fates),
@@ -43,7 +46,7 @@ view ClutchesScreen() at "/clutches" in Shell {
     data_table.column("label", "Clutch", cell_class: "wrap"),
     data_table.column("owner", "Owner", filter: true, cell_class: "wrap"),
     data_table.column("bird", "Bird", filter: true),
-    data_table.column("stage", "Stage", filter: true),
+    stage_column(Stage.all),
     data_table.column("due", "Due"),
     data_table.column("eggs", "Eggs"),
     data_table.column("tally.developing", "Developing"),
@@ -65,6 +68,7 @@ view ClutchesScreen() at "/clutches" in Shell {
     view cell(row, field) {
       match field {
         "label" => <a class="row-link" href="/clutches/{row.id}">{row.label}</a>
+        "stage" => <StageBadge stage={row.stage}/>
         "due" => "{locale.date(row.due)}"
         else => "{@table.cell_text(row, field)}"
       }

@@ -73,4 +73,9 @@ view AffectedClutch(clutch: Affected) {
     <a href="/clutches/{clutch.id}">{clutch.label}</a>
     " ({clutch.owner}): {clutch.caught} developing then, {clutch.lost} lost since"
   </p>
+  if clutch.not_waived > 0 {
+    <p class="warning">
+      "{clutch.owner} had already accepted the bill, so it still charges for {clutch.not_waived} of those."
+    </p>
+  }
 }

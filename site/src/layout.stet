@@ -40,9 +40,13 @@ pub view Shell(children: view()) in Layout {
         if @is_keeper {
           <NavLink section="clutches"><Icon name={icons.egg}/>"Clutches"</NavLink>
           <NavLink section="incubators"><Icon name={icons.thermometer}/>"Incubators"</NavLink>
-          <NavLink section="people"><Icon name={icons.users}/>"People"</NavLink>
         }
-        <NavLink section="prices"><Icon name={icons.tag}/>"Prices"</NavLink>
+        <NavLink section="bills"><Icon name={icons.receipt}/>"Bills"</NavLink>
+        if @is_keeper {
+          <NavLink section="people"><Icon name={icons.users}/>"People"</NavLink>
+        } else {
+          <NavLink section="prices"><Icon name={icons.tag}/>"Prices"</NavLink>
+        }
       </nav>
       <AccountMenu name={@name}/>
     </header>

@@ -9,7 +9,7 @@ pub fn schedule_of(clutch: Summary) -> Schedule {
   Schedule { bird: clutch.bird, set_on: day_of(clutch.set_at) }
 }
 
-pub fn is_incubating(clutch: Summary) -> Bool { clutch.fates.has(:developing) }
+pub fn is_incubating(clutch: Summary) -> Bool { clutch.stage is :incubating }
 
 pub fn next_step(clutch: Summary, today: Date) -> Step {
   schedule_of(clutch).next_step(clutch.last_checked.map(at => day_of(at)), today)
