@@ -5,7 +5,7 @@ import server/backend { User }
 import server/private_rows { Private }
 import server/store
 import ./roles
-import ./state { AcceptedBill, Clutch, OwnedTable, State }
+import ./state { AcceptedBill, Clutch, OwnedTable, Request, State }
 
 // This is the only way for an export to look inside a private row, as main.stet claims.
 pub fn open<T>(user: User, stored: Private<T>) -> read T? {
@@ -32,6 +32,11 @@ pub fn visible<T: store.Row + Copy + Owned>(rows: OwnedTable<T>, user: User) -> 
   }
 
   ids.filter_map(id => find(rows, user, id))
+}
+
+pub fn request(db: State, user: User, id: Str) -> Opened<Request> {
+  find(db.requests, user, id)
+    else fail calls.not_found("That request has been withdrawn, or its eggs have been set.")
 }
 
 pub fn clutch(db: State, user: User, id: Str) -> Opened<Clutch> {

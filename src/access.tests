@@ -42,7 +42,8 @@ fn set_up_users(name: Str) -> Customer {
     staff: [copy keeper],
     staff_only: [
       "/_calls/people/*", "/_calls/bills/set_paid", "/_calls/checks/*", "/_calls/failures/*",
-      "/_calls/incubators/*", "/_calls/setting/*", "/_calls/terms/update",
+      "/_calls/incubators/*", "/_calls/requests/decline", "/_calls/setting/*",
+      "/_calls/terms/update",
     ],
     refused: [(signed_out, "/_calls/account/my_name")],
     leavers: [(leaver, keeper.new_call(Server.people.set_disabled(leaver_id, true)))],
@@ -55,5 +56,5 @@ fn add_records(keeper: TestClient, neighbor: TestClient, name: Str) {
   yard = Yard { keeper, ann: neighbor, ann_id: id_of(keeper, name), shed, porch }
   yard.record(yard.set(2, name), :candling, [:infertile, :developing])
   yard.accept(yard.finished_clutch(name))
-  _ = yard.finished_clutch(name)
+  _ = (yard.finished_clutch(name), yard.ask(2, name), yard.set(1, name))
 }

@@ -96,19 +96,26 @@ fn stage_of(db: State, clutch: Opened<Clutch>) -> Stage {
   if clutch.row.incubation.is_finished() { :billed } else { :incubating }
 }
 
+// ## Changing a clutch
+
+pub fn open_to_change(staff: Staff, db: State, seen: Seen<Version>) -> Opened<Clutch> {
+  id = seen.value.id
+  clutch = access.clutch(db, User.of_staff(staff), id)
+  if db.bills.has(id) {
+    fail calls.invalid("Its owner has accepted the bill, so this clutch can't change.")
+  }
+
+  seen.check_unchanged(Version { id, revision: clutch.row.revision })
+  clutch
+}
+
 pub fn change_clutch(
   staff: Staff,
   edit db: State,
   seen: Seen<Version>,
   change: fn(edit Incubation) fails calls.CallError,
 ) {
-  Opened { id, owner_id, row } = access.clutch(db, User.of_staff(staff), seen.value.id)
-  if db.bills.has(id) {
-    fail calls.invalid("Its owner has accepted the bill, so this clutch can't change.")
-  }
-
-  seen.check_unchanged(Version { id, revision: row.revision })
-
+  Opened { id, owner_id, row } = open_to_change(staff, db, seen)
   var incubation = row.incubation
   change(edit incubation)
   db.clutches.put(id, Private(owner_id, Clutch { ..row, incubation, revision: row.revision + 1 }))

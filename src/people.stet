@@ -3,6 +3,7 @@
 //
 // Nothing here sets a password or an address, since whoever can do that can sign in as anyone, and
 // read what's private to them. People choose their own passwords, by a link that's mailed to them.
+import calls
 import server/backend { After, Staff, Tx }
 import server/members
 import server/password_reset
@@ -67,6 +68,10 @@ Invitation is backend.Change {
 
 // Removes someone who hasn't accepted, which ends their link and frees their address.
 export mutation withdraw(staff: Staff, edit db: State, edit tx: Tx, id: Text) {
+  if db.clutches.count_by(it => it.owner, id) + db.requests.count_by(it => it.owner, id) > 0 {
+    fail calls.invalid("That neighbor has eggs here, so they can't be deleted.")
+  }
+
   members.withdraw_invitation(edit tx, id, members.as_staff(staff), database)
   db.names.remove(id)
 }

@@ -9,6 +9,7 @@ import ./clutches
 import ./failures
 import ./incubators
 import ./people
+import ./requests
 import ./reset
 import ./setting
 import ./state { database }
@@ -30,6 +31,7 @@ pub fn add(edit router: backend.Router) {
   failures.add_routes(edit router)
   incubators.add_routes(edit router)
   people.add_routes(edit router)
+  requests.add_routes(edit router)
   reset.add_routes(edit router)
   setting.add_routes(edit router)
   terms.add_routes(edit router)

@@ -5,38 +5,79 @@ import server/private_rows { Private }
 import ../share/birds { Bird }
 import ../share/fates { EggCount }
 import ./access
+import ./access { Opened }
 import ./clutches { change_clutch, Version }
 import ./incubation { Incubation }
 import ./incubators
-import ./state { Clutch, Label, State }
+import ./state { Clutch, Label, Request, State }
 import ./timing { happened_at }
 
-pub data Setting {
-  label: Label,
-  bird: Bird,
-  egg_count: EggCount,
-  incubator_id: Text,
-  at: Moment? = none,
-}
+pub data Placing { egg_count: EggCount, incubator_id: Text, at: Moment? = none }
 
-// Returns the new clutch's id.
+// For eggs that come with no request. Returns the new clutch's id.
 export mutation set_eggs(
   staff: Staff,
   edit db: State,
   edit tx: Tx,
   owner_id: Text,
-  setting: Setting,
+  label: Label,
+  bird: Bird,
+  placing: Placing,
 ) -> Text {
   if not db.names.has(owner_id) {
     fail calls.invalid("Choose whose eggs these are.", field: "owner_id")
   }
 
-  Setting { label, bird, egg_count, incubator_id, at } = setting
-  incubators.check_room(staff, db, incubator_id, egg_count)
-  incubation = Incubation(egg_count, incubator_id, happened_at(at, tx.now))
+  incubation = begin(staff, db, placing, tx.now)
   id = tx.new_id()
   db.clutches.insert(id, Private(owner_id, Clutch { label, bird, prices: db.prices, incubation }))
   id
+}
+
+// The keeper counts the eggs again, since some may have cracked on the way.
+export mutation set_requested(
+  staff: Staff,
+  edit db: State,
+  edit tx: Tx,
+  request_id: Text,
+  placing: Placing,
+) -> Text {
+  Opened { owner_id, row, .. } = access.request(db, User.of_staff(staff), request_id)
+  Request { label, bird, prices, refusal, .. } = row
+  if refusal is not none { fail calls.invalid("That request has been declined.") }
+
+  incubation = begin(staff, db, placing, tx.now)
+  id = tx.new_id()
+  db.clutches.insert(id, Private(owner_id, Clutch { label, bird, prices, incubation }))
+  db.requests.remove(request_id)
+  id
+}
+
+fn begin(staff: Staff, db: State, placing: Placing, now: Moment) -> Incubation {
+  Placing { egg_count, incubator_id, at } = placing
+  incubators.check_room(staff, db, incubator_id, egg_count)
+  Incubation(egg_count, incubator_id, happened_at(at, now))
+}
+
+// Turns a clutch back into a request, so that it can be set again at the same prices.
+export mutation put_back(staff: Staff, edit db: State, edit tx: Tx, seen: Seen<Version>) {
+  Opened { id, owner_id, row } = clutches.open_to_change(staff, db, seen)
+  Clutch { label, bird, prices, incubation, .. } = row
+  if not incubation.checks.is_empty() {
+    fail calls.invalid("These eggs have been checked. Undo that first.")
+  }
+
+  request = Request {
+    label,
+    bird,
+    egg_count: incubation.eggs.size,
+    note: "",
+    prices,
+    asked_at: tx.now,
+  }
+
+  db.requests.insert(tx.new_id(), Private(owner_id, request))
+  db.clutches.remove(id)
 }
 
 export mutation move_eggs(

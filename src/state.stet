@@ -5,6 +5,7 @@ import server/private_rows { Private }
 import server/saved_state
 import server/store
 import ../share/birds { Bird }
+import ../share/fates { EggCount }
 import ../share/money { Bill, Prices }
 import ./billing { Failure }
 import ./incubation { Incubation, Note }
@@ -23,6 +24,17 @@ pub data Incubator { name: IncubatorName, capacity: Capacity, is_in_use: Bool = 
 
 pub type Label = Text
   where not it.is_blank() and it.char_count() <= 60, "Name the eggs in up to 60 characters."
+
+// Once the keeper has declined it, `refusal` has her reason.
+pub data Request {
+  label: Label,
+  bird: Bird,
+  egg_count: EggCount,
+  note: Note,
+  prices: Prices,
+  asked_at: Moment,
+  refusal: Text? = none,
+}
 
 // `revision` goes up with each change.
 pub data Clutch {
@@ -51,6 +63,7 @@ pub type State {
   pub names: store.Table<Text, UserName> = store.Table(),
   pub incubators: store.Table<Text, Incubator> = store.Table(),  // by id
   pub failures: store.Table<Text, Failure> = store.Table(),
+  pub requests: OwnedTable<Request> = store.Table(),
   pub clutches: OwnedTable<Clutch> = store.Table(),
   pub bills: OwnedTable<AcceptedBill> = store.Table(),      // by clutch id
   pub payments: store.Table<Text, Moment> = store.Table(),  // by clutch id
@@ -82,7 +95,8 @@ pub State is saved_state.Stored {
   // This runs after every change, whichever mutation, job or sign-up made it. If a rule is broken,
   // nothing is saved.
   fn rules(before: State, after: State, edit tx: saved_state.Tx) {
-    State { names, incubators, failures, clutches, bills, payments, prices, notice } = after
+    State { names, incubators, failures, requests, clutches, bills, payments, prices, notice } =
+      after
     is_keeper = roles.is_keeper(tx.role)
 
     only_own_name = names.all_changes(before.names, (member_id, _, _) => member_id == tx.user_id)
@@ -97,6 +111,12 @@ pub State is saved_state.Stored {
     kept_records =
       tx.keeps_rule("only a keeper changes the records", is_keeper or records_unchanged)
     proved require kept_records
+
+    only_own_requests = requests.all_old_rows(before.requests, row => row.owner == tx.user_id)
+      and requests.all_new_values(before.requests, row => row.owner, owner => owner == tx.user_id)
+    kept_requests =
+      tx.keeps_rule("a neighbor only changes their own requests", is_keeper or only_own_requests)
+    proved require kept_requests
 
     same_clutches = clutches.all_changes(before.clutches, (_, old_row, new_row) => {
       stored = old_row else return true

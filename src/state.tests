@@ -24,9 +24,15 @@ fn bill_of(owner: Str, chicks: Int, waived: Int = 0) -> Private<AcceptedBill> {
   Private(owner, AcceptedBill { bill, failures: [], at: Moment.epoch() })
 }
 
-// Ann has a clutch that has just been set, one that has hatched, and one whose bill she accepted.
+fn request_of(owner: Str) -> Private<Request> {
+  Clutch { label, bird, prices, .. } = clutch_of(2)
+  Private(owner, Request { label, bird, egg_count: 2, note: "", prices, asked_at: Moment.epoch() })
+}
+
+// Ann has a request, a new clutch, one that has hatched, and one whose bill she has accepted.
 fn sample_state() -> State {
   var sample = State {}
+  sample.requests.put("asked", request_of("ann"))
   sample.clutches.put("new", Private("ann", clutch_of(2)))
   sample.clutches.put("hatched", Private("ann", hatched_clutch()))
   sample.clutches.put("accepted", Private("ann", hatched_clutch()))
@@ -109,4 +115,12 @@ test "only an accepted bill is marked as paid, and only by a keeper" {
   expect keeper_may(current => current.payments.put("accepted", Moment.epoch()))
   expect not keeper_may(current => current.payments.put("hatched", Moment.epoch()))
   expect not is_allowed("ann", current => current.payments.put("accepted", Moment.epoch()))
+}
+
+test "a neighbor only changes their own requests" {
+  expect is_allowed("ann", current => current.requests.remove("asked"))
+  expect keeper_may(current => current.requests.remove("asked"))
+  expect not is_allowed("bo", current => current.requests.remove("asked"))
+  expect is_allowed("bo", current => current.requests.put("another", request_of("bo")))
+  expect not is_allowed("bo", current => current.requests.put("another", request_of("ann")))
 }

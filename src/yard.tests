@@ -9,7 +9,9 @@ import ./clutches { Detail, Version }
 import ./failures
 import ./incubators { add_incubator }
 import ./people { invited }
-import ./setting { Setting }
+import ./requests { Offer }
+import ./setting { Placing }
+import ./terms
 
 pub data Yard { keeper: TestClient, ann: TestClient, ann_id: Text, shed: Text, porch: Text }
 
@@ -21,8 +23,14 @@ pub fn Yard.new() -> Yard {
 
 // Sets some of Ann's chicken eggs in the shed, and returns the clutch's id.
 pub fn Yard.set(self, egg_count: EggCount, label: Str = "Marans", at: Moment? = none) -> Text {
-  eggs = Setting { label, bird: :chicken, egg_count, incubator_id: @shed, at }
-  @keeper.send(Server.setting.set_eggs(@ann_id, eggs))
+  placing = Placing { egg_count, incubator_id: @shed, at }
+  @keeper.send(Server.setting.set_eggs(@ann_id, label, :chicken, placing))
+}
+
+// Has Ann ask for a place, and returns the request's id.
+pub fn Yard.ask(self, egg_count: EggCount, label: Str = "Pekins") -> Text {
+  prices = Seen.of(@ann.send(Server.terms.current()).prices)
+  @ann.send(Server.requests.ask(prices, Offer { label, bird: :duck, egg_count }))
 }
 
 pub fn Yard.clutch(self, id: Str) -> Detail { @keeper.send(Server.clutches.get(id)) }

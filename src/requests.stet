@@ -1,0 +1,72 @@
+// A neighbor asks for a place before bringing eggs. setting.stet turns the request into a clutch.
+import calls { Seen }
+import server/backend { Staff, Tx, User }
+import server/private_rows { Private }
+import ../share/birds { Bird }
+import ../share/fates { EggCount }
+import ../share/money { Prices }
+import ./access
+import ./access { Opened }
+import ./account
+import ./incubation { Note }
+import ./state { Label, Request, State }
+
+// Anyone may join, so this keeps one person from filling the keeper's screen.
+const max_requests = 5
+
+pub data Offer { label: Label, bird: Bird, egg_count: EggCount, note: Note = "" }
+
+pub data ShownRequest {
+  key id: Text,
+  owner: Text,
+  offer: Offer,
+  prices: Prices,
+  asked_at: Moment,
+  refusal: Text?,
+}
+
+// Gives a neighbor's own requests, or everyone's to a keeper, oldest first.
+export query list(user: User, db: State) -> List<ShownRequest> {
+  access.visible(db.requests, user).map(request => shown(db, request))
+}
+
+export query get(user: User, db: State, id: Text) -> ShownRequest {
+  shown(db, access.request(db, user, id))
+}
+
+fn shown(db: State, request: Opened<Request>) -> ShownRequest {
+  Request { label, bird, egg_count, note, prices, asked_at, refusal } = request.row
+  owner = account.name_of(db, request.owner_id)
+  offer = Offer { label, bird, egg_count, note }
+  ShownRequest { id: request.id, owner, offer, prices, asked_at, refusal }
+}
+
+// allow(mass-assignment): The prices that were seen are only compared.
+export mutation ask(
+  user: User,
+  edit db: State,
+  edit tx: Tx,
+  prices: Seen<Prices>,
+  offer: Offer,
+) -> Text {
+  prices.check_unchanged(db.prices)
+  if db.requests.count_by(it => it.owner, user.id) >= max_requests {
+    fail calls.invalid("You can have {max_requests} requests at once. Withdraw one first.")
+  }
+
+  Offer { label, bird, egg_count, note } = offer
+  request = Request { label, bird, egg_count, note, prices: db.prices, asked_at: tx.now }
+  id = tx.new_id()
+  db.requests.insert(id, Private(user.id, request))
+  id
+}
+
+export mutation withdraw(user: User, edit db: State, id: Text) {
+  _ = access.request(db, user, id)
+  db.requests.remove(id)
+}
+
+export mutation decline(staff: Staff, edit db: State, id: Text, note: Note) {
+  Opened { owner_id, row, .. } = access.request(db, User.of_staff(staff), id)
+  db.requests.put(id, Private(owner_id, Request { ..row, refusal: note }))
+}

@@ -1,0 +1,95 @@
+import tasks
+import server/scenarios
+import ./account { joined }
+import ./clutches
+import ./main { play }
+import ./people { id_of }
+import ./setting { Placing }
+import ./terms { set_prices }
+import ./yard { Yard }
+
+with scenarios
+
+test "a request keeps the prices that its owner saw, for as many eggs as they bring" {
+  play(() => {
+    yard = Yard()
+    (request, old_prices) = (yard.ask(6), yard.ann.send(Server.terms.current()).prices)
+    set_prices(yard.keeper, 3, 9)
+    placing = Placing { egg_count: 5, incubator_id: yard.shed }
+    id = yard.keeper.send(Server.setting.set_requested(request, placing))
+    expect yard.clutch(id).summary.bill.total() == 2.50
+    expect yard.keeper.send(Server.setting.set_requested(request, placing)) fails e
+      and e.kind is :not_found
+
+    asking =
+      Server.requests.ask(Seen.of(old_prices), Offer { label: "More", bird: :duck, egg_count: 2 })
+    expect yard.ann.send(asking) fails e and e.code == "changed_elsewhere"
+  })
+}
+
+test "a request that's withdrawn just as it's set is one or the other" {
+  play(() => {
+    yard = Yard()
+    id = yard.ask(6)
+    setting_them =
+      Server.setting.set_requested(id, Placing { egg_count: 6, incubator_id: yard.shed })
+    replies = simulate(only: [], () => tasks.map_index(2, i => {
+      if i == 0 {
+        yard.keeper.post_call(setting_them)
+      } else {
+        yard.ann.post_call(Server.requests.withdraw(id))
+      }
+    }))
+
+    expect replies.map(reply => reply.status()).sorted() == [200, 404]
+    expect yard.ann.send(Server.clutches.list()).is_empty() == (replies[1].status() == 200)
+  })
+}
+
+test "only a keeper declines, a stranger can't withdraw, and a declined request isn't set" {
+  play(() => {
+    yard = Yard()
+    id = yard.ask(6)
+    expect yard.ann.send(Server.requests.decline(id, "")) fails e and e.kind is :forbidden
+    expect joined("bo").send(Server.requests.withdraw(id)) fails e and e.kind is :not_found
+    yard.keeper.send(Server.requests.decline(id, ""))
+    setting_them =
+      Server.setting.set_requested(id, Placing { egg_count: 6, incubator_id: yard.shed })
+    expect yard.keeper.send(setting_them) fails e and e.message == "That request has been declined."
+  })
+}
+
+test "a neighbor can have five requests at once" {
+  play(() => {
+    yard = Yard()
+    for _ in 0..5 { _ = yard.ask(1) }
+    expect yard.ask(1) fails e and e.message.contains("5 requests at once")
+  })
+}
+
+test "a clutch that was set by mistake goes back to being a request, until it's checked" {
+  play(() => {
+    yard = Yard()
+    (mistake, checked) = (yard.set(3), yard.finished_clutch())
+    set_prices(yard.keeper, 3, 9)
+    expect yard.ann.send(Server.setting.put_back(yard.seen(mistake))) fails e
+      and e.kind is :forbidden
+    yard.keeper.send(Server.setting.put_back(yard.seen(mistake)))
+    [request] = yard.ann.send(Server.requests.list()) else never
+    expect request.offer.egg_count == 3 and request.prices.per_egg == 0.50
+    expect yard.clutch(mistake) fails e and e.kind is :not_found
+    expect yard.keeper.send(Server.setting.put_back(yard.seen(checked))) fails e
+      and e.message.contains("been checked")
+  })
+}
+
+test "an invitation can't be deleted once its neighbor has eggs here" {
+  play(() => {
+    yard = Yard()
+    yard.keeper.send(Server.people.invite("bo", "bo@example.com", :neighbor))
+    bo_id = id_of(yard.keeper, "bo")
+    _ = Yard { ..yard, ann_id: bo_id }.set(2)
+    expect yard.keeper.send(Server.people.withdraw(bo_id)) fails e
+      and e.message.contains("has eggs here")
+  })
+}
