@@ -3,12 +3,16 @@ import calls
 
 const a_year = 24h * 365
 
+// Her clock may be a little ahead of the server's.
+const clock_leeway = 1m
+
 // With no time given, it has just happened.
 pub fn happened_at(given: Moment?, now: Moment) -> Moment {
-  claim if succeeds { result <= now and result == (given else now) }
+  claim if succeeds { result <= now }
+  claim if succeeds and given is some(at) and at <= now { result == at }
 
   at = given else return now
-  if at > now {
+  if at > now + clock_leeway {
     fail calls.invalid("That time hasn't come yet.", field: "at")
   }
 
@@ -16,5 +20,8 @@ pub fn happened_at(given: Moment?, now: Moment) -> Moment {
     fail calls.invalid("That's over a year ago. Check the date.", field: "at")
   }
 
-  at
+  if at < now { at } else { now }
 }
+
+expect happened_at(Moment.epoch() + 1m, Moment.epoch()) == Moment.epoch()
+expect happened_at(Moment.epoch() + 61s, Moment.epoch()) fails _
