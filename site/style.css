@@ -47,7 +47,7 @@ fieldset[name=code] { display: contents }
 .cards > li { margin: 0 }
 .pair { display: grid; grid-template-columns: repeat(auto-fit, minmax(min(11rem, 100%), 1fr)); gap: 1rem }
 main:has(> .reading) { max-width: 46rem }
-.columns { align-items: start }
+.columns { --column-width: 21rem; align-items: start }
 blockquote { margin: 0; white-space: pre-line }
 .lines { display: grid; grid-template-columns: 1fr; gap: 0.6rem; margin: 0 }
 .lines > div { display: flex; justify-content: space-between; gap: 1rem }

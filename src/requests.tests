@@ -1,5 +1,6 @@
 import tasks
-import server/scenarios
+import test_tabs { css }
+import server/scenarios { becomes_true }
 import ./account { joined }
 import ./clutches
 import ./main { play }
@@ -91,5 +92,51 @@ test "an invitation can't be deleted once its neighbor has eggs here" {
     _ = Yard { ..yard, ann_id: bo_id }.set(2)
     expect yard.keeper.send(Server.people.withdraw(bo_id)) fails e
       and e.message.contains("has eggs here")
+  })
+}
+
+// ## Through the page
+
+test "a neighbor asks, and the keeper sets what they bring, and can undo that" with test_tabs {
+  play(() => {
+    yard = Yard()
+    tab = yard.ann.open_tab("/")
+    tab.click("Ask for a place")
+    tab.type("Breed or name", "Silkies")
+    tab.type("How many eggs", "7")
+    expect tab.is_visible("That's $3.50 for the eggs, and $17.50 in all if every one hatches.")
+    tab.click("Send the request")
+    expect tab.texts(css(".requests small")) == ["Chicken · 7 eggs · asked Mar 1"]
+
+    keepers_tab = yard.keeper.open_tab("/")
+    keepers_tab.click("Set Silkies")
+    expect keepers_tab.value("How many eggs") == "7"
+    keepers_tab.type("How many eggs", "6")
+    keepers_tab.click("Set the eggs")
+    expect keepers_tab.texts(css(".bill dd")) == ["$3.00", "$0.00", "$3.00"]
+    expect becomes_true(
+      2s,
+      () => tab.is_visible("Due in 21 days") and tab.count(css(".requests")) == 0,
+    )
+
+    for target in ["More", "Undo the setting", "Undo it"] { keepers_tab.click(target) }
+    expect keepers_tab.texts(css(".requests small")) == ["ann · Chicken · 6 eggs · asked Mar 1"]
+  })
+}
+
+test "a neighbor reads why they were declined, and dismisses it" with test_tabs {
+  play(() => {
+    yard = Yard()
+    _ = yard.ask(6)
+    keepers_tab = yard.keeper.open_tab("/")
+    keepers_tab.click("Decline Pekins")
+    keepers_tab.type("Tell them why", "I'm away in April.")
+    keepers_tab.click("Decline them")
+    expect not keepers_tab.is_visible("Set Pekins")
+
+    tab = yard.ann.open_tab("/")
+    expect tab.is_visible("Declined. I'm away in April.")
+    tab.click("Dismiss Pekins")
+    expect tab.count(css(".requests")) == 0
   })
 }

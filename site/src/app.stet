@@ -3,6 +3,7 @@
 import calls { CallError }
 import site
 import ./account_screen
+import ./ask_screen
 import ./bills_screen
 import ./check_screens
 import ./clutch_screen

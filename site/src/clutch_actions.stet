@@ -1,6 +1,7 @@
 // What the keeper can do to a clutch.
 import calls
 import icons { Icon }
+import router
 import widgets/dialog
 import widgets/menus
 import ../../src/checks
@@ -40,6 +41,16 @@ pub view ClutchActions(clutch: Detail) {
     }
   }
 
+  action put_back() {
+    skip if running
+
+    detail = "The eggs go back among the requests, where you can set them again or decline them."
+    if await dialog.confirm("Undo the setting?", detail, accept: "Undo it", is_destructive: true) {
+      await Server.setting.put_back(@decision.seen)
+      router.replace("/")
+    }
+  }
+
   <div class="row">
     if is_incubating(clutch.summary) {
       <a class="button" class.primary={@next is :candling} href="/clutches/{@id}/record/candling">
@@ -59,6 +70,8 @@ pub view ClutchActions(clutch: Detail) {
       }
       if clutch.summary.last_checked is not none {
         <menus.MenuItem on.click={undo_last_check()}>"Undo the last check"</menus.MenuItem>
+      } else {
+        <menus.MenuItem on.click={put_back()}>"Undo the setting"</menus.MenuItem>
       }
     </menus.Menu>
   </div>

@@ -1,12 +1,14 @@
-// The keeper's form for putting eggs in an incubator.
+// The keeper's forms for putting eggs in an incubator.
 import router
 import text_search
 import widgets/combobox
 import ../../src/incubators
 import ../../src/people { Person }
+import ../../src/requests
 import ../../src/setting
 import ./form_parts { BirdField, Field, FormButtons, IncubatorField, WhenField }
 import ./layout { Shell }
+import ./request_list { describe_offer }
 
 view SetEggsScreen() at "/set-eggs" in Shell {
   live everyone = await Server.people.list()
@@ -31,6 +33,37 @@ view SetEggsScreen() at "/set-eggs" in Shell {
       <BirdField/>
       <Field label="How many eggs" name="egg_count" inputmode="numeric" required/>
     </div>
+    <IncubatorField places={@places}/>
+    <WhenField/>
+    <FormButtons accept="Set the eggs" on.cancel={router.push("/")}/>
+  </form>
+}
+
+view SetRequestedScreen(request_id: Text) at "/set-eggs/{request_id}" in Shell {
+  live request = await Server.requests.get(request_id)
+  live places = await Server.incubators.list()
+
+  <title>"Set eggs"</title>
+  <hgroup>
+    <h1>"Set {@request.offer.label}"</h1>
+    <p>"{@request.owner} · {describe_offer(@request.offer)}"</p>
+  </hgroup>
+  <form
+    class="card reading"
+    on.submit={
+      // allow(unchecked-edit): The request's count is only a suggestion.
+      id = await Server.setting.set_requested(request_id, form)
+      router.replace("/clutches/{id}")
+    }
+  >
+    <p>"Leave out any that are cracked, and pencil a number on the rest, starting from 1."</p>
+    <Field
+      label="How many eggs"
+      name="egg_count"
+      inputmode="numeric"
+      value={@request.offer.egg_count}
+      required
+    />
     <IncubatorField places={@places}/>
     <WhenField/>
     <FormButtons accept="Set the eggs" on.cancel={router.push("/")}/>

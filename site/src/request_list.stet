@@ -1,0 +1,70 @@
+// Requests for a place, as their owner sees them, and as the keeper does.
+import avatar { Avatar }
+import locale
+import ../../src/requests { Offer, ShownRequest }
+import ./form_parts { FormButtons, FormDialog, NoteField }
+
+pub view RequestList(listed: List<ShownRequest>, is_keeper: Bool = false) {
+  <ul class="list requests">
+    for request in listed { <RequestRow request={request} is_keeper={is_keeper}/> }
+  </ul>
+}
+
+pub fn describe_offer(offer: Offer) -> Text {
+  "{offer.bird.label} · {offer.egg_count.with_noun("egg", "eggs")}"
+}
+
+view RequestRow(request: ShownRequest, is_keeper: Bool) {
+  live label = request.offer.label
+  var is_declining = false
+
+  <li>
+    if is_keeper { <Avatar name={request.owner}/> }
+    <div>
+      <strong>{@label}</strong>
+      <small>
+        if is_keeper { "{request.owner} · " }
+        "{describe_offer(request.offer)} · asked {locale.moment_date(request.asked_at, :month_and_day)}"
+      </small>
+      if request.refusal is some(reason) {
+        <blockquote class="danger">"Declined. {reason}"</blockquote>
+      } else if not request.offer.note.is_blank() {
+        <blockquote>{request.offer.note}</blockquote>
+      }
+    </div>
+    if is_keeper and request.refusal is none {
+      <span class="row">
+        <button class="ghost" aria-label="Decline {@label}" on.click={@is_declining = true}>
+          "Decline"
+        </button>
+        <a class="button" aria-label="Set {@label}" href="/set-eggs/{request.id}">"Set them"</a>
+      </span>
+    } else {
+      verb = if request.refusal is none { "Withdraw" } else { "Dismiss" }
+      <button
+        class="ghost"
+        aria-label="{verb} {@label}"
+        on.click={await Server.requests.withdraw(request.id)}
+      >
+        {verb}
+      </button>
+    }
+    if @is_declining {
+      <DeclineDialog request={request} on.close={@is_declining = false}/>
+    }
+  </li>
+}
+
+view DeclineDialog(request: ShownRequest, on.close) {
+  <FormDialog heading="Decline {request.owner}'s eggs" on.close={on.close()}>
+    <form
+      on.submit={
+        await Server.requests.decline(request.id, form)
+        on.close()
+      }
+    >
+      <NoteField label="Tell them why"/>
+      <FormButtons accept="Decline them" on.cancel={on.close()}/>
+    </form>
+  </FormDialog>
+}
