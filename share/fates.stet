@@ -46,7 +46,5 @@ pub fn Tally.count(self, fate: Fate) -> Size {
   }
 }
 
-pub fn Tally.eggs(self) -> Int { @developing + @infertile + @lost + @hatched }
-
 expect Tally([:lost, :hatched, :lost, :developing, :lost, :hatched])
   == Tally { developing: 1, infertile: 0, lost: 3, hatched: 2 }

@@ -55,3 +55,4 @@ blockquote { margin: 0; white-space: pre-line }
 .lines dd { margin: 0; font-variant-numeric: tabular-nums; white-space: nowrap }
 main > section { border-top: 0; padding-top: 0 }
 progress { width: 100% }
+.empty { --egg-width: 3rem }

@@ -51,3 +51,28 @@ test "a clutch's screen has its eggs and its dates, and a stranger can't open it
     expect joined("bo").open_tab("/clutches/{id}").is_visible("That clutch wasn't found.")
   })
 }
+
+test "the keeper's home has her figures, and her chores with the most urgent first" {
+  play(() => {
+    yard = Yard()
+    tab = yard.keeper.open_tab("/")
+    expect tab.is_visible("Getting started")
+
+    yard.accept(yard.finished_clutch())
+    _ = yard.finished_clutch()
+    _ = (yard.set(2, "Late", Clock.now() - day * 9), yard.set(3, "Ready", Clock.now() - day * 21))
+    yard.record(yard.set(2, "Candled", Clock.now() - day * 7), :candling, [:lost, :developing])
+    tab.reload()
+    expect tab.texts(css(".stats dd")) == ["6", "6", "50%", "$10.00"]
+    expect tab.texts(css(".chores a"))
+      == ["First candling: Late", "Hatch: Ready", "Last candling: Candled"]
+    expect tab.texts(css(".chores .badge")) == ["Since Sat, Feb 27", "Today", "Fri, Mar 12"]
+    tab.click("Hatch: Ready")
+    for target in ["Mark all the rest", "Save the hatch", "Home"] { tab.click(target) }
+    expect tab.texts(css(".stats dd")) == ["3", "9", "60%", "$10.00"]
+
+    anns_tab = yard.ann.open_tab("/")
+    expect anns_tab.texts(css("main h2, main h3"))
+      == ["Bills to settle", "Ready", "Marans", "Marans", "In the incubator", "Candled", "Late"]
+  })
+}

@@ -7,10 +7,15 @@ import ./egg_art { EggRow }
 import ./progress { headline, is_incubating, schedule_of }
 import ./wording { describe_tally, dollars, short_date }
 
-pub view ClutchCards(clutches: List<Summary>, shows_owners: Bool = false) {
-  <ul class="cards">
-    for clutch in clutches { <ClutchCard clutch={clutch} shows_owner={shows_owners}/> }
-  </ul>
+pub view ClutchSection(heading: Str, clutches: List<Summary>, shows_owners: Bool = false) {
+  if not clutches.is_empty() {
+    <section>
+      <h2>{heading}</h2>
+      <ul class="cards">
+        for clutch in clutches { <ClutchCard clutch={clutch} shows_owner={shows_owners}/> }
+      </ul>
+    </section>
+  }
 }
 
 view ClutchCard(clutch: Summary, shows_owner: Bool) {

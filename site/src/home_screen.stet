@@ -1,42 +1,56 @@
-// The first screen after signing in.
+// The first screen after signing in: the day's work for a keeper, and a neighbor's own eggs.
 import icons { Icon }
+import locale
 import ../../src/account
-import ../../src/clutches
-import ../../src/requests
-import ./clutch_card { ClutchCards }
+import ../../src/clutches { Summary }
+import ../../src/requests { ShownRequest }
+import ./clock
+import ./clutch_card { ClutchSection }
+import ./egg_art { EggRow }
+import ./keeper_home { KeeperHome }
 import ./layout { Shell }
-import ./progress { is_incubating }
-import ./request_list { RequestList }
+import ./request_list { RequestSection }
 
 view HomeScreen() at "/" in Shell {
   live name = await Server.account.my_name()
+  live is_keeper = await Server.account.is_keeper()
   live listed = await Server.clutches.list()
   live asked = await Server.requests.list()
-  live is_keeper = await Server.account.is_keeper()
-  live incubating = @listed.filter(is_incubating)
-  live finished = @listed.filter(clutch => not is_incubating(clutch))
 
   <header>
-    <h1>"Hello, {@name}"</h1>
-    <a class="button primary" href="/ask"><Icon name={icons.plus}/>"Ask for a place"</a>
-  </header>
-  if not @asked.is_empty() {
-    <section>
-      <h2>"Waiting for a place"</h2>
-      <RequestList listed={@asked} is_keeper={@is_keeper}/>
-    </section>
-  }
-  <section>
-    <h2>"In the incubator"</h2>
-    if @incubating.is_empty() {
-      <p class="empty">"You have no eggs in an incubator right now."</p>
+    <hgroup>
+      <h1>"Hello, {@name}"</h1>
+      <p>{locale.date(clock.today, :full)}</p>
+    </hgroup>
+    if @is_keeper {
+      <a class="button primary" href="/set-eggs"><Icon name={icons.plus}/>"Set eggs"</a>
+    } else {
+      <a class="button primary" href="/ask"><Icon name={icons.plus}/>"Ask for a place"</a>
     }
-    <ClutchCards clutches={@incubating}/>
-  </section>
-  if not @finished.is_empty() {
-    <section>
-      <h2>"Finished"</h2>
-      <ClutchCards clutches={@finished}/>
-    </section>
+  </header>
+  if @is_keeper {
+    <KeeperHome listed={@listed} asked={@asked}/>
+  } else {
+    <NeighborHome listed={@listed} asked={@asked}/>
   }
+}
+
+view NeighborHome(listed: List<Summary>, asked: List<ShownRequest>) {
+  if listed.is_empty() and asked.is_empty() {
+    <div class="empty">
+      <EggRow fates={[:developing, :developing, :hatched]}/>
+      <p>"You have no eggs in an incubator right now."</p>
+      <p>"Ask for a place, bring them over, and follow them here until they hatch."</p>
+    </div>
+  }
+  <ClutchSection
+    heading="Bills to settle"
+    clutches={listed.filter(clutch => clutch.stage is :billed | :accepted)}
+  />
+  <ClutchSection
+    heading="In the incubator"
+    clutches={listed.filter(clutch => clutch.stage is :incubating)}
+  />
+  <RequestSection heading="Your requests" listed={asked}/>
+  <ClutchSection heading="Past hatches" clutches={listed.filter(clutch => clutch.stage is :paid)}/>
 }

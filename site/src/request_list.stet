@@ -4,10 +4,15 @@ import locale
 import ../../src/requests { Offer, ShownRequest }
 import ./form_parts { FormButtons, FormDialog, NoteField }
 
-pub view RequestList(listed: List<ShownRequest>, is_keeper: Bool = false) {
-  <ul class="list requests">
-    for request in listed { <RequestRow request={request} is_keeper={is_keeper}/> }
-  </ul>
+pub view RequestSection(heading: Str, listed: List<ShownRequest>, is_keeper: Bool = false) {
+  if not listed.is_empty() {
+    <section>
+      <h2>{heading}</h2>
+      <ul class="list requests">
+        for request in listed { <RequestRow request={request} is_keeper={is_keeper}/> }
+      </ul>
+    </section>
+  }
 }
 
 pub fn describe_offer(offer: Offer) -> Text {
