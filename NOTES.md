@@ -39,6 +39,6 @@ Money:
 - Eggs are only set in, or moved to, an incubator that's in use and has room. Only developing eggs take room.
 - An owner is told of a failure, with the keeper's note, only if they had eggs developing in it.
 - A failure that was recorded by mistake can be removed. That takes its waivers off the bills that haven't been accepted.
-- A neighbor can have five requests at once. A declined one stays, with the reason, until they dismiss it. A keeper can remove any request.
+- A neighbor can have five requests at once. A declined one stays, with the reason, until they dismiss it.
 - Someone who was invited can't be deleted once they have a request or a clutch.
 - No two incubators have the same name.

@@ -45,14 +45,24 @@ fieldset[name=code] { display: contents }
 /* Parts that several screens use */
 .cards { display: grid; grid-template-columns: repeat(auto-fill, minmax(min(19rem, 100%), 1fr)); gap: 1rem; padding: 0; list-style: none }
 .cards > li { margin: 0 }
+.roomy { gap: 2rem }
 .pair { display: grid; grid-template-columns: repeat(auto-fit, minmax(min(11rem, 100%), 1fr)); gap: 1rem }
-main:has(> .reading) { max-width: 46rem }
+main:has(> .reading) { max-width: 48rem }
+.reading .cards { --egg-width: 2.3rem; grid-template-columns: minmax(0, 1fr) }
 .columns { --column-width: 21rem; align-items: start }
-blockquote { margin: 0; white-space: pre-line }
+blockquote { margin: 0; padding: 0; border: 0; font-style: italic; white-space: pre-line }
+.list small { white-space: normal }
 .lines { display: grid; grid-template-columns: 1fr; gap: 0.6rem; margin: 0 }
 .lines > div { display: flex; justify-content: space-between; gap: 1rem }
 .lines dt { color: inherit; font: inherit }
 .lines dd { margin: 0; font-variant-numeric: tabular-nums; white-space: nowrap }
-main > section { border-top: 0; padding-top: 0 }
+main section { border-top: 0; padding-top: 0 }
 progress { width: 100% }
 .empty { --egg-width: 3rem }
+.stats { margin-bottom: 1.75rem }
+[role=combobox] { width: 100% }
+
+@media (width < 40rem) {
+  .requests > li { flex-wrap: wrap }
+  .requests .row { width: 100%; justify-content: end }
+}

@@ -1,7 +1,12 @@
+import calls { Seen }
 import server/access_test { Customer }
 import server/scenarios { TestClient, anonymous }
 import server/two_worlds
+import ../share/fates { Fate }
+import ../share/money { Bill }
 import ./account { joined, signed_in }
+import ./bills
+import ./checks
 import ./incubators { add_incubator }
 import ./main { play }
 import ./people { id_of, invited }
@@ -31,6 +36,42 @@ test "only a keeper can tell what a neighbor's email address is" with scenarios 
   })
 }
 
+test "nothing tells another neighbor what became of Ann's eggs" with scenarios {
+  set_time_limit(5m)
+  two_worlds.run(play, worlds => {
+    (yard, bo) = (Yard(), joined("bo"))
+    id = yard.set(2)
+    hatching = Server.checks.record(yard.seen(id), :hatch, [:hatched, :lost], "", none)
+    right_bill = Bill { ..yard.clutch(id).summary.bill, chicks: 1 }
+    _ = worlds.secretly(
+      owner: yard.keeper,
+      outsiders: [copy bo, anonymous()],
+      () => yard.keeper.post_call(hatching),
+    )
+
+    for outsider in [bo, anonymous()] {
+      for attempt in [
+        copy hatching,
+        Server.bills.accept(id, Seen.of(right_bill)),
+        Server.bills.set_paid(id, true),
+      ] {
+        expect outsider.send(attempt) fails _
+      }
+    }
+  })
+}
+
+test "nothing tells another neighbor that Ann has a request, a clutch or a bill" with scenarios {
+  set_time_limit(5m)
+  two_worlds.run(play, worlds => {
+    (yard, bo) = (Yard(), joined("bo"))
+    _ = worlds.secretly(owner: yard.ann, outsiders: [bo, anonymous()], () => {
+      (id, _) = (yard.finished_clutch(), yard.ask(2))
+      yard.ann.post_call(Server.bills.accept(id, Seen.of(yard.clutch(id).summary.bill)))
+    })
+  })
+}
+
 // This is called for each of two neighbors, on one server.
 fn set_up_users(name: Str) -> Customer {
   (user, signed_out, keeper) = (joined(name), joined("old-{name}"), signed_in("keeper"))
@@ -55,6 +96,7 @@ fn add_records(keeper: TestClient, neighbor: TestClient, name: Str) {
   (shed, porch) = (add_incubator(keeper, "{name} shed"), add_incubator(keeper, "{name} porch"))
   yard = Yard { keeper, ann: neighbor, ann_id: id_of(keeper, name), shed, porch }
   yard.record(yard.set(2, name), :candling, [:infertile, :developing])
+  for fate in [Fate.lost, Fate.hatched] { yard.record(yard.set(1, name), :hatch, [fate]) }
   yard.accept(yard.finished_clutch(name))
   _ = (yard.finished_clutch(name), yard.ask(2, name), yard.set(1, name))
 }

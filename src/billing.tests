@@ -1,3 +1,4 @@
+import ../share/fates { Fate }
 import ./incubation { hatch, on_day }
 
 const prices = Prices { per_egg: 0.75, per_chick: 2.00 }
@@ -52,4 +53,44 @@ test "an egg that went through several failures, in any order, is waived once" {
 
 test "an egg that's still developing after a failure isn't waived yet" {
   expect bill_for(Incubation(4, "shed", on_day(1)), prices, [failure("shed", 2)]).total() == 3.00
+}
+
+test "the largest clutch at the highest prices adds up" {
+  var clutch = Incubation(100, "shed", on_day(1))
+  clutch.add_check(hatch(22), List.filled(100, Fate.hatched))
+  expect bill_for(clutch, Prices { per_egg: 100, per_chick: 100 }, []).total() == 20_000
+}
+
+type Place = shed | porch
+type Position = Int where 0 <= it < 5
+type Day = finds(Position, Fate) | moves_to(Place) | breaks(Place)
+
+// The ledger never compares times. It only remembers whether the eggs have been through a failure.
+test "a bill matches a ledger that's kept day by day" (days: List<Day>) {
+  var clutch = Incubation(5, "shed", on_day(0)), failures = List<Failure>()
+  var tray = List.filled(5, Fate.developing)
+  var place = Place.shed
+  var has_suffered = false
+  var cents = 5 * 75
+  for i, day in days {
+    match day {
+      :finds(position, fate) if tray[position] is :developing => {
+        tray[position] = fate
+        clutch.add_check(hatch(i + 1), tray)
+        if fate is :hatched { cents += 200 }
+        if fate is :lost and has_suffered { cents -= 75 }
+      }
+      :moves_to(other) if other != place and tray.has(:developing) => {
+        place = other
+        clutch.move_to(other.name, on_day(i + 1))
+      }
+      :breaks(broken) => {
+        failures.insert(0, failure(broken.name, i + 1))
+        if broken == place { has_suffered = true }
+      }
+      else => {}
+    }
+
+    expect bill_for(clutch, prices, failures).total().units == cents
+  }
 }

@@ -31,7 +31,7 @@ fn Row.new(clutch: Summary) -> Row {
 
 pub fn stage_column(stages: [Stage]) -> data_table.Column {
   options = stages.map(stage => data_table.FilterOption { value: stage.name, label: stage.label })
-  data_table.column("stage", "Stage", options: options)
+  data_table.column("stage", "Stage", options: options, cell_class: "card-top")
 }
 
 view BillsScreen() at "/bills" in Shell {

@@ -50,8 +50,8 @@ view ClutchesScreen() at "/clutches" in Shell {
     data_table.column("due", "Due"),
     data_table.column("eggs", "Eggs"),
     data_table.column("tally.developing", "Developing"),
-    data_table.column("tally.infertile", "Infertile"),
-    data_table.column("tally.lost", "Lost"),
+    data_table.column("tally.infertile", "Infertile", cell_class: "wide-only"),
+    data_table.column("tally.lost", "Lost", cell_class: "wide-only"),
     data_table.column("tally.hatched", "Hatched"),
   ]
   live rows = @listed.map(clutch => Row(clutch))

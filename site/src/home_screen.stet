@@ -31,7 +31,7 @@ view HomeScreen() at "/" in Shell {
   if @is_keeper {
     <KeeperHome listed={@listed} asked={@asked}/>
   } else {
-    <NeighborHome listed={@listed} asked={@asked}/>
+    <div class="reading stack roomy"><NeighborHome listed={@listed} asked={@asked}/></div>
   }
 }
 

@@ -17,7 +17,11 @@ pub view KeeperHome(listed: List<Summary>, asked: List<ShownRequest>) {
   if listed.is_empty() { <FirstSteps/> } else { <Figures listed={listed}/> }
   <div class="columns">
     if not @incubating.is_empty() { <Chores incubating={@incubating}/> }
-    <RequestSection heading="Waiting for a place" listed={asked} is_keeper={true}/>
+    <RequestSection
+      heading="Waiting for a place"
+      listed={asked.filter(request => request.refusal is none)}
+      is_keeper={true}
+    />
   </div>
   <ClutchSection
     heading="In the incubators"

@@ -13,7 +13,7 @@ view PricesScreen() at "/prices" in Shell {
 
   <title>"Prices"</title>
   <h1>"Prices"</h1>
-  <div class="columns">
+  <div class="columns" class.reading={not @is_keeper}>
     if @is_keeper { <TermsForm saved={@current}/> }
     <TermsCard current={@current}/>
   </div>
@@ -23,7 +23,7 @@ view TermsForm(saved: Terms) {
   var draft = Draft.of(saved)
 
   <form
-    class="wide"
+    class="card wide"
     edits={edit @draft}
     key={1}
     on.submit={
@@ -49,7 +49,9 @@ view TermsForm(saved: Terms) {
       "How to bring eggs and pay"
       <textarea rows="3" value={edit @draft.notice}></textarea>
     </label>
-    <p class="muted">"Requests and clutches that are already here keep their prices."</p>
+    <p class="muted">
+      "Anyone who makes an account can read this. Requests and clutches that are already here keep their prices."
+    </p>
     <footer><button class="primary">"Save prices"</button></footer>
   </form>
 }

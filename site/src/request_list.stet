@@ -37,7 +37,7 @@ view RequestRow(request: ShownRequest, is_keeper: Bool) {
         <blockquote>{request.offer.note}</blockquote>
       }
     </div>
-    if is_keeper and request.refusal is none {
+    if is_keeper {
       <span class="row">
         <button class="ghost" aria-label="Decline {@label}" on.click={@is_declining = true}>
           "Decline"

@@ -26,3 +26,8 @@ li:last-child .entry { border-color: transparent }
 
 .failed { --dot: var(--destructive) }
 .failed strong { color: var(--destructive) }
+.entry p { margin: 0 }
+
+@media (width < 40rem) {
+  .story { --egg-width: 1.25rem }
+}

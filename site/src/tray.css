@@ -37,4 +37,5 @@ button.cup:disabled { background: none; opacity: 0.6 }
 
 @media (width < 40rem) {
   .tray { --egg-width: 2.4rem; grid-template-columns: repeat(4, minmax(0, 1fr)) }
+  .fate { font-size: 0.68rem }
 }
