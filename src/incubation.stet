@@ -69,7 +69,12 @@ pub fn Incubation.new(egg_count: EggCount, incubator_id: Str, set_at: Moment) ->
 
 pub fn Incubation.developing(self) -> Int { @eggs.count(egg => egg is :developing) }
 
-pub fn Incubation.is_finished(self) -> Bool { @eggs.all(egg => egg is not :developing) }
+pub fn Incubation.is_finished(self) -> Bool {
+  // The rules and the code both call this, so only this claim would notice a mistake in it.
+  claim result == (@eggs.count(egg => egg is :developing) == 0)
+
+  @eggs.all(egg => egg is not :developing)
+}
 
 // ## Checks
 // A check comes with the fate of every egg, in order, as the keeper's tray shows them.
