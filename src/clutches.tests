@@ -42,7 +42,10 @@ test "a clutch's screen has its eggs and its dates, and a stranger can't open it
     yard = Yard()
     id = yard.set(3, at: Clock.now() - day * 5)
     tab = yard.ann.open_tab("/")
+    expect tab.attribute(css("progress"), "value") == "5"
+      and tab.attribute(css("progress"), "max") == "21"
     tab.click("Marans")
+    expect tab.attribute(css("progress"), "value") == "5"
     expect tab.texts(css("#headline")) == ["Due in 16 days"] and tab.is_visible("Day 5 of 21")
     expect tab.texts(css(".tally dd")) == ["3", "0", "0", "0"]
     expect tab.texts(css(".calendar dd"))
@@ -74,5 +77,17 @@ test "the keeper's home has her figures, and her chores with the most urgent fir
     anns_tab = yard.ann.open_tab("/")
     expect anns_tab.texts(css("main h2, main h3"))
       == ["Bills to settle", "Ready", "Marans", "Marans", "In the incubator", "Candled", "Late"]
+  })
+}
+
+test "the keeper's table has each count under its own heading" {
+  play(() => {
+    yard = Yard()
+    found =
+      [Fate.developing, :infertile, :infertile, :lost, :lost, :lost] + List.filled(4, Fate.hatched)
+    yard.record(yard.set(10), :hatch, found)
+    tab = yard.keeper.open_tab("/clutches")
+    expect tab.texts(css("th"))[5..] == ["Eggs", "Developing", "Infertile", "Lost", "Hatched"]
+    expect tab.texts(css("td"))[5..] == ["10", "1", "2", "3", "4"]
   })
 }

@@ -58,3 +58,14 @@ test "only a keeper records or removes a failure, of a real incubator, in the pa
       and e.message == "That time hasn't come yet."
   })
 }
+
+test "after a failure, the keeper is reminded which eggs are waived" with test_tabs {
+  play(() => {
+    yard = Yard()
+    tab = yard.keeper.open_tab("/clutches/{yard.set(2)}/record/candling")
+    expect tab.count(css(".alert")) == 0
+    _ = yard.break_down(yard.shed)
+    tab.reload()
+    expect tab.has_text(css(".alert"), "mark it as lost")
+  })
+}

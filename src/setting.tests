@@ -96,6 +96,7 @@ test "once eggs are moved, only their new incubator's failures waive them" with 
     yard.record(id, :candling, [:lost, :lost])
     tab.reload()
     expect tab.texts(css(".fate")) == ["Lost", "Lost, no fee"]
+    expect tab.texts(css(".story .day")) == ["Day 0", "Day 1", "Day 3", "Day 3", "Day 3"]
     expect tab.texts(css(".story strong")) == [
       "Set in Shed",
       "Moved to Porch",

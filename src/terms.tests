@@ -3,6 +3,7 @@ import server/scenarios { TestClient }
 import ../share/money { Price }
 import ./account { joined, signed_in }
 import ./main { play }
+import ./yard { Yard }
 
 with scenarios
 
@@ -27,5 +28,22 @@ test "the keeper sets the prices, and a neighbor can only read them" with test_t
     expect anns_tab.texts(css(".terms dd")) == ["$0.75", "$2.00"]
     expect anns_tab.is_visible("Use the side gate.") and not anns_tab.is_visible("Save prices")
     expect set_prices(ann, 0, 0) fails e and e.kind is :forbidden
+  })
+}
+
+test "an owner is told how to pay once they've accepted their bill" with test_tabs {
+  play(() => {
+    yard = Yard()
+    seen = yard.keeper.send(Server.terms.current())
+    _ = yard.keeper.send(Server.terms.update(Edit.of(seen, Terms {
+      ..seen,
+      notice: "Use the tin.",
+    })))
+
+    tab = yard.ann.open_tab("/clutches/{yard.finished_clutch()}")
+    expect not tab.is_visible("Use the tin.")
+    tab.click("Accept the bill")
+    tab.click("Accept")
+    expect tab.is_visible("Use the tin.")
   })
 }
