@@ -1,6 +1,6 @@
 import tasks
 import test_tabs { css }
-import server/scenarios { becomes_true, day, kill, start }
+import server/scenarios { becomes_true, day, kill, start, wait }
 import ./main { play }
 import ./people { invited }
 import ./yard { Yard }
@@ -138,5 +138,147 @@ test "the keeper corrects an earlier check, and undoes the last" with test_tabs 
     for target in ["More", "Undo the last check", "Undo it"] { tab.click(target) }
     expect tab.texts(css(".fate")) == ["Developing", "Infertile", "Developing"]
     expect tab.texts(css(".story .day")) == ["Day 0", "Day 7"]
+  })
+}
+
+// ## Candling once there are chicks
+
+// Six eggs were set 21 days ago. Day 7 found eggs 1 and 2 infertile, and today eggs 3 to 5 hatched
+// and egg 6 was lost. The bill is $8.50.
+fn six_eggs(yard: Yard, failure_day: Int = 3) -> Text {
+  set_at = Clock.now() - day * 21
+  id = yard.set(6, at: set_at)
+  _ = yard.break_down(yard.shed, set_at + day * failure_day)
+  clear: List<Fate> = [:infertile, :infertile]
+  yard.record(id, :candling, clear + List.filled(4, Fate.developing), set_at + day * 7)
+  yard.record(id, :hatch, with_second_egg(:infertile))
+  id
+}
+
+fn with_second_egg(fate: Fate) -> List<Fate> {
+  [:infertile, fate, :hatched, :hatched, :hatched, :lost]
+}
+
+fn correct_second_egg(yard: Yard, id: Str, fate: Fate) {
+  yard.keeper.send(Server.checks.correct(yard.seen(id), 0, with_second_egg(fate), ""))
+}
+
+// Four eggs were set 23 days ago. Eggs 1 and 2 hatched on day 21, and the shed failed on day 22.
+fn four_eggs(yard: Yard) -> Text {
+  id = yard.set(4, at: Clock.now() - day * 23)
+  yard.record(id, :hatch, [:hatched, :hatched, :developing, :developing], Clock.now() - day * 2)
+  _ = yard.break_down(yard.shed, Clock.now() - day)
+  id
+}
+
+test "a candling is corrected after the hatch, and the bill follows" with test_tabs {
+  play(() => {
+    yard = Yard()
+    id = six_eggs(yard)
+    expect yard.clutch(id).summary.bill.total() == 8.50
+    tab = yard.keeper.open_tab("/clutches/{id}")
+    for target in ["Edit check 1", "Lost", "Egg 2, infertile"] { tab.click(target) }
+    tab.click("Save the correction")
+
+    anns_tab = yard.ann.open_tab("/clutches/{id}")
+    expect anns_tab.texts(css(".tally dd")) == ["0", "1", "2", "3"]
+    expect anns_tab.texts(css(".fate"))
+      == ["Infertile", "Lost, no fee", "Hatched", "Hatched", "Hatched", "Lost, no fee"]
+    expect anns_tab.texts(css(".total dd")) == ["$8.00"]
+    expect anns_tab.texts(css(".story strong"))
+      == ["Set in Shed", "Shed failed, with 6 eggs developing", "Candling", "Hatch"]
+    expect anns_tab.texts(css(".story .day")) == ["Day 0", "Day 3", "Day 7", "Day 21"]
+  })
+}
+
+test "an egg that's corrected to lost isn't waived by a failure after its candling" {
+  play(() => {
+    yard = Yard()
+    id = six_eggs(yard, failure_day: 10)
+    correct_second_egg(yard, id, :lost)
+    clutch = yard.clutch(id)
+    expect clutch.summary.fates == with_second_egg(:lost)
+    expect clutch.eggs.map(egg => egg.is_waived) == [false, false, false, false, false, true]
+    expect clutch.summary.bill.total() == 8.50
+  })
+}
+
+test "a candling's note is changed after the hatch" with test_tabs {
+  play(() => {
+    yard = Yard()
+    id = six_eggs(yard)
+    tab = yard.keeper.open_tab("/clutches/{id}/correct/0")
+    tab.type("Note for the owner", "Both were clear.")
+    tab.click("Save the correction")
+
+    anns_tab = yard.ann.open_tab("/clutches/{id}")
+    expect anns_tab.texts(css(".story blockquote")) == ["Both were clear."]
+    expect anns_tab.texts(css(".total dd")) == ["$8.50"]
+  })
+}
+
+test "an egg that's corrected to developing holds up the bill, and can still hatch" {
+  play(() => {
+    yard = Yard()
+    id = six_eggs(yard)
+    correct_second_egg(yard, id, :developing)
+    expect yard.clutch(id).summary.fates == with_second_egg(:developing)
+    expect yard.accept(id) fails e and e.message.contains("still developing")
+
+    wait(day)
+    yard.record(id, :hatch, with_second_egg(:hatched))
+    expect yard.clutch(id).summary.bill.total() == 10.50
+  })
+}
+
+test "late eggs are candled after the others have hatched" with test_tabs {
+  play(() => {
+    yard = Yard()
+    id = four_eggs(yard)
+    tab = yard.keeper.open_tab("/clutches/{id}")
+    for target in ["Candle", "Lost", "Egg 3, developing", "Save the candling"] { tab.click(target) }
+    expect tab.address() == "/clutches/{id}"
+    expect tab.texts(css(".fate")) == ["Hatched", "Hatched", "Lost, no fee", "Developing"]
+    tab.close()
+
+    wait(day)
+    yard.record(id, :hatch, [:hatched, :hatched, :lost, :hatched])
+    clutch = yard.clutch(id)
+    expect clutch.eggs.map(egg => egg.is_waived) == [false, false, true, false]
+    expect clutch.summary.bill.total() == 7.50
+  })
+}
+
+test "a late candling can't add a chick, or take one away" {
+  play(() => {
+    yard = Yard()
+    id = four_eggs(yard)
+    before = yard.clutch(id)
+    expect yard.record(id, :candling, [:hatched, :hatched, :hatched, :developing]) fails e
+      and e.message == "To count chicks, record a hatch."
+    expect yard.record(id, :candling, [:lost, :hatched, :developing, :developing]) fails e
+      and e.message == "Another check has already counted egg 1 as hatched."
+    expect yard.clutch(id) == before
+  })
+}
+
+test "a candling can't be corrected to find a chick" {
+  play(() => {
+    yard = Yard()
+    id = six_eggs(yard)
+    expect correct_second_egg(yard, id, :hatched) fails e
+      and e.message == "To count chicks, record a hatch."
+    expect yard.clutch(id).summary.bill.total() == 8.50
+  })
+}
+
+test "a candling can't be corrected once the bill is accepted" {
+  play(() => {
+    yard = Yard()
+    id = six_eggs(yard)
+    yard.accept(id)
+    expect correct_second_egg(yard, id, :lost) fails e
+      and e.message == "Its owner has accepted the bill, so this clutch can't change."
+    expect yard.clutch(id).summary.bill.total() == 8.50
   })
 }
