@@ -282,3 +282,56 @@ test "a candling can't be corrected once the bill is accepted" {
     expect yard.clutch(id).summary.bill.total() == 8.50
   })
 }
+
+// ## Any series of checks
+
+// A step changes one egg on the tray as it stands. `corrects` counts round the saved checks.
+type Position = Int where 0 <= it < 3
+type Step = records(CheckKind, Position, Fate) | corrects(u8, Position, Fate)
+type Steps = List<Step> where it.size <= 10
+
+// The notebook has no times. It only remembers which check counted each egg.
+test "a check is saved unless it takes another check's egg, or a candling finds a chick" (
+  steps: Steps,
+) {
+  play(() => {
+    yard = Yard()
+    id = yard.set(3)
+    var kinds = List<CheckKind>(), tray = List.filled(3, Fate.developing)
+    var counted_by: List<Int?> = [none, none, none]
+    for step in steps {
+      wait(1m)
+      (index, kind, egg, fate) = match step {
+        :records(kind, egg, fate) => (kinds.size, kind, egg, fate)
+        :corrects(_, _, _) if kinds.is_empty() => continue
+        :corrects(n, egg, fate) => (Int(n) % kinds.size, kinds[Int(n) % kinds.size], egg, fate)
+      }
+
+      var fates = copy tray
+      fates[egg] = fate
+      is_new = index == kinds.size
+      reply = yard.keeper.post_call(
+        if is_new {
+          Server.checks.record(yard.seen(id), kind, fates, "", none)
+        } else {
+          Server.checks.correct(yard.seen(id), index, fates, "")
+        }
+      )
+
+      is_its_egg = (counted_by[egg] else index) == index
+      is_sound = if is_its_egg { kind is :hatch or fate is not :hatched } else { fate == tray[egg] }
+      should_save = is_sound and (tray.has(:developing) or not is_new)
+      expect reply.status() == if should_save { 200 } else { 400 }
+      if should_save {
+        tray = fates
+        if is_new { kinds.push(kind) }
+        if is_its_egg {
+          counted_by[egg] = if fate is :developing { none } else { index }
+        }
+      }
+
+      shown = yard.clutch(id).eggs
+      expect shown.map(one => one.fate) == tray and shown.map(one => one.found_by) == counted_by
+    }
+  })
+}

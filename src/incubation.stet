@@ -81,6 +81,12 @@ pub fn Incubation.is_finished(self) -> Bool {
 
 pub fn Incubation.add_check(edit self, check: Check, fates: [Fate]) {
   claim keeps_other_findings(old @eggs, @eggs, check.at)
+  claim if check.kind is :candling { has_no_new_chicks(old @eggs, @eggs) }
+
+  // While an egg is developing, a later check is saved, whatever became of the other eggs.
+  spec is_later = check.at >= old @set_at and (old @checks).all(earlier => earlier.at < check.at)
+  claim succeeds
+    == (is_later and (old @eggs).has(:developing) and is_sound_report(old @eggs, check, fates))
 
   if check.at < @set_at {
     fail calls.invalid("That's before the eggs were set.", field: "at")
@@ -103,6 +109,12 @@ pub fn Incubation.correct_check(edit self, index: Int, fates: [Fate], note: Note
     keeps_other_findings(old @eggs, @eggs, (old @checks)[index].at)
   }
 
+  claim if (old @checks).get(index)?.kind == :candling { has_no_new_chicks(old @eggs, @eggs) }
+
+  // Any check can be corrected, whatever the other checks found.
+  claim succeeds
+    == ((old @checks).get(index) is some(saved) and is_sound_report(old @eggs, saved, fates))
+
   check = copy (@checks.get(index) else fail calls.not_found("There's no such check."))
   @eggs = marked(@eggs, check, fates)
   @checks[index].note = note
@@ -120,6 +132,25 @@ spec fn keeps_other_findings(before: [Egg], after: [Egg], check_at: Moment) -> B
   after.size == before.size and every i in 0..before.size {
     if before[i] is :infertile(found) | :lost(found) | :hatched(found) and found != check_at {
       after[i] == before[i]
+    }
+  }
+}
+
+spec fn has_no_new_chicks(before: [Egg], after: [Egg]) -> Bool {
+  after.size == before.size and every i in 0..before.size {
+    if after[i] is :hatched(_) { after[i] == before[i] }
+  }
+}
+
+// It repeats what the other checks found. Any other egg may have any fate, but only a hatch finds
+// chicks.
+spec fn is_sound_report(eggs: [Egg], check: Check, fates: [Fate]) -> Bool {
+  fates.size == eggs.size and every i in 0..eggs.size {
+    match eggs[i] {
+      :infertile(found) if found != check.at => fates[i] is :infertile
+      :lost(found) if found != check.at => fates[i] is :lost
+      :hatched(found) if found != check.at => fates[i] is :hatched
+      else => check.kind is :hatch or fates[i] is not :hatched
     }
   }
 }
