@@ -167,8 +167,12 @@ fn marked(eggs: Eggs, check: Check, fates: [Fate]) -> Eggs {
     fail calls.invalid("Say what became of each of the {eggs.size} eggs.")
   }
 
-  if not fates.all(fate => check.kind.can_find(fate)) {
-    fail calls.invalid("To count chicks, record a hatch.")
+  for i, egg in eggs {
+    // The tray repeats what the other checks found, and this one isn't finding that again.
+    is_repeated = not egg.is_open_to(check.at) and egg.fate() == fates[i]
+    if not is_repeated and not check.kind.can_find(fates[i]) {
+      fail calls.invalid("To count chicks, record a hatch.")
+    }
   }
 
   for i, egg in eggs {
