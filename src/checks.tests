@@ -178,6 +178,7 @@ test "a candling is corrected after the hatch, and the bill follows" with test_t
     expect yard.clutch(id).summary.bill.total() == 8.50
     tab = yard.keeper.open_tab("/clutches/{id}")
     for target in ["Edit check 1", "Lost", "Egg 2, infertile"] { tab.click(target) }
+    expect not tab.screen().contains("This finishes the clutch")
     tab.click("Save the correction")
 
     anns_tab = yard.ann.open_tab("/clutches/{id}")
