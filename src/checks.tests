@@ -336,3 +336,23 @@ test "a check is saved unless it takes another check's egg, or a candling finds 
     }
   })
 }
+
+test "the tray says that it finishes the clutch just when saving does" with test_tabs {
+  play(() => {
+    yard = Yard()
+    id = yard.set(2, at: Clock.now() - day * 21)
+    yard.record(id, each(:candling, :hatch), [:lost, each(:developing, :lost)], Clock.now() - day)
+    was_incubating = yard.clutch(id).summary.stage is :incubating
+    tab = yard.keeper.open_tab(
+      "/clutches/{id}/" + each("correct/0", "record/candling", "record/hatch")
+    )
+    second_egg = css("button.cup:last-child")
+    for _ in 0..each(0..=2) {
+      if not tab.is_disabled(second_egg) { tab.click(second_egg) }
+    }
+
+    says_it_finishes = tab.screen().contains("This finishes the clutch")
+    tab.click(css("form button.primary"))
+    expect says_it_finishes == (was_incubating and yard.clutch(id).summary.stage is :billed)
+  })
+}
