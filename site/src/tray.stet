@@ -85,9 +85,11 @@ pub view MarkingTray(
     }
   </div>
   <Counts tally={Tally(@marked)}/>
-  if not @marked.has(:developing) {
+  if @marked.has(:developing) {
+    if kind is :hatch {
+      <p class="muted">"Leave any late eggs as developing, and record them when you know."</p>
+    }
+  } else if eggs.any(egg => egg.fate is :developing) {
     <p class="muted">"This finishes the clutch, and its owner can then accept the bill."</p>
-  } else if kind is :hatch {
-    <p class="muted">"Leave any late eggs as developing, and record them when you know."</p>
   }
 }
