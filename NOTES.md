@@ -1,9 +1,7 @@
 # Notes
 
 ## Open questions
-- **Is an egg that's found infertile *after* a failure waived?** The brief only rules out one that's found before. Here it isn't waived either, since it was never alive. An embryo that died early can look infertile, so after a failure the page tells the keeper to mark a doubtful egg as lost.
-- **What about a failure that's recorded after a bill was accepted?** The bill stays as it is, even though it would have been lower. The keeper is shown which bills those are, and can settle up in person.
-- **What if an owner never accepts?** Their bill stays open, and can't be marked as paid. Nobody can accept it for them.
+None.
 
 ## Rules that always hold
 Who may see and do what:
@@ -15,14 +13,16 @@ Who may see and do what:
 Eggs:
 - Every egg is counted once, as developing, infertile, lost or hatched.
 - A clutch keeps its owner, its number of eggs and its prices.
-- A check never changes what another check found.
+- Only a hatch finds chicks, and a check never changes what another check found.
+- While an egg is developing, the keeper can record a candling or a hatch after the last check, whatever became of the other eggs.
+- Until its bill is accepted, the keeper can correct any check of a clutch, whatever its other checks found.
 
 Money:
 - A bill is a fee for each egg that was set, plus a fee for each chick, less the waived eggs' fees.
 - An egg's fee is waived if it was still developing in an incubator when that failed, and was then lost. No other fee is waived, and none is waived twice.
-- An infertile egg never earns a waiver.
-- Only its owner accepts a bill, only once no egg is developing, and only as they saw it.
-- An accepted bill never changes, and nor does its clutch.
+- An infertile egg never earns a waiver, even if it's found after a failure.
+- Only its owner accepts a bill, only once no egg is developing, and only as they saw it. Nobody can accept it for them, so until they do it stays open.
+- An accepted bill never changes, and nor does its clutch. A failure that's recorded afterward doesn't lower it.
 - Only an accepted bill is marked as paid.
 
 ## Other rules
@@ -33,11 +33,14 @@ Money:
 - A request keeps the prices that its owner saw when they asked. Eggs that come with no request get the prices of the day they're entered.
 - Prices are in US dollars, from $0 to $100, and start at $0.50 an egg and $2.00 a chick. No money moves through the app.
 - A clutch has 1 to 100 eggs, of one kind of bird. Its due date is the day it was set, on the reader's calendar, plus that bird's usual days.
-- Only a hatch can find chicks. It may take several days, with a record for each.
-- Until the bill is accepted, the keeper can correct any check, which keeps its time, or undo the latest check or move. Those are never refused for lack of room.
+- A hatch may take several days, with a record for each.
+- A correction keeps its check's time, and waivers follow from that. Until the bill is accepted, the keeper can also undo the latest check or move. None of those is refused for lack of room.
+- The tray says "This finishes the clutch" only if an egg is developing, and saving would leave none.
+- An embryo that died early can look infertile, so when the keeper records a check after a failure, the page tells her to mark a doubtful egg as lost.
 - A clutch with no checks can be put back among the requests, to mend a wrong count or time.
 - Eggs are only set in, or moved to, an incubator that's in use and has room. Only developing eggs take room.
 - An owner is told of a failure, with the keeper's note, only if they had eggs developing in it.
+- The keeper is shown which accepted bills a failure came too late for, so that she can settle up in person.
 - A failure that was recorded by mistake can be removed. That takes its waivers off the bills that haven't been accepted.
 - A neighbor can have five requests at once. A declined one stays, with the reason, until they dismiss it.
 - Someone who was invited can't be deleted once they have a request or a clutch.

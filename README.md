@@ -1,6 +1,6 @@
 # Hatching for the Neighbors
 
-A web app for a hen keeper who incubates her neighbors' eggs. A neighbor asks for a place, and the keeper sets the eggs. She records each candling and the hatch by tapping eggs on a tray, and her home screen says what's due next. Owners watch their clutch go from eggs to chicks, and accept the bill at the end. If an incubator fails, the eggs that were developing in it and are then lost aren't charged for. NOTES.md has the rules, and the open questions.
+A web app for a hen keeper who incubates her neighbors' eggs. A neighbor asks for a place, and the keeper sets the eggs. She records each candling and the hatch by tapping eggs on a tray, and her home screen says what's due next. Owners watch their clutch go from eggs to chicks, and accept the bill at the end. If an incubator fails, the eggs that were developing in it and are then lost aren't charged for. NOTES.md has the rules.
 
     ADMIN_EMAIL=you@example.com ADMIN_PASSWORD=… stet run --watch
 
@@ -17,6 +17,8 @@ Proved for every change that the server can make (src/state.stet):
 
 Proved of the functions that decide:
 - Each egg has one fate, and the four counts add up to the eggs. Recording, correcting or undoing a check leaves alone every egg that was found at another time.
+- Recording or correcting a candling never adds a chick.
+- Any check can be corrected, and while an egg is developing a later one can be recorded, whatever became of the other eggs. Such a check is refused exactly when it has the wrong number of eggs, changes what another check found, or is a candling that finds a chick. That the page and the server then save it as it was marked, and that a correction keeps its check's time, is only tested.
 - A fee is waived exactly when the egg was found lost at or after a failure of the incubator that it was then in. An infertile egg is never waived, and no egg is waived twice. That the right times and moves are saved is only tested.
 - A total is the fees for the eggs that aren't waived plus those for the chicks, and is never below zero.
 - A request, a clutch or a bill opens only for its owner or a keeper, and the compiler checks that no export has another way in. That nothing else gives one away is only tested.
