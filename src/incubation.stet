@@ -82,6 +82,7 @@ pub fn Incubation.is_finished(self) -> Bool {
 pub fn Incubation.add_check(edit self, check: Check, fates: [Fate]) {
   claim keeps_other_findings(old @eggs, @eggs, check.at)
   claim if check.kind is :candling { has_no_new_chicks(old @eggs, @eggs) }
+  claim if fails { identical(self, old self) } else { @has_added(old self, check, fates) }
 
   // While an egg is developing, a later check is saved, whatever became of the other eggs.
   spec is_later = check.at >= old @set_at and (old @checks).all(earlier => earlier.at < check.at)
@@ -110,6 +111,7 @@ pub fn Incubation.correct_check(edit self, index: Int, fates: [Fate], note: Note
   }
 
   claim if (old @checks).get(index)?.kind == :candling { has_no_new_chicks(old @eggs, @eggs) }
+  claim if fails { identical(self, old self) } else { @has_corrected(old self, index, fates, note) }
 
   // Any check can be corrected, whatever the other checks found.
   claim succeeds
@@ -122,9 +124,74 @@ pub fn Incubation.correct_check(edit self, index: Int, fates: [Fate], note: Note
 
 pub fn Incubation.undo_last_check(edit self) {
   claim if (old @checks).last() is some(last) { keeps_other_findings(old @eggs, @eggs, last.at) }
+  claim succeeds == ((old @checks).size > 0)
+  claim if fails { identical(self, old self) } else { @has_undone_check(old self) }
 
   undone = @checks.pop() else fail calls.invalid("There's no check to undo.")
   @eggs = @eggs.map(egg => if egg.is_open_to(undone.at) { Egg.developing } else { egg })
+}
+
+// The check comes after the others, and the eggs that it found have its time.
+pub spec fn Incubation.has_added(self, was: Incubation, check: Check, fates: [Fate]) -> Bool {
+  @checks == was.checks + [check]
+    and is_marked(was.eggs, @eggs, fates, check.at)
+    and @has_same_stays(was)
+}
+
+// The check keeps its kind and its time, and the eggs that it now finds have that time.
+pub spec fn Incubation.has_corrected(
+  self,
+  was: Incubation,
+  index: Int,
+  fates: [Fate],
+  note: Str,
+) -> Bool {
+  0 <= index < was.checks.size
+    and @checks.size == was.checks.size
+    and @checks[index].note == note
+    and is_marked(was.eggs, @eggs, fates, was.checks[index].at)
+    and @has_same_stays(was)
+    and every i in 0..was.checks.size {
+      @checks[i].kind == was.checks[i].kind
+        and @checks[i].at == was.checks[i].at
+        and (i == index or @checks[i] == was.checks[i])
+    }
+}
+
+// The last check is gone, the eggs that it found are developing again, and no other egg changes.
+pub spec fn Incubation.has_undone_check(self, was: Incubation) -> Bool {
+  was.checks.last() is some(last)
+    and @checks == was.checks[..was.checks.size - 1]
+    and @has_same_stays(was)
+    and @eggs.size == was.eggs.size
+    and every i in 0..was.eggs.size {
+      match was.eggs[i] {
+        :infertile(found) | :lost(found) | :hatched(found) if found == last.at =>
+          @eggs[i] is :developing
+        else => @eggs[i] == was.eggs[i]
+      }
+    }
+}
+
+spec fn Incubation.has_same_stays(self, was: Incubation) -> Bool {
+  identical(self, Incubation { ..was, eggs: @eggs, checks: @checks })
+}
+
+// What another check found stays. Every other egg has the fate that the keeper gave it, and this
+// check's time, which is what its waiver goes by.
+spec fn is_marked(before: [Egg], after: [Egg], fates: [Fate], check_at: Moment) -> Bool {
+  after.size == before.size and fates.size == before.size and every i in 0..before.size {
+    if before[i] is :infertile(found) | :lost(found) | :hatched(found) and found != check_at {
+      after[i] == before[i]
+    } else {
+      match fates[i] {
+        :developing => after[i] is :developing
+        :infertile => after[i] == :infertile(check_at)
+        :lost => after[i] == :lost(check_at)
+        :hatched => after[i] == :hatched(check_at)
+      }
+    }
+  }
 }
 
 // No egg is added or dropped, and what any other check found stays just as it was.
