@@ -59,12 +59,24 @@ pub data Incubation {
 }
 
 pub fn Incubation.new(egg_count: EggCount, incubator_id: Str, set_at: Moment) -> Incubation {
+  claim result.is_just_set(egg_count, incubator_id, set_at)
+
   Incubation {
     set_at,
     eggs: List.filled(egg_count, Egg.developing),
     incubator_id,
     there_since: set_at,
   }
+}
+
+pub spec fn Incubation.is_just_set(self, egg_count: Int, incubator_id: Str, at: Moment) -> Bool {
+  @eggs.size == egg_count
+    and @eggs.all(egg => egg is :developing)
+    and @incubator_id == incubator_id
+    and @set_at == at
+    and @there_since == at
+    and @checks.is_empty()
+    and @earlier_stays.is_empty()
 }
 
 pub fn Incubation.developing(self) -> Int { @eggs.count(egg => egg is :developing) }
@@ -258,6 +270,18 @@ fn marked(eggs: Eggs, check: Check, fates: [Fate]) -> Eggs {
 pub fn Incubation.move_to(edit self, incubator_id: Str, at: Moment) {
   claim identical(@eggs, old @eggs)
   claim if succeeds { @was_in(incubator_id, at) }
+  claim succeeds
+    == ((old @eggs).has(:developing)
+      and incubator_id != old @incubator_id
+      and at >= old @there_since)
+  claim if fails { identical(self, old self) } else { @has_moved(old self, incubator_id, at) }
+
+  // A move can't take away the waiver for a failure that came before it, or give one.
+  claim every place: Text {
+    every earlier: Moment {
+      if earlier < at { @was_in(place, earlier) == (old self).was_in(place, earlier) }
+    }
+  }
 
   if @is_finished() {
     fail calls.invalid("None of these eggs is still developing.")
@@ -274,9 +298,35 @@ pub fn Incubation.move_to(edit self, incubator_id: Str, at: Moment) {
 }
 
 pub fn Incubation.undo_last_move(edit self) {
+  claim succeeds == ((old @earlier_stays).size > 0)
+  claim if fails { identical(self, old self) } else { @has_undone_move(old self) }
+
   stay = @earlier_stays.pop() else fail calls.invalid("There's no move to undo.")
   @incubator_id = stay.incubator_id
   @there_since = stay.since
+}
+
+// The stay that has just ended comes after the earlier ones, and nothing else changes.
+pub spec fn Incubation.has_moved(self, was: Incubation, incubator_id: Str, at: Moment) -> Bool {
+  @incubator_id == incubator_id
+    and @there_since == at
+    and @earlier_stays
+      == was.earlier_stays
+        + [Stay { incubator_id: was.incubator_id, since: was.there_since, until: at }]
+    and @has_same_checks(was)
+}
+
+// The eggs are back in their last stay, as if it had never ended.
+pub spec fn Incubation.has_undone_move(self, was: Incubation) -> Bool {
+  was.earlier_stays.last() is some(last)
+    and @incubator_id == last.incubator_id
+    and @there_since == last.since
+    and @earlier_stays == was.earlier_stays[..was.earlier_stays.size - 1]
+    and @has_same_checks(was)
+}
+
+spec fn Incubation.has_same_checks(self, was: Incubation) -> Bool {
+  @set_at == was.set_at and identical(@eggs, was.eggs) and identical(@checks, was.checks)
 }
 
 // At the very moment of a move, the clutch counts as being in both incubators.

@@ -73,3 +73,15 @@ test "a clutch is in an incubator from when it goes in until it's moved" {
   expect clutch.move_to("porch", on_day(4)) fails e and e.message.contains("before")
   expect clutch.move_to("shed", on_day(6)) fails e and e.message == "The eggs are already there."
 }
+
+test "undoing the moves retraces them, back to the setting" {
+  var clutch = candled()
+  clutch.move_to("porch", on_day(3))
+  on_porch = copy clutch
+  clutch.move_to("attic", on_day(each(3, 9)))
+  clutch.undo_last_move()
+  expect clutch == on_porch
+  clutch.undo_last_move()
+  expect clutch == candled()
+  expect clutch.undo_last_move() fails e and e.message == "There's no move to undo."
+}
