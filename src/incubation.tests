@@ -1,6 +1,6 @@
 pub fn on_day(day: Int) -> Moment { Moment.epoch() + 24h * day }
 
-fn candling(day: Int) -> Check { Check { kind: :candling, at: on_day(day), note: "" } }
+pub fn candling(day: Int) -> Check { Check { kind: :candling, at: on_day(day), note: "" } }
 pub fn hatch(day: Int) -> Check { Check { kind: :hatch, at: on_day(day), note: "" } }
 
 // Three eggs went into the shed on day 1, and the first was found infertile on day 7.

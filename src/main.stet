@@ -18,7 +18,11 @@ import ./routes
 import ./state { database }
 
 // Apart from the rules, which show nothing, only access.open can look inside a private row.
-claim never uses private_rows.read_as except [access.open, state.State.rules]
+claim never uses private_rows.read_as except [
+  access.open,
+  state.State.rules,
+  state.State.invariants,
+]
 
 fn main() {
   system.private_file_modes()  // so that this machine's other users can't read what it saves

@@ -8,6 +8,7 @@ import ../share/birds { Bird }
 import ../share/fates { EggCount }
 import ../share/money { Bill, Prices }
 import ./billing { Failure }
+import ./clutch_rules
 import ./incubation { Incubation, Note }
 import ./roles { Role }
 
@@ -160,4 +161,45 @@ pub State is saved_state.Stored {
     kept_payments = tx.keeps_rule("only an accepted bill is marked as paid", paid_in_order)
     proved require kept_payments
   }
+
+  // These run after every change too, and a new release tests them on all the rows that it finds.
+  fn invariants(before: State, after: State, edit checks: saved_state.Checks) {
+    in_order = after.clutches.all_changes(before.clutches, (_, was, now) => {
+      stays_true(was, now, clutch => clutch_rules.has_checks_in_order(clutch.incubation))
+    })
+
+    kept_order = checks.keeps_rule("a clutch's checks are in order", in_order)
+    proved require kept_order
+
+    joined_up = after.clutches.all_changes(before.clutches, (_, was, now) => {
+      stays_true(was, now, clutch => clutch_rules.has_joined_stays(clutch.incubation))
+    })
+
+    kept_stays = checks.keeps_rule("a clutch's stays join up", joined_up)
+    proved require kept_stays
+
+    found_by_checks = after.clutches.all_changes(before.clutches, (_, was, now) => {
+      stays_true(was, now, clutch => clutch_rules.has_check_for_each_finding(clutch.incubation))
+    })
+
+    kept_findings = checks.keeps_rule(
+      "a check finds each egg's fate, and only a hatch finds chicks",
+      found_by_checks,
+    )
+    proved require kept_findings
+  }
+}
+
+// A proof starts from any rows at all, so it can only show that a sound row stays sound. To a new
+// release every row counts as new, so it doesn't start if one is unsound.
+fn stays_true<T>(old_row: Private<T>?, new_row: Private<T>?, holds: fn(T) -> Bool) -> Bool {
+  stored = new_row else return true
+  holds(inside(stored)) or (old_row is some(was) and not holds(inside(was)))
+}
+
+// Only the rules may call this, as main.stet claims.
+fn inside<T>(stored: Private<T>) -> read T {
+  from stored
+
+  stored.read(private_rows.read_as(stored.owner)) else panic("a row opens for its owner")
 }

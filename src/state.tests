@@ -1,6 +1,8 @@
 // These tests break each rule in `State.rules` on purpose. The mutations never do, so nothing else
 // would notice if a rule were weakened or removed.
 
+import ./incubation { candling, Egg, hatch, on_day }
+
 const outage = Failure { incubator_id: "shed", at: Moment.epoch(), note: "" }
 
 fn clutch_of(egg_count: Int) -> Clutch {
@@ -15,7 +17,7 @@ fn clutch_of(egg_count: Int) -> Clutch {
 
 fn hatched_clutch() -> Clutch {
   var clutch = clutch_of(2)
-  clutch.incubation.add_check(incubation.hatch(21), [:hatched, :lost])
+  clutch.incubation.add_check(hatch(21), [:hatched, :lost])
   clutch
 }
 
@@ -45,11 +47,15 @@ fn keeper_may(make_edit: fn(edit State)) -> Bool {
 }
 
 fn is_allowed(user_id: Str, role: Int = 0, make_edit: fn(edit State)) -> Bool {
+  rule_broken_by(user_id, role, make_edit) is none
+}
+
+fn rule_broken_by(user_id: Str, role: Int, make_edit: fn(edit State)) -> Text? {
   before = sample_state()
   var after = copy before, tx = saved_state.fake_tx(user_id, Moment.epoch(), role)
   make_edit(edit after)
   saved_state.run_rules(before, after, edit tx)
-  tx.broken_rule is none  // It's an Error, whose text() is the rule's message, or else its name.
+  tx.broken_rule.map(rule => "{rule}")  // That's the rule's message, or else its name.
 }
 
 test "only a keeper can set someone else's name" {
@@ -123,4 +129,59 @@ test "a neighbor only changes their own requests" {
   expect not is_allowed("bo", current => current.requests.remove("asked"))
   expect is_allowed("bo", current => current.requests.put("another", request_of("bo")))
   expect not is_allowed("bo", current => current.requests.put("another", request_of("ann")))
+}
+
+// ## What's true of every clutch
+
+// Two eggs went from the shed to the porch on day 3, and back on day 5. One was found lost on day
+// 7, and the other hatched on day 21.
+fn traveled_clutch() -> Clutch {
+  var clutch = clutch_of(2)
+  clutch.incubation.move_to("porch", on_day(3))
+  clutch.incubation.move_to("shed", on_day(5))
+  clutch.incubation.add_check(candling(7), [:lost, :developing])
+  clutch.incubation.add_check(hatch(21), [:lost, :hatched])
+  clutch
+}
+
+// Returns the rule that's broken by adding that clutch with this flaw in it.
+fn rule_against_adding(spoil: fn(edit Incubation)) -> Text? {
+  var clutch = traveled_clutch()
+  spoil(edit clutch.incubation)
+  rule_broken_by(
+    "hen",
+    Role.keeper.rank(),
+    current => current.clutches.put("added", Private("ann", clutch)),
+  )
+}
+
+test "a sound clutch can be added" {
+  expect rule_against_adding(_ => {}) is none
+}
+
+test "a clutch's checks are in order" {
+  rule = "a clutch's checks are in order"
+  expect rule_against_adding(clutch => clutch.checks.reverse()) == rule
+  expect rule_against_adding(clutch => clutch.checks.push(hatch(21))) == rule
+  expect rule_against_adding(clutch => clutch.checks.insert(0, hatch(-1))) == rule
+}
+
+test "a clutch's stays join up" {
+  rule = "a clutch's stays join up"
+  (which, shift) = (each(0, 1), each(-1h, 1h))
+  expect rule_against_adding(clutch => { clutch.earlier_stays[which].since += shift }) == rule
+  expect rule_against_adding(clutch => { clutch.earlier_stays[which].until += shift }) == rule
+  expect rule_against_adding(clutch => { clutch.there_since += shift }) == rule
+  expect rule_against_adding(clutch => clutch.earlier_stays.clear()) == rule
+  expect rule_against_adding(clutch => {
+    clutch.earlier_stays[1].until = on_day(2)
+    clutch.there_since = on_day(2)
+  }) == rule
+}
+
+test "a check finds each egg's fate, and only a hatch finds chicks" {
+  stray: Egg =
+    each(:infertile(on_day(8)), :lost(on_day(8)), :hatched(on_day(8)), :hatched(on_day(7)))
+  expect rule_against_adding(clutch => { clutch.eggs[0] = stray })
+    == "a check finds each egg's fate, and only a hatch finds chicks"
 }
