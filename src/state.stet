@@ -133,6 +133,36 @@ pub State is saved_state.Stored {
       tx.keeps_rule("a clutch keeps its owner, its eggs and its prices", same_clutches)
     proved require kept_clutches
 
+    same_times = clutches.all_changes(before.clutches, (_, old_row, new_row) => {
+      if_edited(
+        old_row,
+        new_row,
+        (was, now) => clutch_rules.keeps_times(was.incubation, now.incubation),
+      )
+    })
+
+    kept_times = tx.keeps_rule("a setting, a check or a move keeps its time", same_times)
+    proved require kept_times
+
+    one_check = clutches.all_changes(before.clutches, (_, old_row, new_row) => {
+      if_edited(
+        old_row,
+        new_row,
+        (was, now) => clutch_rules.keeps_other_findings(was.incubation, now.incubation),
+      )
+    })
+
+    kept_findings = tx.keeps_rule("a check never changes what another check found", one_check)
+    proved require kept_findings
+
+    // That's how a screen that's behind is known to be.
+    revised = clutches.all_changes(before.clutches, (_, old_row, new_row) => {
+      if_edited(old_row, new_row, (was, now) => now.revision > was.revision)
+    })
+
+    kept_revisions = tx.keeps_rule("each change to a clutch raises its revision", revised)
+    proved require kept_revisions
+
     stays_fixed = bills.all_old_rows(before.bills, _ => false)
       and clutches.all_changes(
         before.clutches,
@@ -188,6 +218,12 @@ pub State is saved_state.Stored {
     )
     proved require kept_findings
   }
+}
+
+// A row that's added or removed passes.
+fn if_edited<T>(old_row: Private<T>?, new_row: Private<T>?, holds: fn(T, T) -> Bool) -> Bool {
+  (some(was), some(now)) = (old_row, new_row) else return true
+  holds(inside(was), inside(now))
 }
 
 // A proof starts from any rows at all, so it can only show that a sound row stays sound. To a new

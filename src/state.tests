@@ -16,7 +16,7 @@ fn clutch_of(egg_count: Int) -> Clutch {
 }
 
 fn hatched_clutch() -> Clutch {
-  var clutch = clutch_of(2)
+  var clutch = Clutch { ..clutch_of(2), revision: 2 }
   clutch.incubation.add_check(hatch(21), [:hatched, :lost])
   clutch
 }
@@ -31,11 +31,12 @@ fn request_of(owner: Str) -> Private<Request> {
   Private(owner, Request { label, bird, egg_count: 2, note: "", prices, asked_at: Moment.epoch() })
 }
 
-// Ann has a request, a new clutch, one that has hatched, and one whose bill she has accepted.
+// Ann has a request, a new clutch, two that have hatched, and one whose bill she has accepted.
 fn sample_state() -> State {
   var sample = State {}
   sample.requests.put("asked", request_of("ann"))
   sample.clutches.put("new", Private("ann", clutch_of(2)))
+  sample.clutches.put("traveled", Private("ann", traveled_clutch()))
   sample.clutches.put("hatched", Private("ann", hatched_clutch()))
   sample.clutches.put("accepted", Private("ann", hatched_clutch()))
   sample.bills.put("accepted", bill_of("ann", chicks: 1))
@@ -184,4 +185,53 @@ test "a check finds each egg's fate, and only a hatch finds chicks" {
     each(:infertile(on_day(8)), :lost(on_day(8)), :hatched(on_day(8)), :hatched(on_day(7)))
   expect rule_against_adding(clutch => { clutch.eggs[0] = stray })
     == "a check finds each egg's fate, and only a hatch finds chicks"
+}
+
+// ## How a clutch may change
+
+fn rule_against_change(change: fn(edit Incubation), revision: Int = 2) -> Text? {
+  var clutch = Clutch { ..traveled_clutch(), revision }
+  change(edit clutch.incubation)
+  rule_broken_by(
+    "hen",
+    Role.keeper.rank(),
+    current => current.clutches.put("traveled", Private("ann", clutch)),
+  )
+}
+
+test "a check can be corrected or undone, and so can a move be" {
+  expect rule_against_change(clutch => { clutch.eggs[0] = :infertile(on_day(7)) }) is none
+  expect rule_against_change(clutch => { clutch.checks[0].note = "It had a blood ring." }) is none
+  expect rule_against_change(clutch => clutch.undo_last_check() catch _ { never }) is none
+  expect rule_against_change(clutch => clutch.undo_last_move() catch _ { never }) is none
+}
+
+test "a setting, a check or a move keeps its time" {
+  rule = "a setting, a check or a move keeps its time"
+  expect rule_against_change(clutch => { clutch.set_at = on_day(1) }) == rule
+  expect rule_against_change(clutch => { clutch.checks[0].at = on_day(8) }) == rule
+  expect rule_against_change(clutch => { clutch.checks[0].kind = :hatch }) == rule
+  expect rule_against_change(clutch => { clutch.earlier_stays[1].since = on_day(4) }) == rule
+  expect rule_against_change(clutch => { clutch.earlier_stays[0].incubator_id = "porch" }) == rule
+  expect rule_against_change(clutch => { clutch.incubator_id = "porch" }) == rule
+}
+
+test "a check never changes what another check found" {
+  rule = "a check never changes what another check found"
+  expect rule_against_change(clutch => { clutch.eggs[0] = :lost(on_day(21)) }) == rule
+  expect rule_against_change(clutch => clutch.eggs.fill(:developing)) == rule
+  expect rule_against_change(clutch => {
+    clutch.checks.push(hatch(22))
+    clutch.eggs[0] = each(:developing, :infertile(on_day(7)), :hatched(on_day(22)))
+  }) == rule
+
+  expect rule_against_change(clutch => {
+    _ = clutch.checks.pop()
+    clutch.eggs.fill(:developing)
+  }) == rule
+}
+
+test "each change to a clutch raises its revision" {
+  expect rule_against_change(clutch => { clutch.eggs[0] = :developing }, revision: each(0, 1))
+    == "each change to a clutch raises its revision"
 }
