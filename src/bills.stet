@@ -25,7 +25,7 @@ export mutation accept(user: User, now: Now, edit db: State, id: Text, seen: See
   bill = billing.bill_for(incubation, clutch.row.prices, failures)
   seen.check_unchanged(bill)
 
-  suffered = failures.filter(failure => incubation.eggs.any(egg => failure.caught(incubation, egg)))
+  suffered = billing.suffered_by(incubation, failures)
   db.bills.insert(id, Private(clutch.owner_id, AcceptedBill { bill, failures: suffered, at: now }))
 }
 

@@ -49,6 +49,11 @@ pub data Clutch {
 // It keeps a copy of the failures that its clutch went through, to explain its waivers for good.
 pub data AcceptedBill { bill: Bill, failures: List<Failure>, at: Moment }
 
+// Whether the eggs that are shown as waived are as many as the bill has taken off.
+fn AcceptedBill.explains_waivers(self, clutch: Incubation) -> Bool {
+  @bill.waived == clutch.eggs.count(egg => billing.is_waived(clutch, egg, @failures))
+}
+
 pub data OwnerIndex<T> { owner: store.Index<Text> }
 
 pub OwnerIndex<T: store.Row + Copy + Owned> is store.Indexes<Text, Private<T>> {
@@ -187,6 +192,18 @@ pub State is saved_state.Stored {
       tx.keeps_rule("only an owner accepts, and only their clutch's final bill", rightly_accepted)
     proved require kept_acceptance
 
+    // Its owner is shown these, so one that caught none of their eggs doesn't belong.
+    true_copies = bills.all_changes(before.bills, (id, _, new_row) => {
+      stored = new_row else return true
+      clutches.get(id) is some(clutch)
+        and inside(stored).failures
+          == billing.suffered_by(inside(clutch).incubation, before.all_failures())
+    })
+
+    kept_copies =
+      tx.keeps_rule("an accepted bill copies the failures that caught its eggs", true_copies)
+    proved require kept_copies
+
     paid_in_order = payments.all_changes(before.payments, (id, _, _) => bills.has(id))
     kept_payments = tx.keeps_rule("only an accepted bill is marked as paid", paid_in_order)
     proved require kept_payments
@@ -217,6 +234,16 @@ pub State is saved_state.Stored {
       found_by_checks,
     )
     proved require kept_findings
+
+    // No rule on clutches is needed beside this, since one with an accepted bill never changes.
+    explained = after.bills.all_changes(before.bills, (id, _, new_row) => {
+      stored = new_row else return true
+      after.clutches.get(id) is some(clutch)
+        and inside(stored).explains_waivers(inside(clutch).incubation)
+    })
+
+    kept_waivers = checks.keeps_rule("an accepted bill's failures explain its waivers", explained)
+    proved require kept_waivers
   }
 }
 

@@ -132,6 +132,40 @@ test "a neighbor only changes their own requests" {
   expect not is_allowed("bo", current => current.requests.put("another", request_of("ann")))
 }
 
+// The shed failed on day 0, which waives the hatched clutch's lost egg. The porch never had its
+// eggs.
+fn rule_against_accepting(copied: [Failure]) -> Text? {
+  var before = sample_state(), tx = saved_state.fake_tx("ann", Moment.epoch())
+  before.failures.put("1", outage)
+  before.failures.put("2", Failure { ..outage, incubator_id: "porch" })
+  var after = copy before
+  bill = Bill { prices: clutch_of(2).prices, eggs: 2, chicks: 1, waived: 1 }
+  after.bills.put("hatched", Private("ann", AcceptedBill {
+    bill,
+    failures: copied,
+    at: Moment.epoch(),
+  }))
+
+  saved_state.run_rules(before, after, edit tx)
+  tx.broken_rule.map(rule => "{rule}")
+}
+
+test "an accepted bill copies the failures that caught its eggs" {
+  rule = "an accepted bill copies the failures that caught its eggs"
+  expect rule_against_accepting([outage]) is none
+  expect rule_against_accepting([]) == rule
+  expect rule_against_accepting([outage, Failure { ..outage, incubator_id: "porch" }]) == rule
+  expect rule_against_accepting([Failure { ..outage, at: on_day(1) }]) == rule
+}
+
+// In a change, the rules above would refuse such a bill first. This one also tests older rows.
+test "an accepted bill's failures explain its waivers" {
+  (waived, copies) = (each(0, 1, 2), each(0, 1, 2))
+  bill = Bill { prices: clutch_of(2).prices, eggs: 2, chicks: 1, waived }
+  accepted = AcceptedBill { bill, failures: List.filled(copies, outage), at: Moment.epoch() }
+  expect accepted.explains_waivers(hatched_clutch().incubation) == (waived == min(copies, 1))
+}
+
 // ## What's true of every clutch
 
 // Two eggs went from the shed to the porch on day 3, and back on day 5. One was found lost on day
