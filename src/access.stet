@@ -17,6 +17,18 @@ pub fn open<T>(user: User, stored: Private<T>) -> read T? {
 
 pub data Opened<T: Owned> { id: Text, owner_id: Text, row: T }
 
+// It's a saved row, and this user may see it.
+pub spec fn is_opened<T: store.Row + Copy + Owned>(
+  rows: OwnedTable<T>,
+  user: User,
+  opened: Opened<T>,
+) -> Bool {
+  rows.row(opened.id) is some(stored)
+    and (stored.owner == user.id or user.role >= roles.Role.keeper.rank())
+    and opened.owner_id == stored.owner
+    and identical(opened.row, state.contents(stored))
+}
+
 // Someone else's row gets the same answer as one that doesn't exist.
 fn find<T: store.Row + Copy + Owned>(rows: OwnedTable<T>, user: User, id: Str) -> Opened<T>? {
   stored = try rows.get(id)
@@ -25,6 +37,8 @@ fn find<T: store.Row + Copy + Owned>(rows: OwnedTable<T>, user: User, id: Str) -
 
 // Returns the rows that this user may see, oldest first.
 pub fn visible<T: store.Row + Copy + Owned>(rows: OwnedTable<T>, user: User) -> List<Opened<T>> {
+  claim every opened in result { is_opened(rows, user, opened) }
+
   ids = if roles.is_keeper(user.role) {
     rows.all().keys()
   } else {

@@ -8,7 +8,10 @@ pub data Failure { incubator_id: Text, at: Moment, note: Note }
 // Whether this egg of the clutch was still developing in the incubator when that failed.
 pub fn Failure.caught(self, clutch: Incubation, egg: Egg) -> Bool {
   // This also decides which failures an owner is told of, so it has a claim for every kind of egg.
-  claim result == (was_there(clutch, self) and not (egg is :infertile(found_at) | :lost(found_at) | :hatched(found_at) and found_at < @at))
+  claim result
+    == (was_there(clutch, self)
+      and not (egg is :infertile(found_at) | :lost(found_at) | :hatched(found_at)
+        and found_at < @at))
 
   clutch.was_in(@incubator_id, @at) and @at <= (egg.found_at() else @at)
 }
@@ -24,7 +27,8 @@ pub fn is_waived(clutch: Incubation, egg: Egg, failures: [Failure]) -> Bool {
 
 // This states the rule without the code's helpers, so that a slip in one of those is noticed.
 spec fn was_lost_after_failure(clutch: Incubation, egg: Egg, failures: [Failure]) -> Bool {
-  egg is :lost(found_at) and any failure in failures { failure.at <= found_at and was_there(clutch, failure) }
+  egg is :lost(found_at)
+    and any failure in failures { failure.at <= found_at and was_there(clutch, failure) }
 }
 
 spec fn was_there(clutch: Incubation, failure: Failure) -> Bool {
@@ -37,7 +41,8 @@ spec fn was_there(clutch: Incubation, failure: Failure) -> Bool {
 // The failures that caught at least one of the clutch's eggs.
 pub fn suffered_by(clutch: Incubation, failures: [Failure]) -> List<Failure> {
   claim every failure: Failure {
-    result.has(failure) == (failures.has(failure) and any egg in clutch.eggs { failure.caught(clutch, egg) })
+    result.has(failure)
+      == (failures.has(failure) and any egg in clutch.eggs { failure.caught(clutch, egg) })
   }
 
   // They waive just the eggs that all of the failures do.
@@ -45,7 +50,8 @@ pub fn suffered_by(clutch: Incubation, failures: [Failure]) -> List<Failure> {
     was_lost_after_failure(clutch, egg, result) == was_lost_after_failure(clutch, egg, failures)
   }
 
-  claim clutch.eggs.count(egg => is_waived(clutch, egg, result)) == clutch.eggs.count(egg => is_waived(clutch, egg, failures))
+  claim clutch.eggs.count(egg => is_waived(clutch, egg, result))
+    == clutch.eggs.count(egg => is_waived(clutch, egg, failures))
 
   failures.filter(failure => clutch.eggs.any(egg => failure.caught(clutch, egg)))
 }

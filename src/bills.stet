@@ -9,6 +9,13 @@ import ./state { AcceptedBill, State }
 
 // allow(mass-assignment): The bill that was seen is only compared.
 export mutation accept(user: User, now: Now, edit db: State, id: Text, seen: Seen<Bill>) {
+  // An owner can always accept their clutch's final bill, and what's saved is the one that they
+  // saw.
+  claim succeeds == is_theirs_to_accept(old db, user, id, seen.value)
+  claim if succeeds {
+    db.saved_bill(id)?.bill == seen.value and db.bills.differs_only_at(old db.bills, id)
+  }
+
   clutch = access.clutch(db, user, id)
   if not access.may_accept(user, clutch) {
     fail calls.forbidden("Only its owner can accept a bill.")
@@ -29,7 +36,18 @@ export mutation accept(user: User, now: Now, edit db: State, id: Text, seen: See
   db.bills.insert(id, Private(clutch.owner_id, AcceptedBill { bill, failures: suffered, at: now }))
 }
 
+spec fn is_theirs_to_accept(db: State, user: User, id: Str, bill: Bill) -> Bool {
+  db.clutches.row(id)?.owner == user.id
+    and db.bills.row(id) is none
+    and db.saved_clutch(id) is some(clutch)
+    and not clutch.incubation.eggs.has(:developing)
+    and bill == billing.bill_for(clutch.incubation, clutch.prices, db.all_failures())
+}
+
 export mutation set_paid(_: Staff, now: Now, edit db: State, id: Text, is_paid: Bool) {
+  claim succeeds == ((old db).bills.row(id) is not none)
+  claim if succeeds { (db.payments.row(id) is not none) == is_paid }
+
   if not db.bills.has(id) {
     fail calls.invalid("Its owner has to accept the bill first.")
   }

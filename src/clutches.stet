@@ -47,11 +47,24 @@ pub data Detail {
 
 // Gives a neighbor's own clutches, or everyone's to a keeper, with the last one that was set first.
 export query list(user: User, db: State) -> List<Summary> {
+  claim succeeds and every summary in result { is_true_summary(db, summary.id, summary) }
+
   summaries = access.visible(db.clutches, user).map(clutch => summarize(db, user, clutch))
   summaries.sorted_by(summary => summary.set_at).reversed()
 }
 
 export query get(user: User, db: State, id: Text) -> Detail {
+  claim if succeeds { is_true_summary(db, id, result.summary) }
+
+  // The eggs that are marked as waived are the ones that the bill has taken off.
+  claim if succeeds and db.saved_clutch(id) is some(saved) and db.has_one_owner(id) {
+    spec counted = db.saved_bill(id)?.failures else db.all_failures()
+    result.eggs.size == saved.incubation.eggs.size and every i, egg in saved.incubation.eggs {
+      result.eggs[i].fate == egg.fate()
+        and result.eggs[i].is_waived == billing.is_waived(saved.incubation, egg, counted)
+    }
+  }
+
   clutch = access.clutch(db, user, id)
   incubation = clutch.row.incubation
   accepted = access.accepted_bill(db, user, id)
@@ -74,6 +87,9 @@ export query get(user: User, db: State, id: Text) -> Detail {
 }
 
 fn summarize(db: State, user: User, clutch: Opened<Clutch>) -> Summary {
+  claim result.id == clutch.id
+  claim if access.is_opened(db.clutches, user, clutch) { is_true_summary(db, clutch.id, result) }
+
   Clutch { label, bird, prices, incubation, .. } = clutch.row
   Summary {
     id: clutch.id,
@@ -88,6 +104,18 @@ fn summarize(db: State, user: User, clutch: Opened<Clutch>) -> Summary {
       else billing.bill_for(incubation, prices, db.all_failures()),
     stage: stage_of(db, clutch),
   }
+}
+
+// It has the saved eggs' fates. Its bill is the one that was accepted, whatever has failed since.
+spec fn is_true_summary(db: State, id: Str, summary: Summary) -> Bool {
+  db.saved_clutch(id) is some(clutch)
+    and summary.id == id
+    and summary.fates == clutch.incubation.eggs.map(egg => egg.fate())
+    and if db.saved_bill(id) is some(accepted) {
+      not db.has_one_owner(id) or summary.bill == accepted.bill
+    } else {
+      summary.bill == billing.bill_for(clutch.incubation, clutch.prices, db.all_failures())
+    }
 }
 
 fn stage_of(db: State, clutch: Opened<Clutch>) -> Stage {

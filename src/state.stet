@@ -81,6 +81,16 @@ pub State is store.Tables
 
 pub fn State.all_failures(self) -> List<Failure> { @failures.all().values() }
 
+// Claims read the private rows by these. No code can call them.
+pub spec fn State.saved_request(self, id: Str) -> Request? { inside(try @requests.row(id)) }
+pub spec fn State.saved_clutch(self, id: Str) -> Clutch? { inside(try @clutches.row(id)) }
+pub spec fn State.saved_bill(self, id: Str) -> AcceptedBill? { inside(try @bills.row(id)) }
+
+// That's always so, by one of the invariants.
+pub spec fn State.has_one_owner(self, clutch_id: Str) -> Bool {
+  @bills.row(clutch_id) is none or @bills.row(clutch_id)?.owner == @clutches.row(clutch_id)?.owner
+}
+
 pub const database = saved_state.Database<State>.new()
 
 // Users sign in with an email address that they've shown is theirs. Their session is in a cookie.
@@ -235,7 +245,14 @@ pub State is saved_state.Stored {
     )
     proved require kept_findings
 
-    // No rule on clutches is needed beside this, since one with an accepted bill never changes.
+    // These two needn't look at changes to clutches, since one with an accepted bill never changes.
+    same_owner = after.bills.all_changes(before.bills, (id, _, new_row) => {
+      new_row is none or new_row?.owner == after.clutches.get(id)?.owner
+    })
+
+    kept_owners = checks.keeps_rule("an accepted bill belongs to its clutch's owner", same_owner)
+    proved require kept_owners
+
     explained = after.bills.all_changes(before.bills, (id, _, new_row) => {
       stored = new_row else return true
       after.clutches.get(id) is some(clutch)
@@ -259,6 +276,8 @@ fn stays_true<T>(old_row: Private<T>?, new_row: Private<T>?, holds: fn(T) -> Boo
   stored = new_row else return true
   holds(inside(stored)) or (old_row is some(was) and not holds(inside(was)))
 }
+
+pub spec fn contents<T>(stored: Private<T>) -> T { inside(stored) }
 
 // Only the rules may call this, as main.stet claims.
 fn inside<T>(stored: Private<T>) -> read T {
