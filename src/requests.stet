@@ -49,6 +49,10 @@ export mutation ask(
   prices: Seen<Prices>,
   offer: Offer,
 ) -> Text {
+  claim if succeeds {
+    db.requests.row(result)?.owner == user.id and db.saved_request(result)?.prices == prices.value
+  }
+
   prices.check_unchanged(db.prices)
   if db.requests.count_by(it => it.owner, user.id) >= max_requests {
     fail calls.invalid("You can have {max_requests} requests at once. Withdraw one first.")

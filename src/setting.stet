@@ -4,6 +4,7 @@ import server/backend { Now, Staff, Tx, User }
 import server/private_rows { Private }
 import ../share/birds { Bird }
 import ../share/fates { EggCount }
+import ../share/money { Prices }
 import ./access
 import ./access { Opened }
 import ./clutches { change_clutch, Version }
@@ -24,6 +25,8 @@ export mutation set_eggs(
   bird: Bird,
   placing: Placing,
 ) -> Text {
+  claim if succeeds { is_set(db, result, owner_id, db.prices, placing, tx.now) }
+
   if not db.names.has(owner_id) {
     fail calls.invalid("Choose whose eggs these are.", field: "owner_id")
   }
@@ -42,6 +45,12 @@ export mutation set_requested(
   request_id: Text,
   placing: Placing,
 ) -> Text {
+  claim if succeeds {
+    (old db).requests.row(request_id) is some(request)
+      and is_set(db, result, request.owner, state.contents(request).prices, placing, tx.now)
+      and db.requests.row(request_id) is none
+  }
+
   Opened { owner_id, row, .. } = access.request(db, User.of_staff(staff), request_id)
   Request { label, bird, prices, refusal, .. } = row
   if refusal is not none { fail calls.invalid("That request has been declined.") }
@@ -51,6 +60,24 @@ export mutation set_requested(
   db.clutches.insert(id, Private(owner_id, Clutch { label, bird, prices, incubation }))
   db.requests.remove(request_id)
   id
+}
+
+spec fn is_set(
+  db: State,
+  id: Str,
+  owner_id: Str,
+  prices: Prices,
+  placing: Placing,
+  now: Moment,
+) -> Bool {
+  db.clutches.row(id)?.owner == owner_id
+    and db.saved_clutch(id) is some(clutch)
+    and clutch.prices == prices
+    and clutch.incubation.is_just_set(
+      placing.egg_count,
+      placing.incubator_id,
+      timing.saved_time(placing.at, now),
+    )
 }
 
 fn begin(staff: Staff, db: State, placing: Placing, now: Moment) -> Incubation {

@@ -148,6 +148,38 @@ pub State is saved_state.Stored {
       tx.keeps_rule("a clutch keeps its owner, its eggs and its prices", same_clutches)
     proved require kept_clutches
 
+    // A request becomes a clutch, or a clutch is put back, in one change that removes the other.
+    fixed_prices = requests.all_changes(before.requests, (_, old_row, new_row) => {
+      stored = new_row else return true
+      prices_now = inside(stored).prices
+      if old_row is some(was) {
+        return was.owner == stored.owner and inside(was).prices == prices_now
+      }
+
+      if clutches.all_old_rows(before.clutches, _ => false) { return prices_now == before.prices }
+      clutches.all_old_rows(
+        before.clutches,
+        was => was.owner == stored.owner and inside(was).prices == prices_now,
+      )
+    })
+
+    kept_quotes = tx.keeps_rule("a request keeps the prices that its owner saw", fixed_prices)
+    proved require kept_quotes
+
+    carried_over = clutches.all_changes(before.clutches, (_, old_row, new_row) => {
+      (none, some(stored)) = (old_row, new_row) else return true
+      prices_now = inside(stored).prices
+      if requests.all_old_rows(before.requests, _ => false) { return prices_now == before.prices }
+      requests.all_old_rows(
+        before.requests,
+        was => was.owner == stored.owner and inside(was).prices == prices_now,
+      )
+    })
+
+    kept_prices =
+      tx.keeps_rule("a new clutch has its request's prices, or else today's", carried_over)
+    proved require kept_prices
+
     same_times = clutches.all_changes(before.clutches, (_, old_row, new_row) => {
       if_edited(
         old_row,

@@ -33,7 +33,7 @@ fn request_of(owner: Str) -> Private<Request> {
 
 // Ann has a request, a new clutch, two that have hatched, and one whose bill she has accepted.
 fn sample_state() -> State {
-  var sample = State {}
+  var sample = State { prices: clutch_of(2).prices }
   sample.requests.put("asked", request_of("ann"))
   sample.clutches.put("new", Private("ann", clutch_of(2)))
   sample.clutches.put("traveled", Private("ann", traveled_clutch()))
@@ -48,11 +48,10 @@ fn keeper_may(make_edit: fn(edit State)) -> Bool {
 }
 
 fn is_allowed(user_id: Str, role: Int = 0, make_edit: fn(edit State)) -> Bool {
-  rule_broken_by(user_id, role, make_edit) is none
+  broken_rule(sample_state(), user_id, role, make_edit) is none
 }
 
-fn rule_broken_by(user_id: Str, role: Int, make_edit: fn(edit State)) -> Text? {
-  before = sample_state()
+fn broken_rule(before: State, user_id: Str, role: Int, make_edit: fn(edit State)) -> Text? {
   var after = copy before, tx = saved_state.fake_tx(user_id, Moment.epoch(), role)
   make_edit(edit after)
   saved_state.run_rules(before, after, edit tx)
@@ -92,6 +91,52 @@ test "a clutch keeps its owner, its eggs and its prices" {
   )
   expect keeper_may(current => current.clutches.remove("new"))
   expect not keeper_may(current => current.clutches.remove("hatched"))
+}
+
+const raised_prices = Prices { per_egg: 1, per_chick: 3 }
+
+// Returns the rule that the keeper's change breaks, if she raised the prices after Ann asked.
+fn rule_after_raise(make_edit: fn(edit State)) -> Text? {
+  before = State { ..sample_state(), prices: raised_prices }
+  broken_rule(before, "hen", Role.keeper.rank(), make_edit)
+}
+
+test "a new clutch has its request's prices, or else today's" {
+  (has_request, is_raised, owner) = (each(true, false), each(true, false), each("ann", "bo"))
+  clutch = if is_raised { Clutch { ..clutch_of(2), prices: raised_prices } } else { clutch_of(2) }
+  broken = rule_after_raise(current => {
+    current.clutches.put("added", Private(owner, clutch))
+    if has_request { current.requests.remove("asked") }
+  })
+
+  is_right = if has_request { owner == "ann" and not is_raised } else { is_raised }
+  expect broken
+    == if is_right {
+      none
+    } else {
+      some("a new clutch has its request's prices, or else today's")
+    }
+}
+
+test "a request keeps the prices that its owner saw" {
+  rule = "a request keeps the prices that its owner saw"
+  raised = Private("ann", Request { ..inside(request_of("ann")), prices: raised_prices })
+  expect rule_after_raise(current => current.requests.put("asked", each(raised, request_of("bo"))))
+    == rule
+  expect rule_after_raise(current => current.requests.put("another", request_of("ann"))) == rule
+  expect rule_after_raise(current => current.requests.put("another", raised)) is none
+}
+
+test "a clutch that's put back keeps its owner and its prices" {
+  (is_raised, owner) = (each(true, false), each("ann", "bo"))
+  var request = copy inside(request_of(owner))
+  if is_raised { request.prices = raised_prices }
+  broken = rule_after_raise(current => {
+    current.clutches.remove("new")
+    current.requests.put("another", Private(owner, request))
+  })
+
+  expect (broken is none) == (owner == "ann" and not is_raised)
 }
 
 test "only a keeper can record a failure" {
@@ -135,19 +180,12 @@ test "a neighbor only changes their own requests" {
 // The shed failed on day 0, which waives the hatched clutch's lost egg. The porch never had its
 // eggs.
 fn rule_against_accepting(copied: [Failure]) -> Text? {
-  var before = sample_state(), tx = saved_state.fake_tx("ann", Moment.epoch())
+  var before = sample_state()
   before.failures.put("1", outage)
   before.failures.put("2", Failure { ..outage, incubator_id: "porch" })
-  var after = copy before
   bill = Bill { prices: clutch_of(2).prices, eggs: 2, chicks: 1, waived: 1 }
-  after.bills.put("hatched", Private("ann", AcceptedBill {
-    bill,
-    failures: copied,
-    at: Moment.epoch(),
-  }))
-
-  saved_state.run_rules(before, after, edit tx)
-  tx.broken_rule.map(rule => "{rule}")
+  accepted = AcceptedBill { bill, failures: copied, at: Moment.epoch() }
+  broken_rule(before, "ann", 0, current => current.bills.put("hatched", Private("ann", accepted)))
 }
 
 test "an accepted bill copies the failures that caught its eggs" {
@@ -183,7 +221,8 @@ fn traveled_clutch() -> Clutch {
 fn rule_against_adding(spoil: fn(edit Incubation)) -> Text? {
   var clutch = traveled_clutch()
   spoil(edit clutch.incubation)
-  rule_broken_by(
+  broken_rule(
+    sample_state(),
     "hen",
     Role.keeper.rank(),
     current => current.clutches.put("added", Private("ann", clutch)),
@@ -226,7 +265,8 @@ test "a check finds each egg's fate, and only a hatch finds chicks" {
 fn rule_against_change(change: fn(edit Incubation), revision: Int = 2) -> Text? {
   var clutch = Clutch { ..traveled_clutch(), revision }
   change(edit clutch.incubation)
-  rule_broken_by(
+  broken_rule(
+    sample_state(),
     "hen",
     Role.keeper.rank(),
     current => current.clutches.put("traveled", Private("ann", clutch)),

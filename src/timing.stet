@@ -10,6 +10,8 @@ const clock_leeway = 1m
 pub fn happened_at(given: Moment?, now: Moment) -> Moment {
   claim if succeeds { result <= now }
   claim if succeeds and given is some(at) and at <= now { result == at }
+  claim succeeds == is_recent(given, now)
+  claim if succeeds { result == saved_time(given, now) }
 
   at = given else return now
   if at > now + clock_leeway {
@@ -21,6 +23,15 @@ pub fn happened_at(given: Moment?, now: Moment) -> Moment {
   }
 
   if at < now { at } else { now }
+}
+
+// It's no more than a year ago, or a minute ahead.
+pub spec fn is_recent(given: Moment?, now: Moment) -> Bool {
+  if given is some(at) { now - 24h * 365 <= at <= now + 1m }
+}
+
+pub spec fn saved_time(given: Moment?, now: Moment) -> Moment {
+  if given is some(at) and at <= now { at } else { now }
 }
 
 expect happened_at(Moment.epoch() + 1m, Moment.epoch()) == Moment.epoch()
