@@ -38,6 +38,10 @@ fn find<T: store.Row + Copy + Owned>(rows: OwnedTable<T>, user: User, id: Str) -
 // Returns the rows that this user may see, oldest first.
 pub fn visible<T: store.Row + Copy + Owned>(rows: OwnedTable<T>, user: User) -> List<Opened<T>> {
   claim every opened in result { is_opened(rows, user, opened) }
+  claim if user.role >= roles.Role.keeper.rank() {
+    result.size == rows.entries().size
+      and every i in 0..result.size { result[i].id == rows.entries()[i].0 }
+  }
 
   ids = if roles.is_keeper(user.role) {
     rows.all().keys()

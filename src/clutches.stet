@@ -126,6 +126,32 @@ fn stage_of(db: State, clutch: Opened<Clutch>) -> Stage {
 
 // ## Changing a clutch
 
+// It's none if the bill has been accepted, or the clutch has changed since the screen showed it.
+pub spec fn changeable(db: State, seen: Version) -> Incubation? {
+  clutch = try db.saved_clutch(seen.id)
+  if clutch.revision == seen.revision and db.bills.row(seen.id) is none {
+    clutch.incubation
+  } else {
+    none
+  }
+}
+
+// No other clutch changes, and this one only has that done to its eggs, in a new revision.
+pub spec fn changes_only(
+  before: State,
+  after: State,
+  id: Str,
+  is_done: fn(Incubation, Incubation) -> Bool,
+) -> Bool {
+  after.clutches.differs_only_at(before.clutches, id)
+    and after.clutches.row(id)?.owner == before.clutches.row(id)?.owner
+    and before.saved_clutch(id) is some(was)
+    and after.saved_clutch(id) is some(now)
+    and now.revision > was.revision
+    and identical(now, Clutch { ..was, incubation: now.incubation, revision: now.revision })
+    and is_done(was.incubation, now.incubation)
+}
+
 pub fn open_to_change(staff: Staff, db: State, seen: Seen<Version>) -> Opened<Clutch> {
   id = seen.value.id
   clutch = access.clutch(db, User.of_staff(staff), id)

@@ -270,10 +270,7 @@ fn marked(eggs: Eggs, check: Check, fates: [Fate]) -> Eggs {
 pub fn Incubation.move_to(edit self, incubator_id: Str, at: Moment) {
   claim identical(@eggs, old @eggs)
   claim if succeeds { @was_in(incubator_id, at) }
-  claim succeeds
-    == ((old @eggs).has(:developing)
-      and incubator_id != old @incubator_id
-      and at >= old @there_since)
+  claim succeeds == (old self).can_move(incubator_id, at)
   claim if fails { identical(self, old self) } else { @has_moved(old self, incubator_id, at) }
 
   // A move can't take away the waiver for a failure that came before it, or give one.
@@ -304,6 +301,10 @@ pub fn Incubation.undo_last_move(edit self) {
   stay = @earlier_stays.pop() else fail calls.invalid("There's no move to undo.")
   @incubator_id = stay.incubator_id
   @there_since = stay.since
+}
+
+pub spec fn Incubation.can_move(self, incubator_id: Str, at: Moment) -> Bool {
+  @eggs.has(:developing) and incubator_id != @incubator_id and at >= @there_since
 }
 
 // The stay that has just ended comes after the earlier ones, and nothing else changes.

@@ -3,6 +3,7 @@ import calls { Edit }
 import unicode
 import server/backend { Staff, Tx, User }
 import ./access
+import ./roles
 import ./state { Capacity, IncubatorName, State }
 
 pub data Details { name: IncubatorName, capacity: Capacity, is_in_use: Bool = true }
@@ -24,8 +25,16 @@ export query list(staff: Staff, db: State) -> List<Incubator> {
 }
 
 fn developing_counts(staff: Staff, db: State) -> Map<Text, Int> {
+  require roles.is_keeper(staff.role)
+  claim every id: Text { (result.get(id) else 0) == db.taken_places(id) }
+
   var counts = Map<Text, Int>()
-  for clutch in access.visible(db.clutches, User.of_staff(staff)) {
+  for done, clutch in access.visible(db.clutches, User.of_staff(staff)) {
+    invariant every id: Text {
+      (counts.get(id) else 0)
+        == db.clutches.entries()[..done].sum(entry => state.places_taken(entry.1, id))
+    }
+
     incubation = clutch.row.incubation
     counts.get_or_insert(incubation.incubator_id, 0) += incubation.developing()
   }
@@ -34,12 +43,20 @@ fn developing_counts(staff: Staff, db: State) -> Map<Text, Int> {
 }
 
 pub fn check_room(staff: Staff, db: State, id: Str, egg_count: Int) {
+  claim succeeds == has_room(db, id, egg_count)
+
   state.Incubator { name, capacity, is_in_use } = find(db, id)
   if not is_in_use { fail calls.invalid("{name} isn't in use.") }
 
   room = capacity - (developing_counts(staff, db).get(id) else 0)
   if room <= 0 { fail calls.invalid("{name} is full.") }
   if egg_count > room { fail calls.invalid("{name} only has room for {room} more.") }
+}
+
+pub spec fn has_room(db: State, id: Str, egg_count: Int) -> Bool {
+  db.incubators.row(id) is some(incubator)
+    and incubator.is_in_use
+    and db.taken_places(id) + max(egg_count, 1) <= incubator.capacity
 }
 
 export mutation add(_: Staff, edit db: State, edit tx: Tx, details: Details) -> Text {

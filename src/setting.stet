@@ -10,6 +10,7 @@ import ./access { Opened }
 import ./clutches { change_clutch, Version }
 import ./incubation { Incubation }
 import ./incubators
+import ./roles
 import ./state { Clutch, Label, Request, State }
 import ./timing { happened_at }
 
@@ -26,6 +27,8 @@ export mutation set_eggs(
   placing: Placing,
 ) -> Text {
   claim if succeeds { is_set(db, result, owner_id, db.prices, placing, tx.now) }
+  claim succeeds == ((old db).names.row(owner_id) is not none and can_set(old db, placing, tx.now))
+  claim if succeeds { adds_only(old db, db, result) }
 
   if not db.names.has(owner_id) {
     fail calls.invalid("Choose whose eggs these are.", field: "owner_id")
@@ -51,6 +54,15 @@ export mutation set_requested(
       and db.requests.row(request_id) is none
   }
 
+  claim if roles.is_keeper(staff.role) {
+    succeeds
+      == ((old db).saved_request(request_id) is some(asked)
+        and asked.refusal is none
+        and can_set(old db, placing, tx.now))
+  }
+
+  claim if succeeds { adds_only(old db, db, result) }
+
   Opened { owner_id, row, .. } = access.request(db, User.of_staff(staff), request_id)
   Request { label, bird, prices, refusal, .. } = row
   if refusal is not none { fail calls.invalid("That request has been declined.") }
@@ -60,6 +72,15 @@ export mutation set_requested(
   db.clutches.insert(id, Private(owner_id, Clutch { label, bird, prices, incubation }))
   db.requests.remove(request_id)
   id
+}
+
+spec fn can_set(db: State, placing: Placing, now: Moment) -> Bool {
+  incubators.has_room(db, placing.incubator_id, placing.egg_count)
+    and timing.is_recent(placing.at, now)
+}
+
+spec fn adds_only(before: State, after: State, id: Str) -> Bool {
+  before.clutches.row(id) is none and after.clutches.differs_only_at(before.clutches, id)
 }
 
 spec fn is_set(
@@ -115,6 +136,25 @@ export mutation move_eggs(
   incubator_id: Text,
   at: Moment?,
 ) {
+  spec id = seen.value.id
+  spec moved = timing.saved_time(at, now)
+  claim if roles.is_keeper(staff.role) {
+    succeeds
+      == (clutches.changeable(old db, seen.value) is some(was)
+        and timing.is_recent(at, now)
+        and was.can_move(incubator_id, moved)
+        and incubators.has_room(old db, incubator_id, was.eggs.count(egg => egg is :developing)))
+  }
+
+  claim if succeeds {
+    clutches.changes_only(
+      old db,
+      db,
+      id,
+      (was, is_now) => is_now.has_moved(was, incubator_id, moved),
+    )
+  }
+
   incubators.check_room(staff, db, incubator_id, still_developing(staff, db, seen.value.id))
   moved_at = happened_at(at, now)
   change_clutch(staff, edit db, seen, clutch => clutch.move_to(incubator_id, moved_at))
@@ -125,5 +165,15 @@ fn still_developing(staff: Staff, db: State, id: Str) -> Int {
 }
 
 export mutation undo_move(staff: Staff, edit db: State, seen: Seen<Version>) {
+  spec id = seen.value.id
+  claim if roles.is_keeper(staff.role) {
+    succeeds
+      == (clutches.changeable(old db, seen.value) is some(was) and was.earlier_stays.size > 0)
+  }
+
+  claim if succeeds {
+    clutches.changes_only(old db, db, id, (was, now) => now.has_undone_move(was))
+  }
+
   change_clutch(staff, edit db, seen, clutch => clutch.undo_last_move())
 }

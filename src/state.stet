@@ -180,6 +180,22 @@ pub State is saved_state.Stored {
       tx.keeps_rule("a new clutch has its request's prices, or else today's", carried_over)
     proved require kept_prices
 
+    // Undoing a move isn't an arrival, so it's never refused for lack of room.
+    has_room = clutches.all_changes(before.clutches, (_, old_row, new_row) => {
+      stored = new_row else return true
+      Incubation { incubator_id, earlier_stays, .. } = inside(stored).incubation
+      if old_row is some(was) and inside(was).incubation.earlier_stays.size >= earlier_stays.size {
+        return true
+      }
+
+      incubators.get(incubator_id) is some(incubator)
+        and incubator.is_in_use
+        and after.eggs_in(incubator_id) <= incubator.capacity
+    })
+
+    kept_room = tx.keeps_rule("eggs only go in an incubator that's in use and has room", has_room)
+    proved require kept_room
+
     same_times = clutches.all_changes(before.clutches, (_, old_row, new_row) => {
       if_edited(
         old_row,
@@ -294,6 +310,22 @@ pub State is saved_state.Stored {
     kept_waivers = checks.keeps_rule("an accepted bill's failures explain its waivers", explained)
     proved require kept_waivers
   }
+}
+
+fn State.eggs_in(self, incubator_id: Str) -> Int {
+  claim result == @taken_places(incubator_id)
+
+  @clutches.all().values().sum(row => places_taken(row, incubator_id))
+}
+
+pub spec fn State.taken_places(self, incubator_id: Str) -> Int {
+  @clutches.entries().sum(entry => places_taken(entry.1, incubator_id))
+}
+
+// Only developing eggs take room.
+pub fn places_taken(stored: Private<Clutch>, incubator_id: Str) -> Int {
+  clutch = inside(stored).incubation
+  if clutch.incubator_id == incubator_id { clutch.eggs.count(egg => egg is :developing) } else { 0 }
 }
 
 // A row that's added or removed passes.

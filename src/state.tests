@@ -34,6 +34,7 @@ fn request_of(owner: Str) -> Private<Request> {
 // Ann has a request, a new clutch, two that have hatched, and one whose bill she has accepted.
 fn sample_state() -> State {
   var sample = State { prices: clutch_of(2).prices }
+  sample.incubators.put("shed", Incubator { name: "Shed", capacity: 12 })
   sample.requests.put("asked", request_of("ann"))
   sample.clutches.put("new", Private("ann", clutch_of(2)))
   sample.clutches.put("traveled", Private("ann", traveled_clutch()))
@@ -137,6 +138,26 @@ test "a clutch that's put back keeps its owner and its prices" {
   })
 
   expect (broken is none) == (owner == "ann" and not is_raised)
+}
+
+test "eggs only go in an incubator that's in use and has room" {
+  // Two of Ann's eggs are developing in the shed, and her other six take no room.
+  expect keeper_may(current => current.clutches.put("added", Private("ann", clutch_of(10))))
+  expect not keeper_may(current => current.clutches.put("added", Private("ann", clutch_of(11))))
+  expect not keeper_may(current => {
+    for id in ["one", "another"] { current.clutches.put(id, Private("ann", clutch_of(6))) }
+  })
+
+  var moved = Clutch { ..clutch_of(2), revision: 2 }
+  moved.incubation.move_to("porch", on_day(1))
+  expect not keeper_may(current => current.clutches.put("new", Private("ann", moved)))
+  porch = Incubator { name: "Porch", capacity: each(1, 2), is_in_use: each(true, false) }
+  may_move = keeper_may(current => {
+    current.incubators.put("porch", porch)
+    current.clutches.put("new", Private("ann", moved))
+  })
+
+  expect may_move == (porch.capacity == 2 and porch.is_in_use)
 }
 
 test "only a keeper can record a failure" {
