@@ -70,6 +70,14 @@ export mutation record(
   note: Note,
   at: Moment?,
 ) -> Text {
+  claim succeeds == (db.incubators.row(incubator_id) is not none and timing.is_recent(at, tx.now))
+  claim if succeeds {
+    (old db).failures.row(result) is none
+      and db.failures.differs_only_at(old db.failures, result)
+      and db.failures.row(result)
+        == Failure { incubator_id, at: timing.saved_time(at, tx.now), note }
+  }
+
   _ = incubators.find(db, incubator_id)
   id = tx.new_id()
   db.failures.insert(id, Failure { incubator_id, at: happened_at(at, tx.now), note })
@@ -77,4 +85,10 @@ export mutation record(
 }
 
 // A failure is never edited, so its id is enough to say what the keeper saw.
-export mutation remove(_: Staff, edit db: State, id: Text) { db.failures.remove(id) }
+export mutation remove(_: Staff, edit db: State, id: Text) {
+  claim succeeds
+    and db.failures.row(id) is none
+    and db.failures.differs_only_at(old db.failures, id)
+
+  db.failures.remove(id)
+}

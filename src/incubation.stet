@@ -96,10 +96,7 @@ pub fn Incubation.add_check(edit self, check: Check, fates: [Fate]) {
   claim if check.kind is :candling { has_no_new_chicks(old @eggs, @eggs) }
   claim if fails { identical(self, old self) } else { @has_added(old self, check, fates) }
 
-  // While an egg is developing, a later check is saved, whatever became of the other eggs.
-  spec is_later = check.at >= old @set_at and (old @checks).all(earlier => earlier.at < check.at)
-  claim succeeds
-    == (is_later and (old @eggs).has(:developing) and is_sound_report(old @eggs, check, fates))
+  claim succeeds == (old self).can_add(check, fates)
 
   if check.at < @set_at {
     fail calls.invalid("That's before the eggs were set.", field: "at")
@@ -125,9 +122,7 @@ pub fn Incubation.correct_check(edit self, index: Int, fates: [Fate], note: Note
   claim if (old @checks).get(index)?.kind == :candling { has_no_new_chicks(old @eggs, @eggs) }
   claim if fails { identical(self, old self) } else { @has_corrected(old self, index, fates, note) }
 
-  // Any check can be corrected, whatever the other checks found.
-  claim succeeds
-    == ((old @checks).get(index) is some(saved) and is_sound_report(old @eggs, saved, fates))
+  claim succeeds == (old self).can_correct(index, fates)
 
   check = copy (@checks.get(index) else fail calls.not_found("There's no such check."))
   @eggs = marked(@eggs, check, fates)
@@ -141,6 +136,17 @@ pub fn Incubation.undo_last_check(edit self) {
 
   undone = @checks.pop() else fail calls.invalid("There's no check to undo.")
   @eggs = @eggs.map(egg => if egg.is_open_to(undone.at) { Egg.developing } else { egg })
+}
+
+// While an egg is developing, a later check is saved, whatever became of the other eggs.
+pub spec fn Incubation.can_add(self, check: Check, fates: [Fate]) -> Bool {
+  is_later = check.at >= @set_at and @checks.all(earlier => earlier.at < check.at)
+  is_later and @eggs.has(:developing) and is_sound_report(@eggs, check, fates)
+}
+
+// Any check can be corrected, whatever the other checks found.
+pub spec fn Incubation.can_correct(self, index: Int, fates: [Fate]) -> Bool {
+  @checks.get(index) is some(saved) and is_sound_report(@eggs, saved, fates)
 }
 
 // The check comes after the others, and the eggs that it found have its time.

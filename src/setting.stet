@@ -7,7 +7,7 @@ import ../share/fates { EggCount }
 import ../share/money { Prices }
 import ./access
 import ./access { Opened }
-import ./clutches { change_clutch, Version }
+import ./clutches { change_clutch, changeable, changes_only, Version }
 import ./incubation { Incubation }
 import ./incubators
 import ./roles
@@ -140,19 +140,14 @@ export mutation move_eggs(
   spec moved = timing.saved_time(at, now)
   claim if roles.is_keeper(staff.role) {
     succeeds
-      == (clutches.changeable(old db, seen.value) is some(was)
+      == (changeable(old db, seen.value) is some(was)
         and timing.is_recent(at, now)
         and was.can_move(incubator_id, moved)
         and incubators.has_room(old db, incubator_id, was.eggs.count(egg => egg is :developing)))
   }
 
   claim if succeeds {
-    clutches.changes_only(
-      old db,
-      db,
-      id,
-      (was, is_now) => is_now.has_moved(was, incubator_id, moved),
-    )
+    changes_only(old db, db, id, (was, saved) => saved.has_moved(was, incubator_id, moved))
   }
 
   incubators.check_room(staff, db, incubator_id, still_developing(staff, db, seen.value.id))
@@ -167,12 +162,11 @@ fn still_developing(staff: Staff, db: State, id: Str) -> Int {
 export mutation undo_move(staff: Staff, edit db: State, seen: Seen<Version>) {
   spec id = seen.value.id
   claim if roles.is_keeper(staff.role) {
-    succeeds
-      == (clutches.changeable(old db, seen.value) is some(was) and was.earlier_stays.size > 0)
+    succeeds == (changeable(old db, seen.value) is some(was) and was.earlier_stays.size > 0)
   }
 
   claim if succeeds {
-    clutches.changes_only(old db, db, id, (was, now) => now.has_undone_move(was))
+    changes_only(old db, db, id, (was, saved) => saved.has_undone_move(was))
   }
 
   change_clutch(staff, edit db, seen, clutch => clutch.undo_last_move())

@@ -79,7 +79,12 @@ pub type State {
 
 pub State is store.Tables
 
-pub fn State.all_failures(self) -> List<Failure> { @failures.all().values() }
+pub fn State.all_failures(self) -> List<Failure> {
+  // The rules and the code both call this, so only this claim would notice a mistake in it.
+  claim identical(result, @failures.entries().map(entry => entry.1))
+
+  @failures.all().values()
+}
 
 // Claims read the private rows by these. No code can call them.
 pub spec fn State.saved_request(self, id: Str) -> Request? { inside(try @requests.row(id)) }
@@ -127,6 +132,13 @@ pub State is saved_state.Stored {
     kept_records =
       tx.keeps_rule("only a keeper changes the records", is_keeper or records_unchanged)
     proved require kept_records
+
+    // Stays and failures refer to incubators, and a failure is removed by its id alone.
+    records_last = incubators.all_changes(before.incubators, (_, _, now) => now is not none)
+      and failures.all_changes(before.failures, (_, was, now) => was is none or now is none)
+    kept_history =
+      tx.keeps_rule("an incubator is never removed, and a failure is never edited", records_last)
+    proved require kept_history
 
     only_own_requests = requests.all_old_rows(before.requests, row => row.owner == tx.user_id)
       and requests.all_new_values(before.requests, row => row.owner, owner => owner == tx.user_id)

@@ -165,6 +165,16 @@ test "only a keeper can record a failure" {
   expect not is_allowed("ann", current => current.failures.put("1", outage))
 }
 
+test "an incubator is never removed, and a failure is never edited" {
+  expect not keeper_may(current => current.incubators.remove("shed"))
+
+  var before = sample_state()
+  before.failures.put("1", outage)
+  (rank, later) = (Role.keeper.rank(), Failure { ..outage, at: on_day(1) })
+  expect broken_rule(before, "hen", rank, current => current.failures.remove("1")) is none
+  expect broken_rule(before, "hen", rank, current => current.failures.put("1", later)) is not none
+}
+
 test "an accepted bill never changes, and nor does its clutch" {
   expect not keeper_may(current => current.bills.remove("accepted"))
   expect not is_allowed("ann", current => current.bills.remove("accepted"))
