@@ -38,6 +38,13 @@ fn find<T: store.Row + Copy + Owned>(rows: OwnedTable<T>, user: User, id: Str) -
 // Returns the rows that this user may see, oldest first.
 pub fn visible<T: store.Row + Copy + Owned>(rows: OwnedTable<T>, user: User) -> List<Opened<T>> {
   claim every opened in result { is_opened(rows, user, opened) }
+  claim every id: Text {
+    if rows.row(id)?.owner == user.id {
+      any opened in result { opened.id == id }
+    }
+  }
+
+  claim result.strictly_sorted((a, b) => a.id < b.id)
   claim if user.role >= roles.Role.keeper.rank() {
     result.size == rows.entries().size
       and every i in 0..result.size { result[i].id == rows.entries()[i].0 }
@@ -49,7 +56,13 @@ pub fn visible<T: store.Row + Copy + Owned>(rows: OwnedTable<T>, user: User) -> 
     rows.all_with_key(it => it.owner, user.id).keys()
   }
 
-  ids.filter_map(id => find(rows, user, id))
+  prove every j in 0..ids.size {
+    every i in 0..j { ids[i] < ids[j] }
+  }
+
+  found = ids.filter_map(id => find(rows, user, id))
+  prove found.size == ids.size and every i in 0..ids.size { found[i].id == ids[i] }
+  found
 }
 
 pub fn request(db: State, user: User, id: Str) -> Opened<Request> {

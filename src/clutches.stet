@@ -86,7 +86,7 @@ export query get(user: User, db: State, id: Text) -> Detail {
   }
 }
 
-fn summarize(db: State, user: User, clutch: Opened<Clutch>) -> Summary {
+pub fn summarize(db: State, user: User, clutch: Opened<Clutch>) -> Summary {
   claim result.id == clutch.id
   claim if access.is_opened(db.clutches, user, clutch) { is_true_summary(db, clutch.id, result) }
 
