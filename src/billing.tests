@@ -1,5 +1,6 @@
 import ../share/fates { Fate }
-import ./incubation { hatch, on_day }
+import ./diary { Account, Diary, Entry, round }
+import ./incubation { Check, hatch, on_day }
 
 const prices = Prices { per_egg: 0.75, per_chick: 2.00 }
 
@@ -92,5 +93,47 @@ test "a bill matches a ledger that's kept day by day" (days: List<Day>) {
     }
 
     expect bill_for(clutch, prices, failures).total().units == cents
+  }
+}
+
+// Entries are typed in late, corrected and undone. bills.tests does the same through the server,
+// with fewer runs, and accepts the bill too.
+test "a bill matches the keeper's diary, however she writes it up" (entries: List<Entry>) {
+  var diary = Diary {}, clutch = Incubation(3, "shed", on_day(0)), failures = List<Failure>()
+  for entry in entries {
+    if entry is :accepts { continue }
+
+    var is_saved = true
+    enter(edit clutch, edit failures, diary, entry) catch _ { is_saved = false }
+    expect is_saved == diary.write(entry)
+    expect diary.account() == Account {
+      fates: clutch.eggs.map(egg => egg.fate()),
+      is_waived: clutch.eggs.map(egg => is_waived(clutch, egg, failures)),
+      cents: bill_for(clutch, Prices { per_egg: 0.50, per_chick: 2 }, failures).total().units,
+      failures: suffered_by(clutch, failures).size,
+    }
+  }
+}
+
+fn enter(edit clutch: Incubation, edit failures: List<Failure>, diary: Diary, entry: Entry) {
+  now = on_day(0) + 1h * diary.hour
+  match entry {
+    :records(kind, marks, delay) => {
+      check = Check { kind, at: now - 1h * delay, note: "" }
+      clutch.add_check(check, diary.tray(diary.looks.size, marks))
+    }
+    :corrects(n, marks) => {
+      index = round(n, diary.looks.size)
+      clutch.correct_check(index, diary.tray(index, marks), "")
+    }
+    :undoes_check => clutch.undo_last_check()
+    :moves(delay) => clutch.move_to(diary.other_place().name, now - 1h * delay)
+    :undoes_move => clutch.undo_last_move()
+    :breaks(place, delay) =>
+      failures.push(Failure { incubator_id: place.name, at: now - 1h * delay, note: "" })
+    :removes_failure(n) => if not failures.is_empty() {
+      _ = failures.remove(round(n, failures.size))
+    }
+    :accepts => {}
   }
 }
