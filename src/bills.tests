@@ -4,8 +4,11 @@ import server/scenarios { becomes_true, day, kill, start, wait }
 import ../share/fates { Fate }
 import ./account { joined }
 import ./checks
+import ./clutches
+import ./diary { Account, Diary, Entry, Place, round }
 import ./failures
 import ./main { play }
+import ./setting
 import ./terms { set_prices }
 import ./yard { Yard }
 
@@ -104,6 +107,103 @@ test "only a keeper marks a bill as paid, and only once it's accepted" {
     yard.keeper.send(paying)
     expect yard.clutch(id).summary.stage is :paid
   })
+}
+
+// ## Against the keeper's diary
+
+type Entries = List<Entry> where it.size <= 16
+
+test "what the owner is shown matches the keeper's diary" (entries: Entries) {
+  set_time_limit(2m)
+  play(() => { _ = follow_diary(entries) })
+}
+
+// Few drawn diaries are this eventful.
+test "a bill that's mended in every way is accepted as the diary has it" {
+  play(() => {
+    account = follow_diary([
+      :breaks(:porch, 0),
+      :records(:candling, [:infertile, :developing, :developing], 0),
+      :moves(2),  // The eggs turn out to have reached the porch just as it failed.
+      :corrects(0, [:lost, :developing, :developing]),
+      :undoes_move,
+      :records(:hatch, [:lost, :hatched, :hatched], 0),
+      :undoes_check,
+      :records(:hatch, [:lost, :hatched, :lost], 1),
+      :breaks(:shed, 2),
+      :accepts,
+      :removes_failure(1),
+      :undoes_check,
+    ])
+
+    expect account.is_waived == [false, false, true] and account.cents == 300
+  })
+}
+
+// Sends each entry to the server, and compares what Ann then sees. Returns the final account.
+fn follow_diary(entries: [Entry]) -> Account {
+  (yard, set_at) = (Yard(), Clock.now() - day)
+  id = yard.set(3, at: set_at)
+  var diary = Diary {}, failure_ids = List<Text>()
+  for entry in entries {
+    var is_saved = true
+    send_entry(yard, id, set_at, edit failure_ids, diary, entry) catch e {
+      expect e.kind is :invalid or e.message == "There's no such check."
+      is_saved = false
+    }
+
+    expect is_saved == diary.write(entry)
+    expect shown_account(yard, id) == diary.account()
+  }
+
+  kill()
+  start([])
+  expect shown_account(yard, id) == diary.account()
+  diary.account()
+}
+
+fn send_entry(
+  yard: Yard,
+  id: Str,
+  set_at: Moment,
+  edit failure_ids: List<Text>,
+  diary: Diary,
+  entry: Entry,
+) {
+  (keeper, seen, now) = (yard.keeper, yard.seen(id), set_at + 1h * diary.hour)
+  match entry {
+    :records(kind, marks, delay) =>
+      yard.record(id, kind, diary.tray(diary.looks.size, marks), now - 1h * delay)
+    :corrects(n, marks) => {
+      index = round(n, diary.looks.size)
+      keeper.send(Server.checks.correct(seen, index, diary.tray(index, marks), ""))
+    }
+    :undoes_check => keeper.send(Server.checks.undo_last(seen))
+    :moves(delay) => keeper.send(
+      Server.setting.move_eggs(seen, id_of(yard, diary.other_place()), now - 1h * delay)
+    )
+    :undoes_move => keeper.send(Server.setting.undo_move(seen))
+    :breaks(place, delay) => failure_ids.push(yard.break_down(id_of(yard, place), now - 1h * delay))
+    :removes_failure(n) => if not failure_ids.is_empty() {
+      keeper.send(Server.failures.remove(failure_ids.remove(round(n, failure_ids.size))))
+    }
+    :accepts => yard.accept(id)
+  }
+}
+
+fn id_of(yard: Yard, place: Place) -> Text {
+  if place is :shed { yard.shed } else { yard.porch }
+}
+
+fn shown_account(yard: Yard, id: Str) -> Account {
+  clutch = yard.ann.send(Server.clutches.get(id))
+  expect yard.ann.send(Server.clutches.list()) == [clutch.summary]
+  Account {
+    fates: clutch.summary.fates,
+    is_waived: clutch.eggs.map(egg => egg.is_waived),
+    cents: clutch.summary.bill.total().units,
+    failures: clutch.events.count(event => event.what is :failed(_, _)),
+  }
 }
 
 // ## Through the page

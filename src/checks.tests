@@ -1,6 +1,7 @@
 import tasks
 import test_tabs { css }
 import server/scenarios { becomes_true, day, kill, start, wait }
+import ./clutches { Detail }
 import ./main { play }
 import ./people { invited }
 import ./yard { Yard }
@@ -288,10 +289,11 @@ test "a candling can't be corrected once the bill is accepted" {
 
 // A step changes one egg on the tray as it stands. `corrects` counts round the saved checks.
 type Position = Int where 0 <= it < 3
-type Step = records(CheckKind, Position, Fate) | corrects(u8, Position, Fate)
+type Step = records(CheckKind, Position, Fate) | corrects(u8, Position, Fate) | breaks
 type Steps = List<Step> where it.size <= 10
 
-// The notebook has no times. It only remembers which check counted each egg.
+// The notebook has no times. It only remembers which check counted each egg, and how many checks
+// came before the first failure.
 test "a check is saved unless it takes another check's egg, or a candling finds a chick" (
   steps: Steps,
 ) {
@@ -300,12 +302,18 @@ test "a check is saved unless it takes another check's egg, or a candling finds 
     id = yard.set(3)
     var kinds = List<CheckKind>(), tray = List.filled(3, Fate.developing)
     var counted_by: List<Int?> = [none, none, none]
+    var checks_before_failure: Int? = none
     for step in steps {
       wait(1m)
       (index, kind, egg, fate) = match step {
         :records(kind, egg, fate) => (kinds.size, kind, egg, fate)
         :corrects(_, _, _) if kinds.is_empty() => continue
         :corrects(n, egg, fate) => (Int(n) % kinds.size, kinds[Int(n) % kinds.size], egg, fate)
+        :breaks => {
+          _ = yard.break_down(yard.shed)
+          checks_before_failure = checks_before_failure else kinds.size
+          continue
+        }
       }
 
       var fates = copy tray
@@ -331,8 +339,17 @@ test "a check is saved unless it takes another check's egg, or a candling finds 
         }
       }
 
-      shown = yard.clutch(id).eggs
-      expect shown.map(one => one.fate) == tray and shown.map(one => one.found_by) == counted_by
+      Detail { eggs, summary, .. } = yard.clutch(id)
+      expect eggs.map(one => one.fate) == tray and eggs.map(one => one.found_by) == counted_by
+
+      waived = [0, 1, 2].count(i => {
+        tray[i] is :lost
+          and (counted_by[i], checks_before_failure) is (some(check), some(before))
+          and check >= before
+      })
+
+      expect summary.bill.total().units
+        == 50 * (3 - waived) + 200 * tray.count(one => one is :hatched)
     }
   })
 }

@@ -36,7 +36,9 @@ pub data Diary {
   accepted: Account? = none,
 }
 
-pub fn Diary.other_place(self) -> Place { if @moves.size % 2 == 0 { :porch } else { :shed } }
+pub fn Diary.other_place(self) -> Place {
+  if @moves.size % 2 == 0 { :porch } else { :shed }
+}
 
 // The tray for the check with this index, which may be a new one.
 pub fn Diary.tray(self, index: Int, marks: Marks) -> List<Fate> {
@@ -52,7 +54,12 @@ fn Diary.counted_elsewhere(self, index: Int, egg: Int) -> Fate? {
 }
 
 fn Diary.look(self, index: Int, hour: Int, kind: CheckKind, marks: Marks) -> Look? {
-  found = List.filled_by(3, egg => if @counted_elsewhere(index, egg) is none { marks[egg] } else { Fate.developing })
+  found = List.filled_by(3, egg => if @counted_elsewhere(index, egg) is none {
+    marks[egg]
+  } else {
+    Fate.developing
+  })
+
   if kind is :candling and found.has(:hatched) { none } else { Look { hour, kind, found } }
 }
 
@@ -81,7 +88,9 @@ pub fn Diary.write(edit self, entry: Entry) -> Bool {
     }
     :undoes_move => return @moves.pop() is not none
     :breaks(place, delay) => @failures.push((place, now - delay))
-    :removes_failure(n) => if not @failures.is_empty() { _ = @failures.remove(round(n, @failures.size)) }
+    :removes_failure(n) => if not @failures.is_empty() {
+      _ = @failures.remove(round(n, @failures.size))
+    }
     :accepts => {
       if is_incubating { return false }
       @accepted = @account()
