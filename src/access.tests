@@ -1,15 +1,17 @@
 import calls { Seen }
 import server/access_test { Customer }
-import server/scenarios { TestClient, anonymous }
+import server/scenarios { TestClient, anonymous, day }
 import server/two_worlds
 import ../share/fates { Fate }
-import ../share/money { Bill }
+import ../share/money { Bill, Prices }
 import ./account { joined, signed_in }
 import ./bills
 import ./checks
+import ./clutches { Version }
 import ./incubators { add_incubator }
 import ./main { play }
 import ./people { id_of, invited }
+import ./setting
 import ./yard { Yard }
 
 // This fails if a neighbor can see or change what's another's, or use what's only for keepers. It
@@ -29,10 +31,12 @@ test "only a keeper can tell what a neighbor's email address is" with scenarios 
     (keeper, (bo, _)) = (signed_in("keeper"), invited("bo"))
     _ = worlds.secretly_either(
       owner: keeper,
-      outsiders: [bo, anonymous()],
+      outsiders: [copy bo, anonymous()],
       () => keeper.post_call(Server.people.invite("Ann", "ann@example.com", :neighbor)),
       () => keeper.post_call(Server.people.invite("Ann", "amy@example.com", :neighbor)),
     )
+
+    try_each_change(bo, Version { id: "none", revision: 1 }, sample_bill)
   })
 }
 
@@ -49,15 +53,8 @@ test "nothing tells another neighbor what became of Ann's eggs" with scenarios {
       () => yard.keeper.post_call(hatching),
     )
 
-    for outsider in [bo, anonymous()] {
-      for attempt in [
-        copy hatching,
-        Server.bills.accept(id, Seen.of(right_bill)),
-        Server.bills.set_paid(id, true),
-      ] {
-        expect outsider.send(attempt) fails _
-      }
-    }
+    try_each_change(bo, Version { id, revision: 1 }, right_bill)
+    try_each_change(bo, Version { id, revision: 2 }, right_bill)
   })
 }
 
@@ -65,11 +62,40 @@ test "nothing tells another neighbor that Ann has a request, a clutch or a bill"
   set_time_limit(5m)
   two_worlds.run(play, worlds => {
     (yard, bo) = (Yard(), joined("bo"))
+
+    // Bo has eggs in the same incubator, and they go through the same failure.
+    _ = Yard { ..yard, ann: bo, ann_id: id_of(yard.keeper, "bo") }.finished_clutch("Silkies")
+    _ = yard.break_down(yard.shed, Clock.now() - day * 10)
     _ = worlds.secretly(owner: yard.ann, outsiders: [bo, anonymous()], () => {
       (id, _) = (yard.finished_clutch(), yard.ask(2))
       yard.ann.post_call(Server.bills.accept(id, Seen.of(yard.clutch(id).summary.bill)))
     })
   })
+}
+
+const sample_bill = Bill {
+  prices: Prices { per_egg: 0.50, per_chick: 2 },
+  eggs: 2,
+  chicks: 1,
+  waived: 0,
+}
+
+// two_worlds can't make up these routes' arguments, which have to agree with one another.
+fn try_each_change(neighbor: TestClient, version: Version, bill: Bill) {
+  (id, seen) = (version.id, Seen.of(version))
+  for outsider in [copy neighbor, anonymous()] {
+    for attempt in [
+      Server.checks.record(seen, :hatch, [:hatched, :lost], "", none),
+      Server.checks.correct(seen, 0, [:lost, :lost], ""),
+      Server.checks.undo_last(seen),
+      Server.setting.undo_move(seen),
+      Server.setting.put_back(seen),
+      Server.bills.accept(id, Seen.of(bill)),
+      Server.bills.set_paid(id, true),
+    ] {
+      expect outsider.send(attempt) fails _
+    }
+  }
 }
 
 // This is called for each of two neighbors, on one server.
@@ -95,7 +121,11 @@ fn set_up_users(name: Str) -> Customer {
 fn add_records(keeper: TestClient, neighbor: TestClient, name: Str) {
   (shed, porch) = (add_incubator(keeper, "{name} shed"), add_incubator(keeper, "{name} porch"))
   yard = Yard { keeper, ann: neighbor, ann_id: id_of(keeper, name), shed, porch }
-  yard.record(yard.set(2, name), :candling, [:infertile, :developing])
+  yard.record(yard.set(1, name), :hatch, [:developing])
+  candled = yard.set(2, name)
+  yard.record(candled, :candling, [:infertile, :developing])
+  keeper.send(Server.checks.correct(yard.seen(candled), 0, [:lost, :developing], name))
+  keeper.send(Server.setting.move_eggs(yard.seen(yard.set(1, name)), porch, none))
   for fate in [Fate.lost, Fate.hatched] { yard.record(yard.set(1, name), :hatch, [fate]) }
   yard.accept(yard.finished_clutch(name))
   _ = (yard.finished_clutch(name), yard.ask(2, name), yard.set(1, name))
