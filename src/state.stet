@@ -121,7 +121,9 @@ pub State is saved_state.Stored {
     is_keeper = roles.is_keeper(tx.role)
 
     only_own_name = names.all_changes(before.names, (member_id, _, _) => member_id == tx.user_id)
-    tx.guard_rule("only a keeper can set someone else's name", only_own_name or is_keeper)
+    kept_names =
+      tx.keeps_rule("only a keeper can set someone else's name", only_own_name or is_keeper)
+    proved require kept_names
 
     records_unchanged = incubators.all_changes(before.incubators, (_, _, _) => false)
       and failures.all_changes(before.failures, (_, _, _) => false)
