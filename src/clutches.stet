@@ -12,6 +12,7 @@ import ./billing
 import ./history { Event }
 import ./incubation { Incubation }
 import ./incubators
+import ./roles
 import ./state { Clutch, State }
 
 pub data Summary {
@@ -48,12 +49,20 @@ pub data Detail {
 // Gives a neighbor's own clutches, or everyone's to a keeper, with the last one that was set first.
 export query list(user: User, db: State) -> List<Summary> {
   claim succeeds and every summary in result { is_true_summary(db, summary.id, summary) }
+  claim succeeds and every id: Text {
+    if db.clutches.row(id)?.owner == user.id {
+      any summary in result { summary.id == id }
+    }
+  }
 
   summaries = access.visible(db.clutches, user).map(clutch => summarize(db, user, clutch))
   summaries.sorted_by(summary => summary.set_at).reversed()
 }
 
 export query get(user: User, db: State, id: Text) -> Detail {
+  claim succeeds
+    == (db.clutches.row(id) is some(stored)
+      and (stored.owner == user.id or roles.is_keeper(user.role)))
   claim if succeeds { is_true_summary(db, id, result.summary) }
 
   // The eggs that are marked as waived are the ones that the bill has taken off.
@@ -86,6 +95,7 @@ export query get(user: User, db: State, id: Text) -> Detail {
   }
 }
 
+// This is public only for a proof in privacy.stet.
 pub fn summarize(db: State, user: User, clutch: Opened<Clutch>) -> Summary {
   claim result.id == clutch.id
   claim if access.is_opened(db.clutches, user, clutch) { is_true_summary(db, clutch.id, result) }

@@ -25,7 +25,7 @@ export query list(staff: Staff, db: State) -> List<Incubator> {
 }
 
 fn developing_counts(staff: Staff, db: State) -> Map<Text, Int> {
-  require roles.is_keeper(staff.role)
+  require roles.is_keeper(staff.role)  // Anyone else would count only their own eggs.
   claim every id: Text { (result.get(id) else 0) == db.taken_places(id) }
 
   var counts = Map<Text, Int>()
