@@ -42,6 +42,6 @@ Money:
 - An owner is told of a failure, with the keeper's note, only if they had eggs developing in it.
 - The keeper is shown which accepted bills a failure came too late for, so that she can settle up in person.
 - A failure that was recorded by mistake can be removed. That takes its waivers off the bills that haven't been accepted.
-- A neighbor can have five requests at once. A declined one stays, with the reason, until they dismiss it.
+- A neighbor can't ask while they have five requests, though a clutch that's put back can take them over that. A declined one stays, with the reason, until they dismiss it.
 - Someone who was invited can't be deleted once they have a request or a clutch.
 - No two incubators have the same name.

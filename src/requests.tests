@@ -68,6 +68,15 @@ test "a neighbor can have five requests at once" {
   })
 }
 
+test "the keeper can put a clutch back even if its owner has five requests" {
+  play(() => {
+    yard = Yard()
+    for _ in 0..5 { _ = yard.ask(1) }
+    yard.keeper.send(Server.setting.put_back(yard.seen(yard.set(3))))
+    expect yard.ann.send(Server.requests.list()).size == 6
+  })
+}
+
 test "a clutch that was set by mistake goes back to being a request, until it's checked" {
   play(() => {
     yard = Yard()
