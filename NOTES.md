@@ -14,6 +14,8 @@ Eggs:
 - Every egg is counted once, as developing, infertile, lost or hatched.
 - A clutch keeps its owner, its number of eggs and its prices.
 - Only a hatch finds chicks, and a check never changes what another check found.
+- Each egg that has stopped developing was found by one of its clutch's checks, and has that check's time.
+- A clutch's checks are in order, and its stays in incubators join up from the setting on. A saved setting, check or move keeps its time.
 - While an egg is developing, the keeper can record a candling or a hatch after the last check, whatever became of the other eggs.
 - Until its bill is accepted, the keeper can correct any check of a clutch, whatever its other checks found.
 
@@ -22,6 +24,7 @@ Money:
 - An egg's fee is waived if it was still developing in an incubator when that failed, and was then lost. No other fee is waived, and none is waived twice.
 - An infertile egg never earns a waiver, even if it's found after a failure.
 - Only its owner accepts a bill, only once no egg is developing, and only as they saw it. Nobody can accept it for them, so until they do it stays open.
+- An accepted bill's copy of the failures waives just the eggs that the bill took off.
 - An accepted bill never changes, and nor does its clutch. A failure that's recorded afterward doesn't lower it.
 - Only an accepted bill is marked as paid.
 
@@ -38,7 +41,7 @@ Money:
 - The tray says "This finishes the clutch" only if an egg is developing, and saving would leave none.
 - An embryo that died early can look infertile, so when the keeper records a check after a failure, the page tells her to mark a doubtful egg as lost.
 - A clutch with no checks can be put back among the requests, to mend a wrong count or time.
-- Eggs are only set in, or moved to, an incubator that's in use and has room. Only developing eggs take room.
+- Eggs are only set in, or moved to, an incubator that's in use and has room. Only developing eggs take room, and it's counted when the entry is typed in, even one that's given an earlier time.
 - An owner is told of a failure, with the keeper's note, only if they had eggs developing in it.
 - The keeper is shown which accepted bills a failure came too late for, so that she can settle up in person.
 - A failure that was recorded by mistake can be removed. That takes its waivers off the bills that haven't been accepted.

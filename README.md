@@ -9,24 +9,36 @@ Open http://127.0.0.1:8081, and sign in with those as the keeper. Without them i
 ## What's proved, and what's only tested
 `stet prove --thorough` checks the proofs, and `stet test --thorough --scripts` runs the tests.
 
-Proved for every change that the server can make (src/state.stet):
+**Proved for every change that the server can make,** and checked again as each is saved (src/state.stet, src/clutch_rules.stet):
 - An accepted bill never changes, and nor does its clutch.
-- Only its owner accepts a bill, only once no egg is developing, and it's the bill for that clutch and the recorded failures. Only an accepted bill is marked as paid.
+- Only its owner accepts a bill, only once no egg is developing, and it's the bill for that clutch and the recorded failures. It keeps a copy of just the failures that caught its eggs, and those waive as many eggs as it took off. Only an accepted bill is marked as paid.
 - A clutch keeps its owner, its number of eggs and its prices. It can't be removed while it has a check.
-- Only a keeper changes incubators, prices, clutches, failures or payments, or someone else's request.
+- A request keeps its prices, and they carry over to its clutch, and back. Any other new request or clutch has that day's.
+- A clutch's checks are in order, and its stays join up. Each egg that has stopped developing has the time of one of its checks, and a chick has a hatch's.
+- A check never changes what another check found. A saved setting, check or move keeps its time, and a failure is never edited.
+- Eggs are only set in, or moved to, an incubator that's in use and has room. Correcting or undoing something can overfill one, and so can lowering its capacity.
+- Only a keeper changes incubators, prices, clutches, failures or payments, or someone else's request or name.
 
-Proved of the functions that decide:
-- Each egg has one fate, and the four counts add up to the eggs. Recording, correcting or undoing a check leaves alone every egg that was found at another time.
-- Recording or correcting a candling never adds a chick.
-- Any check can be corrected, and while an egg is developing a later one can be recorded, whatever became of the other eggs. Such a check is refused exactly when it has the wrong number of eggs, changes what another check found, or is a candling that finds a chick. That the page and the server then save it as it was marked, and that a correction keeps its check's time, is only tested.
-- A fee is waived exactly when the egg was found lost at or after a failure of the incubator that it was then in. An infertile egg is never waived, and no egg is waived twice. That the right times and moves are saved is only tested.
+Those proofs are about changes. A new release also tests the rows that it finds for the order of checks, the stays, the eggs' checks, and accepted bills' owners and waivers, and doesn't start if one is wrong.
+
+**Proved of today's routes,** from the arguments that reach them to what they save or return:
+- Setting eggs, moving them, recording or correcting a check, undoing a check or a move, and recording a failure are each refused exactly when NOTES.md says, or when the entry makes no sense or the screen was behind. So while an egg is developing a later check can be recorded, and until the bill is accepted any check can be corrected, whatever became of the other eggs.
+- Each of those saves what was entered. An egg gets the time of the check that found it, and a correction keeps that time. Undoing a check puts just its own eggs back to developing. A move keeps the earlier stays, and undoing it resumes the last one.
+- An owner can always accept their final bill, and what's saved is the bill that their page sent as seen. A new request likewise has the prices that were seen.
+- An owner can list and open each of their clutches. They get the saved fates, and the accepted bill or else the current one, with its waived eggs marked.
+- Nothing in another neighbor's requests, clutches, bills or payments changes what a neighbor gets from the queries of requests and clutches, or whether and why they're refused when they ask, withdraw or accept (src/privacy.stet). That says nothing of timing, and a new route needs a proof of its own. For every route, the compiler checks that a private row only opens for its owner or a keeper.
+
+**Proved of the sums:**
+- Each egg has one fate, and the four counts add up to the eggs.
+- A fee is waived exactly when the egg was found lost at or after a failure of the incubator that it was then in. An infertile egg is never waived, and no egg is waived twice.
 - A total is the fees for the eggs that aren't waived plus those for the chicks, and is never below zero.
-- A request, a clutch or a bill opens only for its owner or a keeper, and the compiler checks that no export has another way in. That nothing else gives one away is only tested.
 
-Everything else is only tested: what the screens show, due dates, room in incubators, that an owner accepts just the bill that they saw, that a request's prices carry over to its clutch, accounts, and what happens in races, lost replies and crashes.
+The proofs trust Stet's store, and its sign-in to say who is calling and to keep neighbors out of a keeper's routes.
+
+**Everything else is only tested:** what the screens show and send, a clutch's stage and story, the keeper's log of failures, due dates, when asking or putting a clutch back is refused, incubators' names, accounts, that no other route gives away a neighbor's records, and what happens in races, lost replies and crashes. Bills are also compared with a slow model (src/diary.tests), on drawn entries that are typed in late, corrected and undone.
 
 ## Finding your way
-Start with src/incubation.stet and src/billing.stet, which are the eggs and the money. src/state.stet has what's saved, and src/access.stet says who may see it. Most other files in src/ export what the screens in site/src/ call, and share/ has what both sides use. The scenes' helpers are in src/yard.tests. After changing a saved type, run `stet accept`.
+Start with src/incubation.stet and src/billing.stet, which are the eggs and the money. src/state.stet has what's saved and the rules on it, and src/access.stet says who may see it. Most other files in src/ export what the screens in site/src/ call, and share/ has what both sides use. The scenes' helpers are in src/yard.tests. After changing a saved type, run `stet accept`.
 
 The page uses Stet's look, data table, dialogs, menus, toasts, combobox, avatars and icons. Requests, chores, failures and people are plain lists and not data tables, since they're short and have notes in place of columns. It has no tabs, since a clutch fits on one screen, and no tooltips, since each egg has its label under it for a phone. The eggs are drawn by hand, since no icon shows what candling finds.
 
