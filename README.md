@@ -22,7 +22,8 @@ Open http://127.0.0.1:8081, and sign in with those as the keeper. Without them i
 Those proofs are about changes. A new release also tests the rows that it finds for the order of checks, the stays, the eggs' checks, and accepted bills' owners and waivers, and doesn't start if one is wrong.
 
 **Proved of today's routes,** from the arguments that reach them to what they save or return:
-- Setting eggs, moving them, recording or correcting a check, undoing a check or a move, and recording a failure are each refused exactly when NOTES.md says, or when the entry makes no sense or the screen was behind. So while an egg is developing a later check can be recorded, and until the bill is accepted any check can be corrected, whatever became of the other eggs.
+- Until its bill is accepted, a keeper whose screen is up to date can correct any check of a clutch, undo its last check or move, and while an egg is developing record a later check, whatever became of the other eggs. A check is refused only for its time, for the wrong number of eggs, for changing what another check found, or as a candling that finds a chick.
+- She can set eggs wherever there's room, move developing ones to any other incubator that has room, and record a failure of any incubator. A time is refused only if it's over a year ago, over a minute ahead, or out of order.
 - Each of those saves what was entered. An egg gets the time of the check that found it, and a correction keeps that time. Undoing a check puts just its own eggs back to developing. A move keeps the earlier stays, and undoing it resumes the last one.
 - An owner can always accept their final bill, and what's saved is the bill that their page sent as seen. A new request likewise has the prices that were seen.
 - An owner can list and open each of their clutches. They get the saved fates, and the accepted bill or else the current one, with its waived eggs marked.
