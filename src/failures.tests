@@ -1,5 +1,5 @@
 import test_tabs { css }
-import server/scenarios { becomes_true, day }
+import server/scenarios { becomes_true, day, wait }
 import ./main { play }
 import ./yard { Yard }
 import ./clutches
@@ -67,5 +67,29 @@ test "after a failure, the keeper is reminded which eggs are waived" with test_t
     _ = yard.break_down(yard.shed)
     tab.reload()
     expect tab.has_text(css(".alert"), "mark it as lost")
+  })
+}
+
+// ## Ties
+
+test "eggs that were moved out at the time that's shown for a failure were in it" with test_tabs {
+  play(() => {
+    yard = Yard()
+    id = yard.set(2, at: Clock.now() - day * 7)
+    wait(20s)
+    _ = yard.break_down(yard.shed)
+    wait(2h)
+    tab = yard.keeper.open_tab("/incubators")
+    expect tab.texts(css(".failure strong")) == ["Shed, Mar 1, 2027, 9:00 AM"]
+
+    tab.visit("/clutches/{id}")
+    for target in ["More", "Move to another incubator", "This happened earlier"] {
+      tab.click(target)
+    }
+
+    tab.type("When", "2027-03-01T09:00")
+    tab.click("Move them")
+    yard.record(id, :candling, [:lost, :lost])
+    expect yard.clutch(id).summary.bill.waived == 2
   })
 }
