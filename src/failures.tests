@@ -3,6 +3,7 @@ import server/scenarios { becomes_true, day, wait }
 import ./main { play }
 import ./yard { Yard }
 import ./clutches
+import ./setting
 
 with scenarios
 
@@ -91,5 +92,52 @@ test "eggs that were moved out at the time that's shown for a failure were in it
     tab.click("Move them")
     yard.record(id, :candling, [:lost, :lost])
     expect yard.clutch(id).summary.bill.waived == 2
+  })
+}
+
+type Change = sets | moves_in | moves_out | finds_lost
+
+// When something happens, within two minutes, and whether the keeper types in that time.
+data Timing { second: Second, is_typed: Bool }
+type Second = Int where 0 <= it < 120
+
+// Waits for it to happen, and gives what the form then sends, which has no seconds.
+fn Timing.reach(self, start: Moment) -> Moment? {
+  wait(max(0s, start + 1s * @second - Clock.now()))
+  if @is_typed { start + 1m * (@second / 60) } else { none }
+}
+
+test "a waiver goes by the minutes that the screens show, whether or not they were typed" (
+  change: Change,
+  changed: Timing,
+  failed: Timing,
+) {
+  play(() => {
+    yard = Yard()
+    first_place = if change is :moves_in { yard.porch } else { yard.shed }
+    var id = Yard { ..yard, shed: first_place }.set(1, at: Clock.now() - day)
+    start = Clock.now().round_up(1m)
+    if failed.second <= changed.second { _ = yard.break_down(yard.shed, failed.reach(start)) }
+
+    at = changed.reach(start)
+    match change {
+      :sets => id = yard.set(1, at: at)
+      :moves_in => yard.keeper.send(Server.setting.move_eggs(yard.seen(id), yard.shed, at))
+      :moves_out => yard.keeper.send(Server.setting.move_eggs(yard.seen(id), yard.porch, at))
+      :finds_lost => yard.record(id, :candling, [:lost], at)
+    }
+
+    if failed.second > changed.second { _ = yard.break_down(yard.shed, failed.reach(start)) }
+    wait(1h)
+    if change is not :finds_lost { yard.record(id, :candling, [:lost]) }
+
+    (changed_in, failed_in) = (changed.second / 60, failed.second / 60)
+    was_in_it = if change is :sets | :moves_in {
+      changed_in <= failed_in
+    } else {
+      failed_in <= changed_in
+    }
+
+    expect yard.clutch(id).eggs[0].is_waived == was_in_it
   })
 }

@@ -194,14 +194,8 @@ pub State is saved_state.Stored {
       tx.keeps_rule("a new clutch has its request's prices, or else today's", carried_over)
     proved require kept_prices
 
-    // Undoing a move isn't an arrival, so it's never refused for lack of room.
     has_room = clutches.all_changes(before.clutches, (_, old_row, new_row) => {
-      stored = new_row else return true
-      Incubation { incubator_id, earlier_stays, .. } = inside(stored).incubation
-      if old_row is some(was) and inside(was).incubation.earlier_stays.size >= earlier_stays.size {
-        return true
-      }
-
+      (incubator_id, _) = arrival(old_row, new_row) else return true
       incubators.get(incubator_id) is some(incubator)
         and incubator.is_in_use
         and after.eggs_in(incubator_id) <= incubator.capacity
@@ -220,6 +214,21 @@ pub State is saved_state.Stored {
 
     kept_times = tx.keeps_rule("a setting, a check or a move keeps its time", same_times)
     proved require kept_times
+
+    // Waivers compare these, and no screen shows or takes seconds, so seconds would break a tie.
+    no_seconds = failures.all_new_values(
+      before.failures,
+      failure => failure.at,
+      at => is_whole_minute(at),
+    )
+      and clutches.all_changes(before.clutches, (_, old_row, new_row) => {
+        (_, at) = arrival(old_row, new_row) else return true
+        is_whole_minute(at)
+      })
+
+    kept_minutes =
+      tx.keeps_rule("a setting, a move or a failure is timed to the minute", no_seconds)
+    proved require kept_minutes
 
     one_check = clutches.all_changes(before.clutches, (_, old_row, new_row) => {
       if_edited(
@@ -341,6 +350,19 @@ pub fn places_taken(stored: Private<Clutch>, incubator_id: Str) -> Int {
   clutch = inside(stored).incubation
   if clutch.incubator_id == incubator_id { clutch.eggs.count(egg => egg is :developing) } else { 0 }
 }
+
+// Where and when the eggs arrived, if this change set or moved them. Undoing a move isn't an
+// arrival.
+fn arrival(old_row: Private<Clutch>?, new_row: Private<Clutch>?) -> (Text, Moment)? {
+  Incubation { incubator_id, there_since, earlier_stays, .. } = inside(try new_row).incubation
+  if old_row is some(was) and inside(was).incubation.earlier_stays.size >= earlier_stays.size {
+    return none
+  }
+
+  (incubator_id, there_since)
+}
+
+fn is_whole_minute(at: Moment) -> Bool { at.micros() % 60_000_000 == 0 }
 
 // A row that's added or removed passes.
 fn if_edited<T>(old_row: Private<T>?, new_row: Private<T>?, holds: fn(T, T) -> Bool) -> Bool {

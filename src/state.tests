@@ -165,6 +165,24 @@ test "only a keeper can record a failure" {
   expect not is_allowed("ann", current => current.failures.put("1", outage))
 }
 
+test "a setting, a move or a failure is timed to the minute" {
+  late_by = each(0s, 1ms, 59s, 1m)
+  at = on_day(1) + late_by
+  set_then = Clutch { ..clutch_of(2), incubation: Incubation(2, "shed", at) }
+  var moved = Clutch { ..clutch_of(2), revision: 2 }
+  moved.incubation.move_to("porch", at)
+
+  is_whole = late_by == 0s or late_by == 1m
+  expect keeper_may(current => current.failures.put("1", Failure { ..outage, at })) == is_whole
+  expect keeper_may(current => current.clutches.put("added", Private("ann", set_then))) == is_whole
+  may_move = keeper_may(current => {
+    current.incubators.put("porch", Incubator { name: "Porch", capacity: 2 })
+    current.clutches.put("new", Private("ann", moved))
+  })
+
+  expect may_move == is_whole
+}
+
 test "an incubator is never removed, and a failure is never edited" {
   expect not keeper_may(current => current.incubators.remove("shed"))
 
