@@ -31,7 +31,7 @@ Money:
 ## Other rules
 - An egg counts as developing until a check finds otherwise.
 - Waivers go by when things happened, and not by when they were typed in. A setting, a check, a move or a failure can be given an earlier time, but not one in the future or over a year ago. A time up to a minute ahead counts as now.
-- A tie goes to the owner: an egg that's set, moved or found lost at the very time of a failure was in it.
+- A setting, a move or a failure is timed to the minute, as the screens show it. A tie goes to the owner: an egg that's set, moved or found lost in the minute of a failure was in it.
 - A clutch's checks are recorded in order, and so are its moves.
 - A request keeps the prices that its owner saw when they asked. Eggs that come with no request get the prices of the day they're entered.
 - Prices are in US dollars, from $0 to $100, and start at $0.50 an egg and $2.00 a chick. No money moves through the app.

@@ -16,6 +16,7 @@ Open http://127.0.0.1:8081, and sign in with those as the keeper. Without them i
 - A request keeps its prices, and they carry over to its clutch, and back. Any other new request or clutch has that day's.
 - A clutch's checks are in order, and its stays join up. Each egg that has stopped developing has the time of one of its checks, and a chick has a hatch's.
 - A check never changes what another check found. A saved setting, check or move keeps its time, and a failure is never edited.
+- A new setting, move or failure is timed to the minute, so times that look tied are tied.
 - Eggs are only set in, or moved to, an incubator that's in use and has room. Correcting or undoing something can overfill one, and so can lowering its capacity.
 - Only a keeper changes incubators, prices, clutches, failures or payments, or someone else's request or name.
 

@@ -7,7 +7,7 @@ import ./billing { Failure, is_waived }
 import ./incubation { Note }
 import ./incubators
 import ./state { Clutch, State }
-import ./timing { happened_at }
+import ./timing { minute_of }
 
 // A clutch that had eggs developing in the incubator.
 pub data Affected {
@@ -75,12 +75,12 @@ export mutation record(
     (old db).failures.row(result) is none
       and db.failures.differs_only_at(old db.failures, result)
       and db.failures.row(result)
-        == Failure { incubator_id, at: timing.saved_time(at, tx.now), note }
+        == Failure { incubator_id, at: timing.saved_minute(at, tx.now), note }
   }
 
   _ = incubators.find(db, incubator_id)
   id = tx.new_id()
-  db.failures.insert(id, Failure { incubator_id, at: happened_at(at, tx.now), note })
+  db.failures.insert(id, Failure { incubator_id, at: minute_of(at, tx.now), note })
   id
 }
 

@@ -12,7 +12,7 @@ import ./incubation { Incubation }
 import ./incubators
 import ./roles
 import ./state { Clutch, Label, Request, State }
-import ./timing { happened_at }
+import ./timing { minute_of }
 
 pub data Placing { egg_count: EggCount, incubator_id: Text, at: Moment? = none }
 
@@ -97,14 +97,14 @@ spec fn is_set(
     and clutch.incubation.is_just_set(
       placing.egg_count,
       placing.incubator_id,
-      timing.saved_time(placing.at, now),
+      timing.saved_minute(placing.at, now),
     )
 }
 
 fn begin(staff: Staff, db: State, placing: Placing, now: Moment) -> Incubation {
   Placing { egg_count, incubator_id, at } = placing
   incubators.check_room(staff, db, incubator_id, egg_count)
-  Incubation(egg_count, incubator_id, happened_at(at, now))
+  Incubation(egg_count, incubator_id, minute_of(at, now))
 }
 
 // Turns a clutch back into a request, so that it can be set again at the same prices.
@@ -137,7 +137,7 @@ export mutation move_eggs(
   at: Moment?,
 ) {
   spec id = seen.value.id
-  spec moved = timing.saved_time(at, now)
+  spec moved = timing.saved_minute(at, now)
   claim if roles.is_keeper(staff.role) {
     succeeds
       == (changeable(old db, seen.value) is some(was)
@@ -151,7 +151,7 @@ export mutation move_eggs(
   }
 
   incubators.check_room(staff, db, incubator_id, still_developing(staff, db, seen.value.id))
-  moved_at = happened_at(at, now)
+  moved_at = minute_of(at, now)
   change_clutch(staff, edit db, seen, clutch => clutch.move_to(incubator_id, moved_at))
 }
 

@@ -25,6 +25,16 @@ pub fn happened_at(given: Moment?, now: Moment) -> Moment {
   if at < now { at } else { now }
 }
 
+// The screens only show and take minutes, so these are the times that the keeper can see are tied.
+// A check keeps its seconds, which tell it from the clutch's other checks and can't change a
+// waiver.
+pub fn minute_of(given: Moment?, now: Moment) -> Moment {
+  claim succeeds == is_recent(given, now)
+  claim if succeeds { result == saved_minute(given, now) }
+
+  happened_at(given, now).round_down(1m)
+}
+
 // It's no more than a year ago, or a minute ahead.
 pub spec fn is_recent(given: Moment?, now: Moment) -> Bool {
   if given is some(at) { now - 24h * 365 <= at <= now + 1m }
@@ -34,5 +44,10 @@ pub spec fn saved_time(given: Moment?, now: Moment) -> Moment {
   if given is some(at) and at <= now { at } else { now }
 }
 
+pub spec fn saved_minute(given: Moment?, now: Moment) -> Moment {
+  saved_time(given, now).round_down(1m)
+}
+
+expect minute_of(none, Moment.epoch() + 119s) == Moment.epoch() + 1m
 expect happened_at(Moment.epoch() + 1m, Moment.epoch()) == Moment.epoch()
 expect happened_at(Moment.epoch() + 61s, Moment.epoch()) fails _
