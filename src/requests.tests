@@ -1,6 +1,6 @@
 import tasks
 import test_tabs { css }
-import server/scenarios { becomes_true }
+import server/scenarios { becomes_true, day }
 import ./account { joined }
 import ./clutches
 import ./main { play }
@@ -147,5 +147,42 @@ test "a neighbor reads why they were declined, and dismisses it" with test_tabs 
     expect tab.is_visible("Declined. I'm away in April.")
     tab.click("Dismiss Pekins")
     expect tab.count(css(".requests")) == 0
+  })
+}
+
+// ## Putting a clutch back
+
+// Does what the menu offers for undoing a setting, and sets the eggs again with another count.
+fn mend_count(yard: Yard, id: Str, egg_count: Int) -> Text {
+  tab = yard.keeper.open_tab("/clutches/{id}")
+  for target in ["More", "Undo the setting", "Undo it", "Set Marans"] { tab.click(target) }
+  tab.type("How many eggs", "{egg_count}")
+  tab.click("Set the eggs")
+  Text(tab.address().strip_prefix("/clutches/") else panic("the eggs weren't set again"))
+}
+
+test "mending a clutch's count keeps its due date and its waivers" with test_tabs {
+  play(() => {
+    yard = Yard()
+    mistake = Yard { ..yard, shed: yard.porch }.set(3, at: Clock.now() - day * 5)
+    _ = yard.break_down(yard.porch, Clock.now() - day * 3)
+    id = mend_count(yard, mistake, 2)
+    yard.record(id, :candling, [:lost, :developing])
+
+    tab = yard.ann.open_tab("/clutches/{id}")
+    expect tab.texts(css(".fate")) == ["Lost, no fee", "Developing"]
+    expect tab.is_visible("Due in 16 days") and tab.is_visible("ann · Chicken · Porch")
+  })
+}
+
+test "a clutch isn't put back while that would forget a move" {
+  play(() => {
+    yard = Yard()
+    id = yard.set(3)
+    yard.keeper.send(Server.setting.move_eggs(yard.seen(id), yard.porch, none))
+    expect yard.keeper.send(Server.setting.put_back(yard.seen(id))) fails e
+      and e.message == "These eggs have been moved. Undo that first."
+    yard.keeper.send(Server.setting.undo_move(yard.seen(id)))
+    yard.keeper.send(Server.setting.put_back(yard.seen(id)))
   })
 }
