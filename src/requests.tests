@@ -1,8 +1,8 @@
 import tasks
 import test_tabs { css }
-import server/scenarios { becomes_true, day }
+import server/scenarios { becomes_true, day, wait }
 import ./account { joined }
-import ./clutches
+import ./clutches { Summary }
 import ./main { play }
 import ./people { id_of }
 import ./setting { Placing }
@@ -172,6 +172,40 @@ test "mending a clutch's count keeps its due date and its waivers" with test_tab
     tab = yard.ann.open_tab("/clutches/{id}")
     expect tab.texts(css(".fate")) == ["Lost, no fee", "Developing"]
     expect tab.is_visible("Due in 16 days") and tab.is_visible("ann · Chicken · Porch")
+  })
+}
+
+type MinutesAgo = Int where 0 <= it <= 50_000
+
+test "undoing a setting and setting the eggs again changes nothing that the keeper didn't" (
+  bird: Bird,
+  is_in_porch: Bool,
+  set: MinutesAgo,
+  failed: MinutesAgo,
+  is_moved: Bool,
+) with test_tabs {
+  play(() => {
+    yard = Yard()
+    (here, there) = if is_in_porch { (yard.porch, yard.shed) } else { (yard.shed, yard.porch) }
+    placing = Placing { egg_count: 3, incubator_id: here, at: Clock.now() - 1m * set }
+    id = yard.keeper.send(Server.setting.set_eggs(yard.ann_id, "Marans", bird, placing))
+    _ = yard.break_down(here, Clock.now() - 1m * failed)
+    if is_moved {
+      yard.keeper.send(Server.setting.move_eggs(yard.seen(id), there, none))
+    }
+
+    set_prices(yard.keeper, 3, 9)
+    wait(1h)
+
+    tab = yard.keeper.open_tab("/clutches/{id}")
+    tab.click("More")
+    expect tab.is_visible("Undo the setting") == not is_moved
+    if is_moved { return }
+
+    before = yard.clutch(id)
+    after = yard.clutch(mend_count(yard, id, 3))
+    expect after.events == before.events
+      and after.summary == Summary { ..before.summary, id: after.summary.id }
   })
 }
 

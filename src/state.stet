@@ -152,7 +152,7 @@ pub State is saved_state.Stored {
       stored = old_row else return true
       reader = private_rows.read_as(stored.owner)
       was = stored.read(reader) else return false
-      changed = new_row else return was.incubation.checks.is_empty()
+      changed = new_row else return true
       changed.read(reader) is some(now)
         and now.incubation.eggs.size == was.incubation.eggs.size
         and now.prices == was.prices
@@ -161,6 +161,16 @@ pub State is saved_state.Stored {
     kept_clutches =
       tx.keeps_rule("a clutch keeps its owner, its eggs and its prices", same_clutches)
     proved require kept_clutches
+
+    no_history = clutches.all_changes(before.clutches, (_, old_row, new_row) => {
+      (some(removed), none) = (old_row, new_row) else return true
+      Incubation { checks, earlier_stays, .. } = inside(removed).incubation
+      checks.is_empty() and earlier_stays.is_empty()
+    })
+
+    kept_stories =
+      tx.keeps_rule("a clutch isn't removed while it has a check or a move", no_history)
+    proved require kept_stories
 
     // A request becomes a clutch, or a clutch is put back, in one change that removes the other.
     fixed_prices = requests.all_changes(before.requests, (_, old_row, new_row) => {

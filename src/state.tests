@@ -90,8 +90,17 @@ test "a clutch keeps its owner, its eggs and its prices" {
   expect not keeper_may(
     current => current.clutches.put("new", Private("ann", clutch_of(each(1, 3))))
   )
+}
+
+test "a clutch isn't removed while it has a check or a move" {
   expect keeper_may(current => current.clutches.remove("new"))
   expect not keeper_may(current => current.clutches.remove("hatched"))
+
+  var before = sample_state(), moved = clutch_of(2)
+  moved.incubation.move_to("porch", on_day(1))
+  before.clutches.put("moved", Private("ann", moved))
+  expect broken_rule(before, "hen", Role.keeper.rank(), current => current.clutches.remove("moved"))
+    == "a clutch isn't removed while it has a check or a move"
 }
 
 const raised_prices = Prices { per_egg: 1, per_chick: 3 }
