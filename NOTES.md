@@ -40,7 +40,7 @@ Money:
 - A correction keeps its check's time, and waivers follow from that. Until the bill is accepted, the keeper can also undo the latest check or move. None of those is refused for lack of room.
 - The tray says "This finishes the clutch" only if an egg is developing, and saving would leave none.
 - An embryo that died early can look infertile, so when the keeper records a check after a failure, the page tells her to mark a doubtful egg as lost.
-- A clutch with no checks can be put back among the requests, to mend a wrong count or time.
+- A clutch with no checks or moves can be put back among the requests, to mend a wrong count, incubator or time. The form for setting it again starts with the ones that it had.
 - Eggs are only set in, or moved to, an incubator that's in use and has room. Only developing eggs take room, and it's counted when the entry is typed in, even one that's given an earlier time.
 - An owner is told of a failure, with the keeper's note, only if they had eggs developing in it.
 - The keeper is shown which accepted bills a failure came too late for, so that she can settle up in person.

@@ -16,6 +16,9 @@ const max_requests = 5
 
 pub data Offer { label: Label, bird: Bird, egg_count: EggCount, note: Note = "" }
 
+// Where and when the eggs were set, before their clutch was put back.
+pub data EarlierSetting { incubator_id: Text, at: Moment }
+
 pub data ShownRequest {
   key id: Text,
   owner: Text,
@@ -23,6 +26,7 @@ pub data ShownRequest {
   prices: Prices,
   asked_at: Moment,
   refusal: Text?,
+  was_set: EarlierSetting?,
 }
 
 // Gives a neighbor's own requests, or everyone's to a keeper, oldest first.
@@ -35,10 +39,12 @@ export query get(user: User, db: State, id: Text) -> ShownRequest {
 }
 
 fn shown(db: State, request: Opened<Request>) -> ShownRequest {
-  Request { label, bird, egg_count, note, prices, asked_at, refusal } = request.row
+  Request { label, bird, egg_count, note, prices, asked_at, refusal, .. } = request.row
   owner = account.name_of(db, request.owner_id)
   offer = Offer { label, bird, egg_count, note }
-  ShownRequest { id: request.id, owner, offer, prices, asked_at, refusal }
+  was_set =
+    request.row.was_set.map(it => EarlierSetting { incubator_id: it.incubator_id, at: it.at })
+  ShownRequest { id: request.id, owner, offer, prices, asked_at, refusal, was_set }
 }
 
 // allow(mass-assignment): The prices that were seen are only compared.

@@ -1,8 +1,10 @@
+import calls { Edit }
 import tasks
 import test_tabs { css }
 import server/scenarios { becomes_true, day, wait }
 import ./account { joined }
 import ./clutches { Summary }
+import ./incubators { Details }
 import ./main { play }
 import ./people { id_of }
 import ./setting { Placing }
@@ -172,6 +174,21 @@ test "mending a clutch's count keeps its due date and its waivers" with test_tab
     tab = yard.ann.open_tab("/clutches/{id}")
     expect tab.texts(css(".fate")) == ["Lost, no fee", "Developing"]
     expect tab.is_visible("Due in 16 days") and tab.is_visible("ann · Chicken · Porch")
+  })
+}
+
+test "eggs that were put back don't slip into another incubator if theirs is put away"
+    with test_tabs {
+  play(() => {
+    yard = Yard()
+    yard.keeper.send(Server.setting.put_back(yard.seen(yard.set(3))))
+    shed = Details { name: "Shed", capacity: 24 }
+    put_away = Edit.of(shed, Details { ..shed, is_in_use: false })
+    _ = yard.keeper.send(Server.incubators.update(yard.shed, put_away))
+    tab = yard.keeper.open_tab("/")
+    for target in ["Set Marans", "Set the eggs"] { tab.click(target) }
+    expect tab.is_visible("Choose one of the options.")
+    expect yard.ann.send(Server.clutches.list()).is_empty()
   })
 }
 

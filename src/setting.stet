@@ -11,7 +11,7 @@ import ./clutches { change_clutch, changeable, changes_only, Version }
 import ./incubation { Incubation }
 import ./incubators
 import ./roles
-import ./state { Clutch, Label, Request, State }
+import ./state { Clutch, Label, Request, Setting, State }
 import ./timing { minute_of }
 
 pub data Placing { egg_count: EggCount, incubator_id: Text, at: Moment? = none }
@@ -107,12 +107,35 @@ fn begin(staff: Staff, db: State, placing: Placing, now: Moment) -> Incubation {
   Incubation(egg_count, incubator_id, minute_of(at, now))
 }
 
-// Turns a clutch back into a request, so that it can be set again at the same prices.
+// Turns a clutch back into a request, so that it can be set again at the same prices, in the same
+// place and at the same time.
 export mutation put_back(staff: Staff, edit db: State, edit tx: Tx, seen: Seen<Version>) {
+  claim if roles.is_keeper(staff.role) {
+    succeeds
+      == (changeable(old db, seen.value) is some(was)
+        and was.checks.is_empty()
+        and was.earlier_stays.is_empty())
+  }
+
+  claim if succeeds {
+    (old db).clutches.row(seen.value.id) is some(clutch)
+      and db.clutches.row(seen.value.id) is none
+      and any id: Text {
+        (old db).requests.row(id) is none
+          and db.requests.row(id) is some(request)
+          and request.owner == clutch.owner
+          and remembers(state.contents(request), state.contents(clutch))
+      }
+  }
+
   Opened { id, owner_id, row } = clutches.open_to_change(staff, db, seen)
   Clutch { label, bird, prices, incubation, .. } = row
   if not incubation.checks.is_empty() {
     fail calls.invalid("These eggs have been checked. Undo that first.")
+  }
+
+  if not incubation.earlier_stays.is_empty() {
+    fail calls.invalid("These eggs have been moved. Undo that first.")
   }
 
   request = Request {
@@ -122,10 +145,20 @@ export mutation put_back(staff: Staff, edit db: State, edit tx: Tx, seen: Seen<V
     note: "",
     prices,
     asked_at: tx.now,
+    was_set: Setting { incubator_id: incubation.incubator_id, at: incubation.set_at },
   }
 
   db.requests.insert(tx.new_id(), Private(owner_id, request))
   db.clutches.remove(id)
+}
+
+// The request is waiting to be set, and has all that it takes to make that clutch again.
+spec fn remembers(request: Request, clutch: Clutch) -> Bool {
+  Incubation { eggs, incubator_id, set_at, .. } = clutch.incubation
+  request.refusal is none
+    and (request.label, request.bird, request.prices) == (clutch.label, clutch.bird, clutch.prices)
+    and request.egg_count == eggs.size
+    and request.was_set == Setting { incubator_id, at: set_at }
 }
 
 export mutation move_eggs(

@@ -26,7 +26,10 @@ pub data Incubator { name: IncubatorName, capacity: Capacity, is_in_use: Bool = 
 pub type Label = Text
   where not it.is_blank() and it.char_count() <= 60, "Name the eggs in up to 60 characters."
 
-// Once the keeper has declined it, `refusal` has her reason.
+pub data Setting { incubator_id: Text, at: Moment }
+
+// Once the keeper has declined it, `refusal` has her reason. A clutch that's put back has
+// `was_set`.
 pub data Request {
   label: Label,
   bird: Bird,
@@ -35,6 +38,7 @@ pub data Request {
   prices: Prices,
   asked_at: Moment,
   refusal: Text? = none,
+  was_set: Setting? = none,
 }
 
 // `revision` goes up with each change.

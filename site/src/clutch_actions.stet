@@ -16,6 +16,7 @@ pub view ClutchActions(clutch: Detail) {
   live id = clutch.version.id
   live decision = calls.deciding_on(clutch.version)
   live next = next_step(clutch.summary, clock.today).kind
+  live has_moved = clutch.events.any(entry => entry.what is :moved(_))
   var is_moving = false
 
   action undo_last_check() {
@@ -65,12 +66,12 @@ pub view ClutchActions(clutch: Detail) {
       if is_incubating(clutch.summary) {
         <menus.MenuItem on.click={@is_moving = true}>"Move to another incubator"</menus.MenuItem>
       }
-      if clutch.events.any(entry => entry.what is :moved(_)) {
+      if @has_moved {
         <menus.MenuItem on.click={undo_last_move()}>"Undo the last move"</menus.MenuItem>
       }
       if clutch.summary.last_checked is not none {
         <menus.MenuItem on.click={undo_last_check()}>"Undo the last check"</menus.MenuItem>
-      } else {
+      } else if not @has_moved {
         <menus.MenuItem on.click={put_back()}>"Undo the setting"</menus.MenuItem>
       }
     </menus.Menu>

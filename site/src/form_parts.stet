@@ -35,14 +35,14 @@ pub view BirdField() {
 }
 
 // The field `at`. While it's left out, the server uses its own time.
-pub view WhenField() {
-  var is_earlier = false
+pub view WhenField(suggested: Moment? = none) {
+  var is_earlier = suggested is not none
 
   <label>
     <input type="checkbox" role="switch" checked={edit @is_earlier}/>"This happened earlier"
   </label>
   if @is_earlier {
-    <Field label="When" name="at" type="datetime-local" required/>
+    <Field label="When" name="at" type="datetime-local" value={suggested} required/>
   }
 }
 
@@ -50,13 +50,13 @@ pub view NoteField(label: Str, ...textarea) {
   <div><label>{label} <textarea name="note" rows="2" ...></textarea></label></div>
 }
 
-pub view IncubatorField(places: List<Incubator>) {
+pub view IncubatorField(places: List<Incubator>, suggested: Text? = none) {
   live usable = places.filter(place => place.details.is_in_use)
 
   <div>
     <label>
       "Incubator"
-      <select name="incubator_id" required>
+      <select name="incubator_id" value={suggested} required>
         for place in @usable {
           <option value={place.id}>
             "{place.details.name} (room for {max(0, place.details.capacity - place.developing)})"

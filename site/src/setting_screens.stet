@@ -64,8 +64,8 @@ view SetRequestedScreen(request_id: Text) at "/set-eggs/{request_id}" in Shell {
       value={@request.offer.egg_count}
       required
     />
-    <IncubatorField places={@places}/>
-    <WhenField/>
+    <IncubatorField places={@places} suggested={@request.was_set?.incubator_id}/>
+    <WhenField suggested={@request.was_set?.at}/>
     <FormButtons accept="Set the eggs" on.cancel={router.push("/")}/>
   </form>
 }
