@@ -373,3 +373,35 @@ test "the tray says that it finishes the clutch just when saving does" with test
     expect says_it_finishes == (was_incubating and yard.clutch(id).summary.stage is :billed)
   })
 }
+
+// ## A tray that hasn't been saved
+
+test "a half-finished candling is still there after a reload" with test_tabs {
+  play(() => {
+    yard = Yard()
+    id = yard.set(3, at: Clock.now() - day * 7)
+    tab = yard.keeper.open_tab("/clutches/{id}/record/candling")
+    for target in ["Egg 1, developing", "Lost", "Egg 3, developing"] { tab.click(target) }
+    wait(2s)
+    tab.reload()
+    tab.click("Save the candling")
+    expect yard.clutch(id).summary.fates == [:infertile, :developing, :lost]
+  })
+}
+
+test "the marks for one check aren't put on another that takes its place" with test_tabs {
+  play(() => {
+    yard = Yard()
+    id = yard.set(2, at: Clock.now() - day * 21)
+    yard.record(id, :candling, [:lost, :developing], Clock.now() - day * 7)
+    tab = yard.keeper.open_tab("/clutches/{id}/correct/0")
+    tab.click("Egg 2, developing")
+    tab.hide()
+    wait(1m)
+    yard.keeper.send(Server.checks.undo_last(yard.seen(id)))
+    yard.record(id, :hatch, [:hatched, :hatched])
+    tab.show()
+    expect becomes_true(5s, () => tab.is_visible("Correct a hatch"))
+    expect tab.texts(css(".fate")) == ["Hatched", "Hatched"]
+  })
+}
