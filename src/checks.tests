@@ -405,3 +405,85 @@ test "the marks for one check aren't put on another that takes its place" with t
     expect tab.texts(css(".fate")) == ["Hatched", "Hatched"]
   })
 }
+
+type Interruption = reloads | goes_back | opens_it_again | closes_the_tab
+
+fn tray_screens() -> Text { each("record/candling", "record/hatch", "correct/0") }
+
+// Egg 4 was found infertile a week ago, and the other three are developing.
+fn candled_clutch(yard: Yard) -> Text {
+  id = yard.set(4, at: Clock.now() - day * 21)
+  yard.record(id, :candling, List.filled(3, Fate.developing) + [:infertile], Clock.now() - day * 7)
+  id
+}
+
+test "whatever interrupts a check, what was entered comes back and is what's saved" with test_tabs {
+  set_time_limit(2m)
+  play(() => {
+    yard = Yard()
+    id = candled_clutch(yard)
+    address: Text = "/clutches/{id}/" + tray_screens()
+    var tab = yard.keeper.open_tab(address)
+    for target in ["Lost", "Egg 1, developing", "Infertile", "Egg 3, developing"] {
+      tab.click(target)
+    }
+
+    tab.type("Note for the owner", "One to go.")
+    is_new = address.contains("record")
+    if is_new {
+      tab.click("This happened earlier")
+      tab.type("When", "2027-02-28T20:00")
+    }
+
+    wait(2s)
+    match each(Interruption.all) {
+      :reloads => tab.reload()
+      :goes_back => {
+        tab.click("Incubators")
+        tab.back()
+      }
+      :opens_it_again => {
+        tab.click("Incubators")
+        tab.visit(address)
+      }
+      :closes_the_tab => {
+        tab.close()
+        tab = yard.keeper.open_tab(address)
+      }
+    }
+
+    wait(2s)
+    expect tab.texts(css(".fate")) == ["Lost", "Developing", "Infertile", "Infertile"]
+    tab.click(css("form button.primary"))
+    saved = copy (yard.clutch(id).events.last() else never)
+    expect saved.fates == [:lost, :developing, :infertile, :infertile]
+      and saved.note == "One to go."
+    if is_new { expect "{saved.at}" == "2027-02-28T20:00:00.000Z" }
+  })
+}
+
+test "nothing of a check that was saved or canceled is offered again" with test_tabs {
+  play(() => {
+    yard = Yard()
+    id = candled_clutch(yard)
+    address: Text = "/clutches/{id}/" + tray_screens()
+    tab = yard.keeper.open_tab(address)
+    for target in ["Lost", "Egg 1, developing"] { tab.click(target) }
+    tab.type("Note for the owner", "A mistake.")
+    wait(2s)
+    tab.click(each("Cancel", css("form button.primary")))
+
+    // Whatever was saved is taken back, so that it can only come from the page.
+    while yard.clutch(id).events.size > 2 {
+      yard.keeper.send(Server.checks.undo_last(yard.seen(id)))
+    }
+
+    yard.keeper.send(
+      Server.checks.correct(yard.seen(id), 0, List.filled(3, Fate.developing) + [:infertile], "")
+    )
+    tab.visit(address)
+    wait(2s)
+    expect tab.texts(css(".fate")) == ["Developing", "Developing", "Developing", "Infertile"]
+    expect not tab.screen().contains("A mistake.")
+  })
+}
