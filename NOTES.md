@@ -38,6 +38,7 @@ Money:
 - A clutch has 1 to 100 eggs, of one kind of bird. Its due date is the day it was set, on the reader's calendar, plus that bird's usual days.
 - A hatch may take several days, with a record for each.
 - A correction keeps its check's time, and waivers follow from that. Until the bill is accepted, the keeper can also undo the latest check or move. None of those is refused for lack of room.
+- A check or a correction that the keeper has begun stays on her device until she saves or cancels it, even through a sign-out. If the clutch changes while it's open, her next save is stopped once.
 - The tray says "This finishes the clutch" only if an egg is developing, and saving would leave none.
 - An embryo that died early can look infertile, so when the keeper records a check after a failure, the page tells her to mark a doubtful egg as lost.
 - A clutch with no checks or moves can be put back among the requests, to mend a wrong count, incubator or time. The form for setting it again starts with the ones that it had.

@@ -43,7 +43,7 @@ The proofs trust Stet's store, and its sign-in to say who is calling and to keep
 ## Finding your way
 Start with src/incubation.stet and src/billing.stet, which are the eggs and the money. src/state.stet has what's saved and the rules on it, and src/access.stet says who may see it. Most other files in src/ export what the screens in site/src/ call, and share/ has what both sides use. The scenes' helpers are in src/yard.tests. After changing a saved type, run `stet accept`.
 
-The page uses Stet's look, data table, dialogs, menus, toasts, combobox, avatars and icons. Requests, chores, failures and people are plain lists and not data tables, since they're short and have notes in place of columns. It has no tabs, since a clutch fits on one screen, and no tooltips, since each egg has its label under it for a phone. The eggs are drawn by hand, since no icon shows what candling finds.
+The page uses Stet's look, data table, dialogs, menus, toasts, combobox, drafts, avatars and icons. Requests, chores, failures and people are plain lists and not data tables, since they're short and have notes in place of columns. It has no tabs, since a clutch fits on one screen, and no tooltips, since each egg has its label under it for a phone. The eggs are drawn by hand, since no icon shows what candling finds.
 
 ## Putting it online
 Stet's pages are experimental, and `stet doc KNOWN.pages` lists their known bugs.

@@ -62,6 +62,9 @@ progress { width: 100% }
 .stats { margin-bottom: 1.75rem }
 [role=combobox] { width: 100% }
 
+/* Stet puts a message after an egg that someone else has changed. */
+.tray > :not(.cup) { grid-column: 1 / -1 }
+
 @media (width < 40rem) {
   .requests > li { flex-wrap: wrap }
   .requests .row { width: 100%; justify-content: end }

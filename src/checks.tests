@@ -487,3 +487,40 @@ test "nothing of a check that was saved or canceled is offered again" with test_
     expect not tab.screen().contains("A mistake.")
   })
 }
+
+test "a check is stopped once if someone changes the clutch while it's open" with test_tabs {
+  play(() => {
+    yard = Yard()
+    id = candled_clutch(yard)
+    tab = yard.keeper.open_tab("/clutches/{id}/" + tray_screens())
+    for target in ["Lost", "Egg 1, developing"] { tab.click(target) }
+    theirs: List<Fate> = [:developing, :infertile, :developing, :infertile]
+    yard.keeper.send(Server.checks.correct(yard.seen(id), 0, theirs, ""))
+    wait(2s)
+    tab.click(css("form button.primary"))
+    expect tab.has_text(css("form"), "has changed since")
+      and yard.clutch(id).summary.fates == theirs
+
+    wait(1s)
+    tab.click(css("form button.primary"))
+    expect yard.clutch(id).summary.fates == [:lost, :infertile, :developing, :infertile]
+  })
+}
+
+test "a correction that comes back doesn't undo a later one without asking" with test_tabs {
+  play(() => {
+    yard = Yard()
+    id = candled_clutch(yard)
+    tab = yard.keeper.open_tab("/clutches/{id}/correct/0")
+    for target in ["Lost", "Egg 1, developing", "Incubators"] { tab.click(target) }
+    theirs: List<Fate> = [:infertile, :infertile, :developing, :infertile]
+    yard.keeper.send(Server.checks.correct(yard.seen(id), 0, theirs, ""))
+    tab.visit("/clutches/{id}/correct/0")
+    wait(2s)
+    tab.click("Save the correction")
+    expect yard.clutch(id).summary.fates == theirs
+
+    for target in ["Keep mine", "Save the correction"] { tab.click(target) }
+    expect yard.clutch(id).summary.fates == [:lost, :infertile, :developing, :infertile]
+  })
+}

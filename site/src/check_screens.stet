@@ -1,22 +1,23 @@
 // Where the keeper records a candling or a hatch, or corrects one.
 import calls
+import drafts
+import editing { Draft }
+import form_state
 import locale
 import router
 import ../../share/fates { CheckKind }
 import ../../src/checks
-import ../../src/clutches { Detail }
-import ../../src/history { Event }
+import ../../src/clutches { Detail, Version }
+import ../../src/incubation { Note }
 import ./clock
-import ./form_parts { FormButtons, NoteField, WhenField }
+import ./form_parts { Field }
 import ./layout { KeeperOnly }
 import ./progress { schedule_of }
-import ./tray { marked_fates, Marks, MarkingTray }
+import ./tray { Mark, marked_fates, MarkingTray, unchanged_marks }
 
 view RecordScreen(id: Text, kind: CheckKind) at "/clutches/{id}/record/{kind}" in KeeperOnly {
   live clutch = await Server.clutches.get(id)
-  live decision = calls.deciding_on(@clutch.version)
   live day = schedule_of(@clutch.summary).day_on(clock.today)
-  var marks: Marks = Map()
 
   <title>"Record a {kind.name}"</title>
   <hgroup>
@@ -25,28 +26,7 @@ view RecordScreen(id: Text, kind: CheckKind) at "/clutches/{id}/record/{kind}" i
       "{@clutch.summary.label} · {@clutch.summary.owner} · Day {@day} of {@clutch.summary.bird.days}"
     </p>
   </hgroup>
-  <form
-    class="card reading"
-    on.submit={
-      await Server.checks.record(
-        @decision.seen,
-        kind,
-        marked_fates(@clutch.eggs, @marks, none),
-        form,
-      )
-      router.push("/clutches/{id}")
-    }
-  >
-    if @clutch.events.any(entry => entry.what is :failed(_, _)) {
-      <p class="alert warning">
-        "These eggs have been through a failure. Lost eggs are waived and infertile ones aren't, so if you can't tell which an egg is, mark it as lost."
-      </p>
-    }
-    <MarkingTray eggs={@clutch.eggs} kind={kind} marks={edit @marks}/>
-    <NoteField label="Note for the owner"/>
-    <WhenField/>
-    <FormButtons accept="Save the {kind.name}" on.cancel={router.push("/clutches/{id}")}/>
-  </form>
+  <CheckForm clutch={@clutch} kind={kind} name="new check"/>
 }
 
 view CorrectionScreen(id: Text, index: Int) at "/clutches/{id}/correct/{index}" in KeeperOnly {
@@ -59,33 +39,91 @@ view CorrectionScreen(id: Text, index: Int) at "/clutches/{id}/correct/{index}" 
       <h1>"Correct a {kind.name}"</h1>
       <p>"{@clutch.summary.label} · {locale.date_time(entry.at)}"</p>
     </hgroup>
-    <CorrectionForm clutch={@clutch} index={index} kind={kind} entry={entry}/>
+
+    // If this check is undone, another may get its index, but not its time.
+    name = "check at {entry.at}"
+    <CheckForm
+      key={name}
+      clutch={@clutch}
+      kind={kind}
+      name={name}
+      correcting={index}
+      note={entry.note}
+    />
   } else {
     <p class="empty">"There's no such check. It may have been undone."</p>
   }
 }
 
-view CorrectionForm(clutch: Detail, index: Int, kind: CheckKind, entry: Event) {
-  live decision = calls.deciding_on(clutch.version)
-  var marks: Marks = Map()
+// `version` has no field. Since it follows the clutch, any change to that stops the next save once.
+data Entry { version: Version, marks: List<Mark>, note: Note, earlier: Earlier? = none }
+data Earlier { at: Moment }
+
+// A full tray is a lot of taps, so the entry stays on the device, under `name`, until it's saved or
+// canceled. `correcting` is the index of a saved check, and `note` is that check's.
+view CheckForm(
+  clutch: Detail,
+  kind: CheckKind,
+  name: Str,
+  correcting: Int? = none,
+  note: Str = "",
+) {
+  var draft = Draft.of(Entry { version: clutch.version, marks: unchanged_marks(clutch.eggs), note })
+
+  fn save(change: calls.Edit<Entry>) {
+    entry = form_state.typed(change)
+    fates = marked_fates(clutch.eggs, entry.marks, correcting)
+
+    // allow(unchecked-edit): Reading the Edit has stopped this save if the version changed.
+    seen = calls.Seen.of(entry.version)
+    if correcting is some(index) {
+      await Server.checks.correct(seen, index, fates, entry.note)
+    } else {
+      await Server.checks.record(seen, kind, fates, entry.note, entry.earlier?.at)
+    }
+  }
 
   <form
     class="card reading"
+    edits={edit @draft}
+    key={name}
     on.submit={
-      await Server.checks.correct(
-        @decision.seen,
-        index,
-        marked_fates(clutch.eggs, @marks, index),
-        form,
-      )
+      await save(form)
+      form.reset()
       router.push("/clutches/{clutch.version.id}")
     }
   >
-    <MarkingTray eggs={clutch.eggs} kind={kind} correcting={index} marks={edit @marks}/>
-    <NoteField label="Note for the owner" value={entry.note}/>
-    <FormButtons
-      accept="Save the correction"
-      on.cancel={router.push("/clutches/{clutch.version.id}")}
-    />
+    if correcting is none and clutch.events.any(entry => entry.what is :failed(_, _)) {
+      <p class="alert warning">
+        "These eggs have been through a failure. Lost eggs are waived and infertile ones aren't, so if you can't tell which an egg is, mark it as lost."
+      </p>
+    }
+    <drafts.Autosave name={name}/>
+    <MarkingTray eggs={clutch.eggs} kind={kind} correcting={correcting} marks={edit @draft.marks}/>
+    <div>
+      <label>"Note for the owner" <textarea rows="2" value={edit @draft.note}></textarea></label>
+    </div>
+    if correcting is none {
+      <label>
+        <input type="checkbox" role="switch" checked={edit @draft.earlier}/>"This happened earlier"
+      </label>
+      if @draft.earlier.is_on() {
+        <Field label="When" type="datetime-local" value={edit @draft.earlier.at} required/>
+      }
+    }
+    <footer>
+      <button
+        type="button"
+        on.click={
+          form.reset()
+          router.push("/clutches/{clutch.version.id}")
+        }
+      >
+        "Cancel"
+      </button>
+      <button class="primary">
+        if correcting is none { "Save the {kind.name}" } else { "Save the correction" }
+      </button>
+    </footer>
   </form>
 }

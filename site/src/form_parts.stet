@@ -46,8 +46,8 @@ pub view WhenField(suggested: Moment? = none) {
   }
 }
 
-pub view NoteField(label: Str, ...textarea) {
-  <div><label>{label} <textarea name="note" rows="2" ...></textarea></label></div>
+pub view NoteField(label: Str) {
+  <div><label>{label} <textarea name="note" rows="2"></textarea></label></div>
 }
 
 pub view IncubatorField(places: List<Incubator>, suggested: Text? = none) {

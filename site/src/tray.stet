@@ -1,4 +1,5 @@
 // A clutch's eggs, with the numbers that the keeper pencils on their shells.
+import editing { Draft }
 import ../../share/fates { CheckKind, Fate, Tally }
 import ../../src/clutches { ShownEgg }
 import ./egg_art { EggArt }
@@ -28,17 +29,22 @@ pub view Counts(tally: Tally) {
   </dl>
 }
 
-// What the keeper has marked and not yet saved, by each egg's position.
-pub type Marks = Map<Int, Fate>
+// What the keeper says of one egg. The key lets someone else's change to another egg come in beside
+// it.
+pub data Mark { key position: Int, fate: Fate }
+
+pub fn unchanged_marks(eggs: [ShownEgg]) -> List<Mark> {
+  List.filled_by(eggs.size, position => Mark { position, fate: eggs[position].fate })
+}
 
 // `correcting` is the index of the check that's being corrected, or none for a new one.
 fn is_open(egg: ShownEgg, correcting: Int?) -> Bool {
   egg.found_by is none or egg.found_by == correcting
 }
 
-pub fn marked_fates(eggs: [ShownEgg], marks: Marks, correcting: Int?) -> List<Fate> {
+pub fn marked_fates(eggs: [ShownEgg], marks: [Mark], correcting: Int?) -> List<Fate> {
   List.filled_by(eggs.size, i => {
-    if is_open(eggs[i], correcting) and marks.get(i) is some(mark) { mark } else { eggs[i].fate }
+    if is_open(eggs[i], correcting) { marks[i].fate } else { eggs[i].fate }
   })
 }
 
@@ -46,15 +52,15 @@ pub fn marked_fates(eggs: [ShownEgg], marks: Marks, correcting: Int?) -> List<Fa
 pub view MarkingTray(
   eggs: List<ShownEgg>,
   kind: CheckKind,
-  edit marks: Marks,
+  edit marks: Draft<List<Mark>>,
   correcting: Int? = none,
 ) {
   var brush = if kind is :hatch { Fate.hatched } else { Fate.infertile }
-  live marked = marked_fates(eggs, @marks, correcting)
+  live marked = marked_fates(eggs, @marks.value() else panic("every egg has a mark"), correcting)
 
   fn mark_the_rest() {
     for i, fate in copy @marked {
-      if fate is :developing { @marks[i] = @brush }
+      if fate is :developing { @marks[i].fate.set(@brush) }
     }
   }
 
@@ -75,8 +81,9 @@ pub view MarkingTray(
         type="button"
         class="plain cup"
         aria-label="Egg {i + 1}, {fate.name}"
+        form-part={edit @marks[i].fate}
         disabled={not is_open(eggs[i], correcting)}
-        on.click={@marks[i] = if fate == @brush { :developing } else { @brush }}
+        on.click={@marks[i].fate.set(if fate == @brush { :developing } else { @brush })}
       >
         <span class="egg-number">{i + 1}</span>
         <EggArt fate={fate}/>
