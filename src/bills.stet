@@ -47,6 +47,7 @@ spec fn is_theirs_to_accept(db: State, user: User, id: Str, bill: Bill) -> Bool 
 export mutation set_paid(_: Staff, now: Now, edit db: State, id: Text, is_paid: Bool) {
   claim succeeds == ((old db).bills.row(id) is not none)
   claim if succeeds { (db.payments.row(id) is not none) == is_paid }
+  claim db.payments.differs_only_at(old db.payments, id)
 
   if not db.bills.has(id) {
     fail calls.invalid("Its owner has to accept the bill first.")

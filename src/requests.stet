@@ -56,7 +56,15 @@ export mutation ask(
   offer: Offer,
 ) -> Text {
   claim if succeeds {
-    db.requests.row(result)?.owner == user.id and db.saved_request(result)?.prices == prices.value
+    db.requests.row(result)?.owner == user.id
+      and db.saved_request(result) is some(saved)
+      and saved.prices == prices.value
+      and Offer {
+        label: saved.label,
+        bird: saved.bird,
+        egg_count: saved.egg_count,
+        note: saved.note,
+      } == offer
   }
 
   prices.check_unchanged(db.prices)

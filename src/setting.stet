@@ -26,7 +26,10 @@ export mutation set_eggs(
   bird: Bird,
   placing: Placing,
 ) -> Text {
-  claim if succeeds { is_set(db, result, owner_id, db.prices, placing, tx.now) }
+  claim if succeeds {
+    is_set(db, result, owner_id, label, bird, db.prices, placing, tx.now)
+  }
+
   claim succeeds == ((old db).names.row(owner_id) is not none and can_set(old db, placing, tx.now))
   claim if succeeds { adds_only(old db, db, result) }
 
@@ -50,7 +53,8 @@ export mutation set_requested(
 ) -> Text {
   claim if succeeds {
     (old db).requests.row(request_id) is some(request)
-      and is_set(db, result, request.owner, state.contents(request).prices, placing, tx.now)
+      and (old db).saved_request(request_id) is some(asked)
+      and is_set(db, result, request.owner, asked.label, asked.bird, asked.prices, placing, tx.now)
       and db.requests.row(request_id) is none
   }
 
@@ -87,12 +91,16 @@ spec fn is_set(
   db: State,
   id: Str,
   owner_id: Str,
+  label: Str,
+  bird: Bird,
   prices: Prices,
   placing: Placing,
   now: Moment,
 ) -> Bool {
   db.clutches.row(id)?.owner == owner_id
     and db.saved_clutch(id) is some(clutch)
+    and clutch.label == label
+    and clutch.bird == bird
     and clutch.prices == prices
     and clutch.incubation.is_just_set(
       placing.egg_count,
