@@ -8,7 +8,7 @@ pub type Place = shed | porch
 pub type Delay = Int where 0 <= it <= 3
 
 // What the keeper says of each egg, unless another check has counted it.
-pub type Marks = List<Fate> where it.size == 3
+pub type Marks = [Fate; 3]
 
 // `corrects` and `removes_failure` count round the ones that are saved.
 pub type Entry =
