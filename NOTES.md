@@ -1,7 +1,14 @@
 # Notes
 
 ## Open questions
-None.
+Each says what the program does today, and then what it could do instead.
+1. **A failure that's recorded after a bill is accepted.** The owner pays for eggs that it would have waived, and only the keeper is told. Should the owner be told too, or should a bill wait for the keeper to release it?
+2. **A move that's written up late.** It's refused once the clutch is finished, or if the incubator is now full or put away, though it may decide a waiver. The keeper can first undo the hatch, or edit the incubator. Should a past move go by how things were then?
+3. **A failure is one moment.** Eggs that go in while the incubator is still broken aren't waived, unless she records another. Should a failure have an end?
+4. **An owner who never accepts,** or has been disabled. Their bill stays open, and can't be marked as paid even if they paid in person. Should the keeper be able to close it?
+5. **Two neighbors with one name.** Anyone can take any name, and clutches and bills show nothing else, so she could mark the wrong one as paid. Should names be unique, or shown with an address?
+6. **A clutch that's put back is an ordinary request.** Until it's set again, its owner can withdraw it, which forgets its prices and its time. If it's declined, only they can dismiss it, so someone who was invited at a mistyped address can then be disabled but not deleted. Should such a request be the keeper's to remove?
+7. **Undoing or correcting can overfill an incubator,** with no warning but its count, as in "48 of 24 places taken". Should it warn her?
 
 ## Rules that always hold
 Who may see and do what:

@@ -16,7 +16,7 @@ Open http://127.0.0.1:8081, and sign in with those as the keeper. Without them i
 - A request keeps its prices, and they carry over to its clutch, and back. Any other new request or clutch has that day's.
 - A clutch's checks are in order, and its stays join up. Each egg that has stopped developing has the time of one of its checks, and a chick has a hatch's.
 - A check never changes what another check found. A saved setting, check or move keeps its time, and a failure is never edited.
-- A new setting, move or failure is timed to the minute, so times that look tied are tied.
+- A new setting, move or failure is timed to the minute, which is all that the screens show.
 - Eggs are only set in, or moved to, an incubator that's in use and has room. Correcting or undoing something can overfill one, and so can lowering its capacity.
 - Only a keeper changes incubators, prices, clutches, failures or payments, or someone else's request or name.
 
@@ -24,10 +24,10 @@ Those proofs are about changes. A new release also tests the rows that it finds 
 
 **Proved of today's routes,** from the arguments that reach them to what they save or return:
 - Until its bill is accepted, a keeper whose screen is up to date can correct any check of a clutch, undo its last check or move, and while an egg is developing record a later check, whatever became of the other eggs. A check is refused only for its time, for the wrong number of eggs, for changing what another check found, or as a candling that finds a chick.
-- She can set eggs wherever there's room, move developing ones to any other incubator that has room, and record a failure of any incubator. A time is refused only if it's over a year ago, over a minute ahead, or out of order.
+- She can set eggs in any incubator that's in use and has room, move developing ones to any other such, and record a failure of any incubator. A time is refused only if it's over a year ago, over a minute ahead, or out of order.
 - Each of those saves what was entered. An egg gets the time of the check that found it, and a correction keeps that time. Undoing a check puts just its own eggs back to developing. A move keeps the earlier stays, and undoing it resumes the last one.
 - She can put back any clutch that has no check or move. Its owner then has a request with its name, bird, count and prices, and where and when it was set.
-- An owner can always accept their final bill, and what's saved is the bill that their page sent as seen. A new request likewise has the prices that were seen.
+- An owner can always accept their final bill, and what's saved is the bill that their page sent as seen. A new request likewise has the prices that were seen, and what was entered.
 - An owner can list and open each of their clutches. They get the saved fates, and the accepted bill or else the current one, with its waived eggs marked.
 - Nothing in another neighbor's requests, clutches, bills or payments changes what a neighbor gets from the queries of requests and clutches, or whether and why they're refused when they ask, withdraw or accept (src/privacy.stet). That says nothing of timing, and a new route needs a proof of its own. For every route, the compiler checks that a private row only opens for its owner or a keeper.
 
@@ -38,7 +38,7 @@ Those proofs are about changes. A new release also tests the rows that it finds 
 
 The proofs trust Stet's store, and its sign-in to say who is calling and to keep neighbors out of a keeper's routes.
 
-**Everything else is only tested:** what the screens show and send, a clutch's stage and story, the keeper's log of failures, due dates, when asking is refused, incubators' names, accounts, that no other route gives away a neighbor's records, and what happens in races, lost replies and crashes. Bills are also compared with a slow model (src/diary.tests), on drawn entries that are typed in late, corrected and undone.
+**Everything else is only tested:** what the screens show, send and keep on the device, a clutch's stage and story, the keeper's log of failures, due dates, when asking is refused, incubators' names, accounts, that no other route gives away a neighbor's records, and what happens in races, lost replies and crashes. Bills are also compared with a slow model (src/diary.tests), on drawn entries that are typed in late, corrected and undone.
 
 ## Finding your way
 Start with src/incubation.stet and src/billing.stet, which are the eggs and the money. src/state.stet has what's saved and the rules on it, and src/access.stet says who may see it. Most other files in src/ export what the screens in site/src/ call, and share/ has what both sides use. The scenes' helpers are in src/yard.tests. After changing a saved type, run `stet accept`.
