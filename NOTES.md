@@ -2,18 +2,14 @@
 
 ## Open questions
 Each says what the program does today, and then what it could do instead.
-1. **A failure that's recorded after a bill is accepted.** The owner pays for eggs that it would have waived, and only the keeper is told. Should the owner be told too, or should a bill wait for the keeper to release it?
-2. **A move that's written up late.** It's refused once the clutch is finished, or if the incubator is now full or put away, though it may decide a waiver. The keeper can first undo the hatch, or edit the incubator. Should a past move go by how things were then?
-3. **A failure is one moment.** Eggs that go in while the incubator is still broken aren't waived, unless she records another. Should a failure have an end?
-4. **An owner who never accepts,** or has been disabled. Their bill stays open, and can't be marked as paid even if they paid in person. Should the keeper be able to close it?
-5. **Two neighbors with one name.** Anyone can take any name, and clutches and bills show nothing else, so she could mark the wrong one as paid. Should names be unique, or shown with an address?
-6. **A clutch that's put back is an ordinary request.** Until it's set again, its owner can withdraw it, which forgets its prices and its time. If it's declined, only they can dismiss it, so someone who was invited at a mistyped address can then be disabled but not deleted. Should such a request be the keeper's to remove?
-7. **Undoing or correcting can overfill an incubator,** with no warning but its count, as in "48 of 24 places taken". Should it warn her?
+1. **A move that's written up late.** It's refused once the clutch is finished, or if the incubator is now full or put away, though it may decide a waiver. The keeper can first undo the hatch, or edit the incubator. Should a past move go by how things were then?
+2. **Two neighbors with one name.** Anyone can take any name, and clutches and bills show nothing else, so she could mark the wrong one as paid. Should names be unique, or shown with an address?
+3. **A clutch that's put back is an ordinary request.** Until it's set again, its owner can withdraw it, which forgets its prices and its time. If it's declined, only they can dismiss it, so someone who was invited at a mistyped address can then be disabled but not deleted. Should such a request be the keeper's to remove?
 
 ## Rules that always hold
 Who may see and do what:
 - A visitor can only join, sign in or reset a password.
-- A neighbor sees the prices, and their own requests, clutches and bills. They never see anyone else's.
+- A neighbor sees the prices, and their own requests, clutches and bills. They never see anyone else's, nor anyone's address, nor a failure that caught none of their eggs.
 - A neighbor can ask for a place, withdraw their request, and accept their own bill.
 - A keeper sees everything. Only a keeper changes incubators, prices, clutches, failures, payments and other people's accounts.
 
@@ -29,6 +25,7 @@ Eggs:
 Money:
 - A bill is a fee for each egg that was set, plus a fee for each chick, less the waived eggs' fees.
 - An egg's fee is waived if it was still developing in an incubator when that failed, and was then lost. No other fee is waived, and none is waived twice.
+- A failure only goes when the keeper removes that very one, and its waivers last until then.
 - An infertile egg never earns a waiver, even if it's found after a failure.
 - Only its owner accepts a bill, only once no egg is developing, and only as they saw it. Nobody can accept it for them, so until they do it stays open.
 - An accepted bill's copy of the failures waives just the eggs that the bill took off.
@@ -50,9 +47,12 @@ Money:
 - An embryo that died early can look infertile, so when the keeper records a check after a failure, the page tells her to mark a doubtful egg as lost.
 - A clutch with no checks or moves can be put back among the requests, to mend a wrong count, incubator or time. The form for setting it again starts with the ones that it had.
 - Eggs are only set in, or moved to, an incubator that's in use and has room. Only developing eggs take room, and it's counted when the entry is typed in, even one that's given an earlier time.
-- An owner is told of a failure, with the keeper's note, only if they had eggs developing in it.
+- An incubator that has more developing eggs than it holds gets a warning, on the keeper's home screen and on its card, which says how many too many.
+- A failure is one moment. Its form says to record another for eggs that went in while the incubator was still broken.
+- An owner is told of a failure, with the keeper's note, if they had eggs developing in it. That includes one that's recorded after they accepted the bill, unless it repeats the incubator, time and note of one that the bill already has.
+- If such late failures would have waived fees that the bill charged, the bill's card says how many, what they come to, and that the owner can settle that with the keeper. Each egg counts once. It says so even once the bill is paid, but not if the eggs were free.
 - The keeper is shown which accepted bills a failure came too late for, so that she can settle up in person.
-- A failure that was recorded by mistake can be removed. That takes its waivers off the bills that haven't been accepted.
+- A failure that was recorded by mistake can be removed. That takes its waivers off the bills that haven't been accepted. If it came after a bill was accepted, its owner is no longer told of it.
 - A neighbor can't ask while they have five requests, though a clutch that's put back can take them over that. A declined one stays, with the reason, until they dismiss it.
 - Someone who was invited can't be deleted once they have a request or a clutch.
 - No two incubators have the same name.
