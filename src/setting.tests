@@ -1,11 +1,12 @@
 import calls { Edit }
 import test_tabs { css }
-import server/scenarios { day }
+import server/scenarios { day, wait }
 import ../share/fates { Fate }
 import ./account { joined }
 import ./clutches
 import ./incubators { Details }
 import ./main { play }
+import ./people { invited }
 import ./yard { Yard }
 
 with scenarios
@@ -120,5 +121,92 @@ test "a move needs a keeper, and room for the eggs that are still developing" {
     yard.record(id, :candling, [:infertile] + List.filled(6, Fate.developing))
     yard.keeper.send(Server.setting.move_eggs(yard.seen(id), yard.porch, none))
     expect yard.keeper.send(Server.incubators.list()).map(place => place.developing) == [0, 6]
+  })
+}
+
+// ## Moves that are written up late
+
+// Six eggs were set in the shed 25 days ago. That incubator failed on day 19, and the hatch on day
+// 21 found two chicks and four lost. Returns the clutch's id, and when it was set.
+fn hatched_after_failure(yard: Yard, broken_id: Str) -> (Text, Moment) {
+  set_at = Clock.now() - day * 25
+  id = yard.set(6, at: set_at)
+  _ = yard.break_down(broken_id, set_at + day * 19)
+  yard.record(id, :hatch, [:hatched, :hatched, :lost, :lost, :lost, :lost], set_at + day * 21)
+  (id, set_at)
+}
+
+test "a forgotten move is written up after the hatch, until the bill is accepted" {
+  play(() => {
+    yard = Yard()
+    (id, set_at) = hatched_after_failure(yard, yard.porch)
+    expect yard.total(id) == 7.00
+    yard.move(id, yard.porch, set_at + day * 18)
+    expect yard.total(id) == 5.00
+    yard.keeper.send(Server.setting.undo_move(yard.seen(id)))
+    expect yard.total(id) == 7.00
+
+    expect yard.move(id, yard.porch, each(some(set_at + day * 22), none)) fails e
+      and e.message == "That's after the check that finished this clutch."
+    yard.accept(id)
+    expect yard.move(id, yard.porch, set_at + day * 18) fails e
+      and e.message.contains("has accepted the bill")
+    expect yard.total(id) == 7.00
+  })
+}
+
+test "a late move that raises a bill stops its owner from accepting the old one" with test_tabs {
+  play(() => {
+    yard = Yard()
+    (id, set_at) = hatched_after_failure(yard, yard.shed)
+    tab = yard.ann.open_tab("/clutches/{id}")
+    tab.click("Accept the bill")
+    yard.move(id, yard.porch, set_at + day * 18)
+    wait(2s)
+    expect tab.is_visible("Accept this bill for $5.00?")
+    tab.click("Accept")
+    expect tab.has_text(css("body"), "has changed since")
+      and tab.texts(css(".total dd")) == ["$7.00"]
+    expect yard.clutch(id).summary.stage is :billed
+  })
+}
+
+test "a late move is saved though the incubator is now full or put away" {
+  play(() => {
+    yard = Yard()
+    id = yard.set(6, at: Clock.now() - day * 10)
+    is_full = each(true, false)
+    if is_full {
+      _ = Yard { ..yard, ann_id: invited("bo").1, shed: yard.porch }.set(6, at: Clock.now() - day)
+    } else {
+      yard.put_away(yard.porch)
+    }
+
+    expect yard.move(id, yard.porch) fails e
+      and e.message == if is_full { "Porch is full." } else { "Porch isn't in use." }
+    yard.move(id, yard.porch, Clock.now() - day * 5)
+    expect yard.clutch(id).summary.incubator == "Porch"
+    expect yard.move(id, yard.shed, Clock.now() - day * 6) fails e and e.message.contains("before")
+    yard.move(id, yard.shed, Clock.now() - day * 4)
+    expect yard.clutch(id).events.map(event => event.what)
+      == [:set("Shed"), :moved("Porch"), :moved("Shed")]
+  })
+}
+
+test "the keeper writes up a finished clutch's move to an incubator that's put away"
+    with test_tabs {
+  play(() => {
+    yard = Yard()
+    (id, _) = hatched_after_failure(yard, yard.porch)
+    yard.put_away(yard.porch)
+    tab = yard.keeper.open_tab("/clutches/{id}")
+    for target in ["More", "Move to another incubator"] { tab.click(target) }
+    tab.type("Incubator", "Porch (not in use)")
+    tab.type("When", "2027-02-22T09:00")
+    tab.click("Move them")
+    expect tab.texts(css(".total dd")) == ["$5.00"]
+    expect tab.texts(css(".story strong"))
+      == ["Set in Shed", "Moved to Porch", "Porch failed, with 6 eggs developing", "Hatch"]
+    expect tab.texts(css(".story .day")) == ["Day 0", "Day 18", "Day 19", "Day 21"]
   })
 }

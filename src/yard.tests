@@ -1,13 +1,14 @@
 // What most scenes start from: a keeper with two incubators, and a neighbor called Ann.
-import calls { Seen }
+import calls { Edit, Seen }
 import server/scenarios { day, TestClient }
 import ../share/fates { CheckKind, EggCount, Fate }
+import ../share/money { Usd }
 import ./account { signed_in }
 import ./bills
 import ./checks
 import ./clutches { Detail, Version }
 import ./failures
-import ./incubators { add_incubator }
+import ./incubators { add_incubator, Details }
 import ./people { invited }
 import ./requests { Offer }
 import ./setting { Placing }
@@ -41,6 +42,17 @@ pub fn Yard.record(self, id: Str, kind: CheckKind, fates: [Fate], at: Moment? = 
   @keeper.send(Server.checks.record(@seen(id), kind, fates, "", at))
 }
 
+pub fn Yard.move(self, id: Str, incubator_id: Str, at: Moment? = none) {
+  @keeper.send(Server.setting.move_eggs(@seen(id), incubator_id, at))
+}
+
+pub fn Yard.put_away(self, incubator_id: Str) {
+  listed = @keeper.send(Server.incubators.list())
+  was = (listed.first_where(place => place.id == incubator_id) else panic("not listed")).details
+  change = Edit.of(was, Details { ..was, is_in_use: false })
+  _ = @keeper.send(Server.incubators.update(incubator_id, change))
+}
+
 // Records a failure, and returns its id.
 pub fn Yard.break_down(self, incubator_id: Str, at: Moment? = none) -> Text {
   @keeper.send(Server.failures.record(incubator_id, "", at))
@@ -60,6 +72,8 @@ pub fn Yard.finished_clutch(self, label: Str = "Marans") -> Text {
   )
   id
 }
+
+pub fn Yard.total(self, id: Str) -> Usd { @clutch(id).summary.bill.total() }
 
 pub fn Yard.accept(self, id: Str) {
   @ann.send(Server.bills.accept(id, Seen.of(@clutch(id).summary.bill)))
