@@ -134,6 +134,6 @@ fn enter(edit clutch: Incubation, edit failures: List<Failure>, diary: Diary, en
     :removes_failure(n) => if not failures.is_empty() {
       _ = failures.remove(round(n, failures.size))
     }
-    :accepts => {}
+    :puts_away(_) | :accepts => {}
   }
 }

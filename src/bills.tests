@@ -187,6 +187,7 @@ fn send_entry(
     :removes_failure(n) => if not failure_ids.is_empty() {
       keeper.send(Server.failures.remove(failure_ids.remove(round(n, failure_ids.size))))
     }
+    :puts_away(place) => yard.put_away(id_of(yard, place))
     :accepts => yard.accept(id)
   }
 }

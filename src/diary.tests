@@ -19,6 +19,7 @@ pub type Entry =
   | undoes_move
   | breaks(Place, Delay)
   | removes_failure(u8)
+  | puts_away(Place)
   | accepts
 
 // `found` is :developing for each egg that this check didn't count.
@@ -63,11 +64,16 @@ fn Diary.look(self, index: Int, hour: Int, kind: CheckKind, marks: Marks) -> Loo
   if kind is :candling and found.has(:hatched) { none } else { Look { hour, kind, found } }
 }
 
+fn Diary.hour_of_last_finding(self) -> Int {
+  @looks.last_where(look => look.found.any(fate => fate is not :developing))?.hour else never
+}
+
 // Returns false if the entry should be refused. Either way, an hour passes.
 pub fn Diary.write(edit self, entry: Entry) -> Bool {
   now = @hour
   @hour += 1
-  if @accepted is not none and entry is not :breaks(_, _) | :removes_failure(_) { return false }
+  is_about_incubator = entry is :breaks(_, _) | :removes_failure(_) | :puts_away(_)
+  if @accepted is not none and not is_about_incubator { return false }
 
   is_incubating = @account().fates.has(:developing)
   match entry {
@@ -83,7 +89,8 @@ pub fn Diary.write(edit self, entry: Entry) -> Bool {
     }
     :undoes_check => return @looks.pop() is not none
     :moves(delay) => {
-      if not is_incubating or now - delay < (@moves.last() else 0) { return false }
+      if now - delay < (@moves.last() else 0) { return false }
+      if not is_incubating and now - delay > @hour_of_last_finding() { return false }
       @moves.push(now - delay)
     }
     :undoes_move => return @moves.pop() is not none
@@ -91,6 +98,7 @@ pub fn Diary.write(edit self, entry: Entry) -> Bool {
     :removes_failure(n) => if not @failures.is_empty() {
       _ = @failures.remove(round(n, @failures.size))
     }
+    :puts_away(_) => {}  // The whole diary is in the past, so that changes nothing in it.
     :accepts => {
       if is_incubating { return false }
       @accepted = @account()

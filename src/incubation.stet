@@ -309,8 +309,13 @@ pub fn Incubation.undo_last_move(edit self) {
   @there_since = stay.since
 }
 
+// Eggs can be moved at any time up to the check that finished the clutch, whenever that's entered.
 pub spec fn Incubation.can_move(self, incubator_id: Str, at: Moment) -> Bool {
-  @eggs.has(:developing) and incubator_id != @incubator_id and at >= @there_since
+  was_finished = every egg in @eggs {
+    egg is :infertile(found) | :lost(found) | :hatched(found) and found < at
+  }
+
+  not was_finished and incubator_id != @incubator_id and at >= @there_since
 }
 
 // The stay that has just ended comes after the earlier ones, and nothing else changes.

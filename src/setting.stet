@@ -184,7 +184,11 @@ export mutation move_eggs(
       == (changeable(old db, seen.value) is some(was)
         and timing.is_recent(at, now)
         and was.can_move(incubator_id, moved)
-        and incubators.has_room(old db, incubator_id, was.eggs.count(egg => egg is :developing)))
+        and if moved < now.round_down(1m) {
+          (old db).incubators.row(incubator_id) is not none
+        } else {
+          incubators.has_room(old db, incubator_id, was.eggs.count(egg => egg is :developing))
+        })
   }
 
   claim if succeeds {
