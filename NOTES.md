@@ -2,9 +2,8 @@
 
 ## Open questions
 Each says what the program does today, and then what it could do instead.
-1. **A move that's written up late.** It's refused once the clutch is finished, or if the incubator is now full or put away, though it may decide a waiver. The keeper can first undo the hatch, or edit the incubator. Should a past move go by how things were then?
-2. **Two neighbors with one name.** Anyone can take any name, and clutches and bills show nothing else, so she could mark the wrong one as paid. Should names be unique, or shown with an address?
-3. **A clutch that's put back is an ordinary request.** Until it's set again, its owner can withdraw it, which forgets its prices and its time. If it's declined, only they can dismiss it, so someone who was invited at a mistyped address can then be disabled but not deleted. Should such a request be the keeper's to remove?
+1. **Two neighbors with one name.** Anyone can take any name, and clutches and bills show nothing else, so she could mark the wrong one as paid. Should names be unique, or shown with an address?
+2. **A clutch that's put back is an ordinary request.** Until it's set again, its owner can withdraw it, which forgets its prices and its time. If it's declined, only they can dismiss it, so someone who was invited at a mistyped address can then be disabled but not deleted. Should such a request be the keeper's to remove?
 
 ## Rules that always hold
 Who may see and do what:
@@ -46,7 +45,9 @@ Money:
 - The tray says "This finishes the clutch" only if an egg is developing, and saving would leave none.
 - An embryo that died early can look infertile, so when the keeper records a check after a failure, the page tells her to mark a doubtful egg as lost.
 - A clutch with no checks or moves can be put back among the requests, to mend a wrong count, incubator or time. The form for setting it again starts with the ones that it had.
-- Eggs are only set in, or moved to, an incubator that's in use and has room. Only developing eggs take room, and it's counted when the entry is typed in, even one that's given an earlier time.
+- A setting, and a move made now, need an incubator that's in use and has room. Only developing eggs take room, and it's counted when the entry is typed in, even for a setting that's given an earlier time.
+- A move that's given a time before the present minute is a record of what happened, so its incubator may be full or put away.
+- Until its bill is accepted, a finished clutch can be given a move for any time up to the check that finished it, which is the last one that found an egg infertile, lost or hatched.
 - An incubator that has more developing eggs than it holds gets a warning, on the keeper's home screen and on its card, which says how many too many.
 - A failure is one moment. Its form says to record another for eggs that went in while the incubator was still broken.
 - An owner is told of a failure, with the keeper's note, if they had eggs developing in it. That includes one that's recorded after they accepted the bill, unless it repeats the incubator, time and note of one that the bill already has.

@@ -17,14 +17,14 @@ Open http://127.0.0.1:8081, and sign in with those as the keeper. Without them i
 - A clutch's checks are in order, and its stays join up. Each egg that has stopped developing has the time of one of its checks, and a chick has a hatch's.
 - A check never changes what another check found. A saved setting, check or move keeps its time, and a failure is never edited.
 - A new setting, move or failure is timed to the minute, which is all that the screens show.
-- Eggs are only set in, or moved to, an incubator that's in use and has room. Correcting or undoing something can overfill one, and so can lowering its capacity.
+- A setting, and a move made now, need an incubator that's in use and has room. An earlier move, a correction or an undo can overfill one, and so can lowering its capacity.
 - Only a keeper changes incubators, prices, clutches, failures or payments, or someone else's request or name.
 
 Those proofs are about changes. A new release also tests the rows that it finds for the order of checks, the stays, the eggs' checks, and accepted bills' owners and waivers, and doesn't start if one is wrong.
 
 **Proved of today's routes,** from the arguments that reach them to what they save or return:
 - Until its bill is accepted, a keeper whose screen is up to date can correct any check of a clutch, undo its last check or move, and while an egg is developing record a later check, whatever became of the other eggs. A check is refused only for its time, for the wrong number of eggs, for changing what another check found, or as a candling that finds a chick.
-- She can set eggs in any incubator that's in use and has room, move developing ones to any other such, and record a failure of any incubator. A time is refused only if it's over a year ago, over a minute ahead, or out of order.
+- She can set eggs in any incubator that's in use and has room, move them to any other such, record an earlier move to any other at all, and record a failure of any incubator. A time is refused only if it's over a year ago, over a minute ahead, out of order, or a move's that's after the check that finished the clutch.
 - Each of those saves what was entered. An egg gets the time of the check that found it, and a correction keeps that time. Undoing a check puts just its own eggs back to developing. A move keeps the earlier stays, and undoing it resumes the last one.
 - She can put back any clutch that has no check or move. Its owner then has a request with its name, bird, count and prices, and where and when it was set.
 - An owner can always accept their final bill, and what's saved is the bill that their page sent as seen. A new request likewise has the prices that were seen, and what was entered.

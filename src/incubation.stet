@@ -286,8 +286,8 @@ pub fn Incubation.move_to(edit self, incubator_id: Str, at: Moment) {
     }
   }
 
-  if @is_finished() {
-    fail calls.invalid("None of these eggs is still developing.")
+  if @eggs.all(egg => egg.found_at() is some(found) and found < at) {
+    fail calls.invalid("That's after the check that finished this clutch.", field: "at")
   }
 
   if incubator_id == @incubator_id { fail calls.invalid("The eggs are already there.") }

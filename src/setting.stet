@@ -169,6 +169,7 @@ spec fn remembers(request: Request, clutch: Clutch) -> Bool {
     and request.was_set == Setting { incubator_id, at: set_at }
 }
 
+// A move at an earlier time is a record of what happened, so only one that's made now needs room.
 export mutation move_eggs(
   staff: Staff,
   now: Now,
@@ -195,8 +196,13 @@ export mutation move_eggs(
     changes_only(old db, db, id, (was, saved) => saved.has_moved(was, incubator_id, moved))
   }
 
-  incubators.check_room(staff, db, incubator_id, still_developing(staff, db, seen.value.id))
   moved_at = minute_of(at, now)
+  if moved_at < now.round_down(1m) {
+    _ = incubators.find(db, incubator_id)
+  } else {
+    incubators.check_room(staff, db, incubator_id, still_developing(staff, db, seen.value.id))
+  }
+
   change_clutch(staff, edit db, seen, clutch => clutch.move_to(incubator_id, moved_at))
 }
 

@@ -8,6 +8,7 @@ import ./incubators { Details }
 import ./main { play }
 import ./people { invited }
 import ./yard { Yard }
+import ./checks
 
 with scenarios
 
@@ -208,5 +209,34 @@ test "the keeper writes up a finished clutch's move to an incubator that's put a
     expect tab.texts(css(".story strong"))
       == ["Set in Shed", "Moved to Porch", "Porch failed, with 6 eggs developing", "Hatch"]
     expect tab.texts(css(".story .day")) == ["Day 0", "Day 18", "Day 19", "Day 21"]
+  })
+}
+
+test "a time in the present minute, or just ahead, is a move made now" {
+  play(() => {
+    yard = Yard()
+    id = yard.set(7, at: Clock.now() - day)
+    wait(30s)
+    minute = Clock.now().round_down(1m)
+    expect yard.move(id, yard.porch, minute + each(0s, 1m)) fails e
+      and e.message == "Porch only has room for 6 more."
+    expect yard.move(id, "attic", minute - 1m) fails e and e.message == "There's no such incubator."
+    yard.move(id, yard.porch, minute - 1m)
+  })
+}
+
+test "the check that finished a clutch is the last one that found anything" {
+  play(() => {
+    yard = Yard()
+    set_at = Clock.now().round_down(1m) - day * 20
+    id = yard.set(1, at: set_at)
+    for age in [7, 14] {
+      yard.record(id, :candling, [:developing], set_at + day * age)
+    }
+
+    yard.keeper.send(Server.checks.correct(yard.seen(id), 0, [:lost], ""))
+    expect yard.move(id, yard.porch, set_at + day * 7 + 1m) fails e
+      and e.message == "That's after the check that finished this clutch."
+    yard.move(id, yard.porch, set_at + day * 7)
   })
 }

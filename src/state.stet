@@ -209,13 +209,16 @@ pub State is saved_state.Stored {
     proved require kept_prices
 
     has_room = clutches.all_changes(before.clutches, (_, old_row, new_row) => {
-      (incubator_id, _) = arrival(old_row, new_row) else return true
-      incubators.get(incubator_id) is some(incubator)
-        and incubator.is_in_use
-        and after.eggs_in(incubator_id) <= incubator.capacity
+      (incubator_id, at) = arrival(old_row, new_row) else return true
+      incubator = incubators.get(incubator_id) else return false
+      is_past_move = old_row is not none and at < tx.now.round_down(1m)
+      is_past_move or (incubator.is_in_use and after.eggs_in(incubator_id) <= incubator.capacity)
     })
 
-    kept_room = tx.keeps_rule("eggs only go in an incubator that's in use and has room", has_room)
+    kept_room = tx.keeps_rule(
+      "a setting, or a move made now, needs room in an incubator that's in use",
+      has_room,
+    )
     proved require kept_room
 
     same_times = clutches.all_changes(before.clutches, (_, old_row, new_row) => {

@@ -169,6 +169,28 @@ test "eggs only go in an incubator that's in use and has room" {
   expect may_move == (porch.capacity == 2 and porch.is_in_use)
 }
 
+// Whether the keeper may make this edit a minute and a half after the epoch, with a small porch
+// that's put away.
+fn keeper_may_later(make_edit: fn(edit State)) -> Bool {
+  var before = sample_state()
+  before.incubators.put("porch", Incubator { name: "Porch", capacity: 1, is_in_use: false })
+  var after = copy before, tx = saved_state.fake_tx("hen", Moment.epoch() + 90s, Role.keeper.rank())
+  make_edit(edit after)
+  saved_state.run_rules(before, after, edit tx)
+  tx.broken_rule is none
+}
+
+test "only a move that's before the present minute needs no room, and it needs an incubator" {
+  (place, minute) = (each("porch", "attic"), each(0, 1))
+  var moved = Clutch { ..clutch_of(2), revision: 2 }
+  moved.incubation.move_to(place, Moment.epoch() + 1m * minute)
+  expect keeper_may_later(current => current.clutches.put("new", Private("ann", moved)))
+    == (place == "porch" and minute == 0)
+
+  set_then = Clutch { ..clutch_of(2), incubation: Incubation(2, "porch", Moment.epoch()) }
+  expect not keeper_may_later(current => current.clutches.put("added", Private("ann", set_then)))
+}
+
 test "only a keeper can record a failure" {
   expect keeper_may(current => current.failures.put("1", outage))
   expect not is_allowed("ann", current => current.failures.put("1", outage))

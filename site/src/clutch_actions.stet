@@ -9,7 +9,7 @@ import ../../src/clutches { Detail }
 import ../../src/incubators
 import ../../src/setting
 import ./clock
-import ./form_parts { FormButtons, FormDialog, IncubatorField, WhenField }
+import ./form_parts { Field, FormButtons, FormDialog, IncubatorField, WhenField }
 import ./progress { is_incubating, next_step }
 
 pub view ClutchActions(clutch: Detail) {
@@ -63,9 +63,7 @@ pub view ClutchActions(clutch: Detail) {
     }
     <menus.Menu class="icon" aria-label="More">
       view label() { <Icon name={icons.ellipsis}/> }
-      if is_incubating(clutch.summary) {
-        <menus.MenuItem on.click={@is_moving = true}>"Move to another incubator"</menus.MenuItem>
-      }
+      <menus.MenuItem on.click={@is_moving = true}>"Move to another incubator"</menus.MenuItem>
       if @has_moved {
         <menus.MenuItem on.click={undo_last_move()}>"Undo the last move"</menus.MenuItem>
       }
@@ -79,6 +77,7 @@ pub view ClutchActions(clutch: Detail) {
   if @is_moving {
     <MoveDialog
       leaving={clutch.summary.incubator}
+      is_finished={not is_incubating(clutch.summary)}
       on.close={@is_moving = false}
       on.move={await Server.setting.move_eggs(@decision.seen, value.incubator_id, value.at)}
     />
@@ -87,7 +86,7 @@ pub view ClutchActions(clutch: Detail) {
 
 data Move { incubator_id: Text, at: Moment? }
 
-view MoveDialog(leaving: Str, on.move: Move, on.close) {
+view MoveDialog(leaving: Str, is_finished: Bool, on.move: Move, on.close) {
   live places = Server.incubators.list()
 
   <FormDialog heading="Move the eggs from {leaving}" on.close={on.close()}>
@@ -99,8 +98,12 @@ view MoveDialog(leaving: Str, on.move: Move, on.close) {
           on.close()
         }
       >
-        <IncubatorField places={places.filter(place => place.details.name != leaving)}/>
-        <WhenField/>
+        <IncubatorField places={places.filter(place => place.details.name != leaving)} lists_put_away={true}/>
+        if is_finished {
+          <Field label="When" name="at" type="datetime-local" required/>
+        } else {
+          <WhenField/>
+        }
         <FormButtons accept="Move them" on.cancel={on.close()}/>
       </form>
     }

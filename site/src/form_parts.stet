@@ -50,17 +50,18 @@ pub view NoteField(label: Str) {
   <div><label>{label} <textarea name="note" rows="2"></textarea></label></div>
 }
 
-pub view IncubatorField(places: List<Incubator>, suggested: Text? = none) {
-  live usable = places.filter(place => place.details.is_in_use)
+// A move that's written up late may have been to an incubator that has since been put away.
+pub view IncubatorField(places: List<Incubator>, suggested: Text? = none, lists_put_away: Bool = false) {
+  live usable = places
+    .filter(place => place.details.is_in_use or lists_put_away)
+    .sorted_by(place => not place.details.is_in_use)
 
   <div>
     <label>
       "Incubator"
       <select name="incubator_id" value={suggested} required>
         for place in @usable {
-          <option value={place.id}>
-            "{place.details.name} (room for {max(0, place.details.capacity - place.developing)})"
-          </option>
+          <option value={place.id}>"{place.details.name} ({describe_room(place)})"</option>
         }
       </select>
     </label>
@@ -68,4 +69,9 @@ pub view IncubatorField(places: List<Incubator>, suggested: Text? = none) {
       <small><a href="/incubators">"Add an incubator"</a> " first."</small>
     }
   </div>
+}
+
+fn describe_room(place: Incubator) -> Text {
+  if not place.details.is_in_use { return "not in use" }
+  "room for {max(0, place.details.capacity - place.developing)}"
 }
