@@ -237,3 +237,59 @@ test "a clutch isn't put back while that would forget a move" {
     yard.keeper.send(Server.setting.put_back(yard.seen(id)))
   })
 }
+
+// ## Who may remove a request
+
+test "an owner can't withdraw eggs that the keeper has put back, until they're declined"
+    with test_tabs {
+  play(() => {
+    yard = Yard()
+    _ = yard.ask(6)
+    yard.keeper.send(Server.setting.put_back(yard.seen(yard.set(3, at: Clock.now() - day * 5))))
+    [_, put_back] = yard.ann.send(Server.requests.list()) else never
+    expect yard.ann.send(Server.requests.withdraw(put_back.id)) fails e
+      and e.message == "The keeper is correcting this entry, so it can't be withdrawn."
+
+    tab = yard.ann.open_tab("/")
+    expect tab.texts(css(".requests .correcting")) == ["The keeper is correcting this entry."]
+    tab.click("Withdraw Pekins")
+    expect tab.texts(css(".requests strong")) == ["Marans"]
+      and tab.count(css(".requests button")) == 0
+
+    yard.keeper.send(Server.requests.decline(put_back.id, "Those were Bo's."))
+    expect becomes_true(2s, () => tab.is_visible("Dismiss Marans"))
+    expect tab.count(css(".correcting")) == 0
+    tab.click("Dismiss Marans")
+    expect tab.count(css(".requests")) == 0
+  })
+}
+
+test "the keeper removes a declined request, and can then delete a mistyped invitee"
+    with test_tabs {
+  play(() => {
+    yard = Yard()
+    yard.keeper.send(Server.people.invite("Cy", "cy@example.com", :neighbor))
+    id = Yard { ..yard, ann_id: id_of(yard.keeper, "cy") }.set(2)
+    tab = yard.keeper.open_tab("/clutches/{id}")
+    for target in ["More", "Undo the setting", "Undo it"] { tab.click(target) }
+    expect not tab.is_visible("Remove Marans")
+    for target in ["Decline Marans", "Decline them", "Remove Marans"] { tab.click(target) }
+    expect tab.count(css(".requests")) == 0
+
+    for target in ["People", "Change cy@example.com", "Delete"] { tab.click(target) }
+    expect yard.keeper.send(Server.people.list()).map(person => person.name).sorted()
+      == ["Keeper", "ann"]
+  })
+}
+
+test "the keeper can't remove a request that she hasn't declined" {
+  play(() => {
+    yard = Yard()
+    _ = yard.ask(6)
+    yard.keeper.send(Server.setting.put_back(yard.seen(yard.set(3))))
+    id = yard.keeper.send(Server.requests.list())[each(0, 1)].id
+    expect yard.keeper.send(Server.requests.withdraw(id)) fails e
+      and e.message == "Decline that request first."
+    expect yard.ann.send(Server.requests.list()).size == 2
+  })
+}
