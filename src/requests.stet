@@ -9,6 +9,7 @@ import ./access
 import ./access { Opened }
 import ./account
 import ./incubation { Note }
+import ./roles
 import ./state { Label, Request, State }
 
 // Anyone may join, so this keeps one person from filling the keeper's screen.
@@ -80,6 +81,17 @@ export mutation ask(
 }
 
 export mutation withdraw(user: User, edit db: State, id: Text) {
+  claim succeeds
+    == ((old db).saved_request(id) is some(request)
+      and if (old db).requests.row(id)?.owner == user.id {
+        request.refusal is not none or request.was_set is none
+      } else {
+        request.refusal is not none and roles.is_keeper(user.role)
+      })
+  claim if succeeds {
+    db.requests.row(id) is none and db.requests.differs_only_at(old db.requests, id)
+  }
+
   _ = access.request(db, user, id)
   db.requests.remove(id)
 }

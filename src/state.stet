@@ -208,6 +208,26 @@ pub State is saved_state.Stored {
       tx.keeps_rule("a new clutch has its request's prices, or else today's", carried_over)
     proved require kept_prices
 
+    // Eggs that were put back are still in an incubator, and their request is all that's saved of
+    // them.
+    rightly_ended = requests.all_changes(before.requests, (_, old_row, new_row) => {
+      stored = old_row else return true
+      Request { refusal, was_set, .. } = inside(stored)
+      if new_row is some(edited) { return is_keeper and inside(edited).was_set == was_set }
+
+      is_set = not clutches.all_changes(
+        before.clutches,
+        (_, was, now) => was is not none or now?.owner != stored.owner,
+      )
+      is_set or refusal is not none or (stored.owner == tx.user_id and was_set is none)
+    })
+
+    kept_waiting = tx.keeps_rule(
+      "a request waits to be set or declined, unless its owner withdraws one that was never set",
+      rightly_ended,
+    )
+    proved require kept_waiting
+
     has_room = clutches.all_changes(before.clutches, (_, old_row, new_row) => {
       (incubator_id, at) = arrival(old_row, new_row) else return true
       incubator = incubators.get(incubator_id) else return false

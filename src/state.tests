@@ -251,10 +251,37 @@ test "only an accepted bill is marked as paid, and only by a keeper" {
 
 test "a neighbor only changes their own requests" {
   expect is_allowed("ann", current => current.requests.remove("asked"))
-  expect keeper_may(current => current.requests.remove("asked"))
+  expect keeper_may(current => current.requests.put("another", request_of("ann")))
   expect not is_allowed("bo", current => current.requests.remove("asked"))
   expect is_allowed("bo", current => current.requests.put("another", request_of("bo")))
   expect not is_allowed("bo", current => current.requests.put("another", request_of("ann")))
+}
+
+const first_setting = Setting { incubator_id: "shed", at: Moment.epoch() }
+
+// Whether Ann, or else the keeper, may make this edit while Ann's request is as given.
+fn may_edit(request: Request, is_ann: Bool, make_edit: fn(edit State)) -> Bool {
+  var before = sample_state()
+  before.requests.put("asked", Private("ann", request))
+  (user_id, role) = if is_ann { ("ann", Role.neighbor) } else { ("hen", Role.keeper) }
+  broken_rule(before, user_id, role.rank(), make_edit) is none
+}
+
+test "a request waits to be set or declined, unless its owner withdraws one that was never set" {
+  (is_ann, is_declined, is_put_back) = (each(true, false), each(true, false), each(true, false))
+  var request = copy inside(request_of("ann"))
+  if is_declined { request.refusal = "No room." }
+  if is_put_back { request.was_set = first_setting }
+  expect may_edit(request, is_ann, current => current.requests.remove("asked"))
+    == (is_declined or (is_ann and not is_put_back))
+}
+
+test "only a keeper declines a request, and nobody makes it forget that it was put back" {
+  is_ann = each(true, false)
+  request = Request { ..inside(request_of("ann")), was_set: first_setting }
+  declined = Private("ann", Request { ..request, refusal: "No room." })
+  expect may_edit(request, is_ann, current => current.requests.put("asked", declined)) == not is_ann
+  expect not may_edit(request, is_ann, current => current.requests.put("asked", request_of("ann")))
 }
 
 // The shed failed on day 0, which waives the hatched clutch's lost egg. The porch never had its
