@@ -3,13 +3,13 @@
 ## Open questions
 Each says what the program does today, and then what it could do instead.
 1. **Two neighbors with one name.** Anyone can take any name, and clutches and bills show nothing else, so she could mark the wrong one as paid. Should names be unique, or shown with an address?
-2. **A clutch that's put back is an ordinary request.** Until it's set again, its owner can withdraw it, which forgets its prices and its time. If it's declined, only they can dismiss it, so someone who was invited at a mistyped address can then be disabled but not deleted. Should such a request be the keeper's to remove?
 
 ## Rules that always hold
 Who may see and do what:
 - A visitor can only join, sign in or reset a password.
 - A neighbor sees the prices, and their own requests, clutches and bills. They never see anyone else's, nor anyone's address, nor a failure that caught none of their eggs.
 - A neighbor can ask for a place, withdraw their request, and accept their own bill.
+- A clutch that's been put back can't be withdrawn, and its owner sees that the keeper is correcting it. A keeper can't remove someone else's request until it's declined.
 - A keeper sees everything. Only a keeper changes incubators, prices, clutches, failures, payments and other people's accounts.
 
 Eggs:
@@ -54,6 +54,6 @@ Money:
 - If such late failures would have waived fees that the bill charged, the bill's card says how many, what they come to, and that the owner can settle that with the keeper. Each egg counts once. It says so even once the bill is paid, but not if the eggs were free.
 - The keeper is shown which accepted bills a failure came too late for, so that she can settle up in person.
 - A failure that was recorded by mistake can be removed. That takes its waivers off the bills that haven't been accepted. If it came after a bill was accepted, its owner is no longer told of it.
-- A neighbor can't ask while they have five requests, though a clutch that's put back can take them over that. A declined one stays, with the reason, until they dismiss it.
-- Someone who was invited can't be deleted once they have a request or a clutch.
+- A neighbor can't ask while they have five requests, though a clutch that's put back can take them over that. A declined one stays, with the reason, until they dismiss it or the keeper removes it from her home screen.
+- Someone who was invited can't be deleted while they have a request or a clutch.
 - No two incubators have the same name.

@@ -14,6 +14,7 @@ Open http://127.0.0.1:8081, and sign in with those as the keeper. Without them i
 - Only its owner accepts a bill, only once no egg is developing, and it's the bill for that clutch and the recorded failures. It keeps a copy of just the failures that caught its eggs, and those waive as many eggs as it took off. Only an accepted bill is marked as paid.
 - A clutch keeps its owner, its number of eggs and its prices. It can't be removed while it has a check or a move.
 - A request keeps its prices, and they carry over to its clutch, and back. Any other new request or clutch has that day's.
+- A request that hasn't been declined only goes when a clutch is set for its owner, or when they withdraw it and it wasn't put back.
 - A clutch's checks are in order, and its stays join up. Each egg that has stopped developing has the time of one of its checks, and a chick has a hatch's.
 - A check never changes what another check found. A saved setting, check or move keeps its time, and a failure is never edited.
 - A new setting, move or failure is timed to the minute, which is all that the screens show.
@@ -27,6 +28,7 @@ Those proofs are about changes. A new release also tests the rows that it finds 
 - She can set eggs in any incubator that's in use and has room, move them to any other such, record an earlier move to any other at all, and record a failure of any incubator. A time is refused only if it's over a year ago, over a minute ahead, out of order, or a move's that's after the check that finished the clutch.
 - Each of those saves what was entered. An egg gets the time of the check that found it, and a correction keeps that time. Undoing a check puts just its own eggs back to developing. A move keeps the earlier stays, and undoing it resumes the last one.
 - She can put back any clutch that has no check or move. Its owner then has a request with its name, bird, count and prices, and where and when it was set.
+- An owner can withdraw any request of theirs that wasn't put back. They or a keeper can remove any that's declined, and no other request goes with it.
 - An owner can always accept their final bill, and what's saved is the bill that their page sent as seen. A new request likewise has the prices that were seen, and what was entered.
 - An owner can list and open each of their clutches. They get the saved fates, and the accepted bill or else the current one, with its waived eggs marked.
 - Nothing in another neighbor's requests, clutches, bills or payments changes what a neighbor gets from the queries of requests and clutches, or whether and why they're refused when they ask, withdraw or accept (src/privacy.stet). That says nothing of timing, and a new route needs a proof of its own. For every route, the compiler checks that a private row only opens for its owner or a keeper.

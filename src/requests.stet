@@ -28,24 +28,26 @@ pub data ShownRequest {
   asked_at: Moment,
   refusal: Text?,
   was_set: EarlierSetting?,
+  may_remove: Bool,
 }
 
 // Gives a neighbor's own requests, or everyone's to a keeper, oldest first.
 export query list(user: User, db: State) -> List<ShownRequest> {
-  access.visible(db.requests, user).map(request => shown(db, request))
+  access.visible(db.requests, user).map(request => shown(db, user, request))
 }
 
 export query get(user: User, db: State, id: Text) -> ShownRequest {
-  shown(db, access.request(db, user, id))
+  shown(db, user, access.request(db, user, id))
 }
 
-fn shown(db: State, request: Opened<Request>) -> ShownRequest {
+fn shown(db: State, user: User, request: Opened<Request>) -> ShownRequest {
   Request { label, bird, egg_count, note, prices, asked_at, refusal, .. } = request.row
   owner = account.name_of(db, request.owner_id)
   offer = Offer { label, bird, egg_count, note }
   was_set =
     request.row.was_set.map(it => EarlierSetting { incubator_id: it.incubator_id, at: it.at })
-  ShownRequest { id: request.id, owner, offer, prices, asked_at, refusal, was_set }
+  may_remove = access.may_remove(user, request)
+  ShownRequest { id: request.id, owner, offer, prices, asked_at, refusal, was_set, may_remove }
 }
 
 // allow(mass-assignment): The prices that were seen are only compared.
@@ -80,6 +82,7 @@ export mutation ask(
   id
 }
 
+// This is also how a declined request is dismissed by its owner, or removed by a keeper.
 export mutation withdraw(user: User, edit db: State, id: Text) {
   claim succeeds
     == ((old db).saved_request(id) is some(request)
@@ -88,11 +91,16 @@ export mutation withdraw(user: User, edit db: State, id: Text) {
       } else {
         request.refusal is not none and roles.is_keeper(user.role)
       })
+
   claim if succeeds {
     db.requests.row(id) is none and db.requests.differs_only_at(old db.requests, id)
   }
 
-  _ = access.request(db, user, id)
+  if not access.may_remove(user, access.request(db, user, id)) {
+    if access.may_change(user) { fail calls.invalid("Decline that request first.") }
+    fail calls.invalid("The keeper is correcting this entry, so it can't be withdrawn.")
+  }
+
   db.requests.remove(id)
 }
 

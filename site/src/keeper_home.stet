@@ -28,6 +28,11 @@ pub view KeeperHome(listed: List<Summary>, asked: List<ShownRequest>) {
     shows_owners={true}
     clutches={@incubating.sorted_by(clutch => schedule_of(clutch).date_of(:hatch))}
   />
+  <RequestSection
+    heading="Declined"
+    listed={asked.filter(request => request.refusal is not none)}
+    is_keeper={true}
+  />
 }
 
 view FirstSteps() {

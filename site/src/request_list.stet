@@ -33,19 +33,21 @@ view RequestRow(request: ShownRequest, is_keeper: Bool) {
       </small>
       if request.refusal is some(reason) {
         <blockquote class="danger">"Declined. {reason}"</blockquote>
+      } else if request.was_set is not none and not is_keeper {
+        <blockquote class="correcting">"The keeper is correcting this entry."</blockquote>
       } else if not request.offer.note.is_blank() {
         <blockquote>{request.offer.note}</blockquote>
       }
     </div>
-    if is_keeper {
+    if is_keeper and request.refusal is none {
       <span class="row">
         <button class="ghost" aria-label="Decline {@label}" on.click={@is_declining = true}>
           "Decline"
         </button>
         <a class="button" aria-label="Set {@label}" href="/set-eggs/{request.id}">"Set them"</a>
       </span>
-    } else {
-      verb = if request.refusal is none { "Withdraw" } else { "Dismiss" }
+    } else if request.may_remove {
+      verb = if is_keeper { "Remove" } else if request.refusal is none { "Withdraw" } else { "Dismiss" }
       <button
         class="ghost"
         aria-label="{verb} {@label}"
