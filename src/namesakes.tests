@@ -5,6 +5,7 @@ import ./account
 import ./main { play }
 import ./people { invited }
 import ./yard { Yard }
+import ./requests
 
 with scenarios, test_tabs
 
@@ -57,5 +58,60 @@ test "while two neighbors have one name, the keeper sees their addresses, and th
     rename(bo, "bo")
     expect becomes_true(2s, () => tab.is_visible("Waiting for ann to accept it."))
     expect owners_shown(tab) == with_owners("ann", "bo")
+  })
+}
+
+table Spelling | text: Str    | is_same: Bool {
+  same         | "Zoë"        | true
+  capitals     | "ZOË"        | true
+  padded       | " zoë\u{a0}" | true
+  no_accent    | "Zoe"        | false
+  longer       | "Zoë Two"    | false
+}
+
+type Account = neighbor | keeper | never_signed_in | disabled
+
+// It has no eggs, so its name is only on the list of people.
+fn add_account(yard: Yard, name: Str, account: Account) {
+  if account is :never_signed_in {
+    return yard.keeper.send(Server.people.invite(name, "cy@example.com", :neighbor))
+  }
+
+  (person, id) = invited("cy", if account is :keeper { :keeper } else { :neighbor })
+  rename(person, name)
+  if account is :disabled { yard.keeper.send(Server.people.set_disabled(id, true)) }
+}
+
+fn expect_each_mention(tab: BrowserTab, has_address: Bool) {
+  followers = tab.screen().split_text("Zoë").list()[1..]
+  expect not followers.is_empty()
+  expect followers.all(text => text.starts_with(" (ann@example.com)") == has_address)
+}
+
+test "wherever the keeper sees an owner, the address is there just if any account has that name" (
+  spelling: Spelling,
+  account: Account,
+) {
+  set_time_limit(2m)
+  play(() => {
+    yard = Yard()
+    rename(yard.ann, "Zoë")
+    add_account(yard, spelling.text, account)
+    (billed, accepted) = (yard.finished_clutch(), yard.finished_clutch())
+    (incubating, request) = (yard.set(2), yard.ask(2))
+    yard.keeper.send(Server.requests.decline(yard.ask(2, "Runners"), ""))
+    yard.accept(accepted)
+    _ = yard.break_down(yard.shed, Clock.now() - day * 10)
+
+    tab = yard.keeper.open_tab("/")
+    tab.click("Decline Pekins")
+    expect_each_mention(tab, spelling.is_same)
+    for address in [
+      "/clutches", "/bills", "/incubators", "/set-eggs/{request}", "/clutches/{billed}",
+      "/clutches/{accepted}", "/clutches/{incubating}/record/candling",
+    ] {
+      tab.visit(address)
+      expect_each_mention(tab, spelling.is_same)
+    }
   })
 }
