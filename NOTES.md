@@ -1,9 +1,5 @@
 # Notes
 
-## Open questions
-Each says what the program does today, and then what it could do instead.
-1. **Two neighbors with one name.** Anyone can take any name, and clutches and bills show nothing else, so she could mark the wrong one as paid. Should names be unique, or shown with an address?
-
 ## Rules that always hold
 Who may see and do what:
 - A visitor can only join, sign in or reset a password.
@@ -57,3 +53,4 @@ Money:
 - A neighbor can't ask while they have five requests, though a clutch that's put back can take them over that. A declined one stays, with the reason, until they dismiss it or the keeper removes it from her home screen.
 - Someone who was invited can't be deleted while they have a request or a clutch.
 - No two incubators have the same name.
+- Two accounts may have the same name. While they do, ignoring case and spaces at its ends, the keeper sees the email address beside it. That counts keepers, invitees and disabled accounts too. The list of people, and the one that she picks an owner from, always have addresses.

@@ -80,6 +80,8 @@ pub fn accepted_bill(db: State, user: User, clutch_id: Str) -> AcceptedBill? {
 
 pub fn may_change(user: User) -> Bool { roles.is_keeper(user.role) }
 
+pub fn may_see_addresses(user: User) -> Bool { roles.is_keeper(user.role) }
+
 pub fn may_accept(user: User, clutch: Opened<Clutch>) -> Bool { clutch.owner_id == user.id }
 
 // Eggs that were put back are still in an incubator, so their owner can't withdraw them.

@@ -40,6 +40,24 @@ test "only a keeper can tell what a neighbor's email address is" with scenarios 
   })
 }
 
+test "only a keeper can tell that a neighbor's name is shared, or who with" with scenarios {
+  set_time_limit(5m)
+  two_worlds.run(play, worlds => {
+    (yard, (bo, bo_id)) = (Yard(), invited("bo"))
+    bos_yard = Yard { ..yard, ann: bo, ann_id: bo_id }
+    id = bos_yard.finished_clutch()
+    _ = worlds.secretly_either(
+      owner: yard.keeper,
+      outsiders: [copy bo, anonymous()],
+      () => yard.keeper.post_call(Server.people.invite("BO", "bob@example.com", :neighbor)),
+      () => yard.keeper.post_call(Server.people.invite("Cy", "cy@example.com", :neighbor)),
+    )
+
+    try_each_change(bo, Version { id, revision: 1 }, sample_bill)
+    bos_yard.accept(id)
+  })
+}
+
 test "nothing tells another neighbor what became of Ann's eggs" with scenarios {
   set_time_limit(5m)
   two_worlds.run(play, worlds => {
@@ -88,6 +106,7 @@ fn try_each_change(neighbor: TestClient, version: Version, bill: Bill) {
       Server.checks.record(seen, :hatch, [:hatched, :lost], "", none),
       Server.checks.correct(seen, 0, [:lost, :lost], ""),
       Server.checks.undo_last(seen),
+      Server.setting.move_eggs(seen, "none", none),
       Server.setting.undo_move(seen),
       Server.setting.put_back(seen),
       Server.bills.accept(id, Seen.of(bill)),
@@ -121,12 +140,12 @@ fn set_up_users(name: Str) -> Customer {
 fn add_records(keeper: TestClient, neighbor: TestClient, name: Str) {
   (shed, porch) = (add_incubator(keeper, "{name} shed"), add_incubator(keeper, "{name} porch"))
   yard = Yard { keeper, ann: neighbor, ann_id: id_of(keeper, name), shed, porch }
+  for fate in [Fate.lost, Fate.hatched] { yard.record(yard.set(1, name), :hatch, [fate]) }
+  yard.accept(yard.finished_clutch(name))
+  _ = (yard.finished_clutch(name), yard.ask(2, name), yard.set(1, name))
   yard.record(yard.set(1, name), :hatch, [:developing])
   candled = yard.set(2, name)
   yard.record(candled, :candling, [:infertile, :developing])
   keeper.send(Server.checks.correct(yard.seen(candled), 0, [:lost, :developing], name))
   keeper.send(Server.setting.move_eggs(yard.seen(yard.set(1, name)), porch, none))
-  for fate in [Fate.lost, Fate.hatched] { yard.record(yard.set(1, name), :hatch, [fate]) }
-  yard.accept(yard.finished_clutch(name))
-  _ = (yard.finished_clutch(name), yard.ask(2, name), yard.set(1, name))
 }

@@ -10,6 +10,11 @@ pub type UserName = state.UserName
 
 pub fn name_of(db: State, user_id: Str) -> Text { db.names.get(user_id) else "" }
 
+// The page shows one by `owner_label`, since a name alone may be two people's.
+pub data Owner { account: Text, name: Text }
+
+pub fn Owner.new(db: State, id: Str) -> Owner { Owner { account: id, name: name_of(db, id) } }
+
 export query my_name(user: User, db: State) -> Text { name_of(db, user.id) }
 
 export query is_keeper(user: User) -> Bool { roles.is_keeper(user.role) }

@@ -7,7 +7,7 @@ import ../share/fates { Fate }
 import ../share/money { Bill, Stage }
 import ./access
 import ./access { Opened }
-import ./account
+import ./account { Owner }
 import ./billing
 import ./history { Event }
 import ./incubation { Incubation }
@@ -18,7 +18,7 @@ import ./state { Clutch, State }
 pub data Summary {
   key id: Text,
   label: Text,
-  owner: Text,
+  owner: Owner,
   bird: Bird,
   set_at: Moment,
   last_checked: Moment?,
@@ -104,7 +104,7 @@ pub fn summarize(db: State, user: User, clutch: Opened<Clutch>) -> Summary {
   Summary {
     id: clutch.id,
     label,
-    owner: account.name_of(db, clutch.owner_id),
+    owner: Owner(db, clutch.owner_id),
     bird,
     set_at: incubation.set_at,
     last_checked: incubation.checks.last()?.at,

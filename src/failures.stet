@@ -2,7 +2,7 @@
 import server/backend { Staff, Tx, User }
 import ./access
 import ./access { Opened }
-import ./account
+import ./account { Owner }
 import ./billing { Failure, is_waived }
 import ./incubation { Note }
 import ./incubators
@@ -13,7 +13,7 @@ import ./timing { minute_of }
 pub data Affected {
   key id: Text,
   label: Text,
-  owner: Text,
+  owner: Owner,
   caught: Int,      // how many eggs that was
   lost: Int,        // how many of those have since been lost
   not_waived: Int,  // how many of those are charged for, on a bill that was already accepted
@@ -55,7 +55,7 @@ fn effect_on(db: State, user: User, clutch: Opened<Clutch>, failure: Failure) ->
   Affected {
     id: clutch.id,
     label,
-    owner: account.name_of(db, clutch.owner_id),
+    owner: Owner(db, clutch.owner_id),
     caught: caught.size,
     lost: lost.size,
     not_waived: lost.count(egg => not is_waived(incubation, egg, counted)),

@@ -7,7 +7,7 @@ import ../share/fates { EggCount }
 import ../share/money { Prices }
 import ./access
 import ./access { Opened }
-import ./account
+import ./account { Owner }
 import ./incubation { Note }
 import ./roles
 import ./state { Label, Request, State }
@@ -22,7 +22,7 @@ pub data EarlierSetting { incubator_id: Text, at: Moment }
 
 pub data ShownRequest {
   key id: Text,
-  owner: Text,
+  owner: Owner,
   offer: Offer,
   prices: Prices,
   asked_at: Moment,
@@ -42,7 +42,7 @@ export query get(user: User, db: State, id: Text) -> ShownRequest {
 
 fn shown(db: State, user: User, request: Opened<Request>) -> ShownRequest {
   Request { label, bird, egg_count, note, prices, asked_at, refusal, .. } = request.row
-  owner = account.name_of(db, request.owner_id)
+  owner = Owner(db, request.owner_id)
   offer = Offer { label, bird, egg_count, note }
   was_set =
     request.row.was_set.map(it => EarlierSetting { incubator_id: it.incubator_id, at: it.at })

@@ -8,6 +8,7 @@ import ./checks
 import ./clutches
 import ./failures
 import ./incubators
+import ./namesakes
 import ./people
 import ./requests
 import ./reset
@@ -30,6 +31,7 @@ pub fn add(edit router: backend.Router) {
   clutches.add_routes(edit router)
   failures.add_routes(edit router)
   incubators.add_routes(edit router)
+  namesakes.add_routes(edit router)
   people.add_routes(edit router)
   requests.add_routes(edit router)
   reset.add_routes(edit router)

@@ -5,6 +5,7 @@ import widgets/dialog
 import ../../share/money { Bill, Stage }
 import ../../src/bills
 import ../../src/clutches { Detail }
+import ./owners { owner_label }
 import ./wording { dollars }
 
 pub view BillCard(clutch: Detail, how_to_pay: Str) {
@@ -57,7 +58,10 @@ fn standing(clutch: Detail) -> Text {
   }
 
   if clutch.may_accept { return "Once you accept this bill, it can't change." }
-  if clutch.summary.stage is :billed { return "Waiting for {clutch.summary.owner} to accept it." }
+  if clutch.summary.stage is :billed {
+    return "Waiting for {owner_label(clutch.summary.owner)} to accept it."
+  }
+
   "It will be ready to accept when the hatch is over."
 }
 

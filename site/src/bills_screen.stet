@@ -9,6 +9,7 @@ import ../../src/clutches { Summary }
 import ./bill_card { StageBadge }
 import ./clock { day_of }
 import ./layout { Shell }
+import ./owners { owner_label }
 import ./wording { dollars }
 
 data Row {
@@ -26,7 +27,15 @@ Row is fields.Fields
 fn Row.new(clutch: Summary) -> Row {
   Summary { id, label, owner, stage, bill, .. } = clutch
   finished = day_of(clutch.last_checked else clutch.set_at)
-  Row { id, label, owner, finished, stage, waived: bill.waived_fees(), total: bill.total() }
+  Row {
+    id,
+    label,
+    owner: owner_label(owner),
+    finished,
+    stage,
+    waived: bill.waived_fees(),
+    total: bill.total(),
+  }
 }
 
 pub fn stage_column(stages: [Stage]) -> data_table.Column {

@@ -12,6 +12,7 @@ import ../../src/incubation { Note }
 import ./clock
 import ./form_parts { Field }
 import ./layout { KeeperOnly }
+import ./owners { owner_label }
 import ./progress { schedule_of }
 import ./tray { Mark, marked_fates, MarkingTray, unchanged_marks }
 
@@ -23,7 +24,7 @@ view RecordScreen(id: Text, kind: CheckKind) at "/clutches/{id}/record/{kind}" i
   <hgroup>
     <h1>"Record a {kind.name}"</h1>
     <p>
-      "{@clutch.summary.label} · {@clutch.summary.owner} · Day {@day} of {@clutch.summary.bird.days}"
+      "{@clutch.summary.label} · {owner_label(@clutch.summary.owner)} · Day {@day} of {@clutch.summary.bird.days}"
     </p>
   </hgroup>
   <CheckForm clutch={@clutch} kind={kind} name="new check"/>

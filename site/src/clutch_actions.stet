@@ -98,7 +98,10 @@ view MoveDialog(leaving: Str, is_finished: Bool, on.move: Move, on.close) {
           on.close()
         }
       >
-        <IncubatorField places={places.filter(place => place.details.name != leaving)} lists_put_away={true}/>
+        <IncubatorField
+          places={places.filter(place => place.details.name != leaving)}
+          lists_put_away={true}
+        />
         if is_finished {
           <Field label="When" name="at" type="datetime-local" required/>
         } else {

@@ -4,6 +4,7 @@ import ../../src/clutches { Summary }
 import ./bill_card { StageBadge }
 import ./clock
 import ./egg_art { EggRow }
+import ./owners { owner_label }
 import ./progress { headline, is_incubating, schedule_of }
 import ./wording { describe_tally, dollars, short_date }
 
@@ -26,7 +27,7 @@ view ClutchCard(clutch: Summary, shows_owner: Bool) {
     <hgroup>
       <h3><a href="/clutches/{clutch.id}">{clutch.label}</a></h3>
       <p>
-        if shows_owner { "{clutch.owner} · " }
+        if shows_owner { "{owner_label(clutch.owner)} · " }
         "{clutch.bird.label} · {clutch.incubator}"
       </p>
     </hgroup>

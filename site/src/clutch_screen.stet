@@ -7,6 +7,7 @@ import ./bill_card { BillCard }
 import ./clock
 import ./clutch_actions { ClutchActions }
 import ./layout { Shell }
+import ./owners { owner_label }
 import ./progress { headline, is_incubating, schedule_of }
 import ./story { Story }
 import ./tray { Counts, Tray }
@@ -21,7 +22,7 @@ view ClutchScreen(id: Text) at "/clutches/{id}" in Shell {
   <header>
     <hgroup>
       <h1>{@summary.label}</h1>
-      <p>"{@summary.owner} · {@summary.bird.label} · {@summary.incubator}"</p>
+      <p>"{owner_label(@summary.owner)} · {@summary.bird.label} · {@summary.incubator}"</p>
     </hgroup>
     if @clutch.may_change { <ClutchActions clutch={@clutch}/> }
   </header>

@@ -11,6 +11,7 @@ import ../../src/clutches { Summary }
 import ./bill_card { StageBadge }
 import ./bills_screen { stage_column }
 import ./layout { Shell }
+import ./owners { owner_label }
 import ./progress { schedule_of }
 
 data Row {
@@ -30,7 +31,7 @@ fn Row.new(clutch: Summary) -> Row {
   Row {
     id: clutch.id,
     label: clutch.label,
-    owner: clutch.owner,
+    owner: owner_label(clutch.owner),
     bird: clutch.bird.label,
     stage: clutch.stage,
     due: schedule_of(clutch).date_of(:hatch),

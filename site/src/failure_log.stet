@@ -4,6 +4,7 @@ import widgets/dialog
 import ../../src/failures { Affected, LoggedFailure }
 import ../../src/incubators { Incubator }
 import ./form_parts { FormButtons, FormDialog, NoteField, WhenField }
+import ./owners { owner_label }
 
 pub view FailureDialog(incubator: Incubator, on.close) {
   <FormDialog heading="{incubator.details.name} failed" on.close={on.close()}>
@@ -71,11 +72,11 @@ view FailureRow(failure: LoggedFailure) {
 view AffectedClutch(clutch: Affected) {
   <p class="muted affected">
     <a href="/clutches/{clutch.id}">{clutch.label}</a>
-    " ({clutch.owner}): {clutch.caught} developing then, {clutch.lost} lost since"
+    " ({owner_label(clutch.owner)}): {clutch.caught} developing then, {clutch.lost} lost since"
   </p>
   if clutch.not_waived > 0 {
     <p class="warning">
-      "{clutch.owner} had already accepted the bill, so it still charges for {clutch.not_waived} of those."
+      "{owner_label(clutch.owner)} had already accepted the bill, so it still charges for {clutch.not_waived} of those."
     </p>
   }
 }

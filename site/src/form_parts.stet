@@ -51,7 +51,11 @@ pub view NoteField(label: Str) {
 }
 
 // A move that's written up late may have been to an incubator that has since been put away.
-pub view IncubatorField(places: List<Incubator>, suggested: Text? = none, lists_put_away: Bool = false) {
+pub view IncubatorField(
+  places: List<Incubator>,
+  suggested: Text? = none,
+  lists_put_away: Bool = false,
+) {
   live usable = places
     .filter(place => place.details.is_in_use or lists_put_away)
     .sorted_by(place => not place.details.is_in_use)

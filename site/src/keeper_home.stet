@@ -7,6 +7,7 @@ import ../../src/clutches { Summary }
 import ../../src/requests { ShownRequest }
 import ./clock
 import ./clutch_card { ClutchSection }
+import ./owners { owner_label }
 import ./progress { is_incubating, next_step, schedule_of }
 import ./request_list { RequestSection }
 import ./wording { dollars, short_date }
@@ -84,7 +85,7 @@ view Chores(incubating: List<Summary>) {
             <a href="/clutches/{chore.clutch.id}/record/{chore.step.kind.name}">
               "{chore.step.label}: {chore.clutch.label}"
             </a>
-            <small>"{chore.clutch.owner} · {chore.clutch.incubator}"</small>
+            <small>"{owner_label(chore.clutch.owner)} · {chore.clutch.incubator}"</small>
           </div>
           <DueBadge due={chore.due}/>
         </li>

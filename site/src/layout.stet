@@ -7,6 +7,8 @@ import widgets/dialog
 import widgets/menus
 import widgets/toasts
 import ../../src/account
+import ../../src/namesakes
+import ./owners
 import ./sign_in { SignInAgain }
 
 // Goes around every screen.
@@ -30,8 +32,15 @@ pub view VisitorLayout(children: view()) in Layout {
 pub view Shell(children: view()) in Layout {
   live name = await Server.account.my_name()
   live is_keeper = await Server.account.is_keeper()
+  live addresses = await Server.namesakes.addresses()
 
   task live { await Server.follow_changes() }
+
+  task share_addresses {
+    restart on @addresses
+
+    owners.set_addresses(@addresses)
+  }
 
   <div class="shell">
     <header>

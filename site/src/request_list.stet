@@ -3,6 +3,7 @@ import avatar { Avatar }
 import locale
 import ../../src/requests { Offer, ShownRequest }
 import ./form_parts { FormButtons, FormDialog, NoteField }
+import ./owners { owner_label }
 
 pub view RequestSection(heading: Str, listed: List<ShownRequest>, is_keeper: Bool = false) {
   if not listed.is_empty() {
@@ -24,11 +25,13 @@ view RequestRow(request: ShownRequest, is_keeper: Bool) {
   var is_declining = false
 
   <li>
-    if is_keeper { <Avatar name={request.owner}/> }
+    if is_keeper {
+      <Avatar name={request.owner.name} aria-hidden="true"/>
+    }
     <div>
       <strong>{@label}</strong>
       <small>
-        if is_keeper { "{request.owner} · " }
+        if is_keeper { "{owner_label(request.owner)} · " }
         "{describe_offer(request.offer)} · asked {locale.moment_date(request.asked_at, :month_and_day)}"
       </small>
       if request.refusal is some(reason) {
@@ -47,7 +50,13 @@ view RequestRow(request: ShownRequest, is_keeper: Bool) {
         <a class="button" aria-label="Set {@label}" href="/set-eggs/{request.id}">"Set them"</a>
       </span>
     } else if request.may_remove {
-      verb = if is_keeper { "Remove" } else if request.refusal is none { "Withdraw" } else { "Dismiss" }
+      verb = if is_keeper {
+        "Remove"
+      } else if request.refusal is none {
+        "Withdraw"
+      } else {
+        "Dismiss"
+      }
       <button
         class="ghost"
         aria-label="{verb} {@label}"
@@ -63,7 +72,7 @@ view RequestRow(request: ShownRequest, is_keeper: Bool) {
 }
 
 view DeclineDialog(request: ShownRequest, on.close) {
-  <FormDialog heading="Decline {request.owner}'s eggs" on.close={on.close()}>
+  <FormDialog heading="Decline the eggs from {owner_label(request.owner)}" on.close={on.close()}>
     <form
       on.submit={
         await Server.requests.decline(request.id, form)

@@ -8,6 +8,7 @@ import ../../src/requests
 import ../../src/setting
 import ./form_parts { BirdField, Field, FormButtons, IncubatorField, WhenField }
 import ./layout { Shell }
+import ./owners { owner_label }
 import ./request_list { describe_offer }
 
 view SetEggsScreen() at "/set-eggs" in Shell {
@@ -46,7 +47,7 @@ view SetRequestedScreen(request_id: Text) at "/set-eggs/{request_id}" in Shell {
   <title>"Set eggs"</title>
   <hgroup>
     <h1>"Set {@request.offer.label}"</h1>
-    <p>"{@request.owner} · {describe_offer(@request.offer)}"</p>
+    <p>"{owner_label(@request.owner)} · {describe_offer(@request.offer)}"</p>
   </hgroup>
   <form
     class="card reading"
