@@ -34,6 +34,11 @@ pub fn signed_in(name: Str) -> TestClient {
   as_user(name).with_login(anonymous().post_call(signing_in))
 }
 
+pub fn rename_to(person: TestClient, name: Str) {
+  was = person.send(Server.account.my_name())
+  _ = person.send(Server.account.rename(Edit.of(was, name)))
+}
+
 pub fn join_by_form(tab: BrowserTab, name: Str) {
   if not anyone_may_join {
     _ = invited(name)

@@ -1,18 +1,12 @@
-import calls { Edit }
 import test_tabs { BrowserTab, css }
-import server/scenarios { becomes_true, day, TestClient }
-import ./account
+import server/scenarios { becomes_true, day }
+import ./account { rename_to }
 import ./main { play }
 import ./people { invited }
 import ./yard { Yard }
 import ./requests
 
 with scenarios, test_tabs
-
-fn rename(person: TestClient, name: Str) {
-  was = person.send(Server.account.my_name())
-  _ = person.send(Server.account.rename(Edit.of(was, name)))
-}
 
 // Who the keeper sees on the requests, the clutches, the bills and the log of failures.
 fn owners_shown(tab: BrowserTab) -> List<List<Text>> {
@@ -44,7 +38,7 @@ test "while two neighbors have one name, the keeper sees their addresses, and th
     id = yard.finished_clutch()
     _ = (yard.ask(2), bos_yard.ask(2), bos_yard.finished_clutch())
     _ = yard.break_down(yard.shed, Clock.now() - day * 10)
-    rename(bo, "ANN")
+    rename_to(bo, "ANN")
     tab = yard.keeper.open_tab("/")
     expect owners_shown(tab) == with_owners("ANN (bo@example.com)", "ann (ann@example.com)")
 
@@ -55,7 +49,7 @@ test "while two neighbors have one name, the keeper sees their addresses, and th
 
     tab.visit("/clutches/{id}")
     expect tab.is_visible("Waiting for ann (ann@example.com) to accept it.")
-    rename(bo, "bo")
+    rename_to(bo, "bo")
     expect becomes_true(2s, () => tab.is_visible("Waiting for ann to accept it."))
     expect owners_shown(tab) == with_owners("ann", "bo")
   })
@@ -78,7 +72,7 @@ fn add_account(yard: Yard, name: Str, account: Account) {
   }
 
   (person, id) = invited("cy", if account is :keeper { :keeper } else { :neighbor })
-  rename(person, name)
+  rename_to(person, name)
   if account is :disabled { yard.keeper.send(Server.people.set_disabled(id, true)) }
 }
 
@@ -95,7 +89,7 @@ test "wherever the keeper sees an owner, the address is there just if any accoun
   set_time_limit(2m)
   play(() => {
     yard = Yard()
-    rename(yard.ann, "Zoë")
+    rename_to(yard.ann, "Zoë")
     add_account(yard, spelling.text, account)
     (billed, accepted) = (yard.finished_clutch(), yard.finished_clutch())
     (incubating, request) = (yard.set(2), yard.ask(2))

@@ -1,7 +1,15 @@
 // These need layout, so they run in Chromium.
+import calls { Edit }
 import test_tabs { BrowserTab, css }
 import server/scenarios { day, TestClient }
+import ./account { rename_to, signed_in }
+import ./failures
+import ./incubators { add_incubator }
 import ./main { play }
+import ./people { invited }
+import ./requests
+import ./setting
+import ./terms { Terms }
 import ./yard { Yard }
 
 with scenarios, test_tabs
@@ -38,5 +46,57 @@ test "a clutch's screens fit a phone, though its name is 60 characters with no s
 
     _ = yard.break_down(yard.shed, set_at + day * 10)
     expect too_wide(open_phone(yard.keeper), screens_of(id)) == []
+  })
+}
+
+// Every text that people can type is as long as it may be, with no spaces. Ann's name is shared, so
+// the keeper sees her long address too.
+fn wordy_yard() -> Yard {
+  (keeper, (ann, ann_id)) = (signed_in("keeper"), invited("w".repeat(60)))
+  for person in [copy keeper, copy ann] { rename_to(person, "W".repeat(100)) }
+  (shed, porch) = (add_incubator(keeper, "W".repeat(40), 24), add_incubator(keeper, "M".repeat(40)))
+  was = keeper.send(Server.terms.current())
+  _ = keeper.send(Server.terms.update(Edit.of(was, Terms { ..was, notice: "W".repeat(500) })))
+  Yard { keeper, ann, ann_id, shed, porch }
+}
+
+test "every screen and dialog fits a phone, with each name and note at its longest" {
+  set_time_limit(3m)
+  play(() => {
+    yard = wordy_yard()
+    (label, note) = ("W".repeat(60), "W".repeat(500))
+    (billed, accepted) = (yard.finished_clutch(label), yard.finished_clutch(label))
+    yard.accept(accepted)
+    _ = yard.keeper.send(Server.failures.record(yard.shed, note, Clock.now() - day * 10))
+    (incubating, request) = (yard.set(2, label), yard.ask(2, label))
+    yard.keeper.send(Server.requests.decline(yard.ask(2, "M".repeat(60)), note))
+    yard.move(incubating, yard.porch)
+    yard.keeper.send(Server.setting.put_back(yard.seen(yard.set(2, "Q".repeat(60)))))
+
+    shared: List<Text> = [
+      "/",
+      "/clutches",
+      "/bills",
+      "/prices",
+      "/account",
+      "/clutches/{incubating}",
+      "/clutches/{accepted}",
+    ]
+    expect too_wide(open_phone(yard.ann), shared + ["/ask", "/clutches/{billed}"]) == []
+
+    tab = open_phone(yard.keeper)
+    keepers: List<Text> = ["/incubators", "/people", "/set-eggs", "/set-eggs/{request}"]
+    expect too_wide(tab, shared + keepers + screens_of(billed)) == []
+
+    dialogs: List<(Text, List<Text>)> = [
+      ("/", ["Decline {label}"]),
+      ("/clutches/{incubating}", ["More", "Move to another incubator"]),
+      ("/incubators", ["Record a failure of {"W".repeat(40)}"]),
+    ]
+    for (address, targets) in dialogs {
+      tab.visit(address)
+      for target in targets { tab.click(target) }
+      expect not tab.overflows_horizontally(css("dialog"))
+    }
   })
 }
