@@ -4,7 +4,7 @@ A web app for a hen keeper who incubates her neighbors' eggs. A neighbor asks fo
 
     ADMIN_EMAIL=you@example.com ADMIN_PASSWORD=… stet run --watch
 
-Open http://127.0.0.1:8081, and sign in with those as the keeper. Without them it still starts, but has no keeper. Anyone else can join as a neighbor, with a code that's mailed to them, which `stet run` prints instead. To take only those you invite, see share/joining.stet. A keeper can make another, and keepers can demote or disable each other. The tests and `--watch` need Node 22.15 or later.
+Open http://127.0.0.1:8081, and sign in with those as the keeper. Without them it still starts, but has no keeper. Anyone else can join as a neighbor, with a code that's mailed to them, which `stet run` prints instead. To take only those you invite, see share/joining.stet. A keeper can make another, and keepers can demote or disable each other. The tests and `--watch` need Node 22.15 or later, and the tests of a phone's layout need Chromium.
 
 ## What's proved, and what's only tested
 `stet prove --thorough` checks the proofs, and `stet test --thorough --scripts` runs the tests.

@@ -15,7 +15,7 @@ h1 { font-size: 2.1rem }
 h2 { font-size: 1.45rem }
 h3 { font-size: 1.3rem }
 h2, h3 { font-family: var(--font-heading) }
-h1, h2, h3, blockquote { overflow-wrap: anywhere }
+h1, h2, h3, p, li, blockquote { overflow-wrap: anywhere }
 .brand { font-family: var(--font-heading); font-size: 1.3rem }
 .account-name { max-width: 12rem; overflow: hidden; text-overflow: ellipsis }
 
