@@ -71,6 +71,31 @@ test "after a failure, the keeper is reminded which eggs are waived" with test_t
   })
 }
 
+// Two eggs were set 15 days ago, and candled on days 7 and 14. Returns the id, and when they were
+// set.
+fn candled_twice(yard: Yard) -> (Text, Moment) {
+  set_at = Clock.now().round_down(1m) - day * 15
+  id = yard.set(2, at: set_at)
+  for age in [7, 14] {
+    yard.record(id, :candling, [:developing, :developing], set_at + day * age)
+  }
+
+  (id, set_at)
+}
+
+test "she's reminded when she corrects a check after the failure, and not one before it"
+    with test_tabs {
+  play(() => {
+    yard = Yard()
+    (id, set_at) = candled_twice(yard)
+    _ = yard.break_down(yard.shed, set_at + day * 10)
+    tab = yard.keeper.open_tab("/clutches/{id}/correct/0")
+    expect tab.count(css(".alert")) == 0
+    tab.visit("/clutches/{id}/correct/1")
+    expect tab.count(css(".alert")) == 1 and tab.has_text(css(".alert"), "mark it as lost")
+  })
+}
+
 // ## Ties
 
 test "eggs that were moved out at the time that's shown for a failure were in it" with test_tabs {
