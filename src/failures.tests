@@ -96,6 +96,22 @@ test "she's reminded when she corrects a check after the failure, and not one be
   })
 }
 
+test "the advice is on a check's screen just if an egg that's marked lost there is waived"
+    with test_tabs {
+  set_time_limit(2m)
+  play(() => {
+    yard = Yard()
+    (id, set_at) = candled_twice(yard)
+    failed_after = each(-1m, day * 7, day * 7 + 1m, day * 14, day * 14 + 1m)
+    _ = yard.break_down(each(yard.shed, yard.porch), set_at + failed_after)
+    tab = yard.keeper.open_tab("/clutches/{id}/" + each("correct/0", "correct/1", "record/hatch"))
+    has_advice = tab.screen().contains("mark it as lost")
+    for target in ["Lost", "Egg 1, developing", css("form button.primary")] { tab.click(target) }
+    egg = yard.clutch(id).eggs[0]
+    expect egg.fate is :lost and has_advice == egg.is_waived
+  })
+}
+
 // ## Ties
 
 test "eggs that were moved out at the time that's shown for a failure were in it" with test_tabs {
