@@ -39,7 +39,7 @@ Money:
 - A correction keeps its check's time, and waivers follow from that. Until the bill is accepted, the keeper can also undo the latest check or move. None of those is refused for lack of room.
 - A check or a correction that the keeper has begun stays on her device until she saves or cancels it, even through a sign-out. If the clutch changes while it's open, her next save is stopped once.
 - The tray says "This finishes the clutch" only if an egg is developing, and saving would leave none.
-- An embryo that died early can look infertile, so when the keeper records a check after a failure, the page tells her to mark a doubtful egg as lost.
+- An embryo that died early can look infertile, so when the keeper records a check after a failure that caught the clutch, or corrects one that came at or after it, the page tells her to mark a doubtful egg as lost.
 - A clutch with no checks or moves can be put back among the requests, to mend a wrong count, incubator or time. The form for setting it again starts with the ones that it had.
 - A setting, and a move made now, need an incubator that's in use and has room. Only developing eggs take room, and it's counted when the entry is typed in, even for a setting that's given an earlier time.
 - A move that's given a time before the present minute is a record of what happened, so its incubator may be full or put away.

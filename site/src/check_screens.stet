@@ -94,7 +94,7 @@ view CheckForm(
       router.push("/clutches/{clutch.version.id}")
     }
   >
-    if correcting is none and clutch.events.any(entry => entry.what is :failed(_, _)) {
+    if follows_failure(clutch, correcting) {
       <p class="alert warning">
         "These eggs have been through a failure. Lost eggs are waived and infertile ones aren't, so if you can't tell which an egg is, mark it as lost."
       </p>
@@ -127,4 +127,14 @@ view CheckForm(
       </button>
     </footer>
   </form>
+}
+
+// The story is in order, with a failure before a check at the same time. A new check comes last.
+fn follows_failure(clutch: Detail, correcting: Int?) -> Bool {
+  for entry in clutch.events {
+    if entry.what is :failed(_, _) { return true }
+    if entry.what is :checked(index, _) and correcting == index { return false }
+  }
+
+  false
 }
