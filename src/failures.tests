@@ -14,6 +14,7 @@ test "the keeper records a failure late, and it takes its place in the owner's s
     id = yard.finished_clutch()
     tab = yard.keeper.open_tab("/incubators")
     tab.click("Record a failure of Shed")
+    expect tab.has_text(css("dialog"), "while it was still broken, record another failure")
     tab.type("What happened, for the owners to read", "The power went out.")
     tab.click("This happened earlier")
     tab.type("When", "2027-02-18T03:00")
