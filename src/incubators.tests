@@ -1,7 +1,11 @@
 import test_tabs { css }
-import server/scenarios { TestClient }
+import server/scenarios { day, TestClient }
 import ./account { signed_in }
+import ./checks
 import ./main { play }
+import ./people { invited }
+import ./setting
+import ./yard { Yard }
 
 with scenarios
 
@@ -35,5 +39,63 @@ test "two incubators can't have the same name" {
     _ = add_incubator(keeper, "Shed")
     expect add_incubator(keeper, "shed ") fails e
       and e.message == "Another incubator has that name."
+  })
+}
+
+// ## Too many eggs
+
+// Returns the warnings on the keeper's home screen, which have to be those on the cards too.
+fn warnings(yard: Yard) -> List<Text> {
+  tab = yard.keeper.open_tab("/")
+  at_home = tab.texts(css(".overfilled"))
+  tab.click("Incubators")
+  expect tab.texts(css(".card .overfilled")) == at_home
+  tab.close()
+  at_home
+}
+
+test "the keeper is warned while a late move leaves an incubator with too many eggs"
+    with test_tabs {
+  play(() => {
+    yard = Yard()
+    id = yard.set(6, at: Clock.now() - day * 10)
+    _ = Yard { ..yard, ann_id: invited("bo").1, shed: yard.porch }.set(6, at: Clock.now() - day)
+    expect warnings(yard) == []
+    yard.move(id, yard.porch, Clock.now() - day * 5)
+    expect warnings(yard) == ["Porch has 6 eggs too many."]
+    expect yard.ann.open_tab("/").count(css(".overfilled")) == 0
+    yard.move(id, yard.shed, Clock.now() - day * 4)
+    expect warnings(yard) == []
+
+    yard.keeper.send(Server.setting.undo_move(yard.seen(id)))
+    expect warnings(yard) == ["Porch has 6 eggs too many."]
+  })
+}
+
+test "an incubator that's put away has a warning only if it has too many eggs" with test_tabs {
+  play(() => {
+    yard = Yard()
+    (id, another) = (yard.set(6, at: Clock.now() - day * 10), yard.set(2, at: Clock.now() - day))
+    yard.put_away(yard.porch)
+    yard.move(id, yard.porch, Clock.now() - day * 5)
+    expect warnings(yard) == []
+    yard.move(another, yard.porch, Clock.now() - 1h)
+    expect warnings(yard) == ["Porch has 2 eggs too many."]
+  })
+}
+
+test "a correction or an undo that overfills an incubator is saved, with a warning" with test_tabs {
+  play(() => {
+    yard = Yard()
+    id = yard.set(1)
+    yard.record(id, :candling, [:lost])
+    _ = yard.set(24)
+    seen = yard.seen(id)
+    yard.keeper.send(
+      each(Server.checks.undo_last(seen), Server.checks.correct(seen, 0, [:developing], ""))
+    )
+    expect warnings(yard) == ["Shed has 1 egg too many."]
+    yard.record(id, :candling, [:infertile])
+    expect warnings(yard) == []
   })
 }

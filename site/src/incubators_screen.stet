@@ -5,6 +5,7 @@ import ../../src/incubators { Incubator }
 import ./failure_log { FailureDialog, FailureLog }
 import ./incubator_forms { IncubatorEditor, NewIncubatorDialog }
 import ./layout { Shell }
+import ./overfill_warning { OverfillWarning }
 
 view IncubatorsScreen() at "/incubators" in Shell {
   live listed = await Server.incubators.list()
@@ -44,6 +45,7 @@ view IncubatorCard(incubator: Incubator) {
       value={incubator.developing}
     ></progress>
     <p class="muted room">"{incubator.developing} of {@details.capacity} places taken"</p>
+    <OverfillWarning incubator={incubator}/>
     <div class="row">
       <button aria-label="Record a failure of {@details.name}" on.click={@has_failed = true}>
         <Icon name={icons.zap_off}/>"Record a failure"

@@ -4,9 +4,11 @@ import time { Date }
 import ../../share/fates { Tally }
 import ../../share/schedule { Step }
 import ../../src/clutches { Summary }
+import ../../src/incubators
 import ../../src/requests { ShownRequest }
 import ./clock
 import ./clutch_card { ClutchSection }
+import ./overfill_warning { OverfillWarning }
 import ./owners { owner_label }
 import ./progress { is_incubating, next_step, schedule_of }
 import ./request_list { RequestSection }
@@ -14,7 +16,11 @@ import ./wording { dollars, short_date }
 
 pub view KeeperHome(listed: List<Summary>, asked: List<ShownRequest>) {
   live incubating = listed.filter(is_incubating)
+  live places = Server.incubators.list()
 
+  if @places is some(places) {
+    for place in places { <OverfillWarning incubator={place}/> }
+  }
   if listed.is_empty() { <FirstSteps/> } else { <Figures listed={listed}/> }
   <div class="columns">
     if not @incubating.is_empty() { <Chores incubating={@incubating}/> }
