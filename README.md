@@ -31,6 +31,7 @@ Those proofs are about changes. A new release also tests the rows that it finds 
 - An owner can withdraw any request of theirs that wasn't put back. They or a keeper can remove any that's declined, and no other request goes with it.
 - An owner can always accept their final bill, and what's saved is the bill that their page sent as seen. A new request likewise has the prices that were seen, and what was entered.
 - An owner can list and open each of their clutches. They get the saved fates, and the accepted bill or else the current one, with its waived eggs marked.
+- A clutch's story has each recorded failure that caught one of its eggs, with its time and note, even once the bill is accepted. It has no other, apart from an accepted bill's copies. The count of fees that came too late is that of the eggs which the recorded failures waive and the bill's copies don't. What they come to is only tested.
 - A neighbor gets nothing from the query that gives the keeper the addresses of those who share a name.
 - Nothing in another neighbor's requests, clutches, bills or payments changes what a neighbor gets from the queries of requests and clutches, or whether and why they're refused when they ask, withdraw or accept (src/privacy.stet). That says nothing of timing, and a new route needs a proof of its own. For every route, the compiler checks that a private row only opens for its owner or a keeper.
 
@@ -41,7 +42,7 @@ Those proofs are about changes. A new release also tests the rows that it finds 
 
 The proofs trust Stet's store, and its sign-in to say who is calling and to keep neighbors out of a keeper's routes.
 
-**Everything else is only tested:** what the screens show, send and keep on the device, a clutch's stage and story, the keeper's log of failures, due dates, when asking is refused, incubators' names, which names are shared, accounts, that no other route gives away a neighbor's records, and what happens in races, lost replies and crashes. Bills are also compared with a slow model (src/diary.tests), on drawn entries that are typed in late, corrected and undone.
+**Everything else is only tested:** what the screens show, send and keep on the device, a clutch's stage and the rest of its story, the keeper's log of failures, due dates, when asking is refused, incubators' names, which names are shared, accounts, that no other route gives away a neighbor's records, and what happens in races, lost replies and crashes. Bills are also compared with a slow model (src/diary.tests), on drawn entries that are typed in late, corrected and undone.
 
 ## Finding your way
 Start with src/incubation.stet and src/billing.stet, which are the eggs and the money. src/state.stet has what's saved and the rules on it, and src/access.stet says who may see it. Most other files in src/ export what the screens in site/src/ call, and share/ has what both sides use. The scenes' helpers are in src/yard.tests. After changing a saved type, run `stet accept`.

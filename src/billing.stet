@@ -56,6 +56,20 @@ pub fn suffered_by(clutch: Incubation, failures: [Failure]) -> List<Failure> {
   failures.filter(failure => clutch.eggs.any(egg => failure.caught(clutch, egg)))
 }
 
+// How many fees a bill that went by `counted` has charged, which `failures` would have waived.
+pub fn missed_waivers(clutch: Incubation, counted: [Failure], failures: [Failure]) -> Int {
+  claim result == clutch.eggs.count(egg => {
+    was_lost_after_failure(clutch, egg, failures)
+      and not was_lost_after_failure(clutch, egg, counted)
+  })
+
+  // However many failures there are, nobody is told of a fee that they weren't charged.
+  claim result + clutch.eggs.count(egg => is_waived(clutch, egg, counted))
+    <= clutch.eggs.count(egg => egg is :lost(_))
+
+  clutch.eggs.count(egg => is_waived(clutch, egg, failures) and not is_waived(clutch, egg, counted))
+}
+
 pub fn bill_for(clutch: Incubation, prices: Prices, failures: [Failure]) -> Bill {
   claim result.prices == prices and result.eggs == clutch.eggs.size
   claim result.chicks == clutch.eggs.count(egg => egg is :hatched(_))

@@ -4,10 +4,12 @@ import server/scenarios { becomes_true, day, kill, start, wait }
 import ../share/fates { Fate }
 import ./account { joined }
 import ./checks
-import ./clutches
-import ./diary { Account, Diary, Entry, Place, round }
+import ./clutches { Detail }
+import ./diary { Account, Delay, Diary, Entry, Place, round }
 import ./failures
+import ./history { Event }
 import ./main { play }
+import ./people { invited }
 import ./setting
 import ./terms { set_prices }
 import ./yard { Yard }
@@ -26,7 +28,8 @@ test "nothing that the keeper does afterward changes an accepted bill" {
 
     set_prices(yard.keeper, 9, 9)
     yard.keeper.send(Server.failures.remove(failure))
-    _ = yard.break_down(yard.shed, Clock.now() - day * 20)
+    late_at = Clock.now().round_down(1m) - day * 20
+    _ = yard.break_down(yard.shed, late_at)
     correction =
       Server.checks.correct(yard.seen(id), 1, [:infertile] + List.filled(7, Fate.lost), "")
     for attempt in [correction, Server.checks.undo_last(yard.seen(id))] {
@@ -35,7 +38,11 @@ test "nothing that the keeper does afterward changes an accepted bill" {
 
     kill()
     start([])
-    expect yard.clutch(id) == accepted
+
+    // The later failure is only added to what the owner is told.
+    var events = copy accepted.events
+    events.insert(1, Event { at: late_at, what: :failed("Shed", 8) })
+    expect yard.clutch(id) == Detail { ..accepted, events, missed_waivers: 1 }
   })
 }
 
@@ -140,6 +147,24 @@ test "a bill that's mended in every way is accepted as the diary has it" {
   })
 }
 
+test "failures that come after a bill is accepted are told as the diary has them" (
+  before: Delay?,
+  after: [(Place, Delay); 2],
+  removed: u8?,
+) {
+  play(() => {
+    var entries: List<Entry> = [
+      :records(:candling, [:lost, :developing, :developing], 0),
+      :moves(0),
+    ]
+    if before is some(delay) { entries.push(:breaks(:porch, delay)) }
+    entries += [:records(:hatch, [:lost, :hatched, :lost], 0), :accepts]
+    for (place, delay) in after { entries.push(:breaks(place, delay)) }
+    if removed is some(n) { entries.push(:removes_failure(n)) }
+    _ = follow_diary(entries)
+  })
+}
+
 // Sends each entry to the server, and compares what Ann then sees. Returns the final account.
 fn follow_diary(entries: [Entry]) -> Account {
   (yard, set_at) = (Yard(), Clock.now() - day)
@@ -204,6 +229,7 @@ fn shown_account(yard: Yard, id: Str) -> Account {
     is_waived: clutch.eggs.map(egg => egg.is_waived),
     cents: clutch.summary.bill.total().units,
     failures: clutch.events.count(event => event.what is :failed(_, _)),
+    missed: clutch.missed_waivers,
   }
 }
 
@@ -264,6 +290,66 @@ test "the keeper is told when a failure comes too late for an accepted bill" wit
       "Marans (ann): 8 developing then, 3 lost since",
       "ann had already accepted the bill, so it still charges for 1 of those.",
     ]
+  })
+}
+
+test "an owner is told of failures that came after they accepted, and what those would have waived"
+    with test_tabs {
+  play(() => {
+    (yard, (bo, bo_id)) = (Yard(), invited("bo"))
+    bos_yard = Yard { ..yard, ann: bo, ann_id: bo_id, shed: yard.porch }
+    bos_id = bos_yard.set(2, at: Clock.now() - day * 21)
+    bos_yard.record(bos_id, :hatch, [:lost, :hatched])
+    bos_yard.accept(bos_id)
+    (id, bos_before) = (yard.finished_clutch(), bo.send(Server.clutches.get(bos_id)))
+    yard.accept(id)
+    late = [10, 12].map(
+      age => yard.keeper.send(
+        Server.failures.record(yard.shed, "Dark on day {age}.", Clock.now() - day * (21 - age))
+      )
+    )
+
+    tab = yard.ann.open_tab("/clutches/{id}")
+    missed =
+      "Failures recorded since this bill was accepted would have waived 2 fees, $1.00 in all."
+    told: List<Text> = ["{missed} You can settle that with the keeper."]
+    expect tab.texts(css(".story blockquote")) == ["Dark on day 10.", "Dark on day 12."]
+    expect tab.texts(css(".bill .missed")) == told
+    expect tab.texts(css(".bill dd")) == ["$4.00", "$6.00", "$10.00"]
+      and tab.count(css(".waived")) == 0
+    expect yard.keeper.open_tab("/clutches/{id}").texts(css(".missed"))
+      == ["{missed} Its owner is told that they can settle that with you."]
+    expect bo.send(Server.clutches.get(bos_id)) == bos_before
+
+    yard.keeper.send(Server.failures.remove(late[0]))
+    tab.reload()
+    expect tab.texts(css(".story blockquote")) == ["Dark on day 12."]
+    expect tab.texts(css(".missed")) == told
+
+    yard.keeper.send(Server.failures.remove(late[1]))
+    tab.reload()
+    expect tab.count(css(".story .failed")) == 0 and tab.count(css(".missed")) == 0
+    expect tab.texts(css(".total dd")) == ["$10.00"]
+  })
+}
+
+test "missed waivers are at the bill's own price, even once it's paid" with test_tabs {
+  play(() => {
+    yard = Yard()
+    is_free = each(false, true)
+    set_prices(yard.keeper, if is_free { 0 } else { 3 }, 2)
+    (id, _) = (yard.finished_clutch(), yard.break_down(yard.shed, Clock.now() - day * 10))
+    yard.accept(id)
+    yard.keeper.send(Server.bills.set_paid(id, true))
+    set_prices(yard.keeper, 9, 9)
+    _ = yard.break_down(yard.shed, Clock.now() - day * 20)
+    tab = yard.ann.open_tab("/clutches/{id}")
+    expect tab.count(css(".story .failed")) == 2
+    expect if is_free {
+      tab.count(css(".missed")) == 0
+    } else {
+      tab.has_text(css(".missed"), "would have waived 1 fee, $3.00 in all.")
+    }
   })
 }
 

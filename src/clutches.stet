@@ -8,12 +8,12 @@ import ../share/money { Bill, Stage }
 import ./access
 import ./access { Opened }
 import ./account { Owner }
-import ./billing
+import ./billing { Failure }
 import ./history { Event }
 import ./incubation { Incubation }
 import ./incubators
 import ./roles
-import ./state { Clutch, State }
+import ./state { AcceptedBill, Clutch, State }
 
 pub data Summary {
   key id: Text,
@@ -39,6 +39,7 @@ pub data Detail {
   summary: Summary,
   eggs: List<ShownEgg>,
   events: List<Event>,
+  missed_waivers: Int,  // how many fees were charged because a failure came after the acceptance
   accepted_at: Moment?,
   paid_at: Moment?,
   may_change: Bool,
@@ -74,6 +75,16 @@ export query get(user: User, db: State, id: Text) -> Detail {
     }
   }
 
+  claim if succeeds and db.saved_clutch(id) is some(saved) and db.has_one_owner(id) {
+    spec counted = db.saved_bill(id)?.failures else db.all_failures()
+    result.missed_waivers == billing.missed_waivers(saved.incubation, counted, db.all_failures())
+  }
+
+  claim if succeeds and db.saved_clutch(id) is some(saved) and db.has_one_owner(id) {
+    spec told = failures_to_tell(db.saved_bill(id), db.all_failures())
+    history.tells_of(result.events, saved.incubation, told)
+  }
+
   clutch = access.clutch(db, user, id)
   incubation = clutch.row.incubation
   accepted = access.accepted_bill(db, user, id)
@@ -86,13 +97,29 @@ export query get(user: User, db: State, id: Text) -> Detail {
       found_by: incubation.checks.find_where(check => egg.found_at() == check.at),
       is_waived: billing.is_waived(incubation, egg, failures),
     }),
-    events: history.events(db, incubation, failures),
+    events: history.events(
+      db.incubators,
+      incubation,
+      failures_to_tell(accepted, db.all_failures()),
+    ),
+    missed_waivers: billing.missed_waivers(incubation, failures, db.all_failures()),
     accepted_at: accepted?.at,
     paid_at: db.payments.get(id),
     may_change: access.may_change(user) and accepted is none,
     may_accept: access.may_accept(user, clutch) and stage_of(db, clutch) is :billed,
     may_mark_paid: access.may_change(user) and accepted is not none,
   }
+}
+
+// An accepted bill keeps its own copies, even of those that have been removed since.
+fn failures_to_tell(accepted: AcceptedBill?, recorded: [Failure]) -> List<Failure> {
+  claim every failure: Failure {
+    result.has(failure)
+      == (recorded.has(failure) or (accepted is some(bill) and bill.failures.has(failure)))
+  }
+
+  copies = accepted?.failures else []
+  copies + recorded.filter(failure => not copies.has(failure))
 }
 
 // This is public only for a proof in privacy.stet.
@@ -108,7 +135,7 @@ pub fn summarize(db: State, user: User, clutch: Opened<Clutch>) -> Summary {
     bird,
     set_at: incubation.set_at,
     last_checked: incubation.checks.last()?.at,
-    incubator: incubators.name_of(db, incubation.incubator_id),
+    incubator: incubators.name_of(db.incubators, incubation.incubator_id),
     fates: incubation.eggs.map(egg => egg.fate()),
     bill: access.accepted_bill(db, user, clutch.id)?.bill
       else billing.bill_for(incubation, prices, db.all_failures()),

@@ -25,8 +25,15 @@ pub type Entry =
 // `found` is :developing for each egg that this check didn't count.
 pub data Look { hour: Int, kind: CheckKind, found: List<Fate> }
 
-// `failures` is how many the owner is told of.
-pub data Account { fates: List<Fate>, is_waived: List<Bool>, cents: Int, failures: Int }
+// `failures` is how many the owner is told of, and `missed` is how many more fees those would have
+// waived if they'd all been recorded in time.
+pub data Account {
+  fates: List<Fate>,
+  is_waived: List<Bool>,
+  cents: Int,
+  failures: Int,
+  missed: Int = 0,
+}
 
 // Three eggs were set in the shed at hour 0, at $0.50 an egg and $2 a chick.
 pub data Diary {
@@ -34,7 +41,7 @@ pub data Diary {
   looks: List<Look> = [],
   moves: List<Int> = [],
   failures: List<(Place, Int)> = [],
-  accepted: Account? = none,
+  failures_at_acceptance: List<(Place, Int)>? = none,
 }
 
 pub fn Diary.other_place(self) -> Place {
@@ -73,7 +80,7 @@ pub fn Diary.write(edit self, entry: Entry) -> Bool {
   now = @hour
   @hour += 1
   is_about_incubator = entry is :breaks(_, _) | :removes_failure(_) | :puts_away(_)
-  if @accepted is not none and not is_about_incubator { return false }
+  if @failures_at_acceptance is not none and not is_about_incubator { return false }
 
   is_incubating = @account().fates.has(:developing)
   match entry {
@@ -101,7 +108,7 @@ pub fn Diary.write(edit self, entry: Entry) -> Bool {
     :puts_away(_) => {}  // The whole diary is in the past, so that changes nothing in it.
     :accepts => {
       if is_incubating { return false }
-      @accepted = @account()
+      @failures_at_acceptance = @failures
     }
   }
 
@@ -111,8 +118,13 @@ pub fn Diary.write(edit self, entry: Entry) -> Bool {
 pub fn round(n: u8, count: Int) -> Int { Int(n) % max(count, 1) }
 
 pub fn Diary.account(self) -> Account {
-  if @accepted is some(account) { return account }
+  in_time = @failures_at_acceptance else return @read_through(@failures)
+  accepted = @read_through(in_time)
+  fair = @read_through(in_time + @failures.filter(failure => not in_time.has(failure)))
+  Account { ..accepted, failures: fair.failures, missed: (accepted.cents - fair.cents) / 50 }
+}
 
+fn Diary.read_through(self, failures: [(Place, Int)]) -> Account {
   var account = Account {
     fates: List.filled(3, Fate.developing),
     is_waived: List.filled(3, false),
@@ -130,7 +142,7 @@ pub fn Diary.account(self) -> Account {
     }
 
     if account.fates.has(:developing) {
-      account.failures += @failures.count(((broken, at)) => at == hour and visited.has(broken))
+      account.failures += failures.count(((broken, at)) => at == hour and visited.has(broken))
     }
 
     look = @looks.first_where(look => look.hour == hour) else continue

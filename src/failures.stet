@@ -35,7 +35,7 @@ export query list(staff: Staff, db: State) -> List<LoggedFailure> {
     failure = row.value()
     LoggedFailure {
       id: row.key(),
-      incubator: incubators.name_of(db, failure.incubator_id),
+      incubator: incubators.name_of(db.incubators, failure.incubator_id),
       at: failure.at,
       note: failure.note,
       affected: clutches.filter_map(clutch => effect_on(db, user, clutch, failure)),

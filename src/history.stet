@@ -2,8 +2,7 @@
 import ../share/fates { CheckKind, Fate }
 import ./billing { Failure }
 import ./incubation { Incubation }
-import ./incubators
-import ./state { State }
+import ./incubators { Incubators }
 
 pub type Happening =
   | set(incubator: Text)
@@ -15,32 +14,65 @@ pub type Happening =
 pub data Event { at: Moment, what: Happening, fates: List<Fate> = [], note: Text = "" }
 
 // The sort is stable, so a failure comes before a check at the same time, as it does for the bill.
-pub fn events(db: State, clutch: Incubation, failures: [Failure]) -> List<Event> {
-  setbacks = failures.filter_map(failure => setback(db, clutch, failure))
-  ([setting(db, clutch)] + setbacks + moves(db, clutch) + checks(clutch)).sorted_by(
-    event => event.at
-  )
+pub fn events(places: Incubators, clutch: Incubation, failures: [Failure]) -> List<Event> {
+  claim tells_of(result, clutch, failures)
+
+  setbacks = failures.filter_map(failure => setback(places, clutch, failure))
+  prove tells_of(setbacks, clutch, failures)
+  story = [setting(places, clutch)] + setbacks + moves(places, clutch) + checks(clutch)
+  prove tells_of(story, clutch, failures)
+  story.sorted_by(event => event.at)
 }
 
-fn setting(db: State, clutch: Incubation) -> Event {
+// The story has each of these failures that caught one of the eggs, with its note, and no other.
+pub spec fn tells_of(story: [Event], clutch: Incubation, failures: [Failure]) -> Bool {
+  misses_none = every failure in failures {
+    if caught_any(clutch, failure) {
+      any event in story { is_about(event, failure) }
+    }
+  }
+
+  misses_none and every event in story {
+    if event.what is :failed(_, _) {
+      any failure in failures { is_about(event, failure) and caught_any(clutch, failure) }
+    }
+  }
+}
+
+spec fn caught_any(clutch: Incubation, failure: Failure) -> Bool {
+  any egg in clutch.eggs { failure.caught(clutch, egg) }
+}
+
+spec fn is_about(event: Event, failure: Failure) -> Bool {
+  event.what is :failed(_, _) and event.at == failure.at and event.note == failure.note
+}
+
+fn setting(places: Incubators, clutch: Incubation) -> Event {
   Event {
     at: clutch.set_at,
     what: :set(
-      incubators.name_of(db, clutch.earlier_stays.first()?.incubator_id else clutch.incubator_id)
+      incubators.name_of(
+        places,
+        clutch.earlier_stays.first()?.incubator_id else clutch.incubator_id,
+      )
     ),
     fates: List.filled(clutch.eggs.size, Fate.developing),
   }
 }
 
-fn moves(db: State, clutch: Incubation) -> List<Event> {
+fn moves(places: Incubators, clutch: Incubation) -> List<Event> {
+  claim every event in result { event.what is :moved(_) }
+
   stays = clutch.earlier_stays
   List.filled_by(stays.size, index => {
     next_id = stays.get(index + 1)?.incubator_id else clutch.incubator_id
-    Event { at: stays[index].until, what: :moved(incubators.name_of(db, next_id)) }
+    Event { at: stays[index].until, what: :moved(incubators.name_of(places, next_id)) }
   })
 }
 
 fn checks(clutch: Incubation) -> List<Event> {
+  claim every event in result { event.what is :checked(_, _) }
+
   List.filled_by(clutch.checks.size, index => {
     check = clutch.checks[index]
     fates = clutch.eggs.map(egg => egg.fate_at(check.at))
@@ -48,10 +80,13 @@ fn checks(clutch: Incubation) -> List<Event> {
   })
 }
 
-fn setback(db: State, clutch: Incubation, failure: Failure) -> Event? {
+fn setback(places: Incubators, clutch: Incubation, failure: Failure) -> Event? {
+  claim (result is not none) == caught_any(clutch, failure)
+  claim if result is some(event) { is_about(event, failure) }
+
   caught = clutch.eggs.count(egg => failure.caught(clutch, egg))
   if caught == 0 { return none }
 
-  incubator = incubators.name_of(db, failure.incubator_id)
+  incubator = incubators.name_of(places, failure.incubator_id)
   Event { at: failure.at, what: :failed(incubator, caught), note: failure.note }
 }

@@ -2,6 +2,7 @@
 import calls { Edit }
 import unicode
 import server/backend { Staff, Tx, User }
+import server/store
 import ./access
 import ./roles
 import ./state { Capacity, IncubatorName, State }
@@ -75,8 +76,10 @@ pub fn find(db: State, id: Str) -> state.Incubator {
   db.incubators.get(id) else fail calls.not_found("There's no such incubator.")
 }
 
-pub fn name_of(db: State, id: Str) -> Text {
-  db.incubators.get(id)?.name else panic("incubators are never removed")
+pub type Incubators = store.Table<Text, state.Incubator>
+
+pub fn name_of(places: Incubators, id: Str) -> Text {
+  places.get(id)?.name else panic("incubators are never removed")
 }
 
 // The keeper picks an incubator by its name, so two with the same name could get each other's

@@ -20,6 +20,7 @@ pub view BillCard(clutch: Detail, how_to_pay: Str) {
     </div>
     <BillLines bill={clutch.summary.bill}/>
     <p class="muted standing">{standing(clutch)}</p>
+    <MissedWaivers clutch={clutch}/>
     if clutch.may_accept {
       <AcceptButton id={clutch.version.id} bill={clutch.summary.bill}/>
     }
@@ -49,6 +50,23 @@ view BillLines(bill: Bill) {
     }
     <div class="total"><dt>"Total"</dt><dd>{dollars(bill.total())}</dd></div>
   </dl>
+}
+
+// A failure that's recorded after a bill is accepted can't lower it.
+view MissedWaivers(clutch: Detail) {
+  live amount = clutch.summary.bill.prices.per_egg * clutch.missed_waivers
+  live fees = clutch.missed_waivers.with_noun("fee", "fees")
+
+  if @amount > 0 {
+    <p class="alert warning missed">
+      "Failures recorded since this bill was accepted would have waived {@fees}, {dollars(@amount)} in all. "
+      if clutch.may_mark_paid {
+        "Its owner is told that they can settle that with you."
+      } else {
+        "You can settle that with the keeper."
+      }
+    </p>
+  }
 }
 
 fn standing(clutch: Detail) -> Text {

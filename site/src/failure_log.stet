@@ -20,7 +20,9 @@ pub view FailureDialog(incubator: Incubator, on.close) {
           "If you've already recorded losses or moved eggs, give the time when it began."
         </strong>
       </p>
-      <p>"If more eggs went in while it was still broken, record another failure for them, at the time when they went in."</p>
+      <p>
+        "If more eggs went in while it was still broken, record another failure for them, at the time when they went in."
+      </p>
       <NoteField label="What happened, for the owners to read"/>
       <WhenField/>
       <FormButtons accept="Record the failure" on.cancel={on.close()}/>
