@@ -1,5 +1,6 @@
 import test_tabs { css }
 import server/scenarios { becomes_true, day, wait }
+import ../share/fates { Fate }
 import ./main { play }
 import ./yard { Yard }
 import ./clutches
@@ -58,6 +59,22 @@ test "only a keeper records or removes a failure, of a real incubator, in the pa
     expect yard.break_down("attic") fails e and e.message == "There's no such incubator."
     expect yard.break_down(yard.shed, Clock.now() + 1h) fails e
       and e.message == "That time hasn't come yet."
+  })
+}
+
+test "an incubator's failures and their waivers outlast putting it away" with test_tabs {
+  play(() => {
+    yard = Yard()
+    id = yard.set(4)
+    _ = yard.break_down(yard.shed)
+    yard.record(id, :candling, List.filled(4, Fate.lost))
+    expect yard.total(id) == 0
+
+    tab = yard.keeper.open_tab("/incubators")
+    for target in ["Edit Shed", "In use", "Save"] { tab.click(target) }
+    expect tab.is_visible("Not in use")
+    expect tab.texts(css(".affected")) == ["Marans (ann): 4 developing then, 4 lost since"]
+    expect yard.total(id) == 0
   })
 }
 
