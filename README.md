@@ -17,6 +17,7 @@ Open http://127.0.0.1:8081, and sign in with those as the keeper. Without them i
 - A request that hasn't been declined only goes when a clutch is set for its owner, or when they withdraw it and it wasn't put back.
 - A clutch's checks are in order, and its stays join up. Each egg that has stopped developing has the time of one of its checks, and a chick has a hatch's.
 - A check never changes what another check found. A saved setting, check or move keeps its time, and a failure is never edited.
+- A change that removes a failure removes just one, and changes no other record. The compiler also checks that only the keeper's route for removing one can do so, and that route is proved to remove the one that she chose.
 - A new setting, move or failure is timed to the minute, which is all that the screens show.
 - A setting, and a move made now, need an incubator that's in use and has room. An earlier move, a correction or an undo can overfill one, and so can lowering its capacity.
 - Only a keeper changes incubators, prices, clutches, failures or payments, or someone else's request or name.

@@ -80,7 +80,7 @@ export mutation record(
 
   _ = incubators.find(db, incubator_id)
   id = tx.new_id()
-  db.failures.insert(id, Failure { incubator_id, at: minute_of(at, tx.now), note })
+  db.add_failure(id, Failure { incubator_id, at: minute_of(at, tx.now), note })
   id
 }
 
@@ -90,5 +90,5 @@ export mutation remove(_: Staff, edit db: State, id: Text) {
     and db.failures.row(id) is none
     and db.failures.differs_only_at(old db.failures, id)
 
-  db.failures.remove(id)
+  db.remove_failure(id)
 }

@@ -13,6 +13,7 @@ import server/http
 import server/private_rows
 import server/saved_state
 import ./access
+import ./failures
 import ./people
 import ./privacy
 import ./routes
@@ -24,6 +25,9 @@ claim never uses private_rows.read_as except [
   state.State.rules,
   state.State.invariants,
 ]
+
+// A failure only goes when the keeper removes that very one.
+claim never uses state.State.remove_failure except [failures.remove]
 
 fn main() {
   system.private_file_modes()  // so that this machine's other users can't read what it saves

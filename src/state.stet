@@ -72,7 +72,7 @@ pub type State {
   // By user id. Show these to others, and not email addresses.
   pub names: store.Table<Text, UserName> = store.Table(),
   pub incubators: store.Table<Text, Incubator> = store.Table(),  // by id
-  pub failures: store.Table<Text, Failure> = store.Table(),
+  pub readonly failures: store.Table<Text, Failure> = store.Table(),
   pub requests: OwnedTable<Request> = store.Table(),
   pub clutches: OwnedTable<Clutch> = store.Table(),
   pub bills: OwnedTable<AcceptedBill> = store.Table(),      // by clutch id
@@ -89,6 +89,10 @@ pub fn State.all_failures(self) -> List<Failure> {
 
   @failures.all().values()
 }
+
+// Other modules can only change the failures by these two, and main.stet says who may remove one.
+pub fn State.add_failure(edit self, id: Str, failure: Failure) { @failures.insert(id, failure) }
+pub fn State.remove_failure(edit self, id: Str) { @failures.remove(id) }
 
 // Claims read the private rows by these. No code can call them.
 pub spec fn State.saved_request(self, id: Str) -> Request? { inside(try @requests.row(id)) }
@@ -145,6 +149,22 @@ pub State is saved_state.Stored {
     kept_history =
       tx.keeps_rule("an incubator is never removed, and a failure is never edited", records_last)
     proved require kept_history
+
+    // So a failure's waivers can't go as a side effect of something else.
+    removed_alone = failures.all_old_rows(before.failures, _ => false)
+      or (failures.size() == before.failures.size() - 1
+        and failures.all_changes(before.failures, (_, _, now) => now is none)
+        and names.all_changes(before.names, (_, _, _) => false)
+        and incubators.all_changes(before.incubators, (_, _, _) => false)
+        and requests.all_changes(before.requests, (_, _, _) => false)
+        and clutches.all_changes(before.clutches, (_, _, _) => false)
+        and bills.all_changes(before.bills, (_, _, _) => false)
+        and payments.all_changes(before.payments, (_, _, _) => false)
+        and prices == before.prices
+        and notice == before.notice)
+    kept_failures =
+      tx.keeps_rule("a change that removes a failure does nothing else", removed_alone)
+    proved require kept_failures
 
     only_own_requests = requests.all_old_rows(before.requests, row => row.owner == tx.user_id)
       and requests.all_new_values(before.requests, row => row.owner, owner => owner == tx.user_id)

@@ -224,6 +224,30 @@ test "an incubator is never removed, and a failure is never edited" {
   expect broken_rule(before, "hen", rank, current => current.failures.put("1", later)) is not none
 }
 
+test "a change that removes a failure does nothing else" {
+  var before = sample_state()
+  for id in ["1", "2"] { before.failures.put(id, outage) }
+  broken = broken_rule(before, "hen", Role.keeper.rank(), current => {
+    current.failures.remove("1")
+    match each(0..8) {
+      0 => current.incubators.put("shed", Incubator {
+        name: "Shed",
+        capacity: 12,
+        is_in_use: false,
+      })
+      1 => current.failures.remove("2")
+      2 => current.failures.put("3", outage)
+      3 => current.clutches.remove("new")
+      4 => current.requests.put("another", request_of("ann"))
+      5 => current.payments.put("accepted", Moment.epoch())
+      6 => current.names.put("ann", "Ann")
+      else => current.notice = "The shed is mended."
+    }
+  })
+
+  expect broken == "a change that removes a failure does nothing else"
+}
+
 test "an accepted bill never changes, and nor does its clutch" {
   expect not keeper_may(current => current.bills.remove("accepted"))
   expect not is_allowed("ann", current => current.bills.remove("accepted"))
