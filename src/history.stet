@@ -18,7 +18,6 @@ pub fn events(places: Incubators, clutch: Incubation, failures: [Failure]) -> Li
   claim tells_of(result, clutch, failures)
 
   setbacks = failures.filter_map(failure => setback(places, clutch, failure))
-  prove tells_of(setbacks, clutch, failures)
   story = [setting(places, clutch)] + setbacks + moves(places, clutch) + checks(clutch)
   prove tells_of(story, clutch, failures)
   story.sorted_by(event => event.at)
