@@ -1,4 +1,5 @@
 import calls { Edit }
+import tasks
 import test_tabs { css }
 import server/scenarios { day, wait }
 import ../share/fates { Fate }
@@ -9,6 +10,7 @@ import ./main { play }
 import ./people { invited }
 import ./yard { Yard }
 import ./checks
+import ./bills
 
 with scenarios
 
@@ -169,6 +171,29 @@ test "a late move that raises a bill stops its owner from accepting the old one"
     expect tab.has_text(css("body"), "has changed since")
       and tab.texts(css(".total dd")) == ["$7.00"]
     expect yard.clutch(id).summary.stage is :billed
+  })
+}
+
+test "of a late move and an acceptance at the same time, just one is saved" {
+  play(() => {
+    yard = Yard()
+    (id, set_at) = hatched_after_failure(yard, yard.shed)
+    people = [copy yard.ann, copy yard.keeper]
+    sent = [
+      Server.bills.accept(id, Seen.of(yard.clutch(id).summary.bill)),
+      Server.setting.move_eggs(yard.seen(id), yard.porch, set_at + day * 18),
+    ]
+    replies = simulate(only: [], () => tasks.map_index(2, i => people[i].post_call(sent[i])))
+
+    expect replies.count(reply => reply.status() == 200) == 1
+    clutch = yard.clutch(id).summary
+    if replies[0].status() == 200 {
+      expect clutch.stage is :accepted
+        and clutch.bill.total() == 5.00
+        and clutch.incubator == "Shed"
+    } else {
+      expect clutch.stage is :billed and clutch.bill.total() == 7.00
+    }
   })
 }
 
