@@ -1,5 +1,8 @@
 # Notes
 
+## Open questions
+1. **Names that only look alike.** An address is shown when two names match, ignoring case and the spaces at their ends. Two that differ by a doubled space inside, an invisible character or a look-alike letter get none, though the keeper may not see the difference. Should she see an address beside every owner?
+
 ## Rules that always hold
 Who may see and do what:
 - A visitor can only join, sign in or reset a password.

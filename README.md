@@ -17,7 +17,7 @@ Open http://127.0.0.1:8081, and sign in with those as the keeper. Without them i
 - A request that hasn't been declined only goes when a clutch is set for its owner, or when they withdraw it and it wasn't put back.
 - A clutch's checks are in order, and its stays join up. Each egg that has stopped developing has the time of one of its checks, and a chick has a hatch's.
 - A check never changes what another check found. A saved setting, check or move keeps its time, and a failure is never edited.
-- A change that removes a failure removes just one, and changes no other record. The compiler also checks that only the keeper's route for removing one can do so, and that route is proved to remove the one that she chose.
+- A change that removes a failure removes just one, and nothing else in the app's own tables or prices changes with it. The compiler also checks that only the keeper's route for removing one can do so, and that route is proved to remove the one that she chose.
 - A new setting, move or failure is timed to the minute, which is all that the screens show.
 - A setting, and a move made now, need an incubator that's in use and has room. An earlier move, a correction or an undo can overfill one, and so can lowering its capacity.
 - Only a keeper changes incubators, prices, clutches, failures or payments, or someone else's request or name.
@@ -26,7 +26,7 @@ Those proofs are about changes. A new release also tests the rows that it finds 
 
 **Proved of today's routes,** from the arguments that reach them to what they save or return:
 - Until its bill is accepted, a keeper whose screen is up to date can correct any check of a clutch, undo its last check or move, and while an egg is developing record a later check, whatever became of the other eggs. A check is refused only for its time, for the wrong number of eggs, for changing what another check found, or as a candling that finds a chick.
-- She can set eggs in any incubator that's in use and has room, move them to any other such, record an earlier move to any other at all, and record a failure of any incubator. A time is refused only if it's over a year ago, over a minute ahead, out of order, or a move's that's after the check that finished the clutch.
+- She can set eggs in any incubator that's in use and has room, move them to any other such, record an earlier move to any other at all, and record a failure of any incubator. A time is refused only if it's over a year ago, over a minute ahead or out of order, or if it puts a move after the check that finished the clutch.
 - Each of those saves what was entered. An egg gets the time of the check that found it, and a correction keeps that time. Undoing a check puts just its own eggs back to developing. A move keeps the earlier stays, and undoing it resumes the last one.
 - She can put back any clutch that has no check or move. Its owner then has a request with its name, bird, count and prices, and where and when it was set.
 - An owner can withdraw any request of theirs that wasn't put back. They or a keeper can remove any that's declined, and no other request goes with it.
@@ -43,10 +43,10 @@ Those proofs are about changes. A new release also tests the rows that it finds 
 
 The proofs trust Stet's store, and its sign-in to say who is calling and to keep neighbors out of a keeper's routes.
 
-**Everything else is only tested:** what the screens show, send and keep on the device, a clutch's stage and the rest of its story, the keeper's log of failures, due dates, when asking is refused, incubators' names, which names are shared, accounts, that no other route gives away a neighbor's records, and what happens in races, lost replies and crashes. Bills are also compared with a slow model (src/diary.tests), on drawn entries that are typed in late, corrected and undone.
+**Everything else is only tested:** what the screens show, send and keep on the device, a clutch's stage and the rest of its story, the keeper's log of failures, due dates, when asking is refused, the warning of too many eggs, incubators' names, which names are shared, accounts, that no other route gives away a neighbor's records, and what happens in races, lost replies and crashes. Bills are also compared with a slow model (src/diary.tests), on drawn entries that are typed in late, corrected and undone.
 
 ## Finding your way
-Start with src/incubation.stet and src/billing.stet, which are the eggs and the money. src/state.stet has what's saved and the rules on it, and src/access.stet says who may see it. Most other files in src/ export what the screens in site/src/ call, and share/ has what both sides use. The scenes' helpers are in src/yard.tests. After changing a saved type, run `stet accept`.
+Start with src/incubation.stet and src/billing.stet, which are the eggs and the money. src/state.stet has what's saved and the rules on it, and src/access.stet says who may see it. Most other files in src/ export what the screens in site/src/ call, and share/ has what both sides use. A screen shows an owner by `owner_label`, in site/src/owners.stet, which adds the address if the name is shared. The scenes' helpers are in src/yard.tests. After changing a saved type, run `stet accept`.
 
 The page uses Stet's look, data table, dialogs, menus, toasts, combobox, drafts, avatars and icons. Requests, chores, failures and people are plain lists and not data tables, since they're short and have notes in place of columns. It has no tabs, since a clutch fits on one screen, and no tooltips, since each egg has its label under it for a phone. The eggs are drawn by hand, since no icon shows what candling finds.
 
