@@ -1,15 +1,15 @@
 # Notes
 
 ## Open questions
-1. **Names that only look alike.** An address is shown when two names match, ignoring case and the spaces at their ends. Two that differ by a doubled space inside, an invisible character or a look-alike letter get none, though the keeper may not see the difference. Should she see an address beside every owner?
+1. **A put-back clutch that's set again with more eggs.** It's never refused because of a booking, whatever count, incubator or time the keeper gives it, since those are what putting it back is there to mend. So it can take a promised place, and she's then warned. Should eggs beyond its old count be treated as new?
 
 ## Rules that always hold
 Who may see and do what:
 - A visitor can only join, sign in or reset a password.
-- A neighbor sees the prices, and their own requests, clutches and bills. They never see anyone else's, nor anyone's address, nor a failure that caught none of their eggs.
+- A neighbor sees the prices, and their own requests, bookings, clutches and bills. They never see anyone else's, nor anyone's address, nor a failure that caught none of their eggs.
 - A neighbor can ask for a place, withdraw their request, and accept their own bill.
 - A clutch that's been put back can't be withdrawn, and its owner sees that the keeper is correcting it. A keeper can't remove someone else's request until it's declined.
-- A keeper sees everything. Only a keeper changes incubators, prices, clutches, failures, payments and other people's accounts.
+- A keeper sees everything. Only a keeper makes, changes or cancels a booking, or changes incubators, prices, clutches, failures, payments and other people's accounts.
 
 Eggs:
 - Every egg is counted once, as developing, infertile, lost or hatched.
@@ -19,6 +19,12 @@ Eggs:
 - A clutch's checks are in order, and its stays in incubators join up from the setting on. A saved setting, check or move keeps its time.
 - While an egg is developing, the keeper can record a candling or a hatch after the last check, whatever became of the other eggs.
 - Until its bill is accepted, the keeper can correct any check of a clutch, whatever its other checks found.
+
+Bookings:
+- A place that's been promised is never given away by another booking or by setting new eggs, even when two are saved at once.
+- Live eggs come first. A move, setting a put-back clutch again, an undo, a correction and editing an incubator are never refused because of a booking.
+- A booking never changes a bill, a price or a count of eggs.
+- A declined or put-back request has no booking.
 
 Money:
 - A bill is a fee for each egg that was set, plus a fee for each chick, less the waived eggs' fees.
@@ -53,7 +59,28 @@ Money:
 - If such late failures would have waived fees that the bill charged, the bill's card says how many, what they come to, and that the owner can settle that with the keeper. Each egg counts once. It says so even once the bill is paid, but not if the eggs were free.
 - The keeper is shown which accepted bills a failure came too late for, so that she can settle up in person.
 - A failure that was recorded by mistake can be removed. That takes its waivers off the bills that haven't been accepted. If it came after a bill was accepted, its owner is no longer told of it.
-- A neighbor can't ask while they have five requests, though a clutch that's put back can take them over that. A declined one stays, with the reason, until they dismiss it or the keeper removes it from her home screen.
+- A neighbor can't ask while they have five requests, though a clutch that's put back, or a booking that the keeper makes for them, can take them over that. Booked and missed requests count among the five. A declined one stays, with the reason, until they dismiss it or the keeper removes it from her home screen.
 - Someone who was invited can't be deleted while they have a request or a clutch.
 - No two incubators have the same name.
-- Two accounts may have the same name. While they do, ignoring case and spaces at its ends, the keeper sees the email address beside it. That counts keepers, invitees and disabled accounts too. The list of people, and the one that she picks an owner from, always have addresses.
+- Two accounts may have the same name. While they do, ignoring case and spaces at its ends, the keeper sees the email address beside it. That counts keepers, invitees and disabled accounts too. Names that only look alike get no address. The list of people, and the one that she picks an owner from, always have addresses.
+
+Booking a place:
+- A neighbor who asks may name the day they'd like. It can be any day, and is only a wish.
+- The keeper books a request into an incubator that's in use, for a time from the present minute to 90 days ahead. A booking is timed to the minute, and is for all of its request's eggs.
+- She can also book for a neighbor who hasn't asked. That gives them a request at the prices of the day she books, and a refused booking gives them none.
+- She can change a booking's incubator and time, which is judged as a new booking is, or cancel it, which leaves its request waiting. A refused change leaves it as it was. If another keeper has just booked, changed or canceled it, her save is stopped once.
+- Setting, declining or withdrawing a request ends its booking.
+- A booking lapses one day after its time, and then holds nothing. Its request waits again, and both sides see it as missed until it's booked again, set, declined or withdrawn.
+- Booked arrivals are in "Next to do", and not in "Waiting for a place", which marks the put-back requests. Setting one starts with its incubator and count.
+- The owner sees when to bring the eggs, and when they'd be due.
+
+Room ahead, where a day is 24 hours, and a place is free again in the minute that its use ends:
+- A clutch's developing eggs are expected to stay where they are until their bird's days plus 2 after setting. Each time that end comes with eggs still developing, it moves a day later. Eggs that are put back take no room.
+- A booking holds its eggs' places from its time, for its bird's days plus 3.
+- An incubator is over whenever those two together come to more than it holds.
+- A booking is refused if its incubator would be over at any time in its hold.
+- A setting of new eggs is refused if, at any time ahead, it would leave the incubator over by more than it already was at that same time. A request's own booking never counts against it, and is part of what the incubator already was.
+- Both refusals give the first time that's at fault, on the reader's clock, and how many the incubator would then be over in all.
+- If a booking's incubator is over during what's left of its hold, or is put away, the keeper is warned on her home screen and on its card. The warning names the booking and the most that it's over. It stays booked.
+- The booking form gives the earliest time that fits in each incubator that's in use, or says that there's none within 90 days. It starts with the booking's present time, or else the chosen incubator's earliest.
+- An incubator's card gives the fewest places that are free in each of the next six weeks, and lists every clutch and booking in it, with its owner and its times.
