@@ -286,8 +286,8 @@ test "the keeper is told when a failure comes too late for an accepted bill" wit
     yard.accept(id)
     _ = yard.break_down(yard.shed, Clock.now() - day * 20)
     expect yard.keeper.open_tab("/incubators").texts(css(".failure p")) == [
-      "Marans (ann): 6 developing then, 2 lost since",
-      "Marans (ann): 8 developing then, 3 lost since",
+      "Marans · ann: 6 developing then, 2 lost since",
+      "Marans · ann: 8 developing then, 3 lost since",
       "ann had already accepted the bill, so it still charges for 1 of those.",
     ]
   })

@@ -20,7 +20,7 @@ test "the keeper records a failure late, and it takes its place in the owner's s
     tab.click("This happened earlier")
     tab.type("When", "2027-02-18T03:00")
     tab.click("Record the failure")
-    expect tab.texts(css(".affected")) == ["Marans (ann): 6 developing then, 2 lost since"]
+    expect tab.texts(css(".affected")) == ["Marans · ann: 6 developing then, 2 lost since"]
 
     anns_tab = yard.ann.open_tab("/clutches/{id}")
     expect anns_tab.texts(css(".story strong"))
@@ -73,7 +73,7 @@ test "an incubator's failures and their waivers outlast putting it away" with te
     tab = yard.keeper.open_tab("/incubators")
     for target in ["Edit Shed", "In use", "Save"] { tab.click(target) }
     expect tab.is_visible("Not in use")
-    expect tab.texts(css(".affected")) == ["Marans (ann): 4 developing then, 4 lost since"]
+    expect tab.texts(css(".affected")) == ["Marans · ann: 4 developing then, 4 lost since"]
     expect yard.total(id) == 0
   })
 }

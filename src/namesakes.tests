@@ -27,7 +27,7 @@ fn with_owners(first: Str, second: Str) -> List<List<Text>> {
     owners.map(owner => "{owner} · Duck · 2 eggs · asked Mar 1"),
     owners,
     owners,
-    owners.map(owner => "Marans ({owner}): 6 developing then, 2 lost since"),
+    owners.map(owner => "Marans · {owner}: 6 developing then, 2 lost since"),
   ]
 }
 

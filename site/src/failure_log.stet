@@ -75,7 +75,7 @@ view FailureRow(failure: LoggedFailure) {
 view AffectedClutch(clutch: Affected) {
   <p class="muted affected">
     <a href="/clutches/{clutch.id}">{clutch.label}</a>
-    " ({owner_label(clutch.owner)}): {clutch.caught} developing then, {clutch.lost} lost since"
+    " · {owner_label(clutch.owner)}: {clutch.caught} developing then, {clutch.lost} lost since"
   </p>
   if clutch.not_waived > 0 {
     <p class="warning">
