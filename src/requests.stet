@@ -1,5 +1,6 @@
 // A neighbor asks for a place before bringing eggs. setting.stet turns the request into a clutch.
 import calls { Seen }
+import time { Date }
 import server/backend { Staff, Tx, User }
 import server/private_rows { Private }
 import ../share/birds { Bird }
@@ -15,7 +16,13 @@ import ./state { Label, Request, State }
 // Anyone may join, so this keeps one person from filling the keeper's screen.
 const max_requests = 5
 
-pub data Offer { label: Label, bird: Bird, egg_count: EggCount, note: Note = "" }
+pub data Offer {
+  label: Label,
+  bird: Bird,
+  egg_count: EggCount,
+  note: Note = "",
+  wished_day: Date? = none,
+}
 
 // Where and when the eggs were set, before their clutch was put back.
 pub data EarlierSetting { incubator_id: Text, at: Moment }
@@ -41,9 +48,9 @@ export query get(user: User, db: State, id: Text) -> ShownRequest {
 }
 
 fn shown(db: State, user: User, request: Opened<Request>) -> ShownRequest {
-  Request { label, bird, egg_count, note, prices, asked_at, refusal, .. } = request.row
+  Request { label, bird, egg_count, note, wished_day, prices, asked_at, refusal, .. } = request.row
   owner = Owner(db, request.owner_id)
-  offer = Offer { label, bird, egg_count, note }
+  offer = Offer { label, bird, egg_count, note, wished_day }
   was_set =
     request.row.was_set.map(it => EarlierSetting { incubator_id: it.incubator_id, at: it.at })
   may_remove = access.may_remove(user, request)
@@ -67,6 +74,7 @@ export mutation ask(
         bird: saved.bird,
         egg_count: saved.egg_count,
         note: saved.note,
+        wished_day: saved.wished_day,
       } == offer
   }
 
@@ -75,8 +83,17 @@ export mutation ask(
     fail calls.invalid("You can have {max_requests} requests at once. Withdraw one first.")
   }
 
-  Offer { label, bird, egg_count, note } = offer
-  request = Request { label, bird, egg_count, note, prices: db.prices, asked_at: tx.now }
+  Offer { label, bird, egg_count, note, wished_day } = offer
+  request = Request {
+    label,
+    bird,
+    egg_count,
+    note,
+    wished_day,
+    prices: db.prices,
+    asked_at: tx.now,
+  }
+
   id = tx.new_id()
   db.requests.insert(id, Private(user.id, request))
   id

@@ -135,6 +135,20 @@ test "a neighbor asks, and the keeper sets what they bring, and can undo that" w
   })
 }
 
+test "a neighbor names the day they'd like, and the keeper sees it" with test_tabs {
+  play(() => {
+    yard = Yard()
+    _ = yard.ask(2)
+    tab = yard.ann.open_tab("/ask")
+    tab.type("Breed or name", "Silkies")
+    tab.type("How many eggs", "7")
+    tab.type("Day you'd like, if you have one in mind", "2027-03-06")
+    tab.click("Send the request")
+    expect tab.texts(css(".wish")) == ["Would like Mar 6, 2027"]
+    expect yard.keeper.open_tab("/").texts(css(".wish")) == ["Would like Mar 6, 2027"]
+  })
+}
+
 test "a neighbor reads why they were declined, and dismisses it" with test_tabs {
   play(() => {
     yard = Yard()

@@ -1,5 +1,6 @@
 // What the server saves, and the rules that it follows. Rows are held in memory, and each change is
 // synced to a log on disk before the reply is sent.
+import time { Date }
 import server/members
 import server/private_rows { Private }
 import server/saved_state
@@ -39,6 +40,7 @@ pub data Request {
   asked_at: Moment,
   refusal: Text? = none,
   was_set: Setting? = none,
+  wished_day: Date? = none,
 }
 
 // `revision` goes up with each change.

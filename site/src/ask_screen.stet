@@ -36,6 +36,7 @@ view AskScreen() at "/ask" in Shell {
           on.input={@typed_count = value}
         />
       </div>
+      <Field label="Day you'd like, if you have one in mind" name="wished_day" type="date"/>
       <NoteField label="Note for the keeper, such as when you can bring them"/>
       if @typed_count.to_int() is some(number) and EggCount.of(number) is some(count) {
         <p id="estimate">{estimate(@current.prices, count)}</p>

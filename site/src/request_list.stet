@@ -34,6 +34,9 @@ view RequestRow(request: ShownRequest, is_keeper: Bool) {
         if is_keeper { "{owner_label(request.owner)} · " }
         "{describe_offer(request.offer)} · asked {locale.moment_date(request.asked_at, :month_and_day)}"
       </small>
+      if request.offer.wished_day is some(day) {
+        <small class="wish">"Would like {locale.date(day)}"</small>
+      }
       if request.refusal is some(reason) {
         <blockquote class="danger">"Declined. {reason}"</blockquote>
       } else if request.was_set is not none and not is_keeper {
