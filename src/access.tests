@@ -6,12 +6,14 @@ import ../share/fates { Fate }
 import ../share/money { Bill, Prices }
 import ./account { joined, signed_in }
 import ./bills
+import ./bookings
 import ./checks
 import ./clutches { Version }
 import ./incubators { add_incubator }
 import ./main { play }
 import ./people { id_of, invited }
-import ./setting
+import ./requests { Slot }
+import ./setting { Placing }
 import ./yard { Yard }
 
 // This fails if a neighbor can see or change what's another's, or use what's only for keepers. It
@@ -129,7 +131,7 @@ fn set_up_users(name: Str) -> Customer {
     staff_only: [
       "/_calls/people/*", "/_calls/bills/set_paid", "/_calls/checks/*", "/_calls/failures/*",
       "/_calls/incubators/*", "/_calls/requests/decline", "/_calls/setting/*",
-      "/_calls/terms/update",
+      "/_calls/terms/update", "/_calls/bookings/*",
     ],
     refused: [(signed_out, "/_calls/account/my_name")],
     leavers: [(leaver, keeper.new_call(Server.people.set_disabled(leaver_id, true)))],
@@ -144,6 +146,14 @@ fn add_records(keeper: TestClient, neighbor: TestClient, name: Str) {
   yard.accept(yard.finished_clutch(name))
   _ = (yard.finished_clutch(name), yard.ask(2, name), yard.set(1, name))
   yard.record(yard.set(1, name), :hatch, [:developing])
+  slot = Slot { incubator_id: porch, at: Clock.now() + day }
+  _ = keeper.send(Server.bookings.book_for(yard.ann_id, name, :duck, 2, slot))
+  arrived = yard.booked(2, shed, slot.at, name)
+  _ = keeper.send(Server.setting.set_requested(arrived, Placing {
+    egg_count: 2,
+    incubator_id: shed,
+  }))
+
   candled = yard.set(2, name)
   yard.record(candled, :candling, [:infertile, :developing])
   keeper.send(Server.checks.correct(yard.seen(candled), 0, [:lost, :developing], name))

@@ -46,9 +46,7 @@ fn developing_counts(staff: Staff, db: State) -> Map<Text, Int> {
 pub fn check_room(staff: Staff, db: State, id: Str, egg_count: Int) {
   claim succeeds == has_room(db, id, egg_count)
 
-  state.Incubator { name, capacity, is_in_use } = find(db, id)
-  if not is_in_use { fail calls.invalid("{name} isn't in use.") }
-
+  state.Incubator { name, capacity, .. } = find_in_use(db, id)
   room = capacity - (developing_counts(staff, db).get(id) else 0)
   if room <= 0 { fail calls.invalid("{name} is full.") }
   if egg_count > room { fail calls.invalid("{name} only has room for {room} more.") }
@@ -74,6 +72,12 @@ export mutation update(_: Staff, edit db: State, id: Text, change: Edit<Details>
 
 pub fn find(db: State, id: Str) -> state.Incubator {
   db.incubators.get(id) else fail calls.not_found("There's no such incubator.")
+}
+
+pub fn find_in_use(db: State, id: Str) -> state.Incubator {
+  incubator = find(db, id)
+  if not incubator.is_in_use { fail calls.invalid("{incubator.name} isn't in use.") }
+  incubator
 }
 
 pub type Incubators = store.Table<Text, state.Incubator>

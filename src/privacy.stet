@@ -1,6 +1,6 @@
-// Proves that a neighbor's replies don't depend on anyone else's requests, clutches or bills.
-// Nothing calls this code. Each function asks twice, and changes the secret in between. Add one
-// for each new export that a neighbor can call.
+// Proves that a neighbor's replies don't depend on anyone else's requests, clutches or bills. A
+// booking is part of its request. Nothing calls this code. Each function asks twice, and changes
+// the secret in between. Add one for each new export that a neighbor can call.
 import calls { Seen }
 import server/backend { Now, Tx, User }
 import server/private_rows { Private }
@@ -68,14 +68,15 @@ pub fn request_tells_nothing(
   edit db: State,
   user: User,
   secret: Secret,
+  now: Now,
   id: Text,
 ) -> ProofOnly<Bool> fails nothing {
   claim result
 
   if not is_hidden_from(user, db, secret) { return proof_only(true) }
-  before = outcome(() => requests.get(user, db, id))
+  before = outcome(() => requests.get(user, now, db, id))
   save(edit db, secret)
-  after = outcome(() => requests.get(user, db, id))
+  after = outcome(() => requests.get(user, now, db, id))
   proof_only(identical(before, after))
 }
 
@@ -90,16 +91,20 @@ pub fn clutch_tells_nothing(edit db: State, user: User, secret: Secret, id: Text
   proof_only(identical(before, after))
 }
 
-pub fn requests_tell_nothing(edit db: State, user: User, secret: Secret) -> ProofOnly<Bool>
-    fails nothing {
+pub fn requests_tell_nothing(
+  edit db: State,
+  user: User,
+  secret: Secret,
+  now: Now,
+) -> ProofOnly<Bool> fails nothing {
   claim result
 
   if not is_hidden_from(user, db, secret) { return proof_only(true) }
-  before = outcome(() => requests.list(user, db))
+  before = outcome(() => requests.list(user, now, db))
   spec rows_before = db.requests
   save(edit db, secret)
   proof same_rows_are_visible(rows_before, db.requests, user, secret.id)
-  after = outcome(() => requests.list(user, db))
+  after = outcome(() => requests.list(user, now, db))
   proof_only(identical(before, after))
 }
 

@@ -1,7 +1,7 @@
 // A neighbor asks for a place before bringing eggs. setting.stet turns the request into a clutch.
 import calls { Seen }
 import time { Date }
-import server/backend { Staff, Tx, User }
+import server/backend { Now, Staff, Tx, User }
 import server/private_rows { Private }
 import ../share/birds { Bird }
 import ../share/fates { EggCount }
@@ -10,8 +10,10 @@ import ./access
 import ./access { Opened }
 import ./account { Owner }
 import ./incubation { Note }
+import ./incubators
 import ./roles
-import ./state { Label, Request, State }
+import ./room
+import ./state { Booking, Label, Request, State }
 
 // Anyone may join, so this keeps one person from filling the keeper's screen.
 const max_requests = 5
@@ -27,6 +29,15 @@ pub data Offer {
 // Where and when the eggs were set, before their clutch was put back.
 pub data EarlierSetting { incubator_id: Text, at: Moment }
 
+// Where and when a place is booked.
+pub data Slot { incubator_id: Text, at: Moment }
+
+pub fn Slot.new(booking: Booking) -> Slot {
+  Slot { incubator_id: booking.incubator_id, at: booking.at }
+}
+
+pub data ShownBooking { slot: Slot, incubator: Text, is_missed: Bool }
+
 pub data ShownRequest {
   key id: Text,
   owner: Owner,
@@ -35,26 +46,43 @@ pub data ShownRequest {
   asked_at: Moment,
   refusal: Text?,
   was_set: EarlierSetting?,
+  booking: ShownBooking?,
   may_remove: Bool,
 }
 
 // Gives a neighbor's own requests, or everyone's to a keeper, oldest first.
-export query list(user: User, db: State) -> List<ShownRequest> {
-  access.visible(db.requests, user).map(request => shown(db, user, request))
+export query list(user: User, now: Now, db: State) -> List<ShownRequest> {
+  access.visible(db.requests, user).map(request => shown(db, user, request, now))
 }
 
-export query get(user: User, db: State, id: Text) -> ShownRequest {
-  shown(db, user, access.request(db, user, id))
+export query get(user: User, now: Now, db: State, id: Text) -> ShownRequest {
+  shown(db, user, access.request(db, user, id), now)
 }
 
-fn shown(db: State, user: User, request: Opened<Request>) -> ShownRequest {
+fn shown(db: State, user: User, request: Opened<Request>, now: Moment) -> ShownRequest {
   Request { label, bird, egg_count, note, wished_day, prices, asked_at, refusal, .. } = request.row
   owner = Owner(db, request.owner_id)
   offer = Offer { label, bird, egg_count, note, wished_day }
   was_set =
     request.row.was_set.map(it => EarlierSetting { incubator_id: it.incubator_id, at: it.at })
+  booking = request.row.booking.map(it => ShownBooking {
+    slot: Slot(it),
+    incubator: incubators.name_of(db.incubators, it.incubator_id),
+    is_missed: room.has_lapsed(it.at, now),
+  })
+
   may_remove = access.may_remove(user, request)
-  ShownRequest { id: request.id, owner, offer, prices, asked_at, refusal, was_set, may_remove }
+  ShownRequest {
+    id: request.id,
+    owner,
+    offer,
+    prices,
+    asked_at,
+    refusal,
+    was_set,
+    booking,
+    may_remove,
+  }
 }
 
 // allow(mass-assignment): The prices that were seen are only compared.
@@ -123,5 +151,5 @@ export mutation withdraw(user: User, edit db: State, id: Text) {
 
 export mutation decline(staff: Staff, edit db: State, id: Text, note: Note) {
   Opened { owner_id, row, .. } = access.request(db, User.of_staff(staff), id)
-  db.requests.put(id, Private(owner_id, Request { ..row, refusal: note }))
+  db.requests.put(id, Private(owner_id, Request { ..row, refusal: note, booking: none }))
 }

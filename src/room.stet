@@ -11,6 +11,8 @@ pub fn Use.eggs_at(self, at: Moment) -> Int {
   if @from <= at < @until { @eggs } else { 0 }
 }
 
+pub spec fn eggs_of(use: Use?, at: Moment) -> Int { use?.eggs_at(at) else 0 }
+
 // Among other uses, this cancels the original.
 pub fn Use.given_back(self) -> Use { Use { ..self, eggs: -@eggs } }
 

@@ -4,6 +4,7 @@ import server/http
 import ./account
 import ./account_mail
 import ./bills
+import ./bookings
 import ./checks
 import ./clutches
 import ./failures
@@ -27,6 +28,7 @@ pub fn config() -> http.Config {
 pub fn add(edit router: backend.Router) {
   account.add_routes(edit router)
   bills.add_routes(edit router)
+  bookings.add_routes(edit router)
   checks.add_routes(edit router)
   clutches.add_routes(edit router)
   failures.add_routes(edit router)

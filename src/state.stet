@@ -1,6 +1,7 @@
 // What the server saves, and the rules that it follows. Rows are held in memory, and each change is
 // synced to a log on disk before the reply is sent.
 import time { Date }
+import server/backend { Now }
 import server/members
 import server/private_rows { Private }
 import server/saved_state
@@ -12,6 +13,7 @@ import ./billing { Failure }
 import ./clutch_rules
 import ./incubation { Incubation, Note }
 import ./roles { Role }
+import ./room { Use }
 
 // A form shows the message that follows each `where`.
 pub type UserName = Text
@@ -29,8 +31,10 @@ pub type Label = Text
 
 pub data Setting { incubator_id: Text, at: Moment }
 
+pub data Booking { incubator_id: Text, at: Moment }
+
 // Once the keeper has declined it, `refusal` has her reason. A clutch that's put back has
-// `was_set`.
+// `was_set`. A booking that has lapsed stays, to show that it was missed.
 pub data Request {
   label: Label,
   bird: Bird,
@@ -41,6 +45,20 @@ pub data Request {
   refusal: Text? = none,
   was_set: Setting? = none,
   wished_day: Date? = none,
+  booking: Booking? = none,
+}
+
+pub fn Request.hold_in(self, incubator_id: Str, now: Moment) -> Use? {
+  // The rules and the code both call this, so only this claim would notice a mistake in it.
+  claim if @booking is some(made) and made.incubator_id == incubator_id and now < made.at + 24h {
+    result == room.hold(@bird, made.at, @egg_count)
+  } else {
+    result is none
+  }
+
+  booking = try @booking
+  if booking.incubator_id != incubator_id or room.has_lapsed(booking.at, now) { return none }
+  room.hold(@bird, booking.at, @egg_count)
 }
 
 // `revision` goes up with each change.
@@ -50,6 +68,19 @@ pub data Clutch {
   prices: Prices,
   incubation: Incubation,
   revision: Int = 1,
+}
+
+pub fn Clutch.stay_in(self, incubator_id: Str, now: Now) -> Use? {
+  // The rules and the code both call this, so only this claim would notice a mistake in it.
+  spec eggs = @incubation.eggs.count(egg => egg is :developing)
+  claim if @incubation.incubator_id == incubator_id and eggs > 0 {
+    result == room.stay(@bird, @incubation.set_at, eggs, now)
+  } else {
+    result is none
+  }
+
+  if @incubation.incubator_id != incubator_id or @incubation.is_finished() { return none }
+  room.stay(@bird, @incubation.set_at, @incubation.developing(), now)
 }
 
 // It keeps a copy of the failures that its clutch went through, to explain its waivers for good.
@@ -402,6 +433,12 @@ fn State.eggs_in(self, incubator_id: Str) -> Int {
 
 pub spec fn State.taken_places(self, incubator_id: Str) -> Int {
   @clutches.entries().sum(entry => places_taken(entry.1, incubator_id))
+}
+
+// How many eggs are expected in it at that time, whether they're developing now or booked.
+pub spec fn State.expected_eggs(self, incubator_id: Str, now: Now, at: Moment) -> Int {
+  @clutches.entries().sum(entry => room.eggs_of(inside(entry.1).stay_in(incubator_id, now), at))
+    + @requests.entries().sum(entry => room.eggs_of(inside(entry.1).hold_in(incubator_id, now), at))
 }
 
 // Only developing eggs take room.

@@ -1,4 +1,5 @@
-// The keeper often writes things up afterward, so she can say when each one happened.
+// The keeper often writes things up afterward, so she can say when each one happened. Only a
+// booking is for a time to come.
 import calls
 
 const a_year = 24h * 365
@@ -46,6 +47,27 @@ pub spec fn saved_time(given: Moment?, now: Moment) -> Moment {
 
 pub spec fn saved_minute(given: Moment?, now: Moment) -> Moment {
   saved_time(given, now).round_down(1m)
+}
+
+// ## Times ahead
+
+pub const booking_reach = 24h * 90
+
+pub fn minute_ahead(given: Moment, now: Moment) -> Moment {
+  claim succeeds == is_bookable(given.round_down(1m), now)
+  claim if succeeds { result == given.round_down(1m) }
+
+  at = given.round_down(1m)
+  if at < now.round_down(1m) { fail calls.invalid("That time has passed.", field: "at") }
+  if at > now + booking_reach {
+    fail calls.invalid("That's over 90 days ahead.", field: "at")
+  }
+
+  at
+}
+
+pub spec fn is_bookable(at: Moment, now: Moment) -> Bool {
+  now.round_down(1m) <= at <= now + 24h * 90
 }
 
 expect minute_of(none, Moment.epoch() + 119s) == Moment.epoch() + 1m

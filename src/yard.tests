@@ -1,16 +1,18 @@
 // What most scenes start from: a keeper with two incubators, and a neighbor called Ann.
 import calls { Edit, Seen }
-import server/scenarios { day, TestClient }
+import server/scenarios { day, TestClient, wait }
+import ../share/birds { Bird }
 import ../share/fates { CheckKind, EggCount, Fate }
 import ../share/money { Usd }
 import ./account { signed_in }
 import ./bills
+import ./bookings
 import ./checks
 import ./clutches { Detail, Version }
 import ./failures
 import ./incubators { add_incubator, Details }
 import ./people { invited }
-import ./requests { Offer }
+import ./requests { Offer, ShownRequest, Slot }
 import ./setting { Placing }
 import ./terms
 
@@ -29,9 +31,55 @@ pub fn Yard.set(self, egg_count: EggCount, label: Str = "Marans", at: Moment? = 
 }
 
 // Has Ann ask for a place, and returns the request's id.
-pub fn Yard.ask(self, egg_count: EggCount, label: Str = "Pekins") -> Text {
+pub fn Yard.ask(self, egg_count: EggCount, label: Str = "Pekins", bird: Bird = :duck) -> Text {
   prices = Seen.of(@ann.send(Server.terms.current()).prices)
-  @ann.send(Server.requests.ask(prices, Offer { label, bird: :duck, egg_count }))
+  @ann.send(Server.requests.ask(prices, Offer { label, bird, egg_count }))
+}
+
+// The same yard, with a new neighbor in Ann's place.
+pub fn Yard.of_neighbor(self, name: Str) -> Yard {
+  (ann, ann_id) = invited(name)
+  Yard { ..self, ann, ann_id }
+}
+
+// Waits for the next whole minute, and returns it.
+pub fn next_minute() -> Moment {
+  minute = Clock.now().round_up(1m)
+  wait_until(minute)
+  minute
+}
+
+pub fn wait_until(moment: Moment) { wait(moment - Clock.now()) }
+
+pub fn Yard.request(self, id: Str) -> ShownRequest { @keeper.send(Server.requests.get(id)) }
+
+pub fn Yard.slot(self, request_id: Str) -> Slot? { @request(request_id).booking?.slot }
+
+pub fn Yard.book(self, request_id: Str, incubator_id: Str, at: Moment) {
+  seen = Seen.of(@slot(request_id))
+  @keeper.send(Server.bookings.book(request_id, seen, Slot { incubator_id, at }))
+}
+
+// Has Ann ask for a place for chicken eggs, books it, and returns the request's id.
+pub fn Yard.booked(
+  self,
+  egg_count: EggCount,
+  incubator_id: Str,
+  at: Moment,
+  label: Str = "Silkies",
+) -> Text {
+  id = @ask(egg_count, label, :chicken)
+  @book(id, incubator_id, at)
+  id
+}
+
+pub fn Yard.cancel(self, request_id: Str) {
+  @keeper.send(Server.bookings.cancel(request_id, Seen.of(@slot(request_id))))
+}
+
+// What a booking or a setting is refused with, before the page rewrites its time.
+pub fn over_by(eggs: Int, incubator: Str, at: Moment) -> Text {
+  "{incubator} would be {eggs} over on {at}."
 }
 
 pub fn Yard.clutch(self, id: Str) -> Detail { @keeper.send(Server.clutches.get(id)) }

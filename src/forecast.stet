@@ -1,0 +1,53 @@
+// What's expected in each incubator, and whether there's room for more.
+import calls
+import server/backend { Now, Staff, User }
+import ./access
+import ./incubators
+import ./roles
+import ./room { Excess, Use }
+import ./state { State }
+
+// The stays of the eggs that are in it, and the holds of those that are booked.
+pub fn uses_of(staff: Staff, db: State, id: Str, now: Now) -> List<Use> {
+  require roles.is_keeper(staff.role)  // Anyone else would count only their own eggs.
+  claim every at: Moment { room.taken(result, at) == db.expected_eggs(id, now, at) }
+
+  user = User.of_staff(staff)
+  access.visible(db.clutches, user).filter_map(clutch => clutch.row.stay_in(id, now))
+    + access.visible(db.requests, user).filter_map(request => request.row.hold_in(id, now))
+}
+
+// A request's own booking never counts against it.
+pub fn without(uses: [Use], own: Use?) -> List<Use> {
+  claim every at: Moment {
+    room.taken(result, at) == room.taken(uses, at) - room.eggs_of(own, at)
+  }
+
+  if own is some(held) { uses + [held.given_back()] } else { uses }
+}
+
+pub fn check_hold(staff: Staff, db: State, id: Str, hold: Use, own: Use?, now: Now) {
+  claim succeeds == can_hold(db, id, hold, own, now)
+
+  incubator = incubators.find_in_use(db, id)
+  uses = without(uses_of(staff, db, id, now), own) + [hold]
+  if room.first_excess(uses, incubator.capacity, hold) is some(excess) {
+    fail refusal(incubator.name, excess)
+  }
+}
+
+pub spec fn can_hold(db: State, id: Str, hold: Use, own: Use?, now: Now) -> Bool {
+  db.incubators.row(id) is some(incubator) and incubator.is_in_use and every at: Moment {
+    if hold.from <= at < hold.until {
+      db.expected_eggs(id, now, at) - room.eggs_of(own, at) + hold.eggs <= incubator.capacity
+    }
+  }
+}
+
+// The server doesn't know the reader's time zone, so the page rewrites `when`.
+fn refusal(name: Str, excess: Excess) -> calls.CallError {
+  calls.invalid(`{incubator} would be {eggs} over on {when}.`)
+    .with_value("when", "{excess.at}")
+    .with_value("eggs", "{excess.eggs}")
+    .with_value("incubator", name)
+}
