@@ -1,11 +1,14 @@
 import tasks
 import server/scenarios { day, kill, start, wait }
 import ../share/fates { Fate }
+import ./incubators
 import ./main { play }
 import ./people { id_of, invited }
-import ./setting
+import ./setting { Placing }
 import ./terms { set_prices }
 import ./yard { next_minute, over_by, wait_until, Yard }
+import ./checks
+import ./clutches
 
 with scenarios
 
@@ -194,5 +197,110 @@ test "when two keepers book the last places at once, just one is saved" {
     for i, id in ids {
       expect (yard.slot(id) is not none) == (replies[i].status() == 200)
     }
+  })
+}
+
+// ## Setting eggs around a booking
+
+test "new eggs can't take a promised place, but can have the rest, or be gone in time" {
+  play(() => {
+    yard = Yard()
+    (bos_yard, today) = (yard.of_neighbor("bo"), next_minute())
+    id = yard.booked(20, yard.shed, today + day * 20)
+    (chicken, quail) = (bos_yard.ask(10, bird: :chicken), bos_yard.ask(10, bird: :quail))
+    refusal = over_by(6, "Shed", today + day * 20)
+    expect bos_yard.set(10) fails e and e.message == refusal
+    expect yard.set_requested(chicken, 10, yard.shed) fails e and e.message == refusal
+    expect yard.book(quail, yard.shed, today + day) fails e and e.message == refusal
+
+    match each(0..6) {
+      0 => _ = bos_yard.set(4)
+      1 => _ = yard.set_requested(quail, 10, yard.shed)
+      2 => _ = bos_yard.set(10, at: today - day * 3)
+      way => {
+        match way {
+          3 => yard.ann.send(Server.requests.withdraw(id))
+          4 => yard.keeper.send(Server.requests.decline(id, ""))
+          else => yard.cancel(id)
+        }
+
+        _ = bos_yard.set(10)
+      }
+    }
+  })
+}
+
+test "eggs that come 23 hours late still fit, at the prices that their owner saw" {
+  play(() => {
+    yard = Yard()
+    (bos, today) = (yard.of_neighbor("bo").ask(6, bird: :chicken), next_minute())
+    id = yard.booked(6, yard.porch, today + day)
+    yard.book(bos, yard.porch, today + day * 25)
+    set_prices(yard.keeper, 3, 9)
+    wait_until(today + day + 23h)
+    expect yard.set_requested(id, 7, yard.porch) fails e
+      and e.message == "Porch only has room for 6 more."
+    expect yard.total(yard.set_requested(id, 6, yard.porch)) == 3.00
+    expect yard.ann.send(Server.requests.list()).is_empty()
+    expect yard.keeper.send(Server.incubators.list()).map(place => place.developing) == [0, 6]
+  })
+}
+
+test "a booking keeps new eggs out until it lapses" {
+  play(() => {
+    yard = Yard()
+    (bos_porch, today) = (Yard { ..yard.of_neighbor("bo"), shed: yard.porch }, next_minute())
+    _ = yard.booked(6, yard.porch, today + day)
+    wait_until(today + day * 2 - 1m)
+    expect bos_porch.set(1) fails e and e.message == over_by(1, "Porch", today + day * 2 - 1m)
+    wait_until(today + day * 2)
+    _ = bos_porch.set(1)
+  })
+}
+
+test "a booking in one incubator is no excuse for taking a promised place in another" {
+  play(() => {
+    (yard, today) = (Yard(), next_minute())
+    (id, _) = (yard.booked(6, yard.shed, today), yard.booked(1, yard.porch, today + day))
+    expect yard.set_requested(id, 6, yard.porch) fails e
+      and e.message == over_by(1, "Porch", today + day)
+  })
+}
+
+test "a move, an undo, a correction and setting put-back eggs all come before a booking" {
+  play(() => {
+    (yard, today) = (Yard(), next_minute())
+    porch = Yard { ..yard, shed: yard.porch }
+    (moved, checked, left) = (yard.set(1), porch.set(2), porch.set(1))
+    yard.record(checked, :candling, [:lost, :lost])
+    yard.move(left, yard.shed)
+    yard.keeper.send(Server.setting.put_back(yard.seen(porch.set(1))))
+    [put_back] = yard.ann.send(Server.requests.list()) else never
+    id = yard.booked(6, yard.porch, today + day)
+
+    yard.move(moved, yard.porch)
+    yard.keeper.send(Server.setting.undo_move(yard.seen(left)))
+    yard.keeper.send(Server.checks.correct(yard.seen(checked), 0, [:lost, :developing], ""))
+    yard.keeper.send(Server.checks.undo_last(yard.seen(checked)))
+    _ = yard.set_requested(put_back.id, 2, yard.porch)
+    expect yard.keeper.send(Server.incubators.list()).map(place => place.developing) == [0, 6]
+    expect yard.slot(id)?.at == today + day
+  })
+}
+
+test "of a booking and a setting that want the same places at once, just one is saved" {
+  play(() => {
+    yard = Yard()
+    (id, another_keeper) = (yard.ask(6), invited("di", :keeper).0)
+    slot = Slot { incubator_id: yard.porch, at: Clock.now() + day }
+    placing = Placing { egg_count: 1, incubator_id: yard.porch }
+    replies = simulate(only: [], () => tasks.map_index(2, i => if i == 0 {
+      yard.keeper.post_call(Server.bookings.book(id, Seen.of(none), slot))
+    } else {
+      another_keeper.post_call(Server.setting.set_eggs(yard.ann_id, "Marans", :chicken, placing))
+    }))
+
+    expect replies.count(reply => reply.status() == 200) == 1
+    expect (yard.slot(id) is none) != yard.ann.send(Server.clutches.list()).is_empty()
   })
 }

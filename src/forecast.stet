@@ -44,6 +44,27 @@ pub spec fn can_hold(db: State, id: Str, hold: Use, own: Use?, now: Now) -> Bool
   }
 }
 
+// `stay` is that of new eggs, which are about to be set.
+pub fn check_stay(staff: Staff, db: State, id: Str, stay: Use, own: Use?, now: Now) {
+  claim succeeds == can_stay(db, id, stay, own, now)
+
+  (incubator, was) = (incubators.find(db, id), uses_of(staff, db, id, now))
+  uses = without(was, own) + [stay]
+  if room.first_excess(uses, incubator.capacity, stay, allowed: was) is some(excess) {
+    fail refusal(incubator.name, excess)
+  }
+}
+
+// At no time would the incubator be over by more than it already is.
+pub spec fn can_stay(db: State, id: Str, stay: Use, own: Use?, now: Now) -> Bool {
+  db.incubators.row(id) is some(incubator) and every at: Moment {
+    was = db.expected_eggs(id, now, at)
+    if stay.from <= at < stay.until {
+      was - room.eggs_of(own, at) + stay.eggs <= max(incubator.capacity, was)
+    }
+  }
+}
+
 // The server doesn't know the reader's time zone, so the page rewrites `when`.
 fn refusal(name: Str, excess: Excess) -> calls.CallError {
   calls.invalid(`{incubator} would be {eggs} over on {when}.`)

@@ -8,9 +8,11 @@ import ../share/money { Prices }
 import ./access
 import ./access { Opened }
 import ./clutches { change_clutch, changeable, changes_only, Version }
+import ./forecast
 import ./incubation { Incubation }
 import ./incubators
 import ./roles
+import ./room { Use }
 import ./state { Clutch, Label, Request, Setting, State }
 import ./timing { minute_of }
 
@@ -30,7 +32,11 @@ export mutation set_eggs(
     is_set(db, result, owner_id, label, bird, db.prices, placing, tx.now)
   }
 
-  claim succeeds == ((old db).names.row(owner_id) is not none and can_set(old db, placing, tx.now))
+  claim succeeds
+    == ((old db).names.row(owner_id) is not none
+      and can_set(old db, placing, tx.now)
+      and fits_ahead(old db, bird, placing, none, tx.now))
+
   claim if succeeds { adds_only(old db, db, result) }
 
   if not db.names.has(owner_id) {
@@ -38,6 +44,7 @@ export mutation set_eggs(
   }
 
   incubation = begin(staff, db, placing, tx.now)
+  check_ahead(staff, db, bird, incubation, none, tx.now)
   id = tx.new_id()
   db.clutches.insert(id, Private(owner_id, Clutch { label, bird, prices: db.prices, incubation }))
   id
@@ -62,7 +69,15 @@ export mutation set_requested(
     succeeds
       == ((old db).saved_request(request_id) is some(asked)
         and asked.refusal is none
-        and can_set(old db, placing, tx.now))
+        and can_set(old db, placing, tx.now)
+        and (asked.was_set is not none
+          or fits_ahead(
+            old db,
+            asked.bird,
+            placing,
+            asked.hold_in(placing.incubator_id, tx.now),
+            tx.now,
+          )))
   }
 
   claim if succeeds { adds_only(old db, db, result) }
@@ -72,6 +87,12 @@ export mutation set_requested(
   if refusal is not none { fail calls.invalid("That request has been declined.") }
 
   incubation = begin(staff, db, placing, tx.now)
+
+  // Eggs that were put back are already developing, so they come before any booking.
+  if row.was_set is none {
+    check_ahead(staff, db, bird, incubation, row.hold_in(placing.incubator_id, tx.now), tx.now)
+  }
+
   id = tx.new_id()
   db.clutches.insert(id, Private(owner_id, Clutch { label, bird, prices, incubation }))
   db.requests.remove(request_id)
@@ -81,6 +102,11 @@ export mutation set_requested(
 spec fn can_set(db: State, placing: Placing, now: Moment) -> Bool {
   incubators.has_room(db, placing.incubator_id, placing.egg_count)
     and timing.is_recent(placing.at, now)
+}
+
+spec fn fits_ahead(db: State, bird: Bird, placing: Placing, own: Use?, now: Now) -> Bool {
+  stay = room.stay(bird, timing.saved_minute(placing.at, now), placing.egg_count, now)
+  forecast.can_stay(db, placing.incubator_id, stay, own, now)
 }
 
 spec fn adds_only(before: State, after: State, id: Str) -> Bool {
@@ -113,6 +139,11 @@ fn begin(staff: Staff, db: State, placing: Placing, now: Moment) -> Incubation {
   Placing { egg_count, incubator_id, at } = placing
   incubators.check_room(staff, db, incubator_id, egg_count)
   Incubation(egg_count, incubator_id, minute_of(at, now))
+}
+
+fn check_ahead(staff: Staff, db: State, bird: Bird, added: Incubation, own: Use?, now: Now) {
+  stay = room.stay(bird, added.set_at, added.eggs.size, now)
+  forecast.check_stay(staff, db, added.incubator_id, stay, own, now)
 }
 
 // Turns a clutch back into a request, so that it can be set again at the same prices, in the same

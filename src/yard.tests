@@ -73,6 +73,10 @@ pub fn Yard.booked(
   id
 }
 
+pub fn Yard.set_requested(self, request_id: Str, egg_count: EggCount, incubator_id: Str) -> Text {
+  @keeper.send(Server.setting.set_requested(request_id, Placing { egg_count, incubator_id }))
+}
+
 pub fn Yard.cancel(self, request_id: Str) {
   @keeper.send(Server.bookings.cancel(request_id, Seen.of(@slot(request_id))))
 }
