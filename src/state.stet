@@ -378,6 +378,73 @@ pub State is saved_state.Stored {
     paid_in_order = payments.all_changes(before.payments, (id, _, _) => bills.has(id))
     kept_payments = tx.keeps_rule("only an accepted bill is marked as paid", paid_in_order)
     proved require kept_payments
+
+    // A neighbor can't edit a request at all, by the rule above on requests that wait.
+    booked_by_keeper = is_keeper
+      or requests.all_changes(before.requests, (_, was, now) => new_booking(was, now) is none)
+    kept_bookers = tx.keeps_rule("only a keeper makes or changes a booking", booked_by_keeper)
+    proved require kept_bookers
+
+    same_eggs = requests.all_changes(before.requests, (_, old_row, new_row) => {
+      if_edited(
+        old_row,
+        new_row,
+        (was, now) => now.bird == was.bird and now.egg_count == was.egg_count,
+      )
+    })
+
+    kept_eggs = tx.keeps_rule("a request keeps its bird and its count of eggs", same_eggs)
+    proved require kept_eggs
+
+    only_waiting = requests.all_changes(before.requests, (_, _, new_row) => {
+      stored = new_row else return true
+      Request { booking, refusal, was_set, .. } = inside(stored)
+      booking is none or (refusal is none and was_set is none)
+    })
+
+    kept_unbooked = tx.keeps_rule("a declined or put-back request has no booking", only_waiting)
+    proved require kept_unbooked
+
+    same_bookings = requests.all_changes(before.requests, (_, old_row, new_row) => {
+      new_row is none or booking_of(new_row) == booking_of(old_row)
+    })
+
+    booked_alone = same_bookings
+      or (clutches.all_changes(before.clutches, (_, _, _) => false)
+        and bills.all_changes(before.bills, (_, _, _) => false)
+        and payments.all_changes(before.payments, (_, _, _) => false)
+        and failures.all_changes(before.failures, (_, _, _) => false)
+        and prices == before.prices)
+    kept_free = tx.keeps_rule("a booking changes no clutch, bill or price", booked_alone)
+    proved require kept_free
+
+    holds_fit = requests.all_changes(before.requests, (_, old_row, new_row) => {
+      (incubator_id, hold) = new_booking(old_row, new_row) else return true
+      incubator = incubators.get(incubator_id) else return false
+      incubator.is_in_use
+        and is_whole_minute(hold.from)
+        and tx.now.round_down(1m) <= hold.from <= tx.now + 24h * 90
+        and room.first_excess(after.uses_of(incubator_id, tx.now), incubator.capacity, hold) is none
+    })
+
+    kept_holds = tx.keeps_rule(
+      "a booking is for the next 90 days, and needs room throughout in an incubator that's in use",
+      holds_fit,
+    )
+    proved require kept_holds
+
+    is_set_again = not requests.all_old_rows(before.requests, row => inside(row).was_set is none)
+    stays_fit = is_set_again or clutches.all_changes(before.clutches, (_, old_row, new_row) => {
+      (none, some(stored)) = (old_row, new_row) else return true
+      id = inside(stored).incubation.incubator_id
+      incubator = incubators.get(id) else return false
+      stay = inside(stored).stay_in(id, tx.now) else return true
+      was = before.uses_of(id, tx.now)
+      room.first_excess(after.uses_of(id, tx.now), incubator.capacity, stay, allowed: was) is none
+    })
+
+    kept_promises = tx.keeps_rule("new eggs never take a promised place", stays_fit)
+    proved require kept_promises
   }
 
   // These run after every change too, and a new release tests them on all the rows that it finds.
@@ -435,6 +502,15 @@ pub spec fn State.taken_places(self, incubator_id: Str) -> Int {
   @clutches.entries().sum(entry => places_taken(entry.1, incubator_id))
 }
 
+fn State.uses_of(self, incubator_id: Str, now: Now) -> List<Use> {
+  claim every at: Moment {
+    room.taken(result, at) == @expected_eggs(incubator_id, now, at)
+  }
+
+  @clutches.all().values().filter_map(row => inside(row).stay_in(incubator_id, now))
+    + @requests.all().values().filter_map(row => inside(row).hold_in(incubator_id, now))
+}
+
 // How many eggs are expected in it at that time, whether they're developing now or booked.
 pub spec fn State.expected_eggs(self, incubator_id: Str, now: Now, at: Moment) -> Int {
   @clutches.entries().sum(entry => room.eggs_of(inside(entry.1).stay_in(incubator_id, now), at))
@@ -456,6 +532,16 @@ fn arrival(old_row: Private<Clutch>?, new_row: Private<Clutch>?) -> (Text, Momen
   }
 
   (incubator_id, there_since)
+}
+
+fn booking_of(row: Private<Request>?) -> Booking? { inside(try row).booking }
+
+// The incubator and the hold, if this change made a booking or changed one.
+fn new_booking(old_row: Private<Request>?, new_row: Private<Request>?) -> (Text, Use)? {
+  request = inside(try new_row)
+  booking = try request.booking
+  if booking_of(old_row) == booking { return none }
+  (booking.incubator_id, room.hold(request.bird, booking.at, request.egg_count))
 }
 
 fn is_whole_minute(at: Moment) -> Bool { at.micros() % 60_000_000 == 0 }

@@ -440,3 +440,96 @@ test "each change to a clutch raises its revision" {
   expect rule_against_change(clutch => { clutch.eggs[0] = :developing }, revision: each(0, 1))
     == "each change to a clutch raises its revision"
 }
+
+// ## Bookings
+
+// It's for chicken eggs, in the shed.
+fn booked_request(egg_count: EggCount, at: Moment) -> Request {
+  Request { ..inside(request_of("ann")), egg_count, booking: Booking { incubator_id: "shed", at } }
+}
+
+fn rule_against_booking(request: Request, besides: fn(edit State)) -> Text? {
+  broken_rule(sample_state(), "hen", Role.keeper.rank(), current => {
+    current.requests.put("another", Private("ann", request))
+    besides(edit current)
+  })
+}
+
+test "only a keeper makes or changes a booking" {
+  (id, booked) = (each("asked", "another"), Private("ann", booked_request(2, on_day(1))))
+  expect keeper_may(current => current.requests.put(id, booked))
+  expect not is_allowed("ann", current => current.requests.put(id, booked))
+
+  is_ann = each(true, false)
+  changed = each(request_of("ann"), Private("ann", booked_request(2, on_day(2))))
+  expect may_edit(inside(booked), is_ann, current => current.requests.put("asked", changed))
+    == not is_ann
+}
+
+test "a request keeps its bird and its count of eggs" {
+  was = booked_request(2, on_day(1))
+  changed = Private("ann", each(Request { ..was, egg_count: 3 }, Request { ..was, bird: :goose }))
+  expect not may_edit(was, false, current => current.requests.put("asked", changed))
+}
+
+test "a declined or put-back request has no booking" {
+  booked = booked_request(2, on_day(1))
+  request = each(Request { ..booked, refusal: "No." }, Request { ..booked, was_set: first_setting })
+  expect rule_against_booking(request, _ => {}) == "a declined or put-back request has no booking"
+}
+
+test "a booking changes no clutch, bill or price" {
+  broken = rule_against_booking(booked_request(2, on_day(1)), current => match each(0..4) {
+    0 => current.clutches.put("new", Private("ann", hatched_clutch()))
+    1 => current.payments.put("accepted", Moment.epoch())
+    2 => current.failures.put("1", outage)
+    else => current.prices = raised_prices
+  })
+
+  expect broken == "a booking changes no clutch, bill or price"
+}
+
+test "a booking is for the next 90 days, and needs room throughout in an incubator that's in use" {
+  // Two of the shed's twelve places are taken until day 23.
+  for (eggs, at) in [(10, on_day(0)), (12, on_day(23)), (12, on_day(90))] {
+    expect rule_against_booking(booked_request(eggs, at), _ => {}) is none
+  }
+
+  for (eggs, at) in [
+    (11, on_day(23) - 1m),
+    (1, on_day(0) - 1m),
+    (1, on_day(90) + 1m),
+    (1, on_day(1) + 1s),
+  ] {
+    expect rule_against_booking(booked_request(eggs, at), _ => {}) is not none
+  }
+
+  put_away = Incubator { name: "Shed", capacity: 12, is_in_use: false }
+  later = Private("ann", booked_request(2, on_day(50)))
+  request = booked_request(11, on_day(30))
+  expect rule_against_booking(request, current => current.incubators.put("shed", put_away))
+    is not none
+  expect rule_against_booking(request, current => current.requests.put("asked", later)) is not none
+}
+
+// The shed holds twelve, and has two eggs and a booking for this many.
+fn rule_against_setting(eggs: EggCount, booked: EggCount, request: Request) -> Text? {
+  var before = sample_state()
+  before.requests.put("promised", Private("ann", booked_request(booked, on_day(5))))
+  before.requests.put("asked", Private("ann", request))
+  broken_rule(before, "hen", Role.keeper.rank(), current => {
+    current.requests.remove("asked")
+    current.clutches.put("added", Private("ann", clutch_of(eggs)))
+  })
+}
+
+test "new eggs never take a promised place" {
+  (rule, waiting) = ("new eggs never take a promised place", copy inside(request_of("ann")))
+  expect rule_against_setting(4, 6, waiting) is none
+  expect rule_against_setting(5, 6, waiting) == rule
+  expect rule_against_setting(5, 6, Request { ..waiting, was_set: first_setting }) is none
+
+  // The shed is already over, and these eggs have three places of their own.
+  expect rule_against_setting(3, 9, booked_request(3, on_day(0))) is none
+  expect rule_against_setting(4, 9, booked_request(3, on_day(0))) == rule
+}
