@@ -131,7 +131,7 @@ fn set_up_users(name: Str) -> Customer {
     staff_only: [
       "/_calls/people/*", "/_calls/bills/set_paid", "/_calls/checks/*", "/_calls/failures/*",
       "/_calls/incubators/*", "/_calls/requests/decline", "/_calls/setting/*",
-      "/_calls/terms/update", "/_calls/bookings/*",
+      "/_calls/terms/update", "/_calls/bookings/*", "/_calls/outlook/*",
     ],
     refused: [(signed_out, "/_calls/account/my_name")],
     leavers: [(leaver, keeper.new_call(Server.people.set_disabled(leaver_id, true)))],

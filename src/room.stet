@@ -122,3 +122,53 @@ pub fn first_excess(uses: [Use], capacity: Int, during: Use, allowed: [Use] = []
 
   none
 }
+
+// Finds the first time, from the start of `wanted` through `latest`, when a hold of that many eggs
+// and that length would fit.
+pub fn earliest_fit(uses: [Use], capacity: Int, wanted: Use, latest: Moment) -> Moment? {
+  spec room_left = capacity - wanted.eggs
+  require wanted.from < wanted.until
+  claim if result is some(found) {
+    wanted.from <= found <= latest
+      and stays_within(uses, room_left, found, found + (wanted.until - wanted.from))
+  }
+
+  claim every earlier: Moment {
+    if wanted.from <= earlier <= latest and (result is none or earlier < (result else latest)) {
+      not stays_within(uses, room_left, earlier, earlier + (wanted.until - wanted.from))
+    }
+  }
+
+  length = wanted.until - wanted.from
+  var start = wanted.from, at = wanted.from
+  while start <= latest {
+    if at >= start + length { return start }
+    next = next_change(uses, at, start + length)
+    if count_taken(uses, at) + wanted.eggs > capacity { start = next }
+    at = next
+  }
+
+  none
+}
+
+spec fn stays_within(uses: [Use], limit: Int, from: Moment, until: Moment) -> Bool {
+  every at: Moment { if from <= at < until { taken(uses, at) <= limit } }
+}
+
+// Adds the uses up, into stretches that follow one another from `from` until the last use ends.
+pub fn totals(uses: [Use], from: Moment) -> List<Use> {
+  end = uses.map(use => use.until).max() else return []
+  var stretches = List<Use>(), at = from
+  while at < end {
+    until = next_change(uses, at, end)
+    stretches.push(Use { eggs: count_taken(uses, at), from: at, until })
+    at = until
+  }
+
+  stretches
+}
+
+// The stretches are those that `totals` gave.
+pub fn most_taken(stretches: [Use], from: Moment, until: Moment) -> Int {
+  stretches.filter(it => it.from < until and from < it.until).map(it => it.eggs).max() else 0
+}

@@ -10,6 +10,7 @@ import ./clutches
 import ./failures
 import ./incubators
 import ./namesakes
+import ./outlook
 import ./people
 import ./requests
 import ./reset
@@ -34,6 +35,7 @@ pub fn add(edit router: backend.Router) {
   failures.add_routes(edit router)
   incubators.add_routes(edit router)
   namesakes.add_routes(edit router)
+  outlook.add_routes(edit router)
   people.add_routes(edit router)
   requests.add_routes(edit router)
   reset.add_routes(edit router)

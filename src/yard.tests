@@ -14,6 +14,7 @@ import ./incubators { add_incubator, Details }
 import ./people { invited }
 import ./requests { Offer, ShownRequest, Slot }
 import ./setting { Placing }
+import ./state { Capacity }
 import ./terms
 
 pub data Yard { keeper: TestClient, ann: TestClient, ann_id: Text, shed: Text, porch: Text }
@@ -99,10 +100,17 @@ pub fn Yard.move(self, id: Str, incubator_id: Str, at: Moment? = none) {
 }
 
 pub fn Yard.put_away(self, incubator_id: Str) {
+  @edit_incubator(incubator_id, was => Details { ..was, is_in_use: false })
+}
+
+pub fn Yard.resize(self, incubator_id: Str, capacity: Capacity) {
+  @edit_incubator(incubator_id, was => Details { ..was, capacity })
+}
+
+fn Yard.edit_incubator(self, incubator_id: Str, change: fn(Details) -> Details) {
   listed = @keeper.send(Server.incubators.list())
   was = (listed.first_where(place => place.id == incubator_id) else panic("not listed")).details
-  change = Edit.of(was, Details { ..was, is_in_use: false })
-  _ = @keeper.send(Server.incubators.update(incubator_id, change))
+  _ = @keeper.send(Server.incubators.update(incubator_id, Edit.of(was, change(was))))
 }
 
 // Records a failure, and returns its id.
