@@ -51,6 +51,7 @@ main:has(> .reading) { max-width: 48rem }
 .reading .cards { --egg-width: 2.3rem; grid-template-columns: minmax(0, 1fr) }
 .columns { --column-width: 21rem; align-items: start }
 blockquote { margin: 0; padding: 0; border: 0; font-style: italic; white-space: pre-line }
+.booking { margin: 0.2rem 0 0 }
 .list small { white-space: normal }
 .lines { display: grid; grid-template-columns: 1fr; gap: 0.6rem; margin: 0 }
 .lines > div { display: flex; justify-content: space-between; gap: 1rem }

@@ -65,10 +65,7 @@ pub spec fn can_stay(db: State, id: Str, stay: Use, own: Use?, now: Now) -> Bool
   }
 }
 
-// The server doesn't know the reader's time zone, so the page rewrites `when`.
+// The server doesn't know the reader's time zone, so the page rewrites the message's last word.
 fn refusal(name: Str, excess: Excess) -> calls.CallError {
-  calls.invalid(`{incubator} would be {eggs} over on {when}.`)
-    .with_value("when", "{excess.at}")
-    .with_value("eggs", "{excess.eggs}")
-    .with_value("incubator", name)
+  calls.invalid("{name} would be {excess.eggs} over on {excess.at}.").with_code("over")
 }

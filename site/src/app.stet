@@ -5,6 +5,7 @@ import site
 import ./account_screen
 import ./ask_screen
 import ./bills_screen
+import ./booking_screens
 import ./check_screens
 import ./clutch_screen
 import ./clutches_screen

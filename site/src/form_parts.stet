@@ -23,10 +23,10 @@ pub view FormButtons(accept: Str, on.cancel) {
   </footer>
 }
 
-pub view BirdField() {
+pub view BirdField(...select) {
   <label>
     "Bird"
-    <select name="bird">
+    <select name="bird" ...>
       for bird in Bird.all {
         <option value={bird.name}>"{bird.label} ({bird.days} days)"</option>
       }

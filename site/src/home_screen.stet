@@ -23,7 +23,10 @@ view HomeScreen() at "/" in Shell {
       <p>{locale.date(clock.today, :full)}</p>
     </hgroup>
     if @is_keeper {
-      <a class="button primary" href="/set-eggs"><Icon name={icons.plus}/>"Set eggs"</a>
+      <div class="row">
+        <a class="button" href="/book"><Icon name={icons.calendar_plus}/>"Book a place"</a>
+        <a class="button primary" href="/set-eggs"><Icon name={icons.plus}/>"Set eggs"</a>
+      </div>
     } else {
       <a class="button primary" href="/ask"><Icon name={icons.plus}/>"Ask for a place"</a>
     }

@@ -1,9 +1,12 @@
 // Requests for a place, as their owner sees them, and as the keeper does.
 import avatar { Avatar }
 import locale
-import ../../src/requests { Offer, ShownRequest }
+import ../../share/schedule { Schedule }
+import ../../src/requests { Offer, ShownBooking, ShownRequest, Slot }
+import ./clock { day_of }
 import ./form_parts { FormButtons, FormDialog, NoteField }
 import ./owners { owner_label }
+import ./wording { short_date, short_time }
 
 pub view RequestSection(heading: Str, listed: List<ShownRequest>, is_keeper: Bool = false) {
   if not listed.is_empty() {
@@ -20,6 +23,12 @@ pub fn describe_offer(offer: Offer) -> Text {
   "{offer.bird.label} · {offer.egg_count.with_noun("egg", "eggs")}"
 }
 
+// It's none unless the request has a booking that hasn't lapsed.
+pub fn live_slot(request: ShownRequest) -> Slot? {
+  booking = try request.booking
+  if booking.is_missed { none } else { booking.slot }
+}
+
 view RequestRow(request: ShownRequest, is_keeper: Bool) {
   live label = request.offer.label
   var is_declining = false
@@ -30,6 +39,7 @@ view RequestRow(request: ShownRequest, is_keeper: Bool) {
     }
     <div>
       <strong>{@label}</strong>
+      if is_keeper and request.was_set is not none { " " <span class="badge put-back">"Put back"</span> }
       <small>
         if is_keeper { "{owner_label(request.owner)} · " }
         "{describe_offer(request.offer)} · asked {locale.moment_date(request.asked_at, :month_and_day)}"
@@ -37,6 +47,7 @@ view RequestRow(request: ShownRequest, is_keeper: Bool) {
       if request.offer.wished_day is some(day) {
         <small class="wish">"Would like {locale.date(day)}"</small>
       }
+      if request.booking is some(booking) { <BookingNote booking={booking} offer={request.offer}/> }
       if request.refusal is some(reason) {
         <blockquote class="danger">"Declined. {reason}"</blockquote>
       } else if request.was_set is not none and not is_keeper {
@@ -50,6 +61,9 @@ view RequestRow(request: ShownRequest, is_keeper: Bool) {
         <button class="ghost" aria-label="Decline {@label}" on.click={@is_declining = true}>
           "Decline"
         </button>
+        if request.was_set is none {
+          <a class="button" aria-label="Book {@label}" href="/book/{request.id}">"Book"</a>
+        }
         <a class="button" aria-label="Set {@label}" href="/set-eggs/{request.id}">"Set them"</a>
       </span>
     } else if request.may_remove {
@@ -72,6 +86,19 @@ view RequestRow(request: ShownRequest, is_keeper: Bool) {
       <DeclineDialog request={request} on.close={@is_declining = false}/>
     }
   </li>
+}
+
+view BookingNote(booking: ShownBooking, offer: Offer) {
+  live at = booking.slot.at
+  live due = Schedule { bird: offer.bird, set_on: day_of(@at) }.date_of(:hatch)
+
+  if booking.is_missed {
+    <p class="booking warning">"Missed the booking for {short_time(@at)}."</p>
+  } else {
+    <p class="booking success">
+      "Booked. Bring them on {short_time(@at)}, and they'd be due on {short_date(@due)}."
+    </p>
+  }
 }
 
 view DeclineDialog(request: ShownRequest, on.close) {

@@ -72,7 +72,7 @@ view SetRequestedScreen(request_id: Text) at "/set-eggs/{request_id}" in Shell {
 }
 
 // Two neighbors may have the same name, so each is shown with their address.
-view OwnerField(everyone: List<Person>) {
+pub view OwnerField(everyone: List<Person>) {
   var search = ""
   live options = everyone
     .filter(person => not person.is_disabled)

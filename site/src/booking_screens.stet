@@ -1,0 +1,117 @@
+// The keeper's forms for booking a place.
+import calls
+import locale
+import router
+import ../../share/birds { Bird }
+import ../../share/fates { EggCount }
+import ../../src/bookings
+import ../../src/outlook { Opening }
+import ../../src/people
+import ../../src/requests { Slot }
+import ./form_parts { BirdField, Field, FormButtons }
+import ./layout { KeeperOnly, Shell }
+import ./owners { owner_label }
+import ./refusals { in_local_time }
+import ./request_list { describe_offer, live_slot }
+import ./setting_screens { OwnerField }
+import ./wording { short_time }
+
+view BookRequestScreen(request_id: Text) at "/book/{request_id}" in KeeperOnly {
+  live request = await Server.requests.get(request_id)
+  live offer = @request.offer
+  live openings = Server.outlook.openings(@offer.bird, @offer.egg_count, request_id)
+  live decision = calls.deciding_on(@request.booking?.slot)
+
+  <title>"Book a place"</title>
+  <hgroup>
+    <h1>"Book {@offer.label}"</h1>
+    <p>"{owner_label(@request.owner)} · {describe_offer(@offer)}"</p>
+  </hgroup>
+  if @openings is some(openings) {
+    <form
+      class="card reading"
+      on.submit={
+        await Server.bookings.book(request_id, @decision.seen, form) catch e { fail in_local_time(e) }
+        router.replace("/")
+      }
+    >
+      if @offer.wished_day is some(day) { <p class="wish">"Would like {locale.date(day)}"</p> }
+      if not @offer.note.is_blank() { <blockquote>{@offer.note}</blockquote> }
+      <Openings openings={openings}/>
+      <SlotFields openings={openings} booked={live_slot(@request)}/>
+      <FormButtons accept="Save the booking" on.cancel={router.push("/")}/>
+    </form>
+  }
+}
+
+view BookNeighborScreen() at "/book" in Shell {
+  live everyone = await Server.people.list()
+  var bird = Bird.chicken
+  var egg_count: EggCount? = none
+  live latest = Server.outlook.openings(@bird, @egg_count else 1, none)
+  live openings = calls.keep_previous(@latest)
+
+  <title>"Book a place"</title>
+  <hgroup>
+    <h1>"Book a place"</h1>
+    <p>"For a neighbor who hasn't asked. They get a request, at today's prices."</p>
+  </hgroup>
+  <form
+    class="card reading"
+    on.submit={
+      _ = await Server.bookings.book_for(form) catch e { fail in_local_time(e) }
+      router.replace("/")
+    }
+  >
+    <OwnerField everyone={@everyone}/>
+    <Field label="Breed or name" name="label" required autocomplete="off"/>
+    <div class="pair">
+      <BirdField on.change={@bird = Bird.from_name(value) else @bird}/>
+      <Field
+        label="How many eggs"
+        name="egg_count"
+        inputmode="numeric"
+        required
+        on.input={@egg_count = EggCount.of(value.trim().to_int() else 0)}
+      />
+    </div>
+    if @openings.value is some(openings) {
+      if @egg_count is not none { <Openings openings={openings}/> }
+      <SlotFields openings={openings}/>
+    }
+    <FormButtons accept="Save the booking" on.cancel={router.push("/")}/>
+  </form>
+}
+
+view Openings(openings: List<Opening>) {
+  <ul class="list openings" aria-label="Earliest times">
+    for opening in openings {
+      <li>
+        if opening.earliest is some(at) {
+          "{opening.incubator} has room from {short_time(at)}."
+        } else {
+          <span class="muted">"{opening.incubator} has no room for these within 90 days."</span>
+        }
+      </li>
+    }
+  </ul>
+}
+
+// Until she enters a time, it follows the earliest, which may be the present minute.
+view SlotFields(openings: List<Opening>, booked: Slot? = none) {
+  var chosen_id: Text? = none
+  live chosen = openings.first_where(it => it.incubator_id == @chosen_id) else openings.first()
+
+  <div class="pair">
+    <div>
+      <label>
+        "Incubator"
+        <select name="incubator_id" value={booked?.incubator_id} on.change={@chosen_id = value} required>
+          for opening in openings { <option value={opening.incubator_id}>{opening.incubator}</option> }
+        </select>
+      </label>
+      if openings.is_empty() { <small><a href="/incubators">"Add an incubator"</a> " first."</small> }
+    </div>
+    <Field label="When" name="at" type="datetime-local" value={booked?.at else @chosen?.earliest} required/>
+  </div>
+}

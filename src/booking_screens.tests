@@ -1,0 +1,129 @@
+// Bookings, through the page. Each scene's day 0 is Monday, March 1, at 9:01.
+import test_tabs { BrowserTab, css, open_blank_tab }
+import server/scenarios { becomes_true, day, wait }
+import ./account { sign_in_by_form }
+import ./incubators { add_incubator }
+import ./main { play }
+import ./requests { Slot }
+import ./setting
+import ./yard { next_minute, wait_until, Yard }
+
+with scenarios, test_tabs
+
+// Times have a narrow space before AM.
+fn lines(tab: BrowserTab, selector: Str) -> List<Text> {
+  tab.texts(css(selector)).map(text => text.replace("\u{202f}", " "))
+}
+
+test "the form offers the earliest times, says why it refuses, and the owner sees the booking" {
+  play(() => {
+    yard = Yard()
+    (bos_yard, today) = (yard.of_neighbor("bo"), next_minute())
+    _ = (bos_yard.set(20, at: today - day * 10), yard.ask(10, "Silkies", :chicken))
+    tab = yard.keeper.open_tab("/")
+    tab.click("Book Silkies")
+    expect lines(tab, ".openings li") == [
+      "Shed has room from Sun, Mar 14 at 9:01 AM.",
+      "Porch has no room for these within 90 days.",
+    ]
+    expect tab.value("When") == "2027-03-14T09:01"
+
+    tab.type("When", "2027-03-06T09:01")
+    tab.click("Save the booking")
+    expect lines(tab, ".form-error") == ["Shed would be 6 over on Sat, Mar 6 at 9:01 AM."]
+    tab.type("When", "2027-03-14T09:01")
+    tab.click("Save the booking")
+    expect tab.address() == "/"
+    expect lines(yard.ann.open_tab("/"), ".booking")
+      == ["Booked. Bring them on Sun, Mar 14 at 9:01 AM, and they'd be due on Sun, Apr 4."]
+    expect bos_yard.ann.open_tab("/").count(css(".booking")) == 0
+  })
+}
+
+test "a refusal gives the reader's own time" {
+  play(() => {
+    (yard, today) = (Yard(), next_minute())
+    shelf = add_incubator(yard.keeper, "Top shelf", 6)
+    (_, id) = (yard.booked(6, shelf, today + day * 5), yard.ask(2))
+    tab = open_blank_tab()
+    tab.set_time_zone("Pacific/Honolulu")
+    tab.visit("/book/{id}")
+    sign_in_by_form(tab, "keeper", "a-password")
+    tab.type("Incubator", "Top shelf")
+    expect tab.value("When") == "2027-03-29T23:01"
+    tab.type("When", "2027-03-03T12:00")
+    tab.click("Save the booking")
+    expect lines(tab, ".form-error") == ["Top shelf would be 2 over on Fri, Mar 5 at 11:01 PM."]
+  })
+}
+
+test "an offer of the present minute can still be taken once the form has been open a while" {
+  play(() => {
+    (yard, today) = (Yard(), next_minute())
+    id = yard.ask(2)
+    tab = yard.keeper.open_tab("/book/{id}")
+    wait(3m + 10s)
+    tab.click("Save the booking")
+    expect yard.slot(id) == Slot { incubator_id: yard.shed, at: today + 3m }
+  })
+}
+
+test "the keeper books for a neighbor who hasn't asked, and the offers follow the eggs" {
+  play(() => {
+    (yard, today) = (Yard(), next_minute())
+    _ = yard.of_neighbor("bo").booked(20, yard.shed, today + day * 22)
+    tab = yard.keeper.open_tab("/")
+    tab.click("Book a place")
+    tab.type("Whose eggs", "an")
+    tab.click("ann (ann@example.com)")
+    tab.type("Breed or name", "Jumbos")
+    expect lines(tab, ".openings li") == []
+    tab.type("How many eggs", "7")
+    expect lines(tab, ".openings li")[0].starts_with("Shed has room from Fri, Apr 16")
+    tab.type("Bird", "Coturnix quail (18 days)")
+    expect lines(tab, ".openings li")[0].starts_with("Shed has room from Mon, Mar 1 ")
+
+    tab.type("When", "2027-03-03T10:00")
+    tab.click("Save the booking")
+    expect lines(tab, ".form-error")[0].starts_with("Shed would be 3 over on Tue, Mar 23")
+    tab.type("When", "2027-03-02T08:00")
+    tab.click("Save the booking")
+    anns_tab = yard.ann.open_tab("/")
+    expect lines(anns_tab, ".requests small") == ["Coturnix quail · 7 eggs · asked Mar 1"]
+    expect lines(anns_tab, ".booking")
+      == ["Booked. Bring them on Tue, Mar 2 at 8:00 AM, and they'd be due on Sat, Mar 20."]
+  })
+}
+
+test "a put-back request is marked, and has no button to book it" {
+  play(() => {
+    yard = Yard()
+    _ = yard.ask(2)
+    yard.keeper.send(Server.setting.put_back(yard.seen(yard.set(3))))
+    tab = yard.keeper.open_tab("/")
+    expect lines(tab, ".requests li:last-child .badge") == ["Put back"]
+      and tab.count(css(".put-back")) == 1
+    expect tab.is_visible("Book Pekins") and not tab.is_visible("Book Marans")
+  })
+}
+
+test "open screens show both sides that a booking was missed, and it can be booked again" {
+  play(() => {
+    (yard, today) = (Yard(), next_minute())
+    id = yard.booked(6, yard.porch, today + day)
+    wait_until(today + day * 2 - 1m)
+    (tab, anns_tab) = (yard.keeper.open_tab("/"), yard.ann.open_tab("/"))
+    expect lines(anns_tab, ".booking")[0].starts_with("Booked.")
+    wait(1m + 3s)
+    for reader in [tab, anns_tab] {
+      expect lines(reader, ".requests .booking")
+        == ["Missed the booking for Tue, Mar 2 at 9:01 AM."]
+    }
+
+    tab.click("Book Silkies")
+    tab.type("When", "2027-03-05T17:30")
+    tab.click("Save the booking")
+    expect yard.slot(id)?.incubator_id == yard.shed
+    expect becomes_true(2s, () => lines(anns_tab, ".booking")[0].starts_with("Booked."))
+  })
+}
