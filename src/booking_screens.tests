@@ -127,3 +127,91 @@ test "open screens show both sides that a booking was missed, and it can be book
     expect becomes_true(2s, () => lines(anns_tab, ".booking")[0].starts_with("Booked."))
   })
 }
+
+// ## Arrivals
+
+test "booked arrivals join the chores in order, and stop waiting for a place" {
+  play(() => {
+    (yard, today) = (Yard(), next_minute())
+    _ = yard.booked(6, yard.porch, today + day * 9)
+    tab = yard.keeper.open_tab("/")
+    expect lines(tab, ".chores small") == ["ann · Chicken · 6 eggs · Porch"]
+    expect not tab.is_visible("Waiting for a place")
+
+    _ = (yard.set(2), yard.ask(2), yard.booked(1, yard.shed, today + 3h, "Later"))
+    _ = yard.booked(1, yard.shed, today + 2h, "Sooner")
+    tab.reload()
+    expect lines(tab, ".chores li > div > a:first-child") == [
+      "Arriving at 11:01 AM: Sooner",
+      "Arriving at 12:01 PM: Later",
+      "First candling: Marans",
+      "Arriving at 9:01 AM: Silkies",
+    ]
+    expect lines(tab, ".chores .badge") == ["Today", "Today", "Mon, Mar 8", "Wed, Mar 10"]
+    expect lines(tab, ".requests strong") == ["Pekins"]
+  })
+}
+
+test "setting an arrival starts with its incubator and count, which can be changed" {
+  play(() => {
+    (yard, today) = (Yard(), next_minute())
+    _ = (yard.booked(4, yard.porch, today), yard.booked(2, yard.porch, today + day, "Others"))
+    tab = yard.keeper.open_tab("/")
+    tab.click(css(".chores li:first-child > div > a"))
+    expect tab.value("How many eggs") == "4"
+    tab.type("How many eggs", "5")
+    tab.click("Set the eggs")
+    expect lines(tab, ".form-error") == ["Porch would be 1 over on Tue, Mar 2 at 9:01 AM."]
+    tab.type("Incubator", "Shed (room for 24)")
+    tab.click("Set the eggs")
+    expect tab.is_visible("ann · Chicken · Shed") and tab.count(css(".fate")) == 5
+  })
+}
+
+test "the form for eggs with no request also says when they'd take a promised place" {
+  play(() => {
+    (yard, today) = (Yard(), next_minute())
+    _ = yard.booked(20, yard.shed, today + day * 20)
+    tab = yard.keeper.open_tab("/set-eggs")
+    tab.type("Whose eggs", "an")
+    tab.click("ann (ann@example.com)")
+    tab.type("Breed or name", "Marans")
+    tab.type("How many eggs", "10")
+    tab.click("Set the eggs")
+    expect lines(tab, ".form-error") == ["Shed would be 6 over on Sun, Mar 21 at 9:01 AM."]
+  })
+}
+
+test "the keeper changes a booking from her chores, and then cancels or declines it" {
+  play(() => {
+    (yard, today) = (Yard(), next_minute())
+    id = yard.booked(6, yard.porch, today + day * 5)
+    tab = yard.keeper.open_tab("/")
+    for target in ["Booking for Silkies", "Change the booking"] { tab.click(target) }
+    expect tab.value("When") == "2027-03-06T09:01"
+    tab.type("When", "2027-03-07T09:01")
+    tab.click("Save the booking")
+    expect yard.slot(id) == Slot { incubator_id: yard.porch, at: today + day * 6 }
+
+    tab.click("Booking for Silkies")
+    if each(true, false) {
+      for target in ["Cancel the booking", "Cancel it"] { tab.click(target) }
+      expect tab.is_visible("Book Silkies")
+    } else {
+      for target in ["Decline the eggs", "Decline them"] { tab.click(target) }
+      expect tab.is_visible("Remove Silkies")
+    }
+
+    expect tab.count(css(".chores, .booking")) == 0 and yard.slot(id) is none
+  })
+}
+
+test "an owner withdraws a booked request from her own screen" {
+  play(() => {
+    yard = Yard()
+    _ = yard.booked(6, yard.porch, Clock.now() + day)
+    tab = yard.keeper.open_tab("/")
+    yard.ann.open_tab("/").click("Withdraw Silkies")
+    expect becomes_true(2s, () => tab.count(css(".chores")) == 0)
+  })
+}

@@ -152,7 +152,9 @@ pub fn earliest_fit(uses: [Use], capacity: Int, wanted: Use, latest: Moment) -> 
 }
 
 spec fn stays_within(uses: [Use], limit: Int, from: Moment, until: Moment) -> Bool {
-  every at: Moment { if from <= at < until { taken(uses, at) <= limit } }
+  every at: Moment {
+    if from <= at < until { taken(uses, at) <= limit }
+  }
 }
 
 // Adds the uses up, into stretches that follow one another from `from` until the last use ends.

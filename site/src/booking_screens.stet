@@ -31,7 +31,9 @@ view BookRequestScreen(request_id: Text) at "/book/{request_id}" in KeeperOnly {
     <form
       class="card reading"
       on.submit={
-        await Server.bookings.book(request_id, @decision.seen, form) catch e { fail in_local_time(e) }
+        await Server.bookings.book(request_id, @decision.seen, form) catch e {
+          fail in_local_time(e)
+        }
         router.replace("/")
       }
     >
@@ -59,6 +61,7 @@ view BookNeighborScreen() at "/book" in Shell {
   <form
     class="card reading"
     on.submit={
+      // allow(unchecked-edit): This adds a request, and replaces nothing.
       _ = await Server.bookings.book_for(form) catch e { fail in_local_time(e) }
       router.replace("/")
     }
@@ -106,12 +109,27 @@ view SlotFields(openings: List<Opening>, booked: Slot? = none) {
     <div>
       <label>
         "Incubator"
-        <select name="incubator_id" value={booked?.incubator_id} on.change={@chosen_id = value} required>
-          for opening in openings { <option value={opening.incubator_id}>{opening.incubator}</option> }
+        <select
+          name="incubator_id"
+          value={booked?.incubator_id}
+          on.change={@chosen_id = value}
+          required
+        >
+          for opening in openings {
+            <option value={opening.incubator_id}>{opening.incubator}</option>
+          }
         </select>
       </label>
-      if openings.is_empty() { <small><a href="/incubators">"Add an incubator"</a> " first."</small> }
+      if openings.is_empty() {
+        <small><a href="/incubators">"Add an incubator"</a> " first."</small>
+      }
     </div>
-    <Field label="When" name="at" type="datetime-local" value={booked?.at else @chosen?.earliest} required/>
+    <Field
+      label="When"
+      name="at"
+      type="datetime-local"
+      value={booked?.at else @chosen?.earliest}
+      required
+    />
   </div>
 }

@@ -5,17 +5,19 @@ import ../../share/fates { Tally }
 import ../../share/schedule { Step }
 import ../../src/clutches { Summary }
 import ../../src/incubators
-import ../../src/requests { ShownRequest }
+import ../../src/requests { ShownBooking, ShownRequest }
+import ./arrivals { ArrivalRow }
 import ./clock
 import ./clutch_card { ClutchSection }
 import ./overfill_warning { OverfillWarning }
 import ./owners { owner_label }
 import ./progress { is_incubating, next_step, schedule_of }
-import ./request_list { RequestSection }
+import ./request_list { live_slot, RequestSection }
 import ./wording { dollars, short_date }
 
 pub view KeeperHome(listed: List<Summary>, asked: List<ShownRequest>) {
   live incubating = listed.filter(is_incubating)
+  live booked = asked.filter(request => live_slot(request) is not none)
   live places = Server.incubators.list()
 
   if @places is some(places) {
@@ -23,10 +25,12 @@ pub view KeeperHome(listed: List<Summary>, asked: List<ShownRequest>) {
   }
   if listed.is_empty() { <FirstSteps/> } else { <Figures listed={listed}/> }
   <div class="columns">
-    if not @incubating.is_empty() { <Chores incubating={@incubating}/> }
+    if not @incubating.is_empty() or not @booked.is_empty() {
+      <Chores incubating={@incubating} booked={@booked}/>
+    }
     <RequestSection
       heading="Waiting for a place"
-      listed={asked.filter(request => request.refusal is none)}
+      listed={asked.filter(request => request.refusal is none and live_slot(request) is none)}
       is_keeper={true}
     />
   </div>
@@ -72,32 +76,50 @@ fn hatch_rate(listed: [Summary]) -> Text {
   if fertile == 0 { "–" } else { locale.percent(F64(eggs.hatched) / F64(fertile)) }
 }
 
-data Chore { clutch: Summary, step: Step, due: Date }
+type Job = check(Summary, Step) | arrival(ShownRequest, ShownBooking)
 
-fn Chore.new(clutch: Summary, today: Date) -> Chore {
+data Chore { key id: Text, job: Job, due: Date }
+
+fn next_check(clutch: Summary, today: Date) -> Chore {
   step = next_step(clutch, today)
-  Chore { clutch, step, due: schedule_of(clutch).date_of(step) }
+  Chore { id: clutch.id, job: :check(clutch, step), due: schedule_of(clutch).date_of(step) }
 }
 
-view Chores(incubating: List<Summary>) {
-  live chores = incubating.map(clutch => Chore(clutch, clock.today)).sorted_by(chore => chore.due)
+// They're in order of time, which a chore's date doesn't give.
+fn arrivals_among(asked: [ShownRequest]) -> List<Chore> {
+  booked = asked.filter_map(request => (request, try request.booking))
+  booked.sorted_by(((_, booking)) => booking.slot.at).map(((request, booking)) => {
+    Chore { id: request.id, job: :arrival(request, booking), due: clock.day_of(booking.slot.at) }
+  })
+}
+
+view Chores(incubating: List<Summary>, booked: List<ShownRequest>) {
+  live checks = incubating.map(clutch => next_check(clutch, clock.today))
+  live chores = (@checks + arrivals_among(booked)).sorted_by(chore => chore.due)
 
   <section>
     <h2>"Next to do"</h2>
     <ul class="list chores">
-      for chore in @chores key chore.clutch.id {
-        <li>
-          <div>
-            <a href="/clutches/{chore.clutch.id}/record/{chore.step.kind.name}">
-              "{chore.step.label}: {chore.clutch.label}"
-            </a>
-            <small>"{owner_label(chore.clutch.owner)} · {chore.clutch.incubator}"</small>
-          </div>
-          <DueBadge due={chore.due}/>
-        </li>
+      for chore in @chores {
+        match chore.job {
+          :check(clutch, step) => <CheckRow clutch={clutch} step={step} due={chore.due}/>
+          :arrival(request, booking) => <ArrivalRow request={request} booking={booking}>
+            <DueBadge due={chore.due}/>
+          </ArrivalRow>
+        }
       }
     </ul>
   </section>
+}
+
+view CheckRow(clutch: Summary, step: Step, due: Date) {
+  <li>
+    <div>
+      <a href="/clutches/{clutch.id}/record/{step.kind.name}">"{step.label}: {clutch.label}"</a>
+      <small>"{owner_label(clutch.owner)} · {clutch.incubator}"</small>
+    </div>
+    <DueBadge due={due}/>
+  </li>
 }
 
 view DueBadge(due: Date) {

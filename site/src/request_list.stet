@@ -39,7 +39,9 @@ view RequestRow(request: ShownRequest, is_keeper: Bool) {
     }
     <div>
       <strong>{@label}</strong>
-      if is_keeper and request.was_set is not none { " " <span class="badge put-back">"Put back"</span> }
+      if is_keeper and request.was_set is not none {
+        " " <span class="badge put-back">"Put back"</span>
+      }
       <small>
         if is_keeper { "{owner_label(request.owner)} · " }
         "{describe_offer(request.offer)} · asked {locale.moment_date(request.asked_at, :month_and_day)}"
@@ -101,7 +103,7 @@ view BookingNote(booking: ShownBooking, offer: Offer) {
   }
 }
 
-view DeclineDialog(request: ShownRequest, on.close) {
+pub view DeclineDialog(request: ShownRequest, on.close) {
   <FormDialog heading="Decline the eggs from {owner_label(request.owner)}" on.close={on.close()}>
     <form
       on.submit={

@@ -9,7 +9,8 @@ import ../../src/setting
 import ./form_parts { BirdField, Field, FormButtons, IncubatorField, WhenField }
 import ./layout { Shell }
 import ./owners { owner_label }
-import ./request_list { describe_offer }
+import ./refusals { in_local_time }
+import ./request_list { describe_offer, live_slot }
 
 view SetEggsScreen() at "/set-eggs" in Shell {
   live everyone = await Server.people.list()
@@ -24,7 +25,7 @@ view SetEggsScreen() at "/set-eggs" in Shell {
     class="card reading"
     on.submit={
       // allow(unchecked-edit): This adds a clutch, and replaces nothing.
-      id = await Server.setting.set_eggs(form)
+      id = await Server.setting.set_eggs(form) catch e { fail in_local_time(e) }
       router.push("/clutches/{id}")
     }
   >
@@ -53,7 +54,7 @@ view SetRequestedScreen(request_id: Text) at "/set-eggs/{request_id}" in Shell {
     class="card reading"
     on.submit={
       // allow(unchecked-edit): The request's count is only a suggestion.
-      id = await Server.setting.set_requested(request_id, form)
+      id = await Server.setting.set_requested(request_id, form) catch e { fail in_local_time(e) }
       router.replace("/clutches/{id}")
     }
   >
@@ -65,7 +66,10 @@ view SetRequestedScreen(request_id: Text) at "/set-eggs/{request_id}" in Shell {
       value={@request.offer.egg_count}
       required
     />
-    <IncubatorField places={@places} suggested={@request.was_set?.incubator_id}/>
+    <IncubatorField
+      places={@places}
+      suggested={@request.was_set?.incubator_id else live_slot(@request)?.incubator_id}
+    />
     <WhenField suggested={@request.was_set?.at}/>
     <FormButtons accept="Set the eggs" on.cancel={router.push("/")}/>
   </form>

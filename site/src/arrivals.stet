@@ -1,0 +1,53 @@
+// A booked arrival, among the keeper's chores.
+import calls
+import icons { Icon }
+import locale
+import widgets/dialog
+import widgets/menus
+import ../../src/bookings
+import ../../src/requests { ShownBooking, ShownRequest }
+import ./owners { owner_label }
+import ./request_list { DeclineDialog, describe_offer }
+
+// Its children are the badge that says which day.
+pub view ArrivalRow(request: ShownRequest, booking: ShownBooking, children: view()) {
+  live label = request.offer.label
+  live decision = calls.deciding_on(some(booking.slot))
+  var is_declining = false
+
+  action cancel() {
+    skip if running
+
+    detail = "Their request goes back to waiting for a place."
+    if await dialog.confirm(
+      "Cancel the booking for {@label}?",
+      detail,
+      accept: "Cancel it",
+      decline: "Keep it",
+      is_destructive: true,
+    ) {
+      await Server.bookings.cancel(request.id, @decision.seen)
+    }
+  }
+
+  <li>
+    <div>
+      <a href="/set-eggs/{request.id}">
+        "Arriving at {locale.moment_time(booking.slot.at)}: {@label}"
+      </a>
+      <small>
+        "{owner_label(request.owner)} · {describe_offer(request.offer)} · {booking.incubator}"
+      </small>
+    </div>
+    <menus.Menu class="icon ghost" aria-label="Booking for {@label}">
+      view label() { <Icon name={icons.ellipsis}/> }
+      <menus.MenuLink href="/book/{request.id}">"Change the booking"</menus.MenuLink>
+      <menus.MenuItem on.click={cancel()}>"Cancel the booking"</menus.MenuItem>
+      <menus.MenuItem on.click={@is_declining = true}>"Decline the eggs"</menus.MenuItem>
+    </menus.Menu>
+    children()
+    if @is_declining {
+      <DeclineDialog request={request} on.close={@is_declining = false}/>
+    }
+  </li>
+}
