@@ -215,3 +215,67 @@ test "an owner withdraws a booked request from her own screen" {
     expect becomes_true(2s, () => tab.count(css(".chores")) == 0)
   })
 }
+
+// ## Warnings
+
+// Returns the warnings on the keeper's home screen, which have to be those on the porch's card too.
+fn warnings(yard: Yard) -> List<Text> {
+  tab = yard.keeper.open_tab("/")
+  at_home = lines(tab, ".at-risk")
+  tab.click("Incubators")
+  expect lines(tab, ".card:nth-child(2) .at-risk") == at_home
+    and tab.count(css(".at-risk")) == at_home.size
+  tab.close()
+  at_home
+}
+
+test "the keeper is warned of a booking whose incubator is over or put away, and it stays booked" {
+  play(() => {
+    yard = Yard()
+    (bos_yard, today) = (yard.of_neighbor("bo"), next_minute())
+    _ = yard.booked(6, yard.porch, today + day * 5)
+    bos = bos_yard.set(6, at: today - day * 10)
+    booking = "Silkies from ann is booked for Sat, Mar 6 at 9:01 AM"
+    yard.move(bos, yard.porch)
+    expect warnings(yard) == ["{booking}, but Porch will be up to 6 over."]
+    anns_tab = yard.ann.open_tab("/")
+    expect lines(anns_tab, ".booking")[0].starts_with("Booked.")
+      and anns_tab.count(css(".at-risk")) == 0
+
+    yard.keeper.send(Server.setting.undo_move(yard.seen(bos)))
+    expect warnings(yard) == []
+    yard.resize(yard.porch, 4)
+    expect warnings(yard) == ["{booking}, but Porch will be up to 2 over."]
+    yard.put_away(yard.porch)
+    expect warnings(yard) == ["{booking}, but Porch is put away, and will be up to 2 over."]
+    yard.resize(yard.porch, 6)
+    expect warnings(yard) == ["{booking}, but Porch is put away."]
+  })
+}
+
+test "a booking in an incubator that's put away doesn't slip into another" {
+  play(() => {
+    yard = Yard()
+    id = yard.booked(6, yard.porch, Clock.now() + day)
+    yard.put_away(yard.porch)
+    tab = yard.keeper.open_tab("/")
+    for target in [css(".at-risk a"), "Save the booking"] { tab.click(target) }
+    expect tab.is_visible("Choose one of the options.")
+      and yard.slot(id)?.incubator_id == yard.porch
+    tab.type("Incubator", "Shed")
+    tab.click("Save the booking")
+    expect yard.slot(id)?.incubator_id == yard.shed and tab.count(css(".at-risk")) == 0
+  })
+}
+
+test "a warning comes to an open screen when overdue eggs stay another day" {
+  play(() => {
+    (yard, today) = (Yard(), next_minute())
+    _ = Yard { ..yard, shed: yard.porch }.set(2, at: today - day * 24 + 1m)
+    _ = yard.booked(6, yard.porch, today + 1m)
+    tab = yard.keeper.open_tab("/")
+    expect tab.count(css(".at-risk")) == 0
+    wait(1m + 3s)
+    expect lines(tab, ".at-risk")[0].ends_with("Porch will be up to 2 over.")
+  })
+}

@@ -2,6 +2,8 @@
 import icons { Icon }
 import ../../src/failures
 import ../../src/incubators { Incubator }
+import ../../src/outlook { Outlook }
+import ./booking_warnings { BookingWarnings }
 import ./failure_log { FailureDialog, FailureLog }
 import ./incubator_forms { IncubatorEditor, NewIncubatorDialog }
 import ./layout { Shell }
@@ -9,6 +11,7 @@ import ./overfill_warning { OverfillWarning }
 
 view IncubatorsScreen() at "/incubators" in Shell {
   live listed = await Server.incubators.list()
+  live outlooks = await Server.outlook.list()
   live logged = await Server.failures.list()
   var is_adding = false
 
@@ -23,13 +26,19 @@ view IncubatorsScreen() at "/incubators" in Shell {
     <p class="empty">"Add an incubator, and you can set eggs in it."</p>
   }
   <ul class="cards">
-    for incubator in @listed { <IncubatorCard incubator={incubator}/> }
+    for incubator in @listed {
+      <IncubatorCard
+        incubator={incubator}
+        ahead={@outlooks.first_where(it => it.incubator_id == incubator.id)}
+      />
+    }
   </ul>
   <FailureLog logged={@logged}/>
   if @is_adding { <NewIncubatorDialog on.close={@is_adding = false}/> }
 }
 
-view IncubatorCard(incubator: Incubator) {
+// A new incubator may come a moment before its outlook does.
+view IncubatorCard(incubator: Incubator, ahead: Outlook?) {
   live details = incubator.details
   var is_editing = false
   var has_failed = false
@@ -46,6 +55,7 @@ view IncubatorCard(incubator: Incubator) {
     ></progress>
     <p class="muted room">"{incubator.developing} of {@details.capacity} places taken"</p>
     <OverfillWarning incubator={incubator}/>
+    if ahead is some(known) { <BookingWarnings ahead={known}/> }
     <div class="row">
       <button aria-label="Record a failure of {@details.name}" on.click={@has_failed = true}>
         <Icon name={icons.zap_off}/>"Record a failure"

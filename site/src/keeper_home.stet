@@ -5,8 +5,10 @@ import ../../share/fates { Tally }
 import ../../share/schedule { Step }
 import ../../src/clutches { Summary }
 import ../../src/incubators
+import ../../src/outlook
 import ../../src/requests { ShownBooking, ShownRequest }
 import ./arrivals { ArrivalRow }
+import ./booking_warnings { BookingWarnings }
 import ./clock
 import ./clutch_card { ClutchSection }
 import ./overfill_warning { OverfillWarning }
@@ -19,9 +21,13 @@ pub view KeeperHome(listed: List<Summary>, asked: List<ShownRequest>) {
   live incubating = listed.filter(is_incubating)
   live booked = asked.filter(request => live_slot(request) is not none)
   live places = Server.incubators.list()
+  live outlooks = Server.outlook.list()
 
   if @places is some(places) {
     for place in places { <OverfillWarning incubator={place}/> }
+  }
+  if @outlooks is some(outlooks) {
+    for ahead in outlooks { <BookingWarnings ahead={ahead}/> }
   }
   if listed.is_empty() { <FirstSteps/> } else { <Figures listed={listed}/> }
   <div class="columns">
