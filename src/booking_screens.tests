@@ -1,6 +1,7 @@
 // Bookings, through the page. Each scene's day 0 is Monday, March 1, at 9:01.
 import test_tabs { BrowserTab, css, open_blank_tab }
 import server/scenarios { becomes_true, day, wait }
+import ../share/fates { Fate }
 import ./account { sign_in_by_form }
 import ./incubators { add_incubator }
 import ./main { play }
@@ -277,5 +278,34 @@ test "a warning comes to an open screen when overdue eggs stay another day" {
     expect tab.count(css(".at-risk")) == 0
     wait(1m + 3s)
     expect lines(tab, ".at-risk")[0].ends_with("Porch will be up to 2 over.")
+  })
+}
+
+// ## An incubator's card
+
+test "a card gives the places that are free in each coming week, and whose eggs take the rest" {
+  play(() => {
+    yard = Yard()
+    (bos_yard, today) = (yard.of_neighbor("bo"), next_minute())
+    _ = yard.finished_clutch("Gone")
+    bos = bos_yard.set(21, at: today - day * 10)
+    yard.record(bos, :candling, [:infertile] + List.filled(20, Fate.developing))
+    _ = yard.ask(3)
+    _ = yard.booked(1, yard.shed, today + day * 60, "Late")
+    _ = yard.booked(10, yard.shed, today + day * 13)
+    tab = yard.keeper.open_tab("/incubators")
+    shed = ".card:first-child"
+    expect lines(tab, "{shed} .weeks dt")
+      == ["Mar 1", "Mar 8", "Mar 15", "Mar 22", "Mar 29", "Apr 5"]
+    expect lines(tab, "{shed} .weeks dd") == [4, 4, 14, 14, 14, 14].map(n => "{n} free")
+    expect lines(tab, ".card:last-child .weeks dd") == List<Text>.filled(6, "6 free")
+    expect lines(tab, ".occupants li") == [
+      "Marans · bo · 20 eggs Expected to stay until Sun, Mar 14 at 9:01 AM",
+      "Silkies · ann · 10 eggs Booked from Sun, Mar 14 at 9:01 AM until Wed, Apr 7 at 9:01 AM",
+      "Late · ann · 1 egg Booked from Fri, Apr 30 at 9:01 AM until Mon, May 24 at 9:01 AM",
+    ]
+
+    yard.resize(yard.shed, 18)
+    expect becomes_true(2s, () => lines(tab, "{shed} .weeks dd")[1..3] == ["2 over", "8 free"])
   })
 }

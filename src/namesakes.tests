@@ -94,6 +94,8 @@ test "wherever the keeper sees an owner, the address is there just if any accoun
     (billed, accepted) = (yard.finished_clutch(), yard.finished_clutch())
     (incubating, request) = (yard.set(2), yard.ask(2))
     yard.keeper.send(Server.requests.decline(yard.ask(2, "Runners"), ""))
+    booked = yard.booked(2, yard.porch, Clock.now() + day)
+    yard.resize(yard.porch, 1)
     yard.accept(accepted)
     _ = yard.break_down(yard.shed, Clock.now() - day * 10)
 
@@ -102,7 +104,7 @@ test "wherever the keeper sees an owner, the address is there just if any accoun
     expect_each_mention(tab, spelling.is_same)
     for address in [
       "/clutches", "/bills", "/incubators", "/set-eggs/{request}", "/clutches/{billed}",
-      "/clutches/{accepted}", "/clutches/{incubating}/record/candling",
+      "/clutches/{accepted}", "/clutches/{incubating}/record/candling", "/book/{booked}",
     ] {
       tab.visit(address)
       expect_each_mention(tab, spelling.is_same)

@@ -72,6 +72,8 @@ test "every screen and dialog fits a phone, with each name and note at its longe
     yard.keeper.send(Server.requests.decline(yard.ask(2, "M".repeat(60)), note))
     yard.move(incubating, yard.porch)
     yard.keeper.send(Server.setting.put_back(yard.seen(yard.set(2, "Q".repeat(60)))))
+    booked = yard.booked(2, yard.shed, Clock.now() + day, "B".repeat(60))
+    yard.resize(yard.shed, 1)
 
     shared: List<Text> = [
       "/",
@@ -85,11 +87,19 @@ test "every screen and dialog fits a phone, with each name and note at its longe
     expect too_wide(open_phone(yard.ann), shared + ["/ask", "/clutches/{billed}"]) == []
 
     tab = open_phone(yard.keeper)
-    keepers: List<Text> = ["/incubators", "/people", "/set-eggs", "/set-eggs/{request}"]
+    keepers: List<Text> = [
+      "/incubators",
+      "/people",
+      "/set-eggs",
+      "/set-eggs/{request}",
+      "/book",
+      "/book/{booked}",
+    ]
     expect too_wide(tab, shared + keepers + screens_of(billed)) == []
 
     dialogs: List<(Text, List<Text>)> = [
       ("/", ["Decline {label}"]),
+      ("/", ["Booking for {"B".repeat(60)}", "Cancel the booking"]),
       ("/clutches/{incubating}", ["More", "Move to another incubator"]),
       ("/incubators", ["Record a failure of {"W".repeat(40)}"]),
     ]

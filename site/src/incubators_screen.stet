@@ -8,6 +8,7 @@ import ./failure_log { FailureDialog, FailureLog }
 import ./incubator_forms { IncubatorEditor, NewIncubatorDialog }
 import ./layout { Shell }
 import ./overfill_warning { OverfillWarning }
+import ./room_chart { RoomChart }
 
 view IncubatorsScreen() at "/incubators" in Shell {
   live listed = await Server.incubators.list()
@@ -55,7 +56,10 @@ view IncubatorCard(incubator: Incubator, ahead: Outlook?) {
     ></progress>
     <p class="muted room">"{incubator.developing} of {@details.capacity} places taken"</p>
     <OverfillWarning incubator={incubator}/>
-    if ahead is some(known) { <BookingWarnings ahead={known}/> }
+    if ahead is some(known) {
+      <BookingWarnings ahead={known}/>
+      <RoomChart ahead={known} capacity={@details.capacity}/>
+    }
     <div class="row">
       <button aria-label="Record a failure of {@details.name}" on.click={@has_failed = true}>
         <Icon name={icons.zap_off}/>"Record a failure"
