@@ -93,6 +93,35 @@ test "nothing tells another neighbor that Ann has a request, a clutch or a bill"
   })
 }
 
+test "nothing tells another neighbor of Ann's booking, even one that puts his own at risk"
+    with scenarios {
+  set_time_limit(5m)
+  two_worlds.run(play, worlds => {
+    (yard, at) = (Yard(), Clock.now() + day)
+    bos_yard = yard.of_neighbor("bo")
+    (anns, bos) = (yard.ask(3), bos_yard.booked(3, yard.porch, at))
+    slot = Slot { incubator_id: yard.porch, at }
+    _ = worlds.secretly(owner: yard.keeper, outsiders: [copy bos_yard.ann, anonymous()], () => {
+      reply = yard.keeper.post_call(Server.bookings.book(anns, Seen.of(none), slot))
+      yard.resize(yard.porch, 4)
+      reply
+    })
+
+    try_each_change(bos_yard.ann, Version { id: "none", revision: 1 }, sample_bill)
+    placing = Placing { egg_count: 1, incubator_id: yard.porch }
+    for outsider in [copy bos_yard.ann, anonymous()] {
+      for attempt in [
+        Server.bookings.book_for(bos_yard.ann_id, "More", :duck, 1, slot),
+        Server.setting.set_eggs(bos_yard.ann_id, "More", :duck, placing),
+      ] {
+        expect outsider.send(attempt) fails _
+      }
+    }
+
+    bos_yard.ann.send(Server.requests.withdraw(bos))
+  })
+}
+
 const sample_bill = Bill {
   prices: Prices { per_egg: 0.50, per_chick: 2 },
   eggs: 2,
