@@ -42,6 +42,8 @@ export mutation book(
     changes_only_booking(old db, db, request_id, booking_for(slot))
   }
 
+  claim if succeeds { forecast.gives_nothing_away(old db, db, now) }
+
   Opened { owner_id, row, .. } = open_as_seen(staff, db, request_id, seen)
   if row.refusal is not none { fail calls.invalid("That request has been declined.") }
   if row.was_set is not none {
@@ -75,6 +77,8 @@ export mutation book_for(
       and saved.prices == db.prices
       and saved.booking == booking_for(slot)
   }
+
+  claim if succeeds { forecast.gives_nothing_away(old db, db, tx.now) }
 
   if not db.names.has(owner_id) {
     fail calls.invalid("Choose whose eggs these are.", field: "owner_id")

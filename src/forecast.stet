@@ -13,8 +13,8 @@ pub fn uses_of(staff: Staff, db: State, id: Str, now: Now) -> List<Use> {
   claim every at: Moment { room.taken(result, at) == db.expected_eggs(id, now, at) }
 
   user = User.of_staff(staff)
-  access.visible(db.clutches, user).filter_map(clutch => clutch.row.stay_in(id, now))
-    + access.visible(db.requests, user).filter_map(request => request.row.hold_in(id, now))
+  room.gather(access.visible(db.clutches, user), clutch => clutch.row.stay_in(id, now))
+    + room.gather(access.visible(db.requests, user), request => request.row.hold_in(id, now))
 }
 
 // A request's own booking never counts against it.
@@ -61,6 +61,19 @@ pub spec fn can_stay(db: State, id: Str, stay: Use, own: Use?, now: Now) -> Bool
     was = db.expected_eggs(id, now, at)
     if stay.from <= at < stay.until {
       was - room.eggs_of(own, at) + stay.eggs <= max(incubator.capacity, was)
+    }
+  }
+}
+
+// No incubator is over at any time by more than it was, so each place that was promised is still
+// there.
+pub spec fn gives_nothing_away(before: State, after: State, now: Now) -> Bool {
+  every id: Text {
+    every at: Moment {
+      if before.incubators.row(id) is some(incubator) {
+        after.expected_eggs(id, now, at)
+          <= max(incubator.capacity, before.expected_eggs(id, now, at))
+      }
     }
   }
 }

@@ -8,6 +8,9 @@ pub const one_day = 24h
 pub data Use { eggs: Int, from: Moment, until: Moment }
 
 pub fn Use.eggs_at(self, at: Moment) -> Int {
+  // The rules and the code both call this, so only this claim would notice a mistake in it.
+  claim result == if at < @from or at >= @until { 0 } else { @eggs }
+
   if @from <= at < @until { @eggs } else { 0 }
 }
 
@@ -62,6 +65,23 @@ fn count_taken(uses: [Use], at: Moment) -> Int {
   claim result == taken(uses, at)
 
   uses.sum(use => use.eggs_at(at))
+}
+
+pub fn gather<T>(rows: [T], use_of: fn(T) -> Use?) -> List<Use> {
+  claim every at: Moment {
+    taken(result, at) == rows.sum(row => eggs_of(use_of(row), at))
+  }
+
+  var uses = List<Use>()
+  for done, row in rows {
+    invariant every at: Moment {
+      taken(uses, at) == rows[..done].sum(seen => eggs_of(use_of(seen), at))
+    }
+
+    if use_of(row) is some(use) { uses.push(use) }
+  }
+
+  uses
 }
 
 // Returns the next time that a use begins or ends, or else `limit`.
@@ -142,6 +162,13 @@ pub fn earliest_fit(uses: [Use], capacity: Int, wanted: Use, latest: Moment) -> 
   length = wanted.until - wanted.from
   var start = wanted.from, at = wanted.from
   while start <= latest {
+    invariant wanted.from <= start <= at and stays_within(uses, room_left, start, at)
+    invariant every earlier: Moment {
+      if wanted.from <= earlier < start {
+        not stays_within(uses, room_left, earlier, earlier + length)
+      }
+    }
+
     if at >= start + length { return start }
     next = next_change(uses, at, start + length)
     if count_taken(uses, at) + wanted.eggs > capacity { start = next }

@@ -38,6 +38,7 @@ export mutation set_eggs(
       and fits_ahead(old db, bird, placing, none, tx.now))
 
   claim if succeeds { adds_only(old db, db, result) }
+  claim if succeeds { forecast.gives_nothing_away(old db, db, tx.now) }
 
   if not db.names.has(owner_id) {
     fail calls.invalid("Choose whose eggs these are.", field: "owner_id")
@@ -63,6 +64,7 @@ export mutation set_requested(
       and (old db).saved_request(request_id) is some(asked)
       and is_set(db, result, request.owner, asked.label, asked.bird, asked.prices, placing, tx.now)
       and db.requests.row(request_id) is none
+      and db.requests.differs_only_at(old db.requests, request_id)
   }
 
   claim if roles.is_keeper(staff.role) {
@@ -81,6 +83,11 @@ export mutation set_requested(
   }
 
   claim if succeeds { adds_only(old db, db, result) }
+  claim if succeeds
+      and (old db).saved_request(request_id) is some(asked)
+      and asked.was_set is none {
+    forecast.gives_nothing_away(old db, db, tx.now)
+  }
 
   Opened { owner_id, row, .. } = access.request(db, User.of_staff(staff), request_id)
   Request { label, bird, prices, refusal, .. } = row

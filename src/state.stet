@@ -433,7 +433,8 @@ pub State is saved_state.Stored {
     )
     proved require kept_holds
 
-    is_set_again = not requests.all_old_rows(before.requests, row => inside(row).was_set is none)
+    is_set_again = not requests.all_old_rows(before.requests, _ => false)
+      and requests.all_old_rows(before.requests, row => inside(row).was_set is not none)
     stays_fit = is_set_again or clutches.all_changes(before.clutches, (_, old_row, new_row) => {
       (none, some(stored)) = (old_row, new_row) else return true
       id = inside(stored).incubation.incubator_id
@@ -507,8 +508,8 @@ fn State.uses_of(self, incubator_id: Str, now: Now) -> List<Use> {
     room.taken(result, at) == @expected_eggs(incubator_id, now, at)
   }
 
-  @clutches.all().values().filter_map(row => inside(row).stay_in(incubator_id, now))
-    + @requests.all().values().filter_map(row => inside(row).hold_in(incubator_id, now))
+  room.gather(@clutches.all().values(), row => inside(row).stay_in(incubator_id, now))
+    + room.gather(@requests.all().values(), row => inside(row).hold_in(incubator_id, now))
 }
 
 // How many eggs are expected in it at that time, whether they're developing now or booked.
