@@ -149,6 +149,20 @@ test "a neighbor names the day they'd like, and the keeper sees it" with test_ta
   })
 }
 
+test "a wish may be for any day at all, and the keeper's screens still show it" with test_tabs {
+  play(() => {
+    yard = Yard()
+    wished_day = Date.parse(each("0000-01-01", "1969-12-31", "9999-12-31")) else never
+    prices = Seen.of(yard.ann.send(Server.terms.current()).prices)
+    offer = Offer { label: "Pekins", bird: :duck, egg_count: 2, wished_day }
+    _ = yard.ann.send(Server.requests.ask(prices, offer))
+    tab = yard.keeper.open_tab("/")
+    expect tab.has_text(css(".wish"), "Would like")
+    tab.click("Book Pekins")
+    expect tab.has_text(css(".wish"), "Would like")
+  })
+}
+
 test "a neighbor reads why they were declined, and dismisses it" with test_tabs {
   play(() => {
     yard = Yard()
