@@ -1,13 +1,14 @@
 # Notes
 
 ## Open questions
-1. **A put-back clutch that's set again with more eggs.** It's never refused because of a booking, whatever count, incubator or time the keeper gives it, since those are what putting it back is there to mend. So it can take a promised place, and she's then warned. Should eggs beyond its old count be treated as new?
+1. **More eggs, or a slower bird, for a request that's booked.** The ticket lets an owner change any count or bird, and doesn't mention bookings. But a booking is for all of its request's eggs, so that would let a neighbor enlarge their own booking, and could take a place that's promised to someone else. Refusing only when it doesn't fit would tell them of other people's eggs. So an owner is always refused, and told to ask the keeper, who can make the change if there's room. Should the owner's change be saved instead, with the booking staying at its old size until the keeper enlarges it?
 
 ## Rules that always hold
 Who may see and do what:
 - A visitor can only join, sign in or reset a password.
 - A neighbor sees the prices, and their own requests, bookings, clutches and bills. They never see anyone else's, nor anyone's address, nor a failure that caught none of their eggs.
-- A neighbor can ask for a place, withdraw their request, and accept their own bill.
+- A neighbor can ask for a place, change or withdraw their own request, and accept their own bill.
+- A changed request keeps its owner, its prices and the day it was asked. A declined or put-back request can't be changed.
 - A clutch that's been put back can't be withdrawn, and its owner sees that the keeper is correcting it. A keeper can't remove someone else's request until it's declined.
 - A keeper sees everything. Only a keeper makes, changes or cancels a booking, or changes incubators, prices, clutches, failures, payments and other people's accounts.
 
@@ -21,7 +22,8 @@ Eggs:
 - Until its bill is accepted, the keeper can correct any check of a clutch, whatever its other checks found.
 
 Bookings:
-- A place that's been promised is never given away by another booking or by setting new eggs, even when two are saved at once.
+- A place that's been promised is never given away by another booking, by changing a request or by setting new eggs, even when two are saved at once.
+- A neighbor's change to their request never makes its booking hold more places, or hold them for longer. Whether it's refused never depends on anyone else's bookings or eggs.
 - Live eggs come first. A move, setting a put-back clutch again, an undo, a correction and editing an incubator are never refused because of a booking.
 - A booking never changes a bill, a price or a count of eggs.
 - A declined or put-back request has no booking.
@@ -49,7 +51,7 @@ Money:
 - A check or a correction that the keeper has begun stays on her device until she saves or cancels it, even through a sign-out. If the clutch changes while it's open, her next save is stopped once.
 - The tray says "This finishes the clutch" only if an egg is developing, and saving would leave none.
 - An embryo that died early can look infertile, so when the keeper records a check after a failure that caught the clutch, or corrects one that came at or after it, the page tells her to mark a doubtful egg as lost.
-- A clutch with no checks or moves can be put back among the requests, to mend a wrong count, incubator or time. The form for setting it again starts with the ones that it had.
+- A clutch with no checks or moves can be put back among the requests, to mend a wrong count, incubator or time. The form for setting it again starts with the ones that it had. It's still treated as put back if it's set again with more eggs, so it can take a promised place, and she's then warned.
 - A setting, and a move made now, need an incubator that's in use and has room. Only developing eggs take room, and it's counted when the entry is typed in, even for a setting that's given an earlier time.
 - A move that's given a time before the present minute is a record of what happened, so its incubator may be full or put away.
 - Until its bill is accepted, a finished clutch can be given a move for any time up to the check that finished it, which is the last one that found an egg infertile, lost or hatched.
@@ -63,6 +65,16 @@ Money:
 - Someone who was invited can't be deleted while they have a request or a clutch.
 - No two incubators have the same name.
 - Two accounts may have the same name. While they do, ignoring case and spaces at its ends, the keeper sees the email address beside it. That counts keepers, invitees and disabled accounts too. Names that only look alike get no address. The list of people, and the one that she picks an owner from, always have addresses.
+
+Changing a request:
+- Until its eggs are set, its owner or a keeper can change a request's name, bird, count, wished day and note, within the same limits as when asking. The wished day and the note can be cleared.
+- The form shows the request's own prices, and works out its estimate from them.
+- It keeps its place in the keeper's list, and can be changed by someone who has five requests.
+- Both sides see "changed" and the day of the latest change beside "asked". A save with nothing different isn't a change, and nor is booking or declining.
+- A refused change says why, and leaves the request as it was. If someone else has changed it since the form was opened, the save is stopped once, and the form shows how it now reads. Fields that weren't touched follow that change.
+- A booked request stays booked, for the same incubator and time, and its booking follows its count and bird. So fewer eggs or a quicker bird give places back.
+- While it's booked, only a keeper can give it more eggs or a bird that takes longer. She's refused if, at any time ahead, that would leave the incubator over by more than it already was then. A missed booking holds nothing, so it limits nothing.
+- The keeper changes a booked request from its menu in "Next to do". Once it's been changed, that row also has its days, its wish and its note.
 
 Booking a place:
 - A neighbor who asks may name the day they'd like. It can be any day, and is only a wish.
