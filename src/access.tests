@@ -2,7 +2,7 @@ import calls { Seen }
 import server/access_test { Customer }
 import server/scenarios { TestClient, anonymous, day }
 import server/two_worlds
-import ../share/fates { Fate }
+import ../share/fates { EggCount, Fate }
 import ../share/money { Bill, Prices }
 import ./account { joined, signed_in }
 import ./bills
@@ -84,12 +84,15 @@ test "nothing tells another neighbor that Ann has a request, a clutch or a bill"
     (yard, bo) = (Yard(), joined("bo"))
 
     // Bo has eggs in the same incubator, and they go through the same failure.
-    _ = Yard { ..yard, ann: bo, ann_id: id_of(yard.keeper, "bo") }.finished_clutch("Silkies")
+    bos_yard = Yard { ..yard, ann: bo, ann_id: id_of(yard.keeper, "bo") }
+    (_, bos) = (bos_yard.finished_clutch("Silkies"), bos_yard.ask(3))
     _ = yard.break_down(yard.shed, Clock.now() - day * 10)
     _ = worlds.secretly(owner: yard.ann, outsiders: [bo, anonymous()], () => {
       (id, _) = (yard.finished_clutch(), yard.ask(2))
       yard.ann.post_call(Server.bills.accept(id, Seen.of(yard.clutch(id).summary.bill)))
     })
+
+    try_changing(bos_yard, bos, 4)
   })
 }
 
@@ -118,6 +121,10 @@ test "nothing tells another neighbor of Ann's booking, even one that puts his ow
       }
     }
 
+    // Four of Bo's would fit the porch, if it weren't for Ann's booking.
+    expect try_changing(bos_yard, bos, 4) fails _
+    expect try_changing(bos_yard, anns, 2) fails _
+    try_changing(bos_yard, bos, 2)
     bos_yard.ann.send(Server.requests.withdraw(bos))
   })
 }
@@ -146,6 +153,12 @@ fn try_each_change(neighbor: TestClient, version: Version, bill: Bill) {
       expect outsider.send(attempt) fails _
     }
   }
+}
+
+// A visitor tries first, and then the yard's neighbor.
+fn try_changing(yard: Yard, request_id: Str, egg_count: EggCount) {
+  expect Yard { ..yard, ann: anonymous() }.recount(request_id, egg_count) fails _
+  yard.recount(request_id, egg_count)
 }
 
 // This is called for each of two neighbors, on one server.

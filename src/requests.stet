@@ -26,6 +26,14 @@ pub data Offer {
   wished_day: Date? = none,
 }
 
+fn Offer.new(request: Request) -> Offer {
+  Request { label, bird, egg_count, note, wished_day, .. } = request
+  Offer { label, bird, egg_count, note, wished_day }
+}
+
+// A screen that changes a request says which revision of it was shown.
+pub data RequestVersion { id: Text, revision: Int }
+
 // Where and when the eggs were set, before their clutch was put back.
 pub data EarlierSetting { incubator_id: Text, at: Moment }
 
@@ -40,13 +48,16 @@ pub data ShownBooking { slot: Slot, incubator: Text, is_missed: Bool }
 
 pub data ShownRequest {
   key id: Text,
+  version: RequestVersion,
   owner: Owner,
   offer: Offer,
   prices: Prices,
   asked_at: Moment,
+  changed_at: Moment?,
   refusal: Text?,
   was_set: EarlierSetting?,
   booking: ShownBooking?,
+  is_changeable: Bool,
   may_remove: Bool,
 }
 
@@ -60,9 +71,9 @@ export query get(user: User, now: Now, db: State, id: Text) -> ShownRequest {
 }
 
 fn shown(db: State, user: User, request: Opened<Request>, now: Moment) -> ShownRequest {
-  Request { label, bird, egg_count, note, wished_day, prices, asked_at, refusal, .. } = request.row
+  Request { prices, asked_at, changed_at, refusal, .. } = request.row
   owner = Owner(db, request.owner_id)
-  offer = Offer { label, bird, egg_count, note, wished_day }
+  offer = Offer(request.row)
   was_set =
     request.row.was_set.map(it => EarlierSetting { incubator_id: it.incubator_id, at: it.at })
   booking = request.row.booking.map(it => ShownBooking {
@@ -74,13 +85,16 @@ fn shown(db: State, user: User, request: Opened<Request>, now: Moment) -> ShownR
   may_remove = access.may_remove(user, request)
   ShownRequest {
     id: request.id,
+    version: RequestVersion { id: request.id, revision: request.row.revision },
     owner,
     offer,
     prices,
     asked_at,
+    changed_at,
     refusal,
     was_set,
     booking,
+    is_changeable: request.row.is_changeable(),
     may_remove,
   }
 }
@@ -125,6 +139,35 @@ export mutation ask(
   id = tx.new_id()
   db.requests.insert(id, Private(user.id, request))
   id
+}
+
+// The request keeps its id, and so its place in the keeper's list.
+export mutation change(
+  user: User,
+  now: Now,
+  edit db: State,
+  seen: Seen<RequestVersion>,
+  offer: Offer,
+) {
+  Opened { id, owner_id, row } = access.request(db, user, seen.value.id)
+  if row.refusal is not none { fail calls.invalid("That request has been declined.") }
+  if row.was_set is not none {
+    fail calls.invalid("Those eggs were put back, so their request can't be changed.")
+  }
+
+  seen.check_unchanged(RequestVersion { id, revision: row.revision })
+  if offer == Offer(row) { return }
+
+  Offer { label, bird, egg_count, note, wished_day } = offer
+  if row.is_outgrown_by(bird, egg_count, now) {
+    fail calls.invalid(
+      "These eggs are booked, so ask the keeper if you'd like to bring more, or ones that take longer."
+    )
+  }
+
+  changed = Request { ..row, label, bird, egg_count, note, wished_day }
+  dated = Request { ..changed, changed_at: now, revision: row.revision + 1 }
+  db.requests.put(id, Private(owner_id, dated))
 }
 
 // This is also how a declined request is dismissed by its owner, or removed by a keeper.

@@ -34,7 +34,8 @@ pub data Setting { incubator_id: Text, at: Moment }
 pub data Booking { incubator_id: Text, at: Moment }
 
 // Once the keeper has declined it, `refusal` has her reason. A clutch that's put back has
-// `was_set`. A booking that has lapsed stays, to show that it was missed.
+// `was_set`. A booking that has lapsed stays, to show that it was missed. `changed_at` is when its
+// name, bird, count, wish or note last changed, and `revision` goes up each time that they do.
 pub data Request {
   label: Label,
   bird: Bird,
@@ -46,6 +47,16 @@ pub data Request {
   was_set: Setting? = none,
   wished_day: Date? = none,
   booking: Booking? = none,
+  changed_at: Moment? = none,
+  revision: Int = 1,
+}
+
+pub fn Request.is_changeable(self) -> Bool { @refusal is none and @was_set is none }
+
+// Whether its booking would have to hold more places for these eggs, or hold them for longer.
+pub fn Request.is_outgrown_by(self, bird: Bird, egg_count: Int, now: Moment) -> Bool {
+  booking = @booking else return false
+  not room.has_lapsed(booking.at, now) and (egg_count > @egg_count or bird.days > @bird.days)
 }
 
 pub fn Request.hold_in(self, incubator_id: Str, now: Moment) -> Use? {
@@ -266,7 +277,10 @@ pub State is saved_state.Stored {
     rightly_ended = requests.all_changes(before.requests, (_, old_row, new_row) => {
       stored = old_row else return true
       Request { refusal, was_set, .. } = inside(stored)
-      if new_row is some(edited) { return is_keeper and inside(edited).was_set == was_set }
+      if new_row is some(edited) {
+        return inside(edited).was_set == was_set
+          and (is_keeper or inside(edited).refusal == refusal)
+      }
 
       is_set = not clutches.all_changes(
         before.clutches,
@@ -379,22 +393,46 @@ pub State is saved_state.Stored {
     kept_payments = tx.keeps_rule("only an accepted bill is marked as paid", paid_in_order)
     proved require kept_payments
 
-    // A neighbor can't edit a request at all, by the rule above on requests that wait.
-    booked_by_keeper = is_keeper
-      or requests.all_changes(before.requests, (_, was, now) => new_booking(was, now) is none)
+    // A neighbor who withdraws a request, or brings fewer eggs, only gives places back.
+    booked_by_keeper = is_keeper or requests.all_changes(before.requests, (_, old_row, new_row) => {
+      (new_row is none or booking_of(new_row) == booking_of(old_row))
+        and if_edited(
+          old_row,
+          new_row,
+          (was, now) => not was.is_outgrown_by(now.bird, now.egg_count, tx.now),
+        )
+    })
+
     kept_bookers = tx.keeps_rule("only a keeper makes or changes a booking", booked_by_keeper)
     proved require kept_bookers
 
     same_eggs = requests.all_changes(before.requests, (_, old_row, new_row) => {
-      if_edited(
-        old_row,
-        new_row,
-        (was, now) => now.bird == was.bird and now.egg_count == was.egg_count,
-      )
+      if_edited(old_row, new_row, (was, now) => {
+        has_same_offer(was, now)
+          or (was.is_changeable() and now.is_changeable() and now.booking == was.booking)
+      })
     })
 
-    kept_eggs = tx.keeps_rule("a request keeps its bird and its count of eggs", same_eggs)
+    kept_eggs = tx.keeps_rule(
+      "a request isn't changed once it's declined or put back, or by booking it",
+      same_eggs,
+    )
     proved require kept_eggs
+
+    rightly_dated = requests.all_changes(before.requests, (_, old_row, new_row) => {
+      if_edited(old_row, new_row, (was, now) => {
+        now.asked_at == was.asked_at
+          and if has_same_offer(was, now) {
+            now.changed_at == was.changed_at and now.revision == was.revision
+          } else {
+            now.changed_at == tx.now and now.revision > was.revision
+          }
+      })
+    })
+
+    kept_dates =
+      tx.keeps_rule("a request says when it was asked, and when it last changed", rightly_dated)
+    proved require kept_dates
 
     only_waiting = requests.all_changes(before.requests, (_, _, new_row) => {
       stored = new_row else return true
@@ -533,6 +571,11 @@ fn arrival(old_row: Private<Clutch>?, new_row: Private<Clutch>?) -> (Text, Momen
   }
 
   (incubator_id, there_since)
+}
+
+fn has_same_offer(was: Request, now: Request) -> Bool {
+  (now.label, now.bird, now.egg_count) == (was.label, was.bird, was.egg_count)
+    and (now.wished_day, now.note) == (was.wished_day, was.note)
 }
 
 fn booking_of(row: Private<Request>?) -> Booking? { inside(try row).booking }

@@ -466,12 +466,6 @@ test "only a keeper makes or changes a booking" {
     == not is_ann
 }
 
-test "a request keeps its bird and its count of eggs" {
-  was = booked_request(2, on_day(1))
-  changed = Private("ann", each(Request { ..was, egg_count: 3 }, Request { ..was, bird: :goose }))
-  expect not may_edit(was, false, current => current.requests.put("asked", changed))
-}
-
 test "a declined or put-back request has no booking" {
   booked = booked_request(2, on_day(1))
   request = each(Request { ..booked, refusal: "No." }, Request { ..booked, was_set: first_setting })
@@ -532,4 +526,85 @@ test "new eggs never take a promised place" {
   // The shed is already over, and these eggs have three places of their own.
   expect rule_against_setting(3, 9, booked_request(3, on_day(0))) is none
   expect rule_against_setting(4, 9, booked_request(3, on_day(0))) == rule
+}
+
+// ## Changing a request
+
+// Returns the rule that's broken if this user replaces Ann's request.
+fn rule_against_replacing(was: Request, now: Request, user_id: Str) -> Text? {
+  var before = sample_state()
+  before.requests.put("asked", Private("ann", was))
+  role = if user_id == "hen" { Role.keeper } else { Role.neighbor }
+  broken_rule(
+    before,
+    user_id,
+    role.rank(),
+    current => current.requests.put("asked", Private("ann", now)),
+  )
+}
+
+// It differs in just one of the five things that can be changed, and is marked as changed.
+fn changed_copy(was: Request, which: Int) -> Request {
+  var request = Request { ..was, changed_at: Moment.epoch(), revision: 2 }
+  match which {
+    0 => request.label = "Jumbos"
+    1 => request.bird = :quail
+    2 => request.egg_count = 1
+    3 => request.wished_day = time.date(on_day(9))
+    else => request.note = "They're late."
+  }
+
+  request
+}
+
+test "only its owner or a keeper changes a request" {
+  was = each(copy inside(request_of("ann")), booked_request(2, on_day(1)))
+  changed = changed_copy(was, each(0..5))
+  expect rule_against_replacing(was, changed, "ann") is none
+  expect rule_against_replacing(was, changed, "hen") is none
+  expect rule_against_replacing(was, changed, "bo") == "a neighbor only changes their own requests"
+}
+
+test "a request isn't changed once it's declined or put back, or by booking it" {
+  (waiting, booked) = (copy inside(request_of("ann")), booked_request(2, on_day(1)))
+  declined = Request { ..waiting, refusal: "No room." }
+  put_back = Request { ..waiting, was_set: first_setting }
+  which = each(0..5)
+  for (was, now) in [
+    (copy declined, copy declined),
+    (copy declined, copy waiting),
+    (copy waiting, copy declined),
+    (copy put_back, copy put_back),
+    (copy waiting, copy booked),
+    (copy booked, copy waiting),
+    (copy booked, booked_request(2, on_day(2))),
+  ] {
+    expect rule_against_replacing(was, changed_copy(now, which), "hen")
+      == "a request isn't changed once it's declined or put back, or by booking it"
+  }
+}
+
+test "a request says when it was asked, and when it last changed" {
+  was = copy inside(request_of("ann"))
+  changed = changed_copy(was, each(0..5))
+  for now in [
+    Request { ..changed, asked_at: on_day(1) },
+    Request { ..changed, changed_at: none },
+    Request { ..changed, changed_at: on_day(1) },
+    Request { ..changed, revision: 1 },
+    Request { ..was, changed_at: Moment.epoch() },
+    Request { ..was, revision: 2 },
+  ] {
+    expect rule_against_replacing(was, now, "ann")
+      == "a request says when it was asked, and when it last changed"
+  }
+}
+
+test "a neighbor can't make her booking hold more, or for longer, unless it was missed" {
+  is_missed = each(true, false)
+  was = booked_request(2, on_day(if is_missed { -1 } else { 1 }))
+  marked = Request { ..was, changed_at: Moment.epoch(), revision: 2 }
+  grown = each(Request { ..marked, egg_count: 3 }, Request { ..marked, egg_count: 1, bird: :goose })
+  expect rule_against_replacing(was, grown, "ann")
+    == if is_missed { none } else { some("only a keeper makes or changes a booking") }
 }

@@ -54,6 +54,19 @@ pub fn wait_until(moment: Moment) { wait(moment - Clock.now()) }
 
 pub fn Yard.request(self, id: Str) -> ShownRequest { @keeper.send(Server.requests.get(id)) }
 
+// Has Ann change a request, from a screen that's up to date.
+pub fn Yard.change(self, id: Str, make_offer: fn(Offer) -> Offer) {
+  ShownRequest { version, offer, .. } = @request(id)
+  @ann.send(Server.requests.change(Seen.of(version), make_offer(offer)))
+}
+
+pub fn Yard.recount(self, id: Str, egg_count: EggCount) {
+  @change(id, was => Offer { ..was, egg_count })
+}
+
+// The same yard, with the keeper acting for Ann.
+pub fn Yard.over_the_fence(self) -> Yard { Yard { ..self, ann: @keeper } }
+
 pub fn Yard.slot(self, request_id: Str) -> Slot? { @request(request_id).booking?.slot }
 
 pub fn Yard.book(self, request_id: Str, incubator_id: Str, at: Moment) {

@@ -1,0 +1,196 @@
+// Changing a request without asking again.
+import calls { Seen }
+import tasks
+import server/scenarios { anonymous, day, kill, start, wait }
+import ./account { joined }
+import ./main { play }
+import ./requests { Offer, RequestVersion, ShownRequest }
+import ./setting { Placing }
+import ./terms { set_prices }
+import ./yard { next_minute, wait_until, Yard }
+import ./clutches
+
+with scenarios
+
+const marans = Offer { label: "Marans", bird: :chicken, egg_count: 12 }
+
+fn ask_for_marans(yard: Yard) -> Text { yard.ask(marans.egg_count, marans.label, marans.bird) }
+
+test "a changed request keeps its owner, its prices, its day and its place, whoever changes it" {
+  play(() => {
+    yard = Yard()
+    (id, bos) = (ask_for_marans(yard), yard.of_neighbor("bo").ask(3))
+    before = yard.ann.send(Server.requests.get(id))
+    set_prices(yard.keeper, 1, 3)
+    minute = next_minute()
+    offer = Offer { label: "Pekins", bird: :duck, egg_count: 10, note: "The ducks began." }
+    each(copy yard, yard.over_the_fence()).change(id, _ => offer)
+    kill()
+    start([])
+
+    after = yard.ann.send(Server.requests.get(id))
+    version = RequestVersion { id, revision: 2 }
+    expect after == ShownRequest { ..before, version, offer, changed_at: after.changed_at }
+    expect before.changed_at is none and after.changed_at?.round_down(1m) == minute
+    expect after.prices.per_egg == 0.50 and after.prices.per_chick == 2.00
+    expect yard.keeper.send(Server.requests.list()).map(request => request.id) == [id, bos]
+  })
+}
+
+test "a save with nothing different isn't a change, and nor is booking or declining" {
+  play(() => {
+    yard = Yard()
+    id = ask_for_marans(yard)
+    if each(true, false) { yard.recount(id, 8) }
+    before = yard.request(id)
+    wait(day)
+    yard.change(id, was => was)
+    expect yard.request(id) == before
+    yard.book(id, yard.shed, Clock.now() + day)
+    yard.keeper.send(Server.requests.decline(id, ""))
+    expect yard.request(id).changed_at == before.changed_at
+  })
+}
+
+test "a neighbor can change any of her five requests, and still can't ask for a sixth" {
+  play(() => {
+    yard = Yard()
+    ids = List.filled_by(5, _ => ask_for_marans(yard))
+    for i, id in ids { yard.recount(id, i + 1) }
+    expect yard.ann.send(Server.requests.list()).map(it => it.offer.egg_count) == [1, 2, 3, 4, 5]
+    expect yard.ask(1) fails e and e.message.contains("5 requests at once")
+  })
+}
+
+test "someone else's request gets the same answer as one that doesn't exist" {
+  play(() => {
+    (yard, bo) = (Yard(), joined("bo"))
+    id = ask_for_marans(yard)
+    (before, seen) = (yard.request(id), Seen.of(yard.request(id).version))
+    offer = Offer { ..before.offer, egg_count: each(9, 12) }
+    for (other, revision) in [(copy id, 1), (copy id, 2), ("none", 1)] {
+      tried = Seen.of(RequestVersion { id: other, revision })
+      expect bo.send(Server.requests.change(tried, offer)) fails e
+        and e.kind is :not_found
+        and e.message == "That request has been withdrawn, or its eggs have been set."
+    }
+
+    expect anonymous().send(Server.requests.change(seen, offer)) fails e and e.kind is :signed_out
+    expect yard.request(id) == before
+  })
+}
+
+test "nobody can change a request that's been set, put back or declined" {
+  play(() => {
+    yard = Yard()
+    (id, declined) = (ask_for_marans(yard), ask_for_marans(yard))
+    seen = Seen.of(yard.request(id).version)
+    clutch = yard.set_requested(id, 12, yard.shed)
+    yard.keeper.send(Server.requests.decline(declined, "No room."))
+    changer = each(copy yard, yard.over_the_fence())
+    late = Server.requests.change(seen, Offer { ..marans, egg_count: 9 })
+    expect changer.ann.send(late) fails e and e.kind is :not_found
+    expect yard.clutch(clutch).eggs.size == 12
+
+    yard.keeper.send(Server.setting.put_back(yard.seen(clutch)))
+    before = yard.ann.send(Server.requests.list())
+    expect changer.recount(declined, 9) fails e and e.message == "That request has been declined."
+    expect changer.recount(before[1].id, 9) fails e
+      and e.message == "Those eggs were put back, so their request can't be changed."
+    expect yard.ann.send(Server.requests.list()) == before
+  })
+}
+
+test "a screen that's behind is stopped, even if the other change was changed back" {
+  play(() => {
+    yard = Yard()
+    id = ask_for_marans(yard)
+    seen = Seen.of(yard.request(id).version)
+    late = Server.requests.change(seen, Offer { ..marans, egg_count: 9 })
+    for count in [10, 12] {
+      yard.over_the_fence().recount(id, count)
+      expect yard.ann.send(late) fails e and e.code == "changed_elsewhere"
+      expect yard.request(id).offer.egg_count == count
+    }
+  })
+}
+
+test "when a neighbor and the keeper change a request at once, just one is saved" {
+  play(() => {
+    yard = Yard()
+    id = ask_for_marans(yard)
+    (seen, people) = (Seen.of(yard.request(id).version), [copy yard.ann, copy yard.keeper])
+    replies = simulate(only: [], () => tasks.map_index(2, i => {
+      offer = Offer { ..marans, egg_count: 9 + i }
+      people[i].post_call(Server.requests.change(seen, offer))
+    }))
+
+    expect replies.count(reply => reply.status() == 200) == 1
+    expect yard.request(id).offer.egg_count == if replies[0].status() == 200 { 9 } else { 10 }
+  })
+}
+
+test "a request that's changed just as it's set is changed first, or not at all" {
+  play(() => {
+    yard = Yard()
+    id = ask_for_marans(yard)
+    (seen, placing) =
+      (Seen.of(yard.request(id).version), Placing { egg_count: 12, incubator_id: yard.shed })
+    renamed = Offer { ..marans, label: "Silkies" }
+    replies = simulate(only: [], () => tasks.map_index(2, i => if i == 0 {
+      yard.ann.post_call(Server.requests.change(seen, renamed))
+    } else {
+      yard.keeper.post_call(Server.setting.set_requested(id, placing))
+    }))
+
+    [clutch] = yard.ann.send(Server.clutches.list()) else never
+    expect clutch.label == if replies[0].status() == 200 { "Silkies" } else { "Marans" }
+    expect yard.ann.send(Server.requests.list()).is_empty()
+  })
+}
+
+// ## Booked requests
+
+const ask_the_keeper =
+  "These eggs are booked, so ask the keeper if you'd like to bring more, or ones that take longer."
+
+test "a booked request stays booked, and fewer eggs or a quicker bird give places back" {
+  play(() => {
+    (yard, today) = (Yard(), next_minute())
+    (id, bos) = (yard.booked(6, yard.porch, today + day), yard.of_neighbor("bo").ask(2))
+    slot = yard.slot(id)
+    expect yard.book(bos, yard.porch, today + day * 22) fails e and e.code == "over"
+    is_fewer = each(true, false)
+    yard.change(id, was => if is_fewer {
+      Offer { ..was, egg_count: 4 }
+    } else {
+      Offer { ..was, bird: :quail }
+    })
+
+    expect yard.slot(id) == slot
+    yard.book(bos, yard.porch, today + day * 22)
+  })
+}
+
+test "an owner can't enlarge her booking, whether or not there's room, until it's missed" {
+  play(() => {
+    (yard, today) = (Yard(), next_minute())
+    id = yard.booked(12, yard.shed, today + day)
+    if each(true, false) {
+      _ = yard.of_neighbor("bo").booked(12, yard.shed, today + day * 2)
+    }
+
+    before = yard.request(id)
+    larger = each(
+      Offer { ..before.offer, egg_count: 13 },
+      Offer { ..before.offer, egg_count: 1, bird: :duck },
+    )
+    wait_until(today + day * 2 - 1m)
+    expect yard.change(id, _ => larger) fails e and e.message == ask_the_keeper
+    expect yard.request(id) == before
+
+    wait_until(today + day * 2)
+    yard.change(id, _ => larger)
+    expect yard.request(id).offer == larger and yard.request(id).booking?.is_missed == true
+  })
+}
