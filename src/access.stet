@@ -80,6 +80,9 @@ pub fn accepted_bill(db: State, user: User, clutch_id: Str) -> AcceptedBill? {
 
 pub fn may_change(user: User) -> Bool { roles.is_keeper(user.role) }
 
+// If an owner could, being refused for lack of room would tell them of other people's eggs.
+pub fn may_enlarge_booking(user: User) -> Bool { roles.is_keeper(user.role) }
+
 pub fn may_see_addresses(user: User) -> Bool { roles.is_keeper(user.role) }
 
 pub fn may_accept(user: User, clutch: Opened<Clutch>) -> Bool { clutch.owner_id == user.id }

@@ -4,11 +4,13 @@ import tasks
 import server/scenarios { anonymous, day, kill, start, wait }
 import ./account { joined }
 import ./main { play }
-import ./requests { Offer, RequestVersion, ShownRequest }
+import ./people { invited }
+import ./requests { Offer, RequestVersion, ShownRequest, Slot }
 import ./setting { Placing }
 import ./terms { set_prices }
-import ./yard { next_minute, wait_until, Yard }
+import ./yard { next_minute, over_by, wait_until, Yard }
 import ./clutches
+import ./bookings
 
 with scenarios
 
@@ -192,5 +194,56 @@ test "an owner can't enlarge her booking, whether or not there's room, until it'
     wait_until(today + day * 2)
     yard.change(id, _ => larger)
     expect yard.request(id).offer == larger and yard.request(id).booking?.is_missed == true
+  })
+}
+
+test "the keeper enlarges a booked request, but not into a place that's promised" {
+  play(() => {
+    (yard, today) = (Yard(), next_minute())
+    (id, bos_yard) = (yard.booked(12, yard.shed, today + day), yard.of_neighbor("bo"))
+    _ = bos_yard.booked(9, yard.shed, today + day * 3)
+    _ = bos_yard.booked(11, yard.shed, today + day * 25)
+    (fence, before) = (yard.over_the_fence(), yard.request(id))
+    expect fence.recount(id, 16) fails e and e.message == over_by(1, "Shed", today + day * 3)
+    expect fence.change(id, was => Offer { ..was, bird: :duck }) fails e
+      and e.message == over_by(8, "Shed", today + day * 25)
+    expect yard.request(id) == before
+
+    fence.recount(id, 15)
+    expect yard.request(id).booking == before.booking
+    expect bos_yard.set(1) fails e and e.message == over_by(1, "Shed", today + day * 3)
+  })
+}
+
+test "a booking whose incubator is over can be changed in any way that makes that no worse" {
+  play(() => {
+    (yard, today) = (Yard(), next_minute())
+    id = yard.booked(6, yard.porch, today)
+    yard.resize(yard.porch, 3)
+    wait_until(today + 5h)
+    yard.change(id, was => Offer { ..was, label: "Marans" })
+    yard.recount(id, 5)
+    fence = yard.over_the_fence()
+    expect fence.recount(id, 6) fails e and e.message == over_by(3, "Porch", today + 5h)
+    expect fence.change(id, was => Offer { ..was, bird: :duck }) fails e
+      and e.message == over_by(2, "Porch", today + day * 24)
+    fence.change(id, was => Offer { ..was, bird: :duck, egg_count: 3 })
+  })
+}
+
+test "of a change and a booking that want the same places at once, just one is saved" {
+  play(() => {
+    (yard, at) = (Yard(), Clock.now() + day)
+    (id, bos) = (yard.booked(12, yard.shed, at, "Marans"), yard.of_neighbor("bo").ask(12))
+    (seen, another_keeper) = (Seen.of(yard.request(id).version), invited("di", :keeper).0)
+    slot = Slot { incubator_id: yard.shed, at }
+    replies = simulate(only: [], () => tasks.map_index(2, i => if i == 0 {
+      yard.keeper.post_call(Server.requests.change(seen, Offer { ..marans, egg_count: 13 }))
+    } else {
+      another_keeper.post_call(Server.bookings.book(bos, Seen.of(none), slot))
+    }))
+
+    expect replies.count(reply => reply.status() == 200) == 1
+    expect (yard.request(id).offer.egg_count == 13) == (yard.slot(bos) is none)
   })
 }

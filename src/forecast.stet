@@ -8,11 +8,10 @@ import ./room { Excess, Use }
 import ./state { State }
 
 // The stays of the eggs that are in it, and the holds of those that are booked.
-pub fn uses_of(staff: Staff, db: State, id: Str, now: Now) -> List<Use> {
-  require roles.is_keeper(staff.role)  // Anyone else would count only their own eggs.
+pub fn uses_of(user: User, db: State, id: Str, now: Now) -> List<Use> {
+  require roles.is_keeper(user.role)  // Anyone else would count only their own eggs.
   claim every at: Moment { room.taken(result, at) == db.expected_eggs(id, now, at) }
 
-  user = User.of_staff(staff)
   room.gather(access.visible(db.clutches, user), clutch => clutch.row.stay_in(id, now))
     + room.gather(access.visible(db.requests, user), request => request.row.hold_in(id, now))
 }
@@ -30,7 +29,7 @@ pub fn check_hold(staff: Staff, db: State, id: Str, hold: Use, own: Use?, now: N
   claim succeeds == can_hold(db, id, hold, own, now)
 
   incubator = incubators.find_in_use(db, id)
-  uses = without(uses_of(staff, db, id, now), own) + [hold]
+  uses = without(uses_of(User.of_staff(staff), db, id, now), own) + [hold]
   if room.first_excess(uses, incubator.capacity, hold) is some(excess) {
     fail refusal(incubator.name, excess)
   }
@@ -44,11 +43,11 @@ pub spec fn can_hold(db: State, id: Str, hold: Use, own: Use?, now: Now) -> Bool
   }
 }
 
-// `stay` is that of new eggs, which are about to be set.
-pub fn check_stay(staff: Staff, db: State, id: Str, stay: Use, own: Use?, now: Now) {
+// `stay` is that of new eggs which are about to be set, or the rest of a hold that's about to grow.
+pub fn check_stay(user: User, db: State, id: Str, stay: Use, own: Use?, now: Now) {
   claim succeeds == can_stay(db, id, stay, own, now)
 
-  (incubator, was) = (incubators.find(db, id), uses_of(staff, db, id, now))
+  (incubator, was) = (incubators.find(db, id), uses_of(user, db, id, now))
   uses = without(was, own) + [stay]
   if room.first_excess(uses, incubator.capacity, stay, allowed: was) is some(excess) {
     fail refusal(incubator.name, excess)

@@ -6,6 +6,7 @@ import ../share/fates { Fate }
 import ./account { signed_in }
 import ./main { play }
 import ./outlook
+import ./requests { Offer }
 import ./setting { Placing }
 import ./yard { next_minute, over_by, wait_until, Yard }
 
@@ -13,11 +14,15 @@ type Few = Int where 1 <= it <= 4
 type Boxes = Int where 0 <= it <= 60
 type Ahead = Int where -1 <= it <= 181
 
+// With no bird, it keeps the one that it has.
+data Change { bird: Bird?, eggs: Few, is_by_keeper: Bool }
+
 // A u8 counts round the requests or the clutches.
 type Step =
   | asks(Bird, Few, Boxes)
   | books(u8, Ahead)
   | cancels(u8)
+  | changes(u8, Change)
   | sets(Bird, Few, Boxes)
   | brings(u8, Few)
   | loses_one(u8)
@@ -129,6 +134,30 @@ fn Trial.set(edit self, bird: Bird, eggs: Few, ago: Int, request_id: Text?) {
   }
 }
 
+fn Trial.change(edit self, index: Int, change: Change) {
+  var planned = copy @planner
+  was = @planner.asked[index]
+  (bird, eggs) = (change.bird else was.bird, change.eggs)
+  planned.asked[index] = Asked { ..was, bird, eggs }
+
+  (held_before, held) = (@planner.held(was), planned.held(planned.asked[index]))
+  takes_more = held.any(box => eggs > was.eggs or not held_before.has(box))
+  (counts_before, counts) = (@planner.counts(), planned.counts())
+  worse = held.first_where(box => counts[box] > max(planned.capacity, counts_before[box]))
+
+  offer = Offer { label: "Pekins", bird, egg_count: eggs }
+  changer = if change.is_by_keeper { @yard.over_the_fence() } else { copy @yard }
+  if takes_more and not change.is_by_keeper {
+    expect changer.change(was.id, _ => offer) fails e and e.message.contains("ask the keeper")
+  } else if worse is some(box) {
+    expect changer.change(was.id, _ => offer) fails e
+      and e.message == over_by(counts[box] - planned.capacity, "Porch", @time(box))
+  } else {
+    changer.change(was.id, _ => offer)
+    @planner = planned
+  }
+}
+
 fn Trial.pass(edit self, boxes: Int) {
   @planner.now += boxes
   @planner.put_off_the_overdue()
@@ -148,6 +177,7 @@ fn Trial.take_step(edit self, step: Step) {
       @yard.cancel(asked[Int(n) % asked.size].id)
       @planner.asked[Int(n) % asked.size].booked = none
     }
+    :changes(n, change) if asked.size > 0 => @change(Int(n) % asked.size, change)
     :sets(bird, eggs, ago) => @set(bird, eggs, ago, none)
     :brings(n, eggs) if asked.size > 0 => {
       request = asked[Int(n) % asked.size]
@@ -187,7 +217,9 @@ fn Trial.compare(self) {
   for request in asked {
     offered = @yard.keeper.send(Server.outlook.openings(request.bird, request.eggs, request.id))
     expect offered[1].earliest == @planner.earliest(request).map(box => @time(box))
-    expect @yard.request(request.id).booking.map(it => (it.slot.at, it.is_missed))
+    saved = @yard.request(request.id)
+    expect saved.offer.bird == request.bird and saved.offer.egg_count == request.eggs
+    expect saved.booking.map(it => (it.slot.at, it.is_missed))
       == request.booked.map(box => (@time(box), @planner.held(request).is_empty()))
   }
 }
@@ -199,6 +231,23 @@ test "the server refuses, offers and warns just as the planner does" (steps: [St
     var trial = Trial { yard: Yard(), start: next_minute() }
     for step in steps {
       trial.take_step(step)
+      trial.compare()
+    }
+  })
+}
+
+// The runs above seldom change a request that's booked in a full incubator, so these begin there.
+test "the server refuses a booked request's changes just as the planner does" (
+  booked: [(Bird, Few, Boxes); 3],
+  rounds: [(Step, u8, Change); 4],
+) with scenarios {
+  set_time_limit(3m)
+  play(() => {
+    var trial = Trial { yard: Yard(), start: next_minute() }
+    for (bird, eggs, ahead) in booked { trial.take_step(:asks(bird, eggs, ahead)) }
+    for (step, n, change) in rounds {
+      trial.take_step(step)
+      trial.take_step(:changes(n, change))
       trial.compare()
     }
   })

@@ -9,6 +9,7 @@ import ../share/money { Prices }
 import ./access
 import ./access { Opened }
 import ./account { Owner }
+import ./forecast
 import ./incubation { Note }
 import ./incubators
 import ./roles
@@ -159,10 +160,16 @@ export mutation change(
   if offer == Offer(row) { return }
 
   Offer { label, bird, egg_count, note, wished_day } = offer
-  if row.is_outgrown_by(bird, egg_count, now) {
-    fail calls.invalid(
-      "These eggs are booked, so ask the keeper if you'd like to bring more, or ones that take longer."
-    )
+  if row.booking is some(booking) and row.is_outgrown_by(bird, egg_count, now) {
+    if not access.may_enlarge_booking(user) {
+      fail calls.invalid(
+        "These eggs are booked, so ask the keeper if you'd like to bring more, or ones that take longer."
+      )
+    }
+
+    Booking { incubator_id, at } = booking
+    hold = room.hold(bird, at, egg_count).left_at(now)
+    forecast.check_stay(user, db, incubator_id, hold, row.hold_in(incubator_id, now), now)
   }
 
   changed = Request { ..row, label, bird, egg_count, note, wished_day }

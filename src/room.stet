@@ -19,6 +19,12 @@ pub spec fn eggs_of(use: Use?, at: Moment) -> Int { use?.eggs_at(at) else 0 }
 // Among other uses, this cancels the original.
 pub fn Use.given_back(self) -> Use { Use { ..self, eggs: -@eggs } }
 
+// The part of it that's from the present minute on.
+pub fn Use.left_at(self, now: Moment) -> Use {
+  minute = now.round_down(1m)
+  Use { ..self, from: if @from < minute { minute } else { @from } }
+}
+
 // What's left of the time for which developing eggs are expected to stay.
 pub fn stay(bird: Bird, set_at: Moment, eggs: Int, now: Now) -> Use {
   spec first_end = set_at.round_down(1m) + 24h * (bird.days + 2)

@@ -150,7 +150,7 @@ fn begin(staff: Staff, db: State, placing: Placing, now: Moment) -> Incubation {
 
 fn check_ahead(staff: Staff, db: State, bird: Bird, added: Incubation, own: Use?, now: Now) {
   stay = room.stay(bird, added.set_at, added.eggs.size, now)
-  forecast.check_stay(staff, db, added.incubator_id, stay, own, now)
+  forecast.check_stay(User.of_staff(staff), db, added.incubator_id, stay, own, now)
 }
 
 // Turns a clutch back into a request, so that it can be set again at the same prices, in the same

@@ -471,6 +471,16 @@ pub State is saved_state.Stored {
     )
     proved require kept_holds
 
+    growth_fits = requests.all_changes(before.requests, (_, old_row, new_row) => {
+      (id, hold) = grown_hold(old_row, new_row, tx.now) else return true
+      incubator = incubators.get(id) else return false
+      was = before.uses_of(id, tx.now)
+      room.first_excess(after.uses_of(id, tx.now), incubator.capacity, hold, allowed: was) is none
+    })
+
+    kept_places = tx.keeps_rule("a changed request never takes a promised place", growth_fits)
+    proved require kept_places
+
     is_set_again = not requests.all_old_rows(before.requests, _ => false)
       and requests.all_old_rows(before.requests, row => inside(row).was_set is not none)
     stays_fit = is_set_again or clutches.all_changes(before.clutches, (_, old_row, new_row) => {
@@ -586,6 +596,15 @@ fn new_booking(old_row: Private<Request>?, new_row: Private<Request>?) -> (Text,
   booking = try request.booking
   if booking_of(old_row) == booking { return none }
   (booking.incubator_id, room.hold(request.bird, booking.at, request.egg_count))
+}
+
+// The incubator and what's left of the hold, if this change gave a booked request more eggs or a
+// slower bird.
+fn grown_hold(old_row: Private<Request>?, new_row: Private<Request>?, now: Moment) -> (Text, Use)? {
+  Request { bird, egg_count, booking, .. } = inside(try new_row)
+  Booking { incubator_id, at } = try booking
+  if not inside(try old_row).is_outgrown_by(bird, egg_count, now) { return none }
+  (incubator_id, room.hold(bird, at, egg_count).left_at(now))
 }
 
 fn is_whole_minute(at: Moment) -> Bool { at.micros() % 60_000_000 == 0 }

@@ -608,3 +608,21 @@ test "a neighbor can't make her booking hold more, or for longer, unless it was 
   expect rule_against_replacing(was, grown, "ann")
     == if is_missed { none } else { some("only a keeper makes or changes a booking") }
 }
+
+test "a changed request never takes a promised place" {
+  // The shed holds twelve. Two eggs are in it until day 23, and ten are booked from day 25.
+  var before = sample_state()
+  was = booked_request(3, on_day(1))
+  before.requests.put("promised", Private("bo", booked_request(10, on_day(25))))
+  before.requests.put("asked", Private("ann", was))
+  for (bird, egg_count, fits) in [
+    (Bird.chicken, 10, true),
+    (Bird.chicken, 11, false),
+    (Bird.duck, 2, true),
+    (Bird.duck, 3, false),
+  ] {
+    row = Private("ann", Request { ..changed_copy(was, 0), bird, egg_count })
+    expect broken_rule(before, "hen", Role.keeper.rank(), now => now.requests.put("asked", row))
+      == if fits { none } else { some("a changed request never takes a promised place") }
+  }
+}
