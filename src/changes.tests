@@ -14,9 +14,9 @@ import ./bookings
 
 with scenarios
 
-const marans = Offer { label: "Marans", bird: :chicken, egg_count: 12 }
+pub const marans = Offer { label: "Marans", bird: :chicken, egg_count: 12 }
 
-fn ask_for_marans(yard: Yard) -> Text { yard.ask(marans.egg_count, marans.label, marans.bird) }
+pub fn ask_for_marans(yard: Yard) -> Text { yard.ask(marans.egg_count, marans.label, marans.bird) }
 
 test "a changed request keeps its owner, its prices, its day and its place, whoever changes it" {
   play(() => {

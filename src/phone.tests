@@ -7,7 +7,7 @@ import ./failures
 import ./incubators { add_incubator }
 import ./main { play }
 import ./people { invited }
-import ./requests
+import ./requests { Offer }
 import ./setting
 import ./terms { Terms }
 import ./yard { Yard }
@@ -73,6 +73,7 @@ test "every screen and dialog fits a phone, with each name and note at its longe
     yard.move(incubating, yard.porch)
     yard.keeper.send(Server.setting.put_back(yard.seen(yard.set(2, "Q".repeat(60)))))
     booked = yard.booked(2, yard.shed, Clock.now() + day, "B".repeat(60))
+    for id in [copy request, copy booked] { yard.change(id, was => Offer { ..was, note }) }
     yard.resize(yard.shed, 1)
 
     shared: List<Text> = [
@@ -83,6 +84,7 @@ test "every screen and dialog fits a phone, with each name and note at its longe
       "/account",
       "/clutches/{incubating}",
       "/clutches/{accepted}",
+      "/change/{request}",
     ]
     expect too_wide(open_phone(yard.ann), shared + ["/ask", "/clutches/{billed}"]) == []
 

@@ -46,8 +46,8 @@ pub view WhenField(suggested: Moment? = none) {
   }
 }
 
-pub view NoteField(label: Str) {
-  <div><label>{label} <textarea name="note" rows="2"></textarea></label></div>
+pub view NoteField(label: Str, ...textarea) {
+  <div><label>{label} <textarea name="note" rows="2" ...></textarea></label></div>
 }
 
 // A move that's written up late may have been to an incubator that has since been put away.

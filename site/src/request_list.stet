@@ -23,6 +23,12 @@ pub fn describe_offer(offer: Offer) -> Text {
   "{offer.bird.label} · {offer.egg_count.with_noun("egg", "eggs")}"
 }
 
+pub fn describe_days(request: ShownRequest) -> Text {
+  asked = "asked {locale.moment_date(request.asked_at, :month_and_day)}"
+  changed_at = request.changed_at else return asked
+  "{asked} · changed {locale.moment_date(changed_at, :month_and_day)}"
+}
+
 // It's none unless the request has a booking that hasn't lapsed.
 pub fn live_slot(request: ShownRequest) -> Slot? {
   booking = try request.booking
@@ -44,7 +50,7 @@ view RequestRow(request: ShownRequest, is_keeper: Bool) {
       }
       <small>
         if is_keeper { "{owner_label(request.owner)} · " }
-        "{describe_offer(request.offer)} · asked {locale.moment_date(request.asked_at, :month_and_day)}"
+        "{describe_offer(request.offer)} · {describe_days(request)}"
       </small>
       if request.offer.wished_day is some(day) {
         <small class="wish">"Would like {locale.date(day)}"</small>
@@ -63,6 +69,7 @@ view RequestRow(request: ShownRequest, is_keeper: Bool) {
         <button class="ghost" aria-label="Decline {@label}" on.click={@is_declining = true}>
           "Decline"
         </button>
+        <ChangeButton request={request}/>
         if request.was_set is none {
           <a class="button" aria-label="Book {@label}" href="/book/{request.id}">"Book"</a>
         }
@@ -76,18 +83,29 @@ view RequestRow(request: ShownRequest, is_keeper: Bool) {
       } else {
         "Dismiss"
       }
-      <button
-        class="ghost"
-        aria-label="{verb} {@label}"
-        on.click={await Server.requests.withdraw(request.id)}
-      >
-        {verb}
-      </button>
+      <span class="row">
+        <button
+          class="ghost"
+          aria-label="{verb} {@label}"
+          on.click={await Server.requests.withdraw(request.id)}
+        >
+          {verb}
+        </button>
+        <ChangeButton request={request}/>
+      </span>
     }
     if @is_declining {
       <DeclineDialog request={request} on.close={@is_declining = false}/>
     }
   </li>
+}
+
+view ChangeButton(request: ShownRequest) {
+  if request.is_changeable {
+    <a class="button" aria-label="Change {request.offer.label}" href="/change/{request.id}">
+      "Change"
+    </a>
+  }
 }
 
 view BookingNote(booking: ShownBooking, offer: Offer) {
