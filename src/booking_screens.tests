@@ -12,7 +12,7 @@ import ./yard { next_minute, wait_until, Yard }
 with scenarios, test_tabs
 
 // Times have a narrow space before AM.
-fn lines(tab: BrowserTab, selector: Str) -> List<Text> {
+pub fn lines(tab: BrowserTab, selector: Str) -> List<Text> {
   tab.texts(css(selector)).map(text => text.replace("\u{202f}", " "))
 }
 

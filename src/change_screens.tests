@@ -4,12 +4,13 @@ import test_tabs { BrowserTab, css }
 import time
 import server/scenarios { becomes_true, day, wait }
 import ./account { joined }
-import ./changes { ask_for_marans, marans }
+import ./booking_screens { lines }
+import ./changes { ask_for_marans, ask_the_keeper, marans }
 import ./main { play }
 import ./requests { Offer }
 import ./setting
 import ./terms { set_prices }
-import ./yard { Yard }
+import ./yard { next_minute, Yard }
 
 with scenarios, test_tabs
 
@@ -219,5 +220,46 @@ test "a change whose reply is lost is saved once, and isn't taken for someone el
     save_count(tab, "9")
     wait(30s)
     expect tab.address() == "/" and yard.request(id).version.revision == 2
+  })
+}
+
+// ## Booked requests
+
+test "an owner changes her booked request, and the keeper sees that among her chores" {
+  play(() => {
+    (yard, today) = (Yard(), next_minute())
+    _ = yard.booked(12, yard.shed, today + day * 5, "Marans")
+    wait(day)
+    tab = yard.ann.open_tab("/")
+    tab.click("Change Marans")
+    tab.type("Bird", "Coturnix quail (18 days)")
+    tab.type(wish_field, "2027-03-10")
+    tab.type(note_field, "Could it be later?")
+    save_count(tab, "15")
+    expect tab.texts(css(".form-error")) == [ask_the_keeper]
+    save_count(tab, "8")
+    expect tab.texts(css(".booking"))[0].ends_with("they'd be due on Wed, Mar 24.")
+
+    expect yard.keeper.open_tab("/").texts(css(".chores small, .chores blockquote")) == [
+      "ann · Coturnix quail · 8 eggs · Shed",
+      "asked Mar 1 · changed Mar 2",
+      "Would like Mar 10, 2027",
+      "Could it be later?",
+    ]
+  })
+}
+
+test "the keeper changes a booked request from her chores, and is told when it wouldn't fit" {
+  play(() => {
+    (yard, today) = (Yard(), next_minute())
+    _ = yard.booked(12, yard.shed, today + day, "Marans")
+    _ = yard.of_neighbor("bo").booked(9, yard.shed, today + day * 5)
+    tab = yard.keeper.open_tab("/")
+    for target in ["Booking for Marans", "Change the request"] { tab.click(target) }
+    save_count(tab, "16")
+    expect lines(tab, ".form-error") == ["Shed would be 1 over on Sat, Mar 6 at 9:01 AM."]
+    save_count(tab, "15")
+    tab.click("Incubators")
+    expect tab.texts(css(".card:first-child .weeks dd"))[0] == "0 free"
   })
 }

@@ -153,7 +153,7 @@ test "a request that's changed just as it's set is changed first, or not at all"
 
 // ## Booked requests
 
-const ask_the_keeper =
+pub const ask_the_keeper =
   "These eggs are booked, so ask the keeper if you'd like to bring more, or ones that take longer."
 
 test "a booked request stays booked, and fewer eggs or a quicker bird give places back" {

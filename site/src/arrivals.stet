@@ -7,7 +7,7 @@ import widgets/menus
 import ../../src/bookings
 import ../../src/requests { ShownBooking, ShownRequest }
 import ./owners { owner_label }
-import ./request_list { DeclineDialog, describe_offer }
+import ./request_list { DeclineDialog, describe_days, describe_offer }
 
 // Its children are the badge that says which day.
 pub view ArrivalRow(request: ShownRequest, booking: ShownBooking, children: view()) {
@@ -38,9 +38,19 @@ pub view ArrivalRow(request: ShownRequest, booking: ShownBooking, children: view
       <small>
         "{owner_label(request.owner)} · {describe_offer(request.offer)} · {booking.incubator}"
       </small>
+
+      // She read the request when she booked it, so it's only repeated once it has changed.
+      if request.changed_at is not none {
+        <small>{describe_days(request)}</small>
+        if request.offer.wished_day is some(day) {
+          <small class="wish">"Would like {locale.date(day)}"</small>
+        }
+        if not request.offer.note.is_blank() { <blockquote>{request.offer.note}</blockquote> }
+      }
     </div>
     <menus.Menu class="icon ghost" aria-label="Booking for {@label}">
       view label() { <Icon name={icons.ellipsis}/> }
+      <menus.MenuLink href="/change/{request.id}">"Change the request"</menus.MenuLink>
       <menus.MenuLink href="/book/{request.id}">"Change the booking"</menus.MenuLink>
       <menus.MenuItem on.click={cancel()}>"Cancel the booking"</menus.MenuItem>
       <menus.MenuItem on.click={@is_declining = true}>"Decline the eggs"</menus.MenuItem>
