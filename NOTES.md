@@ -74,6 +74,7 @@ Changing a request:
 - A refused change says why, and leaves the request as it was. If someone else has changed it since the form was opened, the save is stopped once, and the form shows how it now reads. Fields that weren't touched follow that change.
 - A booked request stays booked, for the same incubator and time, and its booking follows its count and bird. So fewer eggs or a quicker bird give places back.
 - While it's booked, only a keeper can give it more eggs or a bird that takes longer. She's refused if, at any time ahead, that would leave the incubator over by more than it already was then. A missed booking holds nothing, so it limits nothing.
+- If a request's bird or count changes on the keeper's screen while she's booking or setting it, her save is stopped once.
 - The keeper changes a booked request from its menu in "Next to do". Once it's been changed, that row also has its days, its wish and its note.
 
 Booking a place:

@@ -12,7 +12,7 @@ import ./form_parts { BirdField, Field, FormButtons }
 import ./layout { KeeperOnly, Shell }
 import ./owners { owner_label }
 import ./refusals { in_local_time }
-import ./request_list { describe_offer, live_slot }
+import ./request_list { check_same_eggs, describe_offer, live_slot }
 import ./setting_screens { OwnerField }
 import ./wording { short_time }
 
@@ -21,6 +21,12 @@ view BookRequestScreen(request_id: Text) at "/book/{request_id}" in KeeperOnly {
   live offer = @request.offer
   live openings = Server.outlook.openings(@offer.bird, @offer.egg_count, request_id)
   live decision = calls.deciding_on(@request.booking?.slot)
+  var seen_eggs = describe_offer(@offer)
+
+  fn save(slot: Slot) {
+    check_same_eggs(edit @seen_eggs, @offer)
+    await Server.bookings.book(request_id, @decision.seen, slot) catch e { fail in_local_time(e) }
+  }
 
   <title>"Book a place"</title>
   <hgroup>
@@ -31,9 +37,8 @@ view BookRequestScreen(request_id: Text) at "/book/{request_id}" in KeeperOnly {
     <form
       class="card reading"
       on.submit={
-        await Server.bookings.book(request_id, @decision.seen, form) catch e {
-          fail in_local_time(e)
-        }
+        // allow(unchecked-edit): `save` sends the booking that was seen.
+        await save(form)
         router.replace("/")
       }
     >

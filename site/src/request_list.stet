@@ -1,5 +1,6 @@
 // Requests for a place, as their owner sees them, and as the keeper does.
 import avatar { Avatar }
+import calls
 import locale
 import ../../share/schedule { Schedule }
 import ../../src/requests { Offer, ShownBooking, ShownRequest, Slot }
@@ -21,6 +22,13 @@ pub view RequestSection(heading: Str, listed: List<ShownRequest>, is_keeper: Boo
 
 pub fn describe_offer(offer: Offer) -> Text {
   "{offer.bird.label} · {offer.egg_count.with_noun("egg", "eggs")}"
+}
+
+// The keeper may not have noticed a change while her form was open, so this stops her save once.
+pub fn check_same_eggs(edit seen: Text, offer: Offer) {
+  if replace(edit seen, describe_offer(offer)) != seen {
+    fail calls.invalid("This request has just been changed to {seen}. Check it, and try again.")
+  }
 }
 
 pub fn describe_days(request: ShownRequest) -> Text {

@@ -5,12 +5,12 @@ import widgets/combobox
 import ../../src/incubators
 import ../../src/people { Person }
 import ../../src/requests
-import ../../src/setting
+import ../../src/setting { Placing }
 import ./form_parts { BirdField, Field, FormButtons, IncubatorField, WhenField }
 import ./layout { Shell }
 import ./owners { owner_label }
 import ./refusals { in_local_time }
-import ./request_list { describe_offer, live_slot }
+import ./request_list { check_same_eggs, describe_offer, live_slot }
 
 view SetEggsScreen() at "/set-eggs" in Shell {
   live everyone = await Server.people.list()
@@ -44,6 +44,12 @@ view SetEggsScreen() at "/set-eggs" in Shell {
 view SetRequestedScreen(request_id: Text) at "/set-eggs/{request_id}" in Shell {
   live request = await Server.requests.get(request_id)
   live places = await Server.incubators.list()
+  var seen_eggs = describe_offer(@request.offer)
+
+  fn save(placing: Placing) -> Text {
+    check_same_eggs(edit @seen_eggs, @request.offer)
+    await Server.setting.set_requested(request_id, placing) catch e { fail in_local_time(e) }
+  }
 
   <title>"Set eggs"</title>
   <hgroup>
@@ -54,7 +60,7 @@ view SetRequestedScreen(request_id: Text) at "/set-eggs/{request_id}" in Shell {
     class="card reading"
     on.submit={
       // allow(unchecked-edit): The request's count is only a suggestion.
-      id = await Server.setting.set_requested(request_id, form) catch e { fail in_local_time(e) }
+      id = await save(form)
       router.replace("/clutches/{id}")
     }
   >
