@@ -77,6 +77,18 @@ pub spec fn gives_nothing_away(before: State, after: State, now: Now) -> Bool {
   }
 }
 
+// The same, from the present minute on.
+pub spec fn gives_nothing_away_ahead(before: State, after: State, now: Now) -> Bool {
+  every id: Text {
+    every at: Moment {
+      if at >= now.round_down(1m) and before.incubators.row(id) is some(incubator) {
+        after.expected_eggs(id, now, at)
+          <= max(incubator.capacity, before.expected_eggs(id, now, at))
+      }
+    }
+  }
+}
+
 // The server doesn't know the reader's time zone, so the page rewrites the message's last word.
 fn refusal(name: Str, excess: Excess) -> calls.CallError {
   calls.invalid("{name} would be {excess.eggs} over on {excess.at}.").with_code("over")

@@ -9,7 +9,7 @@ import ../share/money { Bill, Prices }
 import ./access
 import ./bills
 import ./clutches
-import ./requests { Offer }
+import ./requests { Offer, RequestVersion }
 import ./roles { Role }
 import ./state { AcceptedBill, Clutch, OwnedTable, Request, State }
 
@@ -166,6 +166,26 @@ pub fn withdrawing_tells_nothing(
   save(edit other, secret)
   before = outcome(() => requests.withdraw(user, edit db, id))
   after = outcome(() => requests.withdraw(user, edit other, id))
+  proof_only(identical(before, after))
+}
+
+pub fn changing_tells_nothing(
+  edit db: State,
+  user: User,
+  secret: Secret,
+  now: Now,
+  seen: Seen<RequestVersion>,
+  offer: Offer,
+) -> ProofOnly<Bool> fails nothing {
+  claim result
+
+  if not is_hidden_from(user, db, secret) { return proof_only(true) }
+  var other = copy db
+
+  // allow(lost-edit): Only the outcomes are compared.
+  save(edit other, secret)
+  before = outcome(() => requests.change(user, now, edit db, seen, offer))
+  after = outcome(() => requests.change(user, now, edit other, seen, offer))
   proof_only(identical(before, after))
 }
 

@@ -150,6 +150,26 @@ export mutation change(
   seen: Seen<RequestVersion>,
   offer: Offer,
 ) {
+  claim succeeds
+    == ((old db).saved_request(seen.value.id) is some(was)
+      and ((old db).requests.row(seen.value.id)?.owner == user.id or roles.is_keeper(user.role))
+      and was.refusal is none
+      and was.was_set is none
+      and was.revision == seen.value.revision
+      and can_keep_booking(old db, user, was, offer, now))
+
+  claim if succeeds { changes_only_offer(old db, db, seen.value.id, offer, now) }
+  claim if succeeds { forecast.gives_nothing_away_ahead(old db, db, now) }
+
+  // No neighbor gets a place that the keeper didn't book, even one that's free.
+  claim if succeeds and not roles.is_keeper(user.role) {
+    every incubator_id: Text {
+      every at: Moment {
+        db.expected_eggs(incubator_id, now, at) <= (old db).expected_eggs(incubator_id, now, at)
+      }
+    }
+  }
+
   Opened { id, owner_id, row } = access.request(db, user, seen.value.id)
   if row.refusal is not none { fail calls.invalid("That request has been declined.") }
   if row.was_set is not none {
@@ -175,6 +195,28 @@ export mutation change(
   changed = Request { ..row, label, bird, egg_count, note, wished_day }
   dated = Request { ..changed, changed_at: now, revision: row.revision + 1 }
   db.requests.put(id, Private(owner_id, dated))
+}
+
+spec fn can_keep_booking(db: State, user: User, was: Request, offer: Offer, now: Now) -> Bool {
+  Booking { incubator_id, at } = was.booking else return true
+  own = was.hold_in(incubator_id, now) else return true
+  hold = room.hold(offer.bird, at, offer.egg_count)
+  (offer.egg_count <= was.egg_count and offer.bird.days <= was.bird.days)
+    or (roles.is_keeper(user.role)
+      and forecast.can_stay(db, incubator_id, hold.left_at(now), own, now))
+}
+
+spec fn changes_only_offer(before: State, after: State, id: Str, offer: Offer, now: Now) -> Bool {
+  Offer { label, bird, egg_count, note, wished_day } = offer
+  (some(was), some(saved)) = (before.saved_request(id), after.saved_request(id)) else return false
+  entered = Request { ..was, label, bird, egg_count, note, wished_day }
+  after.requests.differs_only_at(before.requests, id)
+    and after.requests.row(id)?.owner == before.requests.row(id)?.owner
+    and if entered == was {
+      saved == was
+    } else {
+      saved == Request { ..entered, changed_at: now, revision: saved.revision }
+    }
 }
 
 // This is also how a declined request is dismissed by its owner, or removed by a keeper.

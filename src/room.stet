@@ -21,6 +21,13 @@ pub fn Use.given_back(self) -> Use { Use { ..self, eggs: -@eggs } }
 
 // The part of it that's from the present minute on.
 pub fn Use.left_at(self, now: Moment) -> Use {
+  // The rules and the code both call this, so only this claim would notice a mistake in it.
+  claim result.until == @until and every at: Moment {
+    (result.from <= at) == (@from <= at and now.round_down(1m) <= at)
+  }
+
+  claim result.eggs == @eggs
+
   minute = now.round_down(1m)
   Use { ..self, from: if @from < minute { minute } else { @from } }
 }

@@ -55,6 +55,14 @@ pub fn Request.is_changeable(self) -> Bool { @refusal is none and @was_set is no
 
 // Whether its booking would have to hold more places for these eggs, or hold them for longer.
 pub fn Request.is_outgrown_by(self, bird: Bird, egg_count: Int, now: Moment) -> Bool {
+  // The rules and the code both call this, so only this claim would notice a mistake in it.
+  claim if not result and @booking is some(made) and now < made.at + 24h {
+    every at: Moment {
+      room.hold(bird, made.at, egg_count).eggs_at(at)
+        <= room.hold(@bird, made.at, @egg_count).eggs_at(at)
+    }
+  }
+
   booking = @booking else return false
   not room.has_lapsed(booking.at, now) and (egg_count > @egg_count or bird.days > @bird.days)
 }
