@@ -51,6 +51,9 @@ main:has(> .reading) { max-width: 48rem }
 .reading .cards { --egg-width: 2.3rem; grid-template-columns: minmax(0, 1fr) }
 .columns { --column-width: 21rem; align-items: start }
 blockquote { margin: 0; padding: 0; border: 0; font-style: italic; white-space: pre-line }
+.requests > li { flex-wrap: wrap }
+.requests > li > div { flex: 1 1 14rem }
+.requests .row { margin-inline-start: auto }
 .booking { margin: 0.2rem 0 0 }
 .list small { white-space: normal }
 .lines { display: grid; grid-template-columns: 1fr; gap: 0.6rem; margin: 0 }
@@ -67,6 +70,5 @@ progress { width: 100% }
 .tray > :not(.cup) { grid-column: 1 / -1 }
 
 @media (width < 40rem) {
-  .requests > li { flex-wrap: wrap }
   .requests .row { width: 100%; justify-content: end }
 }
