@@ -1,6 +1,7 @@
 // These tests break each rule in `State.rules` on purpose. The mutations never do, so nothing else
 // would notice if a rule were weakened or removed.
 
+import bytes
 import ./incubation { candling, Egg, hatch, on_day }
 
 const outage = Failure { incubator_id: "shed", at: Moment.epoch(), note: "" }
@@ -625,4 +626,32 @@ test "a changed request never takes a promised place" {
     expect broken_rule(before, "hen", Role.keeper.rank(), now => now.requests.put("asked", row))
       == if fits { none } else { some("a changed request never takes a promised place") }
   }
+}
+
+// A request as it was saved before one could be changed.
+data EarlierRequest {
+  label: Label,
+  bird: Bird,
+  egg_count: EggCount,
+  note: Note,
+  prices: Prices,
+  asked_at: Moment,
+  refusal: Text? = none,
+  was_set: Setting? = none,
+  wished_day: Date? = none,
+  booking: Booking? = none,
+}
+
+data Written { row: EarlierRequest }
+data Reread { row: Request }
+
+Written is bytes.Bytes
+Reread is bytes.Bytes
+
+test "a request that an earlier release saved isn't marked as changed, and can be changed" {
+  Request { label, bird, egg_count, note, prices, asked_at, .. } = inside(request_of("ann"))
+  row = EarlierRequest { label, bird, egg_count, note, prices, asked_at }
+  opened = (bytes.try_decode<Reread>(bytes.encode(Written { row })) else never).row
+  expect opened == inside(request_of("ann")) and opened.changed_at is none
+  expect rule_against_replacing(opened, changed_copy(opened, each(0..5)), "ann") is none
 }
