@@ -36,3 +36,41 @@ README.md or NOTES.md names each of these. I tried them, and each could hurt som
 6. **A bill whose owner never signs in can't be marked as paid,** even if they've paid in cash, since only they can accept it. That happens to anyone whom the keeper invites just to enter their eggs.
 7. **Eggs that are set while an incubator is still broken are charged for** unless she records a second failure. The failure's form says so, but the Set form doesn't.
 8. **A name that only looks like another gets no address beside it.** Bo calls himself "аnn", with a Cyrillic "а", and his request then looks like Ann's in the keeper's list.
+
+## 2027-01-08, of 13e5b5a
+
+**What I tried.** The review above was mostly of changing a request, so I looked at the rest, in scenes and on the built server. The code hasn't changed since, and my numbers go on from its.
+- An unsaved tray through a sign-out, another account on the same device, an ended session, a second tab, a lost reply, an outage, and other checks that were saved, corrected or undone meanwhile.
+- A bill that changes while its Accept dialog is open, and 60 races of accepting against a correction and an undo. Just one of the three was saved each time.
+- Forms that were canceled, left, reloaded or open through a restart. Prices typed in English and German, the hour when the clocks go back, the tables' sums and sorting, and the longest names on a phone.
+- Expired invitations, a keeper who's demoted or disabled with a screen open, two keepers who demote each other at once, and a second ADMIN_EMAIL.
+- Correcting a check after a kill, and a clutch with 300 checks. With its journal cut short, damaged or missing, the server refused to start.
+
+I found two more bugs, both in the Book form, and saw both in Chromium. I found no fault in the checks, the bills, the accounts or what's stored.
+
+### Bugs
+Both start on March 1 at 9:01, with Shed (24 places) as the first incubator and Porch (6) as the second.
+
+**3. The Book form's date jumps by weeks when another neighbor changes their request, and the first press saves it.**
+- **Input.** Bo's 20 chicken eggs are booked into Shed for March 2 at 9:01. Ann asks for 10. The keeper opens Book, which offers Shed on March 26 at 9:01. She agrees that with Ann, so she types nothing. Meanwhile Bo lowers his count to 14, or withdraws. She presses "Save the booking".
+- **Right answer.** March 26 at 9:01, which still fits, or else she's stopped and told. NOTES.md says only that the form *starts* with the earliest time. Keeping up with the present minute is fair, but nobody chose a date 25 days sooner.
+- **What it did.** The field turned to March 1 at 9:01, with no message, and the first press booked that. Ann was told to bring the eggs that minute. A day later the booking was missed, and nothing was held for March 26.
+- **Also.** "Book a place", for a neighbor who hasn't asked, does the same. It goes the other way too: if the form offers March 1 and another keeper then books Bo's 20, the first press books Ann for March 26.
+
+**4. The Book form changes its incubator without a word if the booking lapses while it's open.** This is like bug 2, but in another form.
+- **Input.** Ann's 4 eggs are booked into Porch for March 1 at 9:01, and she doesn't come. On March 2 at 8:59 the keeper opens "Change the booking", which says Porch, and enters March 5 at 10:00. Three minutes later she presses "Save the booking".
+- **Right answer.** Porch, on March 5 at 10:00, or else she's stopped and told. She only changed the time, and Porch is empty.
+- **What it did.** The field turned to Shed at the lapse, with no message, and the first press booked Shed.
+
+Bug 2 has one more trigger. If another keeper moves the booking from Porch to Shed while Set is open, the first press sets the eggs in Shed.
+
+### Known gaps, for the owner to decide
+All but the last follow from rules in NOTES.md. I tried each.
+
+9. **An owner can make the keeper's slip permanent.** On day 7 she presses "Mark all the rest", which starts as Infertile, and saves. The bill is ready at once. If Ann accepts it first, the check can't be undone, and that clutch's live eggs can never be recorded as chicks.
+10. **Mending a failure's note or time takes its waivers away in between.** She has to remove it and record it again. Ann's bill went from $9.00 to $10.00, she accepted it then, and it stayed at $10.00.
+11. **Mending a count can lose a waiver, if the failed incubator has been put away.** Once the clutch is put back, the Set form doesn't offer Porch, though it keeps the old time. Set in Shed, 4 eggs that Porch's failure killed cost $2.00 in place of $0.00. She has to know to put Porch back in use first.
+12. **A setting that's written up late needs room today.** Eggs that were in Shed 40 days ago are refused with "Shed is full." Entering them under another incubator would give them its failures in place of Shed's.
+13. **A booking's owner isn't told that it can't be kept.** With Porch put away, Ann still sees "Booked. Bring them on…". Only the keeper is warned.
+14. **One press of Withdraw ends a booking.** It's beside Change, nothing asks first, and the keeper isn't told. Ann loses her place and her prices.
+15. **An invitation lasts a week, and a hatch takes about three.** Someone who waits for their bill can neither join nor get a reset link until the keeper invites them again. The page tells them so, and their clutch is then still theirs.
