@@ -1,7 +1,7 @@
 # Notes
 
 ## Open questions
-1. **More eggs, or a slower bird, for a request that's booked.** The ticket lets an owner change any count or bird, and doesn't mention bookings. But a booking is for all of its request's eggs, so that would let a neighbor enlarge their own booking, and could take a place that's promised to someone else. Refusing only when it doesn't fit would tell them of other people's eggs. So an owner is always refused, and told to ask the keeper, who can make the change if there's room. Should the owner's change be saved instead, with the booking staying at its old size until the keeper enlarges it?
+There are none.
 
 ## Rules that always hold
 Who may see and do what:
@@ -73,7 +73,7 @@ Changing a request:
 - Both sides see "changed" and the day of the latest change beside "asked". A save with nothing different isn't a change, and nor is booking or declining.
 - A refused change says why, and leaves the request as it was. If someone else has changed it since the form was opened, the save is stopped once, and the form shows how it now reads. Fields that weren't touched follow that change.
 - A booked request stays booked, for the same incubator and time, and its booking follows its count and bird. So fewer eggs or a quicker bird give places back.
-- While it's booked, only a keeper can give it more eggs or a bird that takes longer. She's refused if, at any time ahead, that would leave the incubator over by more than it already was then. A missed booking holds nothing, so it limits nothing.
+- While it's booked, only a keeper can give it more eggs or a bird that takes longer, so its owner is told to ask her. She's refused if, at any time ahead, that would leave the incubator over by more than it already was then. A missed booking holds nothing, so it limits nothing.
 - If a request's bird or count changes on the keeper's screen while she's booking or setting it, her save is stopped once.
 - The keeper changes a booked request from its menu in "Next to do". Once it's been changed, that row also has its days, its wish and its note.
 
