@@ -1,0 +1,102 @@
+// What the keeper's forms save when things change while they're open. Each scene's day 0 is Monday,
+// March 1, at 9:01.
+import test_tabs { BrowserTab, css }
+import server/scenarios { day, wait }
+import ../share/fates { Fate }
+import ./booking_screens { lines }
+import ./incubators { add_incubator }
+import ./main { play }
+import ./requests { Slot }
+import ./yard { next_minute, wait_until, Yard }
+import ./clutches
+
+with scenarios, test_tabs
+
+// An open screen has heard of a change by then.
+pub fn let_screens_hear() { wait(3s) }
+
+// Presses a button, and returns whatever the form then says is wrong.
+pub fn press(tab: BrowserTab, button: Str) -> List<Text> {
+  tab.click(button)
+  lines(tab, ".form-error, .field-error")
+}
+
+pub fn open_move(yard: Yard, clutch_id: Str) -> BrowserTab {
+  tab = yard.keeper.open_tab("/clutches/{clutch_id}")
+  for target in ["More", "Move to another incubator"] { tab.click(target) }
+  tab
+}
+
+// ## The incubator
+
+test "Set keeps the booked incubator when the booking lapses, is canceled or is moved" {
+  play(() => {
+    (yard, today) = (Yard(), next_minute())
+    id = yard.booked(4, yard.porch, today)
+    wait_until(today + day - 2m)
+    tab = yard.keeper.open_tab("/set-eggs/{id}")
+    meanwhile = each("lapses", "canceled", "moved")
+    if meanwhile == "canceled" { yard.cancel(id) }
+    if meanwhile == "moved" { yard.book(id, yard.shed, today + day * 2) }
+    wait_until(today + day + 1m)
+    expect press(tab, "Set the eggs") == []
+
+    [clutch] = yard.ann.send(Server.clutches.list()) else never
+    _ = yard.break_down(yard.porch)
+    yard.record(clutch.id, :candling, List.filled(4, Fate.lost))
+    expect clutch.incubator == "Porch" and yard.total(clutch.id) == 0
+  })
+}
+
+test "changing a booking keeps its incubator when it lapses" {
+  play(() => {
+    (yard, today) = (Yard(), next_minute())
+    id = yard.booked(4, yard.porch, today)
+    wait_until(today + day - 2m)
+    tab = yard.keeper.open_tab("/book/{id}")
+    tab.type("When", "2027-03-05T10:00")
+    wait_until(today + day + 1m)
+    expect press(tab, "Save the booking") == []
+    expect yard.slot(id) == Slot { incubator_id: yard.porch, at: today + day * 4 + 59m }
+  })
+}
+
+test "Set is refused if the incubator that it shows is put away" {
+  play(() => {
+    yard = Yard()
+    tab = yard.keeper.open_tab("/set-eggs/{yard.ask(4, bird: :chicken)}")
+    yard.put_away(yard.shed)
+    let_screens_hear()
+    expect press(tab, "Set the eggs") == ["Shed isn't in use."]
+    expect tab.texts(css("option")) == ["Porch (room for 6)", "Shed (not in use)"]
+    expect yard.ann.send(Server.clutches.list()).is_empty()
+
+    tab.type("Incubator", "Porch (room for 6)")
+    expect press(tab, "Set the eggs") == [] and tab.is_visible("ann · Chicken · Porch")
+  })
+}
+
+test "Move is refused if the incubator that it shows is put away" {
+  play(() => {
+    yard = Yard()
+    (id, _) = (yard.set(3), add_incubator(yard.keeper, "Attic"))
+    tab = open_move(yard, id)
+    yard.put_away(yard.porch)
+    let_screens_hear()
+    expect press(tab, "Move them") == ["Porch isn't in use."]
+    expect yard.clutch(id).summary.incubator == "Shed"
+  })
+}
+
+test "Book is refused if the incubator that it shows is put away" {
+  play(() => {
+    yard = Yard()
+    id = yard.ask(4)
+    tab = yard.keeper.open_tab("/book/{id}")
+    tab.type("When", "2027-03-20T10:00")
+    yard.put_away(yard.shed)
+    let_screens_hear()
+    expect press(tab, "Save the booking") == ["Shed isn't in use."] and yard.slot(id) is none
+    expect tab.texts(css("option")) == ["Porch", "Shed (not in use)"]
+  })
+}
