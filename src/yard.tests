@@ -116,6 +116,10 @@ pub fn Yard.put_away(self, incubator_id: Str) {
   @edit_incubator(incubator_id, was => Details { ..was, is_in_use: false })
 }
 
+pub fn Yard.put_in_use(self, incubator_id: Str) {
+  @edit_incubator(incubator_id, was => Details { ..was, is_in_use: true })
+}
+
 pub fn Yard.resize(self, incubator_id: Str, capacity: Capacity) {
   @edit_incubator(incubator_id, was => Details { ..was, capacity })
 }
