@@ -28,6 +28,9 @@ Bookings:
 - A booking never changes a bill, a price or a count of eggs.
 - A declined or put-back request has no booking.
 
+Open forms:
+- Nothing that someone else does changes the incubator in a form that the keeper has open.
+
 Money:
 - A bill is a fee for each egg that was set, plus a fee for each chick, less the waived eggs' fees.
 - An egg's fee is waived if it was still developing in an incubator when that failed, and was then lost. No other fee is waived, and none is waived twice.
@@ -53,6 +56,7 @@ Money:
 - An embryo that died early can look infertile, so when the keeper records a check after a failure that caught the clutch, or corrects one that came at or after it, the page tells her to mark a doubtful egg as lost.
 - A clutch with no checks or moves can be put back among the requests, to mend a wrong count, incubator or time. The form for setting it again starts with the ones that it had. It's still treated as put back if it's set again with more eggs, so it can take a promised place, and she's then warned.
 - A setting, and a move made now, need an incubator that's in use and has room. Only developing eggs take room, and it's counted when the entry is typed in, even for a setting that's given an earlier time.
+- A form's incubator stays in its list if it's put away meanwhile, marked as not in use, and a save that it can't take is refused with the reason. A form for a booking whose incubator was already put away starts with none chosen.
 - A move that's given a time before the present minute is a record of what happened, so its incubator may be full or put away.
 - Until its bill is accepted, a finished clutch can be given a move for any time up to the check that finished it, which is the last one that found an egg infertile, lost or hatched.
 - An incubator that has more developing eggs than it holds gets a warning, on the keeper's home screen and on its card, which says how many too many.

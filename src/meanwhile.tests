@@ -2,7 +2,6 @@
 // do before she presses its button.
 import test_tabs { BrowserTab, css }
 import server/scenarios { day, wait }
-import ../share/fates { Fate }
 import ./clutches
 import ./incubators { add_incubator }
 import ./main { play }
@@ -113,6 +112,7 @@ test "whatever others do, a form keeps its incubator, and saves that one or says
     tab = scene.open(form)
     options = tab.texts(css("[name=incubator_id] option"))
     if chosen is some(n) { tab.type("Incubator", options[Int(n) % options.size]) }
+    if form is :book_request and booked is not none { tab.type("When", "2027-03-20T10:00") }
     shown = tab.value("Incubator")
     for doing in doings {
       scene.happen(doing)

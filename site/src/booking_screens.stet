@@ -5,10 +5,11 @@ import router
 import ../../share/birds { Bird }
 import ../../share/fates { EggCount }
 import ../../src/bookings
+import ../../src/incubators { Incubator }
 import ../../src/outlook { Opening }
 import ../../src/people
 import ../../src/requests { Slot }
-import ./form_parts { BirdField, Field, FormButtons }
+import ./form_parts { BirdField, Field, FormButtons, IncubatorField, is_in_use }
 import ./layout { KeeperOnly, Shell }
 import ./owners { owner_label }
 import ./refusals { in_local_time }
@@ -19,6 +20,7 @@ import ./wording { short_time }
 view BookRequestScreen(request_id: Text) at "/book/{request_id}" in KeeperOnly {
   live request = await Server.requests.get(request_id)
   live offer = @request.offer
+  live places = Server.incubators.list()
   live openings = Server.outlook.openings(@offer.bird, @offer.egg_count, request_id)
   live decision = calls.deciding_on(@request.booking?.slot)
   var seen_eggs = describe_offer(@offer)
@@ -33,7 +35,7 @@ view BookRequestScreen(request_id: Text) at "/book/{request_id}" in KeeperOnly {
     <h1>"Book {@offer.label}"</h1>
     <p>"{owner_label(@request.owner)} · {describe_offer(@offer)}"</p>
   </hgroup>
-  if @openings is some(openings) {
+  if @places is some(places) and @openings is some(openings) {
     <form
       class="card reading"
       on.submit={
@@ -45,7 +47,7 @@ view BookRequestScreen(request_id: Text) at "/book/{request_id}" in KeeperOnly {
       if @offer.wished_day is some(day) { <p class="wish">"Would like {locale.date(day)}"</p> }
       if not @offer.note.is_blank() { <blockquote>{@offer.note}</blockquote> }
       <Openings openings={openings}/>
-      <SlotFields openings={openings} booked={live_slot(@request)}/>
+      <SlotFields places={places} openings={openings} booked={live_slot(@request)}/>
       <FormButtons accept="Save the booking" on.cancel={router.push("/")}/>
     </form>
   }
@@ -53,6 +55,7 @@ view BookRequestScreen(request_id: Text) at "/book/{request_id}" in KeeperOnly {
 
 view BookNeighborScreen() at "/book" in Shell {
   live everyone = await Server.people.list()
+  live places = await Server.incubators.list()
   var bird = Bird.chicken
   var egg_count: EggCount? = none
   live latest = Server.outlook.openings(@bird, @egg_count else 1, none)
@@ -85,7 +88,7 @@ view BookNeighborScreen() at "/book" in Shell {
     </div>
     if @openings.value is some(openings) {
       if @egg_count is not none { <Openings openings={openings}/> }
-      <SlotFields openings={openings}/>
+      <SlotFields places={@places} openings={openings}/>
     }
     <FormButtons accept="Save the booking" on.cancel={router.push("/")}/>
   </form>
@@ -106,29 +109,18 @@ view Openings(openings: List<Opening>) {
 }
 
 // Until she enters a time, it follows the earliest, which may be the present minute.
-view SlotFields(openings: List<Opening>, booked: Slot? = none) {
+view SlotFields(places: List<Incubator>, openings: List<Opening>, booked: Slot? = none) {
   var chosen_id: Text? = none
   live chosen = openings.first_where(it => it.incubator_id == @chosen_id) else openings.first()
 
   <div class="pair">
-    <div>
-      <label>
-        "Incubator"
-        <select
-          name="incubator_id"
-          value={booked?.incubator_id}
-          on.change={@chosen_id = value}
-          required
-        >
-          for opening in openings {
-            <option value={opening.incubator_id}>{opening.incubator}</option>
-          }
-        </select>
-      </label>
-      if openings.is_empty() {
-        <small><a href="/incubators">"Add an incubator"</a> " first."</small>
-      }
-    </div>
+    <IncubatorField
+      places={places}
+      is_offered={is_in_use}
+      suggested={booked?.incubator_id}
+      shows_room={false}
+      on.change={@chosen_id = value}
+    />
     <Field
       label="When"
       name="at"

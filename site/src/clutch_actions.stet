@@ -98,10 +98,8 @@ view MoveDialog(leaving: Str, is_finished: Bool, on.move: Move, on.close) {
           on.close()
         }
       >
-        <IncubatorField
-          places={places.filter(place => place.details.name != leaving)}
-          lists_put_away={true}
-        />
+        // A move that's written up late may have been to an incubator that has since been put away.
+        <IncubatorField places={places} is_offered={place => place.details.name != leaving}/>
         if is_finished {
           <Field label="When" name="at" type="datetime-local" required/>
         } else {

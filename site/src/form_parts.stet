@@ -50,32 +50,44 @@ pub view NoteField(label: Str, ...textarea) {
   <div><label>{label} <textarea name="note" rows="2" ...></textarea></label></div>
 }
 
-// A move that's written up late may have been to an incubator that has since been put away.
+// No option has this value, so the field is blank, and asks for a choice.
+const no_choice = "none"
+
+// Only the keeper changes the choice, so it stays in the list even once it's no longer offered. The
+// server then says why it can't take the eggs. It starts blank if `suggested` isn't offered.
 pub view IncubatorField(
   places: List<Incubator>,
+  is_offered: fn(Incubator) -> Bool,
   suggested: Text? = none,
-  lists_put_away: Bool = false,
+  shows_room: Bool = true,
+  ...select,
 ) {
-  live usable = places
-    .filter(place => place.details.is_in_use or lists_put_away)
-    .sorted_by(place => not place.details.is_in_use)
+  live sorted = places.sorted_by(place => not is_in_use(place))
+  live offered_ids = @sorted.filter(is_offered).map(place => place.id)
+  var chosen_id =
+    @offered_ids.first_where(id => suggested is none or id == suggested) else no_choice
+  live listed = @sorted.filter(place => is_offered(place) or place.id == @chosen_id)
 
   <div>
     <label>
       "Incubator"
-      <select name="incubator_id" value={suggested} required>
-        for place in @usable {
-          <option value={place.id}>"{place.details.name} ({describe_room(place)})"</option>
+      <select name="incubator_id" value={edit @chosen_id} required ...>
+        for place in @listed {
+          <option value={place.id}>{describe_place(place, shows_room)}</option>
         }
       </select>
     </label>
-    if @usable.is_empty() {
+    if @listed.is_empty() {
       <small><a href="/incubators">"Add an incubator"</a> " first."</small>
     }
   </div>
 }
 
-fn describe_room(place: Incubator) -> Text {
-  if not place.details.is_in_use { return "not in use" }
-  "room for {max(0, place.details.capacity - place.developing)}"
+pub fn is_in_use(place: Incubator) -> Bool { place.details.is_in_use }
+
+fn describe_place(place: Incubator, shows_room: Bool) -> Text {
+  name = place.details.name
+  if not is_in_use(place) { return "{name} (not in use)" }
+  if not shows_room { return name }
+  "{name} (room for {max(0, place.details.capacity - place.developing)})"
 }

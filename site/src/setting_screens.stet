@@ -6,7 +6,7 @@ import ../../src/incubators
 import ../../src/people { Person }
 import ../../src/requests
 import ../../src/setting { Placing }
-import ./form_parts { BirdField, Field, FormButtons, IncubatorField, WhenField }
+import ./form_parts { BirdField, Field, FormButtons, IncubatorField, is_in_use, WhenField }
 import ./layout { Shell }
 import ./owners { owner_label }
 import ./refusals { in_local_time }
@@ -35,7 +35,7 @@ view SetEggsScreen() at "/set-eggs" in Shell {
       <BirdField/>
       <Field label="How many eggs" name="egg_count" inputmode="numeric" required/>
     </div>
-    <IncubatorField places={@places}/>
+    <IncubatorField places={@places} is_offered={is_in_use}/>
     <WhenField/>
     <FormButtons accept="Set the eggs" on.cancel={router.push("/")}/>
   </form>
@@ -74,6 +74,7 @@ view SetRequestedScreen(request_id: Text) at "/set-eggs/{request_id}" in Shell {
     />
     <IncubatorField
       places={@places}
+      is_offered={is_in_use}
       suggested={@request.was_set?.incubator_id else live_slot(@request)?.incubator_id}
     />
     <WhenField suggested={@request.was_set?.at}/>
