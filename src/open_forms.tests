@@ -2,11 +2,12 @@
 // March 1, at 9:01.
 import test_tabs { BrowserTab, css }
 import server/scenarios { day, wait }
+import ../share/birds { Bird }
 import ../share/fates { Fate }
 import ./booking_screens { lines }
 import ./incubators { add_incubator }
 import ./main { play }
-import ./requests { Slot }
+import ./requests { Offer, Slot }
 import ./yard { next_minute, wait_until, Yard }
 import ./clutches
 
@@ -98,5 +99,46 @@ test "Book is refused if the incubator that it shows is put away" {
     let_screens_hear()
     expect press(tab, "Save the booking") == ["Shed isn't in use."] and yard.slot(id) is none
     expect tab.texts(css("option")) == ["Porch", "Shed (not in use)"]
+  })
+}
+
+// ## What she has entered
+
+test "Book keeps her incubator and time through a change to the request" {
+  play(() => {
+    (yard, today) = (Yard(), next_minute())
+    (bird, egg_count, is_booked) =
+      each((Bird.chicken, 5, false), (Bird.duck, 4, false), (Bird.chicken, 3, true))
+    id = yard.ask(4, bird: :chicken)
+    if is_booked { yard.book(id, yard.shed, today + day * 3) }
+    (was, tab) = (yard.slot(id), yard.keeper.open_tab("/book/{id}"))
+    tab.type("Incubator", "Porch")
+    tab.type("When", "2027-03-20T10:00")
+    yard.change(id, offer => Offer { ..offer, bird, egg_count })
+    let_screens_hear()
+    expect press(tab, "Save the booking") == [changed_to("{bird.label} · {egg_count} eggs")]
+    expect yard.slot(id) == was
+
+    expect press(tab, "Save the booking") == []
+    expect yard.slot(id) == Slot { incubator_id: yard.porch, at: today + day * 19 + 59m }
+  })
+}
+
+pub fn changed_to(eggs: Str) -> Text {
+  "This request has just been changed to {eggs}. Check it, and try again."
+}
+
+test "Move keeps her time when another keeper finishes the clutch" {
+  play(() => {
+    yard = Yard()
+    id = yard.set(1, at: Clock.now() - day * 10)
+    tab = open_move(yard, id)
+    tab.click("This happened earlier")
+    tab.type("When", "2027-02-27T12:00")
+    yard.record(id, :candling, [:lost])
+    let_screens_hear()
+    expect tab.value("When") == "2027-02-27T12:00"
+    expect press(tab, "Move them")[0].contains("has changed since")
+    expect press(tab, "Move them") == [] and yard.clutch(id).summary.incubator == "Porch"
   })
 }
