@@ -1,13 +1,15 @@
 // Opens each of the keeper's forms that has an incubator, and draws what other people and the clock
 // do before she presses its button.
 import test_tabs { BrowserTab, css }
+import time
 import server/scenarios { day, wait }
+import ../share/birds { Bird }
 import ./clutches
 import ./incubators { add_incubator }
 import ./main { play }
 import ./open_forms { let_screens_hear, open_move, press }
 import ./people { invited }
-import ./requests
+import ./requests { Offer, Slot }
 import ./yard { next_minute, wait_until, Yard }
 
 with scenarios, test_tabs
@@ -20,16 +22,21 @@ table Form        | button: Str {
   book_a_neighbor | "Save the booking"
 }
 
+fn Form.is_booking(self) -> Bool { self is :book_request | :book_a_neighbor }
+
 type Place = Int where 0 <= it <= 2
+type Few = Int where 1 <= it <= 3
 type Days = Int where 0 <= it <= 30
 
 // These are done to the request or the clutch that the form is for.
 type Doing =
   | books(Place, Days)
   | cancels
+  | changes(Bird, Few)
   | puts_away(Place)
   | puts_in_use(Place)
   | moves(Place)
+  | finishes
   | lets_it_lapse
 
 const names: List<Text> = ["Shed", "Porch", "Attic"]
@@ -41,7 +48,7 @@ fn Scene.new(booked: Place?) -> Scene {
   yard = Yard()
   places: List<Text> = [yard.shed, yard.porch, add_incubator(yard.keeper, "Attic", 12)]
   (others, today) = (Yard { ..yard, keeper: invited("di", :keeper).0 }, next_minute())
-  (request_id, clutch_id) = (yard.ask(3, bird: :chicken), yard.set(1))
+  (request_id, clutch_id) = (yard.ask(2, bird: :chicken), yard.set(1))
   if booked is some(place) { yard.book(request_id, places[place], today) }
   wait_until(today + day - 2m)
   Scene { yard, others, places, request_id, clutch_id }
@@ -60,7 +67,7 @@ fn Scene.open(self, form: Form) -> BrowserTab {
     tab.type("Whose eggs", "an")
     tab.click("ann (ann@example.com)")
     tab.type("Breed or name", "Jumbos")
-    tab.type("How many eggs", "3")
+    tab.type("How many eggs", "2")
   }
 
   tab
@@ -71,9 +78,12 @@ fn Scene.happen(self, doing: Doing) {
   _ = match doing {
     :books(place, days) => @others.book(@request_id, @places[place], Clock.now() + day * days)
     :cancels => @others.cancel(@request_id)
+    :changes(bird, egg_count) =>
+      @others.change(@request_id, was => Offer { ..was, bird, egg_count })
     :puts_away(place) => @others.put_away(@places[place])
     :puts_in_use(place) => @others.put_in_use(@places[place])
     :moves(place) => @others.move(@clutch_id, @places[place])
+    :finishes => @others.record(@clutch_id, :candling, [:lost])
     :lets_it_lapse => wait(3m)
   } catch e {
     expect e.kind is :invalid
@@ -82,28 +92,45 @@ fn Scene.happen(self, doing: Doing) {
   let_screens_hear()
 }
 
-// Returns the id of the incubator that the form's eggs are now in, or are booked into.
-fn Scene.saved_place(self, form: Form) -> Text? {
-  if form is :book_request | :book_a_neighbor {
-    return (try @yard.ann.send(Server.requests.list()).last()).booking?.slot.incubator_id
+// Where and when the form's eggs were booked, set or moved.
+fn Scene.saved(self, form: Form) -> Slot? {
+  if form.is_booking() {
+    return (try @yard.ann.send(Server.requests.list()).last()).booking?.slot
   }
 
   clutches = @yard.ann.send(Server.clutches.list())
   clutch = try clutches.first_where(it => (it.id == @clutch_id) == (form is :move))
-  @places[try names.find(clutch.incubator)]
+  arrival = try @yard.clutch(clutch.id).events.last_where(it => it.what is :set(_) | :moved(_))
+  Slot { incubator_id: @places[try names.find(clutch.incubator)], at: arrival.at }
 }
 
-// She may be stopped for someone else's change first. Returns why it's still refused, if it is.
-fn save(tab: BrowserTab, form: Form) -> List<Text> {
-  if press(tab, form.button).is_empty() { return [] }
-  wait(1s)
-  press(tab, form.button)
+// It's none if the form has no time, which means now.
+fn shown_time(tab: BrowserTab) -> Text? {
+  if tab.is_visible("When") { tab.value("When") } else { none }
 }
 
-test "whatever others do, a form keeps its incubator, and saves that one or says why not" (
+// She may first be stopped for a change to the eggs, and for one to the booking or the clutch.
+// Returns why it's still refused, if it is.
+fn save(tab: BrowserTab, form: Form) -> Text? {
+  for _ in 0..2 {
+    if press(tab, form.button).is_empty() { return none }
+    wait(1s)
+  }
+
+  press(tab, form.button).first()
+}
+
+const move_refusals: List<Text> = [
+  "The eggs are already there.",
+  "That's before the eggs went into their present incubator.",
+  "That's after the check that finished this clutch.",
+]
+
+test "whatever others do, a form keeps what she entered, and saves that or says why not" (
   form: Form,
   booked: Place?,
   chosen: u8?,
+  types_a_time: Bool,
   doings: [Doing; 4],
 ) {
   set_time_limit(3m)
@@ -112,18 +139,25 @@ test "whatever others do, a form keeps its incubator, and saves that one or says
     tab = scene.open(form)
     options = tab.texts(css("[name=incubator_id] option"))
     if chosen is some(n) { tab.type("Incubator", options[Int(n) % options.size]) }
-    if form is :book_request and booked is not none { tab.type("When", "2027-03-20T10:00") }
-    shown = tab.value("Incubator")
-    for doing in doings {
-      scene.happen(doing)
-      expect tab.value("Incubator") == shown
+    is_typed = types_a_time or (form is :book_request and booked is not none)
+    if is_typed {
+      if not form.is_booking() { tab.click("This happened earlier") }
+      tab.type("When", if form.is_booking() { "2027-03-20T10:00" } else { "2027-03-01T12:00" })
     }
 
-    name = names[scene.places.find(shown) else panic("no incubator is shown")]
-    if save(tab, form).first() is some(reason) {
-      expect reason == "{name} isn't in use." or reason == "The eggs are already there."
+    (incubator_id, when) = (tab.value("Incubator"), shown_time(tab))
+    for doing in doings {
+      scene.happen(doing)
+      expect tab.value("Incubator") == incubator_id
+      if is_typed or not form.is_booking() { expect shown_time(tab) == when }
+    }
+
+    name = names[scene.places.find(incubator_id) else panic("no incubator is shown")]
+    at = shown_time(tab).map(text => time.parse("{text}:00Z") else panic("no time is shown"))
+    if save(tab, form) is some(reason) {
+      expect reason == "{name} isn't in use." or (form is :move and move_refusals.has(reason))
     } else {
-      expect scene.saved_place(form) == shown
+      expect scene.saved(form) == Slot { incubator_id, at: at else Clock.now().round_down(1m) }
     }
   })
 }
