@@ -29,7 +29,7 @@ Bookings:
 - A declined or put-back request has no booking.
 
 Open forms:
-- Nothing that someone else does changes the incubator in a form that the keeper has open.
+- Nothing that someone else does changes the incubator in a form that the keeper has open, or a time that she has entered.
 
 Money:
 - A bill is a fee for each egg that was set, plus a fee for each chick, less the waived eggs' fees.

@@ -21,7 +21,8 @@ view BookRequestScreen(request_id: Text) at "/book/{request_id}" in KeeperOnly {
   live request = await Server.requests.get(request_id)
   live offer = @request.offer
   live places = Server.incubators.list()
-  live openings = Server.outlook.openings(@offer.bird, @offer.egg_count, request_id)
+  live latest = Server.outlook.openings(@offer.bird, @offer.egg_count, request_id)
+  live openings = calls.keep_previous(@latest)  // So the form stays when the eggs change.
   live decision = calls.deciding_on(@request.booking?.slot)
   var seen_eggs = describe_offer(@offer)
 
@@ -35,7 +36,7 @@ view BookRequestScreen(request_id: Text) at "/book/{request_id}" in KeeperOnly {
     <h1>"Book {@offer.label}"</h1>
     <p>"{owner_label(@request.owner)} · {describe_offer(@offer)}"</p>
   </hgroup>
-  if @places is some(places) and @openings is some(openings) {
+  if @places is some(places) and @openings.value is some(openings) {
     <form
       class="card reading"
       on.submit={

@@ -88,6 +88,7 @@ data Move { incubator_id: Text, at: Moment? }
 
 view MoveDialog(leaving: Str, is_finished: Bool, on.move: Move, on.close) {
   live places = Server.incubators.list()
+  var needs_a_time = is_finished  // Her field stays if someone else finishes the clutch meanwhile.
 
   <FormDialog heading="Move the eggs from {leaving}" on.close={on.close()}>
     if @places is some(places) {
@@ -100,7 +101,7 @@ view MoveDialog(leaving: Str, is_finished: Bool, on.move: Move, on.close) {
       >
         // A move that's written up late may have been to an incubator that has since been put away.
         <IncubatorField places={places} is_offered={place => place.details.name != leaving}/>
-        if is_finished {
+        if @needs_a_time {
           <Field label="When" name="at" type="datetime-local" required/>
         } else {
           <WhenField/>
