@@ -142,3 +142,111 @@ test "Move keeps her time when another keeper finishes the clutch" {
     expect press(tab, "Move them") == [] and yard.clutch(id).summary.incubator == "Porch"
   })
 }
+
+// ## The time that's offered
+
+// Fills in a form for eggs that come with no request.
+pub fn enter_anns_eggs(tab: BrowserTab, egg_count: Int) {
+  tab.type("Whose eggs", "an")
+  tab.click("ann (ann@example.com)")
+  tab.type("Breed or name", "Jumbos")
+  tab.type("How many eggs", "{egg_count}")
+}
+
+// Opens Book for a request of Ann's, or else Book a place, for 10 chicken eggs.
+fn open_book(yard: Yard, has_asked: Bool) -> BrowserTab {
+  if has_asked {
+    return yard.keeper.open_tab("/book/{yard.ask(10, bird: :chicken)}")
+  }
+
+  tab = yard.keeper.open_tab("/book")
+  enter_anns_eggs(tab, 10)
+  tab
+}
+
+fn anns_slot(yard: Yard) -> Slot? {
+  (try yard.ann.send(Server.requests.list()).first()).booking?.slot
+}
+
+test "an offered time stays when there's room sooner, and the list says that there is" {
+  play(() => {
+    yard = Yard()
+    (bos_yard, today) = (yard.of_neighbor("bo"), next_minute())
+    bos = bos_yard.booked(20, yard.shed, today + day)
+    tab = open_book(yard, each(true, false))
+    expect tab.value("When") == "2027-03-26T09:01"
+    bos_yard.recount(bos, 14)
+    let_screens_hear()
+    expect lines(tab, ".openings li")[0] == "Shed has room from Mon, Mar 1 at 9:01 AM."
+    expect press(tab, "Save the booking") == []
+    expect anns_slot(yard) == Slot { incubator_id: yard.shed, at: today + day * 25 }
+  })
+}
+
+test "an offered time stays when it no longer fits, and is refused" {
+  play(() => {
+    yard = Yard()
+    (bos_yard, today) = (yard.of_neighbor("bo"), next_minute())
+    tab = open_book(yard, each(true, false))
+    _ = bos_yard.booked(20, yard.shed, today + day)
+    let_screens_hear()
+    expect press(tab, "Save the booking") == ["Shed would be 6 over on Tue, Mar 2 at 9:01 AM."]
+    expect anns_slot(yard) is none
+  })
+}
+
+test "the time follows her own change of count, bird or incubator, until she types one" {
+  play(() => {
+    yard = Yard()
+    (bos_yard, today) = (yard.of_neighbor("bo"), next_minute())
+    (bos, _) = (bos_yard.booked(20, yard.shed, today + day), add_incubator(yard.keeper, "Attic"))
+    (tab, has_typed) = (open_book(yard, false), each(false, true))
+    if has_typed { tab.type("When", "2027-04-02T10:00") }
+    bos_yard.recount(bos, 14)
+    let_screens_hear()
+    (field, entry) =
+      each(("How many eggs", "9"), ("Bird", "Duck (28 days)"), ("Incubator", "Attic"))
+    tab.type(field, entry)
+    expect tab.value("When") == if has_typed { "2027-04-02T10:00" } else { "2027-03-01T09:01" }
+  })
+}
+
+test "an offered time that passes keeps up with the present minute, even where it no longer fits" {
+  play(() => {
+    yard = Yard()
+    (bos_yard, today) = (yard.of_neighbor("bo"), next_minute())
+    _ = bos_yard.set(20, at: today - day * 23 + 2m)
+    tab = open_book(yard, each(true, false))
+    expect tab.value("When") == "2027-03-01T09:03"
+    wait_until(today + 3m + 3s)
+    expect lines(tab, ".openings li")[0] == "Shed has room from Tue, Mar 2 at 9:03 AM."
+    expect tab.value("When") == "2027-03-01T09:04"
+  })
+}
+
+test "a press at 9:04 books an offer of 9:01 for 9:04" {
+  play(() => {
+    (yard, today) = (Yard(), next_minute())
+    tab = open_book(yard, each(true, false))
+    wait_until(today + 3m + 3s)
+    expect press(tab, "Save the booking") == []
+    expect anns_slot(yard) == Slot { incubator_id: yard.shed, at: today + 3m }
+  })
+}
+
+test "Book keeps its time when another keeper books the request, and she's stopped once" {
+  play(() => {
+    (yard, today) = (Yard(), next_minute())
+    (id, was_booked) = (yard.ask(4), each(true, false))
+    if was_booked { yard.book(id, yard.shed, today + day * 3) }
+    tab = yard.keeper.open_tab("/book/{id}")
+    yard.book(id, yard.porch, today + day * 9)
+    let_screens_hear()
+    expect press(tab, "Save the booking")[0].contains("has changed since")
+    expect yard.slot(id) == Slot { incubator_id: yard.porch, at: today + day * 9 }
+
+    expect press(tab, "Save the booking") == []
+    at = if was_booked { today + day * 3 } else { today }
+    expect yard.slot(id) == Slot { incubator_id: yard.shed, at }
+  })
+}
