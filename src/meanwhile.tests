@@ -7,7 +7,7 @@ import ../share/birds { Bird }
 import ./clutches
 import ./incubators { add_incubator }
 import ./main { play }
-import ./open_forms { let_screens_hear, open_move, press }
+import ./open_forms { enter_anns_eggs, let_screens_hear, open_move, press }
 import ./people { invited }
 import ./requests { Offer, Slot }
 import ./yard { next_minute, wait_until, Yard }
@@ -28,7 +28,7 @@ type Place = Int where 0 <= it <= 2
 type Few = Int where 1 <= it <= 3
 type Days = Int where 0 <= it <= 30
 
-// These are done to the request or the clutch that the form is for.
+// Apart from Bo's, these are done to the request or the clutch that the form is for.
 type Doing =
   | books(Place, Days)
   | cancels
@@ -38,11 +38,20 @@ type Doing =
   | moves(Place)
   | finishes
   | lets_it_lapse
+  | bo_fills(Place, Days)
+  | bo_withdraws
 
 const names: List<Text> = ["Shed", "Porch", "Attic"]
 
 // `others` has a second keeper. The clutch is in the shed, and any booking is about to lapse.
-data Scene { yard: Yard, others: Yard, places: List<Text>, request_id: Text, clutch_id: Text }
+data Scene {
+  yard: Yard,
+  others: Yard,
+  bos: Yard,
+  places: List<Text>,
+  request_id: Text,
+  clutch_id: Text,
+}
 
 fn Scene.new(booked: Place?) -> Scene {
   yard = Yard()
@@ -51,7 +60,7 @@ fn Scene.new(booked: Place?) -> Scene {
   (request_id, clutch_id) = (yard.ask(2, bird: :chicken), yard.set(1))
   if booked is some(place) { yard.book(request_id, places[place], today) }
   wait_until(today + day - 2m)
-  Scene { yard, others, places, request_id, clutch_id }
+  Scene { yard, others, bos: others.of_neighbor("bo"), places, request_id, clutch_id }
 }
 
 fn Scene.open(self, form: Form) -> BrowserTab {
@@ -63,13 +72,7 @@ fn Scene.open(self, form: Form) -> BrowserTab {
     :book_a_neighbor => @yard.keeper.open_tab("/book")
   }
 
-  if form is :set_eggs | :book_a_neighbor {
-    tab.type("Whose eggs", "an")
-    tab.click("ann (ann@example.com)")
-    tab.type("Breed or name", "Jumbos")
-    tab.type("How many eggs", "2")
-  }
-
+  if form is :set_eggs | :book_a_neighbor { enter_anns_eggs(tab, 2) }
   tab
 }
 
@@ -85,6 +88,14 @@ fn Scene.happen(self, doing: Doing) {
     :moves(place) => @others.move(@clutch_id, @places[place])
     :finishes => @others.record(@clutch_id, :candling, [:lost])
     :lets_it_lapse => wait(3m)
+    :bo_fills(place, days) => {
+      _ = @bos.booked([22, 5, 11][place], @places[place], Clock.now() + day * days)
+    }
+    :bo_withdraws => {
+      for request in @bos.ann.send(Server.requests.list()) {
+        @bos.ann.send(Server.requests.withdraw(request.id))
+      }
+    }
   } catch e {
     expect e.kind is :invalid
   }
@@ -105,8 +116,9 @@ fn Scene.saved(self, form: Form) -> Slot? {
 }
 
 // It's none if the form has no time, which means now.
-fn shown_time(tab: BrowserTab) -> Text? {
-  if tab.is_visible("When") { tab.value("When") } else { none }
+fn shown_time(tab: BrowserTab) -> Moment? {
+  if not tab.is_visible("When") { return none }
+  time.parse("{tab.value("When")}:00Z") else panic("the time is blank")
 }
 
 // She may first be stopped for a change to the eggs, and for one to the booking or the clutch.
@@ -126,9 +138,10 @@ const move_refusals: List<Text> = [
   "That's after the check that finished this clutch.",
 ]
 
-test "whatever others do, a form keeps what she entered, and saves that or says why not" (
+test "whatever others do, a form keeps its incubator and time, and saves those or says why not" (
   form: Form,
   booked: Place?,
+  filled: (Place, Days)?,
   chosen: u8?,
   types_a_time: Bool,
   doings: [Doing; 4],
@@ -136,28 +149,36 @@ test "whatever others do, a form keeps what she entered, and saves that or says 
   set_time_limit(3m)
   play(() => {
     scene = Scene(booked)
+    if filled is some((place, days)) { scene.happen(:bo_fills(place, days)) }
     tab = scene.open(form)
     options = tab.texts(css("[name=incubator_id] option"))
     if chosen is some(n) { tab.type("Incubator", options[Int(n) % options.size]) }
-    is_typed = types_a_time or (form is :book_request and booked is not none)
-    if is_typed {
+    if types_a_time {
       if not form.is_booking() { tab.click("This happened earlier") }
       tab.type("When", if form.is_booking() { "2027-03-20T10:00" } else { "2027-03-01T12:00" })
     }
 
-    (incubator_id, when) = (tab.value("Incubator"), shown_time(tab))
+    has_booked_time = form is :book_request and booked is not none and not types_a_time
+    is_offer = form.is_booking() and not types_a_time and not has_booked_time
+    (incubator_id, first_time) = (tab.value("Incubator"), shown_time(tab))
     for doing in doings {
       scene.happen(doing)
+      minute = Clock.now().round_down(1m)
       expect tab.value("Incubator") == incubator_id
-      if is_typed or not form.is_booking() { expect shown_time(tab) == when }
+      expect shown_time(tab)
+        == first_time.map(at => if is_offer and at < minute { minute } else { at })
     }
 
     name = names[scene.places.find(incubator_id) else panic("no incubator is shown")]
-    at = shown_time(tab).map(text => time.parse("{text}:00Z") else panic("no time is shown"))
+    at = shown_time(tab) else Clock.now().round_down(1m)
     if save(tab, form) is some(reason) {
-      expect reason == "{name} isn't in use." or (form is :move and move_refusals.has(reason))
+      has_bo_asked = not scene.bos.ann.send(Server.requests.list()).is_empty()
+      expect reason == "{name} isn't in use."
+        or (form is :move and move_refusals.has(reason))
+        or (has_booked_time and reason == "That time has passed.")
+        or (has_bo_asked and reason.starts_with("{name} would be "))
     } else {
-      expect scene.saved(form) == Slot { incubator_id, at: at else Clock.now().round_down(1m) }
+      expect scene.saved(form) == Slot { incubator_id, at }
     }
   })
 }
