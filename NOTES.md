@@ -29,7 +29,7 @@ Bookings:
 - A declined or put-back request has no booking.
 
 Open forms:
-- Nothing that someone else does changes the incubator in a form that the keeper has open, or a time that she has entered.
+- Nothing that someone else does changes the incubator or time in a form that the keeper has open. A request's wished day isn't such a time.
 
 Money:
 - A bill is a fee for each egg that was set, plus a fee for each chick, less the waived eggs' fees.
@@ -85,7 +85,7 @@ Booking a place:
 - A neighbor who asks may name the day they'd like. It can be any day, and is only a wish.
 - The keeper books a request into an incubator that's in use, for a time from the present minute to 90 days ahead. A booking is timed to the minute, and is for all of its request's eggs.
 - She can also book for a neighbor who hasn't asked. That gives them a request at the prices of the day she books, and a refused booking gives them none.
-- She can change a booking's incubator and time, which is judged as a new booking is, or cancel it, which leaves its request waiting. A refused change leaves it as it was. If another keeper has just booked, changed or canceled it, her save is stopped once.
+- She can change a booking's incubator and time, which is judged as a new booking is, or cancel it, which leaves its request waiting. A refused change leaves it as it was. If another keeper has just booked, changed or canceled it, her form says how it now stands, and her save is stopped once.
 - Setting, declining or withdrawing a request ends its booking.
 - A booking lapses one day after its time, and then holds nothing. Its request waits again, and both sides see it as missed until it's booked again, set, declined or withdrawn.
 - Booked arrivals are in "Next to do", and not in "Waiting for a place", which marks the put-back requests. Setting one starts with its incubator and count.
@@ -99,5 +99,8 @@ Room ahead, where a day is 24 hours, and a place is free again in the minute tha
 - A setting of new eggs is refused if, at any time ahead, it would leave the incubator over by more than it already was at that same time. A request's own booking never counts against it, and is part of what the incubator already was.
 - Both refusals give the first time that's at fault, on the reader's clock, and how many the incubator would then be over in all.
 - If a booking's incubator is over during what's left of its hold, or is put away, the keeper is warned on her home screen and on its card. The warning names the booking and the most that it's over. It stays booked.
-- The booking form gives the earliest time that fits in each incubator that's in use, or says that there's none within 90 days. It starts with the booking's present time, or else the chosen incubator's earliest.
+- The booking form gives the earliest time that fits in each incubator that's in use, or says that there's none within 90 days. That list stays up to date.
+- The form starts with the booking's present time, which stays until she types another, even if she changes the incubator.
+- With no booking, or a missed one, it offers the chosen incubator's earliest time. Until she types one, that's offered afresh when she herself changes the incubator, bird or count. Otherwise it stays, and is refused as usual if it no longer fits.
+- An offered time that passes keeps up with the present minute, by her clock or the server's, whichever is later. A typed or booked time doesn't.
 - An incubator's card gives the fewest places that are free in each of the next six weeks, and lists every clutch and booking in it, with its owner and its times.

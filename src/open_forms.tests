@@ -228,7 +228,7 @@ test "a press at 9:04 books an offer of 9:01 for 9:04" {
   play(() => {
     (yard, today) = (Yard(), next_minute())
     tab = open_book(yard, each(true, false))
-    wait_until(today + 3m + 3s)
+    wait_until(today + 3m + each(0s, 59s))
     expect press(tab, "Save the booking") == []
     expect anns_slot(yard) == Slot { incubator_id: yard.shed, at: today + 3m }
   })
@@ -244,6 +244,8 @@ test "Book keeps its time when another keeper books the request, and she's stopp
     let_screens_hear()
     expect press(tab, "Save the booking")[0].contains("has changed since")
     expect yard.slot(id) == Slot { incubator_id: yard.porch, at: today + day * 9 }
+    expect lines(tab, ".meanwhile")
+      == ["These eggs have just been booked into Porch for Wed, Mar 10 at 9:01 AM."]
 
     expect press(tab, "Save the booking") == []
     at = if was_booked { today + day * 3 } else { today }

@@ -75,6 +75,9 @@ export query openings(
   })
 }
 
+// Nothing can be booked for an earlier time than this.
+export query present_minute(_: Staff, now: Now) -> Moment { now.round_down(1m) }
+
 // The rows are opened once, for all of the incubators.
 data AllEggs { clutches: List<Opened<Clutch>>, requests: List<Opened<Request>> }
 

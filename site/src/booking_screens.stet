@@ -8,7 +8,8 @@ import ../../src/bookings
 import ../../src/incubators { Incubator }
 import ../../src/outlook { Opening }
 import ../../src/people
-import ../../src/requests { Slot }
+import ../../src/requests { ShownBooking, Slot }
+import ./clock
 import ./form_parts { BirdField, Field, FormButtons, IncubatorField, is_in_use }
 import ./layout { KeeperOnly, Shell }
 import ./owners { owner_label }
@@ -24,6 +25,7 @@ view BookRequestScreen(request_id: Text) at "/book/{request_id}" in KeeperOnly {
   live latest = Server.outlook.openings(@offer.bird, @offer.egg_count, request_id)
   live openings = calls.keep_previous(@latest)  // So the form stays when the eggs change.
   live decision = calls.deciding_on(@request.booking?.slot)
+  var opened_with = @request.booking?.slot
   var seen_eggs = describe_offer(@offer)
 
   fn save(slot: Slot) {
@@ -45,13 +47,30 @@ view BookRequestScreen(request_id: Text) at "/book/{request_id}" in KeeperOnly {
         router.replace("/")
       }
     >
+      if @request.booking?.slot != @opened_with { <RebookedMeanwhile booking={@request.booking}/> }
       if @offer.wished_day is some(day) { <p class="wish">"Would like {locale.date(day)}"</p> }
       if not @offer.note.is_blank() { <blockquote>{@offer.note}</blockquote> }
       <Openings openings={openings}/>
-      <SlotFields places={places} openings={openings} booked={live_slot(@request)}/>
+      <SlotFields
+        places={places}
+        openings={openings}
+        is_stale={@openings.is_stale}
+        booked={live_slot(@request)}
+      />
       <FormButtons accept="Save the booking" on.cancel={router.push("/")}/>
     </form>
   }
+}
+
+// The fields don't show another keeper's change, which a save would replace.
+view RebookedMeanwhile(booking: ShownBooking?) {
+  <p class="alert warning meanwhile" role="status">
+    if booking is some(made) {
+      "These eggs have just been booked into {made.incubator} for {short_time(made.slot.at)}."
+    } else {
+      "This booking has just been canceled."
+    }
+  </p>
 }
 
 view BookNeighborScreen() at "/book" in Shell {
@@ -89,7 +108,12 @@ view BookNeighborScreen() at "/book" in Shell {
     </div>
     if @openings.value is some(openings) {
       if @egg_count is not none { <Openings openings={openings}/> }
-      <SlotFields places={@places} openings={openings}/>
+      <SlotFields
+        places={@places}
+        openings={openings}
+        is_stale={@openings.is_stale}
+        entered={(@bird, @egg_count)}
+      />
     }
     <FormButtons accept="Save the booking" on.cancel={router.push("/")}/>
   </form>
@@ -109,24 +133,45 @@ view Openings(openings: List<Opening>) {
   </ul>
 }
 
-// Until she enters a time, it follows the earliest, which may be the present minute.
-view SlotFields(places: List<Incubator>, openings: List<Opening>, booked: Slot? = none) {
-  var chosen_id: Text? = none
-  live chosen = openings.first_where(it => it.incubator_id == @chosen_id) else openings.first()
+// Only the keeper changes these. Until she types a time, it's the booking's, or else an offer.
+// `entered` is the bird and count, if she enters those, and `is_stale` says that the openings are
+// still for other eggs.
+view SlotFields(
+  places: List<Incubator>,
+  openings: List<Opening>,
+  is_stale: Bool,
+  booked: Slot? = none,
+  entered: (Bird, EggCount?)? = none,
+) {
+  var booked_at = booked?.at
+  var incubator_id = booked?.incubator_id else openings.first()?.incubator_id
+  live earliest = openings.first_where(it => it.incubator_id == @incubator_id)?.earliest
+  var offered = @earliest
+
+  // Her clock may be slow, and the server's word takes a moment to come.
+  live servers_minute = Server.outlook.present_minute()
+  live minute = max(clock.minute, @servers_minute else clock.minute)
+
+  task follow_her_changes {
+    restart on @incubator_id, entered
+
+    await until not is_stale
+    @offered = @earliest
+  }
 
   <div class="pair">
     <IncubatorField
       places={places}
       is_offered={is_in_use}
-      suggested={booked?.incubator_id}
+      suggested={@incubator_id}
       shows_room={false}
-      on.change={@chosen_id = value}
+      on.change={@incubator_id = value}
     />
     <Field
       label="When"
       name="at"
       type="datetime-local"
-      value={booked?.at else @chosen?.earliest}
+      value={@booked_at else @offered.map(at => max(at, @minute))}
       required
     />
   </div>

@@ -2,12 +2,13 @@
 import locale
 import time { Date }
 
-pub var today = day_of(Clock.now())
+pub var minute = Clock.now().round_down(1m)
+pub live today = day_of(@minute)
 
-task follow_the_date {
+task follow_the_clock {
   loop {
-    await sleep(1m)
-    @today = day_of(Clock.now())
+    await sleep(@minute + 1m - Clock.now())
+    @minute = Clock.now().round_down(1m)
   }
 }
 
