@@ -143,6 +143,18 @@ test "Move keeps her time when another keeper finishes the clutch" {
   })
 }
 
+test "a move that's made now is refused if another keeper has finished the clutch" {
+  play(() => {
+    yard = Yard()
+    id = yard.set(1, at: Clock.now() - day * 10)
+    tab = open_move(yard, id)
+    yard.record(id, :candling, [:lost], Clock.now() - 1h)
+    let_screens_hear()
+    expect press(tab, "Move them")[0].contains("has changed since")
+    expect press(tab, "Move them") == ["That's after the check that finished this clutch."]
+  })
+}
+
 // ## The time that's offered
 
 // Fills in a form for eggs that come with no request.

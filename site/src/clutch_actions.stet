@@ -52,6 +52,13 @@ pub view ClutchActions(clutch: Detail) {
     }
   }
 
+  fn move(to: Move) {
+    await Server.setting.move_eggs(@decision.seen, to.incubator_id, to.at) catch e {
+      // A move that's made now has no field for its time to show a refusal at.
+      fail if to.at is none { calls.CallError { ..e, field: none } } else { e }
+    }
+  }
+
   <div class="row">
     if is_incubating(clutch.summary) {
       <a class="button" class.primary={@next is :candling} href="/clutches/{@id}/record/candling">
@@ -79,7 +86,7 @@ pub view ClutchActions(clutch: Detail) {
       leaving={clutch.summary.incubator}
       is_finished={not is_incubating(clutch.summary)}
       on.close={@is_moving = false}
-      on.move={await Server.setting.move_eggs(@decision.seen, value.incubator_id, value.at)}
+      on.move={await move(value)}
     />
   }
 }
