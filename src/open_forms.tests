@@ -264,3 +264,59 @@ test "Book keeps its time when another keeper books the request, and she's stopp
     expect yard.slot(id) == Slot { incubator_id: yard.shed, at }
   })
 }
+
+// ## A screen that's behind
+
+// The change reaches the server before her press does, and her screen hasn't heard of it by then.
+pub fn press_behind(tab: BrowserTab, button: Str, is_offline: Bool, change: fn()) -> List<Text> {
+  tab.set_network(if is_offline { :offline } else { :late_request(5s) })
+  if is_offline { change() }
+  tab.click(button)
+  if not is_offline { change() }
+  tab.set_network(:ok)
+  wait(10s)
+  lines(tab, ".form-error, .field-error")
+}
+
+test "Set is stopped once by a change of eggs that the screen hasn't heard of" {
+  play(() => {
+    yard = Yard()
+    id = yard.ask(12, bird: :chicken)
+    tab = yard.keeper.open_tab("/set-eggs/{id}")
+    tab.type("How many eggs", "11")
+    change = Offer { label: "Pekins", bird: :duck, egg_count: 8 }
+    said = press_behind(tab, "Set the eggs", each(false, true), () => yard.change(id, _ => change))
+    expect said == [changed_to("Duck · 8 eggs")]
+    expect yard.ann.send(Server.clutches.list()).is_empty()
+
+    expect press(tab, "Set the eggs") == []
+    expect tab.is_visible("ann · Duck · Shed") and tab.count(css(".fate")) == 11
+    expect tab.texts(css(".calendar strong")) == ["Mon, Mar 29"]
+  })
+}
+
+test "a new note doesn't stop Set" {
+  play(() => {
+    yard = Yard()
+    id = yard.ask(12, bird: :chicken)
+    tab = yard.keeper.open_tab("/set-eggs/{id}")
+    tab.type("How many eggs", "11")
+    change = Offer { label: "Pekins", bird: :chicken, egg_count: 12, note: "After five." }
+    expect press_behind(tab, "Set the eggs", false, () => yard.change(id, _ => change)) == []
+    expect tab.is_visible("ann · Chicken · Shed") and tab.count(css(".fate")) == 11
+  })
+}
+
+test "Book is stopped once by a change of eggs that the screen hasn't heard of" {
+  play(() => {
+    (yard, today) = (Yard(), next_minute())
+    id = yard.ask(5, bird: :chicken)
+    tab = yard.keeper.open_tab("/book/{id}")
+    tab.type("When", "2027-03-20T10:00")
+    said = press_behind(tab, "Save the booking", each(false, true), () => yard.recount(id, 20))
+    expect said == [changed_to("Chicken · 20 eggs")] and yard.slot(id) is none
+
+    expect press(tab, "Save the booking") == [] and yard.request(id).offer.egg_count == 20
+    expect yard.slot(id) == Slot { incubator_id: yard.shed, at: today + day * 19 + 59m }
+  })
+}
