@@ -103,9 +103,9 @@ test "nothing tells another neighbor of Ann's booking, even one that puts his ow
     (yard, at) = (Yard(), Clock.now() + day)
     bos_yard = yard.of_neighbor("bo")
     (anns, bos) = (yard.ask(3), bos_yard.booked(3, yard.porch, at))
-    slot = Slot { incubator_id: yard.porch, at }
+    (eggs, slot) = (yard.seen_eggs(anns), Slot { incubator_id: yard.porch, at })
     _ = worlds.secretly(owner: yard.keeper, outsiders: [copy bos_yard.ann, anonymous()], () => {
-      reply = yard.keeper.post_call(Server.bookings.book(anns, Seen.of(none), slot))
+      reply = yard.keeper.post_call(Server.bookings.book(anns, Seen.of(none), eggs, slot))
       yard.resize(yard.porch, 4)
       reply
     })
@@ -191,10 +191,7 @@ fn add_records(keeper: TestClient, neighbor: TestClient, name: Str) {
   slot = Slot { incubator_id: porch, at: Clock.now() + day }
   _ = keeper.send(Server.bookings.book_for(yard.ann_id, name, :duck, 2, slot))
   arrived = yard.booked(2, shed, slot.at, name)
-  _ = keeper.send(Server.setting.set_requested(arrived, Placing {
-    egg_count: 2,
-    incubator_id: shed,
-  }))
+  _ = yard.set_requested(arrived, 2, shed)
 
   candled = yard.set(2, name)
   yard.record(candled, :candling, [:infertile, :developing])

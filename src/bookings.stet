@@ -3,6 +3,7 @@ import calls { Seen }
 import server/backend { Now, Staff, Tx, User }
 import server/private_rows { Private }
 import ../share/birds { Bird }
+import ../share/eggs { Eggs }
 import ../share/fates { EggCount }
 import ./access
 import ./access { Opened }
@@ -20,12 +21,14 @@ export mutation book(
   edit db: State,
   request_id: Text,
   seen: Seen<Slot?>,
+  eggs: Seen<Eggs>,
   slot: Slot,
 ) {
   claim if roles.is_keeper(staff.role) {
     succeeds
       == ((old db).saved_request(request_id) is some(asked)
         and is_as_seen(asked, seen.value)
+        and (asked.bird, asked.egg_count) == (eggs.value.bird, eggs.value.count)
         and asked.refusal is none
         and asked.was_set is none
         and can_book(
@@ -43,6 +46,12 @@ export mutation book(
   }
 
   claim if succeeds { forecast.gives_nothing_away(old db, db, now) }
+
+  // She promises just the places that she thinks she does.
+  claim if succeeds {
+    db.saved_request(request_id)?.hold_in(slot.incubator_id, now)
+      == room.hold(eggs.value.bird, slot.at.round_down(1m), eggs.value.count)
+  }
 
   Opened { owner_id, row, .. } = open_as_seen(staff, db, request_id, seen)
   if row.refusal is not none { fail calls.invalid("That request has been declined.") }

@@ -177,7 +177,10 @@ test "a screen that's behind can't change or cancel another keeper's booking" {
     id = yard.booked(6, yard.porch, today + day)
     (seen, slot) = (Seen.of(yard.slot(id)), Slot { incubator_id: yard.porch, at: today + day * 2 })
     yard.book(id, yard.shed, today + day)
-    for attempt in [Server.bookings.book(id, seen, slot), Server.bookings.cancel(id, seen)] {
+    for attempt in [
+      Server.bookings.book(id, seen, yard.seen_eggs(id), slot),
+      Server.bookings.cancel(id, seen),
+    ] {
       expect yard.keeper.send(attempt) fails e and e.code == "changed_elsewhere"
     }
   })
@@ -189,8 +192,9 @@ test "when two keepers book the last places at once, just one is saved" {
     _ = yard.set(14)
     (keepers, ids) = ([copy yard.keeper, invited("di", :keeper).0], [yard.ask(10), yard.ask(10)])
     slot = Slot { incubator_id: yard.shed, at: Clock.now() + day }
+    eggs = yard.seen_eggs(ids[0])
     replies = simulate(only: [], () => tasks.map_index(2, i => {
-      keepers[i].post_call(Server.bookings.book(ids[i], Seen.of(none), slot))
+      keepers[i].post_call(Server.bookings.book(ids[i], Seen.of(none), eggs, slot))
     }))
 
     expect replies.count(reply => reply.status() == 200) == 1
@@ -292,10 +296,10 @@ test "of a booking and a setting that want the same places at once, just one is 
   play(() => {
     yard = Yard()
     (id, another_keeper) = (yard.ask(6), invited("di", :keeper).0)
-    slot = Slot { incubator_id: yard.porch, at: Clock.now() + day }
+    (eggs, slot) = (yard.seen_eggs(id), Slot { incubator_id: yard.porch, at: Clock.now() + day })
     placing = Placing { egg_count: 1, incubator_id: yard.porch }
     replies = simulate(only: [], () => tasks.map_index(2, i => if i == 0 {
-      yard.keeper.post_call(Server.bookings.book(id, Seen.of(none), slot))
+      yard.keeper.post_call(Server.bookings.book(id, Seen.of(none), eggs, slot))
     } else {
       another_keeper.post_call(Server.setting.set_eggs(yard.ann_id, "Marans", :chicken, placing))
     }))

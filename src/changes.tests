@@ -138,11 +138,11 @@ test "a request that's changed just as it's set is changed first, or not at all"
     id = ask_for_marans(yard)
     (seen, placing) =
       (Seen.of(yard.request(id).version), Placing { egg_count: 12, incubator_id: yard.shed })
-    renamed = Offer { ..marans, label: "Silkies" }
+    (eggs, renamed) = (yard.seen_eggs(id), Offer { ..marans, label: "Silkies" })
     replies = simulate(only: [], () => tasks.map_index(2, i => if i == 0 {
       yard.ann.post_call(Server.requests.change(seen, renamed))
     } else {
-      yard.keeper.post_call(Server.setting.set_requested(id, placing))
+      yard.keeper.post_call(Server.setting.set_requested(id, eggs, placing))
     }))
 
     [clutch] = yard.ann.send(Server.clutches.list()) else never
@@ -236,11 +236,11 @@ test "of a change and a booking that want the same places at once, just one is s
     (yard, at) = (Yard(), Clock.now() + day)
     (id, bos) = (yard.booked(12, yard.shed, at, "Marans"), yard.of_neighbor("bo").ask(12))
     (seen, another_keeper) = (Seen.of(yard.request(id).version), invited("di", :keeper).0)
-    slot = Slot { incubator_id: yard.shed, at }
+    (eggs, slot) = (yard.seen_eggs(bos), Slot { incubator_id: yard.shed, at })
     replies = simulate(only: [], () => tasks.map_index(2, i => if i == 0 {
       yard.keeper.post_call(Server.requests.change(seen, Offer { ..marans, egg_count: 13 }))
     } else {
-      another_keeper.post_call(Server.bookings.book(bos, Seen.of(none), slot))
+      another_keeper.post_call(Server.bookings.book(bos, Seen.of(none), eggs, slot))
     }))
 
     expect replies.count(reply => reply.status() == 200) == 1

@@ -7,7 +7,9 @@ import ../share/birds { Bird }
 import ./clutches
 import ./incubators { add_incubator }
 import ./main { play }
-import ./open_forms { enter_anns_eggs, let_screens_hear, open_move, press }
+import ./open_forms {
+  changed_to, enter_anns_eggs, let_screens_hear, open_move, press, press_behind,
+}
 import ./people { invited }
 import ./requests { Offer, Slot }
 import ./yard { next_minute, wait_until, Yard }
@@ -179,6 +181,48 @@ test "whatever others do, a form keeps its incubator and time, and saves those o
         or (has_bo_asked and reason.starts_with("{name} would be "))
     } else {
       expect scene.saved(form) == Slot { incubator_id, at }
+    }
+  })
+}
+
+const asked = Offer { label: "Pekins", bird: :chicken, egg_count: 5 }
+
+// The last differs in all but its eggs.
+const offers: List<Offer> = [
+  asked,
+  Offer { ..asked, bird: :duck },
+  Offer { ..asked, egg_count: 4 },
+  Offer { ..asked, label: "Marans", note: "Soon.", wished_day: time.date(Moment.epoch()) },
+]
+
+fn eggs_in(offer: Offer) -> Text { "{offer.bird.label} · {offer.egg_count} eggs" }
+
+test "she's stopped once for each change of eggs, whether or not her screen has heard of it" {
+  set_time_limit(3m)
+  play(() => {
+    (yard, form) = (Yard(), each(Form.set_requested, Form.book_request))
+    (heard, unheard) = (offers[each(0..4)], offers[each(0..4)])
+    id = yard.ask(asked.egg_count, asked.label, asked.bird)
+    tab = yard.keeper.open_tab(if form.is_booking() { "/book/{id}" } else { "/set-eggs/{id}" })
+    yard.change(id, _ => heard)
+    let_screens_hear()
+    if eggs_in(heard) != eggs_in(asked) {
+      expect press(tab, form.button) == [changed_to(eggs_in(heard))]
+    }
+
+    said = press_behind(tab, form.button, true, () => yard.change(id, _ => unheard))
+    if eggs_in(unheard) == eggs_in(heard) {
+      expect said == []
+    } else {
+      expect said == [changed_to(eggs_in(unheard))] and yard.slot(id) is none
+      expect press(tab, form.button) == []
+    }
+
+    if form.is_booking() {
+      expect yard.slot(id) is not none
+    } else {
+      [clutch] = yard.ann.send(Server.clutches.list()) else never
+      expect clutch.bird == unheard.bird and clutch.fates.size == unheard.egg_count
     }
   })
 }

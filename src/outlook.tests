@@ -87,7 +87,9 @@ test "in an incubator that's over, booked eggs can still be set, but no more tha
     anns = yard.booked(10, yard.shed, today + day * 3, "Ann's")
     _ = yard.booked(14, yard.shed, today + day * 10, "Cy's")
     placing = Placing { egg_count: 20, incubator_id: yard.shed, at: today - day * 5 }
-    bos = yard.keeper.send(Server.setting.set_requested(put_back.id, placing))
+    bos = yard.keeper.send(
+      Server.setting.set_requested(put_back.id, yard.seen_eggs(put_back.id), placing)
+    )
     expect warnings(yard) == [("Shed", "Ann's", 20), ("Shed", "Cy's", 20)]
 
     yard.move(bos, add_incubator(yard.keeper, "Barn"))

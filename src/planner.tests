@@ -114,7 +114,7 @@ fn Trial.set(edit self, bird: Bird, eggs: Few, ago: Int, request_id: Text?) {
 
   placing = Placing { egg_count: eggs, incubator_id: @yard.porch, at: @time(set) }
   call = if request_id is some(id) {
-    Server.setting.set_requested(id, placing)
+    Server.setting.set_requested(id, @yard.seen_eggs(id), placing)
   } else {
     Server.setting.set_eggs(@yard.ann_id, "Marans", bird, placing)
   }

@@ -18,10 +18,10 @@ test "a request keeps the prices that its owner saw, for as many eggs as they br
     yard = Yard()
     (request, old_prices) = (yard.ask(6), yard.ann.send(Server.terms.current()).prices)
     set_prices(yard.keeper, 3, 9)
-    placing = Placing { egg_count: 5, incubator_id: yard.shed }
-    id = yard.keeper.send(Server.setting.set_requested(request, placing))
+    (eggs, placing) = (yard.seen_eggs(request), Placing { egg_count: 5, incubator_id: yard.shed })
+    id = yard.keeper.send(Server.setting.set_requested(request, eggs, placing))
     expect yard.clutch(id).summary.bill.total() == 2.50
-    expect yard.keeper.send(Server.setting.set_requested(request, placing)) fails e
+    expect yard.keeper.send(Server.setting.set_requested(request, eggs, placing)) fails e
       and e.kind is :not_found
 
     asking =
@@ -34,8 +34,8 @@ test "a request that's withdrawn just as it's set is one or the other" {
   play(() => {
     yard = Yard()
     id = yard.ask(6)
-    setting_them =
-      Server.setting.set_requested(id, Placing { egg_count: 6, incubator_id: yard.shed })
+    placing = Placing { egg_count: 6, incubator_id: yard.shed }
+    setting_them = Server.setting.set_requested(id, yard.seen_eggs(id), placing)
     replies = simulate(only: [], () => tasks.map_index(2, i => {
       if i == 0 {
         yard.keeper.post_call(setting_them)
@@ -56,9 +56,8 @@ test "only a keeper declines, a stranger can't withdraw, and a declined request 
     expect yard.ann.send(Server.requests.decline(id, "")) fails e and e.kind is :forbidden
     expect joined("bo").send(Server.requests.withdraw(id)) fails e and e.kind is :not_found
     yard.keeper.send(Server.requests.decline(id, ""))
-    setting_them =
-      Server.setting.set_requested(id, Placing { egg_count: 6, incubator_id: yard.shed })
-    expect yard.keeper.send(setting_them) fails e and e.message == "That request has been declined."
+    expect yard.set_requested(id, 6, yard.shed) fails e
+      and e.message == "That request has been declined."
   })
 }
 

@@ -3,6 +3,7 @@ import calls { Seen }
 import server/backend { Now, Staff, Tx, User }
 import server/private_rows { Private }
 import ../share/birds { Bird }
+import ../share/eggs { Eggs }
 import ../share/fates { EggCount }
 import ../share/money { Prices }
 import ./access
@@ -57,6 +58,7 @@ export mutation set_requested(
   edit db: State,
   edit tx: Tx,
   request_id: Text,
+  eggs: Seen<Eggs>,
   placing: Placing,
 ) -> Text {
   claim if succeeds {
@@ -70,6 +72,7 @@ export mutation set_requested(
   claim if roles.is_keeper(staff.role) {
     succeeds
       == ((old db).saved_request(request_id) is some(asked)
+        and (asked.bird, asked.egg_count) == (eggs.value.bird, eggs.value.count)
         and asked.refusal is none
         and can_set(old db, placing, tx.now)
         and (asked.was_set is not none
@@ -82,6 +85,8 @@ export mutation set_requested(
           )))
   }
 
+  // A clutch's bird can't be mended.
+  claim if succeeds { db.saved_clutch(result)?.bird == eggs.value.bird }
   claim if succeeds { adds_only(old db, db, result) }
   claim if succeeds
       and (old db).saved_request(request_id) is some(asked)

@@ -2,6 +2,7 @@
 import calls { Edit, Seen }
 import server/scenarios { day, TestClient, wait }
 import ../share/birds { Bird }
+import ../share/eggs { Eggs }
 import ../share/fates { CheckKind, EggCount, Fate }
 import ../share/money { Usd }
 import ./account { signed_in }
@@ -67,11 +68,16 @@ pub fn Yard.recount(self, id: Str, egg_count: EggCount) {
 // The same yard, with the keeper acting for Ann.
 pub fn Yard.over_the_fence(self) -> Yard { Yard { ..self, ann: @keeper } }
 
+pub fn Yard.seen_eggs(self, request_id: Str) -> Seen<Eggs> {
+  Offer { bird, egg_count, .. } = @request(request_id).offer
+  Seen.of(Eggs { bird, count: egg_count })
+}
+
 pub fn Yard.slot(self, request_id: Str) -> Slot? { @request(request_id).booking?.slot }
 
 pub fn Yard.book(self, request_id: Str, incubator_id: Str, at: Moment) {
-  seen = Seen.of(@slot(request_id))
-  @keeper.send(Server.bookings.book(request_id, seen, Slot { incubator_id, at }))
+  (seen, eggs) = (Seen.of(@slot(request_id)), @seen_eggs(request_id))
+  @keeper.send(Server.bookings.book(request_id, seen, eggs, Slot { incubator_id, at }))
 }
 
 // Has Ann ask for a place for chicken eggs, books it, and returns the request's id.
@@ -88,7 +94,8 @@ pub fn Yard.booked(
 }
 
 pub fn Yard.set_requested(self, request_id: Str, egg_count: EggCount, incubator_id: Str) -> Text {
-  @keeper.send(Server.setting.set_requested(request_id, Placing { egg_count, incubator_id }))
+  placing = Placing { egg_count, incubator_id }
+  @keeper.send(Server.setting.set_requested(request_id, @seen_eggs(request_id), placing))
 }
 
 pub fn Yard.cancel(self, request_id: Str) {

@@ -14,7 +14,7 @@ import ./form_parts { BirdField, Field, FormButtons, IncubatorField, is_in_use }
 import ./layout { KeeperOnly, Shell }
 import ./owners { owner_label }
 import ./refusals { in_local_time }
-import ./request_list { check_same_eggs, describe_offer, live_slot }
+import ./request_list { check_same_eggs, describe_offer, eggs_of, live_slot }
 import ./setting_screens { OwnerField }
 import ./wording { short_time }
 
@@ -26,11 +26,18 @@ view BookRequestScreen(request_id: Text) at "/book/{request_id}" in KeeperOnly {
   live openings = calls.keep_previous(@latest)  // So the form stays when the eggs change.
   live decision = calls.deciding_on(@request.booking?.slot)
   var opened_with = @request.booking?.slot
-  var seen_eggs = describe_offer(@offer)
+  var seen_eggs = eggs_of(@offer)
 
   fn save(slot: Slot) {
     check_same_eggs(edit @seen_eggs, @offer)
-    await Server.bookings.book(request_id, @decision.seen, slot) catch e { fail in_local_time(e) }
+    await Server.bookings.book(
+      request_id,
+      @decision.seen,
+      calls.Seen.of(@seen_eggs),
+      slot,
+    ) catch e {
+      fail in_local_time(e)
+    }
   }
 
   <title>"Book a place"</title>

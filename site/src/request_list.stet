@@ -2,6 +2,7 @@
 import avatar { Avatar }
 import calls
 import locale
+import ../../share/eggs { Eggs }
 import ../../share/schedule { Schedule }
 import ../../src/requests { Offer, ShownBooking, ShownRequest, Slot }
 import ./clock { day_of }
@@ -20,15 +21,13 @@ pub view RequestSection(heading: Str, listed: List<ShownRequest>, is_keeper: Boo
   }
 }
 
-pub fn describe_offer(offer: Offer) -> Text {
-  "{offer.bird.label} · {offer.egg_count.with_noun("egg", "eggs")}"
-}
+pub fn eggs_of(offer: Offer) -> Eggs { Eggs { bird: offer.bird, count: offer.egg_count } }
+
+pub fn describe_offer(offer: Offer) -> Text { eggs_of(offer).describe() }
 
 // The keeper may not have noticed a change while her form was open, so this stops her save once.
-pub fn check_same_eggs(edit seen: Text, offer: Offer) {
-  if replace(edit seen, describe_offer(offer)) != seen {
-    fail calls.invalid("This request has just been changed to {seen}. Check it, and try again.")
-  }
+pub fn check_same_eggs(edit seen: Eggs, offer: Offer) {
+  if replace(edit seen, eggs_of(offer)) != seen { fail calls.invalid(seen.news()) }
 }
 
 pub fn describe_days(request: ShownRequest) -> Text {

@@ -1,4 +1,5 @@
 // The keeper's forms for putting eggs in an incubator.
+import calls
 import router
 import text_search
 import widgets/combobox
@@ -10,7 +11,7 @@ import ./form_parts { BirdField, Field, FormButtons, IncubatorField, is_in_use, 
 import ./layout { Shell }
 import ./owners { owner_label }
 import ./refusals { in_local_time }
-import ./request_list { check_same_eggs, describe_offer, live_slot }
+import ./request_list { check_same_eggs, describe_offer, eggs_of, live_slot }
 
 view SetEggsScreen() at "/set-eggs" in Shell {
   live everyone = await Server.people.list()
@@ -44,11 +45,13 @@ view SetEggsScreen() at "/set-eggs" in Shell {
 view SetRequestedScreen(request_id: Text) at "/set-eggs/{request_id}" in Shell {
   live request = await Server.requests.get(request_id)
   live places = await Server.incubators.list()
-  var seen_eggs = describe_offer(@request.offer)
+  var seen_eggs = eggs_of(@request.offer)
 
   fn save(placing: Placing) -> Text {
     check_same_eggs(edit @seen_eggs, @request.offer)
-    await Server.setting.set_requested(request_id, placing) catch e { fail in_local_time(e) }
+    await Server.setting.set_requested(request_id, calls.Seen.of(@seen_eggs), placing) catch e {
+      fail in_local_time(e)
+    }
   }
 
   <title>"Set eggs"</title>
