@@ -30,6 +30,7 @@ Bookings:
 
 Open forms:
 - Nothing that someone else does changes the incubator or time in a form that the keeper has open. A request's wished day isn't such a time.
+- No request is booked or set while it has a bird or count that the keeper hasn't been shown.
 
 Money:
 - A bill is a fee for each egg that was set, plus a fee for each chick, less the waived eggs' fees.
@@ -78,7 +79,7 @@ Changing a request:
 - A refused change says why, and leaves the request as it was. If someone else has changed it since the form was opened, the save is stopped once, and the form shows how it now reads. Fields that weren't touched follow that change.
 - A booked request stays booked, for the same incubator and time, and its booking follows its count and bird. So fewer eggs or a quicker bird give places back.
 - While it's booked, only a keeper can give it more eggs or a bird that takes longer, so its owner is told to ask her. She's refused if, at any time ahead, that would leave the incubator over by more than it already was then. A missed booking holds nothing, so it limits nothing.
-- If a request's bird or count changes on the keeper's screen while she's booking or setting it, her save is stopped once.
+- If a request's bird or count changes while the keeper is booking or setting it, her save is stopped once and she's told what it now is, even if her screen hadn't heard. What she entered stays, and a count that she hasn't typed follows the change. A new name, wish or note doesn't stop her.
 - The keeper changes a booked request from its menu in "Next to do". Once it's been changed, that row also has its days, its wish and its note.
 
 Booking a place:

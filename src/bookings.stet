@@ -59,6 +59,7 @@ export mutation book(
     fail calls.invalid("Those eggs were put back, so set them again or decline them.")
   }
 
+  requests.check_eggs(row, eggs)
   db.requests.put(request_id, Private(owner_id, booked(staff, db, row, slot, now)))
 }
 

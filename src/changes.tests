@@ -247,3 +247,26 @@ test "of a change and a booking that want the same places at once, just one is s
     expect (yard.request(id).offer.egg_count == 13) == (yard.slot(bos) is none)
   })
 }
+
+test "if a change of bird races the booking or setting of its request, no ducks are let in unseen" {
+  play(() => {
+    yard = Yard()
+    id = ask_for_marans(yard)
+    (seen, eggs) = (Seen.of(yard.request(id).version), yard.seen_eggs(id))
+    slot = Slot { incubator_id: yard.shed, at: Clock.now() + day }
+    placing = Placing { egg_count: 12, incubator_id: yard.shed }
+    is_booking = each(true, false)
+    replies = simulate(only: [], () => tasks.map_index(2, i => if i == 0 {
+      yard.ann.post_call(Server.requests.change(seen, Offer { ..marans, bird: :duck }))
+    } else if is_booking {
+      yard.keeper.post_call(Server.bookings.book(id, Seen.of(none), eggs, slot))
+    } else {
+      yard.keeper.post_call(Server.setting.set_requested(id, eggs, placing))
+    }))
+
+    expect replies.count(reply => reply.status() == 200) == 1
+    expect yard.ann.send(Server.clutches.list()).all(clutch => clutch.bird is :chicken)
+    expect yard.ann.send(Server.requests.list())
+      .all(it => it.offer.bird is :chicken or it.booking is none)
+  })
+}

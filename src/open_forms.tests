@@ -320,3 +320,34 @@ test "Book is stopped once by a change of eggs that the screen hasn't heard of" 
     expect yard.slot(id) == Slot { incubator_id: yard.shed, at: today + day * 19 + 59m }
   })
 }
+
+test "one stop tells her of new eggs and another keeper's booking, if she'd heard of neither" {
+  play(() => {
+    (yard, today) = (Yard(), next_minute())
+    id = yard.ask(5, bird: :chicken)
+    tab = yard.keeper.open_tab("/book/{id}")
+    said = press_behind(tab, "Save the booking", true, () => {
+      yard.recount(id, 4)
+      yard.book(id, yard.porch, today + day * 9)
+    })
+
+    expect said == [changed_to("Chicken · 4 eggs")] and tab.has_text(css(".meanwhile"), "Porch")
+    expect press(tab, "Save the booking") == [] and yard.slot(id)?.incubator_id == yard.shed
+  })
+}
+
+test "after a long outage, her first press that gets through is stopped" {
+  play(() => {
+    yard = Yard()
+    id = yard.ask(12, bird: :chicken)
+    tab = yard.keeper.open_tab("/set-eggs/{id}")
+    tab.set_network(:offline)
+    yard.recount(id, 8)
+    tab.click("Set the eggs")
+    wait(1m)
+    tab.set_network(:ok)
+    wait(1m)
+    expect press(tab, "Set the eggs") == [changed_to("Chicken · 8 eggs")]
+    expect press(tab, "Set the eggs") == [] and tab.count(css(".fate")) == 8
+  })
+}

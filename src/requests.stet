@@ -4,6 +4,7 @@ import time { Date }
 import server/backend { Now, Staff, Tx, User }
 import server/private_rows { Private }
 import ../share/birds { Bird }
+import ../share/eggs { Eggs }
 import ../share/fates { EggCount }
 import ../share/money { Prices }
 import ./access
@@ -34,6 +35,13 @@ fn Offer.new(request: Request) -> Offer {
 
 // A screen that changes a request says which revision of it was shown.
 pub data RequestVersion { id: Text, revision: Int }
+
+// The keeper's screen may be behind, so this refuses eggs that it didn't show, and says what they
+// are.
+pub fn check_eggs(request: Request, seen: Seen<Eggs>) {
+  eggs = Eggs { bird: request.bird, count: request.egg_count }
+  seen.check_unchanged(eggs, message: eggs.news())
+}
 
 // Where and when the eggs were set, before their clutch was put back.
 pub data EarlierSetting { incubator_id: Text, at: Moment }

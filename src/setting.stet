@@ -12,6 +12,7 @@ import ./clutches { change_clutch, changeable, changes_only, Version }
 import ./forecast
 import ./incubation { Incubation }
 import ./incubators
+import ./requests
 import ./roles
 import ./room { Use }
 import ./state { Clutch, Label, Request, Setting, State }
@@ -97,6 +98,7 @@ export mutation set_requested(
   Opened { owner_id, row, .. } = access.request(db, User.of_staff(staff), request_id)
   Request { label, bird, prices, refusal, .. } = row
   if refusal is not none { fail calls.invalid("That request has been declined.") }
+  requests.check_eggs(row, eggs)
 
   incubation = begin(staff, db, placing, tx.now)
 

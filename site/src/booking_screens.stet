@@ -14,7 +14,7 @@ import ./form_parts { BirdField, Field, FormButtons, IncubatorField, is_in_use }
 import ./layout { KeeperOnly, Shell }
 import ./owners { owner_label }
 import ./refusals { in_local_time }
-import ./request_list { check_same_eggs, describe_offer, eggs_of, live_slot }
+import ./request_list { check_same_eggs, describe_offer, eggs_of, explain_stop, live_slot }
 import ./setting_screens { OwnerField }
 import ./wording { short_time }
 
@@ -29,14 +29,9 @@ view BookRequestScreen(request_id: Text) at "/book/{request_id}" in KeeperOnly {
   var seen_eggs = eggs_of(@offer)
 
   fn save(slot: Slot) {
-    check_same_eggs(edit @seen_eggs, @offer)
-    await Server.bookings.book(
-      request_id,
-      @decision.seen,
-      calls.Seen.of(@seen_eggs),
-      slot,
-    ) catch e {
-      fail in_local_time(e)
+    eggs = check_same_eggs(edit @seen_eggs, @offer)
+    await Server.bookings.book(request_id, @decision.seen, eggs, slot) catch e {
+      fail explain_stop(e, edit @seen_eggs, @offer)
     }
   }
 

@@ -1,5 +1,4 @@
 // The keeper's forms for putting eggs in an incubator.
-import calls
 import router
 import text_search
 import widgets/combobox
@@ -11,7 +10,7 @@ import ./form_parts { BirdField, Field, FormButtons, IncubatorField, is_in_use, 
 import ./layout { Shell }
 import ./owners { owner_label }
 import ./refusals { in_local_time }
-import ./request_list { check_same_eggs, describe_offer, eggs_of, live_slot }
+import ./request_list { check_same_eggs, describe_offer, eggs_of, explain_stop, live_slot }
 
 view SetEggsScreen() at "/set-eggs" in Shell {
   live everyone = await Server.people.list()
@@ -48,9 +47,9 @@ view SetRequestedScreen(request_id: Text) at "/set-eggs/{request_id}" in Shell {
   var seen_eggs = eggs_of(@request.offer)
 
   fn save(placing: Placing) -> Text {
-    check_same_eggs(edit @seen_eggs, @request.offer)
-    await Server.setting.set_requested(request_id, calls.Seen.of(@seen_eggs), placing) catch e {
-      fail in_local_time(e)
+    eggs = check_same_eggs(edit @seen_eggs, @request.offer)
+    await Server.setting.set_requested(request_id, eggs, placing) catch e {
+      fail explain_stop(e, edit @seen_eggs, @request.offer)
     }
   }
 
@@ -62,7 +61,7 @@ view SetRequestedScreen(request_id: Text) at "/set-eggs/{request_id}" in Shell {
   <form
     class="card reading"
     on.submit={
-      // allow(unchecked-edit): The request's count is only a suggestion.
+      // allow(unchecked-edit): `save` sends the eggs that were seen.
       id = await save(form)
       router.replace("/clutches/{id}")
     }
