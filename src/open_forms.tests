@@ -8,6 +8,7 @@ import ./booking_screens { lines }
 import ./incubators { add_incubator }
 import ./main { play }
 import ./requests { Offer, Slot }
+import ./setting { Placing }
 import ./yard { next_minute, wait_until, Yard }
 import ./clutches
 
@@ -349,5 +350,41 @@ test "after a long outage, her first press that gets through is stopped" {
     wait(1m)
     expect press(tab, "Set the eggs") == [changed_to("Chicken · 8 eggs")]
     expect press(tab, "Set the eggs") == [] and tab.count(css(".fate")) == 8
+  })
+}
+
+// ## An incubator that's put away
+
+test "a put-back clutch is set again in its own incubator, though that's put away" {
+  play(() => {
+    yard = Yard()
+    (bos, today) = (yard.of_neighbor("bo").ask(1), next_minute())
+    mistake = Yard { ..yard, shed: yard.porch }.set(5, at: today - day * 3)
+    _ = yard.break_down(yard.porch, today - day)
+    yard.put_away(yard.porch)
+    tab = yard.keeper.open_tab("/clutches/{mistake}")
+    for target in ["More", "Undo the setting", "Undo it", "Set Marans"] { tab.click(target) }
+    expect tab.value("Incubator") == yard.porch and tab.value("When") == "2027-02-26T09:01"
+    expect tab.texts(css("option")) == ["Shed (room for 24)", "Porch (not in use)"]
+
+    tab.type("How many eggs", "7")
+    expect press(tab, "Set the eggs") == ["Porch only has room for 6 more."]
+    tab.type("How many eggs", "4")
+    tab.click("This happened earlier")
+    expect press(tab, "Set the eggs") == ["Porch isn't in use."]
+    tab.click("This happened earlier")
+    for option in ["Shed (room for 24)", "Porch (not in use)"] { tab.type("Incubator", option) }
+    expect press(tab, "Set the eggs") == []
+
+    [clutch] = yard.ann.send(Server.clutches.list()) else never
+    expect (clutch.incubator, clutch.set_at) == ("Porch", today - day * 3)
+    yard.record(clutch.id, :candling, List.filled(4, Fate.lost))
+    expect yard.total(clutch.id) == 0
+
+    tab.visit("/set-eggs/{bos}")
+    expect tab.texts(css("option")) == ["Shed (room for 24)"]
+    placing = Placing { egg_count: 1, incubator_id: yard.porch, at: today - day * 3 }
+    expect yard.keeper.send(Server.setting.set_requested(bos, yard.seen_eggs(bos), placing)) fails e
+      and e.message == "Porch isn't in use."
   })
 }
