@@ -53,8 +53,12 @@ pub fn check_room(staff: Staff, db: State, id: Str, egg_count: Int) {
 }
 
 pub spec fn has_room(db: State, id: Str, egg_count: Int) -> Bool {
+  db.incubators.row(id)?.is_in_use == true and has_space(db, id, egg_count)
+}
+
+// The eggs would fit, whether or not it's in use.
+pub spec fn has_space(db: State, id: Str, egg_count: Int) -> Bool {
   db.incubators.row(id) is some(incubator)
-    and incubator.is_in_use
     and db.taken_places(id) + max(egg_count, 1) <= incubator.capacity
 }
 

@@ -227,6 +227,7 @@ test "undoing a setting and setting the eggs again changes nothing that the keep
   set: MinutesAgo,
   failed: MinutesAgo,
   is_moved: Bool,
+  is_put_away: Bool,
 ) with test_tabs {
   play(() => {
     yard = Yard()
@@ -238,6 +239,7 @@ test "undoing a setting and setting the eggs again changes nothing that the keep
       yard.keeper.send(Server.setting.move_eggs(yard.seen(id), there, none))
     }
 
+    if is_put_away { yard.put_away(here) }
     set_prices(yard.keeper, 3, 9)
     wait(1h)
 

@@ -75,7 +75,7 @@ export mutation set_requested(
       == ((old db).saved_request(request_id) is some(asked)
         and (asked.bird, asked.egg_count) == (eggs.value.bird, eggs.value.count)
         and asked.refusal is none
-        and can_set(old db, placing, tx.now)
+        and (can_set(old db, placing, tx.now) or can_set_again(old db, asked, placing, tx.now))
         and (asked.was_set is not none
           or fits_ahead(
             old db,
@@ -93,6 +93,12 @@ export mutation set_requested(
       and (old db).saved_request(request_id) is some(asked)
       and asked.was_set is none {
     forecast.gives_nothing_away(old db, db, tx.now)
+  }
+
+  // New eggs are never left in an incubator that's put away.
+  claim if succeeds and (old db).saved_request(request_id)?.was_set is none {
+    db.saved_clutch(result) is some(clutch)
+      and db.incubators.row(clutch.incubation.incubator_id)?.is_in_use == true
   }
 
   Opened { owner_id, row, .. } = access.request(db, User.of_staff(staff), request_id)
@@ -115,6 +121,14 @@ export mutation set_requested(
 
 spec fn can_set(db: State, placing: Placing, now: Moment) -> Bool {
   incubators.has_room(db, placing.incubator_id, placing.egg_count)
+    and timing.is_recent(placing.at, now)
+}
+
+// Put-back eggs that were already in an incubator don't need it to be in use.
+spec fn can_set_again(db: State, asked: Request, placing: Placing, now: Moment) -> Bool {
+  asked.was_set?.incubator_id == placing.incubator_id
+    and timing.saved_minute(placing.at, now) < now.round_down(1m)
+    and incubators.has_space(db, placing.incubator_id, placing.egg_count)
     and timing.is_recent(placing.at, now)
 }
 
