@@ -14,6 +14,7 @@ Who may see and do what:
 
 Eggs:
 - Every egg is counted once, as developing, infertile, lost or hatched.
+- New eggs are never set in an incubator that's put away.
 - A clutch keeps its owner, its number of eggs and its prices.
 - Only a hatch finds chicks, and a check never changes what another check found.
 - Each egg that has stopped developing was found by one of its clutch's checks, and has that check's time.
@@ -57,6 +58,7 @@ Money:
 - An embryo that died early can look infertile, so when the keeper records a check after a failure that caught the clutch, or corrects one that came at or after it, the page tells her to mark a doubtful egg as lost.
 - A clutch with no checks or moves can be put back among the requests, to mend a wrong count, incubator or time. The form for setting it again starts with the ones that it had. It's still treated as put back if it's set again with more eggs, so it can take a promised place, and she's then warned.
 - A setting, and a move made now, need an incubator that's in use and has room. Only developing eggs take room, and it's counted when the entry is typed in, even for a setting that's given an earlier time.
+- The exception is a put-back clutch that's set again in the incubator that it was in, for a time before the present minute. That needs room, but may be put away, and the form then marks it as not in use.
 - A form's incubator stays in its list if it's put away meanwhile, marked as not in use, and a save that it can't take is refused with the reason. A form for a booking whose incubator was already put away starts with none chosen.
 - A move that's given a time before the present minute is a record of what happened, so its incubator may be full or put away.
 - Until its bill is accepted, a finished clutch can be given a move for any time up to the check that finished it, which is the last one that found an egg infertile, lost or hatched.

@@ -46,7 +46,14 @@ fn developing_counts(staff: Staff, db: State) -> Map<Text, Int> {
 pub fn check_room(staff: Staff, db: State, id: Str, egg_count: Int) {
   claim succeeds == has_room(db, id, egg_count)
 
-  state.Incubator { name, capacity, .. } = find_in_use(db, id)
+  _ = find_in_use(db, id)
+  check_space(staff, db, id, egg_count)
+}
+
+pub fn check_space(staff: Staff, db: State, id: Str, egg_count: Int) {
+  claim succeeds == has_space(db, id, egg_count)
+
+  state.Incubator { name, capacity, .. } = find(db, id)
   room = capacity - (developing_counts(staff, db).get(id) else 0)
   if room <= 0 { fail calls.invalid("{name} is full.") }
   if egg_count > room { fail calls.invalid("{name} only has room for {room} more.") }

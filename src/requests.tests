@@ -9,7 +9,7 @@ import ./main { play }
 import ./people { id_of }
 import ./setting { Placing }
 import ./terms { set_prices }
-import ./yard { Yard }
+import ./yard { next_minute, Yard }
 
 with scenarios
 
@@ -214,8 +214,29 @@ test "eggs that were put back don't slip into another incubator if theirs is put
     _ = yard.keeper.send(Server.incubators.update(yard.shed, put_away))
     tab = yard.keeper.open_tab("/")
     for target in ["Set Marans", "Set the eggs"] { tab.click(target) }
-    expect tab.is_visible("Choose one of the options.")
+    expect tab.is_visible("Shed isn't in use.")  // They were set in the present minute.
     expect yard.ann.send(Server.clutches.list()).is_empty()
+  })
+}
+
+test "an incubator that's put away only takes its own put-back eggs, for an earlier minute" {
+  play(() => {
+    (yard, today) = (Yard(), next_minute())
+    (was_in, ago) = (each(copy yard.porch, copy yard.shed), each(1m, 0s, -1m))
+    yard.keeper.send(Server.setting.put_back(yard.seen(Yard { ..yard, shed: was_in }.set(3))))
+    [request] = yard.ann.send(Server.requests.list()) else never
+    yard.put_away(yard.porch)
+    wait(30s)
+    placing = Placing { egg_count: 3, incubator_id: yard.porch, at: today - ago }
+    call = Server.setting.set_requested(request.id, yard.seen_eggs(request.id), placing)
+    if was_in == yard.porch and ago > 0s {
+      expect yard.clutch(yard.keeper.send(call)).summary.incubator == "Porch"
+    } else {
+      expect yard.keeper.send(call) fails e and e.message == "Porch isn't in use."
+    }
+
+    expect Yard { ..yard, shed: yard.porch }.set(1, at: today - day) fails e
+      and e.message == "Porch isn't in use."
   })
 }
 

@@ -46,7 +46,7 @@ export mutation set_eggs(
     fail calls.invalid("Choose whose eggs these are.", field: "owner_id")
   }
 
-  incubation = begin(staff, db, placing, tx.now)
+  incubation = begin(staff, db, placing, none, tx.now)
   check_ahead(staff, db, bird, incubation, none, tx.now)
   id = tx.new_id()
   db.clutches.insert(id, Private(owner_id, Clutch { label, bird, prices: db.prices, incubation }))
@@ -106,7 +106,7 @@ export mutation set_requested(
   if refusal is not none { fail calls.invalid("That request has been declined.") }
   requests.check_eggs(row, eggs)
 
-  incubation = begin(staff, db, placing, tx.now)
+  incubation = begin(staff, db, placing, row.was_set, tx.now)
 
   // Eggs that were put back are already developing, so they come before any booking.
   if row.was_set is none {
@@ -163,9 +163,16 @@ spec fn is_set(
     )
 }
 
-fn begin(staff: Staff, db: State, placing: Placing, now: Moment) -> Incubation {
+// Setting put-back eggs where they were, at an earlier time, only mends the record. So that
+// incubator may since have been put away.
+fn begin(staff: Staff, db: State, placing: Placing, was_set: Setting?, now: Moment) -> Incubation {
   Placing { egg_count, incubator_id, at } = placing
-  incubators.check_room(staff, db, incubator_id, egg_count)
+  if was_set?.incubator_id == incubator_id and (at else now) < now.round_down(1m) {
+    incubators.check_space(staff, db, incubator_id, egg_count)
+  } else {
+    incubators.check_room(staff, db, incubator_id, egg_count)
+  }
+
   Incubation(egg_count, incubator_id, minute_of(at, now))
 }
 

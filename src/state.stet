@@ -307,14 +307,31 @@ pub State is saved_state.Stored {
       (incubator_id, at) = arrival(old_row, new_row) else return true
       incubator = incubators.get(incubator_id) else return false
       is_past_move = old_row is not none and at < tx.now.round_down(1m)
-      is_past_move or (incubator.is_in_use and after.eggs_in(incubator_id) <= incubator.capacity)
+      is_past_move or after.eggs_in(incubator_id) <= incubator.capacity
     })
 
-    kept_room = tx.keeps_rule(
-      "a setting, or a move made now, needs room in an incubator that's in use",
-      has_room,
-    )
+    kept_room = tx.keeps_rule("a setting, or a move made now, needs room", has_room)
     proved require kept_room
+
+    in_use = clutches.all_changes(before.clutches, (_, old_row, new_row) => {
+      (incubator_id, at) = arrival(old_row, new_row) else return true
+      if incubators.get(incubator_id)?.is_in_use == true { return true }
+
+      // The one new clutch takes the place of a request that was put back from there.
+      is_set_back = clutches.size() == before.clutches.size() + 1
+        and not requests.all_old_rows(before.requests, _ => false)
+        and requests.all_changes(before.requests, (_, was, now) => {
+          now is none and was is some(row) and inside(row).was_set?.incubator_id == incubator_id
+        })
+
+      at < tx.now.round_down(1m) and (old_row is not none or is_set_back)
+    })
+
+    kept_away = tx.keeps_rule(
+      "an incubator that's put away only gets an earlier move, or its own put-back eggs",
+      in_use,
+    )
+    proved require kept_away
 
     same_times = clutches.all_changes(before.clutches, (_, old_row, new_row) => {
       if_edited(

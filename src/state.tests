@@ -171,9 +171,10 @@ test "eggs only go in an incubator that's in use and has room" {
 }
 
 // Whether the keeper may make this edit a minute and a half after the epoch, with a small porch
-// that's put away.
-fn keeper_may_later(make_edit: fn(edit State)) -> Bool {
+// that's put away. `was_set` is that of Ann's request.
+fn keeper_may_later(was_set: Setting? = none, make_edit: fn(edit State)) -> Bool {
   var before = sample_state()
+  before.requests.put("asked", Private("ann", Request { ..inside(request_of("ann")), was_set }))
   before.incubators.put("porch", Incubator { name: "Porch", capacity: 1, is_in_use: false })
   var after = copy before, tx = saved_state.fake_tx("hen", Moment.epoch() + 90s, Role.keeper.rank())
   make_edit(edit after)
@@ -190,6 +191,19 @@ test "only a move that's before the present minute needs no room, and it needs a
 
   set_then = Clutch { ..clutch_of(2), incubation: Incubation(2, "porch", Moment.epoch()) }
   expect not keeper_may_later(current => current.clutches.put("added", Private("ann", set_then)))
+}
+
+test "only its own put-back eggs are set in an incubator that's put away, earlier and with room" {
+  (was_in, minute, eggs) = (each(none, some("shed"), some("porch")), each(0, 1), each(1, 2))
+  was_set = was_in.map(incubator_id => Setting { incubator_id, at: Moment.epoch() })
+  incubation = Incubation(eggs, "porch", Moment.epoch() + 1m * minute)
+  ends_request = each(true, false)
+  may_set = keeper_may_later(was_set: was_set, current => {
+    current.clutches.put("added", Private("ann", Clutch { ..clutch_of(2), incubation }))
+    if ends_request { current.requests.remove("asked") }
+  })
+
+  expect may_set == (was_in == "porch" and minute == 0 and eggs == 1 and ends_request)
 }
 
 test "only a keeper can record a failure" {

@@ -76,7 +76,7 @@ view SetRequestedScreen(request_id: Text) at "/set-eggs/{request_id}" in Shell {
     />
     <IncubatorField
       places={@places}
-      is_offered={is_in_use}
+      is_offered={place => is_in_use(place) or place.id == @request.was_set?.incubator_id}
       suggested={@request.was_set?.incubator_id else live_slot(@request)?.incubator_id}
     />
     <WhenField suggested={@request.was_set?.at}/>
