@@ -36,13 +36,6 @@ fn Offer.new(request: Request) -> Offer {
 // A screen that changes a request says which revision of it was shown.
 pub data RequestVersion { id: Text, revision: Int }
 
-// The keeper's screen may be behind, so this refuses eggs that it didn't show, and says what they
-// are.
-pub fn check_eggs(request: Request, seen: Seen<Eggs>) {
-  eggs = Eggs { bird: request.bird, count: request.egg_count }
-  seen.check_unchanged(eggs, message: eggs.news())
-}
-
 // Where and when the eggs were set, before their clutch was put back.
 pub data EarlierSetting { incubator_id: Text, at: Moment }
 
@@ -106,6 +99,12 @@ fn shown(db: State, user: User, request: Opened<Request>, now: Moment) -> ShownR
     is_changeable: request.row.is_changeable(),
     may_remove,
   }
+}
+
+// The keeper's screen may be behind, so this refuses eggs that it didn't show, and names them.
+pub fn check_eggs(request: Request, seen: Seen<Eggs>) {
+  eggs = Eggs { bird: request.bird, count: request.egg_count }
+  seen.check_unchanged(eggs, message: eggs.news())
 }
 
 // allow(mass-assignment): The prices that were seen are only compared.
