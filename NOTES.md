@@ -1,7 +1,7 @@
 # Notes
 
 ## Open questions
-There are none.
+1. **Changing the incubator of a booking.** The time follows the earliest when the keeper changes the incubator and hasn't typed one. In "Change the booking" it doesn't, since that time has been agreed with the owner, so it stays until she types another. Should it follow there too?
 
 ## Rules that always hold
 Who may see and do what:
@@ -58,8 +58,8 @@ Money:
 - An embryo that died early can look infertile, so when the keeper records a check after a failure that caught the clutch, or corrects one that came at or after it, the page tells her to mark a doubtful egg as lost.
 - A clutch with no checks or moves can be put back among the requests, to mend a wrong count, incubator or time. The form for setting it again starts with the ones that it had. It's still treated as put back if it's set again with more eggs, so it can take a promised place, and she's then warned.
 - A setting, and a move made now, need an incubator that's in use and has room. Only developing eggs take room, and it's counted when the entry is typed in, even for a setting that's given an earlier time.
-- The exception is a put-back clutch that's set again in the incubator that it was in, for a time before the present minute. That needs room, but may be put away, and the form then marks it as not in use.
-- A form's incubator stays in its list if it's put away meanwhile, marked as not in use, and a save that it can't take is refused with the reason. A form for a booking whose incubator was already put away starts with none chosen.
+- The exception is a put-back clutch that's set again in the incubator that it was in, for a time before the present minute. That incubator needs room, but may be put away, and the form then marks it as not in use.
+- A form's incubator stays in its list if it's put away meanwhile, marked as not in use, and a save that it can't take is refused with the reason. If a request is booked into one that's already put away, Book and Set start with none chosen.
 - A move that's given a time before the present minute is a record of what happened, so its incubator may be full or put away.
 - Until its bill is accepted, a finished clutch can be given a move for any time up to the check that finished it, which is the last one that found an egg infertile, lost or hatched.
 - An incubator that has more developing eggs than it holds gets a warning, on the keeper's home screen and on its card, which says how many too many.
@@ -103,7 +103,7 @@ Room ahead, where a day is 24 hours, and a place is free again in the minute tha
 - Both refusals give the first time that's at fault, on the reader's clock, and how many the incubator would then be over in all.
 - If a booking's incubator is over during what's left of its hold, or is put away, the keeper is warned on her home screen and on its card. The warning names the booking and the most that it's over. It stays booked.
 - The booking form gives the earliest time that fits in each incubator that's in use, or says that there's none within 90 days. That list stays up to date.
-- The form starts with the booking's present time, which stays until she types another, even if she changes the incubator.
+- The form starts with the booking's present time, which stays until she types another.
 - With no booking, or a missed one, it offers the chosen incubator's earliest time. Until she types one, that's offered afresh when she herself changes the incubator, bird or count. Otherwise it stays, and is refused as usual if it no longer fits.
 - An offered time that passes keeps up with the present minute, by her clock or the server's, whichever is later. A typed or booked time doesn't.
 - An incubator's card gives the fewest places that are free in each of the next six weeks, and lists every clutch and booking in it, with its owner and its times.

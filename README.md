@@ -15,7 +15,7 @@ A few words are used throughout:
 - A booking *holds* places for its eggs, until it's *missed*, a day after its time.
 - An incubator *has room* if the eggs fit beside those that are developing in it now. It's *over* at any time when the eggs that are expected to be in it, and the places that are held, come to more than its capacity. Put-back eggs count toward neither.
 
-**The proofs cover the server, and not the page.** So below, "what was sent" is what reached the server. That the page sends what a person chose, and shows what it gets back, is only tested, and REVIEWS.md has two cases where it doesn't. The proofs also trust Stet's store, and its sign-in to say who is calling and to keep neighbors out of a keeper's routes.
+**The proofs cover the server, and not the page.** So below, "what was sent" is what reached the server. That the page sends what a person chose, and shows what it gets back, is only tested. The proofs also trust Stet's store, and its sign-in to say who is calling and to keep neighbors out of a keeper's routes.
 
 ### Proved of every change that the server can make
 These are also checked as each change is saved (src/state.stet, src/clutch_rules.stet).
@@ -40,7 +40,7 @@ Clutches:
 - Its checks are in order, and each stay begins as the last one ends.
 - Each egg that has stopped developing has the time of one of the checks, and a chick has a hatch's. A check never changes what another check found.
 - A saved setting, check or move keeps its time. A new setting, move or failure is timed to the minute, which is all that the screens show.
-- A setting, and a move made now, need an incubator that's in use and has room.
+- A setting, and a move made now, need an incubator that has room. It also has to be in use, unless put-back eggs are set again where they were, for a time before the present minute. So new eggs are never set in one that's put away.
 
 Bookings:
 - A booking that's made or moved is for a whole minute, from now to 90 days ahead. Its incubator is in use, and isn't over at any time while the places are held.
@@ -51,12 +51,13 @@ Bookings:
 A new release also tests the rows that it finds, and doesn't start if one is wrong. It tests the order of checks, the stays, the eggs' checks, and accepted bills' owners and waivers.
 
 ### Proved of today's routes
-Where these say that someone can do something, it has to be within the forms' limits, such as 1 to 100 eggs. A change to a clutch, a booking or a request's details also has to come from a screen that's up to date, and a clutch can only change until its bill is accepted.
+Where these say that someone can do something, it has to be within the forms' limits, such as 1 to 100 eggs. A change to a clutch, a booking or a request's details, and the setting of a request, also have to come from a screen that's up to date, and a clutch can only change until its bill is accepted.
 
 The keeper's records:
 - She can correct any check, and undo the last check or move. While an egg is developing she can record a later check, whatever became of the other eggs.
 - A check is refused only for its time, for the wrong number of eggs, for changing what another check found, or as a candling that finds a chick.
 - She can set eggs in any incubator that's in use and has room, unless they're new eggs and would put it over, or further over, later on.
+- She can set put-back eggs again in the incubator that they were in, for any earlier minute, if it has room, even once it's put away.
 - She can move eggs to any other incubator that's in use and has room, whatever is booked. She can record an earlier move to any other at all.
 - She can record a failure of any incubator. Removing one removes just the one that she chose.
 - A time is refused only if it's over a year ago, over a minute ahead or out of order, or if it puts a move after the check that finished the clutch.
@@ -69,10 +70,9 @@ Requests and bookings:
 - A change saves what was sent, and touches no other request. The request keeps its id, owner, prices, time of asking and booking. A save with nothing different leaves it as it was.
 - An owner can withdraw any request of theirs that wasn't put back. They or a keeper can remove any that's declined. No other request goes with it.
 - The keeper can book any request that isn't declined or put back, or book for any account. The time has to be within 90 days, and the eggs have to fit in an incubator that's in use. A request's own booking doesn't count against it. She can cancel any booking.
+- A request is only booked or set if its bird and count are the ones that the keeper's page sent as seen. Its booking holds places for just those, and its clutch has that bird. Its name, wish and note make no difference to whether it's refused.
 - A booking has the incubator and minute that were sent. Booking or canceling changes nothing else in any request. A request that she makes for a neighbor has that day's prices.
 - Booking, changing a request and setting new eggs never give a promised place away: they put no incubator over, or further over, at any time ahead. A place can still be lost to a move, a correction, an undo, setting put-back eggs again, overdue eggs or a lower capacity.
-
-Booking or setting a request uses its bird as it's now saved. The server doesn't check that the keeper has seen the latest change to it. Only the page does, which is only tested.
 
 What an owner gets:
 - They can always accept their final bill, and what's saved is the bill that their page sent as seen.
@@ -94,10 +94,10 @@ Privacy:
 - Given a list of what's expected in an incubator, the time that's found for a refusal is the first at which there's too little room. The time that's found for an offer is the earliest that fits, if any does. Making that list for an offer, and the wording of both, are only tested.
 
 ### Only tested
-Everything else is only tested: what the screens show, send and keep on the device, a clutch's stage and the rest of its story, the keeper's log of failures, due dates, when asking is refused, the order of the keeper's list of requests, that a save is stopped just once, the warning of too many eggs, the warnings about bookings, the free places on a card, which bookings are shown as missed, that editing an incubator is never refused for a booking, incubators' names, which names are shared, accounts, that no other route gives away a neighbor's records, and what happens in races, lost replies and crashes. Bills are also compared with a slow model (src/diary.tests), on drawn entries that are typed in late, corrected and undone. Refusals, offers, warnings and free places are compared with another (src/planner.tests), on drawn bookings, changes, settings, losses and waits.
+Everything else is only tested: what the screens show, send and keep on the device, a clutch's stage and the rest of its story, the keeper's log of failures, due dates, when asking is refused, the order of the keeper's list of requests, that a save is stopped just once, the warning of too many eggs, the warnings about bookings, the free places on a card, which bookings are shown as missed, that editing an incubator is never refused for a booking, incubators' names, which names are shared, accounts, that no other route gives away a neighbor's records, and what happens in races, lost replies and crashes. Bills are also compared with a slow model (src/diary.tests), on drawn entries that are typed in late, corrected and undone. Refusals, offers, warnings and free places are compared with another (src/planner.tests), on drawn bookings, changes, settings, losses and waits. That an open form keeps its incubator and time, and saves those, is tested on drawn changes by other people (src/meanwhile.tests).
 
 ## Finding your way
-Start with src/incubation.stet and src/billing.stet, which are the eggs and the money. src/room.stet has the sums on room ahead, which src/forecast.stet applies to a booking or a setting, and src/outlook.stet to the keeper's screens. src/state.stet has what's saved and the rules on it, and src/access.stet says who may see it. Most other files in src/ export what the screens in site/src/ call, and share/ has what both sides use. A screen shows an owner by `owner_label`, in site/src/owners.stet, which adds the address if the name is shared. The scenes' helpers are in src/yard.tests. After changing a saved type, run `stet accept`.
+Start with src/incubation.stet and src/billing.stet, which are the eggs and the money. src/room.stet has the sums on room ahead, which src/forecast.stet applies to a booking or a setting, and src/outlook.stet to the keeper's screens. src/state.stet has what's saved and the rules on it, and src/access.stet says who may see it. Most other files in src/ export what the screens in site/src/ call, and share/ has what both sides use. A screen shows an owner by `owner_label`, in site/src/owners.stet, which adds the address if the name is shared. A form's incubator is an `IncubatorField`, in site/src/form_parts.stet, which keeps it as it was shown. The scenes' helpers are in src/yard.tests. After changing a saved type, run `stet accept`.
 
 The page uses Stet's look, data table, dialogs, menus, toasts, combobox, drafts, avatars and icons. Requests, chores, failures, people, the earliest times and an incubator's eggs are plain lists and not data tables, since they're short and have notes in place of columns. It has no tabs, since a clutch fits on one screen, and no tooltips, since each egg has its label under it for a phone. The eggs are drawn by hand, since no icon shows what candling finds, and so is an incubator's chart of weeks, since Stet has no part for charts. The form for changing a request has named fields and not a draft, since a draft only stops someone who had begun typing, and then won't save until they've chosen whose change to keep.
 

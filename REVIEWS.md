@@ -1,5 +1,7 @@
 # Reviews
 
+Bugs 1 to 4 and gaps 2 and 11 have since been fixed. The owner has chosen to leave the other gaps as they are.
+
 ## 2027-01-08, of e36e970
 
 **What I tried.** I read the server and the screens, and ran scenes, and the built server with Chromium.
