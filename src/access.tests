@@ -191,6 +191,7 @@ fn add_records(keeper: TestClient, neighbor: TestClient, name: Str) {
   slot = Slot { incubator_id: porch, at: Clock.now() + day }
   _ = keeper.send(Server.bookings.book_for(yard.ann_id, name, :duck, 2, slot))
   arrived = yard.booked(2, shed, slot.at, name)
+  yard.cancel(arrived)
   _ = yard.set_requested(arrived, 2, shed)
 
   candled = yard.set(2, name)
