@@ -1,7 +1,7 @@
 # Notes
 
 ## Open questions
-1. **Changing the incubator of a booking.** The time follows the earliest when the keeper changes the incubator and hasn't typed one. In "Change the booking" it doesn't, since that time has been agreed with the owner, so it stays until she types another. Should it follow there too?
+None.
 
 ## Rules that always hold
 Who may see and do what:
@@ -103,7 +103,7 @@ Room ahead, where a day is 24 hours, and a place is free again in the minute tha
 - Both refusals give the first time that's at fault, on the reader's clock, and how many the incubator would then be over in all.
 - If a booking's incubator is over during what's left of its hold, or is put away, the keeper is warned on her home screen and on its card. The warning names the booking and the most that it's over. It stays booked.
 - The booking form gives the earliest time that fits in each incubator that's in use, or says that there's none within 90 days. That list stays up to date.
-- The form starts with the booking's present time, which stays until she types another.
+- The form starts with the booking's present time, which stays until she types another, even if she chooses another incubator.
 - With no booking, or a missed one, it offers the chosen incubator's earliest time. Until she types one, that's offered afresh when she herself changes the incubator, bird or count. Otherwise it stays, and is refused as usual if it no longer fits.
 - An offered time that passes keeps up with the present minute, by her clock or the server's, whichever is later. A typed or booked time doesn't.
 - An incubator's card gives the fewest places that are free in each of the next six weeks, and lists every clutch and booking in it, with its owner and its times.
