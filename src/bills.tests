@@ -2,7 +2,7 @@ import tasks
 import test_tabs { css }
 import server/scenarios { becomes_true, day, kill, start, wait }
 import ../share/fates { Fate }
-import ./account { joined }
+import ./account { joined, signed_in }
 import ./checks
 import ./clutches { Detail }
 import ./diary { Account, Delay, Diary, Entry, Place, round }
@@ -12,7 +12,7 @@ import ./main { play }
 import ./people { invited }
 import ./setting
 import ./terms { set_prices }
-import ./yard { Yard }
+import ./yard { next_minute, Yard }
 
 with scenarios
 
@@ -260,6 +260,50 @@ test "an owner reads their bill and accepts it, and the keeper marks it as paid"
     wait(1s)
     keepers_tab.click("Mark as unpaid")
     expect keepers_tab.texts(css(".bill .badge")) == ["To pay"]
+  })
+}
+
+test "a clutch with no fertile egg has no hatch rate, and is a past hatch once it's paid"
+    with test_tabs {
+  play(() => {
+    (yard, today) = (Yard(), next_minute())
+    id = yard.set(3, at: today - day * 7)
+    yard.record(id, :candling, List.filled(3, Fate.infertile))
+    (tab, keepers_tab) = (yard.ann.open_tab("/clutches/{id}"), yard.keeper.open_tab("/"))
+    expect keepers_tab.texts(css(".stats dt"))[2] == "Fertile eggs that hatched"
+      and keepers_tab.texts(css(".stats dd"))[2] == "–"
+
+    tab.click("Accept the bill")
+    expect tab.is_visible("Accept this bill for $1.50?")
+    tab.click("Accept")
+    keepers_tab.visit("/clutches/{id}")
+    keepers_tab.click("Mark as paid")
+    tab.visit("/")
+    expect tab.texts(css("main h2, main h3")) == ["Past hatches", "Marans"]
+    tab.click("Marans")
+    expect tab.is_visible("0 chicks from 3 eggs")
+      and tab.is_visible("Marked as paid on Mar 1, 2027.")
+  })
+}
+
+test "a disabled owner's clutch stays, and he accepts its bill once he's enabled" with test_tabs {
+  play(() => {
+    (yard, _) = (Yard(), next_minute())
+    id = yard.of_neighbor("bo").finished_clutch()
+    tab = yard.keeper.open_tab("/people")
+    for target in ["Change bo@example.com", "Disable"] { tab.click(target) }
+    tab.visit("/set-eggs")
+    tab.type("Whose eggs", "example")
+    expect tab.is_visible("ann (ann@example.com)") and not tab.is_visible("bo (bo@example.com)")
+    tab.visit("/clutches/{id}")
+    expect tab.is_visible("bo · Chicken · Shed") and tab.is_visible("3 chicks from 8 eggs")
+
+    for target in ["People", "Change bo@example.com", "Enable"] { tab.click(target) }
+    bos_tab = signed_in("bo").open_tab("/clutches/{id}")
+    bos_tab.click("Accept the bill")
+    expect bos_tab.is_visible("Accept this bill for $10.00?")
+    bos_tab.click("Accept")
+    expect yard.clutch(id).summary.stage is :accepted and yard.total(id) == 10.00
   })
 }
 

@@ -4,7 +4,7 @@ import server/scenarios { becomes_true, day, kill, start, wait }
 import ./clutches { Detail }
 import ./main { play }
 import ./people { invited }
-import ./yard { Yard }
+import ./yard { next_minute, Yard }
 
 with scenarios
 
@@ -139,6 +139,20 @@ test "the keeper corrects an earlier check, and undoes the last" with test_tabs 
     for target in ["More", "Undo the last check", "Undo it"] { tab.click(target) }
     expect tab.texts(css(".fate")) == ["Developing", "Infertile", "Developing"]
     expect tab.texts(css(".story .day")) == ["Day 0", "Day 7"]
+  })
+}
+
+test "a check that's undone while it's open to correct loses its form" with test_tabs {
+  play(() => {
+    (yard, today) = (Yard(), next_minute())
+    id = yard.set(2, at: today - day * 7)
+    yard.record(id, :candling, [:lost, :developing])
+    tab = yard.keeper.open_tab("/clutches/{id}")
+    tab.click("Edit check 1")
+    expect tab.count(css("form")) == 1
+    yard.keeper.send(Server.checks.undo_last(yard.seen(id)))
+    expect becomes_true(3s, () => tab.is_visible("There's no such check. It may have been undone."))
+    expect tab.count(css("form")) == 0
   })
 }
 

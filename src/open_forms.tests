@@ -103,6 +103,32 @@ test "Book is refused if the incubator that it shows is put away" {
   })
 }
 
+test "Set starts with no incubator if the booked one has been put away" {
+  play(() => {
+    (yard, today) = (Yard(), next_minute())
+    id = yard.booked(4, yard.porch, today)
+    yard.put_away(yard.porch)
+    tab = yard.keeper.open_tab("/set-eggs/{id}")
+    expect tab.texts(css("option")) == ["Shed (room for 24)"] and tab.value("Incubator") == ""
+    expect press(tab, "Set the eggs") == ["Choose one of the options."]
+    expect yard.ann.send(Server.clutches.list()).is_empty()
+
+    tab.type("Incubator", "Shed (room for 24)")
+    expect press(tab, "Set the eggs") == [] and tab.is_visible("ann · Chicken · Shed")
+  })
+}
+
+test "with every incubator put away, each form says to add one" {
+  play(() => {
+    (yard, _) = (Yard(), next_minute())
+    for incubator_id in [copy yard.shed, copy yard.porch] { yard.put_away(incubator_id) }
+    _ = yard.ask(4, bird: :chicken)
+    tab = yard.keeper.open_tab("/")
+    tab.click(each("Set eggs", "Book a place", "Set Pekins", "Book Pekins"))
+    expect tab.is_visible("Add an incubator first.")
+  })
+}
+
 // ## What she has entered
 
 test "Book keeps her incubator and time through a change to the request" {
@@ -224,6 +250,30 @@ test "the time follows her own change of count, bird or incubator, until she typ
   })
 }
 
+test "the time goes blank for an incubator where the eggs never fit, and comes back" {
+  play(() => {
+    (yard, _) = (Yard(), next_minute())
+    tab = open_book(yard, true)
+    tab.type("Incubator", "Porch")
+    expect tab.value("When") == ""
+    expect press(tab, "Save the booking") == ["This is required."] and anns_slot(yard) is none
+    tab.type("Incubator", "Shed")
+    expect tab.value("When") == "2027-03-01T09:01"
+  })
+}
+
+test "a booked time stays when she chooses another incubator" {
+  play(() => {
+    (yard, today) = (Yard(), next_minute())
+    id = yard.booked(4, yard.shed, today + day * 5)
+    tab = yard.keeper.open_tab("/")
+    for target in ["Booking for Silkies", "Change the booking"] { tab.click(target) }
+    tab.type("Incubator", "Porch")
+    expect tab.value("When") == "2027-03-06T09:01" and press(tab, "Save the booking") == []
+    expect yard.slot(id) == Slot { incubator_id: yard.porch, at: today + day * 5 }
+  })
+}
+
 test "an offered time that passes keeps up with the present minute, even where it no longer fits" {
   play(() => {
     yard = Yard()
@@ -263,6 +313,22 @@ test "Book keeps its time when another keeper books the request, and she's stopp
     expect press(tab, "Save the booking") == []
     at = if was_booked { today + day * 3 } else { today }
     expect yard.slot(id) == Slot { incubator_id: yard.shed, at }
+  })
+}
+
+test "Book keeps its incubator and time when the booking is canceled, and she's stopped once" {
+  play(() => {
+    (yard, today) = (Yard(), next_minute())
+    id = yard.booked(4, yard.porch, today + day * 5)
+    tab = yard.keeper.open_tab("/")
+    for target in ["Booking for Silkies", "Change the booking"] { tab.click(target) }
+    yard.cancel(id)
+    let_screens_hear()
+    expect lines(tab, ".meanwhile") == ["This booking has just been canceled."]
+    expect press(tab, "Save the booking")[0].contains("has changed since") and yard.slot(id) is none
+
+    expect press(tab, "Save the booking") == []
+    expect yard.slot(id) == Slot { incubator_id: yard.porch, at: today + day * 5 }
   })
 }
 
