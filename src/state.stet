@@ -1,5 +1,7 @@
 // What the server saves, and the rules that it follows. Rows are held in memory, and each change is
 // synced to a log on disk before the reply is sent.
+part rules/bills, rules/bookings, rules/changes, rules/clutches, rules/incubators, rules/requests
+
 import time { Date }
 import server/backend { Now }
 import server/members
@@ -174,415 +176,90 @@ pub State is saved_state.Stored {
   staff_role = Role.keeper.rank()  // The lowest rank for an export that takes `Staff`.
 
   // This runs after every change, whichever mutation, job or sign-up made it. If a rule is broken,
-  // nothing is saved.
+  // nothing is saved. `keeps_rule` tests a rule, and the line after it has the rule proved.
   fn rules(before: State, after: State, edit tx: saved_state.Tx) {
-    State { names, incubators, failures, requests, clutches, bills, payments, prices, notice } =
-      after
+    State { names, incubators, failures, clutches, payments, prices, notice, .. } = after
     is_keeper = roles.is_keeper(tx.role)
 
-    only_own_name = names.all_changes(before.names, (member_id, _, _) => member_id == tx.user_id)
-    kept_names =
-      tx.keeps_rule("only a keeper can set someone else's name", only_own_name or is_keeper)
-    proved require kept_names
-
-    records_unchanged = incubators.all_changes(before.incubators, (_, _, _) => false)
-      and failures.all_changes(before.failures, (_, _, _) => false)
-      and clutches.all_changes(before.clutches, (_, _, _) => false)
-      and payments.all_changes(before.payments, (_, _, _) => false)
-      and prices == before.prices
-      and notice == before.notice
-    kept_records =
-      tx.keeps_rule("only a keeper changes the records", is_keeper or records_unchanged)
-    proved require kept_records
-
-    // Stays and failures refer to incubators, and a failure is removed by its id alone.
-    records_last = incubators.all_changes(before.incubators, (_, _, now) => now is not none)
-      and failures.all_changes(before.failures, (_, was, now) => was is none or now is none)
-    kept_history =
-      tx.keeps_rule("an incubator is never removed, and a failure is never edited", records_last)
-    proved require kept_history
-
-    // So a failure's waivers can't go as a side effect of something else.
-    removed_alone = failures.all_old_rows(before.failures, _ => false)
-      or (failures.size() == before.failures.size() - 1
-        and failures.all_changes(before.failures, (_, _, now) => now is none)
-        and names.all_changes(before.names, (_, _, _) => false)
-        and incubators.all_changes(before.incubators, (_, _, _) => false)
-        and requests.all_changes(before.requests, (_, _, _) => false)
-        and clutches.all_changes(before.clutches, (_, _, _) => false)
-        and bills.all_changes(before.bills, (_, _, _) => false)
-        and payments.all_changes(before.payments, (_, _, _) => false)
-        and prices == before.prices
-        and notice == before.notice)
-    kept_failures =
-      tx.keeps_rule("a change that removes a failure does nothing else", removed_alone)
-    proved require kept_failures
-
-    only_own_requests = requests.all_old_rows(before.requests, row => row.owner == tx.user_id)
-      and requests.all_new_values(before.requests, row => row.owner, owner => owner == tx.user_id)
-    kept_requests =
-      tx.keeps_rule("a neighbor only changes their own requests", is_keeper or only_own_requests)
-    proved require kept_requests
-
-    same_clutches = clutches.all_changes(before.clutches, (_, old_row, new_row) => {
-      stored = old_row else return true
-      reader = private_rows.read_as(stored.owner)
-      was = stored.read(reader) else return false
-      changed = new_row else return true
-      changed.read(reader) is some(now)
-        and now.incubation.eggs.size == was.incubation.eggs.size
-        and now.prices == was.prices
-    })
-
-    kept_clutches =
-      tx.keeps_rule("a clutch keeps its owner, its eggs and its prices", same_clutches)
-    proved require kept_clutches
-
-    no_history = clutches.all_changes(before.clutches, (_, old_row, new_row) => {
-      (some(removed), none) = (old_row, new_row) else return true
-      Incubation { checks, earlier_stays, .. } = inside(removed).incubation
-      checks.is_empty() and earlier_stays.is_empty()
-    })
-
-    kept_stories =
-      tx.keeps_rule("a clutch isn't removed while it has a check or a move", no_history)
-    proved require kept_stories
-
-    // A request becomes a clutch, or a clutch is put back, in one change that removes the other.
-    fixed_prices = requests.all_changes(before.requests, (_, old_row, new_row) => {
-      stored = new_row else return true
-      prices_now = inside(stored).prices
-      if old_row is some(was) {
-        return was.owner == stored.owner and inside(was).prices == prices_now
-      }
-
-      if clutches.all_old_rows(before.clutches, _ => false) { return prices_now == before.prices }
-      clutches.all_old_rows(
-        before.clutches,
-        was => was.owner == stored.owner and inside(was).prices == prices_now,
-      )
-    })
-
-    kept_quotes = tx.keeps_rule("a request keeps the prices that its owner saw", fixed_prices)
-    proved require kept_quotes
-
-    carried_over = clutches.all_changes(before.clutches, (_, old_row, new_row) => {
-      (none, some(stored)) = (old_row, new_row) else return true
-      prices_now = inside(stored).prices
-      if requests.all_old_rows(before.requests, _ => false) { return prices_now == before.prices }
-      requests.all_old_rows(
-        before.requests,
-        was => was.owner == stored.owner and inside(was).prices == prices_now,
-      )
-    })
-
-    kept_prices =
-      tx.keeps_rule("a new clutch has its request's prices, or else today's", carried_over)
-    proved require kept_prices
-
-    // Eggs that were put back are still in an incubator, and their request is all that's saved of
-    // them.
-    rightly_ended = requests.all_changes(before.requests, (_, old_row, new_row) => {
-      stored = old_row else return true
-      Request { refusal, was_set, .. } = inside(stored)
-      if new_row is some(edited) {
-        return inside(edited).was_set == was_set
-          and (is_keeper or inside(edited).refusal == refusal)
-      }
-
-      is_set = not clutches.all_changes(
-        before.clutches,
-        (_, was, now) => was is not none or now?.owner != stored.owner,
-      )
-      is_set or refusal is not none or (stored.owner == tx.user_id and was_set is none)
-    })
-
-    kept_waiting = tx.keeps_rule(
-      "a request waits to be set or declined, unless its owner withdraws one that was never set",
-      rightly_ended,
+    var kept = tx.keeps_rule(
+      "only a keeper can set someone else's name",
+      is_keeper or names.all_changes(before.names, (member_id, _, _) => member_id == tx.user_id),
     )
-    proved require kept_waiting
+    proved require kept
 
-    has_room = clutches.all_changes(before.clutches, (_, old_row, new_row) => {
-      (incubator_id, at) = arrival(old_row, new_row) else return true
-      incubator = incubators.get(incubator_id) else return false
-      is_past_move = old_row is not none and at < tx.now.round_down(1m)
-      is_past_move or after.eggs_in(incubator_id) <= incubator.capacity
-    })
-
-    kept_room = tx.keeps_rule("a setting, or a move made now, needs room", has_room)
-    proved require kept_room
-
-    in_use = clutches.all_changes(before.clutches, (_, old_row, new_row) => {
-      (incubator_id, at) = arrival(old_row, new_row) else return true
-      if incubators.get(incubator_id)?.is_in_use == true { return true }
-
-      // The one new clutch takes the place of a request that was put back from there.
-      is_set_back = clutches.size() == before.clutches.size() + 1
-        and not requests.all_old_rows(before.requests, _ => false)
-        and requests.all_changes(before.requests, (_, was, now) => {
-          now is none and was is some(row) and inside(row).was_set?.incubator_id == incubator_id
-        })
-
-      at < tx.now.round_down(1m) and (old_row is not none or is_set_back)
-    })
-
-    kept_away = tx.keeps_rule(
-      "an incubator that's put away only gets an earlier move, or its own put-back eggs",
-      in_use,
+    kept = tx.keeps_rule(
+      "only a keeper changes the records",
+      is_keeper
+        or (is_unchanged(before.incubators, incubators)
+          and is_unchanged(before.failures, failures)
+          and is_unchanged(before.clutches, clutches)
+          and is_unchanged(before.payments, payments)
+          and prices == before.prices
+          and notice == before.notice),
     )
-    proved require kept_away
+    proved require kept
 
-    same_times = clutches.all_changes(before.clutches, (_, old_row, new_row) => {
-      if_edited(
-        old_row,
-        new_row,
-        (was, now) => clutch_rules.keeps_times(was.incubation, now.incubation),
-      )
-    })
-
-    kept_times = tx.keeps_rule("a setting, a check or a move keeps its time", same_times)
-    proved require kept_times
-
-    // Waivers compare these, and no screen shows or takes seconds, so seconds would break a tie.
-    no_seconds = failures.all_new_values(
-      before.failures,
-      failure => failure.at,
-      at => is_whole_minute(at),
-    )
-      and clutches.all_changes(before.clutches, (_, old_row, new_row) => {
-        (_, at) = arrival(old_row, new_row) else return true
-        is_whole_minute(at)
-      })
-
-    kept_minutes =
-      tx.keeps_rule("a setting, a move or a failure is timed to the minute", no_seconds)
-    proved require kept_minutes
-
-    one_check = clutches.all_changes(before.clutches, (_, old_row, new_row) => {
-      if_edited(
-        old_row,
-        new_row,
-        (was, now) => clutch_rules.keeps_other_findings(was.incubation, now.incubation),
-      )
-    })
-
-    kept_findings = tx.keeps_rule("a check never changes what another check found", one_check)
-    proved require kept_findings
-
-    // That's how a screen that's behind is known to be.
-    revised = clutches.all_changes(before.clutches, (_, old_row, new_row) => {
-      if_edited(old_row, new_row, (was, now) => now.revision > was.revision)
-    })
-
-    kept_revisions = tx.keeps_rule("each change to a clutch raises its revision", revised)
-    proved require kept_revisions
-
-    stays_fixed = bills.all_old_rows(before.bills, _ => false)
-      and clutches.all_changes(
-        before.clutches,
-        (id, was, _) => was is none or not before.bills.has(id),
-      )
-    kept_bills =
-      tx.keeps_rule("an accepted bill never changes, and nor does its clutch", stays_fixed)
-    proved require kept_bills
-
-    rightly_accepted = bills.all_changes(before.bills, (id, _, new_row) => {
-      stored = new_row else return true
-      reader = private_rows.read_as(tx.user_id)
-      stored.read(reader) is some(accepted)
-        and clutches.get(id) is some(stored_clutch)
-        and stored_clutch.read(reader) is some(clutch)
-        and clutch.incubation.is_finished()
-        and accepted.bill
-          == billing.bill_for(clutch.incubation, clutch.prices, before.all_failures())
-    })
-
-    kept_acceptance =
-      tx.keeps_rule("only an owner accepts, and only their clutch's final bill", rightly_accepted)
-    proved require kept_acceptance
-
-    // Its owner is shown these, so one that caught none of their eggs doesn't belong.
-    true_copies = bills.all_changes(before.bills, (id, _, new_row) => {
-      stored = new_row else return true
-      clutches.get(id) is some(clutch)
-        and inside(stored).failures
-          == billing.suffered_by(inside(clutch).incubation, before.all_failures())
-    })
-
-    kept_copies =
-      tx.keeps_rule("an accepted bill copies the failures that caught its eggs", true_copies)
-    proved require kept_copies
-
-    paid_in_order = payments.all_changes(before.payments, (id, _, _) => bills.has(id))
-    kept_payments = tx.keeps_rule("only an accepted bill is marked as paid", paid_in_order)
-    proved require kept_payments
-
-    // A neighbor who withdraws a request, or brings fewer eggs, only gives places back.
-    booked_by_keeper = is_keeper or requests.all_changes(before.requests, (_, old_row, new_row) => {
-      (new_row is none or booking_of(new_row) == booking_of(old_row))
-        and if_edited(
-          old_row,
-          new_row,
-          (was, now) => not was.is_outgrown_by(now.bird, now.egg_count, tx.now),
-        )
-    })
-
-    kept_bookers = tx.keeps_rule("only a keeper makes or changes a booking", booked_by_keeper)
-    proved require kept_bookers
-
-    same_eggs = requests.all_changes(before.requests, (_, old_row, new_row) => {
-      if_edited(old_row, new_row, (was, now) => {
-        has_same_offer(was, now)
-          or (was.is_changeable() and now.is_changeable() and now.booking == was.booking)
-      })
-    })
-
-    kept_eggs = tx.keeps_rule(
-      "a request isn't changed once it's declined or put back, or by booking it",
-      same_eggs,
-    )
-    proved require kept_eggs
-
-    rightly_dated = requests.all_changes(before.requests, (_, old_row, new_row) => {
-      if_edited(old_row, new_row, (was, now) => {
-        now.asked_at == was.asked_at
-          and if has_same_offer(was, now) {
-            now.changed_at == was.changed_at and now.revision == was.revision
-          } else {
-            now.changed_at == tx.now and now.revision > was.revision
-          }
-      })
-    })
-
-    kept_dates =
-      tx.keeps_rule("a request says when it was asked, and when it last changed", rightly_dated)
-    proved require kept_dates
-
-    only_waiting = requests.all_changes(before.requests, (_, _, new_row) => {
-      stored = new_row else return true
-      Request { booking, refusal, was_set, .. } = inside(stored)
-      booking is none or (refusal is none and was_set is none)
-    })
-
-    kept_unbooked = tx.keeps_rule("a declined or put-back request has no booking", only_waiting)
-    proved require kept_unbooked
-
-    same_bookings = requests.all_changes(before.requests, (_, old_row, new_row) => {
-      new_row is none or booking_of(new_row) == booking_of(old_row)
-    })
-
-    booked_alone = same_bookings
-      or (clutches.all_changes(before.clutches, (_, _, _) => false)
-        and bills.all_changes(before.bills, (_, _, _) => false)
-        and payments.all_changes(before.payments, (_, _, _) => false)
-        and failures.all_changes(before.failures, (_, _, _) => false)
-        and prices == before.prices)
-    kept_free = tx.keeps_rule("a booking changes no clutch, bill or price", booked_alone)
-    proved require kept_free
-
-    holds_fit = requests.all_changes(before.requests, (_, old_row, new_row) => {
-      (incubator_id, hold) = new_booking(old_row, new_row) else return true
-      incubator = incubators.get(incubator_id) else return false
-      incubator.is_in_use
-        and is_whole_minute(hold.from)
-        and tx.now.round_down(1m) <= hold.from <= tx.now + 24h * 90
-        and room.first_excess(after.uses_of(incubator_id, tx.now), incubator.capacity, hold) is none
-    })
-
-    kept_holds = tx.keeps_rule(
-      "a booking is for the next 90 days, and needs room throughout in an incubator that's in use",
-      holds_fit,
-    )
-    proved require kept_holds
-
-    growth_fits = requests.all_changes(before.requests, (_, old_row, new_row) => {
-      (id, hold) = grown_hold(old_row, new_row, tx.now) else return true
-      incubator = incubators.get(id) else return false
-      was = before.uses_of(id, tx.now)
-      room.first_excess(after.uses_of(id, tx.now), incubator.capacity, hold, allowed: was) is none
-    })
-
-    kept_places = tx.keeps_rule("a changed request never takes a promised place", growth_fits)
-    proved require kept_places
-
-    is_set_again = not requests.all_old_rows(before.requests, _ => false)
-      and requests.all_old_rows(before.requests, row => inside(row).was_set is not none)
-    stays_fit = is_set_again or clutches.all_changes(before.clutches, (_, old_row, new_row) => {
-      (none, some(stored)) = (old_row, new_row) else return true
-      id = inside(stored).incubation.incubator_id
-      incubator = incubators.get(id) else return false
-      stay = inside(stored).stay_in(id, tx.now) else return true
-      was = before.uses_of(id, tx.now)
-      room.first_excess(after.uses_of(id, tx.now), incubator.capacity, stay, allowed: was) is none
-    })
-
-    kept_promises = tx.keeps_rule("new eggs never take a promised place", stays_fit)
-    proved require kept_promises
+    // The rest are in rules/, by subject.
+    keep_failure_rules(before, after, edit tx)
+    keep_incubator_rules(before, after, edit tx)
+    keep_clutch_rules(before, after, edit tx)
+    keep_request_rules(before, after, edit tx)
+    keep_booking_rules(before, after, edit tx)
+    keep_promised_places(before, after, edit tx)
+    keep_bill_rules(before, after, edit tx)
   }
 
   // These run after every change too, and a new release tests them on all the rows that it finds.
   fn invariants(before: State, after: State, edit checks: saved_state.Checks) {
-    in_order = after.clutches.all_changes(before.clutches, (_, was, now) => {
-      stays_true(was, now, clutch => clutch_rules.has_checks_in_order(clutch.incubation))
-    })
+    State { clutches, bills, .. } = after
 
-    kept_order = checks.keeps_rule("a clutch's checks are in order", in_order)
-    proved require kept_order
-
-    joined_up = after.clutches.all_changes(before.clutches, (_, was, now) => {
-      stays_true(was, now, clutch => clutch_rules.has_joined_stays(clutch.incubation))
-    })
-
-    kept_stays = checks.keeps_rule("a clutch's stays join up", joined_up)
-    proved require kept_stays
-
-    found_by_checks = after.clutches.all_changes(before.clutches, (_, was, now) => {
-      stays_true(was, now, clutch => clutch_rules.has_check_for_each_finding(clutch.incubation))
-    })
-
-    kept_findings = checks.keeps_rule(
-      "a check finds each egg's fate, and only a hatch finds chicks",
-      found_by_checks,
+    var kept = checks.keeps_rule(
+      "a clutch's checks are in order",
+      all_stay_sound(before.clutches, clutches, clutch => {
+        clutch_rules.has_checks_in_order(clutch.incubation)
+      }),
     )
-    proved require kept_findings
+    proved require kept
+
+    kept = checks.keeps_rule(
+      "a clutch's stays join up",
+      all_stay_sound(before.clutches, clutches, clutch => {
+        clutch_rules.has_joined_stays(clutch.incubation)
+      }),
+    )
+    proved require kept
+
+    kept = checks.keeps_rule(
+      "a check finds each egg's fate, and only a hatch finds chicks",
+      all_stay_sound(before.clutches, clutches, clutch => {
+        clutch_rules.has_check_for_each_finding(clutch.incubation)
+      }),
+    )
+    proved require kept
 
     // These two needn't look at changes to clutches, since one with an accepted bill never changes.
-    same_owner = after.bills.all_changes(before.bills, (id, _, new_row) => {
-      new_row is none or new_row?.owner == after.clutches.get(id)?.owner
-    })
+    kept = checks.keeps_rule(
+      "an accepted bill belongs to its clutch's owner",
+      bills.all_changes(before.bills, (id, _, new_row) => {
+        new_row is none or new_row?.owner == clutches.get(id)?.owner
+      }),
+    )
+    proved require kept
 
-    kept_owners = checks.keeps_rule("an accepted bill belongs to its clutch's owner", same_owner)
-    proved require kept_owners
-
-    explained = after.bills.all_changes(before.bills, (id, _, new_row) => {
-      stored = new_row else return true
-      after.clutches.get(id) is some(clutch)
-        and inside(stored).explains_waivers(inside(clutch).incubation)
-    })
-
-    kept_waivers = checks.keeps_rule("an accepted bill's failures explain its waivers", explained)
-    proved require kept_waivers
+    kept = checks.keeps_rule(
+      "an accepted bill's failures explain its waivers",
+      bills.all_changes(before.bills, (id, _, new_row) => {
+        stored = new_row else return true
+        clutches.get(id) is some(clutch)
+          and inside(stored).explains_waivers(inside(clutch).incubation)
+      }),
+    )
+    proved require kept
   }
-}
-
-fn State.eggs_in(self, incubator_id: Str) -> Int {
-  claim result == @taken_places(incubator_id)
-
-  @clutches.all().values().sum(row => places_taken(row, incubator_id))
 }
 
 pub spec fn State.taken_places(self, incubator_id: Str) -> Int {
   @clutches.entries().sum(entry => places_taken(entry.1, incubator_id))
-}
-
-fn State.uses_of(self, incubator_id: Str, now: Now) -> List<Use> {
-  claim every at: Moment {
-    room.taken(result, at) == @expected_eggs(incubator_id, now, at)
-  }
-
-  room.gather(@clutches.all().values(), row => inside(row).stay_in(incubator_id, now))
-    + room.gather(@requests.all().values(), row => inside(row).hold_in(incubator_id, now))
 }
 
 // How many eggs are expected in it at that time, whether they're developing now or booked.
@@ -595,56 +272,6 @@ pub spec fn State.expected_eggs(self, incubator_id: Str, now: Now, at: Moment) -
 pub fn places_taken(stored: Private<Clutch>, incubator_id: Str) -> Int {
   clutch = inside(stored).incubation
   if clutch.incubator_id == incubator_id { clutch.eggs.count(egg => egg is :developing) } else { 0 }
-}
-
-// Where and when the eggs arrived, if this change set or moved them. Undoing a move isn't an
-// arrival.
-fn arrival(old_row: Private<Clutch>?, new_row: Private<Clutch>?) -> (Text, Moment)? {
-  Incubation { incubator_id, there_since, earlier_stays, .. } = inside(try new_row).incubation
-  if old_row is some(was) and inside(was).incubation.earlier_stays.size >= earlier_stays.size {
-    return none
-  }
-
-  (incubator_id, there_since)
-}
-
-fn has_same_offer(was: Request, now: Request) -> Bool {
-  (now.label, now.bird, now.egg_count) == (was.label, was.bird, was.egg_count)
-    and (now.wished_day, now.note) == (was.wished_day, was.note)
-}
-
-fn booking_of(row: Private<Request>?) -> Booking? { inside(try row).booking }
-
-// The incubator and the hold, if this change made a booking or changed one.
-fn new_booking(old_row: Private<Request>?, new_row: Private<Request>?) -> (Text, Use)? {
-  request = inside(try new_row)
-  booking = try request.booking
-  if booking_of(old_row) == booking { return none }
-  (booking.incubator_id, room.hold(request.bird, booking.at, request.egg_count))
-}
-
-// The incubator and what's left of the hold, if this change gave a booked request more eggs or a
-// slower bird.
-fn grown_hold(old_row: Private<Request>?, new_row: Private<Request>?, now: Moment) -> (Text, Use)? {
-  Request { bird, egg_count, booking, .. } = inside(try new_row)
-  Booking { incubator_id, at } = try booking
-  if not inside(try old_row).is_outgrown_by(bird, egg_count, now) { return none }
-  (incubator_id, room.hold(bird, at, egg_count).left_at(now))
-}
-
-fn is_whole_minute(at: Moment) -> Bool { at.micros() % 60_000_000 == 0 }
-
-// A row that's added or removed passes.
-fn if_edited<T>(old_row: Private<T>?, new_row: Private<T>?, holds: fn(T, T) -> Bool) -> Bool {
-  (some(was), some(now)) = (old_row, new_row) else return true
-  holds(inside(was), inside(now))
-}
-
-// A proof starts from any rows at all, so it can only show that a sound row stays sound. To a new
-// release every row counts as new, so it doesn't start if one is unsound.
-fn stays_true<T>(old_row: Private<T>?, new_row: Private<T>?, holds: fn(T) -> Bool) -> Bool {
-  stored = new_row else return true
-  holds(inside(stored)) or (old_row is some(was) and not holds(inside(was)))
 }
 
 pub spec fn contents<T>(stored: Private<T>) -> T { inside(stored) }

@@ -621,7 +621,11 @@ test "a neighbor can't make her booking hold more, or for longer, unless it was 
   marked = Request { ..was, changed_at: Moment.epoch(), revision: 2 }
   grown = each(Request { ..marked, egg_count: 3 }, Request { ..marked, egg_count: 1, bird: :goose })
   expect rule_against_replacing(was, grown, "ann")
-    == if is_missed { none } else { some("only a keeper makes or changes a booking") }
+    == if is_missed {
+      none
+    } else {
+      some("only a keeper enlarges a booking, with more eggs or a slower bird")
+    }
 }
 
 test "a changed request never takes a promised place" {
