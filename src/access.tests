@@ -46,8 +46,7 @@ test "only a keeper can tell that a neighbor's name is shared, or who with" with
   set_time_limit(5m)
   two_worlds.run(play, worlds => {
     (yard, (bo, bo_id)) = (Yard(), invited("bo"))
-    bos_yard = Yard { ..yard, ann: bo, ann_id: bo_id }
-    id = bos_yard.finished_clutch()
+    id = yard.finished_clutch(owner_id: bo_id)
     _ = worlds.secretly_either(
       owner: yard.keeper,
       outsiders: [copy bo, anonymous()],
@@ -56,7 +55,7 @@ test "only a keeper can tell that a neighbor's name is shared, or who with" with
     )
 
     try_each_change(bo, Version { id, revision: 1 }, sample_bill)
-    bos_yard.accept(id)
+    yard.accept(id, by: bo)
   })
 }
 
@@ -84,15 +83,15 @@ test "nothing tells another neighbor that Ann has a request, a clutch or a bill"
     (yard, bo) = (Yard(), joined("bo"))
 
     // Bo has eggs in the same incubator, and they go through the same failure.
-    bos_yard = Yard { ..yard, ann: bo, ann_id: id_of(yard.keeper, "bo") }
-    (_, bos) = (bos_yard.finished_clutch("Silkies"), bos_yard.ask(3))
+    _ = yard.finished_clutch("Silkies", owner_id: id_of(yard.keeper, "bo"))
+    bos = yard.ask(3, by: bo)
     _ = yard.break_down(yard.shed, Clock.now() - day * 10)
-    _ = worlds.secretly(owner: yard.ann, outsiders: [bo, anonymous()], () => {
+    _ = worlds.secretly(owner: yard.ann, outsiders: [copy bo, anonymous()], () => {
       (id, _) = (yard.finished_clutch(), yard.ask(2))
       yard.ann.post_call(Server.bills.accept(id, Seen.of(yard.clutch(id).summary.bill)))
     })
 
-    try_changing(bos_yard, bos, 4)
+    try_changing(yard, bo, bos, 4)
   })
 }
 
@@ -101,31 +100,31 @@ test "nothing tells another neighbor of Ann's booking, even one that puts his ow
   set_time_limit(5m)
   two_worlds.run(play, worlds => {
     (yard, at) = (Yard(), Clock.now() + day)
-    bos_yard = yard.of_neighbor("bo")
-    (anns, bos) = (yard.ask(3), bos_yard.booked(3, yard.porch, at))
+    (bo, bo_id) = invited("bo")
+    (anns, bos) = (yard.ask(3), yard.booked(3, yard.porch, at, by: bo))
     (eggs, slot) = (yard.seen_eggs(anns), Slot { incubator_id: yard.porch, at })
-    _ = worlds.secretly(owner: yard.keeper, outsiders: [copy bos_yard.ann, anonymous()], () => {
+    _ = worlds.secretly(owner: yard.keeper, outsiders: [copy bo, anonymous()], () => {
       reply = yard.keeper.post_call(Server.bookings.book(anns, Seen.of(none), eggs, slot))
       yard.resize(yard.porch, 4)
       reply
     })
 
-    try_each_change(bos_yard.ann, Version { id: "none", revision: 1 }, sample_bill)
+    try_each_change(bo, Version { id: "none", revision: 1 }, sample_bill)
     placing = Placing { egg_count: 1, incubator_id: yard.porch }
-    for outsider in [copy bos_yard.ann, anonymous()] {
+    for outsider in [copy bo, anonymous()] {
       for attempt in [
-        Server.bookings.book_for(bos_yard.ann_id, "More", :duck, 1, slot),
-        Server.setting.set_eggs(bos_yard.ann_id, "More", :duck, placing),
+        Server.bookings.book_for(bo_id, "More", :duck, 1, slot),
+        Server.setting.set_eggs(bo_id, "More", :duck, placing),
       ] {
         expect outsider.send(attempt) fails _
       }
     }
 
     // Four of Bo's would fit the porch, if it weren't for Ann's booking.
-    expect try_changing(bos_yard, bos, 4) fails _
-    expect try_changing(bos_yard, anns, 2) fails _
-    try_changing(bos_yard, bos, 2)
-    bos_yard.ann.send(Server.requests.withdraw(bos))
+    expect try_changing(yard, bo, bos, 4) fails _
+    expect try_changing(yard, bo, anns, 2) fails _
+    try_changing(yard, bo, bos, 2)
+    bo.send(Server.requests.withdraw(bos))
   })
 }
 
@@ -155,10 +154,10 @@ fn try_each_change(neighbor: TestClient, version: Version, bill: Bill) {
   }
 }
 
-// A visitor tries first, and then the yard's neighbor.
-fn try_changing(yard: Yard, request_id: Str, egg_count: EggCount) {
-  expect Yard { ..yard, ann: anonymous() }.recount(request_id, egg_count) fails _
-  yard.recount(request_id, egg_count)
+// A visitor tries first, and then the neighbor.
+fn try_changing(yard: Yard, neighbor: TestClient, request_id: Str, egg_count: EggCount) {
+  expect yard.recount(request_id, egg_count, by: anonymous()) fails _
+  yard.recount(request_id, egg_count, by: neighbor)
 }
 
 // This is called for each of two neighbors, on one server.
@@ -180,7 +179,8 @@ fn set_up_users(name: Str) -> Customer {
   }
 }
 
-// The test knows a leak by the neighbor's name, so each record has that in it.
+// The test knows a leak by the neighbor's name, so each record has that in it. Each neighbor has a
+// yard of their own, and plays Ann in it.
 fn add_records(keeper: TestClient, neighbor: TestClient, name: Str) {
   (shed, porch) = (add_incubator(keeper, "{name} shed"), add_incubator(keeper, "{name} porch"))
   yard = Yard { keeper, ann: neighbor, ann_id: id_of(keeper, name), shed, porch }

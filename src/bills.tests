@@ -289,7 +289,7 @@ test "a clutch with no fertile egg has no hatch rate, and is a past hatch once i
 test "a disabled owner's clutch stays, and he accepts its bill once he's enabled" with test_tabs {
   play(() => {
     (yard, _) = (Yard(), next_minute())
-    id = yard.of_neighbor("bo").finished_clutch()
+    id = yard.finished_clutch(owner_id: invited("bo").1)
     tab = yard.keeper.open_tab("/people")
     for target in ["Change bo@example.com", "Disable"] { tab.click(target) }
     tab.visit("/set-eggs")
@@ -341,10 +341,9 @@ test "an owner is told of failures that came after they accepted, and what those
     with test_tabs {
   play(() => {
     (yard, (bo, bo_id)) = (Yard(), invited("bo"))
-    bos_yard = Yard { ..yard, ann: bo, ann_id: bo_id, shed: yard.porch }
-    bos_id = bos_yard.set(2, at: Clock.now() - day * 21)
-    bos_yard.record(bos_id, :hatch, [:lost, :hatched])
-    bos_yard.accept(bos_id)
+    bos_id = yard.set(2, at: Clock.now() - day * 21, into: yard.porch, owner_id: bo_id)
+    yard.record(bos_id, :hatch, [:lost, :hatched])
+    yard.accept(bos_id, by: bo)
     (id, bos_before) = (yard.finished_clutch(), bo.send(Server.clutches.get(bos_id)))
     yard.accept(id)
     late = [10, 12].map(

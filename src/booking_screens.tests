@@ -5,6 +5,7 @@ import ../share/fates { Fate }
 import ./account { sign_in_by_form }
 import ./incubators { add_incubator }
 import ./main { play }
+import ./people { invited }
 import ./requests { Slot }
 import ./setting
 import ./yard { next_minute, wait_until, Yard }
@@ -19,8 +20,8 @@ pub fn lines(tab: BrowserTab, selector: Str) -> List<Text> {
 test "the form offers the earliest times, says why it refuses, and the owner sees the booking" {
   play(() => {
     yard = Yard()
-    (bos_yard, today) = (yard.of_neighbor("bo"), next_minute())
-    _ = (bos_yard.set(20, at: today - day * 10), yard.ask(10, "Silkies", :chicken))
+    ((bo, bo_id), today) = (invited("bo"), next_minute())
+    _ = (yard.set(20, at: today - day * 10, owner_id: bo_id), yard.ask(10, "Silkies", :chicken))
     tab = yard.keeper.open_tab("/")
     tab.click("Book Silkies")
     expect lines(tab, ".openings li") == [
@@ -37,7 +38,7 @@ test "the form offers the earliest times, says why it refuses, and the owner see
     expect tab.address() == "/"
     expect lines(yard.ann.open_tab("/"), ".booking")
       == ["Booked. Bring them on Sun, Mar 14 at 9:01 AM, and they'd be due on Sun, Apr 4."]
-    expect bos_yard.ann.open_tab("/").count(css(".booking")) == 0
+    expect bo.open_tab("/").count(css(".booking")) == 0
   })
 }
 
@@ -72,7 +73,7 @@ test "an offer of the present minute can still be taken once the form has been o
 test "the keeper books for a neighbor who hasn't asked, and the offers follow the eggs" {
   play(() => {
     (yard, today) = (Yard(), next_minute())
-    _ = yard.of_neighbor("bo").booked(20, yard.shed, today + day * 22)
+    _ = yard.booked(20, yard.shed, today + day * 22, by: invited("bo").0)
     tab = yard.keeper.open_tab("/")
     tab.click("Book a place")
     tab.type("Whose eggs", "an")
@@ -233,9 +234,9 @@ fn warnings(yard: Yard) -> List<Text> {
 test "the keeper is warned of a booking whose incubator is over or put away, and it stays booked" {
   play(() => {
     yard = Yard()
-    (bos_yard, today) = (yard.of_neighbor("bo"), next_minute())
+    ((_, bo_id), today) = (invited("bo"), next_minute())
     _ = yard.booked(6, yard.porch, today + day * 5)
-    bos = bos_yard.set(6, at: today - day * 10)
+    bos = yard.set(6, at: today - day * 10, owner_id: bo_id)
     booking = "Silkies from ann is booked for Sat, Mar 6 at 9:01 AM"
     yard.move(bos, yard.porch)
     expect warnings(yard) == ["{booking}, but Porch will be up to 6 over."]
@@ -272,7 +273,7 @@ test "a booking in an incubator that's put away doesn't slip into another" {
 test "a warning comes to an open screen when overdue eggs stay another day" {
   play(() => {
     (yard, today) = (Yard(), next_minute())
-    _ = Yard { ..yard, shed: yard.porch }.set(2, at: today - day * 24 + 1m)
+    _ = yard.set(2, at: today - day * 24 + 1m, into: yard.porch)
     _ = yard.booked(6, yard.porch, today + 1m)
     tab = yard.keeper.open_tab("/")
     expect tab.count(css(".at-risk")) == 0
@@ -286,9 +287,9 @@ test "a warning comes to an open screen when overdue eggs stay another day" {
 test "a card gives the places that are free in each coming week, and whose eggs take the rest" {
   play(() => {
     yard = Yard()
-    (bos_yard, today) = (yard.of_neighbor("bo"), next_minute())
+    ((_, bo_id), today) = (invited("bo"), next_minute())
     _ = yard.finished_clutch("Gone")
-    bos = bos_yard.set(21, at: today - day * 10)
+    bos = yard.set(21, at: today - day * 10, owner_id: bo_id)
     yard.record(bos, :candling, [:infertile] + List.filled(20, Fate.developing))
     _ = yard.ask(3)
     _ = yard.booked(1, yard.shed, today + day * 60, "Late")

@@ -15,7 +15,7 @@ with scenarios
 test "a booking is refused until the eggs that are there have gone, or enough are infertile" {
   play(() => {
     (yard, today) = (Yard(), next_minute())
-    bos = yard.of_neighbor("bo").set(20, at: today - day * 10)
+    bos = yard.set(20, at: today - day * 10, owner_id: invited("bo").1)
     id = yard.ask(10, bird: :chicken)
     for at in [today + day * 5, today + day * 13 - 1m] {
       expect yard.book(id, yard.shed, at) fails e and e.message == over_by(6, "Shed", at)
@@ -36,7 +36,7 @@ test "a booking holds its places for its bird's days plus 3, against any but its
   play(() => {
     (yard, today) = (Yard(), next_minute())
     (id, bos) =
-      (yard.booked(6, yard.porch, today + day), yard.of_neighbor("bo").ask(6, bird: :chicken))
+      (yard.booked(6, yard.porch, today + day), yard.ask(6, bird: :chicken, by: invited("bo").0))
     early = today + day * 25 - 1m
     expect yard.book(bos, yard.porch, early) fails e and e.message == over_by(6, "Porch", early)
     yard.book(bos, yard.porch, today + day * 25)
@@ -163,9 +163,14 @@ test "a neighbor can't make, change or cancel a booking, even for her own reques
   play(() => {
     (yard, at) = (Yard(), Clock.now() + day)
     (waiting, id) = (yard.ask(2), yard.booked(2, yard.porch, at))
-    (as_ann, slot) = (Yard { ..yard, keeper: yard.ann }, Slot { incubator_id: yard.shed, at })
-    expect as_ann.book(each(waiting, id), yard.shed, at) fails e and e.kind is :forbidden
-    expect as_ann.cancel(id) fails e and e.kind is :forbidden
+    (tried, slot) = (each(copy waiting, copy id), Slot { incubator_id: yard.shed, at })
+    for attempt in [
+      Server.bookings.book(tried, Seen.of(yard.slot(tried)), yard.seen_eggs(tried), slot),
+      Server.bookings.cancel(id, Seen.of(yard.slot(id))),
+    ] {
+      expect yard.ann.send(attempt) fails e and e.kind is :forbidden
+    }
+
     expect yard.ann.send(Server.bookings.book_for(yard.ann_id, "Marans", :duck, 1, slot)) fails e
       and e.kind is :forbidden
   })
@@ -209,18 +214,18 @@ test "when two keepers book the last places at once, just one is saved" {
 test "new eggs can't take a promised place, but can have the rest, or be gone in time" {
   play(() => {
     yard = Yard()
-    (bos_yard, today) = (yard.of_neighbor("bo"), next_minute())
+    ((bo, bo_id), today) = (invited("bo"), next_minute())
     id = yard.booked(20, yard.shed, today + day * 20)
-    (chicken, quail) = (bos_yard.ask(10, bird: :chicken), bos_yard.ask(10, bird: :quail))
+    (chicken, quail) = (yard.ask(10, bird: :chicken, by: bo), yard.ask(10, bird: :quail, by: bo))
     refusal = over_by(6, "Shed", today + day * 20)
-    expect bos_yard.set(10) fails e and e.message == refusal
+    expect yard.set(10, owner_id: bo_id) fails e and e.message == refusal
     expect yard.set_requested(chicken, 10, yard.shed) fails e and e.message == refusal
     expect yard.book(quail, yard.shed, today + day) fails e and e.message == refusal
 
     match each(0..6) {
-      0 => _ = bos_yard.set(4)
+      0 => _ = yard.set(4, owner_id: bo_id)
       1 => _ = yard.set_requested(quail, 10, yard.shed)
-      2 => _ = bos_yard.set(10, at: today - day * 3)
+      2 => _ = yard.set(10, at: today - day * 3, owner_id: bo_id)
       way => {
         match way {
           3 => yard.ann.send(Server.requests.withdraw(id))
@@ -228,7 +233,7 @@ test "new eggs can't take a promised place, but can have the rest, or be gone in
           else => yard.cancel(id)
         }
 
-        _ = bos_yard.set(10)
+        _ = yard.set(10, owner_id: bo_id)
       }
     }
   })
@@ -237,7 +242,7 @@ test "new eggs can't take a promised place, but can have the rest, or be gone in
 test "eggs that come 23 hours late still fit, at the prices that their owner saw" {
   play(() => {
     yard = Yard()
-    (bos, today) = (yard.of_neighbor("bo").ask(6, bird: :chicken), next_minute())
+    (bos, today) = (yard.ask(6, bird: :chicken, by: invited("bo").0), next_minute())
     id = yard.booked(6, yard.porch, today + day)
     yard.book(bos, yard.porch, today + day * 25)
     set_prices(yard.keeper, 3, 9)
@@ -253,12 +258,13 @@ test "eggs that come 23 hours late still fit, at the prices that their owner saw
 test "a booking keeps new eggs out until it lapses" {
   play(() => {
     yard = Yard()
-    (bos_porch, today) = (Yard { ..yard.of_neighbor("bo"), shed: yard.porch }, next_minute())
+    ((_, bo_id), today) = (invited("bo"), next_minute())
     _ = yard.booked(6, yard.porch, today + day)
     wait_until(today + day * 2 - 1m)
-    expect bos_porch.set(1) fails e and e.message == over_by(1, "Porch", today + day * 2 - 1m)
+    expect yard.set(1, into: yard.porch, owner_id: bo_id) fails e
+      and e.message == over_by(1, "Porch", today + day * 2 - 1m)
     wait_until(today + day * 2)
-    _ = bos_porch.set(1)
+    _ = yard.set(1, into: yard.porch, owner_id: bo_id)
   })
 }
 
@@ -274,11 +280,11 @@ test "a booking in one incubator is no excuse for taking a promised place in ano
 test "a move, an undo, a correction and setting put-back eggs all come before a booking" {
   play(() => {
     (yard, today) = (Yard(), next_minute())
-    porch = Yard { ..yard, shed: yard.porch }
-    (moved, checked, left) = (yard.set(1), porch.set(2), porch.set(1))
+    moved = yard.set(1)
+    (checked, left) = (yard.set(2, into: yard.porch), yard.set(1, into: yard.porch))
     yard.record(checked, :candling, [:lost, :lost])
     yard.move(left, yard.shed)
-    yard.keeper.send(Server.setting.put_back(yard.seen(porch.set(1))))
+    yard.keeper.send(Server.setting.put_back(yard.seen(yard.set(1, into: yard.porch))))
     [put_back] = yard.ann.send(Server.requests.list()) else never
     id = yard.booked(6, yard.porch, today + day)
 

@@ -7,6 +7,7 @@ import ./account { joined }
 import ./booking_screens { lines }
 import ./changes { ask_for_marans, ask_the_keeper, marans }
 import ./main { play }
+import ./people { invited }
 import ./requests { Offer }
 import ./setting
 import ./terms { set_prices }
@@ -25,7 +26,7 @@ fn save_count(tab: BrowserTab, count: Str) {
 test "the form has the request's own prices, and it keeps those and its place" {
   play(() => {
     yard = Yard()
-    _ = (ask_for_marans(yard), yard.of_neighbor("bo").ask(3))
+    _ = (ask_for_marans(yard), yard.ask(3, by: invited("bo").0))
     set_prices(yard.keeper, 1, 3)
     tab = yard.ann.open_tab("/")
     tab.click("Change Marans")
@@ -253,7 +254,7 @@ test "the keeper changes a booked request from her chores, and is told when it w
   play(() => {
     (yard, today) = (Yard(), next_minute())
     _ = yard.booked(12, yard.shed, today + day, "Marans")
-    _ = yard.of_neighbor("bo").booked(9, yard.shed, today + day * 5)
+    _ = yard.booked(9, yard.shed, today + day * 5, by: invited("bo").0)
     tab = yard.keeper.open_tab("/")
     for target in ["Booking for Marans", "Change the request"] { tab.click(target) }
     save_count(tab, "16")

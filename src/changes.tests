@@ -21,12 +21,12 @@ pub fn ask_for_marans(yard: Yard) -> Text { yard.ask(marans.egg_count, marans.la
 test "a changed request keeps its owner, its prices, its day and its place, whoever changes it" {
   play(() => {
     yard = Yard()
-    (id, bos) = (ask_for_marans(yard), yard.of_neighbor("bo").ask(3))
+    (id, bos) = (ask_for_marans(yard), yard.ask(3, by: invited("bo").0))
     before = yard.ann.send(Server.requests.get(id))
     set_prices(yard.keeper, 1, 3)
     minute = next_minute()
     offer = Offer { label: "Pekins", bird: :duck, egg_count: 10, note: "The ducks began." }
-    each(copy yard, yard.over_the_fence()).change(id, _ => offer)
+    yard.change(id, _ => offer, by: each(copy yard.ann, copy yard.keeper))
     kill()
     start([])
 
@@ -89,15 +89,16 @@ test "nobody can change a request that's been set, put back or declined" {
     seen = Seen.of(yard.request(id).version)
     clutch = yard.set_requested(id, 12, yard.shed)
     yard.keeper.send(Server.requests.decline(declined, "No room."))
-    changer = each(copy yard, yard.over_the_fence())
+    changer = each(copy yard.ann, copy yard.keeper)
     late = Server.requests.change(seen, Offer { ..marans, egg_count: 9 })
-    expect changer.ann.send(late) fails e and e.kind is :not_found
+    expect changer.send(late) fails e and e.kind is :not_found
     expect yard.clutch(clutch).eggs.size == 12
 
     yard.keeper.send(Server.setting.put_back(yard.seen(clutch)))
     before = yard.ann.send(Server.requests.list())
-    expect changer.recount(declined, 9) fails e and e.message == "That request has been declined."
-    expect changer.recount(before[1].id, 9) fails e
+    expect yard.recount(declined, 9, by: changer) fails e
+      and e.message == "That request has been declined."
+    expect yard.recount(before[1].id, 9, by: changer) fails e
       and e.message == "Those eggs were put back, so their request can't be changed."
     expect yard.ann.send(Server.requests.list()) == before
   })
@@ -110,7 +111,7 @@ test "a screen that's behind is stopped, even if the other change was changed ba
     seen = Seen.of(yard.request(id).version)
     late = Server.requests.change(seen, Offer { ..marans, egg_count: 9 })
     for count in [10, 12] {
-      yard.over_the_fence().recount(id, count)
+      yard.recount(id, count, by: yard.keeper)
       expect yard.ann.send(late) fails e and e.code == "changed_elsewhere"
       expect yard.request(id).offer.egg_count == count
     }
@@ -159,7 +160,7 @@ pub const ask_the_keeper =
 test "a booked request stays booked, and fewer eggs or a quicker bird give places back" {
   play(() => {
     (yard, today) = (Yard(), next_minute())
-    (id, bos) = (yard.booked(6, yard.porch, today + day), yard.of_neighbor("bo").ask(2))
+    (id, bos) = (yard.booked(6, yard.porch, today + day), yard.ask(2, by: invited("bo").0))
     slot = yard.slot(id)
     expect yard.book(bos, yard.porch, today + day * 22) fails e and e.code == "over"
     is_fewer = each(true, false)
@@ -179,7 +180,7 @@ test "an owner can't enlarge her booking, whether or not there's room, until it'
     (yard, today) = (Yard(), next_minute())
     id = yard.booked(12, yard.shed, today + day)
     if each(true, false) {
-      _ = yard.of_neighbor("bo").booked(12, yard.shed, today + day * 2)
+      _ = yard.booked(12, yard.shed, today + day * 2, by: invited("bo").0)
     }
 
     before = yard.request(id)
@@ -200,18 +201,19 @@ test "an owner can't enlarge her booking, whether or not there's room, until it'
 test "the keeper enlarges a booked request, but not into a place that's promised" {
   play(() => {
     (yard, today) = (Yard(), next_minute())
-    (id, bos_yard) = (yard.booked(12, yard.shed, today + day), yard.of_neighbor("bo"))
-    _ = bos_yard.booked(9, yard.shed, today + day * 3)
-    _ = bos_yard.booked(11, yard.shed, today + day * 25)
-    (fence, before) = (yard.over_the_fence(), yard.request(id))
-    expect fence.recount(id, 16) fails e and e.message == over_by(1, "Shed", today + day * 3)
-    expect fence.change(id, was => Offer { ..was, bird: :duck }) fails e
+    (id, (bo, bo_id)) = (yard.booked(12, yard.shed, today + day), invited("bo"))
+    _ = yard.booked(9, yard.shed, today + day * 3, by: bo)
+    _ = yard.booked(11, yard.shed, today + day * 25, by: bo)
+    before = yard.request(id)
+    expect yard.recount(id, 16, by: yard.keeper) fails e
+      and e.message == over_by(1, "Shed", today + day * 3)
+    expect yard.change(id, was => Offer { ..was, bird: :duck }, by: yard.keeper) fails e
       and e.message == over_by(8, "Shed", today + day * 25)
     expect yard.request(id) == before
 
-    fence.recount(id, 15)
+    yard.recount(id, 15, by: yard.keeper)
     expect yard.request(id).booking == before.booking
-    expect bos_yard.set(1) fails e and e.message == over_by(1, "Shed", today + day * 3)
+    expect yard.set(1, owner_id: bo_id) fails e and e.message == over_by(1, "Shed", today + day * 3)
   })
 }
 
@@ -223,18 +225,18 @@ test "a booking whose incubator is over can be changed in any way that makes tha
     wait_until(today + 5h)
     yard.change(id, was => Offer { ..was, label: "Marans" })
     yard.recount(id, 5)
-    fence = yard.over_the_fence()
-    expect fence.recount(id, 6) fails e and e.message == over_by(3, "Porch", today + 5h)
-    expect fence.change(id, was => Offer { ..was, bird: :duck }) fails e
+    expect yard.recount(id, 6, by: yard.keeper) fails e
+      and e.message == over_by(3, "Porch", today + 5h)
+    expect yard.change(id, was => Offer { ..was, bird: :duck }, by: yard.keeper) fails e
       and e.message == over_by(2, "Porch", today + day * 24)
-    fence.change(id, was => Offer { ..was, bird: :duck, egg_count: 3 })
+    yard.change(id, was => Offer { ..was, bird: :duck, egg_count: 3 }, by: yard.keeper)
   })
 }
 
 test "of a change and a booking that want the same places at once, just one is saved" {
   play(() => {
     (yard, at) = (Yard(), Clock.now() + day)
-    (id, bos) = (yard.booked(12, yard.shed, at, "Marans"), yard.of_neighbor("bo").ask(12))
+    (id, bos) = (yard.booked(12, yard.shed, at, "Marans"), yard.ask(12, by: invited("bo").0))
     (seen, another_keeper) = (Seen.of(yard.request(id).version), invited("di", :keeper).0)
     (eggs, slot) = (yard.seen_eggs(bos), Slot { incubator_id: yard.shed, at })
     replies = simulate(only: [], () => tasks.map_index(2, i => if i == 0 {

@@ -174,7 +174,7 @@ test "a waiver goes by the minutes that the screens show, whether or not they we
   play(() => {
     yard = Yard()
     first_place = if change is :moves_in { yard.porch } else { yard.shed }
-    var id = Yard { ..yard, shed: first_place }.set(1, at: Clock.now() - day)
+    var id = yard.set(1, at: Clock.now() - day, into: first_place)
     start = Clock.now().round_up(1m)
     if failed.second <= changed.second { _ = yard.break_down(yard.shed, failed.reach(start)) }
 

@@ -59,7 +59,7 @@ test "the keeper is warned while a late move leaves an incubator with too many e
   play(() => {
     yard = Yard()
     id = yard.set(6, at: Clock.now() - day * 10)
-    _ = Yard { ..yard, ann_id: invited("bo").1, shed: yard.porch }.set(6, at: Clock.now() - day)
+    _ = yard.set(6, at: Clock.now() - day, into: yard.porch, owner_id: invited("bo").1)
     expect warnings(yard) == []
     yard.move(id, yard.porch, Clock.now() - day * 5)
     expect warnings(yard) == ["Porch has 6 eggs too many."]

@@ -2,7 +2,7 @@
 // do before she presses its button.
 import test_tabs { BrowserTab, css }
 import time
-import server/scenarios { day, wait }
+import server/scenarios { day, TestClient, wait }
 import ../share/birds { Bird }
 import ./clutches
 import ./incubators { add_incubator }
@@ -49,7 +49,7 @@ const names: List<Text> = ["Shed", "Porch", "Attic"]
 data Scene {
   yard: Yard,
   others: Yard,
-  bos: Yard,
+  bo: TestClient,
   places: List<Text>,
   request_id: Text,
   clutch_id: Text,
@@ -62,7 +62,7 @@ fn Scene.new(booked: Place?) -> Scene {
   (request_id, clutch_id) = (yard.ask(2, bird: :chicken), yard.set(1))
   if booked is some(place) { yard.book(request_id, places[place], today) }
   wait_until(today + day - 2m)
-  Scene { yard, others, bos: others.of_neighbor("bo"), places, request_id, clutch_id }
+  Scene { yard, others, bo: invited("bo").0, places, request_id, clutch_id }
 }
 
 fn Scene.open(self, form: Form) -> BrowserTab {
@@ -91,11 +91,11 @@ fn Scene.happen(self, doing: Doing) {
     :finishes => @others.record(@clutch_id, :candling, [:lost])
     :lets_it_lapse => wait(3m)
     :bo_fills(place, days) => {
-      _ = @bos.booked([22, 5, 11][place], @places[place], Clock.now() + day * days)
+      _ = @others.booked([22, 5, 11][place], @places[place], Clock.now() + day * days, by: @bo)
     }
     :bo_withdraws => {
-      for request in @bos.ann.send(Server.requests.list()) {
-        @bos.ann.send(Server.requests.withdraw(request.id))
+      for request in @bo.send(Server.requests.list()) {
+        @bo.send(Server.requests.withdraw(request.id))
       }
     }
   } catch e {
@@ -174,7 +174,7 @@ test "whatever others do, a form keeps its incubator and time, and saves those o
     name = names[scene.places.find(incubator_id) else panic("no incubator is shown")]
     at = shown_time(tab) else Clock.now().round_down(1m)
     if save(tab, form) is some(reason) {
-      has_bo_asked = not scene.bos.ann.send(Server.requests.list()).is_empty()
+      has_bo_asked = not scene.bo.send(Server.requests.list()).is_empty()
       expect reason == "{name} isn't in use."
         or (form is :move and move_refusals.has(reason))
         or (has_booked_time and reason == "That time has passed.")

@@ -34,9 +34,8 @@ fn with_owners(first: Str, second: Str) -> List<List<Text>> {
 test "while two neighbors have one name, the keeper sees their addresses, and they don't" {
   play(() => {
     (yard, (bo, bo_id)) = (Yard(), invited("bo"))
-    bos_yard = Yard { ..yard, ann: bo, ann_id: bo_id }
     id = yard.finished_clutch()
-    _ = (yard.ask(2), bos_yard.ask(2), bos_yard.finished_clutch())
+    _ = (yard.ask(2), yard.ask(2, by: bo), yard.finished_clutch(owner_id: bo_id))
     _ = yard.break_down(yard.shed, Clock.now() - day * 10)
     rename_to(bo, "ANN")
     tab = yard.keeper.open_tab("/")

@@ -7,6 +7,7 @@ import ../share/fates { Fate }
 import ./booking_screens { lines }
 import ./incubators { add_incubator }
 import ./main { play }
+import ./people { invited }
 import ./requests { Offer, Slot }
 import ./setting { Placing }
 import ./yard { next_minute, wait_until, Yard }
@@ -210,11 +211,11 @@ fn anns_slot(yard: Yard) -> Slot? {
 test "an offered time stays when there's room sooner, and the list says that there is" {
   play(() => {
     yard = Yard()
-    (bos_yard, today) = (yard.of_neighbor("bo"), next_minute())
-    bos = bos_yard.booked(20, yard.shed, today + day)
+    ((bo, _), today) = (invited("bo"), next_minute())
+    bos = yard.booked(20, yard.shed, today + day, by: bo)
     tab = open_book(yard, each(true, false))
     expect tab.value("When") == "2027-03-26T09:01"
-    bos_yard.recount(bos, 14)
+    yard.recount(bos, 14, by: bo)
     let_screens_hear()
     expect lines(tab, ".openings li")[0] == "Shed has room from Mon, Mar 1 at 9:01 AM."
     expect press(tab, "Save the booking") == []
@@ -225,9 +226,9 @@ test "an offered time stays when there's room sooner, and the list says that the
 test "an offered time stays when it no longer fits, and is refused" {
   play(() => {
     yard = Yard()
-    (bos_yard, today) = (yard.of_neighbor("bo"), next_minute())
+    ((bo, _), today) = (invited("bo"), next_minute())
     tab = open_book(yard, each(true, false))
-    _ = bos_yard.booked(20, yard.shed, today + day)
+    _ = yard.booked(20, yard.shed, today + day, by: bo)
     let_screens_hear()
     expect press(tab, "Save the booking") == ["Shed would be 6 over on Tue, Mar 2 at 9:01 AM."]
     expect anns_slot(yard) is none
@@ -237,11 +238,12 @@ test "an offered time stays when it no longer fits, and is refused" {
 test "the time follows her own change of count, bird or incubator, until she types one" {
   play(() => {
     yard = Yard()
-    (bos_yard, today) = (yard.of_neighbor("bo"), next_minute())
-    (bos, _) = (bos_yard.booked(20, yard.shed, today + day), add_incubator(yard.keeper, "Attic"))
+    ((bo, _), today) = (invited("bo"), next_minute())
+    (bos, _) =
+      (yard.booked(20, yard.shed, today + day, by: bo), add_incubator(yard.keeper, "Attic"))
     (tab, has_typed) = (open_book(yard, false), each(false, true))
     if has_typed { tab.type("When", "2027-04-02T10:00") }
-    bos_yard.recount(bos, 14)
+    yard.recount(bos, 14, by: bo)
     let_screens_hear()
     (field, entry) =
       each(("How many eggs", "9"), ("Bird", "Duck (28 days)"), ("Incubator", "Attic"))
@@ -277,8 +279,8 @@ test "a booked time stays when she chooses another incubator" {
 test "an offered time that passes keeps up with the present minute, even where it no longer fits" {
   play(() => {
     yard = Yard()
-    (bos_yard, today) = (yard.of_neighbor("bo"), next_minute())
-    _ = bos_yard.set(20, at: today - day * 23 + 2m)
+    ((_, bo_id), today) = (invited("bo"), next_minute())
+    _ = yard.set(20, at: today - day * 23 + 2m, owner_id: bo_id)
     tab = open_book(yard, each(true, false))
     expect tab.value("When") == "2027-03-01T09:03"
     wait_until(today + 3m + 3s)
@@ -424,8 +426,8 @@ test "after a long outage, her first press that gets through is stopped" {
 test "a put-back clutch is set again in its own incubator, though that's put away" {
   play(() => {
     yard = Yard()
-    (bos, today) = (yard.of_neighbor("bo").ask(1), next_minute())
-    mistake = Yard { ..yard, shed: yard.porch }.set(5, at: today - day * 3)
+    (bos, today) = (yard.ask(1, by: invited("bo").0), next_minute())
+    mistake = yard.set(5, at: today - day * 3, into: yard.porch)
     _ = yard.break_down(yard.porch, today - day)
     yard.put_away(yard.porch)
     tab = yard.keeper.open_tab("/clutches/{mistake}")

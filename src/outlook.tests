@@ -61,7 +61,7 @@ test "eggs that come late to a booking bring no warning, though the next is book
 test "eggs that are overdue are expected for another day, and then come before a booking" {
   play(() => {
     (yard, today) = (Yard(), next_minute())
-    bos = Yard { ..yard, shed: yard.porch }.set(6, at: today - day * 24 - 12h)
+    bos = yard.set(6, at: today - day * 24 - 12h, into: yard.porch)
     chicks = List.filled(4, Fate.hatched)
     yard.record(bos, :hatch, chicks + [:developing, :developing], today - day)
     expect earliest(yard, 6)[1] == today + 12h

@@ -146,14 +146,15 @@ fn Trial.change(edit self, index: Int, change: Change) {
   worse = held.first_where(box => counts[box] > max(planned.capacity, counts_before[box]))
 
   offer = Offer { label: "Pekins", bird, egg_count: eggs }
-  changer = if change.is_by_keeper { @yard.over_the_fence() } else { copy @yard }
+  changer = if change.is_by_keeper { copy @yard.keeper } else { copy @yard.ann }
   if takes_more and not change.is_by_keeper {
-    expect changer.change(was.id, _ => offer) fails e and e.message.contains("ask the keeper")
+    expect @yard.change(was.id, _ => offer, by: changer) fails e
+      and e.message.contains("ask the keeper")
   } else if worse is some(box) {
-    expect changer.change(was.id, _ => offer) fails e
+    expect @yard.change(was.id, _ => offer, by: changer) fails e
       and e.message == over_by(counts[box] - planned.capacity, "Porch", @time(box))
   } else {
-    changer.change(was.id, _ => offer)
+    @yard.change(was.id, _ => offer, by: changer)
     @planner = planned
   }
 }

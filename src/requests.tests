@@ -99,7 +99,7 @@ test "an invitation can't be deleted once its neighbor has eggs here" {
     yard = Yard()
     yard.keeper.send(Server.people.invite("bo", "bo@example.com", :neighbor))
     bo_id = id_of(yard.keeper, "bo")
-    _ = Yard { ..yard, ann_id: bo_id }.set(2)
+    _ = yard.set(2, owner_id: bo_id)
     expect yard.keeper.send(Server.people.withdraw(bo_id)) fails e
       and e.message.contains("has eggs here")
   })
@@ -193,7 +193,7 @@ fn mend_count(yard: Yard, id: Str, egg_count: Int) -> Text {
 test "mending a clutch's count keeps its due date and its waivers" with test_tabs {
   play(() => {
     yard = Yard()
-    mistake = Yard { ..yard, shed: yard.porch }.set(3, at: Clock.now() - day * 5)
+    mistake = yard.set(3, at: Clock.now() - day * 5, into: yard.porch)
     _ = yard.break_down(yard.porch, Clock.now() - day * 3)
     id = mend_count(yard, mistake, 2)
     yard.record(id, :candling, [:lost, :developing])
@@ -223,7 +223,7 @@ test "an incubator that's put away only takes its own put-back eggs, for an earl
   play(() => {
     (yard, today) = (Yard(), next_minute())
     (was_in, ago) = (each(copy yard.porch, copy yard.shed), each(1m, 0s, -1m))
-    yard.keeper.send(Server.setting.put_back(yard.seen(Yard { ..yard, shed: was_in }.set(3))))
+    yard.keeper.send(Server.setting.put_back(yard.seen(yard.set(3, into: was_in))))
     [request] = yard.ann.send(Server.requests.list()) else never
     yard.put_away(yard.porch)
     wait(30s)
@@ -235,7 +235,7 @@ test "an incubator that's put away only takes its own put-back eggs, for an earl
       expect yard.keeper.send(call) fails e and e.message == "Porch isn't in use."
     }
 
-    expect Yard { ..yard, shed: yard.porch }.set(1, at: today - day) fails e
+    expect yard.set(1, at: today - day, into: yard.porch) fails e
       and e.message == "Porch isn't in use."
   })
 }
@@ -319,7 +319,7 @@ test "the keeper removes a declined request, and can then delete a mistyped invi
   play(() => {
     yard = Yard()
     yard.keeper.send(Server.people.invite("Cy", "cy@example.com", :neighbor))
-    id = Yard { ..yard, ann_id: id_of(yard.keeper, "cy") }.set(2)
+    id = yard.set(2, owner_id: id_of(yard.keeper, "cy"))
     tab = yard.keeper.open_tab("/clutches/{id}")
     for target in ["More", "Undo the setting", "Undo it"] { tab.click(target) }
     expect not tab.is_visible("Remove Marans")

@@ -47,8 +47,10 @@ test "eggs can't be set in the future, in the wrong year, for nobody, or by a ne
     expect yard.set(6, at: Clock.now() + 1h) fails e and e.message == "That time hasn't come yet."
     expect yard.set(6, at: Clock.now() - day * 366) fails e
       and e.message.contains("over a year ago")
-    expect Yard { ..yard, ann_id: "nobody" }.set(6) fails e and e.message.contains("whose eggs")
-    expect Yard { ..yard, keeper: yard.ann }.set(6) fails e and e.kind is :forbidden
+    expect yard.set(6, owner_id: "nobody") fails e and e.message.contains("whose eggs")
+    placing = Placing { egg_count: 6, incubator_id: yard.shed }
+    expect yard.ann.send(Server.setting.set_eggs(yard.ann_id, "Marans", :chicken, placing)) fails e
+      and e.kind is :forbidden
   })
 }
 
@@ -203,7 +205,7 @@ test "a late move is saved though the incubator is now full or put away" {
     id = yard.set(6, at: Clock.now() - day * 10)
     is_full = each(true, false)
     if is_full {
-      _ = Yard { ..yard, ann_id: invited("bo").1, shed: yard.porch }.set(6, at: Clock.now() - day)
+      _ = yard.set(6, at: Clock.now() - day, into: yard.porch, owner_id: invited("bo").1)
     } else {
       yard.put_away(yard.porch)
     }

@@ -1,4 +1,5 @@
 // What most scenes start from: a keeper with two incubators, and a neighbor called Ann.
+// The eggs are Ann's and go in the shed, unless a helper is given `by`, `owner_id` or `into`.
 import calls { Edit, Seen }
 import server/scenarios { day, TestClient, wait }
 import ../share/birds { Bird }
@@ -26,22 +27,30 @@ pub fn Yard.new() -> Yard {
   Yard { keeper, ann, ann_id, shed, porch }
 }
 
-// Sets some of Ann's chicken eggs in the shed, and returns the clutch's id.
-pub fn Yard.set(self, egg_count: EggCount, label: Str = "Marans", at: Moment? = none) -> Text {
-  placing = Placing { egg_count, incubator_id: @shed, at }
-  @keeper.send(Server.setting.set_eggs(@ann_id, label, :chicken, placing))
+// Sets some chicken eggs, and returns the clutch's id.
+pub fn Yard.set(
+  self,
+  egg_count: EggCount,
+  label: Str = "Marans",
+  at: Moment? = none,
+  into: Text? = none,
+  owner_id: Text? = none,
+) -> Text {
+  placing = Placing { egg_count, incubator_id: into else @shed, at }
+  @keeper.send(Server.setting.set_eggs(owner_id else @ann_id, label, :chicken, placing))
 }
 
-// Has Ann ask for a place, and returns the request's id.
-pub fn Yard.ask(self, egg_count: EggCount, label: Str = "Pekins", bird: Bird = :duck) -> Text {
-  prices = Seen.of(@ann.send(Server.terms.current()).prices)
-  @ann.send(Server.requests.ask(prices, Offer { label, bird, egg_count }))
-}
-
-// The same yard, with a new neighbor in Ann's place.
-pub fn Yard.of_neighbor(self, name: Str) -> Yard {
-  (ann, ann_id) = invited(name)
-  Yard { ..self, ann, ann_id }
+// Asks for a place, and returns the request's id.
+pub fn Yard.ask(
+  self,
+  egg_count: EggCount,
+  label: Str = "Pekins",
+  bird: Bird = :duck,
+  by: TestClient? = none,
+) -> Text {
+  asker = by else @ann
+  prices = Seen.of(asker.send(Server.terms.current()).prices)
+  asker.send(Server.requests.ask(prices, Offer { label, bird, egg_count }))
 }
 
 // Waits for the next whole minute, and returns it.
@@ -55,18 +64,15 @@ pub fn wait_until(moment: Moment) { wait(moment - Clock.now()) }
 
 pub fn Yard.request(self, id: Str) -> ShownRequest { @keeper.send(Server.requests.get(id)) }
 
-// Has Ann change a request, from a screen that's up to date.
-pub fn Yard.change(self, id: Str, make_offer: fn(Offer) -> Offer) {
+// Changes a request, from a screen that's up to date.
+pub fn Yard.change(self, id: Str, make_offer: fn(Offer) -> Offer, by: TestClient? = none) {
   ShownRequest { version, offer, .. } = @request(id)
-  @ann.send(Server.requests.change(Seen.of(version), make_offer(offer)))
+  (by else @ann).send(Server.requests.change(Seen.of(version), make_offer(offer)))
 }
 
-pub fn Yard.recount(self, id: Str, egg_count: EggCount) {
-  @change(id, was => Offer { ..was, egg_count })
+pub fn Yard.recount(self, id: Str, egg_count: EggCount, by: TestClient? = none) {
+  @change(id, was => Offer { ..was, egg_count }, by)
 }
-
-// The same yard, with the keeper acting for Ann.
-pub fn Yard.over_the_fence(self) -> Yard { Yard { ..self, ann: @keeper } }
 
 pub fn Yard.seen_eggs(self, request_id: Str) -> Seen<Eggs> {
   Offer { bird, egg_count, .. } = @request(request_id).offer
@@ -80,15 +86,16 @@ pub fn Yard.book(self, request_id: Str, incubator_id: Str, at: Moment) {
   @keeper.send(Server.bookings.book(request_id, seen, eggs, Slot { incubator_id, at }))
 }
 
-// Has Ann ask for a place for chicken eggs, books it, and returns the request's id.
+// Asks for a place for chicken eggs, has the keeper book it, and returns the request's id.
 pub fn Yard.booked(
   self,
   egg_count: EggCount,
   incubator_id: Str,
   at: Moment,
   label: Str = "Silkies",
+  by: TestClient? = none,
 ) -> Text {
-  id = @ask(egg_count, label, :chicken)
+  id = @ask(egg_count, label, :chicken, by)
   @book(id, incubator_id, at)
   id
 }
@@ -144,8 +151,8 @@ pub fn Yard.break_down(self, incubator_id: Str, at: Moment? = none) -> Text {
 
 // Eight eggs were set 21 days ago. Day 7 found one infertile and one lost, and an hour ago the
 // hatch found another infertile, two more lost and three chicks.
-pub fn Yard.finished_clutch(self, label: Str = "Marans") -> Text {
-  id = @set(8, label, Clock.now() - day * 21)
+pub fn Yard.finished_clutch(self, label: Str = "Marans", owner_id: Text? = none) -> Text {
+  id = @set(8, label, Clock.now() - day * 21, owner_id: owner_id)
   early: List<Fate> = [:infertile, :lost]
   @record(id, :candling, early + List.filled(6, Fate.developing), Clock.now() - day * 14)
   @record(
@@ -159,6 +166,6 @@ pub fn Yard.finished_clutch(self, label: Str = "Marans") -> Text {
 
 pub fn Yard.total(self, id: Str) -> Usd { @clutch(id).summary.bill.total() }
 
-pub fn Yard.accept(self, id: Str) {
-  @ann.send(Server.bills.accept(id, Seen.of(@clutch(id).summary.bill)))
+pub fn Yard.accept(self, id: Str, by: TestClient? = none) {
+  (by else @ann).send(Server.bills.accept(id, Seen.of(@clutch(id).summary.bill)))
 }
