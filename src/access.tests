@@ -9,12 +9,11 @@ import ./bills
 import ./bookings
 import ./checks
 import ./clutches { Version }
-import ./incubators { add_incubator }
 import ./main { play }
 import ./people { id_of, invited }
 import ./requests { Slot }
 import ./setting { Placing }
-import ./yard { Yard }
+import ./yard { add_incubator, Yard }
 
 // This fails if a neighbor can see or change what's another's, or use what's only for keepers. It
 // finds each export by itself.

@@ -11,8 +11,7 @@ import ./history { Event }
 import ./main { play }
 import ./people { invited }
 import ./setting
-import ./terms { set_prices }
-import ./yard { next_minute, Yard }
+import ./yard { next_minute, set_prices, Yard }
 
 with scenarios
 

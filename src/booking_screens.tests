@@ -3,19 +3,14 @@ import test_tabs { BrowserTab, css, open_blank_tab }
 import server/scenarios { becomes_true, day, wait }
 import ../share/fates { Fate }
 import ./account { sign_in_by_form }
-import ./incubators { add_incubator }
 import ./main { play }
 import ./people { invited }
 import ./requests { Slot }
+import ./screens { lines, warnings_shown }
 import ./setting
-import ./yard { next_minute, wait_until, Yard }
+import ./yard { add_incubator, next_minute, wait_until, Yard }
 
 with scenarios, test_tabs
-
-// Times have a narrow space before AM.
-pub fn lines(tab: BrowserTab, selector: Str) -> List<Text> {
-  tab.texts(css(selector)).map(text => text.replace("\u{202f}", " "))
-}
 
 test "the form offers the earliest times, says why it refuses, and the owner sees the booking" {
   play(() => {
@@ -220,15 +215,8 @@ test "an owner withdraws a booked request from her own screen" {
 
 // ## Warnings
 
-// Returns the warnings on the keeper's home screen, which have to be those on the porch's card too.
-fn warnings(yard: Yard) -> List<Text> {
-  tab = yard.keeper.open_tab("/")
-  at_home = lines(tab, ".at-risk")
-  tab.click("Incubators")
-  expect lines(tab, ".card:nth-child(2) .at-risk") == at_home
-    and tab.count(css(".at-risk")) == at_home.size
-  tab.close()
-  at_home
+fn porch_warnings(yard: Yard) -> List<Text> {
+  warnings_shown(yard, ".at-risk", card: ".card:nth-child(2)")
 }
 
 test "the keeper is warned of a booking whose incubator is over or put away, and it stays booked" {
@@ -239,19 +227,19 @@ test "the keeper is warned of a booking whose incubator is over or put away, and
     bos = yard.set(6, at: today - day * 10, owner_id: bo_id)
     booking = "Silkies from ann is booked for Sat, Mar 6 at 9:01 AM"
     yard.move(bos, yard.porch)
-    expect warnings(yard) == ["{booking}, but Porch will be up to 6 over."]
+    expect porch_warnings(yard) == ["{booking}, but Porch will be up to 6 over."]
     anns_tab = yard.ann.open_tab("/")
     expect lines(anns_tab, ".booking")[0].starts_with("Booked.")
       and anns_tab.count(css(".at-risk")) == 0
 
     yard.keeper.send(Server.setting.undo_move(yard.seen(bos)))
-    expect warnings(yard) == []
+    expect porch_warnings(yard) == []
     yard.resize(yard.porch, 4)
-    expect warnings(yard) == ["{booking}, but Porch will be up to 2 over."]
+    expect porch_warnings(yard) == ["{booking}, but Porch will be up to 2 over."]
     yard.put_away(yard.porch)
-    expect warnings(yard) == ["{booking}, but Porch is put away, and will be up to 2 over."]
+    expect porch_warnings(yard) == ["{booking}, but Porch is put away, and will be up to 2 over."]
     yard.resize(yard.porch, 6)
-    expect warnings(yard) == ["{booking}, but Porch is put away."]
+    expect porch_warnings(yard) == ["{booking}, but Porch is put away."]
   })
 }
 

@@ -5,8 +5,7 @@ import ./incubators
 import ./main { play }
 import ./people { id_of, invited }
 import ./setting { Placing }
-import ./terms { set_prices }
-import ./yard { next_minute, over_by, wait_until, Yard }
+import ./yard { next_minute, over_by, set_prices, wait_until, Yard }
 import ./checks
 import ./clutches
 

@@ -4,14 +4,13 @@ import test_tabs { BrowserTab, css }
 import time
 import server/scenarios { becomes_true, day, wait }
 import ./account { joined }
-import ./booking_screens { lines }
-import ./changes { ask_for_marans, ask_the_keeper, marans }
 import ./main { play }
 import ./people { invited }
 import ./requests { Offer }
+import ./screens { lines }
 import ./setting
-import ./terms { set_prices }
-import ./yard { next_minute, Yard }
+import ./terms
+import ./yard { ask_the_keeper, marans, next_minute, set_prices, Yard }
 
 with scenarios, test_tabs
 
@@ -26,7 +25,7 @@ fn save_count(tab: BrowserTab, count: Str) {
 test "the form has the request's own prices, and it keeps those and its place" {
   play(() => {
     yard = Yard()
-    _ = (ask_for_marans(yard), yard.ask(3, by: invited("bo").0))
+    _ = (yard.ask_for_marans(), yard.ask(3, by: invited("bo").0))
     set_prices(yard.keeper, 1, 3)
     tab = yard.ann.open_tab("/")
     tab.click("Change Marans")
@@ -60,7 +59,7 @@ fn both_see(yard: Yard) -> List<List<Text>> {
 test "both see the new details and the day of the latest change, and a wish and a note can go" {
   play(() => {
     yard = Yard()
-    id = ask_for_marans(yard)
+    id = yard.ask_for_marans()
     wait(day * 2)
     var tab = yard.ann.open_tab("/change/{id}")
     tab.type("Breed or name", "Pekins")
@@ -94,7 +93,7 @@ test "both see the new details and the day of the latest change, and a wish and 
 test "the limits are those for asking" {
   play(() => {
     yard = Yard()
-    id = ask_for_marans(yard)
+    id = yard.ask_for_marans()
     before = yard.request(id)
     tab = yard.ann.open_tab("/change/{id}")
     for count in ["0", "101"] {
@@ -134,7 +133,7 @@ test "saving the form untouched doesn't mark the request as changed" {
 test "the keeper changes a request at its own prices, and another neighbor gets no form" {
   play(() => {
     yard = Yard()
-    id = ask_for_marans(yard)
+    id = yard.ask_for_marans()
     expect joined("bo").open_tab("/change/{id}").texts(css("h1"))
       == ["That request has been withdrawn, or its eggs have been set."]
 
@@ -153,7 +152,7 @@ test "the keeper changes a request at its own prices, and another neighbor gets 
 test "a form that's open when the eggs are set saves nothing, and says why" {
   play(() => {
     yard = Yard()
-    id = ask_for_marans(yard)
+    id = yard.ask_for_marans()
     tab = yard.ann.open_tab("/change/{id}")
     tab.type("How many eggs", "9")
     is_late = each(true, false)
@@ -191,7 +190,7 @@ test "a save is stopped once if someone else has changed the request since the f
   set_time_limit(2m)
   play(() => {
     yard = Yard()
-    id = ask_for_marans(yard)
+    id = yard.ask_for_marans()
     (tab, keepers_tab) = (yard.ann.open_tab("/change/{id}"), yard.keeper.open_tab("/change/{id}"))
     has_begun = each(true, false)
     if has_begun { tab.type("How many eggs", "9") }
@@ -215,7 +214,7 @@ test "a save is stopped once if someone else has changed the request since the f
 test "a change whose reply is lost is saved once, and isn't taken for someone else's" {
   play(() => {
     yard = Yard()
-    id = ask_for_marans(yard)
+    id = yard.ask_for_marans()
     tab = yard.ann.open_tab("/change/{id}")
     tab.set_network(:lost_reply(1), only: "/_calls/requests/change")
     save_count(tab, "9")
@@ -268,7 +267,7 @@ test "the keeper changes a booked request from her chores, and is told when it w
 test "the keeper is stopped once if the eggs change while she's booking or setting them" {
   play(() => {
     yard = Yard()
-    id = ask_for_marans(yard)
+    id = yard.ask_for_marans()
     is_booking = each(true, false)
     tab = yard.keeper.open_tab("/")
     tab.click(if is_booking { "Book Marans" } else { "Set Marans" })

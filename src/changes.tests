@@ -7,21 +7,16 @@ import ./main { play }
 import ./people { invited }
 import ./requests { Offer, RequestVersion, ShownRequest, Slot }
 import ./setting { Placing }
-import ./terms { set_prices }
-import ./yard { next_minute, over_by, wait_until, Yard }
+import ./yard { ask_the_keeper, marans, next_minute, over_by, set_prices, wait_until, Yard }
 import ./clutches
 import ./bookings
 
 with scenarios
 
-pub const marans = Offer { label: "Marans", bird: :chicken, egg_count: 12 }
-
-pub fn ask_for_marans(yard: Yard) -> Text { yard.ask(marans.egg_count, marans.label, marans.bird) }
-
 test "a changed request keeps its owner, its prices, its day and its place, whoever changes it" {
   play(() => {
     yard = Yard()
-    (id, bos) = (ask_for_marans(yard), yard.ask(3, by: invited("bo").0))
+    (id, bos) = (yard.ask_for_marans(), yard.ask(3, by: invited("bo").0))
     before = yard.ann.send(Server.requests.get(id))
     set_prices(yard.keeper, 1, 3)
     minute = next_minute()
@@ -42,7 +37,7 @@ test "a changed request keeps its owner, its prices, its day and its place, whoe
 test "a save with nothing different isn't a change, and nor is booking or declining" {
   play(() => {
     yard = Yard()
-    id = ask_for_marans(yard)
+    id = yard.ask_for_marans()
     if each(true, false) { yard.recount(id, 8) }
     before = yard.request(id)
     wait(day)
@@ -57,7 +52,7 @@ test "a save with nothing different isn't a change, and nor is booking or declin
 test "a neighbor can change any of her five requests, and still can't ask for a sixth" {
   play(() => {
     yard = Yard()
-    ids = List.filled_by(5, _ => ask_for_marans(yard))
+    ids = List.filled_by(5, _ => yard.ask_for_marans())
     for i, id in ids { yard.recount(id, i + 1) }
     expect yard.ann.send(Server.requests.list()).map(it => it.offer.egg_count) == [1, 2, 3, 4, 5]
     expect yard.ask(1) fails e and e.message.contains("5 requests at once")
@@ -67,7 +62,7 @@ test "a neighbor can change any of her five requests, and still can't ask for a 
 test "someone else's request gets the same answer as one that doesn't exist" {
   play(() => {
     (yard, bo) = (Yard(), joined("bo"))
-    id = ask_for_marans(yard)
+    id = yard.ask_for_marans()
     (before, seen) = (yard.request(id), Seen.of(yard.request(id).version))
     offer = Offer { ..before.offer, egg_count: each(9, 12) }
     for (other, revision) in [(copy id, 1), (copy id, 2), ("none", 1)] {
@@ -85,7 +80,7 @@ test "someone else's request gets the same answer as one that doesn't exist" {
 test "nobody can change a request that's been set, put back or declined" {
   play(() => {
     yard = Yard()
-    (id, declined) = (ask_for_marans(yard), ask_for_marans(yard))
+    (id, declined) = (yard.ask_for_marans(), yard.ask_for_marans())
     seen = Seen.of(yard.request(id).version)
     clutch = yard.set_requested(id, 12, yard.shed)
     yard.keeper.send(Server.requests.decline(declined, "No room."))
@@ -107,7 +102,7 @@ test "nobody can change a request that's been set, put back or declined" {
 test "a screen that's behind is stopped, even if the other change was changed back" {
   play(() => {
     yard = Yard()
-    id = ask_for_marans(yard)
+    id = yard.ask_for_marans()
     seen = Seen.of(yard.request(id).version)
     late = Server.requests.change(seen, Offer { ..marans, egg_count: 9 })
     for count in [10, 12] {
@@ -121,7 +116,7 @@ test "a screen that's behind is stopped, even if the other change was changed ba
 test "when a neighbor and the keeper change a request at once, just one is saved" {
   play(() => {
     yard = Yard()
-    id = ask_for_marans(yard)
+    id = yard.ask_for_marans()
     (seen, people) = (Seen.of(yard.request(id).version), [copy yard.ann, copy yard.keeper])
     replies = simulate(only: [], () => tasks.map_index(2, i => {
       offer = Offer { ..marans, egg_count: 9 + i }
@@ -136,7 +131,7 @@ test "when a neighbor and the keeper change a request at once, just one is saved
 test "a request that's changed just as it's set is changed first, or not at all" {
   play(() => {
     yard = Yard()
-    id = ask_for_marans(yard)
+    id = yard.ask_for_marans()
     (seen, placing) =
       (Seen.of(yard.request(id).version), Placing { egg_count: 12, incubator_id: yard.shed })
     (eggs, renamed) = (yard.seen_eggs(id), Offer { ..marans, label: "Silkies" })
@@ -153,9 +148,6 @@ test "a request that's changed just as it's set is changed first, or not at all"
 }
 
 // ## Booked requests
-
-pub const ask_the_keeper =
-  "These eggs are booked, so ask the keeper if you'd like to bring more, or ones that take longer."
 
 test "a booked request stays booked, and fewer eggs or a quicker bird give places back" {
   play(() => {
@@ -253,7 +245,7 @@ test "of a change and a booking that want the same places at once, just one is s
 test "if a change of bird races the booking or setting of its request, no ducks are let in unseen" {
   play(() => {
     yard = Yard()
-    id = ask_for_marans(yard)
+    id = yard.ask_for_marans()
     (seen, eggs) = (Seen.of(yard.request(id).version), yard.seen_eggs(id))
     slot = Slot { incubator_id: yard.shed, at: Clock.now() + day }
     placing = Placing { egg_count: 12, incubator_id: yard.shed }

@@ -4,14 +4,11 @@ import ./account { signed_in }
 import ./checks
 import ./main { play }
 import ./people { invited }
+import ./screens { warnings_shown }
 import ./setting
-import ./yard { Yard }
+import ./yard { add_incubator, Yard }
 
 with scenarios
-
-pub fn add_incubator(keeper: TestClient, name: Str, capacity: Int = 48) -> Text {
-  keeper.send(Server.incubators.add(Details { name, capacity }))
-}
 
 test "the keeper adds an incubator, and later puts it away" with test_tabs {
   play(() => {
@@ -44,31 +41,21 @@ test "two incubators can't have the same name" {
 
 // ## Too many eggs
 
-// Returns the warnings on the keeper's home screen, which have to be those on the cards too.
-fn warnings(yard: Yard) -> List<Text> {
-  tab = yard.keeper.open_tab("/")
-  at_home = tab.texts(css(".overfilled"))
-  tab.click("Incubators")
-  expect tab.texts(css(".card .overfilled")) == at_home
-  tab.close()
-  at_home
-}
-
 test "the keeper is warned while a late move leaves an incubator with too many eggs"
     with test_tabs {
   play(() => {
     yard = Yard()
     id = yard.set(6, at: Clock.now() - day * 10)
     _ = yard.set(6, at: Clock.now() - day, into: yard.porch, owner_id: invited("bo").1)
-    expect warnings(yard) == []
+    expect warnings_shown(yard, ".overfilled") == []
     yard.move(id, yard.porch, Clock.now() - day * 5)
-    expect warnings(yard) == ["Porch has 6 eggs too many."]
+    expect warnings_shown(yard, ".overfilled") == ["Porch has 6 eggs too many."]
     expect yard.ann.open_tab("/").count(css(".overfilled")) == 0
     yard.move(id, yard.shed, Clock.now() - day * 4)
-    expect warnings(yard) == []
+    expect warnings_shown(yard, ".overfilled") == []
 
     yard.keeper.send(Server.setting.undo_move(yard.seen(id)))
-    expect warnings(yard) == ["Porch has 6 eggs too many."]
+    expect warnings_shown(yard, ".overfilled") == ["Porch has 6 eggs too many."]
   })
 }
 
@@ -78,9 +65,9 @@ test "an incubator that's put away has a warning only if it has too many eggs" w
     (id, another) = (yard.set(6, at: Clock.now() - day * 10), yard.set(2, at: Clock.now() - day))
     yard.put_away(yard.porch)
     yard.move(id, yard.porch, Clock.now() - day * 5)
-    expect warnings(yard) == []
+    expect warnings_shown(yard, ".overfilled") == []
     yard.move(another, yard.porch, Clock.now() - 1h)
-    expect warnings(yard) == ["Porch has 2 eggs too many."]
+    expect warnings_shown(yard, ".overfilled") == ["Porch has 2 eggs too many."]
   })
 }
 
@@ -94,8 +81,8 @@ test "a correction or an undo that overfills an incubator is saved, with a warni
     yard.keeper.send(
       each(Server.checks.undo_last(seen), Server.checks.correct(seen, 0, [:developing], ""))
     )
-    expect warnings(yard) == ["Shed has 1 egg too many."]
+    expect warnings_shown(yard, ".overfilled") == ["Shed has 1 egg too many."]
     yard.record(id, :candling, [:infertile])
-    expect warnings(yard) == []
+    expect warnings_shown(yard, ".overfilled") == []
   })
 }

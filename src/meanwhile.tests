@@ -5,14 +5,11 @@ import time
 import server/scenarios { day, TestClient, wait }
 import ../share/birds { Bird }
 import ./clutches
-import ./incubators { add_incubator }
 import ./main { play }
-import ./open_forms {
-  changed_to, enter_anns_eggs, let_screens_hear, open_move, press, press_behind,
-}
 import ./people { invited }
 import ./requests { Offer, Slot }
-import ./yard { next_minute, wait_until, Yard }
+import ./screens { changed_to, enter_anns_eggs, let_screens_hear, open_move, press, press_behind }
+import ./yard { add_incubator, next_minute, wait_until, Yard }
 
 with scenarios, test_tabs
 

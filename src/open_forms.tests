@@ -4,31 +4,17 @@ import test_tabs { BrowserTab, css }
 import server/scenarios { day, wait }
 import ../share/birds { Bird }
 import ../share/fates { Fate }
-import ./booking_screens { lines }
-import ./incubators { add_incubator }
 import ./main { play }
 import ./people { invited }
 import ./requests { Offer, Slot }
+import ./screens {
+  changed_to, enter_anns_eggs, let_screens_hear, lines, open_move, press, press_behind,
+}
 import ./setting { Placing }
-import ./yard { next_minute, wait_until, Yard }
+import ./yard { add_incubator, next_minute, wait_until, Yard }
 import ./clutches
 
 with scenarios, test_tabs
-
-// An open screen has heard of a change by then.
-pub fn let_screens_hear() { wait(3s) }
-
-// Presses a button, and returns whatever the form then says is wrong.
-pub fn press(tab: BrowserTab, button: Str) -> List<Text> {
-  tab.click(button)
-  lines(tab, ".form-error, .field-error")
-}
-
-pub fn open_move(yard: Yard, clutch_id: Str) -> BrowserTab {
-  tab = yard.keeper.open_tab("/clutches/{clutch_id}")
-  for target in ["More", "Move to another incubator"] { tab.click(target) }
-  tab
-}
 
 // ## The incubator
 
@@ -152,10 +138,6 @@ test "Book keeps her incubator and time through a change to the request" {
   })
 }
 
-pub fn changed_to(eggs: Str) -> Text {
-  "This request has just been changed to {eggs}. Check it, and try again."
-}
-
 test "Move keeps her time when another keeper finishes the clutch" {
   play(() => {
     yard = Yard()
@@ -184,14 +166,6 @@ test "a move that's made now is refused if another keeper has finished the clutc
 }
 
 // ## The time that's offered
-
-// Fills in a form for eggs that come with no request.
-pub fn enter_anns_eggs(tab: BrowserTab, egg_count: Int) {
-  tab.type("Whose eggs", "an")
-  tab.click("ann (ann@example.com)")
-  tab.type("Breed or name", "Jumbos")
-  tab.type("How many eggs", "{egg_count}")
-}
 
 // Opens Book for a request of Ann's, or else Book a place, for 10 chicken eggs.
 fn open_book(yard: Yard, has_asked: Bool) -> BrowserTab {
@@ -335,17 +309,6 @@ test "Book keeps its incubator and time when the booking is canceled, and she's 
 }
 
 // ## A screen that's behind
-
-// The change reaches the server before her press does, and her screen hasn't heard of it by then.
-pub fn press_behind(tab: BrowserTab, button: Str, is_offline: Bool, change: fn()) -> List<Text> {
-  tab.set_network(if is_offline { :offline } else { :late_request(5s) })
-  if is_offline { change() }
-  tab.click(button)
-  if not is_offline { change() }
-  tab.set_network(:ok)
-  wait(10s)
-  lines(tab, ".form-error, .field-error")
-}
 
 test "Set is stopped once by a change of eggs that the screen hasn't heard of" {
   play(() => {

@@ -1,10 +1,9 @@
 import server/scenarios { day }
 import ../share/fates { Fate }
-import ./incubators { add_incubator }
 import ./main { play }
 import ./requests
 import ./setting { Placing }
-import ./yard { next_minute, over_by, wait_until, Yard }
+import ./yard { add_incubator, next_minute, over_by, wait_until, Yard }
 
 with scenarios
 

@@ -4,13 +4,12 @@ import test_tabs { BrowserTab, css }
 import server/scenarios { day, TestClient }
 import ./account { rename_to, signed_in }
 import ./failures
-import ./incubators { add_incubator }
 import ./main { play }
 import ./people { invited }
 import ./requests { Offer }
 import ./setting
 import ./terms { Terms }
-import ./yard { Yard }
+import ./yard { add_incubator, Yard }
 
 with scenarios, test_tabs
 

@@ -8,8 +8,8 @@ import ./incubators { Details }
 import ./main { play }
 import ./people { id_of }
 import ./setting { Placing }
-import ./terms { set_prices }
-import ./yard { next_minute, Yard }
+import ./terms
+import ./yard { next_minute, set_prices, Yard }
 
 with scenarios
 

@@ -1,17 +1,10 @@
 import test_tabs { css }
 import server/scenarios { TestClient }
-import ../share/money { Price }
 import ./account { joined, signed_in }
 import ./main { play }
-import ./yard { Yard }
+import ./yard { set_prices, Yard }
 
 with scenarios
-
-pub fn set_prices(keeper: TestClient, per_egg: Price, per_chick: Price) {
-  seen = keeper.send(Server.terms.current())
-  changed = Terms { ..seen, prices: Prices { per_egg, per_chick } }
-  _ = keeper.send(Server.terms.update(Edit.of(seen, changed)))
-}
 
 test "the keeper sets the prices, and a neighbor can only read them" with test_tabs {
   play(() => {

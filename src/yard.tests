@@ -5,19 +5,19 @@ import server/scenarios { day, TestClient, wait }
 import ../share/birds { Bird }
 import ../share/eggs { Eggs }
 import ../share/fates { CheckKind, EggCount, Fate }
-import ../share/money { Usd }
+import ../share/money { Price, Prices, Usd }
 import ./account { signed_in }
 import ./bills
 import ./bookings
 import ./checks
 import ./clutches { Detail, Version }
 import ./failures
-import ./incubators { add_incubator, Details }
+import ./incubators { Details }
 import ./people { invited }
 import ./requests { Offer, ShownRequest, Slot }
 import ./setting { Placing }
 import ./state { Capacity }
-import ./terms
+import ./terms { Terms }
 
 pub data Yard { keeper: TestClient, ann: TestClient, ann_id: Text, shed: Text, porch: Text }
 
@@ -25,6 +25,16 @@ pub fn Yard.new() -> Yard {
   (keeper, (ann, ann_id)) = (signed_in("keeper"), invited("ann"))
   (shed, porch) = (add_incubator(keeper, "Shed", 24), add_incubator(keeper, "Porch", 6))
   Yard { keeper, ann, ann_id, shed, porch }
+}
+
+pub fn add_incubator(keeper: TestClient, name: Str, capacity: Int = 48) -> Text {
+  keeper.send(Server.incubators.add(Details { name, capacity }))
+}
+
+pub fn set_prices(keeper: TestClient, per_egg: Price, per_chick: Price) {
+  seen = keeper.send(Server.terms.current())
+  changed = Terms { ..seen, prices: Prices { per_egg, per_chick } }
+  _ = keeper.send(Server.terms.update(Edit.of(seen, changed)))
 }
 
 // Sets some chicken eggs, and returns the clutch's id.
@@ -52,6 +62,10 @@ pub fn Yard.ask(
   prices = Seen.of(asker.send(Server.terms.current()).prices)
   asker.send(Server.requests.ask(prices, Offer { label, bird, egg_count }))
 }
+
+pub const marans = Offer { label: "Marans", bird: :chicken, egg_count: 12 }
+
+pub fn Yard.ask_for_marans(self) -> Text { @ask(marans.egg_count, marans.label, marans.bird) }
 
 // Waits for the next whole minute, and returns it.
 pub fn next_minute() -> Moment {
@@ -113,6 +127,10 @@ pub fn Yard.cancel(self, request_id: Str) {
 pub fn over_by(eggs: Int, incubator: Str, at: Moment) -> Text {
   "{incubator} would be {eggs} over on {at}."
 }
+
+// What an owner is refused with if she enlarges her booking.
+pub const ask_the_keeper =
+  "These eggs are booked, so ask the keeper if you'd like to bring more, or ones that take longer."
 
 pub fn Yard.clutch(self, id: Str) -> Detail { @keeper.send(Server.clutches.get(id)) }
 
