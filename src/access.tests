@@ -196,5 +196,5 @@ fn add_records(keeper: TestClient, neighbor: TestClient, name: Str) {
   candled = yard.set(2, name)
   yard.record(candled, :candling, [:infertile, :developing])
   keeper.send(Server.checks.correct(yard.seen(candled), 0, [:lost, :developing], name))
-  keeper.send(Server.setting.move_eggs(yard.seen(yard.set(1, name)), porch, none))
+  yard.move(yard.set(1, name), porch)
 }

@@ -203,9 +203,7 @@ fn send_entry(
       keeper.send(Server.checks.correct(seen, index, diary.tray(index, marks), ""))
     }
     :undoes_check => keeper.send(Server.checks.undo_last(seen))
-    :moves(delay) => keeper.send(
-      Server.setting.move_eggs(seen, id_of(yard, diary.other_place()), now - 1h * delay)
-    )
+    :moves(delay) => yard.move(id, id_of(yard, diary.other_place()), now - 1h * delay)
     :undoes_move => keeper.send(Server.setting.undo_move(seen))
     :breaks(place, delay) => failure_ids.push(yard.break_down(id_of(yard, place), now - 1h * delay))
     :removes_failure(n) => if not failure_ids.is_empty() {

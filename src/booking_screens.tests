@@ -6,7 +6,7 @@ import ./account { sign_in_by_form }
 import ./main { play }
 import ./people { invited }
 import ./requests { Slot }
-import ./screens { lines, warnings_shown }
+import ./screens { enter_anns_eggs, lines, warnings_shown }
 import ./setting
 import ./yard { add_incubator, next_minute, wait_until, Yard }
 
@@ -71,11 +71,8 @@ test "the keeper books for a neighbor who hasn't asked, and the offers follow th
     _ = yard.booked(20, yard.shed, today + day * 22, by: invited("bo").0)
     tab = yard.keeper.open_tab("/")
     tab.click("Book a place")
-    tab.type("Whose eggs", "an")
-    tab.click("ann (ann@example.com)")
-    tab.type("Breed or name", "Jumbos")
     expect lines(tab, ".openings li") == []
-    tab.type("How many eggs", "7")
+    enter_anns_eggs(tab, 7)
     expect lines(tab, ".openings li")[0].starts_with("Shed has room from Fri, Apr 16")
     tab.type("Bird", "Coturnix quail (18 days)")
     expect lines(tab, ".openings li")[0].starts_with("Shed has room from Mon, Mar 1 ")
@@ -96,7 +93,7 @@ test "a put-back request is marked, and has no button to book it" {
   play(() => {
     yard = Yard()
     _ = yard.ask(2)
-    yard.keeper.send(Server.setting.put_back(yard.seen(yard.set(3))))
+    yard.put_back(yard.set(3))
     tab = yard.keeper.open_tab("/")
     expect lines(tab, ".requests li:last-child .badge") == ["Put back"]
       and tab.count(css(".put-back")) == 1
@@ -170,10 +167,7 @@ test "the form for eggs with no request also says when they'd take a promised pl
     (yard, today) = (Yard(), next_minute())
     _ = yard.booked(20, yard.shed, today + day * 20)
     tab = yard.keeper.open_tab("/set-eggs")
-    tab.type("Whose eggs", "an")
-    tab.click("ann (ann@example.com)")
-    tab.type("Breed or name", "Marans")
-    tab.type("How many eggs", "10")
+    enter_anns_eggs(tab, 10)
     tab.click("Set the eggs")
     expect lines(tab, ".form-error") == ["Shed would be 6 over on Sun, Mar 21 at 9:01 AM."]
   })

@@ -77,7 +77,7 @@ test "a declined or put-back request can't be booked, and declining ends a booki
     expect yard.slot(id) is none
     expect yard.book(id, yard.porch, at) fails e and e.message == "That request has been declined."
 
-    yard.keeper.send(Server.setting.put_back(yard.seen(yard.set(3))))
+    yard.put_back(yard.set(3))
     [_, put_back] = yard.ann.send(Server.requests.list()) else never
     expect yard.book(put_back.id, yard.shed, at) fails e and e.message.contains("put back")
   })
@@ -283,7 +283,7 @@ test "a move, an undo, a correction and setting put-back eggs all come before a 
     (checked, left) = (yard.set(2, into: yard.porch), yard.set(1, into: yard.porch))
     yard.record(checked, :candling, [:lost, :lost])
     yard.move(left, yard.shed)
-    yard.keeper.send(Server.setting.put_back(yard.seen(yard.set(1, into: yard.porch))))
+    yard.put_back(yard.set(1, into: yard.porch))
     [put_back] = yard.ann.send(Server.requests.list()) else never
     id = yard.booked(6, yard.porch, today + day)
 

@@ -8,7 +8,6 @@ import ./main { play }
 import ./people { invited }
 import ./requests { Offer }
 import ./screens { lines }
-import ./setting
 import ./terms
 import ./yard { ask_the_keeper, marans, next_minute, set_prices, Yard }
 
@@ -174,7 +173,7 @@ test "a declined or put-back request has no button to change it, and no form" {
     yard = Yard()
     _ = yard.ask(2, "Silkies")
     yard.keeper.send(Server.requests.decline(yard.ask(2), ""))
-    yard.keeper.send(Server.setting.put_back(yard.seen(yard.set(12))))
+    yard.put_back(yard.set(12))
     tab = each(copy yard.ann, copy yard.keeper).open_tab("/")
     expect tab.is_visible("Change Silkies")
     expect not tab.is_visible("Change Pekins") and not tab.is_visible("Change Marans")

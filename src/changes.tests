@@ -89,7 +89,7 @@ test "nobody can change a request that's been set, put back or declined" {
     expect changer.send(late) fails e and e.kind is :not_found
     expect yard.clutch(clutch).eggs.size == 12
 
-    yard.keeper.send(Server.setting.put_back(yard.seen(clutch)))
+    yard.put_back(clutch)
     before = yard.ann.send(Server.requests.list())
     expect yard.recount(declined, 9, by: changer) fails e
       and e.message == "That request has been declined."

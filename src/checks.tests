@@ -190,7 +190,7 @@ test "a candling is corrected after the hatch, and the bill follows" with test_t
   play(() => {
     yard = Yard()
     id = six_eggs(yard)
-    expect yard.clutch(id).summary.bill.total() == 8.50
+    expect yard.total(id) == 8.50
     tab = yard.keeper.open_tab("/clutches/{id}")
     for target in ["Edit check 1", "Lost", "Egg 2, infertile"] { tab.click(target) }
     expect not tab.screen().contains("This finishes the clutch")
@@ -243,7 +243,7 @@ test "an egg that's corrected to developing holds up the bill, and can still hat
 
     wait(day)
     yard.record(id, :hatch, with_second_egg(:hatched))
-    expect yard.clutch(id).summary.bill.total() == 10.50
+    expect yard.total(id) == 10.50
   })
 }
 
@@ -284,7 +284,7 @@ test "a candling can't be corrected to find a chick" {
     id = six_eggs(yard)
     expect correct_second_egg(yard, id, :hatched) fails e
       and e.message == "To count chicks, record a hatch."
-    expect yard.clutch(id).summary.bill.total() == 8.50
+    expect yard.total(id) == 8.50
   })
 }
 
@@ -295,7 +295,7 @@ test "a candling can't be corrected once the bill is accepted" {
     yard.accept(id)
     expect correct_second_egg(yard, id, :lost) fails e
       and e.message == "Its owner has accepted the bill, so this clutch can't change."
-    expect yard.clutch(id).summary.bill.total() == 8.50
+    expect yard.total(id) == 8.50
   })
 }
 

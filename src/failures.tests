@@ -2,9 +2,9 @@ import test_tabs { css }
 import server/scenarios { becomes_true, day, wait }
 import ../share/fates { Fate }
 import ./main { play }
+import ./screens { open_move }
 import ./yard { Yard }
 import ./clutches
-import ./setting
 
 with scenarios
 
@@ -139,14 +139,11 @@ test "eggs that were moved out at the time that's shown for a failure were in it
     wait(20s)
     _ = yard.break_down(yard.shed)
     wait(2h)
-    tab = yard.keeper.open_tab("/incubators")
-    expect tab.texts(css(".failure strong")) == ["Shed, Mar 1, 2027, 9:00 AM"]
+    expect yard.keeper.open_tab("/incubators").texts(css(".failure strong"))
+      == ["Shed, Mar 1, 2027, 9:00 AM"]
 
-    tab.visit("/clutches/{id}")
-    for target in ["More", "Move to another incubator", "This happened earlier"] {
-      tab.click(target)
-    }
-
+    tab = open_move(yard, id)
+    tab.click("This happened earlier")
     tab.type("When", "2027-03-01T09:00")
     tab.click("Move them")
     yard.record(id, :candling, [:lost, :lost])
@@ -181,8 +178,8 @@ test "a waiver goes by the minutes that the screens show, whether or not they we
     at = changed.reach(start)
     match change {
       :sets => id = yard.set(1, at: at)
-      :moves_in => yard.keeper.send(Server.setting.move_eggs(yard.seen(id), yard.shed, at))
-      :moves_out => yard.keeper.send(Server.setting.move_eggs(yard.seen(id), yard.porch, at))
+      :moves_in => yard.move(id, yard.shed, at)
+      :moves_out => yard.move(id, yard.porch, at)
       :finds_lost => yard.record(id, :candling, [:lost], at)
     }
 

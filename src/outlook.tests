@@ -81,7 +81,7 @@ test "eggs that are overdue are expected for another day, and then come before a
 test "in an incubator that's over, booked eggs can still be set, but no more than were booked" {
   play(() => {
     (yard, today) = (Yard(), next_minute())
-    yard.keeper.send(Server.setting.put_back(yard.seen(yard.set(20, at: today - day * 5))))
+    yard.put_back(yard.set(20, at: today - day * 5))
     [put_back] = yard.keeper.send(Server.requests.list()) else never
     anns = yard.booked(10, yard.shed, today + day * 3, "Ann's")
     _ = yard.booked(14, yard.shed, today + day * 10, "Cy's")

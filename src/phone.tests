@@ -7,7 +7,6 @@ import ./failures
 import ./main { play }
 import ./people { invited }
 import ./requests { Offer }
-import ./setting
 import ./terms { Terms }
 import ./yard { add_incubator, Yard }
 
@@ -70,7 +69,7 @@ test "every screen and dialog fits a phone, with each name and note at its longe
     (incubating, request) = (yard.set(2, label), yard.ask(2, label))
     yard.keeper.send(Server.requests.decline(yard.ask(2, "M".repeat(60)), note))
     yard.move(incubating, yard.porch)
-    yard.keeper.send(Server.setting.put_back(yard.seen(yard.set(2, "Q".repeat(60)))))
+    yard.put_back(yard.set(2, "Q".repeat(60)))
     booked = yard.booked(2, yard.shed, Clock.now() + day, "B".repeat(60))
     for id in [copy request, copy booked] { yard.change(id, was => Offer { ..was, note }) }
     yard.resize(yard.shed, 1)

@@ -4,7 +4,6 @@ import test_tabs { css }
 import server/scenarios { becomes_true, day, wait }
 import ./account { joined }
 import ./clutches { Summary }
-import ./incubators { Details }
 import ./main { play }
 import ./people { id_of }
 import ./setting { Placing }
@@ -20,7 +19,7 @@ test "a request keeps the prices that its owner saw, for as many eggs as they br
     set_prices(yard.keeper, 3, 9)
     (eggs, placing) = (yard.seen_eggs(request), Placing { egg_count: 5, incubator_id: yard.shed })
     id = yard.keeper.send(Server.setting.set_requested(request, eggs, placing))
-    expect yard.clutch(id).summary.bill.total() == 2.50
+    expect yard.total(id) == 2.50
     expect yard.keeper.send(Server.setting.set_requested(request, eggs, placing)) fails e
       and e.kind is :not_found
 
@@ -73,7 +72,7 @@ test "the keeper can put a clutch back even if its owner has five requests" {
   play(() => {
     yard = Yard()
     for _ in 0..5 { _ = yard.ask(1) }
-    yard.keeper.send(Server.setting.put_back(yard.seen(yard.set(3))))
+    yard.put_back(yard.set(3))
     expect yard.ann.send(Server.requests.list()).size == 6
   })
 }
@@ -85,12 +84,11 @@ test "a clutch that was set by mistake goes back to being a request, until it's 
     set_prices(yard.keeper, 3, 9)
     expect yard.ann.send(Server.setting.put_back(yard.seen(mistake))) fails e
       and e.kind is :forbidden
-    yard.keeper.send(Server.setting.put_back(yard.seen(mistake)))
+    yard.put_back(mistake)
     [request] = yard.ann.send(Server.requests.list()) else never
     expect request.offer.egg_count == 3 and request.prices.per_egg == 0.50
     expect yard.clutch(mistake) fails e and e.kind is :not_found
-    expect yard.keeper.send(Server.setting.put_back(yard.seen(checked))) fails e
-      and e.message.contains("been checked")
+    expect yard.put_back(checked) fails e and e.message.contains("been checked")
   })
 }
 
@@ -208,10 +206,8 @@ test "eggs that were put back don't slip into another incubator if theirs is put
     with test_tabs {
   play(() => {
     yard = Yard()
-    yard.keeper.send(Server.setting.put_back(yard.seen(yard.set(3))))
-    shed = Details { name: "Shed", capacity: 24 }
-    put_away = Edit.of(shed, Details { ..shed, is_in_use: false })
-    _ = yard.keeper.send(Server.incubators.update(yard.shed, put_away))
+    yard.put_back(yard.set(3))
+    yard.put_away(yard.shed)
     tab = yard.keeper.open_tab("/")
     for target in ["Set Marans", "Set the eggs"] { tab.click(target) }
     expect tab.is_visible("Shed isn't in use.")  // They were set in the present minute.
@@ -223,7 +219,7 @@ test "an incubator that's put away only takes its own put-back eggs, for an earl
   play(() => {
     (yard, today) = (Yard(), next_minute())
     (was_in, ago) = (each(copy yard.porch, copy yard.shed), each(1m, 0s, -1m))
-    yard.keeper.send(Server.setting.put_back(yard.seen(yard.set(3, into: was_in))))
+    yard.put_back(yard.set(3, into: was_in))
     [request] = yard.ann.send(Server.requests.list()) else never
     yard.put_away(yard.porch)
     wait(30s)
@@ -256,9 +252,7 @@ test "undoing a setting and setting the eggs again changes nothing that the keep
     placing = Placing { egg_count: 3, incubator_id: here, at: Clock.now() - 1m * set }
     id = yard.keeper.send(Server.setting.set_eggs(yard.ann_id, "Marans", bird, placing))
     _ = yard.break_down(here, Clock.now() - 1m * failed)
-    if is_moved {
-      yard.keeper.send(Server.setting.move_eggs(yard.seen(id), there, none))
-    }
+    if is_moved { yard.move(id, there) }
 
     if is_put_away { yard.put_away(here) }
     set_prices(yard.keeper, 3, 9)
@@ -280,11 +274,10 @@ test "a clutch isn't put back while that would forget a move" {
   play(() => {
     yard = Yard()
     id = yard.set(3)
-    yard.keeper.send(Server.setting.move_eggs(yard.seen(id), yard.porch, none))
-    expect yard.keeper.send(Server.setting.put_back(yard.seen(id))) fails e
-      and e.message == "These eggs have been moved. Undo that first."
+    yard.move(id, yard.porch)
+    expect yard.put_back(id) fails e and e.message == "These eggs have been moved. Undo that first."
     yard.keeper.send(Server.setting.undo_move(yard.seen(id)))
-    yard.keeper.send(Server.setting.put_back(yard.seen(id)))
+    yard.put_back(id)
   })
 }
 
@@ -295,7 +288,7 @@ test "an owner can't withdraw eggs that the keeper has put back, until they're d
   play(() => {
     yard = Yard()
     _ = yard.ask(6)
-    yard.keeper.send(Server.setting.put_back(yard.seen(yard.set(3, at: Clock.now() - day * 5))))
+    yard.put_back(yard.set(3, at: Clock.now() - day * 5))
     [_, put_back] = yard.ann.send(Server.requests.list()) else never
     expect yard.ann.send(Server.requests.withdraw(put_back.id)) fails e
       and e.message == "The keeper is correcting this entry, so it can't be withdrawn."
@@ -336,7 +329,7 @@ test "the keeper can't remove a request that she hasn't declined" {
   play(() => {
     yard = Yard()
     _ = yard.ask(6)
-    yard.keeper.send(Server.setting.put_back(yard.seen(yard.set(3))))
+    yard.put_back(yard.set(3))
     id = yard.keeper.send(Server.requests.list())[each(0, 1)].id
     expect yard.keeper.send(Server.requests.withdraw(id)) fails e
       and e.message == "Decline that request first."

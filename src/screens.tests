@@ -55,9 +55,9 @@ pub fn open_move(yard: Yard, clutch_id: Str) -> BrowserTab {
 }
 
 // Fills in a form for eggs that come with no request.
-pub fn enter_anns_eggs(tab: BrowserTab, egg_count: Int) {
+pub fn enter_anns_eggs(tab: BrowserTab, egg_count: Int, label: Str = "Jumbos") {
   tab.type("Whose eggs", "an")
   tab.click("ann (ann@example.com)")
-  tab.type("Breed or name", "Jumbos")
+  tab.type("Breed or name", label)
   tab.type("How many eggs", "{egg_count}")
 }

@@ -8,6 +8,7 @@ import ./clutches
 import ./incubators { Details }
 import ./main { play }
 import ./people { invited }
+import ./screens { enter_anns_eggs, open_move }
 import ./yard { Yard }
 import ./checks
 import ./bills
@@ -34,9 +35,8 @@ test "eggs are only set in an incubator that's in use and has room" {
     _ = yard.set(4)
     expect yard.set(1) fails e and e.message == "Shed is full."
 
-    shed = Details { name: "Shed", capacity: 24 }
-    put_away = Edit.of(shed, Details { name: "Shed", capacity: 48, is_in_use: false })
-    _ = yard.keeper.send(Server.incubators.update(yard.shed, put_away))
+    yard.resize(yard.shed, 48)
+    yard.put_away(yard.shed)
     expect yard.set(1) fails e and e.message == "Shed isn't in use."
   })
 }
@@ -61,11 +61,8 @@ test "the keeper sets eggs by the form, and finds them in her table and the incu
     tab = yard.keeper.open_tab("/clutches")
     expect tab.is_visible("No eggs have been set yet.")
     tab.click("Set eggs")
-    tab.type("Whose eggs", "an")
-    tab.click("ann (ann@example.com)")
-    tab.type("Breed or name", "Runners")
+    enter_anns_eggs(tab, 7, "Runners")
     tab.type("Bird", "Duck (28 days)")
-    tab.type("How many eggs", "7")
     tab.type("Incubator", "Porch (room for 6)")
     tab.click("This happened earlier")
     tab.type("When", "2027-02-27T18:30")
@@ -87,11 +84,8 @@ test "once eggs are moved, only their new incubator's failures waive them" with 
   play(() => {
     yard = Yard()
     id = yard.set(2, at: Clock.now() - day * 3)
-    tab = yard.keeper.open_tab("/clutches/{id}")
-    for target in ["More", "Move to another incubator", "This happened earlier"] {
-      tab.click(target)
-    }
-
+    tab = open_move(yard, id)
+    tab.click("This happened earlier")
     tab.type("When", "2027-02-27T12:00")
     tab.click("Move them")
     expect tab.is_visible("ann · Chicken · Porch")
@@ -124,7 +118,7 @@ test "a move needs a keeper, and room for the eggs that are still developing" {
     expect yard.ann.send(moving) fails e and e.kind is :forbidden
     expect yard.keeper.send(moving) fails e and e.message == "Porch only has room for 6 more."
     yard.record(id, :candling, [:infertile] + List.filled(6, Fate.developing))
-    yard.keeper.send(Server.setting.move_eggs(yard.seen(id), yard.porch, none))
+    yard.move(id, yard.porch)
     expect yard.keeper.send(Server.incubators.list()).map(place => place.developing) == [0, 6]
   })
 }
@@ -227,8 +221,7 @@ test "the keeper writes up a finished clutch's move to an incubator that's put a
     yard = Yard()
     (id, _) = hatched_after_failure(yard, yard.porch)
     yard.put_away(yard.porch)
-    tab = yard.keeper.open_tab("/clutches/{id}")
-    for target in ["More", "Move to another incubator"] { tab.click(target) }
+    tab = open_move(yard, id)
     tab.type("Incubator", "Porch (not in use)")
     tab.type("When", "2027-02-22T09:00")
     tab.click("Move them")

@@ -53,8 +53,14 @@ fn is_allowed(user_id: Str, role: Int = 0, make_edit: fn(edit State)) -> Bool {
   broken_rule(sample_state(), user_id, role, make_edit) is none
 }
 
-fn broken_rule(before: State, user_id: Str, role: Int, make_edit: fn(edit State)) -> Text? {
-  var after = copy before, tx = saved_state.fake_tx(user_id, Moment.epoch(), role)
+fn broken_rule(
+  before: State,
+  user_id: Str,
+  role: Int,
+  now: Moment = Moment.epoch(),
+  make_edit: fn(edit State),
+) -> Text? {
+  var after = copy before, tx = saved_state.fake_tx(user_id, now, role)
   make_edit(edit after)
   saved_state.run_rules(before, after, edit tx)
   tx.broken_rule.map(rule => "{rule}")  // That's the rule's message, or else its name.
@@ -176,10 +182,7 @@ fn keeper_may_later(was_set: Setting? = none, make_edit: fn(edit State)) -> Bool
   var before = sample_state()
   before.requests.put("asked", Private("ann", Request { ..inside(request_of("ann")), was_set }))
   before.incubators.put("porch", Incubator { name: "Porch", capacity: 1, is_in_use: false })
-  var after = copy before, tx = saved_state.fake_tx("hen", Moment.epoch() + 90s, Role.keeper.rank())
-  make_edit(edit after)
-  saved_state.run_rules(before, after, edit tx)
-  tx.broken_rule is none
+  broken_rule(before, "hen", Role.keeper.rank(), now: Moment.epoch() + 90s, make_edit) is none
 }
 
 test "only a move that's before the present minute needs no room, and it needs an incubator" {

@@ -144,6 +144,9 @@ pub fn Yard.move(self, id: Str, incubator_id: Str, at: Moment? = none) {
   @keeper.send(Server.setting.move_eggs(@seen(id), incubator_id, at))
 }
 
+// Undoes a setting, which makes the clutch a request again.
+pub fn Yard.put_back(self, id: Str) { @keeper.send(Server.setting.put_back(@seen(id))) }
+
 pub fn Yard.put_away(self, incubator_id: Str) {
   @edit_incubator(incubator_id, was => Details { ..was, is_in_use: false })
 }
