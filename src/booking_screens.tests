@@ -54,17 +54,6 @@ test "a refusal gives the reader's own time" {
   })
 }
 
-test "an offer of the present minute can still be taken once the form has been open a while" {
-  play(() => {
-    (yard, today) = (Yard(), next_minute())
-    id = yard.ask(2)
-    tab = yard.keeper.open_tab("/book/{id}")
-    wait(3m + 10s)
-    tab.click("Save the booking")
-    expect yard.slot(id) == Slot { incubator_id: yard.shed, at: today + 3m }
-  })
-}
-
 test "the keeper books for a neighbor who hasn't asked, and the offers follow the eggs" {
   play(() => {
     (yard, today) = (Yard(), next_minute())

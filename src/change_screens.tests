@@ -262,27 +262,3 @@ test "the keeper changes a booked request from her chores, and is told when it w
     expect tab.texts(css(".card:first-child .weeks dd"))[0] == "0 free"
   })
 }
-
-test "the keeper is stopped once if the eggs change while she's booking or setting them" {
-  play(() => {
-    yard = Yard()
-    id = yard.ask_for_marans()
-    is_booking = each(true, false)
-    tab = yard.keeper.open_tab("/")
-    tab.click(if is_booking { "Book Marans" } else { "Set Marans" })
-    yard.change(id, was => Offer { ..was, bird: :duck, egg_count: 20 })
-    wait(3s)
-    save = if is_booking { "Save the booking" } else { "Set the eggs" }
-    tab.click(save)
-    expect tab.texts(css(".form-error"))
-      == ["This request has just been changed to Duck · 20 eggs. Check it, and try again."]
-    expect yard.slot(id) is none
-
-    tab.click(save)
-    if is_booking {
-      expect yard.slot(id)?.incubator_id == yard.shed
-    } else {
-      expect tab.is_visible("ann · Duck · Shed") and tab.count(css(".fate")) == 20
-    }
-  })
-}

@@ -189,6 +189,7 @@ const offers: List<Offer> = [
   asked,
   Offer { ..asked, bird: :duck },
   Offer { ..asked, egg_count: 4 },
+  Offer { ..asked, bird: :duck, egg_count: 20 },
   Offer { ..asked, label: "Marans", note: "Soon.", wished_day: time.date(Moment.epoch()) },
 ]
 
@@ -198,13 +199,14 @@ test "she's stopped once for each change of eggs, whether or not her screen has 
   set_time_limit(3m)
   play(() => {
     (yard, form) = (Yard(), each(Form.set_requested, Form.book_request))
-    (heard, unheard) = (offers[each(0..4)], offers[each(0..4)])
+    (heard, unheard) = (offers[each(0..5)], offers[each(0..5)])
     id = yard.ask(asked.egg_count, asked.label, asked.bird)
-    tab = yard.keeper.open_tab(if form.is_booking() { "/book/{id}" } else { "/set-eggs/{id}" })
+    tab = yard.keeper.open_tab("/")
+    tab.click(if form.is_booking() { "Book Pekins" } else { "Set Pekins" })
     yard.change(id, _ => heard)
     let_screens_hear()
     if eggs_in(heard) != eggs_in(asked) {
-      expect press(tab, form.button) == [changed_to(eggs_in(heard))]
+      expect press(tab, form.button) == [changed_to(eggs_in(heard))] and yard.slot(id) is none
     }
 
     said = press_behind(tab, form.button, true, () => yard.change(id, _ => unheard))
@@ -216,10 +218,12 @@ test "she's stopped once for each change of eggs, whether or not her screen has 
     }
 
     if form.is_booking() {
-      expect yard.slot(id) is not none
+      expect yard.slot(id)?.incubator_id == yard.shed
     } else {
       [clutch] = yard.ann.send(Server.clutches.list()) else never
       expect clutch.bird == unheard.bird and clutch.fates.size == unheard.egg_count
+      expect tab.is_visible("ann · {unheard.bird.label} · Shed")
+        and tab.count(css(".fate")) == unheard.egg_count
     }
   })
 }
