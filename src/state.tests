@@ -91,12 +91,20 @@ test "only a keeper can change a clutch" {
 }
 
 test "a clutch keeps its owner, its eggs and its prices" {
-  dearer = Clutch { ..clutch_of(2), prices: Prices { per_egg: 1, per_chick: 3 } }
-  expect not keeper_may(current => current.clutches.put("new", Private("ann", dearer)))
-  expect not keeper_may(current => current.clutches.put("new", Private("bo", clutch_of(2))))
-  expect not keeper_may(
-    current => current.clutches.put("new", Private("ann", clutch_of(each(1, 3))))
+  revised = Clutch { ..clutch_of(2), revision: 2 }
+  changed = each(
+    Private("ann", Clutch { ..revised, prices: raised_prices }),
+    Private("bo", copy revised),
+    Private("ann", Clutch { ..revised, incubation: clutch_of(1).incubation }),
+    Private("ann", Clutch { ..revised, incubation: clutch_of(3).incubation }),
   )
+
+  expect broken_rule(
+    sample_state(),
+    "hen",
+    Role.keeper.rank(),
+    now => now.clutches.put("new", changed),
+  ) == "a clutch keeps its owner, its eggs and its prices"
 }
 
 test "a clutch isn't removed while it has a check or a move" {
