@@ -3,7 +3,7 @@ import calls { Seen }
 import server/backend { Now, Staff, Tx, User }
 import server/private_rows { Private }
 import ../share/birds { Bird }
-import ../share/eggs { Eggs }
+import ../share/requested_eggs { RequestedEggs }
 import ../share/fates { EggCount }
 import ./access
 import ./access { Opened }
@@ -21,7 +21,7 @@ export mutation book(
   edit db: State,
   request_id: Text,
   seen: Seen<Slot?>,
-  eggs: Seen<Eggs>,
+  eggs: Seen<RequestedEggs>,
   slot: Slot,
 ) {
   claim if roles.is_keeper(staff.role) {

@@ -4,7 +4,7 @@ import time { Date }
 import server/backend { Now, Staff, Tx, User }
 import server/private_rows { Private }
 import ../share/birds { Bird }
-import ../share/eggs { Eggs }
+import ../share/requested_eggs { RequestedEggs }
 import ../share/fates { EggCount }
 import ../share/money { Prices }
 import ./access
@@ -102,9 +102,9 @@ fn shown(db: State, user: User, request: Opened<Request>, now: Moment) -> ShownR
 }
 
 // The keeper's screen may be behind, so this refuses eggs that it didn't show, and names them.
-pub fn check_eggs(request: Request, seen: Seen<Eggs>) {
-  eggs = Eggs { bird: request.bird, count: request.egg_count }
-  seen.check_unchanged(eggs, message: eggs.news())
+pub fn check_eggs(request: Request, seen: Seen<RequestedEggs>) {
+  eggs = RequestedEggs { bird: request.bird, count: request.egg_count }
+  seen.check_unchanged(eggs, message: eggs.refusal_as_changed())
 }
 
 // allow(mass-assignment): The prices that were seen are only compared.

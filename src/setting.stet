@@ -3,7 +3,7 @@ import calls { Seen }
 import server/backend { Now, Staff, Tx, User }
 import server/private_rows { Private }
 import ../share/birds { Bird }
-import ../share/eggs { Eggs }
+import ../share/requested_eggs { RequestedEggs }
 import ../share/fates { EggCount }
 import ../share/money { Prices }
 import ./access
@@ -59,7 +59,7 @@ export mutation set_requested(
   edit db: State,
   edit tx: Tx,
   request_id: Text,
-  eggs: Seen<Eggs>,
+  eggs: Seen<RequestedEggs>,
   placing: Placing,
 ) -> Text {
   claim if succeeds {

@@ -3,7 +3,7 @@
 import calls { Edit, Seen }
 import server/scenarios { day, TestClient, wait }
 import ../share/birds { Bird }
-import ../share/eggs { Eggs }
+import ../share/requested_eggs { RequestedEggs }
 import ../share/fates { CheckKind, EggCount, Fate }
 import ../share/money { Price, Prices, Usd }
 import ./account { signed_in }
@@ -88,9 +88,9 @@ pub fn Yard.recount(self, id: Str, egg_count: EggCount, by: TestClient? = none) 
   @change(id, was => Offer { ..was, egg_count }, by)
 }
 
-pub fn Yard.seen_eggs(self, request_id: Str) -> Seen<Eggs> {
+pub fn Yard.seen_eggs(self, request_id: Str) -> Seen<RequestedEggs> {
   Offer { bird, egg_count, .. } = @request(request_id).offer
-  Seen.of(Eggs { bird, count: egg_count })
+  Seen.of(RequestedEggs { bird, count: egg_count })
 }
 
 pub fn Yard.slot(self, request_id: Str) -> Slot? { @request(request_id).booking?.slot }

@@ -10,11 +10,12 @@ import ../../src/outlook { Opening }
 import ../../src/people
 import ../../src/requests { ShownBooking, Slot }
 import ./clock
+import ./eggs_stop { stop_for_changed_eggs }
 import ./form_parts { BirdField, Field, FormButtons, IncubatorField, is_in_use }
 import ./layout { KeeperOnly, Shell }
 import ./owners { owner_label }
 import ./refusals { in_local_time }
-import ./request_list { check_same_eggs, describe_offer, eggs_of, explain_stop, live_slot }
+import ./request_list { describe_offer, live_slot }
 import ./setting_screens { OwnerField }
 import ./wording { short_time }
 
@@ -26,13 +27,10 @@ view BookRequestScreen(request_id: Text) at "/book/{request_id}" in KeeperOnly {
   live openings = calls.keep_previous(@latest)  // So the form stays when the eggs change.
   live decision = calls.deciding_on(@request.booking?.slot)
   var opened_with = @request.booking?.slot
-  var seen_eggs = eggs_of(@offer)
+  live stop = stop_for_changed_eggs(() => @offer)
 
   fn save(slot: Slot) {
-    eggs = check_same_eggs(edit @seen_eggs, @offer)
-    await Server.bookings.book(request_id, @decision.seen, eggs, slot) catch e {
-      fail explain_stop(e, edit @seen_eggs, @offer)
-    }
+    await @stop.save(eggs => await Server.bookings.book(request_id, @decision.seen, eggs, slot))
   }
 
   <title>"Book a place"</title>

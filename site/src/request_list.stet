@@ -2,7 +2,7 @@
 import avatar { Avatar }
 import calls
 import locale
-import ../../share/eggs { Eggs }
+import ../../share/requested_eggs { RequestedEggs }
 import ../../share/schedule { Schedule }
 import ../../src/requests { Offer, ShownBooking, ShownRequest, Slot }
 import ./clock { day_of }
@@ -22,30 +22,11 @@ pub view RequestSection(heading: Str, listed: List<ShownRequest>, is_keeper: Boo
   }
 }
 
-pub fn eggs_of(offer: Offer) -> Eggs { Eggs { bird: offer.bird, count: offer.egg_count } }
+pub fn eggs_of(offer: Offer) -> RequestedEggs {
+  RequestedEggs { bird: offer.bird, count: offer.egg_count }
+}
 
 pub fn describe_offer(offer: Offer) -> Text { eggs_of(offer).describe() }
-
-// The keeper may not have noticed a change while her form was open, so this stops her save once.
-// Otherwise it gives the eggs that her screen shows, for the server to check.
-pub fn check_same_eggs(edit seen: Eggs, offer: Offer) -> calls.Seen<Eggs> {
-  if catch_up(edit seen, offer) { fail calls.invalid(seen.news()) }
-
-  // allow(unchecked-edit): A change that a refresh has brought was stopped just above.
-  calls.Seen.of(seen)
-}
-
-// A stop by the server brings the screen up to date, and counts as her one stop for that change.
-pub fn explain_stop(error: calls.CallError, edit seen: Eggs, offer: Offer) -> calls.CallError {
-  if error.code == "changed_elsewhere" and catch_up(edit seen, offer) {
-    return calls.invalid(seen.news())
-  }
-
-  in_local_time(error)
-}
-
-// Returns whether the eggs had changed.
-fn catch_up(edit seen: Eggs, offer: Offer) -> Bool { replace(edit seen, eggs_of(offer)) != seen }
 
 pub fn describe_days(request: ShownRequest) -> Text {
   asked = "asked {locale.moment_date(request.asked_at, :month_and_day)}"

@@ -6,11 +6,12 @@ import ../../src/incubators
 import ../../src/people { Person }
 import ../../src/requests
 import ../../src/setting { Placing }
+import ./eggs_stop { stop_for_changed_eggs }
 import ./form_parts { BirdField, Field, FormButtons, IncubatorField, is_in_use, WhenField }
 import ./layout { Shell }
 import ./owners { owner_label }
 import ./refusals { in_local_time }
-import ./request_list { check_same_eggs, describe_offer, eggs_of, explain_stop, live_slot }
+import ./request_list { describe_offer, live_slot }
 
 view SetEggsScreen() at "/set-eggs" in Shell {
   live everyone = await Server.people.list()
@@ -44,13 +45,10 @@ view SetEggsScreen() at "/set-eggs" in Shell {
 view SetRequestedScreen(request_id: Text) at "/set-eggs/{request_id}" in Shell {
   live request = await Server.requests.get(request_id)
   live places = await Server.incubators.list()
-  var seen_eggs = eggs_of(@request.offer)
+  live stop = stop_for_changed_eggs(() => @request.offer)
 
   fn save(placing: Placing) -> Text {
-    eggs = check_same_eggs(edit @seen_eggs, @request.offer)
-    await Server.setting.set_requested(request_id, eggs, placing) catch e {
-      fail explain_stop(e, edit @seen_eggs, @request.offer)
-    }
+    await @stop.save(eggs => await Server.setting.set_requested(request_id, eggs, placing))
   }
 
   <title>"Set eggs"</title>
