@@ -97,7 +97,7 @@ Privacy:
 Everything else is only tested: what the screens show, send and keep on the device, a clutch's stage and the rest of its story, the keeper's log of failures, due dates, when asking is refused, the order of the keeper's list of requests, that a save is stopped just once, the warning of too many eggs, the warnings about bookings, the free places on a card, which bookings are shown as missed, that editing an incubator is never refused for a booking, incubators' names, which names are shared, accounts, that no other route gives away a neighbor's records, and what happens in races, lost replies and crashes. Bills are also compared with a slow model (src/diary.tests), on drawn entries that are typed in late, corrected and undone. Refusals, offers, warnings and free places are compared with another (src/planner.tests), on drawn bookings, changes, settings, losses and waits. That an open form keeps its incubator and time, and saves those, is tested on drawn changes by other people (src/meanwhile.tests).
 
 ## Finding your way
-Start with src/incubation.stet and src/billing.stet, which are the eggs and the money. src/room.stet has the sums on room ahead, which src/forecast.stet applies to a booking or a setting, and src/outlook.stet to the keeper's screens. src/state.stet has what's saved and the rules on it, and src/access.stet says who may see it. Most other files in src/ export what the screens in site/src/ call, and share/ has what both sides use. A screen shows an owner by `owner_label`, in site/src/owners.stet, which adds the address if the name is shared. A form's incubator is an `IncubatorField`, in site/src/form_parts.stet, which keeps it as it was shown. The scenes' helpers are in src/yard.tests. After changing a saved type, run `stet accept`.
+Start with src/incubation.stet and src/billing.stet, which are the eggs and the money. src/room_ahead.stet has the sums on room ahead, which src/forecast.stet applies to a booking or a setting, and src/outlook.stet to the keeper's screens. src/state.stet has what's saved and the rules on it, and src/access.stet says who may see it. Most other files in src/ export what the screens in site/src/ call, and share/ has what both sides use. A screen shows an owner by `owner_label`, in site/src/owners.stet, which adds the address if the name is shared. A form's incubator is an `IncubatorField`, in site/src/form_parts.stet, which keeps it as it was shown. The scenes' helpers are in src/yard.tests. After changing a saved type, run `stet accept`.
 
 The page uses Stet's look, data table, dialogs, menus, toasts, combobox, drafts, avatars and icons. Requests, chores, failures, people, the earliest times and an incubator's eggs are plain lists and not data tables, since they're short and have notes in place of columns. It has no tabs, since a clutch fits on one screen, and no tooltips, since each egg has its label under it for a phone. The eggs are drawn by hand, since no icon shows what candling finds, and so is an incubator's chart of weeks, since Stet has no part for charts. The form for changing a request has named fields and not a draft, since a draft only stops someone who had begun typing, and then won't save until they've chosen whose change to keep.
 

@@ -10,7 +10,7 @@ import ./access { Opened }
 import ./forecast
 import ./requests { Slot }
 import ./roles
-import ./room
+import ./room_ahead
 import ./state { Booking, Label, Request, State }
 import ./timing
 
@@ -50,7 +50,7 @@ export mutation book(
   // She promises just the places that she thinks she does.
   claim if succeeds {
     db.saved_request(request_id)?.hold_in(slot.incubator_id, now)
-      == room.hold(eggs.value.bird, slot.at.round_down(1m), eggs.value.count)
+      == room_ahead.hold(eggs.value.bird, slot.at.round_down(1m), eggs.value.count)
   }
 
   Opened { owner_id, row, .. } = open_as_seen(staff, db, request_id, seen)
@@ -121,7 +121,7 @@ fn open_as_seen(staff: Staff, db: State, id: Str, seen: Seen<Slot?>) -> Opened<R
 
 fn booked(staff: Staff, db: State, request: Request, slot: Slot, now: Now) -> Request {
   (incubator_id, at) = (slot.incubator_id, timing.minute_ahead(slot.at, now))
-  hold = room.hold(request.bird, at, request.egg_count)
+  hold = room_ahead.hold(request.bird, at, request.egg_count)
   forecast.check_hold(staff, db, incubator_id, hold, request.hold_in(incubator_id, now), now)
   Request { ..request, booking: Booking { incubator_id, at } }
 }
@@ -134,10 +134,17 @@ spec fn booking_for(slot: Slot) -> Booking {
   Booking { incubator_id: slot.incubator_id, at: slot.at.round_down(1m) }
 }
 
-spec fn can_book(db: State, bird: Bird, eggs: Int, own: room.Use?, slot: Slot, now: Now) -> Bool {
+spec fn can_book(
+  db: State,
+  bird: Bird,
+  eggs: Int,
+  own: room_ahead.Use?,
+  slot: Slot,
+  now: Now,
+) -> Bool {
   at = slot.at.round_down(1m)
   timing.is_bookable(at, now)
-    and forecast.can_hold(db, slot.incubator_id, room.hold(bird, at, eggs), own, now)
+    and forecast.can_hold(db, slot.incubator_id, room_ahead.hold(bird, at, eggs), own, now)
 }
 
 spec fn changes_only_booking(before: State, after: State, id: Str, booking: Booking?) -> Bool {

@@ -43,28 +43,25 @@ fn developing_counts(staff: Staff, db: State) -> Map<Text, Int> {
   counts
 }
 
-pub fn check_room(staff: Staff, db: State, id: Str, egg_count: Int) {
-  claim succeeds == has_room(db, id, egg_count)
+pub fn check_in_use(db: State, id: Str) {
+  claim succeeds == is_in_use(db, id)
 
   _ = find_in_use(db, id)
-  check_space(staff, db, id, egg_count)
 }
 
-pub fn check_space(staff: Staff, db: State, id: Str, egg_count: Int) {
-  claim succeeds == has_space(db, id, egg_count)
+pub spec fn is_in_use(db: State, id: Str) -> Bool { db.incubators.row(id)?.is_in_use == true }
+
+// This only counts the eggs that are developing in it now. forecast.stet looks ahead.
+pub fn check_free_places(staff: Staff, db: State, id: Str, egg_count: Int) {
+  claim succeeds == has_free_places(db, id, egg_count)
 
   state.Incubator { name, capacity, .. } = find(db, id)
-  room = capacity - (developing_counts(staff, db).get(id) else 0)
-  if room <= 0 { fail calls.invalid("{name} is full.") }
-  if egg_count > room { fail calls.invalid("{name} only has room for {room} more.") }
+  free = capacity - (developing_counts(staff, db).get(id) else 0)
+  if free <= 0 { fail calls.invalid("{name} is full.") }
+  if egg_count > free { fail calls.invalid("{name} only has room for {free} more.") }
 }
 
-pub spec fn has_room(db: State, id: Str, egg_count: Int) -> Bool {
-  db.incubators.row(id)?.is_in_use == true and has_space(db, id, egg_count)
-}
-
-// The eggs would fit, whether or not it's in use.
-pub spec fn has_space(db: State, id: Str, egg_count: Int) -> Bool {
+pub spec fn has_free_places(db: State, id: Str, egg_count: Int) -> Bool {
   db.incubators.row(id) is some(incubator)
     and db.taken_places(id) + max(egg_count, 1) <= incubator.capacity
 }

@@ -5,7 +5,7 @@ import ../share/fates { EggCount }
 import ./access
 import ./access { Opened }
 import ./account { Owner }
-import ./room { one_day, Use }
+import ./room_ahead { one_day, Use }
 import ./state { Clutch, Request, State }
 import ./timing { booking_reach }
 
@@ -34,15 +34,15 @@ export query list(staff: Staff, now: Now, db: State) -> List<Outlook> {
   db.incubators.all().map(row => {
     state.Incubator { name, capacity, is_in_use } = row.value()
     occupants = eggs.occupants(db, row.key(), now)
-    totals = room.totals(occupants.map(occupant => occupant.use), now.round_down(1m))
+    totals = room_ahead.totals(occupants.map(occupant => occupant.use), now.round_down(1m))
     weeks = List.filled_by(weeks_shown, index => {
       from = now.round_down(1m) + one_day * 7 * index
       until = from + one_day * 7
-      Week { from, until, free: capacity - room.most_taken(totals, from, until) }
+      Week { from, until, free: capacity - room_ahead.most_taken(totals, from, until) }
     })
 
     warnings = occupants.filter(occupant => occupant.is_booking).filter_map(booking => {
-      over = room.most_taken(totals, booking.use.from, booking.use.until) - capacity
+      over = room_ahead.most_taken(totals, booking.use.from, booking.use.until) - capacity
       if over > 0 or not is_in_use { Warning { booking, over: max(over, 0) } } else { none }
     })
 
@@ -63,14 +63,14 @@ export query openings(
   request_id: Text?,
 ) -> List<Opening> {
   eggs = AllEggs(staff, db)
-  soonest = room.hold(bird, now.round_down(1m), egg_count)
+  soonest = room_ahead.hold(bird, now.round_down(1m), egg_count)
   db.incubators.all().filter_map(row => {
     state.Incubator { name, capacity, is_in_use } = row.value()
     if not is_in_use { return none }
 
     others = eggs.occupants(db, row.key(), now).filter(occupant => occupant.id != request_id)
     uses = others.map(occupant => occupant.use)
-    earliest = room.earliest_fit(uses, capacity, soonest, now + booking_reach)
+    earliest = room_ahead.earliest_fit(uses, capacity, soonest, now + booking_reach)
     Opening { incubator_id: row.key(), incubator: name, earliest }
   })
 }

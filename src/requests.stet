@@ -14,7 +14,7 @@ import ./forecast
 import ./incubation { Note }
 import ./incubators
 import ./roles
-import ./room
+import ./room_ahead
 import ./state { Booking, Label, Request, State }
 
 // Anyone may join, so this keeps one person from filling the keeper's screen.
@@ -81,7 +81,7 @@ fn shown(db: State, user: User, request: Opened<Request>, now: Moment) -> ShownR
   booking = request.row.booking.map(it => ShownBooking {
     slot: Slot(it),
     incubator: incubators.name_of(db.incubators, it.incubator_id),
-    is_missed: room.has_lapsed(it.at, now),
+    is_missed: room_ahead.has_lapsed(it.at, now),
   })
 
   may_remove = access.may_remove(user, request)
@@ -195,8 +195,9 @@ export mutation change(
     }
 
     Booking { incubator_id, at } = booking
-    hold = room.hold(bird, at, egg_count).left_at(now)
-    forecast.check_stay(user, db, incubator_id, hold, row.hold_in(incubator_id, now), now)
+    hold = room_ahead.hold(bird, at, egg_count).left_at(now)
+    own = row.hold_in(incubator_id, now)
+    forecast.check_no_further_over(user, db, incubator_id, hold, own, now)
   }
 
   changed = Request { ..row, label, bird, egg_count, note, wished_day }
@@ -207,10 +208,10 @@ export mutation change(
 spec fn can_keep_booking(db: State, user: User, was: Request, offer: Offer, now: Now) -> Bool {
   Booking { incubator_id, at } = was.booking else return true
   own = was.hold_in(incubator_id, now) else return true
-  hold = room.hold(offer.bird, at, offer.egg_count)
+  hold = room_ahead.hold(offer.bird, at, offer.egg_count)
   (offer.egg_count <= was.egg_count and offer.bird.days <= was.bird.days)
     or (roles.is_keeper(user.role)
-      and forecast.can_stay(db, incubator_id, hold.left_at(now), own, now))
+      and forecast.is_no_further_over(db, incubator_id, hold.left_at(now), own, now))
 }
 
 spec fn changes_only_offer(before: State, after: State, id: Str, offer: Offer, now: Now) -> Bool {

@@ -14,7 +14,7 @@ import ./incubation { Incubation }
 import ./incubators
 import ./requests
 import ./roles
-import ./room { Use }
+import ./room_ahead { Use }
 import ./state { Clutch, Label, Request, Setting, State }
 import ./timing { minute_of }
 
@@ -46,8 +46,7 @@ export mutation set_eggs(
     fail calls.invalid("Choose whose eggs these are.", field: "owner_id")
   }
 
-  incubation = begin(staff, db, placing, none, tx.now)
-  check_ahead(staff, db, bird, incubation, none, tx.now)
+  incubation = begin_new(staff, db, bird, placing, tx.now)
   id = tx.new_id()
   db.clutches.insert(id, Private(owner_id, Clutch { label, bird, prices: db.prices, incubation }))
   id
@@ -106,21 +105,32 @@ export mutation set_requested(
   if refusal is not none { fail calls.invalid("That request has been declined.") }
   requests.check_eggs(row, eggs)
 
-  incubation = begin(staff, db, placing, row.was_set, tx.now)
-
-  // Eggs that were put back are already developing, so they come before any booking.
-  if row.was_set is none {
-    check_ahead(staff, db, bird, incubation, row.hold_in(placing.incubator_id, tx.now), tx.now)
+  incubation = if row.was_set is some(was_set) {
+    begin_again(staff, db, was_set, placing, tx.now)
+  } else {
+    begin_new(staff, db, bird, placing, tx.now, own: row.hold_in(placing.incubator_id, tx.now))
   }
 
   id = tx.new_id()
   db.clutches.insert(id, Private(owner_id, Clutch { label, bird, prices, incubation }))
   db.requests.remove(request_id)
+
+  // The clutch's stay takes the place of the request's hold.
+  prove every place: Text {
+    every at: Moment {
+      db.expected_eggs(place, tx.now, at)
+        == (old db).expected_eggs(place, tx.now, at)
+          - room_ahead.eggs_of(row.hold_in(place, tx.now), at)
+          + room_ahead.eggs_of(db.saved_clutch(id)?.stay_in(place, tx.now), at)
+    }
+  }
+
   id
 }
 
 spec fn can_set(db: State, placing: Placing, now: Moment) -> Bool {
-  incubators.has_room(db, placing.incubator_id, placing.egg_count)
+  incubators.is_in_use(db, placing.incubator_id)
+    and incubators.has_free_places(db, placing.incubator_id, placing.egg_count)
     and timing.is_recent(placing.at, now)
 }
 
@@ -128,13 +138,13 @@ spec fn can_set(db: State, placing: Placing, now: Moment) -> Bool {
 spec fn can_set_again(db: State, asked: Request, placing: Placing, now: Moment) -> Bool {
   asked.was_set?.incubator_id == placing.incubator_id
     and timing.saved_minute(placing.at, now) < now.round_down(1m)
-    and incubators.has_space(db, placing.incubator_id, placing.egg_count)
+    and incubators.has_free_places(db, placing.incubator_id, placing.egg_count)
     and timing.is_recent(placing.at, now)
 }
 
 spec fn fits_ahead(db: State, bird: Bird, placing: Placing, own: Use?, now: Now) -> Bool {
-  stay = room.stay(bird, timing.saved_minute(placing.at, now), placing.egg_count, now)
-  forecast.can_stay(db, placing.incubator_id, stay, own, now)
+  stay = room_ahead.stay(bird, timing.saved_minute(placing.at, now), placing.egg_count, now)
+  forecast.is_no_further_over(db, placing.incubator_id, stay, own, now)
 }
 
 spec fn adds_only(before: State, after: State, id: Str) -> Bool {
@@ -163,22 +173,39 @@ spec fn is_set(
     )
 }
 
-// Setting put-back eggs where they were, at an earlier time, only mends the record. So that
-// incubator may since have been put away.
-fn begin(staff: Staff, db: State, placing: Placing, was_set: Setting?, now: Moment) -> Incubation {
+// New eggs need an incubator that's in use, and places in it that are neither taken nor promised.
+// `own` is what their own booking holds there.
+fn begin_new(
+  staff: Staff,
+  db: State,
+  bird: Bird,
+  placing: Placing,
+  now: Now,
+  own: Use? = none,
+) -> Incubation {
   Placing { egg_count, incubator_id, at } = placing
-  if was_set?.incubator_id == incubator_id and (at else now) < now.round_down(1m) {
-    incubators.check_space(staff, db, incubator_id, egg_count)
-  } else {
-    incubators.check_room(staff, db, incubator_id, egg_count)
-  }
-
-  Incubation(egg_count, incubator_id, minute_of(at, now))
+  incubators.check_in_use(db, incubator_id)
+  incubators.check_free_places(staff, db, incubator_id, egg_count)
+  set_at = minute_of(at, now)
+  stay = room_ahead.stay(bird, set_at, egg_count, now)
+  forecast.check_no_further_over(User.of_staff(staff), db, incubator_id, stay, own, now)
+  Incubation(egg_count, incubator_id, set_at)
 }
 
-fn check_ahead(staff: Staff, db: State, bird: Bird, added: Incubation, own: Use?, now: Now) {
-  stay = room.stay(bird, added.set_at, added.eggs.size, now)
-  forecast.check_stay(User.of_staff(staff), db, added.incubator_id, stay, own, now)
+// Put-back eggs are already developing, so they come before any booking. Setting them where they
+// were, at an earlier time, only mends the record, so that incubator may since have been put away.
+fn begin_again(
+  staff: Staff,
+  db: State,
+  was_set: Setting,
+  placing: Placing,
+  now: Moment,
+) -> Incubation {
+  Placing { egg_count, incubator_id, at } = placing
+  only_mends = incubator_id == was_set.incubator_id and (at else now) < now.round_down(1m)
+  if not only_mends { incubators.check_in_use(db, incubator_id) }
+  incubators.check_free_places(staff, db, incubator_id, egg_count)
+  Incubation(egg_count, incubator_id, minute_of(at, now))
 }
 
 // Turns a clutch back into a request, so that it can be set again at the same prices, in the same
@@ -254,7 +281,9 @@ export mutation move_eggs(
         and if moved < now.round_down(1m) {
           (old db).incubators.row(incubator_id) is not none
         } else {
-          incubators.has_room(old db, incubator_id, was.eggs.count(egg => egg is :developing))
+          developing = was.eggs.count(egg => egg is :developing)
+          incubators.is_in_use(old db, incubator_id)
+            and incubators.has_free_places(old db, incubator_id, developing)
         })
   }
 
@@ -266,7 +295,9 @@ export mutation move_eggs(
   if moved_at < now.round_down(1m) {
     _ = incubators.find(db, incubator_id)
   } else {
-    incubators.check_room(staff, db, incubator_id, still_developing(staff, db, seen.value.id))
+    egg_count = still_developing(staff, db, seen.value.id)
+    incubators.check_in_use(db, incubator_id)
+    incubators.check_free_places(staff, db, incubator_id, egg_count)
   }
 
   change_clutch(staff, edit db, seen, clutch => clutch.move_to(incubator_id, moved_at))

@@ -15,7 +15,7 @@ import ./billing { Failure }
 import ./clutch_rules
 import ./incubation { Incubation, Note }
 import ./roles { Role }
-import ./room { Use }
+import ./room_ahead { Use }
 
 // A form shows the message that follows each `where`.
 pub type UserName = Text
@@ -60,26 +60,26 @@ pub fn Request.is_outgrown_by(self, bird: Bird, egg_count: Int, now: Moment) -> 
   // The rules and the code both call this, so only this claim would notice a mistake in it.
   claim if not result and @booking is some(made) and now < made.at + 24h {
     every at: Moment {
-      room.hold(bird, made.at, egg_count).eggs_at(at)
-        <= room.hold(@bird, made.at, @egg_count).eggs_at(at)
+      room_ahead.hold(bird, made.at, egg_count).eggs_at(at)
+        <= room_ahead.hold(@bird, made.at, @egg_count).eggs_at(at)
     }
   }
 
   booking = @booking else return false
-  not room.has_lapsed(booking.at, now) and (egg_count > @egg_count or bird.days > @bird.days)
+  not room_ahead.has_lapsed(booking.at, now) and (egg_count > @egg_count or bird.days > @bird.days)
 }
 
 pub fn Request.hold_in(self, incubator_id: Str, now: Moment) -> Use? {
   // The rules and the code both call this, so only this claim would notice a mistake in it.
   claim if @booking is some(made) and made.incubator_id == incubator_id and now < made.at + 24h {
-    result == room.hold(@bird, made.at, @egg_count)
+    result == room_ahead.hold(@bird, made.at, @egg_count)
   } else {
     result is none
   }
 
   booking = try @booking
-  if booking.incubator_id != incubator_id or room.has_lapsed(booking.at, now) { return none }
-  room.hold(@bird, booking.at, @egg_count)
+  if booking.incubator_id != incubator_id or room_ahead.has_lapsed(booking.at, now) { return none }
+  room_ahead.hold(@bird, booking.at, @egg_count)
 }
 
 // `revision` goes up with each change.
@@ -95,13 +95,13 @@ pub fn Clutch.stay_in(self, incubator_id: Str, now: Now) -> Use? {
   // The rules and the code both call this, so only this claim would notice a mistake in it.
   spec eggs = @incubation.eggs.count(egg => egg is :developing)
   claim if @incubation.incubator_id == incubator_id and eggs > 0 {
-    result == room.stay(@bird, @incubation.set_at, eggs, now)
+    result == room_ahead.stay(@bird, @incubation.set_at, eggs, now)
   } else {
     result is none
   }
 
   if @incubation.incubator_id != incubator_id or @incubation.is_finished() { return none }
-  room.stay(@bird, @incubation.set_at, @incubation.developing(), now)
+  room_ahead.stay(@bird, @incubation.set_at, @incubation.developing(), now)
 }
 
 // It keeps a copy of the failures that its clutch went through, to explain its waivers for good.
@@ -264,8 +264,10 @@ pub spec fn State.taken_places(self, incubator_id: Str) -> Int {
 
 // How many eggs are expected in it at that time, whether they're developing now or booked.
 pub spec fn State.expected_eggs(self, incubator_id: Str, now: Now, at: Moment) -> Int {
-  @clutches.entries().sum(entry => room.eggs_of(inside(entry.1).stay_in(incubator_id, now), at))
-    + @requests.entries().sum(entry => room.eggs_of(inside(entry.1).hold_in(incubator_id, now), at))
+  @clutches.entries()
+      .sum(entry => room_ahead.eggs_of(inside(entry.1).stay_in(incubator_id, now), at))
+    + @requests.entries()
+      .sum(entry => room_ahead.eggs_of(inside(entry.1).hold_in(incubator_id, now), at))
 }
 
 // Only developing eggs take room.

@@ -55,7 +55,8 @@ fn keep_promised_places(before: State, after: State, edit tx: saved_state.Tx) {
       incubator.is_in_use
         and is_whole_minute(hold.from)
         and tx.now.round_down(1m) <= hold.from <= tx.now + 24h * 90
-        and room.first_excess(after.uses_of(incubator_id, tx.now), incubator.capacity, hold) is none
+        and room_ahead.first_excess(after.uses_of(incubator_id, tx.now), incubator.capacity, hold)
+          is none
     }),
   )
   proved require kept
@@ -66,7 +67,8 @@ fn keep_promised_places(before: State, after: State, edit tx: saved_state.Tx) {
       (id, hold) = grown_hold(old_row, new_row, tx.now) else return true
       incubator = incubators.get(id) else return false
       was = before.uses_of(id, tx.now)
-      room.first_excess(after.uses_of(id, tx.now), incubator.capacity, hold, allowed: was) is none
+      room_ahead.first_excess(after.uses_of(id, tx.now), incubator.capacity, hold, allowed: was)
+        is none
     }),
   )
   proved require kept
@@ -81,7 +83,8 @@ fn keep_promised_places(before: State, after: State, edit tx: saved_state.Tx) {
       incubator = incubators.get(id) else return false
       stay = inside(stored).stay_in(id, tx.now) else return true
       was = before.uses_of(id, tx.now)
-      room.first_excess(after.uses_of(id, tx.now), incubator.capacity, stay, allowed: was) is none
+      room_ahead.first_excess(after.uses_of(id, tx.now), incubator.capacity, stay, allowed: was)
+        is none
     }),
   )
   proved require kept
@@ -89,11 +92,11 @@ fn keep_promised_places(before: State, after: State, edit tx: saved_state.Tx) {
 
 fn State.uses_of(self, incubator_id: Str, now: Now) -> List<Use> {
   claim every at: Moment {
-    room.taken(result, at) == @expected_eggs(incubator_id, now, at)
+    room_ahead.taken(result, at) == @expected_eggs(incubator_id, now, at)
   }
 
-  room.gather(@clutches.all().values(), row => inside(row).stay_in(incubator_id, now))
-    + room.gather(@requests.all().values(), row => inside(row).hold_in(incubator_id, now))
+  room_ahead.gather(@clutches.all().values(), row => inside(row).stay_in(incubator_id, now))
+    + room_ahead.gather(@requests.all().values(), row => inside(row).hold_in(incubator_id, now))
 }
 
 fn booking_of(row: Private<Request>?) -> Booking? { inside(try row).booking }
@@ -103,7 +106,7 @@ fn new_booking(old_row: Private<Request>?, new_row: Private<Request>?) -> (Text,
   request = inside(try new_row)
   booking = try request.booking
   if booking_of(old_row) == booking { return none }
-  (booking.incubator_id, room.hold(request.bird, booking.at, request.egg_count))
+  (booking.incubator_id, room_ahead.hold(request.bird, booking.at, request.egg_count))
 }
 
 // The incubator and what's left of the hold, if this change gave a booked request more eggs or a
@@ -112,5 +115,5 @@ fn grown_hold(old_row: Private<Request>?, new_row: Private<Request>?, now: Momen
   Request { bird, egg_count, booking, .. } = inside(try new_row)
   Booking { incubator_id, at } = try booking
   if not inside(try old_row).is_outgrown_by(bird, egg_count, now) { return none }
-  (incubator_id, room.hold(bird, at, egg_count).left_at(now))
+  (incubator_id, room_ahead.hold(bird, at, egg_count).left_at(now))
 }
