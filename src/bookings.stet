@@ -11,7 +11,7 @@ import ./forecast
 import ./requests { Slot }
 import ./roles
 import ./room_ahead
-import ./state { Booking, Label, Request, State }
+import ./state { Label, Request, SavedSlot, State }
 import ./timing
 
 // This also changes a booking, and books a missed request again.
@@ -123,15 +123,15 @@ fn booked(staff: Staff, db: State, request: Request, slot: Slot, now: Now) -> Re
   (incubator_id, at) = (slot.incubator_id, timing.minute_ahead(slot.at, now))
   hold = room_ahead.hold(request.bird, at, request.egg_count)
   forecast.check_hold(staff, db, incubator_id, hold, request.hold_in(incubator_id, now), now)
-  Request { ..request, booking: Booking { incubator_id, at } }
+  Request { ..request, booking: SavedSlot { incubator_id, at } }
 }
 
 spec fn is_as_seen(request: Request, seen: Slot?) -> Bool {
-  request.booking == seen.map(slot => Booking { incubator_id: slot.incubator_id, at: slot.at })
+  request.booking == seen.map(slot => SavedSlot { incubator_id: slot.incubator_id, at: slot.at })
 }
 
-spec fn booking_for(slot: Slot) -> Booking {
-  Booking { incubator_id: slot.incubator_id, at: slot.at.round_down(1m) }
+spec fn booking_for(slot: Slot) -> SavedSlot {
+  SavedSlot { incubator_id: slot.incubator_id, at: slot.at.round_down(1m) }
 }
 
 spec fn can_book(
@@ -147,7 +147,7 @@ spec fn can_book(
     and forecast.can_hold(db, slot.incubator_id, room_ahead.hold(bird, at, eggs), own, now)
 }
 
-spec fn changes_only_booking(before: State, after: State, id: Str, booking: Booking?) -> Bool {
+spec fn changes_only_booking(before: State, after: State, id: Str, booking: SavedSlot?) -> Bool {
   after.requests.differs_only_at(before.requests, id)
     and after.requests.row(id)?.owner == before.requests.row(id)?.owner
     and before.saved_request(id) is some(was)

@@ -15,7 +15,7 @@ import ./incubation { Note }
 import ./incubators
 import ./roles
 import ./room_ahead
-import ./state { Booking, Label, Request, State }
+import ./state { Label, Request, SavedSlot, State }
 
 // Anyone may join, so this keeps one person from filling the keeper's screen.
 const max_requests = 5
@@ -36,14 +36,11 @@ fn Offer.new(request: Request) -> Offer {
 // A screen that changes a request says which revision of it was shown.
 pub data RequestVersion { id: Text, revision: Int }
 
-// Where and when the eggs were set, before their clutch was put back.
-pub data EarlierSetting { incubator_id: Text, at: Moment }
-
-// Where and when a place is booked.
+// An incubator and a time, as the page gets and sends them. A saved one is a SavedSlot.
 pub data Slot { incubator_id: Text, at: Moment }
 
-pub fn Slot.new(booking: Booking) -> Slot {
-  Slot { incubator_id: booking.incubator_id, at: booking.at }
+pub fn Slot.new(saved: SavedSlot) -> Slot {
+  Slot { incubator_id: saved.incubator_id, at: saved.at }
 }
 
 pub data ShownBooking { slot: Slot, incubator: Text, is_missed: Bool }
@@ -57,7 +54,7 @@ pub data ShownRequest {
   asked_at: Moment,
   changed_at: Moment?,
   refusal: Text?,
-  was_set: EarlierSetting?,
+  was_set: Slot?,
   booking: ShownBooking?,
   is_changeable: Bool,
   may_remove: Bool,
@@ -76,8 +73,7 @@ fn shown(db: State, user: User, request: Opened<Request>, now: Moment) -> ShownR
   Request { prices, asked_at, changed_at, refusal, .. } = request.row
   owner = Owner(db, request.owner_id)
   offer = Offer(request.row)
-  was_set =
-    request.row.was_set.map(it => EarlierSetting { incubator_id: it.incubator_id, at: it.at })
+  was_set = request.row.was_set.map(it => Slot(it))
   booking = request.row.booking.map(it => ShownBooking {
     slot: Slot(it),
     incubator: incubators.name_of(db.incubators, it.incubator_id),
@@ -194,7 +190,7 @@ export mutation change(
       )
     }
 
-    Booking { incubator_id, at } = booking
+    SavedSlot { incubator_id, at } = booking
     hold = room_ahead.hold(bird, at, egg_count).left_at(now)
     own = row.hold_in(incubator_id, now)
     forecast.check_no_further_over(user, db, incubator_id, hold, own, now)
@@ -206,7 +202,7 @@ export mutation change(
 }
 
 spec fn can_keep_booking(db: State, user: User, was: Request, offer: Offer, now: Now) -> Bool {
-  Booking { incubator_id, at } = was.booking else return true
+  SavedSlot { incubator_id, at } = was.booking else return true
   own = was.hold_in(incubator_id, now) else return true
   hold = room_ahead.hold(offer.bird, at, offer.egg_count)
   (offer.egg_count <= was.egg_count and offer.bird.days <= was.bird.days)

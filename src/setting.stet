@@ -15,7 +15,7 @@ import ./incubators
 import ./requests
 import ./roles
 import ./room_ahead { Use }
-import ./state { Clutch, Label, Request, Setting, State }
+import ./state { Clutch, Label, Request, SavedSlot, State }
 import ./timing { minute_of }
 
 pub data Placing { egg_count: EggCount, incubator_id: Text, at: Moment? = none }
@@ -197,7 +197,7 @@ fn begin_new(
 fn begin_again(
   staff: Staff,
   db: State,
-  was_set: Setting,
+  was_set: SavedSlot,
   placing: Placing,
   now: Moment,
 ) -> Incubation {
@@ -246,7 +246,7 @@ export mutation put_back(staff: Staff, edit db: State, edit tx: Tx, seen: Seen<V
     note: "",
     prices,
     asked_at: tx.now,
-    was_set: Setting { incubator_id: incubation.incubator_id, at: incubation.set_at },
+    was_set: SavedSlot { incubator_id: incubation.incubator_id, at: incubation.set_at },
   }
 
   db.requests.insert(tx.new_id(), Private(owner_id, request))
@@ -259,7 +259,7 @@ spec fn remembers(request: Request, clutch: Clutch) -> Bool {
   request.refusal is none
     and (request.label, request.bird, request.prices) == (clutch.label, clutch.bird, clutch.prices)
     and request.egg_count == eggs.size
-    and request.was_set == Setting { incubator_id, at: set_at }
+    and request.was_set == SavedSlot { incubator_id, at: set_at }
 }
 
 // A move at an earlier time is a record of what happened, so only one that's made now needs room.

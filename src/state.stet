@@ -31,9 +31,9 @@ pub data Incubator { name: IncubatorName, capacity: Capacity, is_in_use: Bool = 
 pub type Label = Text
   where not it.is_blank() and it.char_count() <= 60, "Name the eggs in up to 60 characters."
 
-pub data Setting { incubator_id: Text, at: Moment }
-
-pub data Booking { incubator_id: Text, at: Moment }
+// Where and when a request's eggs are booked, or were set before they were put back. The page has
+// requests.Slot instead, so that a field that's added here isn't shown or set by accident.
+pub data SavedSlot { incubator_id: Text, at: Moment }
 
 // Once the keeper has declined it, `refusal` has her reason. A clutch that's put back has
 // `was_set`. A booking that has lapsed stays, to show that it was missed. `changed_at` is when its
@@ -46,9 +46,9 @@ pub data Request {
   prices: Prices,
   asked_at: Moment,
   refusal: Text? = none,
-  was_set: Setting? = none,
+  was_set: SavedSlot? = none,
   wished_day: Date? = none,
-  booking: Booking? = none,
+  booking: SavedSlot? = none,
   changed_at: Moment? = none,
   revision: Int = 1,
 }

@@ -186,7 +186,7 @@ test "eggs only go in an incubator that's in use and has room" {
 
 // Whether the keeper may make this edit a minute and a half after the epoch, with a small porch
 // that's put away. `was_set` is that of Ann's request.
-fn keeper_may_later(was_set: Setting? = none, make_edit: fn(edit State)) -> Bool {
+fn keeper_may_later(was_set: SavedSlot? = none, make_edit: fn(edit State)) -> Bool {
   var before = sample_state()
   before.requests.put("asked", Private("ann", Request { ..inside(request_of("ann")), was_set }))
   before.incubators.put("porch", Incubator { name: "Porch", capacity: 1, is_in_use: false })
@@ -206,7 +206,7 @@ test "only a move that's before the present minute needs no room, and it needs a
 
 test "only its own put-back eggs are set in an incubator that's put away, earlier and with room" {
   (was_in, minute, eggs) = (each(none, some("shed"), some("porch")), each(0, 1), each(1, 2))
-  was_set = was_in.map(incubator_id => Setting { incubator_id, at: Moment.epoch() })
+  was_set = was_in.map(incubator_id => SavedSlot { incubator_id, at: Moment.epoch() })
   incubation = Incubation(eggs, "porch", Moment.epoch() + 1m * minute)
   ends_request = each(true, false)
   may_set = keeper_may_later(was_set: was_set, current => {
@@ -307,7 +307,7 @@ test "a neighbor only changes their own requests" {
   expect not is_allowed("bo", current => current.requests.put("another", request_of("ann")))
 }
 
-const first_setting = Setting { incubator_id: "shed", at: Moment.epoch() }
+const first_setting = SavedSlot { incubator_id: "shed", at: Moment.epoch() }
 
 // Whether Ann, or else the keeper, may make this edit while Ann's request is as given.
 fn may_edit(request: Request, is_ann: Bool, make_edit: fn(edit State)) -> Bool {
@@ -471,7 +471,11 @@ test "each change to a clutch raises its revision" {
 
 // It's for chicken eggs, in the shed.
 fn booked_request(egg_count: EggCount, at: Moment) -> Request {
-  Request { ..inside(request_of("ann")), egg_count, booking: Booking { incubator_id: "shed", at } }
+  Request {
+    ..inside(request_of("ann")),
+    egg_count,
+    booking: SavedSlot { incubator_id: "shed", at },
+  }
 }
 
 fn rule_against_booking(request: Request, besides: fn(edit State)) -> Text? {
@@ -666,9 +670,9 @@ data EarlierRequest {
   prices: Prices,
   asked_at: Moment,
   refusal: Text? = none,
-  was_set: Setting? = none,
+  was_set: SavedSlot? = none,
   wished_day: Date? = none,
-  booking: Booking? = none,
+  booking: SavedSlot? = none,
 }
 
 data Written { row: EarlierRequest }

@@ -99,7 +99,7 @@ fn State.uses_of(self, incubator_id: Str, now: Now) -> List<Use> {
     + room_ahead.gather(@requests.all().values(), row => inside(row).hold_in(incubator_id, now))
 }
 
-fn booking_of(row: Private<Request>?) -> Booking? { inside(try row).booking }
+fn booking_of(row: Private<Request>?) -> SavedSlot? { inside(try row).booking }
 
 // The incubator and the hold, if this change made a booking or changed one.
 fn new_booking(old_row: Private<Request>?, new_row: Private<Request>?) -> (Text, Use)? {
@@ -113,7 +113,7 @@ fn new_booking(old_row: Private<Request>?, new_row: Private<Request>?) -> (Text,
 // slower bird.
 fn grown_hold(old_row: Private<Request>?, new_row: Private<Request>?, now: Moment) -> (Text, Use)? {
   Request { bird, egg_count, booking, .. } = inside(try new_row)
-  Booking { incubator_id, at } = try booking
+  SavedSlot { incubator_id, at } = try booking
   if not inside(try old_row).is_outgrown_by(bird, egg_count, now) { return none }
   (incubator_id, room_ahead.hold(bird, at, egg_count).left_at(now))
 }
