@@ -78,7 +78,11 @@ pub fn accepted_bill(db: State, user: User, clutch_id: Str) -> AcceptedBill? {
   find(db.bills, user, clutch_id)?.row
 }
 
-pub fn may_change(user: User) -> Bool { roles.is_keeper(user.role) }
+pub fn may_change_clutches(user: User) -> Bool { roles.is_keeper(user.role) }
+
+pub fn may_mark_paid(user: User) -> Bool { roles.is_keeper(user.role) }
+
+pub fn may_decline(user: User) -> Bool { roles.is_keeper(user.role) }
 
 // If an owner could, being refused for lack of room would tell them of other people's eggs.
 pub fn may_enlarge_booking(user: User) -> Bool { roles.is_keeper(user.role) }

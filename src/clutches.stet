@@ -105,9 +105,9 @@ export query get(user: User, db: State, id: Text) -> Detail {
     missed_waivers: billing.missed_waivers(incubation, failures, db.all_failures()),
     accepted_at: accepted?.at,
     paid_at: db.payments.get(id),
-    may_change: access.may_change(user) and accepted is none,
+    may_change: access.may_change_clutches(user) and accepted is none,
     may_accept: access.may_accept(user, clutch) and stage_of(db, clutch) is :billed,
-    may_mark_paid: access.may_change(user) and accepted is not none,
+    may_mark_paid: access.may_mark_paid(user) and accepted is not none,
   }
 }
 

@@ -238,7 +238,7 @@ export mutation withdraw(user: User, edit db: State, id: Text) {
   }
 
   if not access.may_remove(user, access.request(db, user, id)) {
-    if access.may_change(user) { fail calls.invalid("Decline that request first.") }
+    if access.may_decline(user) { fail calls.invalid("Decline that request first.") }
     fail calls.invalid("The keeper is correcting this entry, so it can't be withdrawn.")
   }
 
