@@ -6,6 +6,7 @@ import ./account_screen
 import ./ask_screen
 import ./bills_screen
 import ./booking_screens
+import ./change_screen
 import ./check_screens
 import ./clutch_screen
 import ./clutches_screen

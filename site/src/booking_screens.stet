@@ -11,12 +11,11 @@ import ../../src/people
 import ../../src/requests { ShownBooking, Slot }
 import ./clock
 import ./eggs_stop { stop_for_changed_eggs }
-import ./form_parts { BirdField, Field, FormButtons, IncubatorField, is_in_use }
+import ./form_parts { BirdField, Field, FormButtons, IncubatorField, is_in_use, OwnerField }
 import ./layout { KeeperOnly, Shell }
 import ./owners { owner_label }
 import ./refusals { in_local_time }
 import ./request_list { describe_offer, live_slot }
-import ./setting_screens { OwnerField }
 import ./wording { short_time }
 
 view BookRequestScreen(request_id: Text) at "/book/{request_id}" in KeeperOnly {

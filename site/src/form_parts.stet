@@ -1,7 +1,10 @@
 // What the forms share.
+import text_search
+import widgets/combobox
 import widgets/dialog
 import ../../share/birds { Bird }
 import ../../src/incubators { Incubator }
+import ../../src/people { Person }
 
 // An input and its label. If what's typed is refused, Stet puts the reason after the label, inside
 // the div.
@@ -21,6 +24,30 @@ pub view FormButtons(accept: Str, on.cancel) {
     <button type="button" on.click={on.cancel()}>"Cancel"</button>
     <button class="primary">{accept}</button>
   </footer>
+}
+
+// Two neighbors may have the same name, so each is shown with their address.
+pub view OwnerField(everyone: List<Person>) {
+  var search = ""
+  live options = everyone
+    .filter(person => not person.is_disabled)
+    .map(person => combobox.Option { value: person.id, label: "{person.name} ({person.email})" })
+    .filter(option => text_search.contains(option.label, @search))
+
+  <div>
+    <label>
+      "Whose eggs"
+      <combobox.SearchableSelect
+        name="owner_id"
+        options={@options}
+        on.search={@search = value}
+        required
+      />
+    </label>
+    <small class="muted">
+      "If they aren't listed, " <a href="/people">"invite them"</a> " first."
+    </small>
+  </div>
 }
 
 pub view BirdField(...select) {

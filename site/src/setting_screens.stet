@@ -1,13 +1,11 @@
 // The keeper's forms for putting eggs in an incubator.
 import router
-import text_search
-import widgets/combobox
 import ../../src/incubators
-import ../../src/people { Person }
+import ../../src/people
 import ../../src/requests
 import ../../src/setting { Placing }
 import ./eggs_stop { stop_for_changed_eggs }
-import ./form_parts { BirdField, Field, FormButtons, IncubatorField, is_in_use, WhenField }
+import ./form_parts { BirdField, Field, FormButtons, IncubatorField, is_in_use, OwnerField, WhenField }
 import ./layout { Shell }
 import ./owners { owner_label }
 import ./refusals { in_local_time }
@@ -80,28 +78,4 @@ view SetRequestedScreen(request_id: Text) at "/set-eggs/{request_id}" in Shell {
     <WhenField suggested={@request.was_set?.at}/>
     <FormButtons accept="Set the eggs" on.cancel={router.push("/")}/>
   </form>
-}
-
-// Two neighbors may have the same name, so each is shown with their address.
-pub view OwnerField(everyone: List<Person>) {
-  var search = ""
-  live options = everyone
-    .filter(person => not person.is_disabled)
-    .map(person => combobox.Option { value: person.id, label: "{person.name} ({person.email})" })
-    .filter(option => text_search.contains(option.label, @search))
-
-  <div>
-    <label>
-      "Whose eggs"
-      <combobox.SearchableSelect
-        name="owner_id"
-        options={@options}
-        on.search={@search = value}
-        required
-      />
-    </label>
-    <small class="muted">
-      "If they aren't listed, " <a href="/people">"invite them"</a> " first."
-    </small>
-  </div>
 }
