@@ -7,7 +7,8 @@ import widgets/menus
 import ../../src/bookings
 import ../../src/requests { ShownBooking, ShownRequest }
 import ./owners { owner_label }
-import ./request_list { DeclineDialog, describe_days, describe_offer }
+import ./request_details { describe_days, describe_offer, OwnersNote, Wish }
+import ./request_list { DeclineDialog }
 
 // Its children are the badge that says which day.
 pub view ArrivalRow(request: ShownRequest, booking: ShownBooking, children: view()) {
@@ -42,10 +43,8 @@ pub view ArrivalRow(request: ShownRequest, booking: ShownBooking, children: view
       // She read the request when she booked it, so it's only repeated once it has changed.
       if request.changed_at is not none {
         <small>{describe_days(request)}</small>
-        if request.offer.wished_day is some(day) {
-          <small class="wish">"Would like {locale.date(day)}"</small>
-        }
-        if not request.offer.note.is_blank() { <blockquote>{request.offer.note}</blockquote> }
+        <Wish offer={request.offer} is_in_row={true}/>
+        <OwnersNote offer={request.offer}/>
       }
     </div>
     <menus.Menu class="icon ghost" aria-label="Booking for {@label}">

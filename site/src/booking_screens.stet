@@ -1,6 +1,5 @@
 // The keeper's forms for booking a place.
 import calls
-import locale
 import router
 import ../../share/birds { Bird }
 import ../../share/fates { EggCount }
@@ -11,11 +10,11 @@ import ../../src/people
 import ../../src/requests { ShownBooking, Slot }
 import ./clock
 import ./eggs_stop { stop_for_changed_eggs }
-import ./form_parts { BirdField, Field, FormButtons, IncubatorField, is_in_use, OwnerField }
+import ./form_parts { EggFields, Field, FormButtons, IncubatorField, is_in_use, OwnerField }
 import ./layout { KeeperOnly, Shell }
 import ./owners { owner_label }
 import ./refusals { in_local_time }
-import ./request_list { describe_offer, live_slot }
+import ./request_details { describe_offer, live_slot, OwnersNote, Wish }
 import ./wording { short_time }
 
 view BookRequestScreen(request_id: Text) at "/book/{request_id}" in KeeperOnly {
@@ -47,8 +46,8 @@ view BookRequestScreen(request_id: Text) at "/book/{request_id}" in KeeperOnly {
       }
     >
       if @request.booking?.slot != @opened_with { <RebookedMeanwhile booking={@request.booking}/> }
-      if @offer.wished_day is some(day) { <p class="wish">"Would like {locale.date(day)}"</p> }
-      if not @offer.note.is_blank() { <blockquote>{@offer.note}</blockquote> }
+      <Wish offer={@offer}/>
+      <OwnersNote offer={@offer}/>
       <Openings openings={openings}/>
       <SlotFields
         places={places}
@@ -94,17 +93,10 @@ view BookNeighborScreen() at "/book" in Shell {
     }
   >
     <OwnerField everyone={@everyone}/>
-    <Field label="Breed or name" name="label" required autocomplete="off"/>
-    <div class="pair">
-      <BirdField on.change={@bird = Bird.from_name(value) else @bird}/>
-      <Field
-        label="How many eggs"
-        name="egg_count"
-        inputmode="numeric"
-        required
-        on.input={@egg_count = EggCount.of(value.trim().to_int() else 0)}
-      />
-    </div>
+    <EggFields
+      on.bird={@bird = value}
+      on.count={@egg_count = EggCount.of(value.trim().to_int() else 0)}
+    />
     if @openings.value is some(openings) {
       if @egg_count is not none { <Openings openings={openings}/> }
       <SlotFields

@@ -1,6 +1,5 @@
 // Where its owner or a keeper changes a request.
 import calls
-import locale
 import router
 import ../../src/requests { Offer, ShownRequest }
 import ../../src/terms { Terms }
@@ -10,7 +9,7 @@ import ./offer_fields { OfferFields }
 import ./owners { owner_label }
 import ./prices_screen { TermsCard }
 import ./refusals { in_local_time }
-import ./request_list { describe_days, describe_offer }
+import ./request_details { describe_days, describe_offer, OwnersNote, Wish }
 
 view ChangeScreen(request_id: Text) at "/change/{request_id}" in Shell {
   live request = await Server.requests.get(request_id)
@@ -54,8 +53,8 @@ view ChangedMeanwhile(offer: Offer) {
   <div class="alert warning meanwhile" role="status">
     <div>
       <p>"This request has just been changed to {offer.label} · {describe_offer(offer)}."</p>
-      if offer.wished_day is some(day) { <p>"Would like {locale.date(day)}"</p> }
-      if not offer.note.is_blank() { <blockquote>{offer.note}</blockquote> }
+      <Wish offer={offer}/>
+      <OwnersNote offer={offer}/>
     </div>
   </div>
 }

@@ -3,7 +3,7 @@ import calls { CallError, Seen }
 import ../../share/requested_eggs { RequestedEggs }
 import ../../src/requests { Offer }
 import ./refusals { in_local_time }
-import ./request_list { eggs_of }
+import ./request_details { eggs_of }
 
 // `latest` is a function, since a value would only catch up once the screen had been drawn again.
 pub helper stop_for_changed_eggs(latest: fn() -> Offer) {

@@ -5,6 +5,7 @@ import widgets/dialog
 import ../../share/birds { Bird }
 import ../../src/incubators { Incubator }
 import ../../src/people { Person }
+import ../../src/requests { Offer }
 
 // An input and its label. If what's typed is refused, Stet puts the reason after the label, inside
 // the div.
@@ -50,15 +51,24 @@ pub view OwnerField(everyone: List<Person>) {
   </div>
 }
 
-pub view BirdField(...select) {
-  <label>
-    "Bird"
-    <select name="bird" ...>
-      for bird in Bird.all {
-        <option value={bird.name}>"{bird.label} ({bird.days} days)"</option>
-      }
-    </select>
-  </label>
+// The fields `label`, `bird` and `egg_count`. `on.count` gets the count as it's typed.
+pub view EggFields(saved: Offer? = none, on.bird: Bird, on.count: Text) {
+  <Field label="Breed or name" name="label" value={saved?.label} required autocomplete="off"/>
+  <div class="pair">
+    <label>
+      "Bird"
+      <select name="bird" value={saved?.bird else Bird.chicken} on.change={on.bird(value)}>
+        for bird in Bird.all {
+          <option value={bird.name}>"{bird.label} ({bird.days} days)"</option>
+        }
+      </select>
+    </label>
+    <CountField value={saved.map(offer => "{offer.egg_count}") else ""} on.input={on.count(value)}/>
+  </div>
+}
+
+pub view CountField(...input) {
+  <Field label="How many eggs" name="egg_count" inputmode="numeric" required .../>
 }
 
 // The field `at`. While it's left out, the server uses its own time.

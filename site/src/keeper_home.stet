@@ -14,7 +14,8 @@ import ./clutch_card { ClutchSection }
 import ./overfill_warning { OverfillWarning }
 import ./owners { owner_label }
 import ./progress { is_incubating, next_step, schedule_of }
-import ./request_list { live_slot, RequestSection }
+import ./request_details { live_slot }
+import ./request_list { RequestSection }
 import ./wording { dollars, short_date }
 
 pub view KeeperHome(listed: List<Summary>, asked: List<ShownRequest>) {

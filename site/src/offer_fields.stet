@@ -2,25 +2,14 @@
 import ../../share/fates { EggCount }
 import ../../share/money { Bill, Prices }
 import ../../src/requests { Offer }
-import ./form_parts { BirdField, Field, NoteField }
+import ./form_parts { EggFields, Field, NoteField }
 import ./wording { dollars }
 
 pub view OfferFields(prices: Prices, saved: Offer? = none) {
   var typed_count: Text? = none
-  live saved_count = saved.map(offer => "{offer.egg_count}") else ""
+  live number = if @typed_count is some(typed) { typed.to_int() } else { saved?.egg_count }
 
-  <Field label="Breed or name" name="label" value={saved?.label} required autocomplete="off"/>
-  <div class="pair">
-    <BirdField value={(saved?.bird else :chicken).name}/>
-    <Field
-      label="How many eggs"
-      name="egg_count"
-      inputmode="numeric"
-      value={@saved_count}
-      required
-      on.input={@typed_count = value}
-    />
-  </div>
+  <EggFields saved={saved} on.count={@typed_count = value}/>
   <Field
     label="Day you'd like, if you have one in mind"
     name="wished_day"
@@ -28,8 +17,7 @@ pub view OfferFields(prices: Prices, saved: Offer? = none) {
     value={saved?.wished_day}
   />
   <NoteField label="Note for the keeper, such as when you can bring them" value={saved?.note}/>
-  if (@typed_count else @saved_count).to_int() is some(number)
-      and EggCount.of(number) is some(count) {
+  if @number is some(number) and EggCount.of(number) is some(count) {
     <p id="estimate">{estimate(prices, count)}</p>
   }
 }

@@ -1,14 +1,13 @@
 // Requests for a place, as their owner sees them, and as the keeper does.
 import avatar { Avatar }
 import calls
-import locale
-import ../../share/requested_eggs { RequestedEggs }
 import ../../share/schedule { Schedule }
-import ../../src/requests { Offer, ShownBooking, ShownRequest, Slot }
+import ../../src/requests { Offer, ShownBooking, ShownRequest }
 import ./clock { day_of }
 import ./form_parts { FormButtons, FormDialog, NoteField }
 import ./owners { owner_label }
 import ./refusals { in_local_time }
+import ./request_details { describe_days, describe_offer, OwnersNote, Wish }
 import ./wording { short_date, short_time }
 
 pub view RequestSection(heading: Str, listed: List<ShownRequest>, is_keeper: Bool = false) {
@@ -20,24 +19,6 @@ pub view RequestSection(heading: Str, listed: List<ShownRequest>, is_keeper: Boo
       </ul>
     </section>
   }
-}
-
-pub fn eggs_of(offer: Offer) -> RequestedEggs {
-  RequestedEggs { bird: offer.bird, count: offer.egg_count }
-}
-
-pub fn describe_offer(offer: Offer) -> Text { eggs_of(offer).describe() }
-
-pub fn describe_days(request: ShownRequest) -> Text {
-  asked = "asked {locale.moment_date(request.asked_at, :month_and_day)}"
-  changed_at = request.changed_at else return asked
-  "{asked} · changed {locale.moment_date(changed_at, :month_and_day)}"
-}
-
-// It's none unless the request has a booking that hasn't lapsed.
-pub fn live_slot(request: ShownRequest) -> Slot? {
-  booking = try request.booking
-  if booking.is_missed { none } else { booking.slot }
 }
 
 view RequestRow(request: ShownRequest, is_keeper: Bool) {
@@ -57,16 +38,14 @@ view RequestRow(request: ShownRequest, is_keeper: Bool) {
         if is_keeper { "{owner_label(request.owner)} · " }
         "{describe_offer(request.offer)} · {describe_days(request)}"
       </small>
-      if request.offer.wished_day is some(day) {
-        <small class="wish">"Would like {locale.date(day)}"</small>
-      }
+      <Wish offer={request.offer} is_in_row={true}/>
       if request.booking is some(booking) { <BookingNote booking={booking} offer={request.offer}/> }
       if request.refusal is some(reason) {
         <blockquote class="danger">"Declined. {reason}"</blockquote>
       } else if request.was_set is not none and not is_keeper {
         <blockquote class="correcting">"The keeper is correcting this entry."</blockquote>
-      } else if not request.offer.note.is_blank() {
-        <blockquote>{request.offer.note}</blockquote>
+      } else {
+        <OwnersNote offer={request.offer}/>
       }
     </div>
     if is_keeper and request.refusal is none {

@@ -5,11 +5,13 @@ import ../../src/people
 import ../../src/requests
 import ../../src/setting { Placing }
 import ./eggs_stop { stop_for_changed_eggs }
-import ./form_parts { BirdField, Field, FormButtons, IncubatorField, is_in_use, OwnerField, WhenField }
+import ./form_parts {
+  CountField, EggFields, FormButtons, IncubatorField, is_in_use, OwnerField, WhenField,
+}
 import ./layout { Shell }
 import ./owners { owner_label }
 import ./refusals { in_local_time }
-import ./request_list { describe_offer, live_slot }
+import ./request_details { describe_offer, live_slot }
 
 view SetEggsScreen() at "/set-eggs" in Shell {
   live everyone = await Server.people.list()
@@ -29,11 +31,7 @@ view SetEggsScreen() at "/set-eggs" in Shell {
     }
   >
     <OwnerField everyone={@everyone}/>
-    <Field label="Breed or name" name="label" required autocomplete="off"/>
-    <div class="pair">
-      <BirdField/>
-      <Field label="How many eggs" name="egg_count" inputmode="numeric" required/>
-    </div>
+    <EggFields/>
     <IncubatorField places={@places} is_offered={is_in_use}/>
     <WhenField/>
     <FormButtons accept="Set the eggs" on.cancel={router.push("/")}/>
@@ -63,13 +61,7 @@ view SetRequestedScreen(request_id: Text) at "/set-eggs/{request_id}" in Shell {
     }
   >
     <p>"Leave out any that are cracked, and pencil a number on the rest, starting from 1."</p>
-    <Field
-      label="How many eggs"
-      name="egg_count"
-      inputmode="numeric"
-      value={@request.offer.egg_count}
-      required
-    />
+    <CountField value={@request.offer.egg_count}/>
     <IncubatorField
       places={@places}
       is_offered={place => is_in_use(place) or place.id == @request.was_set?.incubator_id}
