@@ -105,6 +105,22 @@ test "Set starts with no incubator if the booked one has been put away" {
   })
 }
 
+test "a form with no incubator chosen gets none when others come into use" {
+  play(() => {
+    (yard, today) = (Yard(), next_minute())
+    id = yard.booked(4, yard.porch, today + day)
+    yard.put_away(yard.porch)
+    is_booking = each(true, false)
+    tab = yard.keeper.open_tab(if is_booking { "/book/{id}" } else { "/set-eggs/{id}" })
+    yard.put_in_use(yard.porch)
+    _ = add_incubator(yard.keeper, "Attic")
+    let_screens_hear()
+    expect tab.count(css("option")) == 3 and tab.value("Incubator") == ""
+    expect press(tab, if is_booking { "Save the booking" } else { "Set the eggs" })
+      == ["Choose one of the options."]
+  })
+}
+
 test "with every incubator put away, each form says to add one" {
   play(() => {
     (yard, _) = (Yard(), next_minute())

@@ -10,7 +10,8 @@ import ../../src/people
 import ../../src/requests { ShownBooking, Slot }
 import ./clock
 import ./eggs_stop { stop_for_changed_eggs }
-import ./form_parts { EggFields, Field, FormButtons, IncubatorField, is_in_use, OwnerField }
+import ./form_parts { EggFields, Field, FormButtons, OwnerField }
+import ./incubator_field { first_choice, IncubatorSelect, is_in_use }
 import ./layout { KeeperOnly, Shell }
 import ./owners { owner_label }
 import ./refusals { in_local_time }
@@ -49,7 +50,7 @@ view BookRequestScreen(request_id: Text) at "/book/{request_id}" in KeeperOnly {
       <Wish offer={@offer}/>
       <OwnersNote offer={@offer}/>
       <Openings openings={openings}/>
-      <SlotFields
+      <RequestSlotFields
         places={places}
         openings={openings}
         is_stale={@openings.is_stale}
@@ -76,8 +77,17 @@ view BookNeighborScreen() at "/book" in Shell {
   live places = await Server.incubators.list()
   var bird = Bird.chicken
   var egg_count: EggCount? = none
+  var incubator_id = first_choice(@places, is_in_use, none)
   live latest = Server.outlook.openings(@bird, @egg_count else 1, none)
   live openings = calls.keep_previous(@latest)
+  var offered: Moment? = none
+
+  task follow_her_changes {
+    restart on @incubator_id, @bird, @egg_count
+
+    await until @latest is not none
+    @offered = earliest_in(@latest else [], @incubator_id)
+  }
 
   <title>"Book a place"</title>
   <hgroup>
@@ -99,12 +109,7 @@ view BookNeighborScreen() at "/book" in Shell {
     />
     if @openings.value is some(openings) {
       if @egg_count is not none { <Openings openings={openings}/> }
-      <SlotFields
-        places={@places}
-        openings={openings}
-        is_stale={@openings.is_stale}
-        entered={(@bird, @egg_count)}
-      />
+      <SlotFields places={@places} incubator_id={edit @incubator_id} offered={@offered}/>
     }
     <FormButtons accept="Save the booking" on.cancel={router.push("/")}/>
   </form>
@@ -124,45 +129,60 @@ view Openings(openings: List<Opening>) {
   </ul>
 }
 
-// Only the keeper changes these. Until she types a time, it's the booking's, or else an offer.
-// `entered` is the bird and count, if she enters those, and `is_stale` says that the openings are
-// still for other eggs.
-view SlotFields(
+fn earliest_in(openings: [Opening], incubator_id: Text?) -> Moment? {
+  openings.first_where(it => it.incubator_id == incubator_id)?.earliest
+}
+
+// A change to the request's eggs isn't hers, so the offer doesn't follow it. `is_stale` says that
+// the openings are still for the eggs that it had.
+view RequestSlotFields(
   places: List<Incubator>,
   openings: List<Opening>,
   is_stale: Bool,
-  booked: Slot? = none,
-  entered: (Bird, EggCount?)? = none,
+  booked: Slot?,
 ) {
   var booked_at = booked?.at
-  var incubator_id = booked?.incubator_id else openings.first()?.incubator_id
-  live earliest = openings.first_where(it => it.incubator_id == @incubator_id)?.earliest
-  var offered = @earliest
+  var incubator_id = first_choice(places, is_in_use, booked?.incubator_id)
+  var offered = earliest_in(openings, @incubator_id)
 
+  task follow_her_changes {
+    restart on @incubator_id
+
+    await until not is_stale
+    @offered = earliest_in(openings, @incubator_id)
+  }
+
+  <SlotFields
+    places={places}
+    incubator_id={edit @incubator_id}
+    offered={@offered}
+    booked_at={@booked_at}
+  />
+}
+
+// Until she types a time, it's the booking's, or else the offer, which keeps up with the clock.
+view SlotFields(
+  places: List<Incubator>,
+  edit incubator_id: Text?,
+  offered: Moment?,
+  booked_at: Moment? = none,
+) {
   // Her clock may be slow, and the server's word takes a moment to come.
   live servers_minute = Server.outlook.present_minute()
   live minute = max(clock.minute, @servers_minute else clock.minute)
 
-  task follow_her_changes {
-    restart on @incubator_id, entered
-
-    await until not is_stale
-    @offered = @earliest
-  }
-
   <div class="pair">
-    <IncubatorField
+    <IncubatorSelect
       places={places}
       is_offered={is_in_use}
-      suggested={@incubator_id}
+      chosen_id={edit @incubator_id}
       shows_room={false}
-      on.change={@incubator_id = value}
     />
     <Field
       label="When"
       name="at"
       type="datetime-local"
-      value={@booked_at else @offered.map(at => max(at, @minute))}
+      value={booked_at else offered.map(at => max(at, @minute))}
       required
     />
   </div>

@@ -9,7 +9,8 @@ import ../../src/clutches { Detail }
 import ../../src/incubators
 import ../../src/setting
 import ./clock
-import ./form_parts { Field, FormButtons, FormDialog, IncubatorField, WhenField }
+import ./form_parts { Field, FormButtons, FormDialog, WhenField }
+import ./incubator_field { IncubatorField }
 import ./progress { is_incubating, next_step }
 
 pub view ClutchActions(clutch: Detail) {

@@ -3,7 +3,6 @@ import text_search
 import widgets/combobox
 import widgets/dialog
 import ../../share/birds { Bird }
-import ../../src/incubators { Incubator }
 import ../../src/people { Person }
 import ../../src/requests { Offer }
 
@@ -85,46 +84,4 @@ pub view WhenField(suggested: Moment? = none) {
 
 pub view NoteField(label: Str, ...textarea) {
   <div><label>{label} <textarea name="note" rows="2" ...></textarea></label></div>
-}
-
-// No option has this value, so the field is blank, and asks for a choice.
-const no_choice = "none"
-
-// Only the keeper changes the choice, so it stays in the list even once it's no longer offered. The
-// server then says why it can't take the eggs. It starts blank if `suggested` isn't offered.
-pub view IncubatorField(
-  places: List<Incubator>,
-  is_offered: fn(Incubator) -> Bool,
-  suggested: Text? = none,
-  shows_room: Bool = true,
-  ...select,
-) {
-  live sorted = places.sorted_by(place => not is_in_use(place))
-  live offered_ids = @sorted.filter(is_offered).map(place => place.id)
-  var chosen_id =
-    @offered_ids.first_where(id => suggested is none or id == suggested) else no_choice
-  live listed = @sorted.filter(place => is_offered(place) or place.id == @chosen_id)
-
-  <div>
-    <label>
-      "Incubator"
-      <select name="incubator_id" value={edit @chosen_id} required ...>
-        for place in @listed {
-          <option value={place.id}>{describe_place(place, shows_room)}</option>
-        }
-      </select>
-    </label>
-    if @listed.is_empty() {
-      <small><a href="/incubators">"Add an incubator"</a> " first."</small>
-    }
-  </div>
-}
-
-pub fn is_in_use(place: Incubator) -> Bool { place.details.is_in_use }
-
-fn describe_place(place: Incubator, shows_room: Bool) -> Text {
-  name = place.details.name
-  if not is_in_use(place) { return "{name} (not in use)" }
-  if not shows_room { return name }
-  "{name} (room for {max(0, place.details.capacity - place.developing)})"
 }

@@ -5,9 +5,8 @@ import ../../src/people
 import ../../src/requests
 import ../../src/setting { Placing }
 import ./eggs_stop { stop_for_changed_eggs }
-import ./form_parts {
-  CountField, EggFields, FormButtons, IncubatorField, is_in_use, OwnerField, WhenField,
-}
+import ./form_parts { CountField, EggFields, FormButtons, OwnerField, WhenField }
+import ./incubator_field { IncubatorField, is_in_use }
 import ./layout { Shell }
 import ./owners { owner_label }
 import ./refusals { in_local_time }
