@@ -24,6 +24,28 @@ test "each route keeps neighbors apart" with scenarios {
   ])
 }
 
+// The test above only tries this route as one of its neighbors, since a booking is canceled once.
+test "neither of two neighbors can cancel a booking, whether it's their own or the other's"
+    with scenarios {
+  play(() => {
+    (yard, bo, at) = (Yard(), joined("bo"), Clock.now() + day)
+    for id in [yard.booked(2, yard.porch, at), yard.booked(3, yard.shed, at, by: bo)] {
+      before = yard.request(id)
+      canceling = Server.bookings.cancel(id, Seen.of(yard.slot(id)))
+      for neighbor in [copy yard.ann, copy bo] {
+        expect neighbor.send(canceling) fails e and e.kind is :forbidden
+      }
+
+      expect anonymous().send(canceling) fails e and e.kind is :signed_out
+      expect yard.request(id) == before
+
+      // It's a call that works, so they were only refused for who they are.
+      yard.keeper.send(canceling)
+      expect before.booking is not none and yard.slot(id) is none
+    }
+  })
+}
+
 // This plays a scene twice, changing only a secret, and fails if any route then sends an outsider
 // something different.
 test "only a keeper can tell what a neighbor's email address is" with scenarios {
