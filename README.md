@@ -1,108 +1,82 @@
 # Hatching for the Neighbors
 
-A web app for a hen keeper who incubates her neighbors' eggs. A neighbor asks for a place, and the keeper books one ahead of time or sets the eggs. Until then, either of them can change the request. Each incubator's card shows her what's free in the coming weeks. She records each candling and the hatch by tapping eggs on a tray, and her home screen says what's due next. Owners watch their clutch go from eggs to chicks, and accept the bill at the end. If an incubator fails, the eggs that were developing in it and are then lost aren't charged for. NOTES.md has the rules.
+This is a web app for a hen keeper who incubates her neighbors' eggs. A neighbor asks for a place, and the keeper books one ahead of time or sets the eggs in an incubator. She records each candling and the hatch by tapping eggs on a tray, and her home screen says what's due next. Owners watch their clutch go from eggs to chicks, and accept the bill at the end. They pay a fee for each egg and another for each chick. If an incubator fails, the fee is waived for each egg that was developing in it and is then lost.
 
-    ADMIN_EMAIL=you@example.com ADMIN_PASSWORD=… stet run --watch
+NOTES.md has the detailed rules.
 
-Open http://127.0.0.1:8081, and sign in with those as the keeper. Without them it still starts, but has no keeper. Anyone else can join as a neighbor, with a code that's mailed to them, which `stet run` prints instead. To take only those you invite, see share/joining.stet. A keeper can make another, and keepers can demote or disable each other. The tests and `--watch` need Node 22.15 or later, and the tests of a phone's layout need Chromium.
+## Running it
+With Stet installed, start the server from this folder. The two settings make the first keeper's account, and the data is saved in data/.
+
+    ADMIN_EMAIL=keeper@example.com ADMIN_PASSWORD=hens-and-chicks stet run
+
+Anyone else can join as a neighbor, with a code that's mailed to them. On your own machine the mail is printed in the terminal instead. To take only those whom you invite, see share/joining.stet. A keeper can make another keeper, and keepers can demote or disable each other.
+
+While you work on the code, `stet run --watch` rebuilds it as you save, and serves it on port 8081. That and the tests need Node 22.15 or later, and the tests of a phone's layout need Chromium.
+
+## An example
+This takes a new server through a whole hatch in a few minutes, since the app doesn't make you wait for the due date.
+
+1. Start the server as above, open http://127.0.0.1:8080, and sign in with that address and password.
+2. Under **Incubators**, press **Add an incubator**. Name it Shed, say that it holds 24 eggs, and press **Add**.
+3. Open the same address in a private window, and press **Create an account**. Enter ann@example.com, the name Ann and a password, and press **Join**. Copy the code from the terminal, and press **Join** again.
+4. As Ann, press **Ask for a place**. Name the eggs Marans, enter 4 eggs, and press **Send the request**.
+5. As the keeper, go to **Home**, press **Set them**, and then press **Set the eggs**.
+6. Press **Candle**, tap egg 1 to mark it as infertile, and press **Save the candling**.
+7. Under **Incubators**, press **Record a failure**, and then press **Record the failure**. Three eggs were still developing in Shed.
+8. Under **Clutches**, open Marans and press **Record hatch**. Choose **Lost** and tap egg 2. Then choose **Hatched**, press **Mark all the rest**, and press **Save the hatch**.
+9. As Ann, open Marans, press **Accept the bill**, and then press **Accept**.
+
+Ann has now accepted this bill, and nobody can change it. The lost egg is waived, and the infertile one isn't.
+
+| Line | Amount |
+|-|-:|
+| 4 eggs × $0.50 | $2.00 |
+| 2 chicks × $2.00 | $4.00 |
+| 1 egg lost after a failure | −$0.50 |
+| Total | $5.50 |
+
+## Limits that a keeper will meet
+- **Only its owner can accept a bill.** If they never sign in, it can't be marked as paid, even if they've paid in cash.
+- **An accepted bill makes a slip permanent.** If you mark every egg as infertile by mistake, and the owner accepts before you undo it, those eggs can never be recorded as chicks.
+- **A failure can't be edited.** To mend its time or note, you remove it and record it again, and an owner who accepts in between loses the waiver.
+- **A failure is one moment.** Eggs that go in while the incubator is still broken are charged for unless you record another failure. The failure's form says so, but the form for setting eggs doesn't.
+- **A clutch's bird can't be mended.** You can undo the setting, which *puts it back* among the requests, to mend its count, incubator or time. For a wrong bird you have to decline that request and enter the eggs afresh, at that day's prices.
+- **Put-back eggs take no room,** though they're still in the incubator, so other eggs can fill it before you set them again.
+- **Put-back eggs can take promised places,** even if you set more of them than there were. You're only warned afterward.
+- **A setting that you write up late needs room today,** even if those eggs have long since hatched.
+- **An owner can't raise a booked count,** even to take back a slip that lowered it. They have to ask you.
+- **An owner isn't told if their booking can't be kept,** as when its incubator is put away. Only you are warned.
+- **One press of Withdraw ends a booking.** Nothing asks the owner first, you aren't told, and they lose their place and their prices.
+- **An invitation lasts a week,** and a hatch takes about three. Someone who waits for their bill has to be invited again, though their clutch is still theirs.
+- **A name that only looks like another isn't marked.** You see email addresses beside names that are the same, but not if one has a look-alike letter from another alphabet.
 
 ## What's proved, and what's only tested
 `stet prove --thorough` checks the proofs, and `stet test --thorough --scripts` runs the tests.
 
-A few words are used throughout:
-- A *check* is a candling or a hatch, and a *stay* is the time that a clutch spends in one incubator.
-- A clutch is *put back* when the keeper undoes its setting, which makes it a request again. *New eggs* are any that weren't put back.
-- A booking *holds* places for its eggs, until it's *missed*, a day after its time.
-- An incubator *has room* if the eggs fit beside those that are developing in it now. It's *over* at any time when the eggs that are expected to be in it, and the places that are held, come to more than its capacity. Put-back eggs count toward neither.
+These things are proved of the server, for every input:
+- Each egg is counted once, as developing, infertile, lost or hatched. A candling or a hatch never changes what another one found.
+- An egg's fee is waived exactly when it was in an incubator as that failed, and was found lost then or later. An infertile egg is never waived. A total is the fees for the other eggs, plus those for the chicks.
+- Only its owner can accept a bill, and they always can once no egg is developing. What's saved is the bill that their page sent as seen, and neither it nor its clutch changes afterward.
+- Only a keeper changes incubators, prices, clutches, failures or payments, or makes, moves or enlarges a booking.
+- A request keeps the prices that its owner's page sent as seen, and its clutch gets them.
+- Booking, changing a request and setting new eggs never give away a place that's been promised. A place can still be lost to a move, a correction, an undo, put-back eggs, overdue eggs or a lower capacity.
+- What a neighbor gets on listing or opening requests and clutches doesn't depend on anyone else's requests, bookings, clutches, bills or payments. That says nothing of how long an answer takes, and a new route needs its own proof in src/privacy.stet.
 
-**The proofs cover the server, and not the page.** So below, "what was sent" is what reached the server. That the page sends what a person chose, and shows what it gets back, is only tested. The proofs also trust Stet's store, and its sign-in to say who is calling and to keep neighbors out of a keeper's routes.
+The proofs stop at the server. They trust Stet's store, and its sign-in to say who is calling. They're about what this release does, so the rows that an earlier one saved are only tested, for a few of the rules, when it first starts.
 
-### Proved of every change that the server can make
-These are also checked as each change is saved (src/state.stet, src/clutch_rules.stet).
-
-Who may change what:
-- Only a keeper changes incubators, prices, clutches, failures or payments, or someone else's request or name.
-- Only a keeper makes, moves or cancels a booking, though an owner ends theirs by withdrawing the request.
-
-Bills and failures:
-- Only its owner accepts a bill, and only once no egg is developing. It's the right bill for that clutch and the recorded failures.
-- An accepted bill never changes, and nor does its clutch. Only an accepted bill is marked as paid.
-- An accepted bill keeps a copy of just the failures that caught its eggs. Those waive as many eggs as it took off.
-- A failure is never edited. Failures are removed one at a time, and no other record or price changes along with that. The compiler checks that only the keeper's route for removing one can do so.
-
-Requests:
-- A request keeps its owner and its prices. Those carry over to its clutch, and back again if that's put back. Any other new request or clutch has that day's prices.
-- A request keeps the time it was asked. It's marked as changed, with the time, just when its name, bird, count, wish or note changes. Those can't change once it's declined or put back.
-- A request only goes if it's been declined, if a clutch is set for its owner, or if they withdraw it. They can't withdraw one that's put back, until it's declined.
-
-Clutches:
-- A clutch keeps its owner, its number of eggs and its prices. It can't be removed while it has a check or a move.
-- Its checks are in order, and each stay begins as the last one ends.
-- Each egg that has stopped developing has the time of one of the checks, and a chick has a hatch's. A check never changes what another check found.
-- A saved setting, check or move keeps its time. A new setting, move or failure is timed to the minute, which is all that the screens show.
-- A setting, and a move made now, need an incubator that has room. It also has to be in use, unless put-back eggs are set again where they were, for a time before the present minute. So new eggs are never set in one that's put away.
-
-Bookings:
-- A booking that's made or moved is for a whole minute, from now to 90 days ahead. Its incubator is in use, and isn't over at any time while the places are held.
-- Making, moving or canceling one changes no clutch, bill, payment, failure or price, and nothing that was asked for. A declined or put-back request has no booking.
-- A neighbor's change to a booked request never makes it hold more places, or hold them for longer.
-- New eggs never put their incubator over, or further over, while they're expected to stay. Nor does a keeper's change to a booked request, while its places are held.
-
-A new release also tests the rows that it finds, and doesn't start if one is wrong. It tests the order of checks, the stays, the eggs' checks, and accepted bills' owners and waivers.
-
-### Proved of today's routes
-Where these say that someone can do something, it has to be within the forms' limits, such as 1 to 100 eggs. A change to a clutch, a booking or a request's details, and the setting of a request, also have to come from a screen that's up to date, and a clutch can only change until its bill is accepted.
-
-The keeper's records:
-- She can correct any check, and undo the last check or move. While an egg is developing she can record a later check, whatever became of the other eggs.
-- A check is refused only for its time, for the wrong number of eggs, for changing what another check found, or as a candling that finds a chick.
-- She can set eggs in any incubator that's in use and has room, unless they're new eggs and would put it over, or further over, later on.
-- She can set put-back eggs again in the incubator that they were in, for any earlier minute, if it has room, even once it's put away.
-- She can move eggs to any other incubator that's in use and has room, whatever is booked. She can record an earlier move to any other at all.
-- She can record a failure of any incubator. Removing one removes just the one that she chose.
-- A time is refused only if it's over a year ago, over a minute ahead or out of order, or if it puts a move after the check that finished the clutch.
-- Each of those saves what was sent. An egg gets the time of the check that found it, and a correction keeps that time. Undoing a check puts just its own eggs back to developing. A move keeps the earlier stays, and undoing it resumes the last one.
-- She can put back any clutch that has no check or move. Its owner then has a request with its name, bird, count and prices, and where and when it was set.
-
-Requests and bookings:
-- A new request has what was sent, at the prices that its owner's page sent as seen.
-- Its owner or a keeper can change any request that isn't declined or put back, and nobody else can. The exception is more eggs or a slower bird while it holds places. A neighbor is always refused those, and a keeper is if they'd put the incubator over, or further over.
-- A change saves what was sent, and touches no other request. The request keeps its id, owner, prices, time of asking and booking. A save with nothing different leaves it as it was.
-- An owner can withdraw any request of theirs that wasn't put back. They or a keeper can remove any that's declined. No other request goes with it.
-- The keeper can book any request that isn't declined or put back, or book for any account. The time has to be within 90 days, and the eggs have to fit in an incubator that's in use. A request's own booking doesn't count against it. She can cancel any booking.
-- A request is only booked or set if its bird and count are the ones that the keeper's page sent as seen. Its booking holds places for just those, and its clutch has that bird. Its name, wish and note make no difference to whether it's refused.
-- A booking has the incubator and minute that were sent. Booking or canceling changes nothing else in any request. A request that she makes for a neighbor has that day's prices.
-- Booking, changing a request and setting new eggs never give a promised place away: they put no incubator over, or further over, at any time ahead. A place can still be lost to a move, a correction, an undo, setting put-back eggs again, overdue eggs or a lower capacity.
-
-What an owner gets:
-- They can always accept their final bill, and what's saved is the bill that their page sent as seen.
-- They can list and open each of their clutches. They get each egg's saved fate, and the accepted bill or else the current one, with its waived eggs marked.
-- A clutch's story has each recorded failure that caught one of its eggs, with its time and note, even once the bill is accepted. It has no other, apart from the copies that an accepted bill keeps.
-- They get the right number of fees that later failures would have taken off an accepted bill. What those come to in dollars is only tested.
-
-Privacy:
-- Nothing in another neighbor's requests, bookings, clutches, bills or payments changes what a neighbor gets when they list or open requests and clutches. Nor does it change whether or why they're refused when they ask, change a request, withdraw or accept (src/privacy.stet). That says nothing of how long an answer takes, and a new route needs a proof of its own.
-- For every route, the compiler checks that a request, clutch or accepted bill only opens for its owner or a keeper.
-- A neighbor gets nothing from the query that gives the keeper the addresses of those who share a name.
-
-### Proved of the sums
-- Each egg has one fate, and the four counts add up to the eggs.
-- An egg's fee is waived exactly when it was in an incubator as that failed, and was found lost then or later. An infertile egg is never waived, and no egg is waived twice.
-- A total is the fees for the eggs that aren't waived plus those for the chicks, and is never below zero.
-- Developing eggs are expected to stay for their bird's days plus 2. Each time that end comes with eggs still developing, it moves a day later.
-- A booking holds its places for its bird's days plus 3. So eggs that come late, but before it's missed, need no place that it didn't hold, if there are no more of them than were booked.
-- Given a list of what's expected in an incubator, the time that's found for a refusal is the first at which there's too little room. The time that's found for an offer is the earliest that fits, if any does. Making that list for an offer, and the wording of both, are only tested.
-
-### Only tested
-Everything else is only tested: what the screens show, send and keep on the device, a clutch's stage and the rest of its story, the keeper's log of failures, due dates, when asking is refused, the order of the keeper's list of requests, that a save is stopped just once, the warning of too many eggs, the warnings about bookings, the free places on a card, which bookings are shown as missed, that editing an incubator is never refused for a booking, incubators' names, which names are shared, accounts, that no other route gives away a neighbor's records, and what happens in races, lost replies and crashes. Bills are also compared with a slow model (src/diary.tests), on drawn entries that are typed in late, corrected and undone. Refusals, offers, warnings and free places are compared with another (src/planner.tests), on drawn bookings, changes, settings, losses and waits. That an open form keeps its incubator and time, and saves those, is tested on drawn changes by other people (src/meanwhile.tests).
+Everything else that's described here is only tested. That includes all that the screens show and send, due dates, warnings, the free places and earliest times that the keeper is shown, accounts, that no other route gives away a neighbor's records, and what happens in races, lost replies and crashes. Bills and bookings are also compared with slow models, in src/diary.tests and src/planner.tests, and src/readme.tests follows the example above.
 
 ## Finding your way
-Start with src/incubation.stet and src/billing.stet, which are the eggs and the money. src/room_ahead.stet has the sums on room ahead, which src/forecast.stet applies to a booking or a setting, and src/outlook.stet to the keeper's screens. src/state.stet has what's saved and the rules on it, and src/access.stet says who may see it. Most other files in src/ export what the screens in site/src/ call, and share/ has what both sides use. A screen shows an owner by `owner_label`, in site/src/owners.stet, which adds the address if the name is shared. A form's incubator is an `IncubatorField`, in site/src/form_parts.stet, which keeps it as it was shown. The scenes' helpers are in src/yard.tests. After changing a saved type, run `stet accept`.
+Start with src/incubation.stet and src/billing.stet, which are the eggs and the money. src/incubators.stet counts the places that are free now. src/room_ahead.stet has the sums on the weeks ahead, which src/forecast.stet applies to a booking or a setting, and src/outlook.stet to the keeper's screens.
+
+src/state.stet has what's saved, and src/access.stet says who may see it. The rules that every change has to pass begin in src/state.stet, with what only a keeper may do, and the rest are in src/rules/, by subject. After changing a saved type, run `stet accept`. Most other files in src/ export what the screens in site/src/ call, and share/ has what both sides use.
+
+A screen shows an owner by `owner_label`, in site/src/owners.stet, which adds the address if the name is shared. The forms share site/src/form_parts.stet and site/src/incubator_field.stet. The tests' helpers are in src/yard.tests, and those that work a screen are in src/screens.tests.
 
 The page uses Stet's look, data table, dialogs, menus, toasts, combobox, drafts, avatars and icons. Requests, chores, failures, people, the earliest times and an incubator's eggs are plain lists and not data tables, since they're short and have notes in place of columns. It has no tabs, since a clutch fits on one screen, and no tooltips, since each egg has its label under it for a phone. The eggs are drawn by hand, since no icon shows what candling finds, and so is an incubator's chart of weeks, since Stet has no part for charts. The form for changing a request has named fields and not a draft, since a draft only stops someone who had begun typing, and then won't save until they've chosen whose change to keep.
 
 ## Putting it online
-Stet's pages are experimental, and `stet doc KNOWN.pages` lists their known bugs.
+Stet's pages are experimental, and have been tried mostly in Chromium.
 
 For a hosting service, run `stet release --verify --target x86_64-linux-gnu` and then `stet deploy docker`, which adds a Dockerfile and out/backup. Ship everything in out/, and give it these settings. `stet doc DEPLOY BACKUPS` has the rest.
 - HOST=0.0.0.0 serves other machines, and PORT is 8080 by default. HOSTS lists the names that people call it by, separated by commas, such as notes.example.com or a router's nas.lan or nas.fritz.box. The server refuses any other, apart from an address or a local name such as localhost.
