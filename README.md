@@ -56,15 +56,15 @@ Ann has now accepted this bill, and nobody can change it. The lost egg is waived
 These things are proved of the server, for every input:
 - Each egg is counted once, as developing, infertile, lost or hatched. A candling or a hatch never changes what another one found.
 - An egg's fee is waived exactly when it was in an incubator as that failed, and was found lost then or later. An infertile egg is never waived. A total is the fees for the other eggs, plus those for the chicks.
-- Only its owner can accept a bill, and they always can once no egg is developing. What's saved is the bill that their page sent as seen, and neither it nor its clutch changes afterward.
-- Only a keeper changes incubators, prices, clutches, failures or payments, or makes, moves or enlarges a booking.
-- A request keeps the prices that its owner's page sent as seen, and its clutch gets them.
+- Only its owner can accept a bill, and once no egg is developing they always can, from a screen that's up to date. What's saved is the bill that their page sent as seen, and neither it nor its clutch changes afterward.
+- Only a keeper changes incubators, prices, clutches, failures or payments, or makes a booking, moves it or has it hold more.
+- A neighbor's request keeps the prices that their page sent as seen when they asked, and its clutch gets them.
 - Booking, changing a request and setting new eggs never give away a place that's been promised. A place can still be lost to a move, a correction, an undo, put-back eggs, overdue eggs or a lower capacity.
 - What a neighbor gets on listing or opening requests and clutches doesn't depend on anyone else's requests, bookings, clutches, bills or payments. That says nothing of how long an answer takes, and a new route needs its own proof in src/privacy.stet.
 
 The proofs stop at the server. They trust Stet's store, and its sign-in to say who is calling. They're about what this release does, so the rows that an earlier one saved are only tested, for a few of the rules, when it first starts.
 
-Everything else that's described here is only tested. That includes all that the screens show and send, due dates, warnings, the free places and earliest times that the keeper is shown, accounts, that no other route gives away a neighbor's records, and what happens in races, lost replies and crashes. Bills and bookings are also compared with slow models, in src/diary.tests and src/planner.tests, and src/readme.tests follows the example above.
+The claims in src/ prove some smaller rules too, such as when the keeper's records are refused. Everything else is only tested. That includes all that the screens show and send, due dates, warnings, the free places and earliest times that the keeper is shown, accounts, that no other route gives away a neighbor's records, and what happens in races, lost replies and crashes. Bills and bookings are also compared with slow models, in src/diary.tests and src/planner.tests, and src/readme.tests follows the example above.
 
 ## Finding your way
 Start with src/incubation.stet and src/billing.stet, which are the eggs and the money. src/incubators.stet counts the places that are free now. src/room_ahead.stet has the sums on the weeks ahead, which src/forecast.stet applies to a booking or a setting, and src/outlook.stet to the keeper's screens.
