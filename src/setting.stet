@@ -120,7 +120,7 @@ export mutation set_requested(
     every at: Moment {
       db.expected_eggs(place, tx.now, at)
         == (old db).expected_eggs(place, tx.now, at)
-          - room_ahead.eggs_of(row.hold_in(place, tx.now), at)
+          - room_ahead.eggs_of((old db).saved_request(request_id)?.hold_in(place, tx.now), at)
           + room_ahead.eggs_of(db.saved_clutch(id)?.stay_in(place, tx.now), at)
     }
   }
